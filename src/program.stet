@@ -1,0 +1,23 @@
+// All the files that are being checked, as one list of nodes and one list of scopes.
+import ./syntax { Node, NodeId, Parser, Scope, ScopeId }
+
+pub data SourceFile { name: Text, module: ScopeId, lines: List<Text> }
+
+pub type Program {
+  pub readonly files: List<SourceFile> = [],
+  pub readonly nodes: List<Node> = [],
+  pub readonly scopes: List<Scope> = [],
+  file_of_scope: List<Size> = [],
+}
+
+pub fn Program.new() -> Program { Program {} }
+
+pub fn Program.add_file(edit self, name: Str, source: [u8]) {
+  var tree = Parser.parse(source, @nodes.size, @scopes.size)
+  @file_of_scope.grow_by(tree.scopes.size, @files.size)
+  @files.push(SourceFile { name, module: @scopes.size, lines: take tree.lines })
+  @nodes.append(take tree.nodes)
+  @scopes.append(take tree.scopes)
+}
+
+pub fn Program.file_of(self, scope: ScopeId) -> read SourceFile { @files[@file_of_scope[scope]] }
