@@ -1,0 +1,144 @@
+// What's known about the libraries of CPython, MicroPython and CircuitPython. A name is dotted, and
+// `()` stands for the result of a call, as in `asyncio.Event().wait`.
+
+// Why a wait isn't sure to pause.
+pub table Doubt | reason: Str {
+  event_set     | "it doesn't pause if the event is already set"
+  lock_free     | "it doesn't pause if the lock is free"
+  queue_ready   | "it doesn't pause if the queue is ready"
+  tasks_done    | "it doesn't pause if there's no unfinished task to wait for"
+  unseen        | "the check can't see into this wait, so it may not pause"
+}
+
+// What a call of a name does.
+pub type Role =
+  | blocks
+  | pauses            // returns a wait that always pauses
+  | may_pause(Doubt)  // returns a wait that may not
+  | limits_wait       // returns a wait that's only as sure to pause as its argument
+  | gathers
+  | starts_task
+  | runs_main  // runs the event loop until its argument ends
+  | runs_forever
+  | gets_loop
+  | schedules_callback
+  | harmless  // doesn't raise, and doesn't keep its arguments
+  | measures  // is harmless, and returns a number
+  | converts  // may raise, but doesn't keep its arguments
+  | returns_argument
+  | makes_range
+  | never_ends    // returns an iterator
+  | relays_items  // returns an iterator that lasts as long as its argument
+  | suppresses
+  | finds_parents
+  | interrupts_wait  // is an exception that only ends a pause
+
+// Braces list alternatives, as in a shell.
+const catalog: List<(Role, Text)> = [
+  (:blocks, `time.{sleep,sleep_ms,sleep_us} builtins.input sys.stdin.{read,readline}`),
+  (:blocks, `machine.{lightsleep,deepsleep,sleep,time_pulse_us} pyb.{delay,udelay}`),
+  (:blocks, `microcontroller.delay_us alarm.light_sleep_until_alarms dht.{DHT11,DHT22}().measure`),
+  (
+    :blocks,
+    `{requests,requests.Session(),adafruit_requests.Session(),httpx}.{get,post,put,patch,delete,head,request}`,
+  ),
+  (:blocks, `urllib.request.{urlopen,urlretrieve} urllib.urequest.urlopen ntptime.{settime,time}`),
+  (:blocks, `socket.{getaddrinfo,gethostbyname,create_connection} select.select`),
+  (
+    :blocks,
+    `{socket.socket,socket.create_connection}().{accept,connect,recv,recvfrom,recv_into,sendall}`,
+  ),
+  (
+    :blocks,
+    `network.WLAN().scan wifi.radio.connect umqtt.{simple,robust}.MQTTClient().{connect,wait_msg}`,
+  ),
+  (:blocks, `os.{system,wait,waitpid} subprocess.{run,call,check_call,check_output}`),
+  (:blocks, `subprocess.Popen().{wait,communicate} threading.{Thread().join,Event().wait}`),
+  (:blocks, `serial.Serial().{read,readline,read_until}`),
+  (:pauses, `asyncio.{sleep,sleep_ms,to_thread,Loop().run_in_executor}`),
+  (:may_pause(:event_set), `asyncio.{Event,ThreadSafeFlag}().wait`),
+  (
+    :may_pause(:lock_free),
+    `asyncio.{Lock,Semaphore,BoundedSemaphore,Condition}().{acquire,__aenter__}`,
+  ),
+  (:may_pause(:queue_ready), `asyncio.{Queue,LifoQueue,PriorityQueue}().{get,put,join}`),
+  (:may_pause(:tasks_done), `asyncio.{wait,TaskGroup().__aexit__}`),
+  (:may_pause(:unseen), `asyncio.{open_connection,start_server} asyncio.Condition().wait`),
+  (:may_pause(:unseen), `asyncio.{StreamReader,StreamWriter}().{read,readline,readexactly,drain}`),
+  (:limits_wait, `asyncio.{wait_for,wait_for_ms}`),
+  (:gathers, `asyncio.gather`),
+  (:starts_task, `asyncio.{create_task,ensure_future,Loop().create_task}`),
+  (:runs_main, `asyncio.{run,Runner().run,Loop().run_until_complete}`),
+  (:runs_forever, `asyncio.Loop().run_forever`),
+  (:gets_loop, `asyncio.{get_event_loop,get_running_loop,new_event_loop}`),
+  (
+    :schedules_callback,
+    `asyncio.Loop().{call_soon,call_soon_threadsafe,call_later,call_at,add_reader,add_writer}`,
+  ),
+  (:harmless, `builtins.{print,repr,str,bool,isinstance,object} abc.ABC gc.collect`),
+  (
+    :harmless,
+    `asyncio.{Event,ThreadSafeFlag}().{set,clear,is_set} asyncio.{timeout,TaskGroup}().__aenter__`,
+  ),
+  (:harmless, `asyncio.{Lock,Semaphore,BoundedSemaphore,Condition,timeout}().__aexit__`),
+  (
+    :measures,
+    `builtins.len time.{time,monotonic,monotonic_ns,ticks_ms,ticks_us,ticks_add,ticks_diff}`,
+  ),
+  (:converts, `builtins.{int,float,round,abs}`),
+  (:returns_argument, `micropython.const builtins.const`),
+  (:makes_range, `builtins.range`),
+  (:never_ends, `itertools.{count,cycle,repeat}`),
+  (:relays_items, `builtins.{enumerate,iter,map,filter} itertools.chain`),
+  (:suppresses, `contextlib.suppress`),
+  (:finds_parents, `builtins.super`),
+  (:interrupts_wait, `asyncio.{CancelledError,TimeoutError}`),
+]
+
+// A name in the catalog, or the start of one.
+pub type Name { index: Size }
+
+// The names in the catalog have a role, and those that only lead to them have none.
+const roles: Map<Text, Role?> = index_catalog()
+const texts: List<Text> = roles.keys()
+const indexes: Map<Text, Size> = index_texts()
+
+fn index_catalog() -> Map<Text, Role?> {
+  var found = Map<Text, Role?>()
+  for (role, patterns) in catalog {
+    for name in patterns.words().list().flat_map(pattern => expand(pattern)) {
+      for at, byte in name.bytes {
+        if byte is '.' | '(' { _ = found.get_or_insert(name[..at], none) }
+      }
+
+      found[name] = some(role)
+    }
+  }
+
+  found
+}
+
+fn index_texts() -> Map<Text, Size> {
+  var found = Map<Text, Size>()
+  for index, text in texts { found[text] = index }
+  found
+}
+
+fn expand(pattern: Str) -> List<Text> {
+  (before, some(rest)) = pattern.cut('{') else return [pattern]
+  (choices, some(after)) = rest.cut('}') else panic("the catalog's braces are in pairs")
+  choices.split(',').list().flat_map(choice => expand("{before}{choice}{after}"))
+}
+
+pub fn find(text: Str) -> Name? { Name { index: try indexes.get(text) } }
+
+// MicroPython also has most modules with a u in front, as in uasyncio.
+pub fn find_module(text: Str) -> Name? { find(text) else find(try text.strip_prefix("u")) }
+
+pub fn Name.member(self, member: Str) -> Name? { find("{texts[@index]}.{member}") }
+
+pub fn Name.result(self) -> Name? { find("{texts[@index]}()") }
+
+pub fn Name.role(self) -> Role? { try roles.get(texts[@index]) }
+
+pub fn Name.text(self) -> Str { texts[@index].trim_prefix("builtins.") }
