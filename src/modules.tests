@@ -1,0 +1,21 @@
+// Returns the file that `import name` finds, when it's in the first of these files.
+fn found(files: [Str], name: Str) -> Text? {
+  var program = Program.new()
+  for file in files { program.add_file(file, "") }
+  modules = Modules.of(program)
+  program.file_of(try modules.scope(try modules.find(0, name))).name
+}
+
+test "the nearest file of that name is found" {
+  expect found(["a/b/main.py", "a/pump.py", "a/b/pump.py"], "pump") == "a/b/pump.py"
+  expect found(["./main.py", "other/pump.py", "lib/pump.py"], "pump") == "lib/pump.py"
+  expect found(["main.py", "pump/__init__.py"], "pump") == "pump/__init__.py"
+  expect found(["main.py", "/media/board/pump.py"], "pump") == "/media/board/pump.py"
+  expect found(["main.py", "drivers/__init__.py", "drivers/pump.py"], "pump") is none
+}
+
+test "a file can stand in for a library, but not for asyncio or from inside a package" {
+  expect found(["main.py", "dht.py"], "dht") == "dht.py"
+  expect found(["main.py", "lib/asyncio/__init__.py"], "asyncio") is none
+  expect found(["net/__init__.py", "net/socket.py"], "socket") is none
+}
