@@ -1,0 +1,83 @@
+// Holds the values that each expression and variable may have. The sets only grow, and a node is
+// queued again whenever one that it has read does, so evaluating the queue reaches a fixed point.
+import ./library { Doubt }
+import ./modules { ModuleId }
+import ./syntax { NodeId, ScopeId }
+
+// A `site` is the node that created the value.
+pub type Value =
+  | unknown
+  | nothing
+  | zero
+  | positive
+  | number
+  | text(is_empty: Bool)
+  | function(ScopeId)
+  | module(ModuleId)
+  | library(library.Name)
+  | coroutine(site: NodeId, function: ScopeId)
+  | wait(site: NodeId, doubt: Doubt?)  // a library's coroutine
+  | task(site: NodeId)
+
+pub type Place =
+  | node(NodeId)
+  | variable(ScopeId, Text)
+  | result(ScopeId)
+  | star_imports(ScopeId)
+  | escaped(Value)  // isn't empty once code that wasn't given may hold the value
+
+data Cell { values: Set<Value> = Set(), readers: Set<NodeId> = Set() }
+
+// A node's cell has the node's own index.
+pub type Cells {
+  cells: List<Cell>,
+  indexes: Map<Place, Size>,
+  queue: Deque<NodeId>,
+  is_queued: List<Bool>,
+}
+
+pub fn Cells.new(node_count: Size) -> Cells {
+  var queue = Deque<NodeId>()
+  for node in 0..node_count { queue.push_back(node) }
+  Cells {
+    cells: List.filled(node_count, Cell {}),
+    indexes: Map(),
+    queue,
+    is_queued: List.filled(node_count, true),
+  }
+}
+
+pub fn Cells.next_queued(edit self) -> NodeId? {
+  node = try @queue.pop_front()
+  @is_queued[node] = false
+  node
+}
+
+fn Cells.index(edit self, place: Place) -> Size {
+  if place is :node(node) { return node }
+  if @indexes.get(place) is some(index) { return index }
+  @indexes[place] = @cells.size
+  @cells.push(Cell {})
+  @cells.size - 1
+}
+
+// Returns the values so far, and queues `reader` when there are more.
+pub fn Cells.watch(edit self, place: Place, reader: NodeId) -> List<Value> {
+  index = @index(place)
+  _ = @cells[index].readers.add(reader)
+  @cells[index].values.keys()
+}
+
+pub fn Cells.values_of(self, node: NodeId) -> read Set<Value> { @cells[node].values }
+
+pub fn Cells.add(edit self, place: Place, values: [Value]) {
+  index = @index(place)
+  edit cell = @cells[index]
+  size_before = cell.values.size
+  cell.values.extend(values)
+  if cell.values.size == size_before { return }
+
+  for reader in cell.readers {
+    if not replace(edit @is_queued[reader], true) { @queue.push_back(reader) }
+  }
+}

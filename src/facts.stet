@@ -1,0 +1,154 @@
+// Works out what each expression may be, and from that what each call and each `await` may do. It
+// follows values through variables, arguments, results and imports, and ignores the order in which
+// statements run. So a name stands for everything that's ever assigned to it.
+part facts/calls, facts/names
+
+import ./cells { Cells, Place, Value }
+import ./library { Doubt }
+import ./modules { ModuleId, Modules }
+import ./program { Program }
+import ./syntax { Argument, Constant, NodeId, Operator, ScopeId, Target }
+import ./variables { Variables }
+
+// How a run of a function ends.
+pub type Ending = returned | raised | yielded
+
+// One of the things that running a node may do. A node with no effects just carries on.
+pub type Effect =
+  | carries_on
+  | may_raise
+  | runs(function: ScopeId, until: Ending)
+  | pauses
+  | may_pause(Doubt)
+  | blocks(library.Name)
+
+pub type Facts {
+  cells: Cells,
+  effects: Map<NodeId, Set<Effect>> = Map(),
+  called: Set<ScopeId> = Set(),
+}
+
+pub fn Facts.of(program: Program) -> Facts {
+  var solver = Solver {
+    program,
+    variables: Variables.of(program),
+    modules: Modules.of(program),
+    facts: Facts { cells: Cells.new(program.nodes.size) },
+  }
+
+  solver.settle()
+
+  // A function that no given code calls is there for other code, which could pass it anything.
+  for id in 0..program.scopes.size {
+    if not solver.facts.called.has(id) { solver.escape([:function(id)]) }
+  }
+
+  solver.settle()
+
+  for id in 0..program.nodes.size {
+    if solver.facts.values(id).is_empty() { solver.facts.cells.add(:node(id), [:unknown]) }
+  }
+
+  solver.settle()
+  take solver.facts
+}
+
+pub fn Facts.values(self, node: NodeId) -> read Set<Value> { @cells.values_of(node) }
+
+pub fn Facts.effects_of(self, node: NodeId) -> List<Effect> { @effects.get(node)?.keys() else [] }
+
+// `node` is the one that's being evaluated.
+type Solver {
+  program: read Program,
+  variables: Variables,
+  modules: Modules,
+  facts: Facts,
+  node: NodeId = 0,
+}
+
+fn Solver.settle(edit self) {
+  while @facts.cells.next_queued() is some(node) {
+    @node = node
+    @evaluate()
+  }
+}
+
+fn Solver.watch(edit self, place: Place) -> List<Value> { @facts.cells.watch(place, @node) }
+
+fn Solver.values(edit self, node: NodeId) -> List<Value> { @watch(:node(node)) }
+
+fn Solver.store(edit self, place: Place, values: [Value]) { @facts.cells.add(place, values) }
+
+// Adds to the values of the current node.
+fn Solver.give(edit self, values: [Value]) { @store(:node(@node), values) }
+
+fn Solver.add_effect(edit self, effect: Effect) {
+  _ = @facts.effects.get_or_insert(@node, Set()).add(effect)
+}
+
+fn Solver.scope(self) -> ScopeId { @program.nodes[@node].scope }
+
+fn Solver.evaluate(edit self) {
+  match @program.nodes[@node].shape {
+    :constant(constant) => @give([value_of(constant)])
+    :variable(name) => @give(@read_variable(name))
+    :attribute(owner, name) => for value in @values(owner) { @give(@member(value, name)) }
+    :operation(operator, operands) => @operate(operator, operands)
+    :negation(_) => @give([:number])
+    :call(callee, arguments) => for value in @values(callee) { @call(value, arguments) }
+    :decorate(decorator, decorated) => @decorate(decorator, decorated)
+    :awaiting(operand) => @await_values(operand)
+    :define(defined) => @define_function(defined)
+    :imported(dots, path) => @import_module(dots, path)
+    :import_all(source) => @store(:star_imports(@scope()), @values(source))
+    :again(original) => @give(@values(original))
+    :assign(target, value) => @assign(target, @values(value))
+    :block(parts) => if parts.last() is some(last) { @give(@values(last)) }
+    :branch(_, if_true, if_false) => @give(@values(if_true) + @values(if_false))
+    :short_circuit(_, operands) => for operand in operands { @give(@values(operand)) }
+    :jump(:returning, value) => @store(:result(@scope()), @values(value))
+    else => @give([:unknown])
+  }
+}
+
+fn value_of(constant: Constant) -> Value {
+  match constant {
+    :nothing => :nothing
+    :integer(0) | :number(true) => :zero
+    :integer(value) if value > 0 => :positive
+    :integer(_) | :number(false) => :number
+    :text(is_empty) => :text(is_empty)
+  }
+}
+
+// Arithmetic on plain numbers is taken not to raise, unless it may divide by zero.
+fn Solver.operate(edit self, operator: Operator, operands: [NodeId]) {
+  if operator is :harmless { return @give([:unknown]) }
+
+  for position, operand in operands {
+    for value in @values(operand) {
+      is_number = value is :zero | :positive | :number
+      may_be_zero_divisor = operator is :division and position > 0 and value is not :positive
+      if not is_number or may_be_zero_divisor { @add_effect(:may_raise) }
+      @give([if is_number { :number } else { :unknown }])
+    }
+  }
+}
+
+fn Solver.assign(edit self, target: Target, values: [Value]) {
+  @give(values)
+  match target {
+    :variable(name) => @store(:variable(@variables.owner(@program, @scope(), name), name), values)
+    :attribute(owner, name) => for each in @values(owner) { @set_member(each, name, values) }
+    :item(_, _) => @escape(values)
+  }
+}
+
+// Records that code which wasn't given has these values, and may do anything with them.
+fn Solver.escape(edit self, values: [Value]) {
+  for value in values {
+    if value is :function(_) { @store(:escaped(value), [:unknown]) }
+  }
+}
+
+fn Solver.has_escaped(edit self, value: Value) -> Bool { not @watch(:escaped(value)).is_empty() }

@@ -1,0 +1,93 @@
+import ./samples { program_of }
+
+// Lists what the line that ends with `# ?` may do, apart from carrying on and raising.
+fn marked_effects(program: Program) -> Text {
+  facts = Facts.of(program)
+  var found = Set<Text>()
+  for id, node in program.nodes {
+    if not program.file_of(node.scope).lines[node.line - 1].ends_with("# ?") { continue }
+    for effect in facts.effects_of(id) {
+      _ = found.add(match effect {
+        :runs(function, _) => "runs line {program.scopes[function].line}"
+        :pauses => "pauses"
+        :may_pause(doubt) => doubt.name
+        :blocks(name) => name.text()
+        :carries_on | :may_raise => continue
+      })
+    }
+  }
+
+  found.keys().sorted().join(", ")
+}
+
+fn effects(source: Str) -> Text { marked_effects(program_of(source)) }
+
+fn awaiting(expression: Str) -> Text {
+  effects("async def helper(): pass\nasync def main(other):\n  await {expression}  # ?")
+}
+
+test "a library call is known under any of its names" {
+  expect effects("import utime as t\nt.sleep_ms(5)  # ?") == "time.sleep_ms"
+  expect effects("from time import sleep as nap\nnap(5)  # ?") == "time.sleep"
+  expect effects("from time import *\nsleep(5)  # ?") == "time.sleep"
+  expect effects("import urllib.request\nurllib.request.urlopen(x)  # ?")
+    == "urllib.request.urlopen"
+  expect effects("import dht\nsensor = dht.DHT22(4)\nsensor.measure()  # ?")
+    == "dht.DHT22().measure"
+  expect effects("input()  # ?") == "input"
+}
+
+test "a name of her own isn't mistaken for a library's" {
+  expect effects("def input(): pass\ninput()  # ?") == "runs line 1"
+  expect effects("def f(time):\n  time.sleep(1)  # ?") == ""
+}
+
+test "a function is followed through arguments, defaults and results" {
+  expect effects("def f(a, b):\n  b()  # ?\nf(input, b=time.sleep)") == "time.sleep"
+  expect effects("def f(b=time.sleep):\n  b()  # ?\nf(input)") == "input, time.sleep"
+  expect effects("def f(): return time.sleep\ng = f()\ng()  # ?") == "time.sleep"
+}
+
+test "an async function runs when it's awaited, and not when it's called" {
+  expect effects("async def helper(): pass\nhelper()  # ?") == ""
+  expect awaiting("helper()") == "runs line 1"
+}
+
+test "only some waits are sure to pause" {
+  expect awaiting("asyncio.sleep(0)") == "pauses"
+  expect awaiting("asyncio.to_thread(time.sleep, 1)") == "pauses"
+  expect awaiting("asyncio.create_task(helper())") == "pauses"
+  expect awaiting("(task := asyncio.create_task(helper()))") == "tasks_done"
+  expect awaiting("asyncio.gather(helper(), other)") == "pauses"
+  expect awaiting("asyncio.gather(*other)") == "tasks_done"
+  expect awaiting("asyncio.gather()") == "tasks_done"
+  expect awaiting("asyncio.wait_for(helper(), 5)") == "runs line 1"
+  expect awaiting("asyncio.Event().wait()") == "event_set"
+  expect awaiting("other.publish()") == "unseen"
+  expect awaiting("(other if x else asyncio.sleep(1))") == "pauses, unseen"
+  expect awaiting("(undefined if x else asyncio.sleep(1))") == "pauses, unseen"
+}
+
+test "a decorator's wrapper runs, and other decorators leave a function alone" {
+  wrapped = "def retry(f):\n  def wrapper(): f()\n  return wrapper\n@retry\ndef g(): pass\ng()  # ?"
+  expect effects(wrapped) == "runs line 2"
+  listed = "def task(f): return f\n@task\ndef a(): pass\n@task\ndef b(): pass\nb()  # ?"
+  expect effects(listed) == "runs line 5"
+  expect effects("@micropython.native\ndef f(): pass\nf()  # ?") == "runs line 2"
+}
+
+test "a function is followed into another file" {
+  var program = Program.new()
+  program.add_file(
+    "main.py",
+    each(
+      "import parts.pump\nparts.pump.pulse()  # ?",
+      "from parts import pump as p\np.pulse()  # ?",
+      "from parts import *\npulse()  # ?",
+    ),
+  )
+
+  program.add_file("parts/__init__.py", "from .pump import *")
+  program.add_file("parts/pump.py", "from . import *\n\ndef pulse(): pass")
+  expect marked_effects(program) == "runs line 3"
+}

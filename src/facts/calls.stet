@@ -1,0 +1,172 @@
+// Functions, calls and `await`.
+part of facts
+
+fn Solver.define_function(edit self, function: ScopeId) {
+  @give([:function(function)])
+  has_escaped = @has_escaped(:function(function))
+  if has_escaped { @escape(@watch(:result(function))) }
+
+  for position, parameter in @program.scopes[function].parameters {
+    if parameter.default is some(default) { @pass(function, position, @values(default)) }
+    if has_escaped or parameter.kind is :variadic { @pass(function, position, [:unknown]) }
+  }
+}
+
+fn Solver.pass(edit self, function: ScopeId, position: Size, values: [Value]) {
+  @store(:variable(function, @program.scopes[function].parameters[position].name), values)
+}
+
+fn Solver.call(edit self, callee: Value, arguments: [Argument]) {
+  match callee {
+    :function(function) => {
+      @pass_arguments(function, arguments, 0)
+      @give(@invoke(function))
+    }
+    :library(name) => @call_library(name, arguments)
+    :nothing | :zero | :positive | :number | :text(_) => {}
+    else => {
+      @call_outside(arguments)
+      @give([:unknown])
+    }
+  }
+}
+
+// `first` is the position of the parameter that takes the first argument.
+fn Solver.pass_arguments(edit self, function: ScopeId, arguments: [Argument], first: Size) {
+  parameters = @program.scopes[function].parameters
+  var next = first, is_spread = false
+  for argument in arguments {
+    values = @values(argument.value)
+    is_spread = is_spread or @program.nodes[argument.value].shape is :spread(_)
+    if argument.keyword is some(keyword) {
+      named = parameters.find_where(each => each.name == keyword and each.kind is not :variadic)
+      if named is some(position) { @pass(function, position, values) } else { @escape(values) }
+    } else if is_spread {
+      // After a `*x`, an argument could land on any of the parameters that are left.
+      for position in next..parameters.size { @pass(function, position, values) }
+      @escape(values)
+    } else if parameters.get(next)?.kind is some(:positional) {
+      @pass(function, next, values)
+      next += 1
+    } else {
+      @escape(values)
+    }
+  }
+}
+
+// Returns the values of a call. Calling an async function runs none of its code.
+fn Solver.invoke(edit self, function: ScopeId) -> List<Value> {
+  if not @program.scopes[function].is_async { return @run(function) }
+  _ = @facts.called.add(function)
+  @add_effect(:carries_on)
+  [:coroutine(@node, function)]
+}
+
+// Returns the function's results.
+fn Solver.run(edit self, function: ScopeId) -> List<Value> {
+  _ = @facts.called.add(function)
+  @add_effect(:runs(function, :returned))
+  @watch(:result(function))
+}
+
+fn Solver.call_outside(edit self, arguments: [Argument]) {
+  @add_effect(:may_raise)
+  @escape_arguments(arguments)
+}
+
+fn Solver.escape_arguments(edit self, arguments: [Argument]) {
+  for argument in arguments { @escape(@values(argument.value)) }
+}
+
+fn Solver.first_argument(edit self, arguments: [Argument]) -> List<Value> {
+  first = arguments.first() else return [:unknown]
+  @values(first.value)
+}
+
+fn Solver.call_library(edit self, name: library.Name, arguments: [Argument]) {
+  role = name.role() else {
+    @call_outside(arguments)
+    return @give([library_value(name.result())])
+  }
+
+  @add_effect(match role {
+    :blocks => :blocks(name)
+    :converts | :runs_main | :runs_forever => :may_raise
+    else => :carries_on
+  })
+
+  if role is not :harmless | :measures | :converts | :returns_argument | :limits_wait {
+    @escape_arguments(arguments)
+  }
+
+  @give(match role {
+    :pauses => [:wait(@node, none)]
+    :may_pause(doubt) => [:wait(@node, doubt)]
+    :limits_wait => @first_argument(arguments).map(value => @limited(value))
+    :gathers => @gathered(arguments)
+    :starts_task => [:task(@node)]
+    :gets_loop => [library_value(library.find("asyncio.Loop()"))]
+    :measures | :converts => [:number]
+    :returns_argument => @first_argument(arguments)
+    else => [library_value(name.result())]
+  })
+}
+
+// Since Python 3.12, `wait_for` runs its argument in the same task, and adds no pause of its own.
+fn Solver.limited(self, awaitable: Value) -> Value {
+  match awaitable {
+    :coroutine(_, function) => :coroutine(@node, function)
+    :wait(_, doubt) => :wait(@node, doubt)
+    :task(_) => :wait(@node, :tasks_done)
+    else => :wait(@node, :unseen)
+  }
+}
+
+// `gather` makes a task of each coroutine, and a new task can't finish until its creator pauses.
+fn Solver.gathered(edit self, arguments: [Argument]) -> List<Value> {
+  has_first =
+    arguments.first() is some(first) and @program.nodes[first.value].shape is not :spread(_)
+  @first_argument(arguments).map(value => {
+    is_new = has_first and value is :coroutine(_, _) | :wait(_, _)
+    Value.wait(@node, if is_new { none } else { :tasks_done })
+  })
+}
+
+// A decorator that wasn't given is taken to leave the function as it is.
+fn Solver.decorate(edit self, decorator: NodeId, decorated: NodeId) {
+  originals = @values(decorated)
+  for value in @values(decorator) {
+    if value is :function(function)
+        and @program.scopes[function].parameters.first() is some(first) {
+      @pass_arguments(function, [Argument { keyword: none, value: decorated }], 0)
+
+      // One that returns its argument mustn't mix up all the functions that it decorates.
+      passed = Set.of(@watch(:variable(function, first.name)))
+      for result in @invoke(function) {
+        if passed.has(result) or result is :unknown { @give(originals) } else { @give([result]) }
+      }
+    } else {
+      @escape(originals)
+      @give(originals)
+    }
+  }
+}
+
+fn Solver.await_values(edit self, operand: NodeId) {
+  for value in @values(operand) {
+    match value {
+      :coroutine(_, function) => @give(@run(function))
+      :wait(_, doubt) => @wait(doubt)
+      :task(site) => @wait(if site == operand { none } else { :tasks_done })
+
+      // These can't be awaited.
+      :nothing | :zero | :positive | :number | :text(_) | :function(_) => {}
+      else => @wait(:unseen)
+    }
+  }
+}
+
+fn Solver.wait(edit self, doubt: Doubt?) {
+  @add_effect(if doubt is some(reason) { :may_pause(reason) } else { :pauses })
+  @give([:unknown])
+}

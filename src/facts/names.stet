@@ -1,0 +1,83 @@
+// Variables, imports and attributes.
+part of facts
+
+fn Solver.read_variable(edit self, name: Str) -> List<Value> {
+  owner = @variables.owner(@program, @scope(), name)
+  if @program.scopes[owner].kind is not :module { return @watch(:variable(owner, name)) }
+
+  values = @read_global(owner, name)
+  if @variables.is_bound_in(owner, name) { return values }
+  builtin = library.find("builtins.{name}") else return values
+  values + [:library(builtin)]
+}
+
+// Follows `from other import *` too, as far as it leads.
+fn Solver.read_global(edit self, module: ScopeId, name: Str) -> List<Value> {
+  var values = List<Value>(), modules: List<ScopeId> = [module], done = 0
+  while modules.get(done) is some(scope) {
+    done += 1
+    values.append(@watch(:variable(scope, name)))
+    for source in @watch(:star_imports(scope)) {
+      if source is :module(id) and @modules.scope(id) is some(other) { modules.push_unique(other) }
+      if source is :library(known) and known.member(name) is some(found) {
+        values.push(:library(found))
+      }
+    }
+  }
+
+  values
+}
+
+fn Solver.import_module(edit self, dots: Size, path: [Text]) {
+  @add_effect(:may_raise)
+  importer = @program.file_of(@scope()).module
+  if dots > 0 {
+    return @give([@submodule(@modules.above(importer, dots), path)])
+  }
+
+  if @modules.find(importer, path[0]) is some(top) { return @give([@submodule(top, path[1..])]) }
+  var known = library.find_module(path[0])
+  for name in path[1..] { known = known?.member(name) }
+  @give([library_value(known)])
+}
+
+fn Solver.submodule(self, top: ModuleId?, path: [Text]) -> Value {
+  var module = top else return :unknown
+  for name in path { module = @modules.child(module, name) else return :unknown }
+  :module(module)
+}
+
+fn library_value(name: library.Name?) -> Value {
+  if name is some(known) { :library(known) } else { :unknown }
+}
+
+fn Solver.member(edit self, owner: Value, name: Str) -> List<Value> {
+  match owner {
+    :module(id) => {
+      var values = if @modules.scope(id) is some(scope) { @read_global(scope, name) } else { [] }
+      if @modules.child(id, name) is some(child) { values.push(:module(child)) }
+      values
+    }
+    :library(known) => [library_value(known.member(name))]
+
+    // A variable often starts as None, and is given its object before it's used.
+    :nothing => []
+    else => {
+      // Reading a sensor's property can raise.
+      @add_effect(:may_raise)
+      @escape([owner])
+      [:unknown]
+    }
+  }
+}
+
+fn Solver.set_member(edit self, owner: Value, name: Str, values: [Value]) {
+  match owner {
+    :module(id) => if @modules.scope(id) is some(scope) { @store(:variable(scope, name), values) }
+    :nothing => {}
+    else => {
+      @add_effect(:may_raise)
+      @escape(values)
+    }
+  }
+}
