@@ -116,7 +116,7 @@ class Translator:
         return self.add(Shape.block(list(parts)))
 
     def suite(self, statements):
-        return self.block(*self.visit_all(statements))
+        return self.add(Shape.suite(self.visit_all(statements)))
 
     def again(self, original):
         return self.add(Shape.again(original))
@@ -193,9 +193,10 @@ class Translator:
     def function(self, kind, name, is_async, arguments, statements):
         parameters = self.parameters(arguments)
         self.open_scope(kind, name, is_async, parameters)
-        if not isinstance(statements[-1], ast.Return):
-            statements = [*statements, ast.Return(None, lineno=statements[-1].end_lineno)]
-        defined = self.close_scope(self.suite_in(statements, is_in_loop=False))
+        body = self.suite_in(statements, is_in_loop=False)
+        if not isinstance(statements[-1], (ast.Return, ast.Raise)):
+            body = self.block(body, self.jump(Jump.returning))
+        defined = self.close_scope(body)
         defaults = [parameter.default for parameter in parameters if parameter.default is not None]
         return self.block(*defaults, self.add(Shape.define(defined)))
 
@@ -295,13 +296,13 @@ class Translator:
 
     def visit_Match(self, node):
         subject = self.visit(node.subject)
-        cases = []
+        captures, cases = [], []
         for case in node.cases:
             self.line = case.pattern.lineno
             names = [getattr(part, "name", None) or getattr(part, "rest", None) for part in ast.walk(case.pattern)]
             always_matches = isinstance(case.pattern, ast.MatchAs) and case.pattern.pattern is None
             matches = self.add(Shape.constant(Constant.integer(1))) if always_matches else self.unknown()
-            matches = self.block(*[self.bind(name, self.unknown()) for name in names if name], matches)
+            captures += [self.bind(name, self.unknown()) for name in names if name]
             condition = self.add(Shape.short_circuit(True, [matches, *self.visit_all([case.guard])]))
             cases.append((self.line, condition, self.suite(case.body)))
 
@@ -309,7 +310,7 @@ class Translator:
         for self.line, condition, body in reversed(cases):
             rest = self.add(Shape.branch(condition, body, rest))
         self.line = node.lineno
-        return self.block(subject, rest)
+        return self.block(subject, *captures, rest)
 
     def visit_While(self, node):
         condition, body = self.visit(node.test), self.suite_in(node.body, is_in_loop=True)

@@ -31,6 +31,7 @@ pub type Shape =
   | leave(manager: NodeId, is_async: Bool)
   | assign(target: Target, value: NodeId)
   | block(parts: List<NodeId>)  // has the value of its last part
+  | suite(statements: List<NodeId>)
   | branch(condition: NodeId, if_true: NodeId, if_false: NodeId)
   | negation(operand: NodeId)
   | short_circuit(is_and: Bool, operands: List<NodeId>)

@@ -1,0 +1,271 @@
+// Turns the program into one graph of steps, with a label on each that says what it stands for.
+// Every test that isn't a constant may go either way.
+part flow/exceptions
+
+import ./circuits { Span }
+import ./facts { Effect, Ending, Facts }
+import ./program { Program }
+import ./search { Gate, Step, StepId }
+import ./syntax { ForLoop, Handler, Jump, NodeId, ScopeId }
+
+pub type Event =
+  | silent  // only joins or divides routes
+  | statement
+  | tested(Bool)
+  | does(Effect)
+  | raises
+  | caught
+  | out_of_items
+
+// A routine is a function, or the top level of a module.
+pub data Label { routine: ScopeId, node: NodeId, line: Size, event: Event }
+
+// A loop in a `finally` is listed once for each way of getting there.
+pub data Loop { routine: ScopeId, node: NodeId, span: Span }
+
+// `steps` and `labels` have the same indexes.
+pub data Flow { steps: List<Step>, labels: List<Label>, entries: List<StepId>, loops: List<Loop> }
+
+// The graph begins with an entry and an exit for each Ending, for every scope in turn.
+const ends_per_scope = 1 + Ending.all.size
+
+fn entry_of(routine: ScopeId) -> StepId { routine * ends_per_scope }
+
+pub fn exit_of(routine: ScopeId, ending: Ending) -> StepId { entry_of(routine) + 1 + Int(ending) }
+
+pub fn Flow.of(program: Program, facts: Facts) -> Flow {
+  var flow = Flow { steps: [], labels: [], entries: [], loops: [] }
+  for routine, scope in program.scopes {
+    label = Label { routine, node: scope.body, line: scope.line, event: :silent }
+    flow.entries.push(entry_of(routine))
+    flow.steps.grow_by(ends_per_scope, Step { gate: :open, next: [] })
+    flow.labels.grow_by(ends_per_scope, label)
+  }
+
+  var builder = Builder { program, facts, flow }
+  for routine, scope in program.scopes {
+    if scope.kind is not :class_body | :comprehension { builder.add_routine(routine) }
+  }
+
+  take builder.flow
+}
+
+data PendingJump { kind: Jump, from: StepId }
+
+// `at` is the step that the next one follows, and is none in code that can't run. `jumps` are
+// waiting for the end of the statement that they lead to.
+type Builder {
+  program: read Program,
+  facts: read Facts,
+  flow: Flow,
+  routine: ScopeId = 0,
+  at: StepId? = none,
+  jumps: List<PendingJump> = [],
+}
+
+fn Builder.add_routine(edit self, routine: ScopeId) {
+  @routine = routine
+  @at = entry_of(routine)
+  @add(@program.scopes[routine].body)
+  for from in @take_jumps(0, :returning) { @link(from, exit_of(routine, :returned)) }
+  for from in @take_jumps(0, :raising) { @link(from, exit_of(routine, :raised)) }
+}
+
+fn Builder.link(edit self, from: StepId?, to: StepId) {
+  if from is some(step) { @flow.steps[step].next.push(to) }
+}
+
+// Adds a step that nothing leads to yet, and continues from there.
+fn Builder.begin(edit self, node: NodeId, event: Event, gate: Gate = :open) -> StepId {
+  step = @flow.steps.size
+  @flow.steps.push(Step { gate, next: [] })
+  @flow.labels.push(Label { routine: @routine, node, line: @program.nodes[node].line, event })
+  @at = step
+  step
+}
+
+fn Builder.step(edit self, node: NodeId, event: Event, gate: Gate = :open) {
+  from = @at else return
+  step = @begin(node, event, gate)
+  @link(from, step)
+}
+
+// Continues from all of `ends`.
+fn Builder.join(edit self, node: NodeId, ends: [StepId?], event: Event = :silent) {
+  @at = none
+  if ends.all(end => end is none) { return }
+  step = @begin(node, event)
+  for end in ends { @link(end, step) }
+}
+
+fn Builder.jump(edit self, kind: Jump) {
+  if @at.take() is some(from) { @jumps.push(PendingJump { kind, from }) }
+}
+
+// Removes the jumps of one kind that were added since there were `mark` of them.
+fn Builder.take_jumps(edit self, mark: Size, kind: Jump) -> List<StepId?> {
+  var taken = List<StepId?>()
+  for jump in @jumps.split_off(mark) {
+    if jump.kind == kind { taken.push(jump.from) } else { @jumps.push(jump) }
+  }
+
+  taken
+}
+
+fn Builder.add_all(edit self, nodes: [NodeId]) {
+  for node in nodes { @add(node) }
+}
+
+fn Builder.add(edit self, node: NodeId) {
+  if @at is none { return }
+
+  match @program.nodes[node].shape {
+    :constant(_) | :variable(_) | :imported(_, _) | :again(_) => {}
+    :attribute(part, _) | :spread(part) | :import_all(part) | :negation(part) => @add(part)
+    :awaiting(part) | :yielding(part) | :comprehension(part, _) => @add(part)
+    :iterator(part, _) | :next_item(part, _) | :enter(part, _) | :leave(part, _) => @add(part)
+    :item(first, second) | :decorate(first, second) => @add_all([first, second])
+    :block(parts) | :collection(parts, _) | :operation(_, parts) => @add_all(parts)
+    :call(callee, arguments) => {
+      @add(callee)
+      for argument in arguments { @add(argument.value) }
+    }
+    :assign(target, value) => @add_all(match target {
+      :variable(_) => [value]
+      :attribute(owner, _) => [value, owner]
+      :item(owner, key) => [value, owner, key]
+    })
+    :define(defined) => if @program.scopes[defined].kind is :class_body {
+      @add(@program.scopes[defined].body)
+    }
+    :suite(statements) => for statement in statements {
+      is_docstring = @program.nodes[statement].shape is :constant(_)
+      if not is_docstring { @step(statement, :statement) }
+      @add(statement)
+    }
+    :branch(condition, if_true, if_false) => @add_branch(node, condition, if_true, if_false)
+    :short_circuit(_, _) => {
+      (when_true, when_false) = @add_condition(node)
+      @join(node, [when_true, when_false])
+    }
+    :while_loop(condition, body, otherwise) => @add_while(node, condition, body, otherwise)
+    :for_loop(header) => @add_for(node, header)
+    :try_except(body, handlers, otherwise) => @add_try(node, body, handlers, otherwise)
+    :try_finally(body, cleanup) | :with_body(body, cleanup) => @add_cleanup(node, body, cleanup)
+    :jump(kind, value) => {
+      @add(value)
+      if kind is :raising { @step(node, :raises) }
+      @jump(kind)
+    }
+  }
+
+  @add_effects(node)
+}
+
+// Adds a route for each thing that the node may do.
+fn Builder.add_effects(edit self, node: NodeId) {
+  effects = @facts.effects_of(node)
+  if effects.is_empty() { return }
+
+  start = @at
+  var ends = List<StepId?>()
+  for effect in effects {
+    @at = start
+    @add_failure(node, effect)
+    @at = start
+    @step(node, :does(effect), gate_of(effect))
+    ends.push(@at)
+  }
+
+  if ends.size > 1 { @join(node, ends) }
+}
+
+fn gate_of(effect: Effect) -> Gate {
+  match effect {
+    :pauses => :pause
+    :runs(function, ending) => :helper(exit_of(function, ending))
+    :carries_on | :may_raise | :may_pause(_) | :blocks(_) => :open
+  }
+}
+
+// Returns where the code continues if the condition is true, and where if it's false.
+fn Builder.add_condition(edit self, node: NodeId) -> (StepId?, StepId?) {
+  match @program.nodes[node].shape {
+    :constant(:nothing | :integer(0) | :number(true) | :text(true)) => (none, @at)
+    :constant(_) => (@at, none)
+    :negation(operand) => {
+      (when_true, when_false) = @add_condition(operand)
+      (when_false, when_true)
+    }
+    :short_circuit(is_and, operands) => {
+      var cut_short = List<StepId?>()
+      for operand in operands {
+        (when_true, when_false) = @add_condition(operand)
+        cut_short.push(if is_and { when_false } else { when_true })
+        @at = if is_and { when_true } else { when_false }
+      }
+
+      after_all = @at
+      @join(node, cut_short)
+      if is_and { (after_all, @at) } else { (@at, after_all) }
+    }
+    else => {
+      @add(node)
+      (@at, @at)
+    }
+  }
+}
+
+fn Builder.add_branch(
+  edit self,
+  node: NodeId,
+  condition: NodeId,
+  if_true: NodeId,
+  if_false: NodeId,
+) {
+  (when_true, when_false) = @add_condition(condition)
+  @join(node, [when_true], :tested(true))
+  @add(if_true)
+  after_true = @at
+  @join(node, [when_false], :tested(false))
+  @add(if_false)
+  @join(node, [after_true, @at])
+}
+
+fn Builder.add_while(edit self, node: NodeId, condition: NodeId, body: NodeId, otherwise: NodeId) {
+  mark = @jumps.size
+  @step(node, :statement)
+  top = @at else return
+  (when_true, when_false) = @add_condition(condition)
+  @join(node, [when_true], if when_false is none { :silent } else { :tested(true) })
+  @add(body)
+  breaks = @close_loop(node, top, mark)
+
+  @join(node, [when_false], :tested(false))
+  @add(otherwise)
+  @join(node, breaks + [@at])
+}
+
+fn Builder.add_for(edit self, node: NodeId, header: ForLoop) {
+  @add(header.source)
+  start = @at
+  mark = @jumps.size
+  @step(node, :statement)
+  top = @at else return
+  @add(header.advance)
+  @add(header.body)
+  breaks = @close_loop(node, top, mark)
+
+  @join(node, [start, @at], :out_of_items)
+  @add(header.otherwise)
+  @join(node, breaks + [@at])
+}
+
+// Leads the end of the body and each `continue` back to the top. Returns the breaks.
+fn Builder.close_loop(edit self, node: NodeId, top: StepId, mark: Size) -> List<StepId?> {
+  continues = @take_jumps(mark, :continuing)
+  @join(node, continues + [@at])
+  @link(@at, top)
+  @flow.loops.push(Loop { routine: @routine, node, span: Span { top, end: @flow.steps.size } })
+  @take_jumps(mark, :breaking)
+}

@@ -1,0 +1,76 @@
+import ./circuits
+import ./samples { program_of }
+import ./search { Reached }
+
+const helpers = """
+  async def always(): await asyncio.sleep(1)
+  async def never(): pass
+  async def risky():
+    sensor.read()
+    await always()
+
+  """
+
+// Whether a task can go around `while True:` with this body, where `|` ends a line.
+fn spins(body: Str) -> Bool {
+  program = program_of("{helpers}async def task():\n while True:\n  {body.replace("|", "\n  ")}")
+  flow = Flow.of(program, Facts.of(program))
+  outermost = flow.loops.last() else panic("there's a loop")
+  circuits.find(flow.steps, Reached.from(flow.entries, flow.steps), outermost.span) is not none
+}
+
+test "only a wait that's sure to pause ends a circuit" {
+  expect not spins("await asyncio.sleep(0)") and not spins("await always()")
+  expect spins(each("pass", "await never()", "always()", "await other()", "time.sleep(1)"))
+}
+
+test "every branch has to pause" {
+  expect spins("if x: await always()")
+  expect not spins("if x: await always()|else: await always()")
+  expect spins("if x: continue|await always()")
+  expect not spins("if x: break|await always()") and not spins("if x: return|await always()")
+  expect spins("match x:| case 1: await always()")
+  expect not spins("match x:| case 1: await always()| case _: await always()")
+}
+
+test "a constant test goes only one way" {
+  expect not spins("if 1: await always()") and spins("if False: await always()")
+  expect not spins("while True: pass") and not spins("assert False")
+}
+
+test "an await may be cut short" {
+  expect spins(each("x and await always()", "x or await always()", "1 < x < await always()"))
+  expect spins("y = await always() if x else 0") and spins("[await always() for _ in x]")
+  expect not spins("await always() or x")
+  expect not spins("if x and await always(): pass|else: await always()")
+  expect not spins("if not (x and await always()): await always()")
+}
+
+test "an inner loop may not run at all" {
+  expect spins("while x: await always()") and spins("for _ in x: await always()")
+  expect not spins("while x: pass|else: await always()")
+  expect spins("while x: break|else: await always()")
+  expect not spins("while True:| await always()| if x: break")
+}
+
+test "an exception can skip the pause" {
+  expect spins("try:| sensor.read()| await always()|except OSError: pass")
+  expect spins("try: await risky()|except OSError: pass")
+  expect spins("try: await asyncio.sleep(1 / x)|except ZeroDivisionError: pass")
+  expect not spins("try: await risky()|except OSError: await always()")
+  expect not spins("try:| await always()| sensor.read()|except OSError: pass")
+  expect not spins("try:| print(1)| await asyncio.sleep(5 * 60)|except OSError: pass")
+  expect not spins("await risky()")
+}
+
+test "an exception passes a handler that may not catch it" {
+  expect spins("try:| try: await risky()| except KeyError: await always()|except: pass")
+  expect not spins("try:| try: await risky()| except Exception: await always()|except: pass")
+  expect spins("try:| try: pass| except: await always()| else: await risky()|except: pass")
+}
+
+test "a finally runs on every way out" {
+  expect not spins("try: continue|finally: await always()")
+  expect spins("try: return|finally: continue")
+  expect not spins("try:| if x: break| await always()|finally: pass")
+}

@@ -1,0 +1,68 @@
+// Routes that an exception takes. One that's raised after a pause can't be on a pause-free route,
+// so it has no steps, and every handler is added whether or not anything leads to it.
+part of flow
+
+fn Builder.add_failure(edit self, node: NodeId, effect: Effect) {
+  match effect {
+    :carries_on | :pauses => return
+    :may_raise | :may_pause(_) | :blocks(_) => @step(node, :raises)
+    :runs(function, _) => {
+      failure = Effect.runs(function, :raised)
+      @step(node, :does(failure), gate_of(failure))
+    }
+  }
+
+  @jump(:raising)
+}
+
+// Exceptions aren't told apart, so any handler may catch any of them.
+fn Builder.add_try(edit self, node: NodeId, body: NodeId, handlers: [Handler], otherwise: NodeId) {
+  mark = @jumps.size
+  @add(body)
+  raises = @take_jumps(mark, :raising)
+  @add(otherwise)
+  var ends: List<StepId?> = [@at]
+
+  raised = @begin(node, :silent)
+  for from in raises { @link(from, raised) }
+  for handler in handlers {
+    caught = @begin(node, :caught)
+    @flow.labels[caught].line = handler.line
+    @link(raised, caught)
+    @add_all(handler.classes)
+    @add(handler.body)
+    ends.push(@at)
+  }
+
+  if not handlers.any(handler => @catches_everything(handler)) {
+    @at = raised
+    @jump(:raising)
+  }
+
+  @join(node, ends)
+}
+
+fn Builder.catches_everything(self, handler: Handler) -> Bool {
+  handler.classes.is_empty() or handler.classes.any(class => {
+    @program.nodes[class].shape is :variable(name) and name is "Exception" | "BaseException"
+  })
+}
+
+// Each way of leaving the body gets its own copy of the cleanup, and then goes on its way.
+fn Builder.add_cleanup(edit self, node: NodeId, body: NodeId, cleanup: NodeId) {
+  mark = @jumps.size
+  @add(body)
+  after_body = @at
+  leaving = Jump.all.map(kind => (kind, @take_jumps(mark, kind)))
+
+  for (kind, jumps) in leaving {
+    if jumps.is_empty() and kind is not :raising { continue }
+    start = @begin(node, :silent)
+    for from in jumps { @link(from, start) }
+    @add(cleanup)
+    @jump(kind)
+  }
+
+  @at = after_body
+  @add(cleanup)
+}
