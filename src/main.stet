@@ -3,10 +3,13 @@
 // Finds the ways in which one of a Python program's cooperative tasks can freeze the others.
 import cli
 import io
+import ./analysis { Analysis }
+import ./findings
+import ./report
 import ./sources
 
 // Finds the ways in which one asyncio task can freeze the others. Each PATH is a Python file or a
-// folder of them.
+// folder of them. Exits with 1 if there are problems, and with 2 if the check couldn't be done.
 data Options { paths: Paths }
 type Paths = List<cli.File> where it.size > 0
 
@@ -20,6 +23,11 @@ fn main() -> u8 {
   for failure in loaded.failures { io.print_error("stallcheck: {failure}") }
   if not loaded.failures.is_empty() { return 2 }
 
-  Console.print("Read {loaded.program.files.size.with_noun("file", "files")}.")
-  0
+  checked = Analysis.of(take loaded.program)
+  found = findings.find_all(checked)
+  io.write_stdout(report.show(checked, found)) catch e {
+    return io.report(2, "stallcheck: the report is incomplete: {e}")
+  }
+
+  if found.any(finding => finding.is_problem()) { 1 } else { 0 }
 }

@@ -1,4 +1,5 @@
 // All the files that are being checked, as one list of nodes and one list of scopes.
+import printf
 import ./syntax { Node, NodeId, Parser, Scope, ScopeId }
 
 pub data SourceFile { name: Text, module: ScopeId, lines: List<Text> }
@@ -15,9 +16,25 @@ pub fn Program.new() -> Program { Program {} }
 pub fn Program.add_file(edit self, name: Str, source: [u8]) {
   var tree = Parser.parse(source, @nodes.size, @scopes.size)
   @file_of_scope.grow_by(tree.scopes.size, @files.size)
-  @files.push(SourceFile { name, module: @scopes.size, lines: take tree.lines })
+  @files.push(SourceFile {
+    name: printf.replace_control_chars(name),
+    module: @scopes.size,
+    lines: take tree.lines,
+  })
+
   @nodes.append(take tree.nodes)
   @scopes.append(take tree.scopes)
 }
 
 pub fn Program.file_of(self, scope: ScopeId) -> read SourceFile { @files[@file_of_scope[scope]] }
+
+// Returns a name such as `Pump.run`.
+pub fn Program.name_of(self, scope: ScopeId) -> Text {
+  var names = List<Str>(), id = scope
+  while @scopes[id].parent is some(parent) {
+    if @scopes[id].kind is not :comprehension { names.push(@scopes[id].name) }
+    id = parent
+  }
+
+  if names.is_empty() { "the top level" } else { names.reversed().join(".") }
+}

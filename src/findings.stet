@@ -1,0 +1,46 @@
+// Decides what to tell the user.
+import ./analysis { Analysis }
+import ./circuits
+import ./search { StepId }
+import ./syntax { NodeId }
+
+pub type Kind = spinning_loop(circuit: List<StepId>) | finite_loop(circuit: List<StepId>)
+
+// `step` is where the trouble is.
+pub data Finding { step: StepId, kind: Kind }
+
+// The rest are notes.
+pub fn Finding.is_problem(self) -> Bool { @kind is not :finite_loop(_) }
+
+// Returns the findings in the order of the files and their lines.
+pub fn find_all(analysis: Analysis) -> List<Finding> {
+  labels = analysis.flow.labels
+  var findings = unpaused_loops(analysis)
+  findings.retain(finding => analysis.in_tasks.has(labels[finding.step].routine))
+
+  // A `finally` has several copies of its steps.
+  var seen = Set<NodeId>()
+  findings.retain(finding => seen.add(labels[finding.step].node))
+  findings.sort_by(finding => {
+    label = labels[finding.step]
+    (analysis.program.file_of(label.routine).module, label.line)
+  })
+
+  findings
+}
+
+fn unpaused_loops(analysis: Analysis) -> List<Finding> {
+  var findings = List<Finding>()
+  for each_loop in analysis.flow.loops {
+    circuit = circuits.find(analysis.flow.steps, analysis.unpaused, each_loop.span) else continue
+    kind = match analysis.program.nodes[each_loop.node].shape {
+      :for_loop(header) if header.form is :statement => Kind.finite_loop(circuit)
+      :for_loop(_) => continue
+      else => :spinning_loop(circuit)
+    }
+
+    findings.push(Finding { step: each_loop.span.top, kind })
+  }
+
+  findings
+}
