@@ -1,10 +1,14 @@
 // Decides what to tell the user.
 import ./analysis { Analysis }
 import ./circuits
+import ./library
 import ./search { StepId }
 import ./syntax { NodeId }
 
-pub type Kind = spinning_loop(circuit: List<StepId>) | finite_loop(circuit: List<StepId>)
+pub type Kind =
+  | blocking_call(library.Name)
+  | spinning_loop(circuit: List<StepId>)
+  | finite_loop(circuit: List<StepId>)
 
 // `step` is where the trouble is.
 pub data Finding { step: StepId, kind: Kind }
@@ -15,7 +19,7 @@ pub fn Finding.is_problem(self) -> Bool { @kind is not :finite_loop(_) }
 // Returns the findings in the order of the files and their lines.
 pub fn find_all(analysis: Analysis) -> List<Finding> {
   labels = analysis.flow.labels
-  var findings = unpaused_loops(analysis)
+  var findings = stalls(analysis)
   findings.retain(finding => analysis.in_tasks.has(labels[finding.step].routine))
 
   // A `finally` has several copies of its steps.
@@ -25,6 +29,22 @@ pub fn find_all(analysis: Analysis) -> List<Finding> {
     label = labels[finding.step]
     (analysis.program.file_of(label.routine).module, label.line)
   })
+
+  findings
+}
+
+// Returns the blocking calls and the loops, whether or not a task runs them.
+pub fn stalls(analysis: Analysis) -> List<Finding> {
+  blocking_calls(analysis) + unpaused_loops(analysis)
+}
+
+fn blocking_calls(analysis: Analysis) -> List<Finding> {
+  var findings = List<Finding>()
+  for step, label in analysis.flow.labels {
+    if label.event is :does(:blocks(name)) {
+      findings.push(Finding { step, kind: :blocking_call(name) })
+    }
+  }
 
   findings
 }

@@ -6,6 +6,7 @@ fn found(source: Str) -> Text {
   find_all(analysis)
     .map(finding => {
       word = match finding.kind {
+        :blocking_call(_) => "blocking"
         :spinning_loop(_) => "loop"
         :finite_loop(_) => "note"
       }
@@ -35,4 +36,38 @@ test "helpers that await each other pause only if one of them must" {
   task = "async def task():\n  while True: await a()\nasync def b(): await a()\n"
   expect found(task + "async def a():\n  if x: await b()") == "loop 2"
   expect found(task + "async def a():\n  if x: await b()\n  else: await asyncio.sleep(0)") == ""
+}
+
+test "a blocking call is reported only where a task can run it" {
+  helper = "def pulse():\n  time.sleep(1)\n  input()\n"
+  expect found(helper + "pulse()") == ""
+  expect found(helper + "async def task(): await asyncio.to_thread(pulse)") == ""
+  expect found(helper + "async def task(): await asyncio.to_thread(pulse())")
+    == "blocking 2, blocking 3"
+  expect found("async def task(): await time.sleep(1)") == "blocking 1"
+}
+
+test "a blocking call is found wherever it's written" {
+  body = each(
+    "f(x=time.sleep(1))",
+    "return [1 for _ in x if time.sleep(1)]",
+    "x[time.sleep(1)] += 1",
+    "print(f'\{time.sleep(1)}')",
+    "(lambda: time.sleep(1))()",
+    "assert x, time.sleep(1)",
+  )
+
+  expect found("async def task(): {body}") == "blocking 1"
+}
+
+test "a blocking call is found in cleanup that only a cancel leads to" {
+  task = "async def task():\n try:\n  while True: await asyncio.sleep(1)\n"
+  expect found(task + " finally: time.sleep(1)") == "blocking 4"
+  expect found(task + " except asyncio.CancelledError: time.sleep(1)") == "blocking 4"
+}
+
+test "no number of direct calls hides a blocking call" {
+  var source = "def helper0(): time.sleep(1); helper499()\n"
+  for depth in 1..500 { source.add("def helper{depth}(): helper{depth - 1}()\n") }
+  expect found(source + "async def task(): helper499()") == "blocking 1"
 }

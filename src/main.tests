@@ -108,3 +108,44 @@ test "a note alone doesn't fail the check" with scenarios {
     expect check("") == CommandResult { stdout: "No problems in 1 file.\n" }
   })
 }
+
+test "a blocking call is shown with the calls that lead to it" with scenarios {
+  with_tool(() => {
+    write_file("lib/pump.py", "import utime\ndef pulse():\n  utime.sleep_ms(500)\n")
+    write_file(
+      "main.py",
+      "import pump\nasync def dose(): pump.pulse()\nasync def water(): await dose()",
+    )
+    result = run_command("main.py lib")
+    expect result.exit_code == 1
+    expect result.stdout.contains("""
+      lib/pump.py:3: blocking: time.sleep_ms holds up every task until it returns
+          main.py:3, in water: async def water(): await dose()
+          main.py:2, in dose: async def dose(): pump.pulse()
+          lib/pump.py:3, in pulse: utime.sleep_ms(500)
+      """)
+  })
+}
+
+test "the report begins with a verdict on each helper" with scenarios {
+  with_tool(() => {
+    expect check("""
+      import asyncio, time
+      async def rest(): await asyncio.sleep(1)
+      async def maybe(x): x and await rest()
+      async def log(): pass
+      def connect(): time.sleep(1)
+      """)
+      == CommandResult {
+        stdout: """
+          main.py:2  rest     always pauses
+          main.py:3  maybe    sometimes pauses
+          main.py:4  log      never pauses
+          main.py:5  connect  blocks everything: time.sleep at main.py:5
+
+          No problems in 1 file.
+
+          """,
+      }
+  })
+}

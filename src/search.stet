@@ -16,6 +16,8 @@ pub type Reached { arrivals: List<Arrival?>, order: List<StepId> }
 
 pub fn Reached.has(self, step: StepId) -> Bool { @arrivals[step] is not none }
 
+pub fn Reached.previous(self, step: StepId) -> StepId? { @arrivals[step]?.previous }
+
 // The steps that were reached, nearest first.
 pub fn Reached.in_order(self) -> [StepId] { @order }
 
@@ -68,7 +70,7 @@ pub fn Reached.route_to(self, goal: StepId) -> List<StepId> {
   require @has(goal)
 
   var route: List<StepId> = [goal], step = goal
-  while @arrivals[step]?.previous is some(previous) {
+  while @previous(step) is some(previous) {
     route.push(previous)
     step = previous
   }

@@ -271,8 +271,18 @@ class Translator:
         return self.assign(node.target, self.visit(node.value)) if node.value else self.block()
 
     def visit_AugAssign(self, node):
-        value = self.add(Shape.operation(operator_of(node.op), self.visit_all([node.target, node.value])))
-        return self.assign(node.target, value)
+        before = self.visit(node.target)
+        after = self.add(Shape.operation(operator_of(node.op), [before, self.visit(node.value)]))
+
+        # The target's own parts run only once.
+        match self.nodes[before - self.first_node].shape:
+            case Shape.attribute(owner, member):
+                return self.add(Shape.assign(Target.attribute(self.again(owner), member), after))
+            case Shape.item(owner, key):
+                return self.add(Shape.assign(Target.item(self.again(owner), self.again(key)), after))
+            case Shape.variable(name):
+                return self.bind(name, after)
+        return after
 
     def visit_NamedExpr(self, node):
         return self.bind(node.target.id, self.visit(node.value), self.scope_outside_comprehensions())
