@@ -23,20 +23,20 @@ pub fn Analysis.of(take program: Program) -> Analysis {
   waits = flow.labels.filter(label => label.event is :does(:pauses | :may_pause(_)))
   unpaused = Reached.from(flow.entries, flow.steps)
   may_pause = calls.above(waits.map(label => label.routine))
-  in_tasks = task_code(program, calls)
+  in_tasks = task_code(program, facts, calls)
   Analysis { program, facts, flow, calls, unpaused, may_pause, in_tasks }
 }
 
-// Any async function may be run by a task. The search starts from as few of them as it can, so that
-// a chain of calls begins at the task itself.
-fn task_code(program: Program, calls: CallGraph) -> Reached {
-  var coroutines = List<ScopeId>()
+// Any async function may be run by a task, and the event loop's callbacks count as tasks. The
+// search starts from as few of them as it can, so that a chain of calls begins at the task itself.
+fn task_code(program: Program, facts: Facts, calls: CallGraph) -> Reached {
+  var starts = List<ScopeId>()
   for id, scope in program.scopes {
-    if scope.is_async { coroutines.push(id) }
+    if scope.is_async or facts.callbacks.has(id) { starts.push(id) }
   }
 
-  outermost = calls.below(coroutines.filter(id => not calls.is_called(id)))
-  calls.below(coroutines.filter(id => not calls.is_called(id) or not outermost.has(id)))
+  outermost = calls.below(starts.filter(id => not calls.is_called(id)))
+  calls.below(starts.filter(id => not calls.is_called(id) or not outermost.has(id)))
 }
 
 // Returns the calls that lead from a task to the routine.

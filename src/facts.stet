@@ -1,7 +1,7 @@
 // Works out what each expression may be, and from that what each call and each `await` may do. It
 // follows values through variables, arguments, results and imports, and ignores the order in which
 // statements run. So a name stands for everything that's ever assigned to it.
-part facts/calls, facts/names
+part facts/calls, facts/names, facts/starting
 
 import ./cells { Cells, Place, Value }
 import ./library { Doubt }
@@ -21,11 +21,19 @@ pub type Effect =
   | pauses
   | may_pause(Doubt)
   | blocks(library.Name)
+  | starts_task
+  | runs_main
+  | runs_forever
 
 pub type Facts {
   cells: Cells,
   effects: Map<NodeId, Set<Effect>> = Map(),
   called: Set<ScopeId> = Set(),
+  started: Set<NodeId> = Set(),  // the sites whose coroutines are awaited, started or handed on
+  to_await: Set<NodeId> = Set(),
+  to_start: Set<NodeId> = Set(),
+  // the functions that the event loop is asked to call
+  pub readonly callbacks: Set<ScopeId> = Set(),
 }
 
 pub fn Facts.of(program: Program) -> Facts {
@@ -33,6 +41,11 @@ pub fn Facts.of(program: Program) -> Facts {
     program,
     variables: Variables.of(program),
     modules: Modules.of(program),
+    returned: Set.of(program.nodes.filter_map(node => if node.shape is :jump(:returning, value) {
+      value
+    } else {
+      none
+    })),
     facts: Facts { cells: Cells.new(program.nodes.size) },
   }
 
@@ -57,11 +70,12 @@ pub fn Facts.values(self, node: NodeId) -> read Set<Value> { @cells.values_of(no
 
 pub fn Facts.effects_of(self, node: NodeId) -> List<Effect> { @effects.get(node)?.keys() else [] }
 
-// `node` is the one that's being evaluated.
+// `node` is the one that's being evaluated. `returned` has the operand of each `return`.
 type Solver {
   program: read Program,
   variables: Variables,
   modules: Modules,
+  returned: Set<NodeId>,
   facts: Facts,
   node: NodeId = 0,
 }
@@ -147,6 +161,7 @@ fn Solver.assign(edit self, target: Target, values: [Value]) {
 // Records that code which wasn't given has these values, and may do anything with them.
 fn Solver.escape(edit self, values: [Value]) {
   for value in values {
+    @mark_started(value)
     if value is :function(_) { @store(:escaped(value), [:unknown]) }
   }
 }

@@ -12,7 +12,7 @@ fn marked_effects(program: Program) -> Text {
         :pauses => "pauses"
         :may_pause(doubt) => doubt.name
         :blocks(name) => name.text()
-        :carries_on | :may_raise => continue
+        else => continue
       })
     }
   }

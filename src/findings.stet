@@ -1,14 +1,19 @@
 // Decides what to tell the user.
 import ./analysis { Analysis }
 import ./circuits
+import ./facts { Abandoned }
 import ./library
 import ./search { StepId }
 import ./syntax { NodeId }
+import ./unstarted
 
 pub type Kind =
   | blocking_call(library.Name)
   | spinning_loop(circuit: List<StepId>)
   | finite_loop(circuit: List<StepId>)
+  | abandoned(Abandoned)
+  | no_event_loop
+  | cut_off_by_main
 
 // `step` is where the trouble is.
 pub data Finding { step: StepId, kind: Kind }
@@ -21,6 +26,7 @@ pub fn find_all(analysis: Analysis) -> List<Finding> {
   labels = analysis.flow.labels
   var findings = stalls(analysis)
   findings.retain(finding => analysis.in_tasks.has(labels[finding.step].routine))
+  findings.append(never_started(analysis))
 
   // A `finally` has several copies of its steps.
   var seen = Set<NodeId>()
@@ -63,4 +69,15 @@ fn unpaused_loops(analysis: Analysis) -> List<Finding> {
   }
 
   findings
+}
+
+fn never_started(analysis: Analysis) -> List<Finding> {
+  var findings = List<Finding>()
+  for step, label in analysis.flow.labels {
+    if label.event is :abandons(what) { findings.push(Finding { step, kind: :abandoned(what) }) }
+  }
+
+  findings
+    + unstarted.without_event_loop(analysis).map(step => Finding { step, kind: :no_event_loop })
+    + unstarted.cut_off_by_main(analysis).map(step => Finding { step, kind: :cut_off_by_main })
 }

@@ -9,6 +9,14 @@ fn found(source: Str) -> Text {
         :blocking_call(_) => "blocking"
         :spinning_loop(_) => "loop"
         :finite_loop(_) => "note"
+        :abandoned(what) => match what {
+          :coroutine(_) => "unstarted"
+          :wait => "unawaited"
+          :uncalled(_) => "uncalled"
+          :plain_result => "plain"
+        }
+        :no_event_loop => "no loop"
+        :cut_off_by_main => "cut off"
       }
 
       "{word} {analysis.flow.labels[finding.step].line}"
@@ -70,4 +78,72 @@ test "no number of direct calls hides a blocking call" {
   var source = "def helper0(): time.sleep(1); helper499()\n"
   for depth in 1..500 { source.add("def helper{depth}(): helper{depth - 1}()\n") }
   expect found(source + "async def task(): helper499()") == "blocking 1"
+}
+
+test "the event loop's callbacks count as tasks" {
+  expect found("def off(): time.sleep(1)\nasyncio.get_event_loop().call_later(5, off)")
+    == "blocking 1"
+}
+
+// The body is on line 4.
+fn found_in_task(body: Str) -> Text {
+  found("async def water(): pass\ndef ignore(x): pass\nasync def task():\n  {body}")
+}
+
+test "a coroutine that nothing awaits or starts is reported" {
+  body = each(
+    "water()",
+    "job = water()",
+    "if water(): pass",
+    "print(water())",
+    "water().level",
+    "ignore(water())",
+    "asyncio.wait_for(water(), 5)",
+  )
+
+  expect found_in_task(body) == "unstarted 4"
+  expect found_in_task(each("asyncio.sleep(1)", "asyncio.Event().wait()")) == "unawaited 4"
+  expect found_in_task("while True: asyncio.sleep(1)") == "loop 4, unawaited 4"
+  expect found("async def main(): pass\nmain()") == "unstarted 2"
+}
+
+test "a coroutine that's awaited, started or handed on isn't" {
+  body = each(
+    "await water()",
+    "job = water(); await job",
+    "asyncio.create_task(water())",
+    "await asyncio.gather(water(), water(), return_exceptions=None)",
+    "await asyncio.wait_for(water(), 5)",
+    "scheduler.add(water())",
+    "water().close()",
+    "return water()",
+  )
+
+  expect found_in_task(body) == ""
+}
+
+test "a wait that a helper returns has to be awaited by each caller" {
+  nap = "def nap(): return asyncio.sleep(1)\nasync def task():\n  while True: await nap()\n"
+  expect found(nap) == "" and found(nap + "async def other(): nap()") == "unawaited 4"
+  expect found("async def nap(): return asyncio.sleep(1)\nasync def task(): await nap()")
+    == "unawaited 2"
+}
+
+test "a task needs a coroutine" {
+  expect found_in_task(each("asyncio.create_task(water)", "await water")) == "uncalled 4"
+  expect found_in_task("asyncio.create_task(ignore(1))") == "plain 4"
+}
+
+test "a task needs an event loop that runs" {
+  start = "async def water(): pass\nloop = asyncio.get_event_loop()\ndef start(): loop.create_task(water())\n"
+  expect found(start + "start()") == "no loop 3"
+  expect found(start) == "" and found(start + "start()\nloop.run_forever()") == ""
+}
+
+test "a task needs main to wait for something" {
+  main = "async def water(): pass\nasync def main():\n  asyncio.create_task(water())\n"
+  expect found(main + "asyncio.run(main())") == "cut off 3"
+  expect found(main + "  await water()\nasyncio.run(main())") == "cut off 3"
+  expect found(main + "  await other()\nasyncio.run(main())") == ""
+  expect found(main + "asyncio.run(main())\nasyncio.get_event_loop().run_forever()") == ""
 }

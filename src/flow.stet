@@ -3,7 +3,7 @@
 part flow/exceptions
 
 import ./circuits { Span }
-import ./facts { Effect, Ending, Facts }
+import ./facts { Abandoned, Effect, Ending, Facts }
 import ./program { Program }
 import ./search { Gate, Step, StepId }
 import ./syntax { ForLoop, Handler, Jump, NodeId, ScopeId }
@@ -13,6 +13,7 @@ pub type Event =
   | statement
   | tested(Bool)
   | does(Effect)
+  | abandons(Abandoned)
   | raises
   | caught
   | out_of_items
@@ -160,6 +161,7 @@ fn Builder.add(edit self, node: NodeId) {
   }
 
   @add_effects(node)
+  if @facts.abandoned(node) is some(what) { @step(node, :abandons(what)) }
 }
 
 // Adds a route for each thing that the node may do.
@@ -185,6 +187,7 @@ fn gate_of(effect: Effect) -> Gate {
     :pauses => :pause
     :runs(function, ending) => :helper(exit_of(function, ending))
     :carries_on | :may_raise | :may_pause(_) | :blocks(_) => :open
+    :starts_task | :runs_main | :runs_forever => :open
   }
 }
 

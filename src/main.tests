@@ -149,3 +149,20 @@ test "the report begins with a verdict on each helper" with scenarios {
       }
   })
 }
+
+test "what's never started or awaited is shown with its line" with scenarios {
+  with_tool(() => {
+    result = check("import asyncio\nasync def main():\n  asyncio.sleep(1)\nmain()")
+    expect result.exit_code == 1
+    expect result.stdout.ends_with("""
+      main.py:3: never awaited: this wait does nothing without `await`
+          main.py:3, in main: asyncio.sleep(1)
+
+      main.py:4: never started: main is called, but isn't awaited or made a task
+          main.py:4, in the top level: main()
+
+      2 problems in 1 file.
+
+      """)
+  })
+}

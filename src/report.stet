@@ -1,6 +1,7 @@
 // Puts the findings into words. The problems come last, where a terminal leaves them in view.
 import unicode
 import ./analysis { Analysis }
+import ./facts { Abandoned }
 import ./findings { Finding }
 import ./helpers { Verdict }
 import ./routes
@@ -53,14 +54,32 @@ fn describe_verdict(analysis: Analysis, verdict: Verdict) -> Text {
 fn describe(analysis: Analysis, finding: Finding) -> Text {
   routine = analysis.flow.labels[finding.step].routine
   name = analysis.program.name_of(routine)
+  source = routes.show_calls(analysis, [finding.step])
   match finding.kind {
     :blocking_call(call) => "blocking: {call.text()} holds up every task until it returns\n"
-      + routes.show_calls(analysis, analysis.calls_to(routine) + [finding.step])
+      + routes.show_calls(analysis, analysis.calls_to(routine))
+      + source
     :spinning_loop(circuit) =>
       "loop: {name} can go around this loop without pausing\n" + show_loop(analysis, circuit)
     :finite_loop(circuit) =>
       "note: {name} can go around this loop without pausing, until its items run out\n"
         + show_loop(analysis, circuit)
+    :abandoned(what) => "{describe_abandoned(analysis, what)}\n" + source
+    :no_event_loop =>
+      "never started: this task is created, but nothing runs the event loop\n" + source
+    :cut_off_by_main => "never started: {name} doesn't pause after creating this task, and the event loop ends with {name}\n"
+      + source
+  }
+}
+
+fn describe_abandoned(analysis: Analysis, what: Abandoned) -> Text {
+  match what {
+    :coroutine(function) => "never started: {analysis.program.name_of(function)} is called, but isn't awaited or made a task"
+    :wait => "never awaited: this wait does nothing without `await`"
+    :uncalled(function) =>
+      "never started: {analysis.program.name_of(function)} is named here, but isn't called"
+    :plain_result =>
+      "never started: a plain function is called here, so there's no coroutine to start"
   }
 }
 

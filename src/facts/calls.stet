@@ -66,7 +66,7 @@ fn Solver.invoke(edit self, function: ScopeId) -> List<Value> {
 fn Solver.run(edit self, function: ScopeId) -> List<Value> {
   _ = @facts.called.add(function)
   @add_effect(:runs(function, :returned))
-  @watch(:result(function))
+  @watch(:result(function)).map(result => @adopt(result, function))
 }
 
 fn Solver.call_outside(edit self, arguments: [Argument]) {
@@ -91,7 +91,10 @@ fn Solver.call_library(edit self, name: library.Name, arguments: [Argument]) {
 
   @add_effect(match role {
     :blocks => :blocks(name)
-    :converts | :runs_main | :runs_forever => :may_raise
+    :starts_task => :starts_task
+    :runs_main => :runs_main
+    :runs_forever => :runs_forever
+    :converts => :may_raise
     else => :carries_on
   })
 
@@ -99,10 +102,15 @@ fn Solver.call_library(edit self, name: library.Name, arguments: [Argument]) {
     @escape_arguments(arguments)
   }
 
+  @expect_coroutines(role, arguments)
+  if role is :schedules_callback { @schedule(arguments) }
+
   @give(match role {
     :pauses => [:wait(@node, none)]
     :may_pause(doubt) => [:wait(@node, doubt)]
-    :limits_wait => @first_argument(arguments).map(value => @limited(value))
+
+    // Since Python 3.12, `wait_for` runs its argument in the same task, and adds no pause.
+    :limits_wait => @first_argument(arguments).map(value => @moved_here(value))
     :gathers => @gathered(arguments)
     :starts_task => [:task(@node)]
     :gets_loop => [library_value(library.find("asyncio.Loop()"))]
@@ -112,13 +120,11 @@ fn Solver.call_library(edit self, name: library.Name, arguments: [Argument]) {
   })
 }
 
-// Since Python 3.12, `wait_for` runs its argument in the same task, and adds no pause of its own.
-fn Solver.limited(self, awaitable: Value) -> Value {
-  match awaitable {
-    :coroutine(_, function) => :coroutine(@node, function)
-    :wait(_, doubt) => :wait(@node, doubt)
-    :task(_) => :wait(@node, :tasks_done)
-    else => :wait(@node, :unseen)
+fn Solver.schedule(edit self, arguments: [Argument]) {
+  for argument in arguments {
+    for value in @values(argument.value) {
+      if value is :function(callback) { _ = @facts.callbacks.add(callback) }
+    }
   }
 }
 
@@ -153,7 +159,9 @@ fn Solver.decorate(edit self, decorator: NodeId, decorated: NodeId) {
 }
 
 fn Solver.await_values(edit self, operand: NodeId) {
+  _ = @facts.to_await.add(operand)
   for value in @values(operand) {
+    @mark_started(value)
     match value {
       :coroutine(_, function) => @give(@run(function))
       :wait(_, doubt) => @wait(doubt)

@@ -65,7 +65,7 @@ fn Solver.member(edit self, owner: Value, name: Str) -> List<Value> {
     else => {
       // Reading a sensor's property can raise.
       @add_effect(:may_raise)
-      @escape([owner])
+      if name is "send" | "throw" | "close" | "cancel" | "__await__" { @mark_started(owner) }
       [:unknown]
     }
   }

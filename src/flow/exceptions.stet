@@ -4,8 +4,8 @@ part of flow
 
 fn Builder.add_failure(edit self, node: NodeId, effect: Effect) {
   match effect {
-    :carries_on | :pauses => return
-    :may_raise | :may_pause(_) | :blocks(_) => @step(node, :raises)
+    :carries_on | :pauses | :starts_task => return
+    :may_raise | :may_pause(_) | :blocks(_) | :runs_main | :runs_forever => @step(node, :raises)
     :runs(function, _) => {
       failure = Effect.runs(function, :raised)
       @step(node, :does(failure), gate_of(failure))
