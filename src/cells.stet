@@ -13,6 +13,10 @@ pub type Value =
   | number
   | text(is_empty: Bool)
   | function(ScopeId)
+  | method(ScopeId)  // a function that has its first argument already
+  | class(ScopeId)
+  | instance(ScopeId)
+  | parents(method: ScopeId)  // super()
   | module(ModuleId)
   | library(library.Name)
   | coroutine(site: NodeId, function: ScopeId)
@@ -22,6 +26,8 @@ pub type Value =
 pub type Place =
   | node(NodeId)
   | variable(ScopeId, Text)
+  | field(class: ScopeId, name: Text)
+  | subclasses(ScopeId)
   | result(ScopeId)
   | star_imports(ScopeId)
   | escaped(Value)  // isn't empty once code that wasn't given may hold the value

@@ -1,13 +1,13 @@
 // Works out what each expression may be, and from that what each call and each `await` may do. It
 // follows values through variables, arguments, results and imports, and ignores the order in which
 // statements run. So a name stands for everything that's ever assigned to it.
-part facts/calls, facts/names, facts/starting
+part facts/calls, facts/names, facts/objects, facts/starting
 
 import ./cells { Cells, Place, Value }
 import ./library { Doubt }
 import ./modules { ModuleId, Modules }
 import ./program { Program }
-import ./syntax { Argument, Constant, NodeId, Operator, ScopeId, Target }
+import ./syntax { Argument, Constant, NodeId, Operator, ScopeId, Shape, Target }
 import ./variables { Variables }
 
 // How a run of a function ends.
@@ -46,9 +46,12 @@ pub fn Facts.of(program: Program) -> Facts {
     } else {
       none
     })),
+    field_names: Set.of(program.nodes.filter_map(node => assigned_field(node.shape))),
     facts: Facts { cells: Cells.new(program.nodes.size) },
   }
 
+  solver.settle()
+  solver.assume_receivers()
   solver.settle()
 
   // A function that no given code calls is there for other code, which could pass it anything.
@@ -66,6 +69,10 @@ pub fn Facts.of(program: Program) -> Facts {
   take solver.facts
 }
 
+fn assigned_field(shape: Shape) -> Text? {
+  if shape is :assign(:attribute(_, name), _) { name } else { none }
+}
+
 pub fn Facts.values(self, node: NodeId) -> read Set<Value> { @cells.values_of(node) }
 
 pub fn Facts.effects_of(self, node: NodeId) -> List<Effect> { @effects.get(node)?.keys() else [] }
@@ -76,6 +83,7 @@ type Solver {
   variables: Variables,
   modules: Modules,
   returned: Set<NodeId>,
+  field_names: Set<Text>,
   facts: Facts,
   node: NodeId = 0,
 }
@@ -112,6 +120,7 @@ fn Solver.evaluate(edit self) {
     :call(callee, arguments) => for value in @values(callee) { @call(value, arguments) }
     :decorate(decorator, decorated) => @decorate(decorator, decorated)
     :awaiting(operand) => @await_values(operand)
+    :define(defined) if @program.scopes[defined].kind is :class_body => @define_class(defined)
     :define(defined) => @define_function(defined)
     :imported(dots, path) => @import_module(dots, path)
     :import_all(source) => @store(:star_imports(@scope()), @values(source))
@@ -162,7 +171,9 @@ fn Solver.assign(edit self, target: Target, values: [Value]) {
 fn Solver.escape(edit self, values: [Value]) {
   for value in values {
     @mark_started(value)
-    if value is :function(_) { @store(:escaped(value), [:unknown]) }
+    if value is :function(function) | :method(function) {
+      @store(:escaped(:function(function)), [:unknown])
+    }
   }
 }
 

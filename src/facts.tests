@@ -91,3 +91,52 @@ test "a function is followed into another file" {
   program.add_file("parts/pump.py", "from . import *\n\ndef pulse(): pass")
   expect marked_effects(program) == "runs line 3"
 }
+
+const pump = """
+  class Pump:
+    def __init__(self, nap=time.sleep): self.nap = nap
+    def pulse(self): pass
+    @staticmethod
+    def apply(action): return action
+    @classmethod
+    def make(cls): return cls()
+    @property
+    def level(self): pass
+    @level.setter
+    def level(self, value): pass
+    def __call__(self): pass
+
+  """
+
+test "each kind of method is followed" {
+  expect effects(pump + "Pump()  # ?") == "runs line 2"
+  expect effects(pump + "p = Pump.make()\np.pulse()  # ?") == "runs line 3"
+  expect effects(pump + "p = Pump()\np.nap(1)  # ?") == "time.sleep"
+  expect effects(pump + "f = Pump().apply(input)\nf()  # ?") == "input"
+  expect effects(pump + "p = Pump()\np.level  # ?") == "runs line 9"
+  expect effects(pump + "p = Pump()\np.level = 1  # ?") == "runs line 11"
+  expect effects(pump + "p = Pump()\np()  # ?") == "runs line 12"
+}
+
+test "an object is followed through fields, arguments and annotations" {
+  bed = "class Bed:\n  def __init__(self, p): self.pump = None; self.pump = p\n  def f(self):\n"
+  expect effects(pump + bed + "    self.pump.pulse()  # ?\nBed(Pump())") == "runs line 3"
+  expect effects(pump + "def f(p: Pump):\n  p.pulse()  # ?") == "runs line 3"
+}
+
+test "a method is found in the right class" {
+  base = "class A:\n  def step(self): pass\n  def run(self):\n    self.step()  # ?\n"
+  child = "class B(A):\n  def step(self): pass\n"
+  expect effects(base + child + "B().run()") == "runs line 6"
+  expect effects(base + child) == "runs line 2, runs line 6"
+  expect effects(pump + "class B(Pump):\n  def pulse(self):\n    super().pulse()  # ?")
+    == "runs line 3"
+  expect effects(pump + "class M: pass\nclass B(M, Pump): pass\nb = B()\nb.pulse()  # ?")
+    == "runs line 3"
+  expect effects("class E(asyncio.Event):\n  async def f(self):\n    await self.wait()  # ?")
+    == "event_set"
+}
+
+test "classes that inherit from each other don't hang the search" {
+  expect effects("class A(B): pass\nclass B(A): pass\nA().missing()  # ?") == ""
+}

@@ -8,19 +8,28 @@ fn Solver.define_function(edit self, function: ScopeId) {
 
   for position, parameter in @program.scopes[function].parameters {
     if parameter.default is some(default) { @pass(function, position, @values(default)) }
-    if has_escaped or parameter.kind is :variadic { @pass(function, position, [:unknown]) }
+    is_receiver = position == 0 and @class_of(function) is not none
+    if (has_escaped and not is_receiver) or parameter.kind is :variadic {
+      @pass(function, position, [:unknown])
+    }
   }
 }
 
 fn Solver.pass(edit self, function: ScopeId, position: Size, values: [Value]) {
-  @store(:variable(function, @program.scopes[function].parameters[position].name), values)
+  place = Place.variable(function, @program.scopes[function].parameters[position].name)
+  @store(place, values.filter(value => value is not :unknown))
+  if values.has(:unknown) { @store(place, @assume_argument(function, position)) }
 }
 
 fn Solver.call(edit self, callee: Value, arguments: [Argument]) {
   match callee {
-    :function(function) => {
-      @pass_arguments(function, arguments, 0)
+    :function(function) | :method(function) => {
+      @pass_arguments(function, arguments, if callee is :method(_) { 1 } else { 0 })
       @give(@invoke(function))
+    }
+    :class(class) => @construct(class, arguments)
+    :instance(class) => for method in @class_member(class, "__call__", callee) {
+      @call(if method is :method(_) { method } else { :unknown }, arguments)
     }
     :library(name) => @call_library(name, arguments)
     :nothing | :zero | :positive | :number | :text(_) => {}
@@ -45,7 +54,7 @@ fn Solver.pass_arguments(edit self, function: ScopeId, arguments: [Argument], fi
       // After a `*x`, an argument could land on any of the parameters that are left.
       for position in next..parameters.size { @pass(function, position, values) }
       @escape(values)
-    } else if parameters.get(next)?.kind is some(:positional) {
+    } else if @has_positional(function, next) {
       @pass(function, next, values)
       next += 1
     } else {
@@ -113,6 +122,7 @@ fn Solver.call_library(edit self, name: library.Name, arguments: [Argument]) {
     :limits_wait => @first_argument(arguments).map(value => @moved_here(value))
     :gathers => @gathered(arguments)
     :starts_task => [:task(@node)]
+    :finds_parents => [:parents(@scope())]
     :gets_loop => [library_value(library.find("asyncio.Loop()"))]
     :measures | :converts => [:number]
     :returns_argument => @first_argument(arguments)
@@ -123,7 +133,7 @@ fn Solver.call_library(edit self, name: library.Name, arguments: [Argument]) {
 fn Solver.schedule(edit self, arguments: [Argument]) {
   for argument in arguments {
     for value in @values(argument.value) {
-      if value is :function(callback) { _ = @facts.callbacks.add(callback) }
+      if value is :function(callback) | :method(callback) { _ = @facts.callbacks.add(callback) }
     }
   }
 }
@@ -168,7 +178,7 @@ fn Solver.await_values(edit self, operand: NodeId) {
       :task(site) => @wait(if site == operand { none } else { :tasks_done })
 
       // These can't be awaited.
-      :nothing | :zero | :positive | :number | :text(_) | :function(_) => {}
+      :nothing | :zero | :positive | :number | :text(_) | :function(_) | :method(_) => {}
       else => @wait(:unseen)
     }
   }

@@ -58,6 +58,9 @@ fn Solver.member(edit self, owner: Value, name: Str) -> List<Value> {
       if @modules.child(id, name) is some(child) { values.push(:module(child)) }
       values
     }
+    :class(class) => @class_member(class, name, owner)
+    :instance(class) => @watch(:field(class, name)) + @class_member(class, name, owner)
+    :parents(method) => @inherited_member(method, name)
     :library(known) => [library_value(known.member(name))]
 
     // A variable often starts as None, and is given its object before it's used.
@@ -74,6 +77,8 @@ fn Solver.member(edit self, owner: Value, name: Str) -> List<Value> {
 fn Solver.set_member(edit self, owner: Value, name: Str, values: [Value]) {
   match owner {
     :module(id) => if @modules.scope(id) is some(scope) { @store(:variable(scope, name), values) }
+    :class(class) => @store(:variable(class, name), values)
+    :instance(class) => @set_field(class, name, values)
     :nothing => {}
     else => {
       @add_effect(:may_raise)

@@ -17,9 +17,9 @@ pub fn Facts.abandoned(self, node: NodeId) -> Abandoned? {
     }
   }
 
-  if @to_await.has(node) and values.all(value => value is :function(_)) {
+  if @to_await.has(node) and values.all(value => value is :function(_) | :method(_)) {
     for value in values {
-      if value is :function(function) { return :uncalled(function) }
+      if value is :function(function) | :method(function) { return :uncalled(function) }
     }
   }
 

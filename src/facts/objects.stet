@@ -1,0 +1,172 @@
+// Classes and their instances. All the instances of a class are one value, and share their fields.
+part of facts
+
+fn Solver.define_class(edit self, class: ScopeId) {
+  @give([:class(class)])
+  for base in @bases(class) {
+    if base is :class(parent) { @store(:subclasses(parent), [:class(class)]) }
+  }
+}
+
+// A base that has no values yet appears as `nothing`.
+fn Solver.bases(edit self, class: ScopeId) -> List<Value> {
+  var bases = List<Value>()
+  for node in @program.scopes[class].bases {
+    values = @values(node)
+    bases.append(if values.is_empty() { [:nothing] } else { values })
+  }
+
+  bases
+}
+
+// Looks a name up in these classes and then in their bases, depth first, as MicroPython does.
+fn Solver.look_up(edit self, classes: [Value], name: Str) -> List<Value> {
+  var found = List<Value>(), pending = classes.reversed(), seen = Set<Value>()
+  while pending.pop() is some(next) {
+    if not seen.add(next) { continue }
+    match next {
+      :class(class) => {
+        found.append(@watch(:variable(class, name)))
+        if @variables.is_bound_in(class, name) { break }
+        pending.append(@bases(class).reversed())
+      }
+
+      // What comes later may be hidden by this base, once it's known.
+      :nothing => break
+      :library(base) if base.result()?.member(name) is some(known) => found.push(:library(known))
+      :library(base) if base.role() is some(:harmless) => {}
+      else => if not @field_names.has(name) { found.push(:unknown) }
+    }
+  }
+
+  found
+}
+
+// Returns what `receiver.name` is, given what the class has under that name.
+fn Solver.bind(edit self, members: [Value], receiver: Value) -> List<Value> {
+  var bound = List<Value>()
+  for member in members {
+    :function(function) = member else {
+      bound.push(member)
+      continue
+    }
+
+    match (@program.scopes[function].kind, receiver) {
+      (:class_method, :instance(class) | :class(class)) =>
+        bound.push(@method(function, :class(class)))
+      (:function, :instance(_)) => bound.push(@method(function, receiver))
+      (:getter, :instance(_)) => {
+        _ = @method(function, receiver)
+        bound.append(@invoke(function))
+      }
+      (:getter | :setter, _) => {}
+      else => bound.push(member)
+    }
+  }
+
+  bound
+}
+
+fn Solver.method(edit self, function: ScopeId, receiver: Value) -> Value {
+  if @has_positional(function, 0) { @pass(function, 0, [receiver]) }
+  :method(function)
+}
+
+fn Solver.has_positional(self, function: ScopeId, position: Size) -> Bool {
+  @program.scopes[function].parameters.get(position)?.kind is some(:positional)
+}
+
+fn Solver.class_member(edit self, class: ScopeId, name: Str, receiver: Value) -> List<Value> {
+  @bind(@look_up([:class(class)], name), receiver)
+}
+
+// Returns `super().name`, for the `super()` in `method`.
+fn Solver.inherited_member(edit self, method: ScopeId, name: Str) -> List<Value> {
+  class = @class_of(method) else return [:unknown]
+  members = @look_up(@bases(class), name)
+  receivers = @watch(:variable(method, @program.scopes[method].parameters[0].name))
+  var values = List<Value>()
+  for receiver in receivers { values.append(@bind(members, receiver)) }
+  values
+}
+
+// Returns the class whose instance, or which itself, is this function's first argument.
+fn Solver.class_of(self, function: ScopeId) -> ScopeId? {
+  class = try @program.scopes[function].parent
+  is_method = @program.scopes[class].kind is :class_body
+    and @program.scopes[function].kind is not :static_method
+    and @has_positional(function, 0)
+  if is_method { class } else { none }
+}
+
+fn Solver.set_field(edit self, class: ScopeId, name: Str, values: [Value]) {
+  @store(:field(class, name), values)
+  for member in @look_up([:class(class)], name) {
+    if member is :function(setter) and @program.scopes[setter].kind is :setter {
+      _ = @method(setter, :instance(class))
+      if @has_positional(setter, 1) { @pass(setter, 1, values) }
+      _ = @run(setter)
+    }
+  }
+}
+
+fn Solver.construct(edit self, class: ScopeId, arguments: [Argument]) {
+  @give([:instance(class)])
+  for initializer in @class_member(class, "__init__", :instance(class)) {
+    if initializer is :method(function) {
+      @pass_arguments(function, arguments, 1)
+      _ = @run(function)
+    } else {
+      @call_outside(arguments)
+    }
+  }
+
+  // A dataclass keeps its arguments in a way that isn't followed.
+  if not @variables.is_bound_in(class, "__init__") and @program.scopes[class].bases.is_empty() {
+    @escape_arguments(arguments)
+  }
+}
+
+// Returns what an argument is taken to be when nothing is known of it, going by its annotation or
+// by its being a method's `self`.
+fn Solver.assume_argument(edit self, function: ScopeId, position: Size) -> List<Value> {
+  if position == 0 and @class_of(function) is some(class) {
+    is_class = @program.scopes[function].kind is :class_method
+    return @family(class).map(each => if is_class { Value.class(each) } else { :instance(each) })
+  }
+
+  annotation = @program.scopes[function].parameters[position].annotation else return [:unknown]
+  var values = List<Value>()
+  for value in @values(annotation) {
+    match value {
+      :class(class) => values.append(@family(class).map(each => Value.instance(each)))
+      :library(name) => values.push(library_value(name.result()))
+      else => values.push(:unknown)
+    }
+  }
+
+  values
+}
+
+// Returns the class and all that inherit from it.
+fn Solver.family(edit self, class: ScopeId) -> List<ScopeId> {
+  var family: List<ScopeId> = [class], done = 0
+  while family.get(done) is some(parent) {
+    done += 1
+    for value in @watch(:subclasses(parent)) {
+      if value is :class(child) { family.push_unique(child) }
+    }
+  }
+
+  family
+}
+
+// Gives a `self` to each method that's never used on an object.
+fn Solver.assume_receivers(edit self) {
+  for function in 0..@program.scopes.size {
+    if @class_of(function) is none { continue }
+    @node = @program.scopes[function].body
+    name = @program.scopes[function].parameters[0].name
+    if @watch(:variable(function, name)).is_empty() { @pass(function, 0, [:unknown]) }
+  }
+}
