@@ -17,18 +17,27 @@ pub type Value =
   | class(ScopeId)
   | instance(ScopeId)
   | parents(method: ScopeId)  // super()
+  | collection(site: NodeId)
+  | collection_method(site: NodeId, action: CollectionAction)
+  | range(has_items: Bool)
+  | endless  // an iterator that never ends
+  | generator(ScopeId)
   | module(ModuleId)
   | library(library.Name)
   | coroutine(site: NodeId, function: ScopeId)
   | wait(site: NodeId, doubt: Doubt?)  // a library's coroutine
   | task(site: NodeId)
 
+pub type CollectionAction = adds | extends | takes | copies | pairs | other
+
 pub type Place =
   | node(NodeId)
   | variable(ScopeId, Text)
   | field(class: ScopeId, name: Text)
   | subclasses(ScopeId)
+  | items(site: NodeId)
   | result(ScopeId)
+  | yielded(ScopeId)
   | star_imports(ScopeId)
   | escaped(Value)  // isn't empty once code that wasn't given may hold the value
 

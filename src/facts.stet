@@ -1,13 +1,13 @@
 // Works out what each expression may be, and from that what each call and each `await` may do. It
 // follows values through variables, arguments, results and imports, and ignores the order in which
 // statements run. So a name stands for everything that's ever assigned to it.
-part facts/calls, facts/names, facts/objects, facts/starting
+part facts/calls, facts/items, facts/names, facts/objects, facts/starting
 
-import ./cells { Cells, Place, Value }
+import ./cells { Cells, CollectionAction, Place, Value }
 import ./library { Doubt }
 import ./modules { ModuleId, Modules }
 import ./program { Program }
-import ./syntax { Argument, Constant, NodeId, Operator, ScopeId, Shape, Target }
+import ./syntax { Argument, Constant, ForLoop, NodeId, Operator, ScopeId, Shape, Target }
 import ./variables { Variables }
 
 // How a run of a function ends.
@@ -115,6 +115,12 @@ fn Solver.evaluate(edit self) {
     :constant(constant) => @give([value_of(constant)])
     :variable(name) => @give(@read_variable(name))
     :attribute(owner, name) => for value in @values(owner) { @give(@member(value, name)) }
+    :item(owner, _) => @subscript(owner)
+    :collection(items, _) => @collect(@values_of_all(items))
+    :comprehension(_, element) => @collect(@values(element))
+    :iterator(source, is_async) => @make_iterator(source, is_async)
+    :next_item(source, is_async) => @give(@items_of(source, is_async))
+    :yielding(operand) => @yield_values(@values(operand))
     :operation(operator, operands) => @operate(operator, operands)
     :negation(_) => @give([:number])
     :call(callee, arguments) => for value in @values(callee) { @call(value, arguments) }
@@ -124,11 +130,11 @@ fn Solver.evaluate(edit self) {
     :define(defined) => @define_function(defined)
     :imported(dots, path) => @import_module(dots, path)
     :import_all(source) => @store(:star_imports(@scope()), @values(source))
-    :again(original) => @give(@values(original))
+    :again(original) | :spread(original) => @give(@values(original))
     :assign(target, value) => @assign(target, @values(value))
     :block(parts) => if parts.last() is some(last) { @give(@values(last)) }
     :branch(_, if_true, if_false) => @give(@values(if_true) + @values(if_false))
-    :short_circuit(_, operands) => for operand in operands { @give(@values(operand)) }
+    :short_circuit(_, operands) => @give(@values_of_all(operands))
     :jump(:returning, value) => @store(:result(@scope()), @values(value))
     else => @give([:unknown])
   }
@@ -154,6 +160,9 @@ fn Solver.operate(edit self, operator: Operator, operands: [NodeId]) {
       may_be_zero_divisor = operator is :division and position > 0 and value is not :positive
       if not is_number or may_be_zero_divisor { @add_effect(:may_raise) }
       @give([if is_number { :number } else { :unknown }])
+
+      // A sum or a slice of collections has their items.
+      if value is :collection(_) { @give([value]) }
     }
   }
 }
@@ -163,7 +172,7 @@ fn Solver.assign(edit self, target: Target, values: [Value]) {
   match target {
     :variable(name) => @store(:variable(@variables.owner(@program, @scope(), name), name), values)
     :attribute(owner, name) => for each in @values(owner) { @set_member(each, name, values) }
-    :item(_, _) => @escape(values)
+    :item(owner, _) => for each in @values(owner) { @set_item(each, values) }
   }
 }
 
@@ -171,6 +180,7 @@ fn Solver.assign(edit self, target: Target, values: [Value]) {
 fn Solver.escape(edit self, values: [Value]) {
   for value in values {
     @mark_started(value)
+    if value is :collection(_) | :generator(_) { @store(:escaped(value), [:unknown]) }
     if value is :function(function) | :method(function) {
       @store(:escaped(:function(function)), [:unknown])
     }

@@ -140,3 +140,22 @@ test "a method is found in the right class" {
 test "classes that inherit from each other don't hang the search" {
   expect effects("class A(B): pass\nclass B(A): pass\nA().missing()  # ?") == ""
 }
+
+test "an object is followed through a collection" {
+  source = each(
+    "for p in [Pump()]:",
+    "all = []\nall.append(Pump())\nfor p in sorted(all):",
+    "all = []\nall += [Pump() for _ in x]\nfor i, p in enumerate(all[1:]):",
+    "for name, p in \{'a': Pump()}.items():",
+    "all = \{}\nall[1] = Pump()\nif p := all.get(1):",
+    "def two(): return Pump(), 1\np, n = two()\nif n:",
+    "def pumps(): yield from [Pump()]\nfor p in pumps():",
+  )
+
+  expect effects("{pump}{source}\n  p.pulse()  # ?") == "runs line 3"
+}
+
+test "a list that other code holds may have anything in it" {
+  source = "waits = [asyncio.sleep(1)]\nfill(waits)\nasync def f():\n  await waits[0]  # ?"
+  expect effects(source) == "pauses, unseen"
+}

@@ -4,7 +4,7 @@ import ./circuits
 import ./facts { Abandoned }
 import ./library
 import ./search { StepId }
-import ./syntax { NodeId }
+import ./syntax { NodeId, ScopeId }
 import ./unstarted
 
 pub type Kind =
@@ -56,19 +56,38 @@ fn blocking_calls(analysis: Analysis) -> List<Finding> {
 }
 
 fn unpaused_loops(analysis: Analysis) -> List<Finding> {
+  // A generator is taken to end unless it has a loop that might not.
+  open_ended = analysis.flow.loops.filter(each => may_not_end(analysis, each.node, _ => true))
+  endless_generators = Set.of(open_ended.map(each => each.routine))
+
   var findings = List<Finding>()
-  for each_loop in analysis.flow.loops {
-    circuit = circuits.find(analysis.flow.steps, analysis.unpaused, each_loop.span) else continue
-    kind = match analysis.program.nodes[each_loop.node].shape {
-      :for_loop(header) if header.form is :statement => Kind.finite_loop(circuit)
-      :for_loop(_) => continue
-      else => :spinning_loop(circuit)
+  for each in analysis.flow.loops {
+    circuit = circuits.find(analysis.flow.steps, analysis.unpaused, each.span) else continue
+    form = if analysis.program.nodes[each.node].shape is :for_loop(header) {
+      header.form
+    } else {
+      :statement
     }
 
-    findings.push(Finding { step: each_loop.span.top, kind })
+    can_spin = may_not_end(analysis, each.node, generator => endless_generators.has(generator))
+    kind = match (form, can_spin) {
+      (:statement | :comprehension, true) => Kind.spinning_loop(circuit)
+      (:statement, false) => :finite_loop(circuit)
+      (:comprehension, false) | (:generator_expression, _) => continue
+    }
+
+    findings.push(Finding { step: each.span.top, kind })
   }
 
   findings
+}
+
+fn may_not_end(analysis: Analysis, node: NodeId, is_endless: fn(ScopeId) -> Bool) -> Bool {
+  :for_loop(header) = analysis.program.nodes[node].shape else return true
+  analysis.program.nodes[header.source].shape is :iterator(_, true)
+    or analysis.facts.values(header.source).any(value => {
+      value is :endless | :instance(_) or (value is :generator(generator) and is_endless(generator))
+    })
 }
 
 fn never_started(analysis: Analysis) -> List<Finding> {

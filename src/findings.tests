@@ -147,3 +147,37 @@ test "a task needs main to wait for something" {
   expect found(main + "  await other()\nasyncio.run(main())") == ""
   expect found(main + "asyncio.run(main())\nasyncio.get_event_loop().run_forever()") == ""
 }
+
+test "a for loop that may never end is a problem" {
+  generators =
+    "def forever():\n  while True: yield\ndef few(): yield 1; yield 2\nasync def task():\n"
+  endless = each("itertools.count()", "enumerate(itertools.cycle(x))", "iter(f, None)", "forever()")
+  expect found(generators + "  for _ in {endless}: pass") == "loop 5"
+  finite = each("few()", "itertools.repeat(1, 3)", "zip(itertools.count(), x)")
+  expect found(generators + "  for _ in {finite}: pass") == "note 5"
+}
+
+test "an async for pauses only if each item takes a pause" {
+  task = "async def task():\n  async for _ in ticks(): pass\n"
+  ticks = "async def ticks():\n  for _ in x:\n"
+  expect found(task) == "loop 2"
+  expect found(task + ticks + "    await asyncio.sleep(1); yield") == ""
+  expect found(task + ticks + "    await asyncio.sleep(1); yield; yield") == "loop 2"
+  class = "class ticks:\n  def __aiter__(self): return self\n  async def __anext__(self): "
+  expect found(task + class + "await asyncio.sleep(1)") == ""
+  expect found(task + class + "return 1") == "loop 2"
+}
+
+test "a generator blocks whoever asks it for an item" {
+  readings = "def readings():\n  time.sleep(1); yield\nasync def task(): "
+  expect found(readings + each("sum(readings())", "list(readings())", "a, = readings()"))
+    == "blocking 2"
+  expect found(readings + "later = readings()") == ""
+}
+
+test "a coroutine in a list still has to be started" {
+  expect found_in_task("jobs = [water()]") == "unstarted 4"
+  expect found_in_task("jobs = []; jobs.append(water())") == "unstarted 4"
+  expect found_in_task("await asyncio.gather(*[water() for _ in x])") == ""
+  expect found_in_task("await asyncio.wait([water()])") == ""
+}

@@ -17,6 +17,7 @@ pub type Event =
   | raises
   | caught
   | out_of_items
+  | resumed
 
 // A routine is a function, or the top level of a module.
 pub data Label { routine: ScopeId, node: NodeId, line: Size, event: Event }
@@ -123,7 +124,11 @@ fn Builder.add(edit self, node: NodeId) {
   match @program.nodes[node].shape {
     :constant(_) | :variable(_) | :imported(_, _) | :again(_) => {}
     :attribute(part, _) | :spread(part) | :import_all(part) | :negation(part) => @add(part)
-    :awaiting(part) | :yielding(part) | :comprehension(part, _) => @add(part)
+    :awaiting(part) | :comprehension(part, _) => @add(part)
+    :yielding(part) => {
+      @add(part)
+      @add_yield(node)
+    }
     :iterator(part, _) | :next_item(part, _) | :enter(part, _) | :leave(part, _) => @add(part)
     :item(first, second) | :decorate(first, second) => @add_all([first, second])
     :block(parts) | :collection(parts, _) | :operation(_, parts) => @add_all(parts)
@@ -160,15 +165,12 @@ fn Builder.add(edit self, node: NodeId) {
     }
   }
 
-  @add_effects(node)
+  @add_alternatives(node, @facts.effects_of(node))
   if @facts.abandoned(node) is some(what) { @step(node, :abandons(what)) }
 }
 
 // Adds a route for each thing that the node may do.
-fn Builder.add_effects(edit self, node: NodeId) {
-  effects = @facts.effects_of(node)
-  if effects.is_empty() { return }
-
+fn Builder.add_alternatives(edit self, node: NodeId, effects: [Effect]) {
   start = @at
   var ends = List<StepId?>()
   for effect in effects {
@@ -259,9 +261,28 @@ fn Builder.add_for(edit self, node: NodeId, header: ForLoop) {
   @add(header.body)
   breaks = @close_loop(node, top, mark)
 
-  @join(node, [start, @at], :out_of_items)
+  @join(node, [if @facts.has_first_item(@program, header) { none } else { start }, @at])
+  @run_out_of_items(node, header)
   @add(header.otherwise)
   @join(node, breaks + [@at])
+}
+
+fn Builder.run_out_of_items(edit self, node: NodeId, header: ForLoop) {
+  if @facts.values(header.source).all(value => value is :endless) { @at = none }
+  @step(node, :out_of_items)
+  @add_alternatives(header.advance, @facts.effects_of(header.advance).map(effect => match effect {
+    :runs(generator, :yielded) => Effect.runs(generator, :returned)
+    :runs(next_method, _) => :runs(next_method, :raised)
+    else => effect
+  }))
+}
+
+// A `yield` hands control to the loop that asked for an item. The next run may begin after it.
+fn Builder.add_yield(edit self, node: NodeId) {
+  if @at is none { return }
+  @link(@at, exit_of(@routine, :yielded))
+  resumed = @begin(node, :resumed)
+  @link(entry_of(@routine), resumed)
 }
 
 // Leads the end of the body and each `continue` back to the top. Returns the breaks.

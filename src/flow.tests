@@ -74,3 +74,11 @@ test "a finally runs on every way out" {
   expect spins("try: return|finally: continue")
   expect not spins("try:| if x: break| await always()|finally: pass")
 }
+
+test "a loop over what plainly has items runs at least once" {
+  filled = each("range(3)", "range(1, 4)", "range(9, 0, -1)", "range(n)", "[1]", "pair", "'ab'")
+  expect not spins("n = const(3); pair = (1, 2)|for _ in {filled}: await always()")
+  empty = each("range(0)", "range(4, 1)", "range(1, 4, -1)", "range(n - 3)", "[*x]", "items", "()")
+  expect spins("n = 3; items = [1]|for _ in {empty}: await always()")
+  expect not spins("for _ in itertools.count(): pass")
+}

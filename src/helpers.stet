@@ -44,6 +44,8 @@ pub fn classify(analysis: Analysis) -> List<Helper> {
 
 fn how_it_pauses(analysis: Analysis, function: ScopeId) -> Verdict {
   if not analysis.may_pause.has(function) { return :never_pauses }
-  can_skip_pause = analysis.unpaused.has(flow.exit_of(function, :returned))
+  is_generator = analysis.program.scopes[function].is_generator
+  can_skip_pause =
+    analysis.unpaused.has(flow.exit_of(function, if is_generator { :yielded } else { :returned }))
   if can_skip_pause { :sometimes_pauses } else { :always_pauses }
 }

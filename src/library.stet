@@ -29,6 +29,9 @@ pub type Role =
   | makes_range
   | never_ends    // returns an iterator
   | relays_items  // returns an iterator that lasts as long as its argument
+  | copies_items
+  | numbers_items  // enumerate
+  | zips_items
   | suppresses
   | finds_parents
   | interrupts_wait  // is an exception that only ends a pause
@@ -89,7 +92,10 @@ const catalog: List<(Role, Text)> = [
   (:returns_argument, `micropython.const builtins.const`),
   (:makes_range, `builtins.range`),
   (:never_ends, `itertools.{count,cycle,repeat}`),
-  (:relays_items, `builtins.{enumerate,iter,map,filter} itertools.chain`),
+  (:relays_items, `builtins.{iter,map,filter} itertools.chain`),
+  (:copies_items, `builtins.{list,tuple,set,sorted,reversed}`),
+  (:numbers_items, `builtins.enumerate`),
+  (:zips_items, `builtins.zip`),
   (:suppresses, `contextlib.suppress`),
   (:finds_parents, `builtins.super`),
   (:interrupts_wait, `asyncio.{CancelledError,TimeoutError}`),

@@ -73,6 +73,7 @@ fn remark_on(analysis: Analysis, event: Event) -> Text? {
     :tested(is_true) => "{is_true}"
     :raises => "raises an exception"
     :caught => "catches it"
+    :resumed => "carries on from here"
     :out_of_items => "has no more items"
     :does(:may_pause(doubt)) => doubt.reason
     :does(:blocks(name)) => "{name.text()} blocks, and gives nobody a turn"

@@ -31,6 +31,7 @@ fn Solver.call(edit self, callee: Value, arguments: [Argument]) {
     :instance(class) => for method in @class_member(class, "__call__", callee) {
       @call(if method is :method(_) { method } else { :unknown }, arguments)
     }
+    :collection_method(site, action) => @call_collection(site, action, arguments)
     :library(name) => @call_library(name, arguments)
     :nothing | :zero | :positive | :number | :text(_) => {}
     else => {
@@ -63,12 +64,13 @@ fn Solver.pass_arguments(edit self, function: ScopeId, arguments: [Argument], fi
   }
 }
 
-// Returns the values of a call. Calling an async function runs none of its code.
+// Returns the values of a call. Calling an async function or a generator runs none of its code.
 fn Solver.invoke(edit self, function: ScopeId) -> List<Value> {
-  if not @program.scopes[function].is_async { return @run(function) }
+  is_generator = @program.scopes[function].is_generator
+  if not is_generator and not @program.scopes[function].is_async { return @run(function) }
   _ = @facts.called.add(function)
   @add_effect(:carries_on)
-  [:coroutine(@node, function)]
+  [if is_generator { :generator(function) } else { :coroutine(@node, function) }]
 }
 
 // Returns the function's results.
@@ -81,6 +83,13 @@ fn Solver.run(edit self, function: ScopeId) -> List<Value> {
 fn Solver.call_outside(edit self, arguments: [Argument]) {
   @add_effect(:may_raise)
   @escape_arguments(arguments)
+
+  // A function such as `next` or `sum` runs the generator that it's given.
+  for value in @values_of_all(arguments.map(argument => argument.value)) {
+    if value is :generator(function) and not @program.scopes[function].is_async {
+      _ = @resume(function, :yielded)
+    }
+  }
 }
 
 fn Solver.escape_arguments(edit self, arguments: [Argument]) {
@@ -107,8 +116,19 @@ fn Solver.call_library(edit self, name: library.Name, arguments: [Argument]) {
     else => :carries_on
   })
 
-  if role is not :harmless | :measures | :converts | :returns_argument | :limits_wait {
-    @escape_arguments(arguments)
+  match role {
+    :harmless | :measures | :converts | :returns_argument | :limits_wait | :makes_range => {}
+    :copies_items => {
+      items = if arguments is [first, ..] { @items_of(first.value, false) } else { [] }
+      return @collect(items)
+    }
+
+    // Unpacking one of their pairs gives the items of the arguments.
+    :numbers_items | :zips_items => {
+      @collect(@values_of_all(arguments.map(argument => argument.value)))
+      return if role is :numbers_items { @give(@endless_among(arguments)) }
+    }
+    else => @escape_arguments(arguments)
   }
 
   @expect_coroutines(role, arguments)
@@ -123,6 +143,10 @@ fn Solver.call_library(edit self, name: library.Name, arguments: [Argument]) {
     :gathers => @gathered(arguments)
     :starts_task => [:task(@node)]
     :finds_parents => [:parents(@scope())]
+    :makes_range => @ranges(arguments)
+    :never_ends if name.text() != "itertools.repeat" or arguments.size == 1 => [:endless]
+    :relays_items if name.text() == "iter" and arguments.size == 2 => [:endless, :unknown]
+    :relays_items => @endless_among(arguments) + [:unknown]
     :gets_loop => [library_value(library.find("asyncio.Loop()"))]
     :measures | :converts => [:number]
     :returns_argument => @first_argument(arguments)

@@ -1,0 +1,190 @@
+// Collections and iteration. A collection's items are one set, whatever their positions or keys.
+part of facts
+
+table collection_action(method: Str) -> CollectionAction {
+  "append" or "appendleft" or "add" or "insert" or "setdefault" => :adds
+  "extend" or "update"         => :extends
+  "pop" or "popleft" or "get"  => :takes
+  "values" or "keys" or "copy" => :copies
+  "items"                      => :pairs
+  _                            => :other
+}
+
+// Makes the current node a collection that has these items, among others.
+fn Solver.collect(edit self, items: [Value]) {
+  @give([:collection(@node)])
+  @store(:items(@node), items)
+  if @has_escaped(:collection(@node)) {
+    @escape(@watch(:items(@node)))
+    is_tuple = @program.nodes[@node].shape is :collection(_, true)
+    if not is_tuple { @store(:items(@node), [:unknown]) }
+  }
+}
+
+fn Solver.values_of_all(edit self, nodes: [NodeId]) -> List<Value> {
+  var values = List<Value>()
+  for node in nodes { values.append(@values(node)) }
+  values
+}
+
+fn Solver.subscript(edit self, owner: NodeId) {
+  @add_effect(:may_raise)
+  for value in @values(owner) {
+    if value is :collection(site) {
+      @give(@watch(:items(site)))
+    } else if value is not :nothing {
+      @give([:unknown])
+    }
+  }
+}
+
+fn Solver.set_item(edit self, owner: Value, values: [Value]) {
+  @add_effect(:may_raise)
+  if owner is :collection(site) {
+    @store(:items(site), values)
+  } else if owner is not :nothing {
+    @escape(values)
+  }
+}
+
+fn Solver.call_collection(
+  edit self,
+  site: NodeId,
+  action: CollectionAction,
+  arguments: [Argument],
+) {
+  @add_effect(if action is :takes | :other { :may_raise } else { :carries_on })
+  match action {
+    :adds => {
+      if arguments.last() is some(last) { @store(:items(site), @values(last.value)) }
+      @give(@watch(:items(site)))
+    }
+    :extends => for argument in arguments { @store(:items(site), @items_of(argument.value, false)) }
+    :takes => {
+      @give(@watch(:items(site)))
+      if arguments is [_, default] { @give(@values(default.value)) }
+    }
+    :copies => @collect(@watch(:items(site)))
+    :pairs => @collect([:collection(site)])
+    :other => @give([:unknown])
+  }
+}
+
+fn Solver.make_iterator(edit self, source: NodeId, is_async: Bool) {
+  for value in @values(source) {
+    :instance(class) = value else {
+      @give([value])
+      continue
+    }
+
+    for method in @class_member(class, if is_async { "__aiter__" } else { "__iter__" }, value) {
+      if method is :method(function) { @give(@invoke(function)) } else { @give([:unknown]) }
+    }
+  }
+}
+
+// Returns the items of the node's values, and adds what getting one may do.
+fn Solver.items_of(edit self, source: NodeId, is_async: Bool) -> List<Value> {
+  var items = List<Value>()
+  for value in @values(source) {
+    match value {
+      :nothing => {}
+      :collection(_) | :range(_) | :text(_) | :endless => {
+        @add_effect(:carries_on)
+        if value is :collection(site) {
+          items.append(@watch(:items(site)))
+        } else {
+          items.push(if value is :range(_) { :number } else { :unknown })
+        }
+      }
+      :generator(function) => items.append(@resume(function, :yielded))
+      :instance(_) => items.append(
+        @call_special(value, if is_async { "__anext__" } else { "__next__" }, is_async)
+      )
+      else => {
+        // Older MicroPython code awaits with `yield from`.
+        if @program.scopes[@scope()].is_generator { @mark_started(value) }
+        items.push(@outside_special(is_async))
+      }
+    }
+  }
+
+  items
+}
+
+// Runs a generator from its start or from any `yield`, and returns what it may yield.
+fn Solver.resume(edit self, generator: ScopeId, until: Ending) -> List<Value> {
+  @add_effect(:runs(generator, until))
+  @watch(:yielded(generator))
+}
+
+fn Solver.yield_values(edit self, values: [Value]) {
+  generator = @scope()
+  @store(:yielded(generator), values)
+  if @has_escaped(:generator(generator)) or @has_escaped(:function(generator)) { @escape(values) }
+  @give([:unknown])
+}
+
+// Calls a method such as `__next__`, and awaits it if `is_async`. Returns its results.
+fn Solver.call_special(edit self, receiver: Value, name: Str, is_async: Bool) -> List<Value> {
+  var results = List<Value>()
+  for method in @member(receiver, name) {
+    :method(function) = method else {
+      results.push(@outside_special(is_async))
+      continue
+    }
+
+    if is_async and not @program.scopes[function].is_async {
+      @escape(@run(function))
+      results.push(@outside_special(is_async))
+    } else {
+      results.append(@run(function))
+    }
+  }
+
+  results
+}
+
+fn Solver.outside_special(edit self, is_async: Bool) -> Value {
+  @add_effect(if is_async { :may_pause(:unseen) } else { :may_raise })
+  :unknown
+}
+
+fn Solver.ranges(edit self, arguments: [Argument]) -> List<Value> {
+  bounds = arguments.map(argument => {
+    if @program.nodes[argument.value].shape is :constant(:integer(bound)) {
+      some(bound)
+    } else {
+      none
+    }
+  })
+
+  match bounds {
+    [_] | [some(0), _] =>
+      @values(arguments[bounds.size - 1].value).map(stop => Value.range(stop is :positive))
+    [some(start), some(stop)] => [:range(start < stop)]
+    [some(start), some(stop), some(step)] => [
+      :range(if step > 0 { start < stop } else { start > stop }),
+    ]
+    else => [:range(false)]
+  }
+}
+
+// Returns what `enumerate`, `map` or the like passes on of an argument's being endless.
+fn Solver.endless_among(edit self, arguments: [Argument]) -> List<Value> {
+  @values_of_all(arguments.map(argument => argument.value))
+    .filter(value => value is :endless | :generator(_))
+}
+
+// Whether the loop's body is sure to run at least once.
+pub fn Facts.has_first_item(self, program: Program, header: ForLoop) -> Bool {
+  @values(header.source).all(value => match value {
+    :range(true) | :text(false) | :endless => true
+
+    // A list may be emptied, unless it's written in the loop itself.
+    :collection(site) => program.nodes[site].shape is :collection(items, is_tuple)
+      and (is_tuple or program.nodes[header.source].shape == :iterator(site, false))
+      and items.any(item => program.nodes[item].shape is not :spread(_))
+    else => false
+  })
+}
