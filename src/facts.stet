@@ -1,7 +1,7 @@
 // Works out what each expression may be, and from that what each call and each `await` may do. It
 // follows values through variables, arguments, results and imports, and ignores the order in which
 // statements run. So a name stands for everything that's ever assigned to it.
-part facts/calls, facts/items, facts/names, facts/objects, facts/starting
+part facts/calls, facts/items, facts/managers, facts/names, facts/objects, facts/starting
 
 import ./cells { Cells, CollectionAction, Place, Value }
 import ./library { Doubt }
@@ -33,6 +33,9 @@ pub type Facts {
   to_await: Set<NodeId> = Set(),
   to_start: Set<NodeId> = Set(),
   // the functions that the event loop is asked to call
+  raises_interruptions: Bool = false,
+  pub readonly managers: Set<ScopeId> = Set(),   // the generators that a `with` uses
+  pub readonly swallowing: Set<NodeId> = Set(),  // each `leave` that can swallow an exception
   pub readonly callbacks: Set<ScopeId> = Set(),
 }
 
@@ -47,6 +50,9 @@ pub fn Facts.of(program: Program) -> Facts {
       none
     })),
     field_names: Set.of(program.nodes.filter_map(node => assigned_field(node.shape))),
+    catching: Set.of(
+      program.nodes.filter(node => node.shape is :try_except(_, _, _)).map(node => node.scope)
+    ),
     facts: Facts { cells: Cells.new(program.nodes.size) },
   }
 
@@ -84,6 +90,7 @@ type Solver {
   modules: Modules,
   returned: Set<NodeId>,
   field_names: Set<Text>,
+  catching: Set<ScopeId>,  // the functions that have an `except`
   facts: Facts,
   node: NodeId = 0,
 }
@@ -120,6 +127,8 @@ fn Solver.evaluate(edit self) {
     :comprehension(_, element) => @collect(@values(element))
     :iterator(source, is_async) => @make_iterator(source, is_async)
     :next_item(source, is_async) => @give(@items_of(source, is_async))
+    :enter(manager, is_async) => for value in @values(manager) { @enter(value, is_async) }
+    :leave(manager, is_async) => for value in @values(manager) { @leave(value, is_async) }
     :yielding(operand) => @yield_values(@values(operand))
     :operation(operator, operands) => @operate(operator, operands)
     :negation(_) => @give([:number])
@@ -136,7 +145,11 @@ fn Solver.evaluate(edit self) {
     :branch(_, if_true, if_false) => @give(@values(if_true) + @values(if_false))
     :short_circuit(_, operands) => @give(@values_of_all(operands))
     :jump(:returning, value) => @store(:result(@scope()), @values(value))
-    else => @give([:unknown])
+    :jump(:raising, exception) => if @values(exception).any(value => is_interruption(value)) {
+      @facts.raises_interruptions = true
+    }
+    :jump(:breaking | :continuing, _) | :suite(_) | :while_loop(_, _, _) | :for_loop(_) => {}
+    :try_except(_, _, _) | :try_finally(_, _) | :with_body(_, _) => {}
   }
 }
 

@@ -181,3 +181,8 @@ test "a coroutine in a list still has to be started" {
   expect found_in_task("await asyncio.gather(*[water() for _ in x])") == ""
   expect found_in_task("await asyncio.wait([water()])") == ""
 }
+
+test "a manager can hide a blocking call" {
+  valve = "class Valve:\n  def __enter__(self): pass\n  def __exit__(self, *e): time.sleep(1)\n"
+  expect found(valve + "async def task():\n  with Valve(): pass") == "blocking 3"
+}

@@ -283,6 +283,12 @@ fn Builder.add_yield(edit self, node: NodeId) {
   @link(@at, exit_of(@routine, :yielded))
   resumed = @begin(node, :resumed)
   @link(entry_of(@routine), resumed)
+
+  // An exception in the body of a `with` is raised again here.
+  if @facts.managers.has(@routine) {
+    @add_failure(node, :may_raise)
+    @at = resumed
+  }
 }
 
 // Leads the end of the body and each `continue` back to the top. Returns the breaks.

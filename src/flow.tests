@@ -82,3 +82,35 @@ test "a loop over what plainly has items runs at least once" {
   expect spins("n = 3; items = [1]|for _ in {empty}: await always()")
   expect not spins("for _ in itertools.count(): pass")
 }
+
+test "a timeout or a cancel comes after a pause, unless she raises it herself" {
+  class = each("asyncio.TimeoutError", "(asyncio.CancelledError, asyncio.TimeoutError)")
+  expect not spins("try: await risky()|except {class}: pass")
+  expect spins("try:| if x: raise asyncio.TimeoutError()| await always()|except {class}: pass")
+  expect spins("try: await risky()|except (asyncio.TimeoutError, OSError): pass")
+}
+
+test "an async with pauses only if its manager must" {
+  expect spins("async with {each("asyncio.Lock()", "other", "asyncio.timeout(1)")}: pass")
+  manager = "class M:| async def __aenter__(self): pass| async def __aexit__(self, *e): "
+  expect not spins(manager + "await always()|async with M(): continue")
+  expect spins(manager + "pass|async with M(): continue")
+}
+
+test "a manager can swallow the exception that skips the pause" {
+  expect spins("with contextlib.suppress(OSError): await risky()")
+  expect not spins("with other: await risky()")
+  manager = "class M:| def __enter__(self): pass| def __exit__(self, *e): "
+  expect spins(manager + "return True|with M(): await risky()")
+  expect not spins(manager + each("pass", "return False") + "|with M(): await risky()")
+}
+
+test "a generator can be a manager" {
+  manager = "@contextlib.asynccontextmanager|async def m():| "
+  expect not spins(
+    manager + each("await always(); yield", "yield; await always()") + "|async with m(): pass"
+  )
+  expect spins(manager + "try: yield| except OSError: pass|async with m(): await risky()")
+  expect not spins(manager + "try: yield| finally: pass|async with m(): await risky()")
+  expect spins(manager + "yield; await always()|try:| async with m(): await risky()|except: pass")
+}

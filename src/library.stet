@@ -96,7 +96,8 @@ const catalog: List<(Role, Text)> = [
   (:copies_items, `builtins.{list,tuple,set,sorted,reversed}`),
   (:numbers_items, `builtins.enumerate`),
   (:zips_items, `builtins.zip`),
-  (:suppresses, `contextlib.suppress`),
+  (:harmless, `contextlib.{suppress,suppress().__enter__}`),
+  (:suppresses, `contextlib.suppress().__exit__`),
   (:finds_parents, `builtins.super`),
   (:interrupts_wait, `asyncio.{CancelledError,TimeoutError}`),
 ]

@@ -147,6 +147,7 @@ fn Solver.call_library(edit self, name: library.Name, arguments: [Argument]) {
     :never_ends if name.text() != "itertools.repeat" or arguments.size == 1 => [:endless]
     :relays_items if name.text() == "iter" and arguments.size == 2 => [:endless, :unknown]
     :relays_items => @endless_among(arguments) + [:unknown]
+    :interrupts_wait => [:library(name)]
     :gets_loop => [library_value(library.find("asyncio.Loop()"))]
     :measures | :converts => [:number]
     :returns_argument => @first_argument(arguments)

@@ -15,7 +15,7 @@ fn Builder.add_failure(edit self, node: NodeId, effect: Effect) {
   @jump(:raising)
 }
 
-// Exceptions aren't told apart, so any handler may catch any of them.
+// Exceptions aren't told apart, so nearly any handler may catch any of them.
 fn Builder.add_try(edit self, node: NodeId, body: NodeId, handlers: [Handler], otherwise: NodeId) {
   mark = @jumps.size
   @add(body)
@@ -28,7 +28,7 @@ fn Builder.add_try(edit self, node: NodeId, body: NodeId, handlers: [Handler], o
   for handler in handlers {
     caught = @begin(node, :caught)
     @flow.labels[caught].line = handler.line
-    @link(raised, caught)
+    if not @facts.only_follows_pause(handler.classes) { @link(raised, caught) }
     @add_all(handler.classes)
     @add(handler.body)
     ends.push(@at)
@@ -55,14 +55,22 @@ fn Builder.add_cleanup(edit self, node: NodeId, body: NodeId, cleanup: NodeId) {
   after_body = @at
   leaving = Jump.all.map(kind => (kind, @take_jumps(mark, kind)))
 
+  var swallowed: StepId? = none
   for (kind, jumps) in leaving {
     if jumps.is_empty() and kind is not :raising { continue }
     start = @begin(node, :silent)
     for from in jumps { @link(from, start) }
     @add(cleanup)
+    if kind is :raising and @facts.swallowing.has(cleanup) {
+      after_cleanup = @at
+      @step(node, :caught)
+      swallowed = replace(edit @at, after_cleanup)
+    }
+
     @jump(kind)
   }
 
   @at = after_body
   @add(cleanup)
+  @join(node, [@at, swallowed])
 }
