@@ -43,29 +43,37 @@ pub type Place =
 
 data Cell { values: Set<Value> = Set(), readers: Set<NodeId> = Set() }
 
-// A node's cell has the node's own index.
+// A node's cell has the node's own index. The queue is taken in sweeps from the first node to the
+// last, so that a node sees all the changes to its parts at once.
 pub type Cells {
   cells: List<Cell>,
-  indexes: Map<Place, Size>,
-  queue: Deque<NodeId>,
+  indexes: Map<Place, Size> = Map(),
+  queue: Heap<Turn> = Heap(),
   is_queued: List<Bool>,
+  current: Turn = Turn { sweep: 0, node: 0 },
 }
 
+data Turn { sweep: Int, node: NodeId }
+Turn is Ordered
+
 pub fn Cells.new(node_count: Size) -> Cells {
-  var queue = Deque<NodeId>()
-  for node in 0..node_count { queue.push_back(node) }
-  Cells {
+  var cells = Cells {
     cells: List.filled(node_count, Cell {}),
-    indexes: Map(),
-    queue,
-    is_queued: List.filled(node_count, true),
+    is_queued: List.filled(node_count, false),
   }
+
+  for node in 0..node_count { cells.enqueue(node, 0) }
+  cells
+}
+
+fn Cells.enqueue(edit self, node: NodeId, sweep: Int) {
+  if not replace(edit @is_queued[node], true) { @queue.push(Turn { sweep, node }, (a, b) => a < b) }
 }
 
 pub fn Cells.next_queued(edit self) -> NodeId? {
-  node = try @queue.pop_front()
-  @is_queued[node] = false
-  node
+  @current = try @queue.pop((a, b) => a < b)
+  @is_queued[@current.node] = false
+  @current.node
 }
 
 fn Cells.index(edit self, place: Place) -> Size {
@@ -92,7 +100,7 @@ pub fn Cells.add(edit self, place: Place, values: [Value]) {
   cell.values.extend(values)
   if cell.values.size == size_before { return }
 
-  for reader in cell.readers {
-    if not replace(edit @is_queued[reader], true) { @queue.push_back(reader) }
+  for reader in cell.readers.keys() {
+    @enqueue(reader, if reader > @current.node { @current.sweep } else { @current.sweep + 1 })
   }
 }
