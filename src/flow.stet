@@ -18,6 +18,7 @@ pub type Event =
   | caught
   | out_of_items
   | resumed
+  | skips_await  // an `and` or an `or` is settled before its await
 
 // A routine is a function, or the top level of a module.
 pub data Label { routine: ScopeId, node: NodeId, line: Size, event: Event }
@@ -204,9 +205,12 @@ fn Builder.add_condition(edit self, node: NodeId) -> (StepId?, StepId?) {
     }
     :short_circuit(is_and, operands) => {
       var cut_short = List<StepId?>()
+      last_await = @last_await(operands)
       for operand in operands {
         (when_true, when_false) = @add_condition(operand)
-        cut_short.push(if is_and { when_false } else { when_true })
+        @at = if is_and { when_false } else { when_true }
+        if last_await is some(later) and later > operand { @step(node, :skips_await) }
+        cut_short.push(@at)
         @at = if is_and { when_true } else { when_false }
       }
 
@@ -219,6 +223,17 @@ fn Builder.add_condition(edit self, node: NodeId) -> (StepId?, StepId?) {
       (@at, @at)
     }
   }
+}
+
+// The nodes of each operand come between it and the operand before.
+fn Builder.last_await(self, operands: [NodeId]) -> NodeId? {
+  first = try operands.first()
+  last = try operands.last()
+  for node in reverse first..=last {
+    if @program.nodes[node].shape is :awaiting(_) { return node }
+  }
+
+  none
 }
 
 fn Builder.add_branch(

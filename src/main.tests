@@ -166,3 +166,31 @@ test "what's never started or awaited is shown with its line" with scenarios {
       """)
   })
 }
+
+test "a circuit says why it misses each await" with scenarios {
+  with_tool(() => {
+    result = check("""
+      import asyncio
+      async def watch(event):
+          while True:
+              await event.wait()
+              is_dry() and await asyncio.sleep(1)
+              for pump in pumps():
+                  await asyncio.sleep(1)
+              asyncio.sleep(1)
+              await mqtt.publish()
+      asyncio.run(watch(asyncio.Event()))
+      """)
+
+    expect result.stdout.contains("""
+      main.py:3: loop: watch can go around this loop without pausing
+           3 | while True:
+           4 |     await event.wait()  <- it doesn't pause if the event is already set
+           5 |     is_dry() and await asyncio.sleep(1)  <- skips the await
+           6 |     for pump in pumps():  <- has no more items
+           8 |     asyncio.sleep(1)  <- nothing awaits it
+           9 |     await mqtt.publish()  <- the check can't see into this wait, so it may not pause
+           3 | while True:  <- and around again
+      """)
+  })
+}

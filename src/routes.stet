@@ -73,6 +73,7 @@ fn remark_on(analysis: Analysis, event: Event) -> Text? {
     :tested(is_true) => "{is_true}"
     :raises => "raises an exception"
     :caught => "catches it"
+    :skips_await => "skips the await"
     :resumed => "carries on from here"
     :out_of_items => "has no more items"
     :does(:may_pause(doubt)) => doubt.reason

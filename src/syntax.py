@@ -462,7 +462,8 @@ class Translator:
         first_iterable = self.visit(node.generators[0].iter)
         self.open_scope(ScopeKind.comprehension, "")
         if isinstance(node, ast.DictComp):
-            element = self.add(Shape.short_circuit(True, self.visit_all([node.key, node.value])))
+            key, value = self.visit_all([node.key, node.value])
+            element = self.block(key, value, self.add(Shape.short_circuit(True, [self.again(key), self.again(value)])))
         else:
             element = self.visit(node.elt)
 
