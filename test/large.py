@@ -1,0 +1,42 @@
+#!/usr/bin/env python3
+"""Runs the built program on inputs that are far longer and deeper than a balcony's."""
+import asyncio
+import os
+import subprocess
+
+DEPTH = 10_000
+
+
+def check(path, exit_code):
+    result = subprocess.run([os.environ["PROGRAM"], path], capture_output=True, text=True, timeout=120)
+    assert result.returncode == exit_code, (path, result.returncode, result.stderr)
+    return result.stdout
+
+
+def check_lines(name, lines, exit_code=1):
+    with open(name, "w") as out:
+        out.write("\n".join(["import asyncio, time", *lines]) + "\n")
+    return check(name, exit_code)
+
+
+chain = [f"def f{n}(nap): f{n - 1}(nap)" for n in range(1, DEPTH)]
+report = check_lines("calls.py", ["def f0(nap): nap(1)", *chain, f"async def task(): f{DEPTH - 1}(time.sleep)"])
+assert "calls.py:2: blocking: time.sleep" in report and report.count(", in f") == DEPTH
+
+# Each helper awaits the next twice, so a circuit that was written out in full would never end.
+chain = [f"async def f{n}(): await f{n + 1}(); await f{n + 1}()" for n in range(DEPTH)]
+task = ["async def task():", "  while True: await f0()", *chain]
+report = check_lines("awaits.py", [*task, f"async def f{DEPTH}(): x and await asyncio.sleep(0)"])
+assert report.count("  How f") == DEPTH + 1
+check_lines("awaits.py", [*task, f"async def f{DEPTH}(): await asyncio.sleep(0)"], exit_code=0)
+
+loop = ["async def task():", " while True:"]
+branches = ["  if x: await asyncio.sleep(0)", *["  elif x: await asyncio.sleep(0)"] * 900]
+assert check_lines("branches.py", loop + branches).count("<- false") == 901
+cases = ["  match x:", *[f"   case {n}: await asyncio.sleep(0)" for n in range(DEPTH)]]
+assert check_lines("cases.py", loop + cases).count("<- false") == DEPTH
+assert "1 problem" in check_lines("sum.py", [*loop, "  x = x" + " + x" * 2900])
+assert f"{DEPTH:,} problems" in check_lines("loops.py", ["async def task():", *[" while x: pass"] * DEPTH])
+
+# Real code, which has most of Python's syntax in it.
+assert "Queue.get" in check(os.path.dirname(asyncio.__file__), exit_code=1)
