@@ -1,6 +1,7 @@
 // Finds the steps that can be reached without a pause. The code of all functions is one graph, in
 // which a call is a step that can be passed only if the callee's exit can be reached from its own
 // entry. So one search settles every helper, however they call each other.
+part proofs/search
 
 pub type StepId = Size
 
@@ -14,14 +15,83 @@ data Arrival { previous: StepId?, rank: Size }
 
 pub type Reached { arrivals: List<Arrival?>, order: List<StepId> }
 
-pub fn Reached.has(self, step: StepId) -> Bool { @arrivals[step] is not none }
+// Whether the step was among the first `count` to be reached.
+spec fn Reached.is_among_first(self, count: Int, step: Int) -> Bool {
+  @arrivals.get(step) is some(some(arrival)) and arrival.rank < count
+}
+
+pub spec fn Reached.includes(self, step: Int) -> Bool { @arrivals.get(step) is some(some(_)) }
+
+pub spec fn Reached.lets_through(self, gate: Gate) -> Bool {
+  gate is :open or (gate is :helper(exit) and @includes(exit))
+}
+
+spec fn Reached.opened_among_first(self, count: Int, gate: Gate) -> Bool {
+  gate is :open or (gate is :helper(exit) and @is_among_first(count, exit))
+}
+
+// Nothing is missed: whatever follows a reached step that needs no pause is reached too.
+pub spec fn Reached.is_complete(self, steps: [Step]) -> Bool {
+  every id in 0..steps.size {
+    if @includes(id) and @lets_through(steps[id].gate) {
+      every next in steps[id].next { @includes(next) }
+    }
+  }
+}
+
+// Nothing is made up: a step that isn't an entry follows one that was reached and passed before it.
+// So helpers can't vouch for each other in a circle.
+pub spec fn Reached.is_justified(self, steps: [Step]) -> Bool {
+  every id in 0..@arrivals.size {
+    if @arrivals[id] is some(arrival) and arrival.previous is some(previous) {
+      previous < steps.size
+        and steps[previous].next.has(id)
+        and @is_among_first(arrival.rank, previous)
+        and @opened_among_first(arrival.rank, steps[previous].gate)
+    }
+  }
+}
+
+pub spec fn Reached.starts_only_at(self, entries: [StepId]) -> Bool {
+  every id in 0..@arrivals.size {
+    if @arrivals[id] is some(arrival) and arrival.previous is none { entries.has(id) }
+  }
+}
+
+pub spec fn Reached.came_from(self, step: Int, previous: StepId?) -> Bool {
+  @arrivals.get(step) is some(some(arrival)) and arrival.previous == previous
+}
+
+// `order` lists the steps by their ranks.
+pub spec fn Reached.is_ordered(self) -> Bool {
+  (every id in 0..@arrivals.size {
+    if @arrivals[id] is some(arrival) { @order.get(arrival.rank) == some(id) }
+  })
+    and every rank in 0..@order.size {
+      @arrivals.get(@order[rank]) is some(some(arrival)) and arrival.rank == rank
+    }
+}
+
+pub fn Reached.has(self, step: StepId) -> Bool {
+  claim result == @includes(step)
+
+  @arrivals[step] is not none
+}
 
 pub fn Reached.previous(self, step: StepId) -> StepId? { @arrivals[step]?.previous }
 
 // The steps that were reached, nearest first.
-pub fn Reached.in_order(self) -> [StepId] { @order }
+pub fn Reached.in_order(self) -> [StepId] {
+  claim if @is_ordered() {
+    every id: StepId { result.has(id) == @includes(id) }
+  }
+
+  @order
+}
 
 pub fn Reached.can_pass(self, gate: Gate) -> Bool {
+  claim result == @lets_through(gate)
+
   match gate {
     :open => true
     :pause => false
@@ -30,15 +100,33 @@ pub fn Reached.can_pass(self, gate: Gate) -> Bool {
 }
 
 pub fn Reached.from(entries: [StepId], steps: [Step]) -> Reached {
+  claim every entry in entries { result.includes(entry) }
+  claim result.is_complete(steps)
+  claim result.is_justified(steps) and result.starts_only_at(entries)
+  claim result.is_ordered()
+
   var reached = Reached { arrivals: List.filled(steps.size, none), order: [] }
-  for entry in entries { reached.arrive(entry, none) }
+  for at, entry in entries {
+    invariant reached.is_ordered()
+      and reached.is_justified(steps)
+      and reached.starts_only_at(entries)
+    invariant every earlier in entries[..at] { reached.includes(earlier) }
+
+    reached.arrive(entry, none)
+  }
 
   calls = calls_by_exit(steps)
   var done = 0
   while done < reached.order.size {
+    invariant 0 <= done <= reached.order.size
+    invariant reached.is_ordered()
+      and reached.is_justified(steps)
+      and reached.starts_only_at(entries)
+    invariant every entry in entries { reached.includes(entry) }
+    invariant reached.has_left_first(done, steps)
+
     step = reached.order[done]
-    reached.try_to_pass(step, steps)
-    for call in calls[step] { reached.try_to_pass(call, steps) }
+    reached.pass_all([step] + calls[step], steps)
     done += 1
   }
 
@@ -46,17 +134,60 @@ pub fn Reached.from(entries: [StepId], steps: [Step]) -> Reached {
 }
 
 fn calls_by_exit(steps: [Step]) -> List<List<StepId>> {
+  claim result.size == steps.size
+  claim every id in 0..steps.size {
+    if steps[id].gate is :helper(exit) { exit < steps.size and result[exit].has(id) }
+  }
+
   var calls = List.filled(steps.size, List<StepId>())
   for id, step in steps {
+    invariant calls.size == steps.size
+    invariant every earlier in 0..id {
+      if steps[earlier].gate is :helper(exit) { exit < steps.size and calls[exit].has(earlier) }
+    }
+
     if step.gate is :helper(exit) { calls[exit].push(id) }
   }
 
   calls
 }
 
-fn Reached.try_to_pass(edit self, step: StepId, steps: [Step]) {
-  if not (@has(step) and @can_pass(steps[step].gate)) { return }
-  for next in steps[step].next { @arrive(next, step) }
+fn Reached.pass_all(edit self, candidates: [StepId], steps: [Step]) {
+  proved require @is_ordered() and @is_justified(steps)
+  claim @is_ordered() and @is_justified(steps) and @extends(old self)
+  claim every id in candidates {
+    id < steps.size
+      and if (old self).includes(id) and (old self).lets_through(steps[id].gate) {
+        every next in steps[id].next { @includes(next) }
+      }
+  }
+
+  for at, id in candidates {
+    invariant @is_ordered() and @is_justified(steps) and @extends(old self)
+    invariant every earlier in candidates[..at] {
+      earlier < steps.size
+        and if (old self).includes(earlier) and (old self).lets_through(steps[earlier].gate) {
+          every next in steps[earlier].next { @includes(next) }
+        }
+    }
+
+    gate = steps[id].gate
+    if @has(id) and @can_pass(gate) { @pass(id, steps) }
+  }
+}
+
+fn Reached.pass(edit self, id: StepId, steps: [Step]) {
+  proved require @is_ordered() and @is_justified(steps)
+  proved require id < steps.size and @includes(id) and @lets_through(steps[id].gate)
+  claim @is_ordered() and @is_justified(steps) and @extends(old self)
+  claim every next in steps[id].next { @includes(next) }
+
+  for at, next in steps[id].next {
+    invariant @is_ordered() and @is_justified(steps) and @extends(old self)
+    invariant every earlier in steps[id].next[..at] { @includes(earlier) }
+
+    @arrive(next, id)
+  }
 }
 
 fn Reached.arrive(edit self, step: StepId, previous: StepId?) {
@@ -68,12 +199,31 @@ fn Reached.arrive(edit self, step: StepId, previous: StepId?) {
 // Returns the steps from an entry to `goal`, including both.
 pub fn Reached.route_to(self, goal: StepId) -> List<StepId> {
   require @has(goal)
+  claim result.last() == some(goal) and if @includes(result[0]) { @came_from(result[0], none) }
+  claim every at in 1..result.size { @came_from(result[at], result[at - 1]) }
 
   var route: List<StepId> = [goal], step = goal
   while @previous(step) is some(previous) {
+    invariant route.size > 0 and route[0] == goal and route[route.size - 1] == step
+    invariant every at in 1..route.size { @came_from(route[at - 1], route[at]) }
+
     route.push(previous)
     step = previous
   }
 
   route.reversed()
+}
+
+// However long a route is, its end is reached if its start is and it has no pause on it.
+pub proof fn reaches_along(reached: Reached, steps: [Step], route: [StepId], at: Int) {
+  require reached.is_complete(steps), 0 <= at < route.size, reached.includes(route[0])
+  require every earlier in 0..at {
+    route[earlier] < steps.size
+      and reached.lets_through(steps[route[earlier]].gate)
+      and steps[route[earlier]].next.has(route[earlier + 1])
+  }
+
+  claim reached.includes(route[at])
+
+  if at > 0 { reaches_along(reached, steps, route, at - 1) }
 }
