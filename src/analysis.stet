@@ -30,6 +30,10 @@ pub fn Analysis.of(take program: Program) -> Analysis {
 // Any async function may be run by a task, and the event loop's callbacks count as tasks. The
 // search starts from as few of them as it can, so that a chain of calls begins at the task itself.
 fn task_code(program: Program, facts: Facts, calls: CallGraph) -> Reached {
+  claim every caller: ScopeId, callee: ScopeId {
+    if result.includes(caller) and calls.has_call(caller, callee) { result.includes(callee) }
+  }
+
   var starts = List<ScopeId>()
   for id, scope in program.scopes {
     if scope.is_async or facts.callbacks.has(id) { starts.push(id) }

@@ -10,25 +10,47 @@ pub type CallGraph {
   callers: List<Step>,
   sites: Map<(ScopeId, ScopeId), StepId>,
 }
+  claim every routine in @callees { routine.gate is :open }
+
+pub spec fn CallGraph.has_call(self, caller: ScopeId, callee: ScopeId) -> Bool {
+  @callees.get(caller) is some(routine) and routine.next.has(callee)
+}
 
 pub fn CallGraph.of(program: Program, flow: Flow) -> CallGraph {
-  no_calls = List.filled(program.scopes.size, Step { gate: :open, next: [] })
-  var graph = CallGraph { callees: no_calls, callers: no_calls, sites: Map() }
-  for step, label in flow.labels {
-    :does(:runs(callee, _)) = label.event else continue
-    if graph.sites.has((label.routine, callee)) { continue }
-    graph.sites[(label.routine, callee)] = step
-    graph.callees[label.routine].next.push(callee)
-    graph.callers[callee].next.push(label.routine)
+  claim every label in flow.labels {
+    if label.event is :does(:runs(callee, _)) { result.has_call(label.routine, callee) }
   }
 
-  graph
+  no_calls = List.filled(program.scopes.size, Step { gate: :open, next: [] })
+  var callees = copy no_calls, callers = no_calls, sites = Map<(ScopeId, ScopeId), StepId>()
+  for step, label in flow.labels {
+    invariant every routine in callees { routine.gate is :open }
+    invariant every earlier in flow.labels[..step] {
+      if earlier.event is :does(:runs(callee, _)) {
+        earlier.routine < callees.size and callees[earlier.routine].next.has(callee)
+      }
+    }
+
+    :does(:runs(callee, _)) = label.event else continue
+    _ = sites.get_or_insert((label.routine, callee), step)
+    callees[label.routine].next.push(callee)
+    callers[callee].next.push(label.routine)
+  }
+
+  CallGraph { callees, callers, sites }
 }
 
 pub fn CallGraph.is_called(self, routine: ScopeId) -> Bool { not @callers[routine].next.is_empty() }
 
 // Returns `routines`, and all that they run through any number of calls.
-pub fn CallGraph.below(self, routines: [ScopeId]) -> Reached { Reached.from(routines, @callees) }
+pub fn CallGraph.below(self, routines: [ScopeId]) -> Reached {
+  claim every routine in routines { result.includes(routine) }
+  claim every caller: ScopeId, callee: ScopeId {
+    if result.includes(caller) and @has_call(caller, callee) { result.includes(callee) }
+  }
+
+  Reached.from(routines, @callees)
+}
 
 // Returns `routines`, and all that run one of them through any number of calls.
 pub fn CallGraph.above(self, routines: [ScopeId]) -> Reached { Reached.from(routines, @callers) }
