@@ -34,8 +34,9 @@ pub type Facts {
   to_start: Set<NodeId> = Set(),
   // the functions that the event loop is asked to call
   raises_interruptions: Bool = false,
-  pub readonly managers: Set<ScopeId> = Set(),   // the generators that a `with` uses
-  pub readonly swallowing: Set<NodeId> = Set(),  // each `leave` that can swallow an exception
+  pub readonly managers: Set<ScopeId> = Set(),     // the generators that a `with` uses
+  pub readonly swallowing: Set<NodeId> = Set(),    // each `leave` that can swallow an exception
+  pub readonly unseen_modules: Set<Text> = Set(),  // imported, but neither given nor in the catalog
   pub readonly callbacks: Set<ScopeId> = Set(),
 }
 

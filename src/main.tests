@@ -194,3 +194,10 @@ test "a circuit says why it misses each await" with scenarios {
       """)
   })
 }
+
+test "an import that wasn't given is named" with scenarios {
+  with_tool(() => {
+    expect check("import utime, ssd1306\nfrom .pump import Pump").stdout
+      == "Imported, but not checked: .pump, ssd1306.\nNo problems in 1 file.\n"
+  })
+}

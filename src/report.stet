@@ -16,6 +16,11 @@ pub fn show(analysis: Analysis, findings: [Finding]) -> Text {
     text.add("{routes.place(analysis, finding.step)}: {describe(analysis, finding)}\n")
   }
 
+  unseen = analysis.facts.unseen_modules.keys().sorted()
+  if not unseen.is_empty() {
+    text.add("Imported, but not checked: {unseen.join(", ")}.\n")
+  }
+
   found = if problems.is_empty() {
     "No problems"
   } else {

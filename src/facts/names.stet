@@ -31,14 +31,25 @@ fn Solver.read_global(edit self, module: ScopeId, name: Str) -> List<Value> {
 fn Solver.import_module(edit self, dots: Size, path: [Text]) {
   @add_effect(:may_raise)
   importer = @program.file_of(@scope()).module
-  if dots > 0 {
-    return @give([@submodule(@modules.above(importer, dots), path)])
+  module = if dots > 0 {
+    @submodule(@modules.above(importer, dots), path)
+  } else if @modules.find(importer, path[0]) is some(top) {
+    @submodule(top, path[1..])
+  } else {
+    library_module(path)
   }
 
-  if @modules.find(importer, path[0]) is some(top) { return @give([@submodule(top, path[1..])]) }
+  if module is :unknown {
+    _ = @facts.unseen_modules.add(".".repeat(dots) + path.join("."))
+  }
+
+  @give([module])
+}
+
+fn library_module(path: [Text]) -> Value {
   var known = library.find_module(path[0])
   for name in path[1..] { known = known?.member(name) }
-  @give([library_value(known)])
+  library_value(known)
 }
 
 fn Solver.submodule(self, top: ModuleId?, path: [Text]) -> Value {
