@@ -43,7 +43,10 @@ pub fn classify(analysis: Analysis) -> List<Helper> {
 }
 
 fn how_it_pauses(analysis: Analysis, function: ScopeId) -> Verdict {
-  if not analysis.may_pause.has(function) { return :never_pauses }
+  if not (analysis.program.scopes[function].is_async and analysis.may_pause.has(function)) {
+    return :never_pauses
+  }
+
   is_generator = analysis.program.scopes[function].is_generator
   can_skip_pause =
     analysis.unpaused.has(flow.exit_of(function, if is_generator { :yielded } else { :returned }))

@@ -28,3 +28,7 @@ test "a helper blocks if it leads to a blocking call or a loop that can spin" {
   expect verdict("def inner():\n  while x: pass" + outer) == "blocks at 2"
   expect verdict("def inner():\n  for x in y: pass" + outer) == "always"
 }
+
+test "a plain function may return an async generator expression" {
+  expect verdict("def readings(): return (await x async for x in y)") == "never"
+}

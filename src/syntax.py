@@ -159,7 +159,9 @@ class Translator:
         return body
 
     def require_async(self, what):
-        if not self.scope_at(self.scope_outside_comprehensions()).is_async:
+        """A generator expression may await in any function, so comprehensions are let off."""
+        scope = self.scope_at(self.scope)
+        if not scope.is_async and scope.kind != ScopeKind.comprehension:
             self.refuse(f"'{what}' outside an async function")
 
     def visit_Module(self, node):
