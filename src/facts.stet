@@ -7,7 +7,7 @@ import ./cells { Cells, CollectionAction, Place, Value }
 import ./library { Doubt }
 import ./modules { ModuleId, Modules }
 import ./program { Program }
-import ./syntax { Argument, Constant, ForLoop, NodeId, Operator, ScopeId, Shape, Target }
+import ./syntax { Argument, Constant, ForLoop, NodeId, Operator, ScopeId, Target }
 import ./variables { Variables }
 
 // How a run of a function ends.
@@ -29,15 +29,21 @@ pub type Facts {
   cells: Cells,
   effects: Map<NodeId, Set<Effect>> = Map(),
   called: Set<ScopeId> = Set(),
-  started: Set<NodeId> = Set(),  // the sites whose coroutines are awaited, started or handed on
+  raises_interruptions: Bool = false,
+
+  // These have the sites of coroutines.
+  started: Set<NodeId> = Set(),     // awaited, or made a task
+  escaped: Set<NodeId> = Set(),     // other code may hold it
+  passed_out: Set<NodeId> = Set(),  // an argument of an unknown function
+
+  // These have the expressions that ought to be coroutines.
   to_await: Set<NodeId> = Set(),
   to_start: Set<NodeId> = Set(),
-  // the functions that the event loop is asked to call
-  raises_interruptions: Bool = false,
+
   pub readonly managers: Set<ScopeId> = Set(),     // the generators that a `with` uses
   pub readonly swallowing: Set<NodeId> = Set(),    // each `leave` that can swallow an exception
   pub readonly unseen_modules: Set<Text> = Set(),  // imported, but neither given nor in the catalog
-  pub readonly callbacks: Set<ScopeId> = Set(),
+  pub readonly callbacks: Set<ScopeId> = Set(),    // what the event loop is asked to call
 }
 
 pub fn Facts.of(program: Program) -> Facts {
@@ -45,18 +51,10 @@ pub fn Facts.of(program: Program) -> Facts {
     program,
     variables: Variables.of(program),
     modules: Modules.of(program),
-    returned: Set.of(program.nodes.filter_map(node => if node.shape is :jump(:returning, value) {
-      value
-    } else {
-      none
-    })),
-    field_names: Set.of(program.nodes.filter_map(node => assigned_field(node.shape))),
-    catching: Set.of(
-      program.nodes.filter(node => node.shape is :try_except(_, _, _)).map(node => node.scope)
-    ),
     facts: Facts { cells: Cells.new(program.nodes.size) },
   }
 
+  solver.survey()
   solver.settle()
   solver.assume_receivers()
   solver.settle()
@@ -76,24 +74,27 @@ pub fn Facts.of(program: Program) -> Facts {
   take solver.facts
 }
 
-fn assigned_field(shape: Shape) -> Text? {
-  if shape is :assign(:attribute(_, name), _) { name } else { none }
-}
-
 pub fn Facts.values(self, node: NodeId) -> read Set<Value> { @cells.values_of(node) }
 
 pub fn Facts.effects_of(self, node: NodeId) -> List<Effect> { @effects.get(node)?.keys() else [] }
 
-// `node` is the one that's being evaluated. `returned` has the operand of each `return`.
 type Solver {
   program: read Program,
   variables: Variables,
   modules: Modules,
-  returned: Set<NodeId>,
-  field_names: Set<Text>,
-  catching: Set<ScopeId>,  // the functions that have an `except`
   facts: Facts,
-  node: NodeId = 0,
+  node: NodeId = 0,                // the one that's being evaluated
+  returned: Set<NodeId> = Set(),   // the operand of each `return`
+  field_names: Set<Text> = Set(),  // the attributes that are assigned anywhere
+  catching: Set<ScopeId> = Set(),  // the functions that have an `except`
+}
+
+fn Solver.survey(edit self) {
+  for node in @program.nodes {
+    if node.shape is :jump(:returning, value) { _ = @returned.add(value) }
+    if node.shape is :assign(:attribute(_, name), _) { _ = @field_names.add(name) }
+    if node.shape is :try_except(_, _, _) { _ = @catching.add(node.scope) }
+  }
 }
 
 fn Solver.settle(edit self) {
@@ -193,7 +194,7 @@ fn Solver.assign(edit self, target: Target, values: [Value]) {
 // Records that code which wasn't given has these values, and may do anything with them.
 fn Solver.escape(edit self, values: [Value]) {
   for value in values {
-    @mark_started(value)
+    if site_of(value) is some(site) { _ = @facts.escaped.add(site) }
     if value is :collection(_) | :generator(_) { @store(:escaped(value), [:unknown]) }
     if value is :function(function) | :method(function) {
       @store(:escaped(:function(function)), [:unknown])

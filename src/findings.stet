@@ -19,7 +19,7 @@ pub type Kind =
 pub data Finding { step: StepId, kind: Kind }
 
 // The rest are notes.
-pub fn Finding.is_problem(self) -> Bool { @kind is not :finite_loop(_) }
+pub fn Finding.is_problem(self) -> Bool { @kind is not :finite_loop(_) | :abandoned(:passed_out) }
 
 // Returns the findings in the order of the files and their lines.
 pub fn find_all(analysis: Analysis) -> List<Finding> {

@@ -11,6 +11,7 @@ fn found(source: Str) -> Text {
         :finite_loop(_) => "note"
         :abandoned(what) => match what {
           :coroutine(_) => "unstarted"
+          :passed_out => "passed out"
           :wait => "unawaited"
           :uncalled(_) => "uncalled"
           :plain_result => "plain"
@@ -114,12 +115,20 @@ test "a coroutine that's awaited, started or handed on isn't" {
     "asyncio.create_task(water())",
     "await asyncio.gather(water(), water(), return_exceptions=None)",
     "await asyncio.wait_for(water(), 5)",
-    "scheduler.add(water())",
+    "async with asyncio.TaskGroup() as group: group.create_task(water())",
     "water().close()",
     "return water()",
   )
 
   expect found_in_task(body) == ""
+}
+
+test "a coroutine that goes to unknown code gets a note" {
+  expect found_in_task(each("scheduler.add(water())", "x = water(); screen.show(x)"))
+    == "passed out 4"
+  expect found_in_task("x = water(); log.debug(x); await x") == ""
+  expect found_in_task("x = water(); log.debug(x); asyncio.create_task(x)") == ""
+  expect not Finding { step: 0, kind: :abandoned(:passed_out) }.is_problem()
 }
 
 test "a wait that a helper returns has to be awaited by each caller" {

@@ -70,7 +70,10 @@ const catalog: List<(Role, Text)> = [
   (:may_pause(:unseen), `asyncio.{StreamReader,StreamWriter}().{read,readline,readexactly,drain}`),
   (:limits_wait, `asyncio.{wait_for,wait_for_ms}`),
   (:gathers, `asyncio.gather`),
-  (:starts_task, `asyncio.{create_task,ensure_future,Loop().create_task}`),
+  (
+    :starts_task,
+    `asyncio.{create_task,ensure_future,shield,Loop().create_task,TaskGroup().create_task}`,
+  ),
   (:runs_main, `asyncio.{run,Runner().run,Loop().run_until_complete}`),
   (:runs_forever, `asyncio.Loop().run_forever`),
   (:gets_loop, `asyncio.{get_event_loop,get_running_loop,new_event_loop}`),

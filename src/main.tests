@@ -188,7 +188,7 @@ test "a circuit says why it misses each await" with scenarios {
            4 |     await event.wait()  <- it doesn't pause if the event is already set
            5 |     is_dry() and await asyncio.sleep(1)  <- skips the await
            6 |     for pump in pumps():  <- has no more items
-           8 |     asyncio.sleep(1)  <- nothing awaits it
+           8 |     asyncio.sleep(1)  <- it isn't awaited
            9 |     await mqtt.publish()  <- the check can't see into this wait, so it may not pause
            3 | while True:  <- and around again
       """)

@@ -80,6 +80,7 @@ fn describe(analysis: Analysis, finding: Finding) -> Text {
 fn describe_abandoned(analysis: Analysis, what: Abandoned) -> Text {
   match what {
     :coroutine(function) => "never started: {analysis.program.name_of(function)} is called, but isn't awaited or made a task"
+    :passed_out => "note: this isn't awaited here, and goes to code that the check can't see"
     :wait => "never awaited: this wait does nothing without `await`"
     :uncalled(function) =>
       "never started: {analysis.program.name_of(function)} is named here, but isn't called"

@@ -69,7 +69,7 @@ fn remark_on(analysis: Analysis, event: Event) -> Text? {
   match event {
     :silent | :statement | :does(:carries_on | :may_raise | :pauses) => none
     :does(:starts_task | :runs_main | :runs_forever) => none
-    :abandons(_) => "nothing awaits it"
+    :abandons(_) => "it isn't awaited"
     :tested(is_true) => "{is_true}"
     :raises => "raises an exception"
     :caught => "catches it"

@@ -84,8 +84,10 @@ fn Solver.call_outside(edit self, arguments: [Argument]) {
   @add_effect(:may_raise)
   @escape_arguments(arguments)
 
-  // A function such as `next` or `sum` runs the generator that it's given.
   for value in @values_of_all(arguments.map(argument => argument.value)) {
+    if site_of(value) is some(site) { _ = @facts.passed_out.add(site) }
+
+    // A function such as `next` or `sum` runs the generator that it's given.
     if value is :generator(function) and not @program.scopes[function].is_async {
       _ = @resume(function, :yielded)
     }

@@ -4,13 +4,15 @@ part of facts
 pub type Abandoned =
   | coroutine(function: ScopeId)
   | wait
+  | passed_out                   // as in `screen.show(read())`, which may or may not await it
   | uncalled(function: ScopeId)  // as in `create_task(water)`
   | plain_result                 // as in `create_task(water())`, where water isn't async
 
 // Says why the node's value never runs, if it was meant to.
 pub fn Facts.abandoned(self, node: NodeId) -> Abandoned? {
   values = @values(node)
-  if not @started.has(node) {
+  if not @started.has(node) and @passed_out.has(node) { return :passed_out }
+  if not @started.has(node) and not @escaped.has(node) {
     for value in values {
       if value is :coroutine(site, function) and site == node { return :coroutine(function) }
       if value is :wait(site, _) and site == node { return :wait }
@@ -26,8 +28,12 @@ pub fn Facts.abandoned(self, node: NodeId) -> Abandoned? {
   if @to_start.has(node) and values.all(value => value is :nothing) { :plain_result } else { none }
 }
 
+fn site_of(value: Value) -> NodeId? {
+  if value is :coroutine(site, _) | :wait(site, _) { site } else { none }
+}
+
 fn Solver.mark_started(edit self, value: Value) {
-  if value is :coroutine(site, _) | :wait(site, _) { _ = @facts.started.add(site) }
+  if site_of(value) is some(site) { _ = @facts.started.add(site) }
 }
 
 // Notes the arguments of a library call that have to be coroutines.
@@ -39,6 +45,7 @@ fn Solver.expect_coroutines(edit self, role: library.Role, arguments: [Argument]
   }
 
   for argument in expected {
+    for value in @values(argument.value) { @mark_started(value) }
     if argument.keyword is not none { continue }
     _ = @facts.to_await.add(argument.value)
     if @program.nodes[argument.value].shape is :call(_, _) {
@@ -50,9 +57,8 @@ fn Solver.expect_coroutines(edit self, role: library.Role, arguments: [Argument]
 // After `return asyncio.sleep(1)`, it's up to each caller to await the result. So the coroutine
 // becomes the current node's own, and one caller that awaits it doesn't excuse another.
 fn Solver.adopt(edit self, result: Value, function: ScopeId) -> Value {
-  is_fresh = result is :coroutine(site, _) | :wait(site, _)
-    and @returned.has(site)
-    and @program.nodes[site].scope == function
+  is_fresh =
+    site_of(result) is some(site) and @returned.has(site) and @program.nodes[site].scope == function
   if is_fresh { @moved_here(result) } else { result }
 }
 
