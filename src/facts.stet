@@ -85,6 +85,7 @@ type Solver {
   facts: Facts,
   node: NodeId = 0,                // the one that's being evaluated
   returned: Set<NodeId> = Set(),   // the operand of each `return`
+  futures: Set<NodeId> = Set(),    // the sites of waits that go on without being awaited
   field_names: Set<Text> = Set(),  // the attributes that are assigned anywhere
   catching: Set<ScopeId> = Set(),  // the functions that have an `except`
 }

@@ -159,3 +159,15 @@ test "a list that other code holds may have anything in it" {
   source = "waits = [asyncio.sleep(1)]\nfill(waits)\nasync def f():\n  await waits[0]  # ?"
   expect effects(source) == "pauses, unseen"
 }
+
+test "a future that was made earlier may have finished" {
+  future = each(
+    "asyncio.gather(helper())",
+    "asyncio.get_event_loop().run_in_executor(None, f)",
+    "asyncio.ensure_future(helper())",
+  )
+
+  expect awaiting(future) == "pauses"
+  expect awaiting("(kept := {future})") == "tasks_done"
+  expect awaiting("asyncio.shield(other)") == "unseen"
+}

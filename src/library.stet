@@ -17,6 +17,7 @@ pub type Role =
   | may_pause(Doubt)  // returns a wait that may not
   | limits_wait       // returns a wait that's only as sure to pause as its argument
   | gathers
+  | runs_in_thread
   | starts_task
   | runs_main  // runs the event loop until its argument ends
   | runs_forever
@@ -58,7 +59,8 @@ const catalog: List<(Role, Text)> = [
   (:blocks, `os.{system,wait,waitpid} subprocess.{run,call,check_call,check_output}`),
   (:blocks, `subprocess.Popen().{wait,communicate} threading.{Thread().join,Event().wait}`),
   (:blocks, `serial.Serial().{read,readline,read_until}`),
-  (:pauses, `asyncio.{sleep,sleep_ms,to_thread,Loop().run_in_executor}`),
+  (:pauses, `asyncio.{sleep,sleep_ms,to_thread}`),
+  (:runs_in_thread, `asyncio.Loop().run_in_executor`),
   (:may_pause(:event_set), `asyncio.{Event,ThreadSafeFlag}().wait`),
   (
     :may_pause(:lock_free),

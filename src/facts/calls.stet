@@ -134,16 +134,22 @@ fn Solver.call_library(edit self, name: library.Name, arguments: [Argument]) {
   }
 
   @expect_coroutines(role, arguments)
+  if role is :gathers | :runs_in_thread { _ = @futures.add(@node) }
   if role is :schedules_callback { @schedule(arguments) }
 
   @give(match role {
-    :pauses => [:wait(@node, none)]
+    :pauses | :runs_in_thread => [:wait(@node, none)]
     :may_pause(doubt) => [:wait(@node, doubt)]
 
     // Since Python 3.12, `wait_for` runs its argument in the same task, and adds no pause.
     :limits_wait => @first_argument(arguments).map(value => @moved_here(value))
     :gathers => @gathered(arguments)
-    :starts_task => [:task(@node)]
+    :starts_task if name.text().ends_with("create_task") => [:task(@node)]
+
+    // `ensure_future` and `shield` may be given a task that has finished.
+    :starts_task => @first_argument(arguments).map(value => {
+      if value is :coroutine(_, _) { Value.task(@node) } else { :unknown }
+    })
     :finds_parents => [:parents(@scope())]
     :makes_range => @ranges(arguments)
     :never_ends if name.text() != "itertools.repeat" or arguments.size == 1 => [:endless]
@@ -201,6 +207,7 @@ fn Solver.await_values(edit self, operand: NodeId) {
     @mark_started(value)
     match value {
       :coroutine(_, function) => @give(@run(function))
+      :wait(site, _) if site != operand and @futures.has(site) => @wait(:tasks_done)
       :wait(_, doubt) => @wait(doubt)
       :task(site) => @wait(if site == operand { none } else { :tasks_done })
 

@@ -65,6 +65,7 @@ fn Solver.adopt(edit self, result: Value, function: ScopeId) -> Value {
 fn Solver.moved_here(edit self, awaitable: Value) -> Value {
   @mark_started(awaitable)
   match awaitable {
+    :wait(site, _) if @futures.has(site) => :wait(@node, :tasks_done)
     :coroutine(_, function) => :coroutine(@node, function)
     :wait(_, doubt) => :wait(@node, doubt)
     :task(_) => :wait(@node, :tasks_done)
