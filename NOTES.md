@@ -16,3 +16,27 @@
 4. A known blocking call in a task is reported, however many direct calls hide it.
 5. If I create a task or a wait, and nothing starts or awaits it, I'm told.
 6. My code is only read and never run, and a file that couldn't be read never passes the check.
+
+## Other rules
+- Every async function counts as a task's code, even if nothing starts it. So does a callback that's
+  given to the event loop. A function that's handed to a thread doesn't.
+- A helper "blocks everything" if it leads to a blocking call or to a loop that would be a problem,
+  even if it also pauses. "Always pauses" means before it returns or yields: it may still raise first.
+- A `while` or an `async for` that can go around without pausing is a problem. So is a `for` over an
+  endless iterator, an iterator class of her own, or a generator with a loop that might not end. Other
+  comprehensions aren't mentioned.
+- A `for` may run no times, unless its items are plainly there, as in `range(3)` or a tuple.
+- `wait_for` is only as sure to pause as its argument. `gather` is sure to if its first argument is a
+  coroutine and it's awaited at once.
+- Unknown code, a subscript, and arithmetic on anything but plain numbers may raise, and any handler
+  may catch that. But a handler for only a cancel or an asyncio timeout is taken to follow a pause,
+  unless the program raises one itself.
+- A decorator that wasn't given leaves its function as it is, and a context manager that wasn't given
+  lets exceptions through.
+- A socket's calls count as blocking, even after `setblocking(False)`.
+- A coroutine counts as started if it's awaited on any route, or is stored where other code can get it.
+- A blocking call or a loop is reported once, with one chain of calls, however many tasks reach it.
+- An import is looked for beside its file, then in the folders above, each with its lib/, and then
+  among all the given files. A file of her own never replaces `asyncio` or `time`.
+- In a folder, names that begin with a dot are skipped. If any file can't be read, or a folder has no
+  Python files, there's no report at all.
