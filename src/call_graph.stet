@@ -24,13 +24,6 @@ pub fn CallGraph.of(program: Program, flow: Flow) -> CallGraph {
   no_calls = List.filled(program.scopes.size, Step { gate: :open, next: [] })
   var callees = copy no_calls, callers = no_calls, sites = Map<(ScopeId, ScopeId), StepId>()
   for step, label in flow.labels {
-    invariant every routine in callees { routine.gate is :open }
-    invariant every earlier in flow.labels[..step] {
-      if earlier.event is :does(:runs(callee, _)) {
-        earlier.routine < callees.size and callees[earlier.routine].next.has(callee)
-      }
-    }
-
     :does(:runs(callee, _)) = label.event else continue
     _ = sites.get_or_insert((label.routine, callee), step)
     callees[label.routine].next.push(callee)

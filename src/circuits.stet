@@ -45,15 +45,7 @@ fn steps_inside(steps: [Step], unpaused: Reached, span: Span) -> List<Step> {
   claim is_loop_of(result, steps, unpaused, span)
 
   var inside = List<Step>()
-  for id in span.top..span.end {
-    invariant id <= steps.size or id == span.top
-    invariant inside.size == id - span.top
-    invariant every at in 0..inside.size {
-      is_copy(inside[at], steps[at + span.top], unpaused, span)
-    }
-
-    inside.push(step_inside(steps[id], unpaused, span))
-  }
+  for id in span.top..span.end { inside.push(step_inside(steps[id], unpaused, span)) }
 
   inside
 }

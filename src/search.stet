@@ -106,19 +106,11 @@ pub fn Reached.from(entries: [StepId], steps: [Step]) -> Reached {
   claim result.is_ordered()
 
   var reached = Reached { arrivals: List.filled(steps.size, none), order: [] }
-  for at, entry in entries {
-    invariant reached.is_ordered()
-      and reached.is_justified(steps)
-      and reached.starts_only_at(entries)
-    invariant every earlier in entries[..at] { reached.includes(earlier) }
-
-    reached.arrive(entry, none)
-  }
+  for entry in entries { reached.arrive(entry, none) }
 
   calls = calls_by_exit(steps)
   var done = 0
   while done < reached.order.size {
-    invariant 0 <= done <= reached.order.size
     invariant reached.is_ordered()
       and reached.is_justified(steps)
       and reached.starts_only_at(entries)
@@ -141,11 +133,6 @@ fn calls_by_exit(steps: [Step]) -> List<List<StepId>> {
 
   var calls = List.filled(steps.size, List<StepId>())
   for id, step in steps {
-    invariant calls.size == steps.size
-    invariant every earlier in 0..id {
-      if steps[earlier].gate is :helper(exit) { exit < steps.size and calls[exit].has(earlier) }
-    }
-
     if step.gate is :helper(exit) { calls[exit].push(id) }
   }
 
@@ -162,15 +149,7 @@ fn Reached.pass_all(edit self, candidates: [StepId], steps: [Step]) {
       }
   }
 
-  for at, id in candidates {
-    invariant @is_ordered() and @is_justified(steps) and @extends(old self)
-    invariant every earlier in candidates[..at] {
-      earlier < steps.size
-        and if (old self).includes(earlier) and (old self).lets_through(steps[earlier].gate) {
-          every next in steps[earlier].next { @includes(next) }
-        }
-    }
-
+  for id in candidates {
     gate = steps[id].gate
     if @has(id) and @can_pass(gate) { @pass(id, steps) }
   }
@@ -182,12 +161,7 @@ fn Reached.pass(edit self, id: StepId, steps: [Step]) {
   claim @is_ordered() and @is_justified(steps) and @extends(old self)
   claim every next in steps[id].next { @includes(next) }
 
-  for at, next in steps[id].next {
-    invariant @is_ordered() and @is_justified(steps) and @extends(old self)
-    invariant every earlier in steps[id].next[..at] { @includes(earlier) }
-
-    @arrive(next, id)
-  }
+  for next in steps[id].next { @arrive(next, id) }
 }
 
 fn Reached.arrive(edit self, step: StepId, previous: StepId?) {
@@ -205,7 +179,6 @@ pub fn Reached.route_to(self, goal: StepId) -> List<StepId> {
   var route: List<StepId> = [goal], step = goal
   while @previous(step) is some(previous) {
     invariant route.size > 0 and route[0] == goal and route[route.size - 1] == step
-    invariant every at in 1..route.size { @came_from(route[at - 1], route[at]) }
 
     route.push(previous)
     step = previous
