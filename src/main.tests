@@ -201,3 +201,178 @@ test "an import that wasn't given is named" with scenarios {
       == "Imported, but not checked: .pump, ssd1306.\nNo problems in 1 file.\n"
   })
 }
+
+test "a forgotten global skips the pause" with scenarios {
+  with_tool(() => {
+    result = check("""
+      import asyncio
+
+      cycles = 0
+
+      async def water():
+          while True:
+              try:
+                  cycles += 1
+                  await asyncio.sleep(60)
+              except Exception as error:
+                  print(error)
+
+      asyncio.run(water())
+      """)
+
+    expect result.exit_code == 1
+    expect result.stdout == """
+      main.py:5  water  blocks everything: the loop at main.py:6
+
+      main.py:6: loop: water can go around this loop without pausing
+           6 | while True:
+           7 |     try:
+           8 |         cycles += 1  <- raises an exception
+          10 |     except Exception as error:  <- catches it
+          11 |         print(error)
+           6 | while True:  <- and around again
+
+      1 problem in 1 file.
+
+      """
+  })
+}
+
+test "formatting a reading that's still None skips the pause" with scenarios {
+  with_tool(() => {
+    result = check("""
+      import asyncio
+
+      level = None
+
+      async def display():
+          while True:
+              try:
+                  print(f"\{level:.1f}")
+                  await asyncio.sleep(1)
+              except Exception:
+                  pass
+
+      asyncio.run(display())
+      """)
+
+    expect result.exit_code == 1
+    expect result.stdout == """
+      main.py:5  display  blocks everything: the loop at main.py:6
+
+      main.py:6: loop: display can go around this loop without pausing
+           6 | while True:
+           7 |     try:
+           8 |         print(f"\{level:.1f}")  <- raises an exception
+          10 |     except Exception:  <- catches it
+          11 |         pass
+           6 | while True:  <- and around again
+
+      1 problem in 1 file.
+
+      """
+  })
+}
+
+test "a misspelt name, a missing argument or a sleep for None skips the pause" with scenarios {
+  with_tool(() => {
+    result = check("""
+      import asyncio
+
+      period = None
+
+      async def pulse(seconds):
+          await asyncio.sleep(1)
+
+      async def sense():
+          while True:
+              try:
+                  print(levle)
+                  await asyncio.sleep(1)
+              except Exception:
+                  pass
+
+      async def water():
+          while True:
+              try:
+                  await pulse()
+              except Exception:
+                  pass
+
+      async def blink():
+          while True:
+              try:
+                  await asyncio.sleep(period)
+              except Exception:
+                  pass
+      """)
+
+    expect result.exit_code == 1
+    expect result.stdout == """
+      main.py:5   pulse  always pauses
+      main.py:8   sense  blocks everything: the loop at main.py:9
+      main.py:16  water  blocks everything: the loop at main.py:17
+      main.py:23  blink  blocks everything: the loop at main.py:24
+
+      main.py:9: loop: sense can go around this loop without pausing
+           9 | while True:
+          10 |     try:
+          11 |         print(levle)  <- raises an exception
+          13 |     except Exception:  <- catches it
+          14 |         pass
+           9 | while True:  <- and around again
+
+      main.py:17: loop: water can go around this loop without pausing
+          17 | while True:
+          18 |     try:
+          19 |         await pulse()  <- raises an exception
+          20 |     except Exception:  <- catches it
+          21 |         pass
+          17 | while True:  <- and around again
+
+      main.py:24: loop: blink can go around this loop without pausing
+          24 | while True:
+          25 |     try:
+          26 |         await asyncio.sleep(period)  <- raises an exception
+          27 |     except Exception:  <- catches it
+          28 |         pass
+          24 | while True:  <- and around again
+
+      3 problems in 1 file.
+
+      """
+  })
+}
+
+test "lines that plainly can't raise don't skip the pause" with scenarios {
+  with_tool(() => {
+    result = check("""
+      import asyncio
+
+      def log(message):
+          print(message)
+
+      async def water():
+          cycles = 0
+          while True:
+              try:
+                  cycles += 1
+                  log("watering")
+                  print(cycles)
+                  await asyncio.sleep(60)
+              except Exception:
+                  pass
+
+      asyncio.run(water())
+      """)
+
+    expect result.exit_code == 0
+    expect result.stdout == """
+      main.py:3  log    never pauses
+      main.py:6  water  always pauses
+
+      No problems in 1 file.
+
+      """
+  })
+}
