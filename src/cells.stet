@@ -93,6 +93,12 @@ pub fn Cells.watch(edit self, place: Place, reader: NodeId) -> List<Value> {
 
 pub fn Cells.values_of(self, node: NodeId) -> read Set<Value> { @cells[node].values }
 
+// Returns the values of a place that isn't a node.
+pub fn Cells.held_in(self, place: Place) -> List<Value> {
+  index = @indexes.get(place) else return []
+  @cells[index].values.keys()
+}
+
 pub fn Cells.add(edit self, place: Place, values: [Value]) {
   index = @index(place)
   edit cell = @cells[index]

@@ -76,6 +76,8 @@ pub fn Facts.of(program: Program) -> Facts {
 
 pub fn Facts.values(self, node: NodeId) -> read Set<Value> { @cells.values_of(node) }
 
+pub fn Facts.held_in(self, place: Place) -> List<Value> { @cells.held_in(place) }
+
 pub fn Facts.effects_of(self, node: NodeId) -> List<Effect> { @effects.get(node)?.keys() else [] }
 
 type Solver {
@@ -152,7 +154,7 @@ fn Solver.evaluate(edit self) {
       @facts.raises_interruptions = true
     }
     :jump(:breaking | :continuing, _) | :suite(_) | :while_loop(_, _, _) | :for_loop(_) => {}
-    :try_except(_, _, _) | :try_finally(_, _) | :with_body(_, _) => {}
+    :try_except(_, _, _) | :try_finally(_, _) | :with_body(_, _) | :delete(_) => {}
   }
 }
 

@@ -5,6 +5,7 @@ part flow/exceptions
 import ./circuits { Span }
 import ./facts { Abandoned, Effect, Ending, Facts }
 import ./program { Program }
+import ./raising { Raising }
 import ./search { Gate, Step, StepId }
 import ./syntax { ForLoop, Handler, Jump, NodeId, ScopeId }
 
@@ -45,7 +46,7 @@ pub fn Flow.of(program: Program, facts: Facts) -> Flow {
     flow.labels.grow_by(ends_per_scope, label)
   }
 
-  var builder = Builder { program, facts, flow }
+  var builder = Builder { program, facts, raising: Raising.of(program, facts), flow }
   for routine, scope in program.scopes {
     if scope.kind is not :class_body | :comprehension { builder.add_routine(routine) }
   }
@@ -60,6 +61,7 @@ data PendingJump { kind: Jump, from: StepId }
 type Builder {
   program: read Program,
   facts: read Facts,
+  raising: Raising,
   flow: Flow,
   routine: ScopeId = 0,
   at: StepId? = none,
@@ -125,7 +127,7 @@ fn Builder.add(edit self, node: NodeId) {
   match @program.nodes[node].shape {
     :constant(_) | :variable(_) | :imported(_, _) | :again(_) => {}
     :attribute(part, _) | :spread(part) | :import_all(part) | :negation(part) => @add(part)
-    :awaiting(part) | :comprehension(part, _) => @add(part)
+    :awaiting(part) | :comprehension(part, _) | :delete(part) => @add(part)
     :yielding(part) => {
       @add(part)
       @add_yield(node)
@@ -166,7 +168,9 @@ fn Builder.add(edit self, node: NodeId) {
     }
   }
 
+  start = @at
   @add_alternatives(node, @facts.effects_of(node))
+  if @raising.may_raise(node) { @add_raise_from(start, node) }
   if @facts.abandoned(node) is some(what) { @step(node, :abandons(what)) }
 }
 
@@ -300,10 +304,7 @@ fn Builder.add_yield(edit self, node: NodeId) {
   @link(entry_of(@routine), resumed)
 
   // An exception in the body of a `with` is raised again here.
-  if @facts.managers.has(@routine) {
-    @add_failure(node, :may_raise)
-    @at = resumed
-  }
+  if @facts.managers.has(@routine) { @add_raise_from(resumed, node) }
 }
 
 // Leads the end of the body and each `continue` back to the top. Returns the breaks.

@@ -107,6 +107,17 @@ const catalog: List<(Role, Text)> = [
   (:interrupts_wait, `asyncio.{CancelledError,TimeoutError}`),
 ]
 
+// The catalog has no need of these builtins, but a handler or a test may name them.
+const other_builtins: List<Text> = [
+  `__name__ Exception BaseException KeyboardInterrupt SystemExit GeneratorExit Stop{,Async}Iteration`,
+  `{Arithmetic,Assertion,Attribute,EOF,Import,Index,Key,Lookup,Memory,ModuleNotFound,Name}Error`,
+  `{NotImplemented,Overflow,Recursion,Runtime,Syntax,Type,UnboundLocal,Value,ZeroDivision}Error`,
+  `{OS,IO,BlockingIO,BrokenPipe,FileExists,FileNotFound,Interrupted,Permission,Timeout}Error`,
+  `Connection{,Aborted,Refused,Reset}Error Unicode{,Decode,Encode}Error`,
+]
+
+const other_builtin_names: Set<Text> = Set.of(other_builtins.flat_map(line => expand_all(line)))
+
 // A name in the catalog, or the start of one.
 pub type Name { index: Size }
 
@@ -118,7 +129,7 @@ const indexes: Map<Text, Size> = index_texts()
 fn index_catalog() -> Map<Text, Role?> {
   var found = Map<Text, Role?>()
   for (role, patterns) in catalog {
-    for name in patterns.words().list().flat_map(pattern => expand(pattern)) {
+    for name in expand_all(patterns) {
       for at, byte in name.bytes {
         if byte is '.' | '(' { _ = found.get_or_insert(name[..at], none) }
       }
@@ -136,6 +147,10 @@ fn index_texts() -> Map<Text, Size> {
   found
 }
 
+fn expand_all(patterns: Str) -> List<Text> {
+  patterns.words().list().flat_map(pattern => expand(pattern))
+}
+
 fn expand(pattern: Str) -> List<Text> {
   (before, some(rest)) = pattern.cut('{') else return [pattern]
   (choices, some(after)) = rest.cut('}') else panic("the catalog's braces are in pairs")
@@ -143,6 +158,10 @@ fn expand(pattern: Str) -> List<Text> {
 }
 
 pub fn find(text: Str) -> Name? { Name { index: try indexes.get(text) } }
+
+pub fn is_builtin(name: Str) -> Bool {
+  other_builtin_names.has(name) or find("builtins.{name}") is not none
+}
 
 // MicroPython also has most modules with a u in front, as in uasyncio.
 pub fn find_module(text: Str) -> Name? { find(text) else find(try text.strip_prefix("u")) }

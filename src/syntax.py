@@ -83,6 +83,10 @@ def is_plain_sequence(node):
     return isinstance(node, (ast.Tuple, ast.List)) and not any(isinstance(item, ast.Starred) for item in node.elts)
 
 
+def deleted_parts(target):
+    return [part for each in target.elts for part in deleted_parts(each)] if is_plain_sequence(target) else [target]
+
+
 class Translator:
     """Each visit adds the nodes for one ast node, and returns the id of the outermost."""
 
@@ -290,7 +294,8 @@ class Translator:
         return self.bind(node.target.id, self.visit(node.value), self.scope_outside_comprehensions())
 
     def visit_Delete(self, node):
-        return self.suite(node.targets)
+        targets = [part for target in node.targets for part in deleted_parts(target)]
+        return self.add(Shape.suite([self.add(Shape.delete(target)) for target in self.visit_all(targets)]))
 
     # Control flow
 
@@ -308,21 +313,21 @@ class Translator:
 
     def visit_Match(self, node):
         subject = self.visit(node.subject)
-        captures, cases = [], []
+        cases = []
         for case in node.cases:
             self.line = case.pattern.lineno
             names = [getattr(part, "name", None) or getattr(part, "rest", None) for part in ast.walk(case.pattern)]
             always_matches = isinstance(case.pattern, ast.MatchAs) and case.pattern.pattern is None
             matches = self.add(Shape.constant(Constant.integer(1))) if always_matches else self.unknown()
-            captures += [self.bind(name, self.unknown()) for name in names if name]
+            captures = [self.bind(name, self.unknown()) for name in names if name]
             condition = self.add(Shape.short_circuit(True, [matches, *self.visit_all([case.guard])]))
-            cases.append((self.line, condition, self.suite(case.body)))
+            cases.append((self.line, condition, self.block(*captures, self.suite(case.body))))
 
         rest = self.block()
         for self.line, condition, body in reversed(cases):
             rest = self.add(Shape.branch(condition, body, rest))
         self.line = node.lineno
-        return self.block(subject, *captures, rest)
+        return self.block(subject, rest)
 
     def visit_While(self, node):
         condition, body = self.visit(node.test), self.suite_in(node.body, is_in_loop=True)
@@ -356,7 +361,7 @@ class Translator:
     def visit_ExceptHandler(self, node):
         classes = self.visit_all(node.type.elts if isinstance(node.type, ast.Tuple) else [node.type])
         binding = [self.bind(node.name, self.unknown())] if node.name else []
-        return Handler(self.line, classes, self.block(*binding, self.suite(node.body)))
+        return Handler(self.line, classes, node.name, self.block(*binding, self.suite(node.body)))
 
     def visit_With(self, node):
         is_async = isinstance(node, ast.AsyncWith)

@@ -30,6 +30,7 @@ pub type Shape =
   | enter(manager: NodeId, is_async: Bool)
   | leave(manager: NodeId, is_async: Bool)
   | assign(target: Target, value: NodeId)
+  | delete(target: NodeId)
   | block(parts: List<NodeId>)  // has the value of its last part
   | suite(statements: List<NodeId>)
   | branch(condition: NodeId, if_true: NodeId, if_false: NodeId)
@@ -69,7 +70,7 @@ pub data ForLoop {
 pub type LoopForm = statement | comprehension | generator_expression
 
 // A bare `except` has no classes.
-pub data Handler { line: Size, classes: List<NodeId>, body: NodeId }
+pub data Handler { line: Size, classes: List<NodeId>, name: Text?, body: NodeId }
 
 pub data Scope {
   kind: ScopeKind,

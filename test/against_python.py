@@ -19,7 +19,7 @@ USUAL_RUNS, MOST_RUNS = 100, 50_000
 
 class Writer:
     def __init__(self, rng):
-        self.rng, self.lines, self.loop_ends = rng, ["import asyncio, time"], {}
+        self.rng, self.lines, self.loop_ends = rng, ["import asyncio, time; coin = again = Maybe = 0"], {}
         for self.function in range(FUNCTION_COUNT):
             self.write_block(f"async def f{self.function}():", 0, False)
 
@@ -59,6 +59,7 @@ class Machine(dict):
         self.writer, self.rng = writer, rng
         self.reached, self.laps, self.blocked, self.paused, self.unpaused = {}, {}, set(), set(), set()
         exec(compile("\n".join(writer.lines), "sample", "exec"), self)
+        del self["coin"], self["again"], self["Maybe"]  # They're set for the checker, and `__missing__` answers here.
         self.update(time=types.SimpleNamespace(sleep=self.sleep), risky=self.risky)
 
     def __missing__(self, name):

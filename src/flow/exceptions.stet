@@ -15,6 +15,13 @@ fn Builder.add_failure(edit self, node: NodeId, effect: Effect) {
   @jump(:raising)
 }
 
+// Adds a route on which the node raises after `start`, and stays on the current one.
+fn Builder.add_raise_from(edit self, start: StepId?, node: NodeId) {
+  current = replace(edit @at, start)
+  @add_failure(node, :may_raise)
+  @at = current
+}
+
 // Exceptions aren't told apart, so nearly any handler may catch any of them.
 fn Builder.add_try(edit self, node: NodeId, body: NodeId, handlers: [Handler], otherwise: NodeId) {
   mark = @jumps.size

@@ -1,0 +1,52 @@
+import ./samples { program_of }
+
+// Whether anything may raise on the line that ends with `# ?`.
+fn marked_may_raise(program: Program) -> Bool {
+  facts = Facts.of(program)
+  raising = Raising.of(program, facts)
+  for id, node in program.nodes {
+    is_marked = program.file_of(node.scope).lines[node.line - 1].ends_with("# ?")
+    if is_marked and raising.may_raise(id) { return true }
+  }
+
+  false
+}
+
+// `|` ends a line, and the last line is the one that's asked about.
+fn raises(source: Str) -> Bool {
+  marked_may_raise(program_of("{source.replace("|", "\n")}  # ?"))
+}
+
+test "a local has to be set on every route" {
+  set = each("x = 1", "if c: x = 1| else: return", "with m: x = 1", "try: pass| finally: x = 1")
+  expect not raises("def f(c, m):| {set}| x")
+  unset = each("if c: x = 1", "for x in c: pass", "x = 1| del (c, x)", "try: x = 1| except: pass")
+  expect raises("def f(c):| {unset}| x")
+  expect raises("x = 0|def f():| x += 1") and not raises("x = 0|def f():| global x| x += 1")
+}
+
+test "a handler's variable is set only inside it" {
+  handler = "def f():| e = 1| try: pass| except OSError as e:|  pass|"
+  expect not raises(handler + "  e") and raises(handler + " e")
+}
+
+test "a global has to be set before the event loop runs" {
+  task = "import asyncio\nasync def task():\n x  # ?\ndef go(): asyncio.run(task())\n"
+  expect not marked_may_raise(program_of(task + each("x = 1", "if __name__: x = 1; go()")))
+  expect marked_may_raise(program_of(task + each("", "go(); x = 1", "if c: x = 1\ngo()")))
+}
+
+test "a global that's set only when its file is the main one isn't there for an importer" {
+  var program = Program.new()
+  program.add_file("main.py", "import pump")
+  program.add_file("pump.py", "import asyncio\ndef f():\n x  # ?\nif c: x = 1; asyncio.run(g())")
+  expect marked_may_raise(program)
+}
+
+test "a star import sets the names that its module has" {
+  (name, is_missing) = each(("level", false), ("sleep", false), ("levle", true))
+  var program = Program.new()
+  program.add_file("main.py", "from config import *\ndef f():\n {name}  # ?")
+  program.add_file("config.py", "from asyncio import *\nfrom main import *\nlevel = 1")
+  expect marked_may_raise(program) == is_missing
+}
