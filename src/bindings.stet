@@ -115,7 +115,7 @@ fn Walker.walk(edit self, node: NodeId) {
       if known.has(place) or @caught.has(place) { _ = @bindings.set_reads.add(node) }
     }
     :attribute(part, _) | :spread(part) | :import_all(part) | :negation(part) => @walk(part)
-    :awaiting(part) | :comprehension(part, _) | :yielding(part) | :delete(part) => @walk(part)
+    :awaiting(part) | :comprehension(part, _, _) | :yielding(part) | :delete(part) => @walk(part)
     :iterator(part, _) | :next_item(part, _) | :enter(part, _) | :leave(part, _) => @walk(part)
     :item(first, second) | :decorate(first, second) => @walk_all([first, second])
     :block(parts) | :suite(parts) | :collection(parts, _) | :operation(_, parts) => @walk_all(parts)

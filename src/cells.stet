@@ -9,9 +9,9 @@ pub type Value =
   | unknown
   | nothing
   | zero
-  | positive
+  | positive  // a whole number
   | number
-  | text(is_empty: Bool)
+  | text(may_be_empty: Bool)
   | function(ScopeId)
   | method(ScopeId)  // a function that has its first argument already
   | class(ScopeId)

@@ -129,7 +129,7 @@ fn Solver.evaluate(edit self) {
     :attribute(owner, name) => for value in @values(owner) { @give(@member(value, name)) }
     :item(owner, _) => @subscript(owner)
     :collection(items, _) => @collect(@values_of_all(items))
-    :comprehension(_, element) => @collect(@values(element))
+    :comprehension(_, element, _) => @collect(@values(element))
     :iterator(source, is_async) => @make_iterator(source, is_async)
     :next_item(source, is_async) => @give(@items_of(source, is_async))
     :enter(manager, is_async) => for value in @values(manager) { @enter(value, is_async) }
@@ -161,16 +161,22 @@ fn Solver.evaluate(edit self) {
 fn value_of(constant: Constant) -> Value {
   match constant {
     :nothing => :nothing
-    :integer(0) | :number(true) => :zero
+    :integer(0) => :zero
     :integer(value) if value > 0 => :positive
-    :integer(_) | :number(false) => :number
+    :integer(_) | :number(_) => :number
     :text(is_empty) => :text(is_empty)
+    :other(_) => :unknown
   }
 }
 
-// Arithmetic on plain numbers is taken not to raise, unless it may divide by zero.
+// Arithmetic may raise if it's on anything but plain numbers, or may divide by zero.
 fn Solver.operate(edit self, operator: Operator, operands: [NodeId]) {
-  if operator is :harmless { return @give([:unknown]) }
+  match operator {
+    :equality | :identity => return @give([:number])
+    :join => return @give([:text(true)])
+    :format | :number_format | :unchecked | :harmless => return @give([:unknown])
+    :arithmetic | :division | :other => {}
+  }
 
   for position, operand in operands {
     for value in @values(operand) {

@@ -127,7 +127,7 @@ fn Builder.add(edit self, node: NodeId) {
   match @program.nodes[node].shape {
     :constant(_) | :variable(_) | :imported(_, _) | :again(_) => {}
     :attribute(part, _) | :spread(part) | :import_all(part) | :negation(part) => @add(part)
-    :awaiting(part) | :comprehension(part, _) | :delete(part) => @add(part)
+    :awaiting(part) | :comprehension(part, _, _) | :delete(part) => @add(part)
     :yielding(part) => {
       @add(part)
       @add_yield(node)
@@ -201,7 +201,7 @@ fn gate_of(effect: Effect) -> Gate {
 // Returns where the code continues if the condition is true, and where if it's false.
 fn Builder.add_condition(edit self, node: NodeId) -> (StepId?, StepId?) {
   match @program.nodes[node].shape {
-    :constant(:nothing | :integer(0) | :number(true) | :text(true)) => (none, @at)
+    :constant(:nothing | :integer(0) | :number(true) | :text(true) | :other(true)) => (none, @at)
     :constant(_) => (@at, none)
     :negation(operand) => {
       (when_true, when_false) = @add_condition(operand)
@@ -224,6 +224,7 @@ fn Builder.add_condition(edit self, node: NodeId) -> (StepId?, StepId?) {
     }
     else => {
       @add(node)
+      if @raising.test_may_raise(node) { @add_raise_from(@at, node) }
       (@at, @at)
     }
   }

@@ -1,11 +1,14 @@
-// Says which nodes may raise an exception of their own, apart from what the facts say they run.
+// Says which nodes may raise an exception of their own, apart from what the facts say they run. The
+// rule is that a node may raise unless it plainly can't, so every case here lists what's plain, and
+// README.md has the same list. A node is plain only if it's so for each of its operands' values.
 import graph { Graph }
 import ./bindings { Bindings }
+import ./cells { Value }
 import ./facts { Facts }
 import ./library
 import ./modules { Modules }
 import ./program { Program }
-import ./syntax { NodeId, ScopeId }
+import ./syntax { CollectionKind, NodeId, Operator, ScopeId }
 import ./variables { Variables }
 
 pub type Raising {
@@ -14,6 +17,7 @@ pub type Raising {
   variables: Variables,
   modules: Modules,
   bindings: Bindings,
+  has_own_formats: Bool,  // some class says how its objects are printed
 }
 
 pub fn Raising.of(program: Program, facts: Facts) -> Raising {
@@ -22,7 +26,11 @@ pub fn Raising.of(program: Program, facts: Facts) -> Raising {
   calls = calls_between_scopes(program, facts)
   imported = imported_modules(program, facts, modules)
   bindings = Bindings.of(program, facts, variables, loop_runs(program, facts, calls), imported)
-  Raising { program, facts, variables, modules, bindings }
+  has_own_formats = program.nodes.any(node => {
+    node.shape is :assign(:variable(name), _) and name is "__str__" | "__repr__" | "__format__"
+  })
+
+  Raising { program, facts, variables, modules, bindings, has_own_formats }
 }
 
 // The call graph can't be used, since it comes from the steps, and those depend on this module.
@@ -77,8 +85,76 @@ fn imported_modules(program: Program, facts: Facts, modules: Modules) -> Set<Sco
   imported
 }
 
-pub fn Raising.may_raise(self, node: NodeId) -> Bool {
-  @program.nodes[node].shape is :variable(name) and not @is_set(node, name)
+pub fn Raising.may_raise(self, node: NodeId) -> Bool { not @is_plain(node) }
+
+// Whether it may raise to ask if the node's value is true.
+pub fn Raising.test_may_raise(self, node: NodeId) -> Bool {
+  @facts.values(node).any(value => value is :unknown | :library(_) | :instance(_))
+}
+
+fn Raising.is_plain(self, node: NodeId) -> Bool {
+  match @program.nodes[node].shape {
+    :variable(name) => @is_set(node, name)
+    :operation(operator, operands) => @can_operate(operator, operands)
+    :negation(operand) => not @test_may_raise(operand)
+    :collection(items, kind) => items.all(item => @can_hold(kind, item))
+    :comprehension(_, element, kind) => @can_hold(kind, element)
+    :iterator(source, is_async) => @facts.values(source).all(each => @can_iterate(each, is_async))
+    :define(defined) => @program.scopes[defined].name == "lambda"
+    :item(_, _) | :assign(:item(_, _), _) | :delete(_) | :decorate(_, _) => false
+    :imported(_, _) | :import_all(_) => false
+    :call(_, _) | :awaiting(_) => true
+    :attribute(_, _) | :assign(:attribute(_, _), _) | :enter(_, _) => true
+
+    // What can go wrong with these is found at their `iterator` or their `enter`.
+    :next_item(_, _) | :spread(_) | :leave(_, _) => true
+
+    // These only pass values or control along. A `raise` has a route of its own.
+    :constant(_) | :again(_) | :assign(:variable(_), _) | :yielding(_) | :jump(_, _) => true
+    :block(_) | :suite(_) | :branch(_, _, _) | :short_circuit(_, _) | :while_loop(_, _, _) => true
+    :for_loop(_) | :try_except(_, _, _) | :try_finally(_, _) | :with_body(_, _) => true
+  }
+}
+
+fn is_number(value: Value) -> Bool { value is :zero | :positive | :number }
+
+fn is_simple(value: Value) -> Bool { is_number(value) or value is :text(_) | :nothing }
+
+// Any other value may be an object of hers, or hold one.
+fn Raising.can_print(self, value: Value) -> Bool { is_simple(value) or not @has_own_formats }
+
+fn Raising.can_operate(self, operator: Operator, operands: [NodeId]) -> Bool {
+  match operator {
+    // The facts have what dividing by zero does.
+    :arithmetic | :division | :number_format =>
+      operands.all(operand => @facts.values(operand).all(value => is_number(value)))
+    :equality => operands.all(operand => @facts.values(operand).all(value => is_simple(value)))
+    :format => @facts.values(operands[0]).all(value => @can_print(value))
+    :identity | :join | :harmless => true
+    :other | :unchecked => false
+  }
+}
+
+fn Raising.can_hold(self, kind: CollectionKind, item: NodeId) -> Bool {
+  kind is not :hashed
+    or (@program.nodes[item].shape is not :spread(_)
+      and @facts.values(item).all(value => is_simple(value)))
+}
+
+// A collection that a call made has no kind, since it may be as lazy as `zip`'s.
+fn Raising.kind_of(self, site: NodeId) -> CollectionKind? {
+  shape = @program.nodes[site].shape
+  if shape is :collection(_, kind) | :comprehension(_, _, kind) { kind } else { none }
+}
+
+fn Raising.has_size(self, value: Value) -> Bool {
+  value is :text(_) | :range(_)
+    or (value is :collection(site) and @kind_of(site) is some(:list | :tuple | :hashed))
+}
+
+fn Raising.can_iterate(self, value: Value, is_async: Bool) -> Bool {
+  if value is :generator(function) { return @program.scopes[function].is_async == is_async }
+  not is_async and @has_size(value)
 }
 
 fn Raising.is_set(self, node: NodeId, name: Str) -> Bool {

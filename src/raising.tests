@@ -50,3 +50,19 @@ test "a star import sets the names that its module has" {
   program.add_file("config.py", "from asyncio import *\nfrom main import *\nlevel = 1")
   expect marked_may_raise(program) == is_missing
 }
+
+test "an operator is plain only if it suits all that its operands may be" {
+  values = "n = 3|n = 0.5|level = None|level = 1|name = 'basil'|"
+  plain = each("n * -n < 2", "level == name", "f'\{n:5.1f} \{level!r}'", "not level", "\{n: name}")
+  expect not raises(values + plain)
+  expect raises(values + each("level + 1", "f'\{level:.1f}'", "f'\{n:d}'", "n << 1", "1 in n"))
+  expect raises(values + each("\{[n]}", "a, b = name", "[*level]", "[*(x for x in name)]"))
+}
+
+test "a key that's missing gives None" { expect raises("level = \{1: 2}.get(3)|level + 1") }
+
+test "anything can be printed, unless a class of hers says how" {
+  expect not raises("thing = unknown()|f'\{thing}'")
+  own = "class Pump:| def __repr__(self): pass|"
+  expect raises(own + "thing = unknown()|f'\{thing}'") and not raises(own + "f'\{1}'")
+}

@@ -2,13 +2,14 @@
 import ast
 import contextlib
 import importlib.util
+import re
 import sys
 import threading
 import warnings
 
 from stet import (
-    Argument, Constant, ForLoop, Handler, InvalidSource, Jump, LoopForm, Node, Operator, Parameter,
-    ParameterKind, Scope, ScopeKind, Shape, Target, Tree,
+    Argument, CollectionKind, Constant, ForLoop, Handler, InvalidSource, Jump, LoopForm, Node, Operator,
+    Parameter, ParameterKind, Scope, ScopeKind, Shape, Target, Tree,
 )
 
 METHOD_DECORATORS = {
@@ -19,6 +20,19 @@ METHOD_DECORATORS = {
     "getter": ScopeKind.getter,
     "setter": ScopeKind.setter,
 }
+
+COLLECTION_KINDS = {
+    ast.List: CollectionKind.list,
+    ast.ListComp: CollectionKind.list,
+    ast.Tuple: CollectionKind.tuple,
+    ast.Set: CollectionKind.hashed,
+    ast.SetComp: CollectionKind.hashed,
+    ast.DictComp: CollectionKind.hashed,
+    ast.GeneratorExp: CollectionKind.lazy,
+}
+
+# The formats that suit both an int and a float.
+NUMBER_FORMAT = re.compile(r"(.?[<>^=])?[-+ ]?[0-9]{0,4},?((\.[0-9]{1,3})?[eEfFgG%])?")
 
 # The recursion limit and the warning filters belong to the whole process.
 settings_lock = threading.Lock()
@@ -62,17 +76,30 @@ def constant_of(value):
         return Constant.nothing
     if isinstance(value, int) and abs(value) < 2**63:
         return Constant.integer(int(value))
-    if isinstance(value, (int, float, complex)):
+    if isinstance(value, (int, float)):
         return Constant.number(value == 0)
-    return Constant.text(not value)
+    return Constant.text(not value) if isinstance(value, (str, bytes)) else Constant.other(not value)
 
 
 def operator_of(op):
     if isinstance(op, (ast.Div, ast.FloorDiv, ast.Mod)):
         return Operator.division
-    if isinstance(op, (ast.Eq, ast.NotEq, ast.Is, ast.IsNot)):
-        return Operator.harmless
-    return Operator.arithmetic
+    if isinstance(op, (ast.Eq, ast.NotEq)):
+        return Operator.equality
+    if isinstance(op, (ast.Is, ast.IsNot)):
+        return Operator.identity
+    if isinstance(op, (ast.Add, ast.Sub, ast.Mult, ast.UAdd, ast.USub, ast.Lt, ast.LtE, ast.Gt, ast.GtE)):
+        return Operator.arithmetic
+    return Operator.other
+
+
+def format_operator(field):
+    match field:
+        case ast.FormattedValue(format_spec=None):
+            return Operator.format
+        case ast.FormattedValue(_, -1, ast.JoinedStr([ast.Constant(spec)])) if NUMBER_FORMAT.fullmatch(spec):
+            return Operator.number_format
+    return Operator.unchecked
 
 
 def method_kind(decorator):
@@ -261,9 +288,10 @@ class Translator:
             case ast.Subscript():
                 return self.add(Shape.assign(Target.item(self.visit(target.value), self.visit(target.slice)), value))
             case ast.Starred():
-                return self.assign(target.value, self.add(Shape.collection([self.add(Shape.spread(value))], False)))
+                return self.assign(target.value, self.add(Shape.collection([self.add(Shape.spread(value))], CollectionKind.list)))
         items = self.items_of(value)
-        return self.block(items, *[self.assign(part, self.again(items)) for part in target.elts])
+        unpacking = self.add(Shape.operation(Operator.unchecked, []))
+        return self.block(items, unpacking, *[self.assign(part, self.again(items)) for part in target.elts])
 
     def visit_Assign(self, node):
         first, *others = node.targets
@@ -412,17 +440,19 @@ class Translator:
 
     def visit_Subscript(self, node):
         if isinstance(node.slice, ast.Slice):
-            return self.add(Shape.operation(Operator.arithmetic, self.visit_all([node.value, node.slice])))
+            return self.add(Shape.operation(Operator.other, self.visit_all([node.value, node.slice])))
         return self.add(Shape.item(self.visit(node.value), self.visit(node.slice)))
 
     def visit_Slice(self, node):
         return self.unknown(*self.visit_all([node.lower, node.upper, node.step]))
 
     def visit_JoinedStr(self, node):
-        return self.unknown(*self.visit_all(node.values))
+        return self.add(Shape.operation(Operator.join, self.visit_all(node.values)))
 
     def visit_FormattedValue(self, node):
-        return self.unknown(*self.visit_all([node.value, node.format_spec]))
+        operator = format_operator(node)
+        spec = node.format_spec if operator == Operator.unchecked else None
+        return self.add(Shape.operation(operator, self.visit_all([node.value, spec])))
 
     def visit_BinOp(self, node):
         return self.add(Shape.operation(operator_of(node.op), self.visit_all([node.left, node.right])))
@@ -433,7 +463,7 @@ class Translator:
                 return self.add(Shape.negation(self.visit(node.operand)))
             case ast.UnaryOp(ast.USub(), ast.Constant(int(value))):
                 return self.add(Shape.constant(constant_of(-value)))
-        return self.add(Shape.operation(Operator.arithmetic, [self.visit(node.operand)]))
+        return self.add(Shape.operation(operator_of(node.op), [self.visit(node.operand)]))
 
     def visit_BoolOp(self, node):
         return self.add(Shape.short_circuit(isinstance(node.op, ast.And), self.visit_all(node.values)))
@@ -453,7 +483,7 @@ class Translator:
         return self.add(Shape.spread(self.items_of(self.visit(node.value))))
 
     def visit_List(self, node):
-        return self.add(Shape.collection(self.visit_all(node.elts), isinstance(node, ast.Tuple)))
+        return self.add(Shape.collection(self.visit_all(node.elts), COLLECTION_KINDS[type(node)]))
 
     visit_Tuple = visit_Set = visit_List
 
@@ -462,7 +492,7 @@ class Translator:
         items = []
         for key, value in zip(node.keys, node.values):
             items += self.visit_all([key, value]) if key else [self.visit_Starred(ast.Starred(value))]
-        return self.add(Shape.collection(items, False))
+        return self.add(Shape.collection(items, CollectionKind.hashed))
 
     def visit_ListComp(self, node):
         form = LoopForm.generator_expression if isinstance(node, ast.GeneratorExp) else LoopForm.comprehension
@@ -484,7 +514,7 @@ class Translator:
                 lambda item: self.block(self.assign(clause.target, item), filler), self.block(),
             )
         self.close_scope(filler)
-        return self.add(Shape.comprehension(filler, element))
+        return self.add(Shape.comprehension(filler, element, COLLECTION_KINDS[type(node)]))
 
     visit_SetComp = visit_DictComp = visit_GeneratorExp = visit_ListComp
 

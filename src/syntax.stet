@@ -13,9 +13,9 @@ pub type Shape =
   | variable(identifier: Text)
   | attribute(owner: NodeId, member: Text)
   | item(owner: NodeId, key: NodeId)
-  | collection(items: List<NodeId>, is_tuple: Bool)
+  | collection(items: List<NodeId>, kind: CollectionKind)
   | spread(items: NodeId)  // `*x`, which stands for any number of items
-  | comprehension(filler: NodeId, element: NodeId)
+  | comprehension(filler: NodeId, element: NodeId, kind: CollectionKind)
   | operation(operator: Operator, operands: List<NodeId>)
   | call(callee: NodeId, arguments: List<Argument>)
   | decorate(decorator: NodeId, decorated: NodeId)
@@ -44,10 +44,28 @@ pub type Shape =
   | jump(kind: Jump, value: NodeId)
 
 // True and False are the integers 1 and 0.
-pub type Constant = nothing | integer(value: Int) | number(is_zero: Bool) | text(is_empty: Bool)
+pub type Constant =
+  | nothing
+  | integer(value: Int)
+  | number(is_zero: Bool)
+  | text(is_empty: Bool)
+  | other(is_false: Bool)  // `...` or a complex number
+
+// A set or a dict is hashed, and a generator expression is lazy.
+pub type CollectionKind = list | tuple | hashed | lazy
 
 // Operators differ here only in when they can raise an exception.
-pub type Operator = arithmetic | division | harmless
+pub type Operator =
+  | arithmetic  // + - * and the ordering comparisons, which suit any numbers
+  | division
+  | other  // such as **, &, `in` and slicing, which don't
+  | equality
+  | identity
+  | format         // `{x}` in an f-string
+  | number_format  // `{x:.1f}`, or another that suits any number
+  | join           // the whole f-string
+  | unchecked      // such as unpacking, which depends on more than the kinds of its operands
+  | harmless
 
 pub type Jump = returning | raising | breaking | continuing
 

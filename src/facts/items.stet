@@ -16,7 +16,7 @@ fn Solver.collect(edit self, items: [Value]) {
   @store(:items(@node), items)
   if @has_escaped(:collection(@node)) {
     @escape(@watch(:items(@node)))
-    is_tuple = @program.nodes[@node].shape is :collection(_, true)
+    is_tuple = @program.nodes[@node].shape is :collection(_, :tuple)
     if not is_tuple { @store(:items(@node), [:unknown]) }
   }
 }
@@ -57,17 +57,23 @@ fn Solver.call_collection(
   match action {
     :adds => {
       if arguments.last() is some(last) { @store(:items(site), @values(last.value)) }
-      @give(@watch(:items(site)))
+      @give_item_or_none(site)
     }
     :extends => for argument in arguments { @store(:items(site), @items_of(argument.value, false)) }
     :takes => {
-      @give(@watch(:items(site)))
+      if arguments.size == 1 { @give_item_or_none(site) } else { @give(@watch(:items(site))) }
       if arguments is [_, default] { @give(@values(default.value)) }
     }
     :copies => @collect(@watch(:items(site)))
     :pairs => @collect([:collection(site)])
     :other => @give([:unknown])
   }
+}
+
+// If no item is ever found, the node is left without values, and so becomes unknown.
+fn Solver.give_item_or_none(edit self, site: NodeId) {
+  items = @watch(:items(site))
+  if not items.is_empty() { @give(items + [:nothing]) }
 }
 
 fn Solver.make_iterator(edit self, source: NodeId, is_async: Bool) {
@@ -182,8 +188,8 @@ pub fn Facts.has_first_item(self, program: Program, header: ForLoop) -> Bool {
     :range(true) | :text(false) | :endless => true
 
     // A list may be emptied, unless it's written in the loop itself.
-    :collection(site) => program.nodes[site].shape is :collection(items, is_tuple)
-      and (is_tuple or program.nodes[header.source].shape == :iterator(site, false))
+    :collection(site) => program.nodes[site].shape is :collection(items, kind)
+      and (kind is :tuple or program.nodes[header.source].shape == :iterator(site, false))
       and items.any(item => program.nodes[item].shape is not :spread(_))
     else => false
   })
