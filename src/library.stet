@@ -23,9 +23,10 @@ pub type Role =
   | runs_forever
   | gets_loop
   | schedules_callback
-  | harmless  // doesn't raise, and doesn't keep its arguments
-  | measures  // is harmless, and returns a number
-  | converts  // may raise, but doesn't keep its arguments
+  | harmless   // doesn't keep its arguments, and only raises if they're wrong
+  | measures   // is harmless, and returns a number or a truth value
+  | describes  // is harmless, and returns text
+  | converts   // may raise, but doesn't keep its arguments
   | returns_argument
   | makes_range
   | never_ends    // returns an iterator
@@ -83,10 +84,12 @@ const catalog: List<(Role, Text)> = [
     :schedules_callback,
     `asyncio.Loop().{call_soon,call_soon_threadsafe,call_later,call_at,add_reader,add_writer}`,
   ),
-  (:harmless, `builtins.{print,repr,str,bool,isinstance,object} abc.ABC gc.collect`),
+  (:harmless, `builtins.{print,object} abc.ABC gc.collect`),
+  (:describes, `builtins.{repr,str}`),
+  (:measures, `builtins.{bool,isinstance} asyncio.{Event,ThreadSafeFlag}().is_set`),
   (
     :harmless,
-    `asyncio.{Event,ThreadSafeFlag}().{set,clear,is_set} asyncio.{timeout,TaskGroup}().__aenter__`,
+    `asyncio.{Event,ThreadSafeFlag}().{set,clear} asyncio.{timeout,TaskGroup}().__aenter__`,
   ),
   (:harmless, `asyncio.{Lock,Semaphore,BoundedSemaphore,Condition,timeout}().__aexit__`),
   (
@@ -158,6 +161,10 @@ fn expand(pattern: Str) -> List<Text> {
 }
 
 pub fn find(text: Str) -> Name? { Name { index: try indexes.get(text) } }
+
+pub fn find_all(patterns: Str) -> List<Name> {
+  expand_all(patterns).map(text => find(text) else panic("{text} is in the catalog"))
+}
 
 pub fn is_builtin(name: Str) -> Bool {
   other_builtin_names.has(name) or find("builtins.{name}") is not none

@@ -1,14 +1,17 @@
 // Says which nodes may raise an exception of their own, apart from what the facts say they run. The
 // rule is that a node may raise unless it plainly can't, so every case here lists what's plain, and
 // README.md has the same list. A node is plain only if it's so for each of its operands' values.
-import graph { Graph }
+part raising/calls
+
+import graph { Components, Graph }
 import ./bindings { Bindings }
 import ./cells { Value }
 import ./facts { Facts }
 import ./library
 import ./modules { Modules }
 import ./program { Program }
-import ./syntax { CollectionKind, NodeId, Operator, ScopeId }
+import ./signatures { Need }
+import ./syntax { Argument, CollectionKind, NodeId, Operator, ScopeId }
 import ./variables { Variables }
 
 pub type Raising {
@@ -17,6 +20,7 @@ pub type Raising {
   variables: Variables,
   modules: Modules,
   bindings: Bindings,
+  cycles: Components,     // of the scopes that call each other
   has_own_formats: Bool,  // some class says how its objects are printed
 }
 
@@ -30,7 +34,8 @@ pub fn Raising.of(program: Program, facts: Facts) -> Raising {
     node.shape is :assign(:variable(name), _) and name is "__str__" | "__repr__" | "__format__"
   })
 
-  Raising { program, facts, variables, modules, bindings, has_own_formats }
+  cycles = calls.strongly_connected_components()
+  Raising { program, facts, variables, modules, bindings, cycles, has_own_formats }
 }
 
 // The call graph can't be used, since it comes from the steps, and those depend on this module.
@@ -85,7 +90,7 @@ fn imported_modules(program: Program, facts: Facts, modules: Modules) -> Set<Sco
   imported
 }
 
-pub fn Raising.may_raise(self, node: NodeId) -> Bool { not @is_plain(node) }
+pub fn Raising.may_raise(self, node: NodeId) -> Bool { not @is_plain(node) or @recurses(node) }
 
 // Whether it may raise to ask if the node's value is true.
 pub fn Raising.test_may_raise(self, node: NodeId) -> Bool {
@@ -103,7 +108,8 @@ fn Raising.is_plain(self, node: NodeId) -> Bool {
     :define(defined) => @program.scopes[defined].name == "lambda"
     :item(_, _) | :assign(:item(_, _), _) | :delete(_) | :decorate(_, _) => false
     :imported(_, _) | :import_all(_) => false
-    :call(_, _) | :awaiting(_) => true
+    :call(callee, arguments) => @facts.values(callee).all(value => @can_call(value, arguments))
+    :awaiting(operand) => @meets(operand, :new_wait)
     :attribute(_, _) | :assign(:attribute(_, _), _) | :enter(_, _) => true
 
     // What can go wrong with these is found at their `iterator` or their `enter`.

@@ -66,3 +66,28 @@ test "anything can be printed, unless a class of hers says how" {
   own = "class Pump:| def __repr__(self): pass|"
   expect raises(own + "thing = unknown()|f'\{thing}'") and not raises(own + "f'\{1}'")
 }
+
+test "a call of hers needs arguments that fit" {
+  helper = "def f(a, /, b=1, *, c): pass|def g(*rest, **named): pass|"
+  expect not raises(helper + each("f(1, c=2)", "f(1, 2, c=3)", "f(1, c=2, b=3)", "g(1, 2, rest=3)"))
+  expect raises(helper + each("f(1)", "f(a=1, c=2)", "f(1, 2, 3)", "f(1, 2, b=2, c=3)", "g(*[])"))
+  expect raises("f = None|f()")
+}
+
+test "a library call is plain only with the arguments that it's listed with" {
+  task = "async def job(): pass|async def task():| level = None| "
+  expect not raises(task + each("print(level, end='')", "await asyncio.sleep(0.5)", "len([1])"))
+  expect raises(task + each("print(colour=1)", "await asyncio.sleep(level)", "len(level)"))
+  expect raises(task + each("range(0.5)", "asyncio.create_task(job)", "sorted([1, level])"))
+}
+
+test "only a new coroutine is sure to be awaitable" {
+  task = "async def job(): pass|def plain(): pass|kept = job()|async def task():| await "
+  expect not raises(task + each("job()", "asyncio.wait_for(job(), 5)", "asyncio.gather(job())"))
+  expect raises(task + each("plain()", "job", "kept", "asyncio.wait_for(kept, 5)"))
+}
+
+test "a recursion may be too deep" {
+  expect raises("def a(): [b() for _ in 'x']|def b():| a()")
+  expect not raises("def a(): a()|def b():| a()")
+}

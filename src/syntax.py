@@ -216,11 +216,12 @@ class Translator:
 
     def parameters(self, node):
         positional = node.posonlyargs + node.args
+        kinds = [ParameterKind.positional(at >= len(node.posonlyargs)) for at in range(len(positional))]
         defaults = [None] * (len(positional) - len(node.defaults)) + node.defaults
         return [
-            *[self.parameter(arg, ParameterKind.positional, value) for arg, value in zip(positional, defaults)],
+            *[self.parameter(arg, kind, value) for arg, kind, value in zip(positional, kinds, defaults)],
             *[self.parameter(arg, ParameterKind.keyword_only, value) for arg, value in zip(node.kwonlyargs, node.kw_defaults)],
-            *[self.parameter(arg, ParameterKind.variadic) for arg in (node.vararg, node.kwarg) if arg],
+            *[self.parameter(arg, ParameterKind.variadic(arg is node.kwarg)) for arg in (node.vararg, node.kwarg) if arg],
         ]
 
     def function(self, kind, name, is_async, arguments, statements):

@@ -115,7 +115,11 @@ pub type ScopeKind =
   | setter
 
 pub data Parameter { name: Text, kind: ParameterKind, default: NodeId?, annotation: NodeId? }
-pub type ParameterKind = positional | keyword_only | variadic
+
+pub type ParameterKind =
+  | positional(takes_keyword: Bool)
+  | keyword_only
+  | variadic(of_keywords: Bool)
 
 // The first scope is the module's own.
 pub data Tree { nodes: List<Node>, scopes: List<Scope>, lines: List<Text> }

@@ -9,7 +9,7 @@ fn Solver.define_function(edit self, function: ScopeId) {
   for position, parameter in @program.scopes[function].parameters {
     if parameter.default is some(default) { @pass(function, position, @values(default)) }
     is_receiver = position == 0 and @class_of(function) is not none
-    if (has_escaped and not is_receiver) or parameter.kind is :variadic {
+    if (has_escaped and not is_receiver) or parameter.kind is :variadic(_) {
       @pass(function, position, [:unknown])
     }
   }
@@ -49,7 +49,7 @@ fn Solver.pass_arguments(edit self, function: ScopeId, arguments: [Argument], fi
     values = @values(argument.value)
     is_spread = is_spread or @program.nodes[argument.value].shape is :spread(_)
     if argument.keyword is some(keyword) {
-      named = parameters.find_where(each => each.name == keyword and each.kind is not :variadic)
+      named = parameters.find_where(each => each.name == keyword and each.kind is not :variadic(_))
       if named is some(position) { @pass(function, position, values) } else { @escape(values) }
     } else if is_spread {
       // After a `*x`, an argument could land on any of the parameters that are left.
@@ -119,7 +119,8 @@ fn Solver.call_library(edit self, name: library.Name, arguments: [Argument]) {
   })
 
   match role {
-    :harmless | :measures | :converts | :returns_argument | :limits_wait | :makes_range => {}
+    :harmless | :measures | :describes | :converts | :returns_argument | :limits_wait => {}
+    :makes_range => {}
     :copies_items => {
       items = if arguments is [first, ..] { @items_of(first.value, false) } else { [] }
       return @collect(items)
@@ -158,6 +159,7 @@ fn Solver.call_library(edit self, name: library.Name, arguments: [Argument]) {
     :interrupts_wait => [:library(name)]
     :gets_loop => [library_value(library.find("asyncio.Loop()"))]
     :measures | :converts => [:number]
+    :describes => [:text(true)]
     :returns_argument => @first_argument(arguments)
     else => [library_value(name.result())]
   })

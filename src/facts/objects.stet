@@ -73,7 +73,7 @@ fn Solver.method(edit self, function: ScopeId, receiver: Value) -> Value {
 }
 
 fn Solver.has_positional(self, function: ScopeId, position: Size) -> Bool {
-  @program.scopes[function].parameters.get(position)?.kind is some(:positional)
+  @program.scopes[function].parameters.get(position)?.kind is some(:positional(_))
 }
 
 fn Solver.class_member(edit self, class: ScopeId, name: Str, receiver: Value) -> List<Value> {
