@@ -1,23 +1,22 @@
 # Notes
 
 ## Open questions
-- **Should a `for` loop over a list or a range count as a stall?** It can go around without pausing,
-  but it ends, and most are short. It's reported with its circuit, as a note that doesn't change the
-  exit code.
-- **Is a wait that the check can't see into a pause?** It isn't guaranteed to be one, so it doesn't
-  count. Nor does waiting for an event, a lock, a queue or a task, which may be ready already.
-- **Does code that runs before the tasks start matter?** It has nobody to freeze, so its loops and
-  blocking calls aren't reported.
+None.
 
 ## Rules that must always hold
 1. Awaiting a helper gives the others a turn only if every way through that helper pauses.
 2. Every loop that's reported comes with a complete circuit, which has no guaranteed pause on it.
-3. If a task can go around a loop without pausing, I'm told.
+3. If a task can go around a loop without pausing, I'm told, also when it's my own line failing that
+   skips the pause.
 4. A known blocking call in a task is reported, however many direct calls hide it.
 5. If I create a task or a wait, and nothing starts or awaits it, I'm told.
 6. My code is only read and never run, and a file that couldn't be read never passes the check.
 
 ## Other rules
+- A `for` over a list or a range that can go around without pausing is only a note, since it ends.
+- A wait that may be ready already isn't a guaranteed pause. That's one for an event, a lock, a queue or
+  a task, or one that the check can't see into.
+- Loops and blocking calls that only run at startup aren't reported, since they have nobody to freeze.
 - Every async function counts as a task's code, even if nothing starts it. So does a callback that's
   given to the event loop. A function that's handed to a thread doesn't.
 - A helper "blocks everything" if it leads to a blocking call or to a loop that would be a problem,
@@ -28,9 +27,8 @@
 - A `for` may run no times, unless its items are plainly there, as in `range(3)` or a tuple.
 - `wait_for` is only as sure to pause as its argument. `gather` is sure to if its first argument is a
   coroutine and it's awaited at once.
-- Unknown code, a subscript, and arithmetic on anything but plain numbers may raise, and any handler
-  may catch that. But a handler for only a cancel or an asyncio timeout is taken to follow a pause,
-  unless the program raises one itself.
+- Any handler may catch what a line raises. But one for only a cancel or an asyncio timeout is taken to
+  follow a pause, unless the program raises one itself.
 - A decorator that wasn't given leaves its function as it is, and a context manager that wasn't given
   lets exceptions through.
 - A socket's calls count as blocking, even after `setblocking(False)`.

@@ -52,12 +52,40 @@ example/pump.py:11: blocking: time.sleep holds up every task until it returns
 | `never started` | An async function is called and dropped, or the event loop never gets to run a task. | Await it or make it a task, and keep `main` waiting. |
 | `note` | A `for` loop doesn't pause but will end, or a coroutine goes to code that wasn't given. | Often none. Notes don't change the exit code. |
 
+## Lines that may raise
+An exception that's caught can skip the pause after it, so a line may raise unless it plainly can't.
+Running out of memory and Ctrl-C don't count. The usual cure is to put the sleep after the `try`, or
+another in its handler. A name has to be plain for everything that's ever assigned or passed to it, so
+one that's ever `None` isn't a number. Only these plainly can't raise:
+- **Using a name that has been set:** a local on every route to the line, a global on every route
+  through its file before the event loop runs, or a common builtin. A name that's ever deleted isn't set.
+- **Numbers:** `+`, `-`, `*`, comparing, and `/`, `//` or `%` by a positive whole constant.
+- **Printing:** `print`, `str`, `repr` or an f-string's `{x}` of text, a number or `None`. Any other
+  value is plain too, if no class of yours has a `__str__`, `__repr__` or `__format__`. A format such as
+  `{x:5.1f}` has to be of a number, and suit both an int and a float.
+- **Tests:** `is`; `==` on text, numbers and `None`; and the truth of anything but an object or an
+  unknown value.
+- **Collections** that are written out: making a list or a tuple, or a set or a dict of text and numbers,
+  and a list's `append`. Also `len` of them, of text or of a `range`, and a `for` over any of those or over
+  a generator function of yours.
+- **Calling a helper of yours,** or making a lambda, if the arguments fit, none is a `*x` or a `**x`,
+  there's no recursion, and the helper does only plain things.
+- **Your objects:** reading what the module or the class defines, or a field that `__init__` always sets
+  itself; a `with` that finds both its methods; and making an object or setting its field, if its class
+  has no decorator, `__slots__`, `__new__`, `__setattr__` or base from a library. Inside `__init__`,
+  `self` is only plain for setting a field.
+- **Waits:** `asyncio.sleep` for a number, and `await`, `create_task`, `gather` or `wait_for` of a call
+  that's written right there.
+- **A few other library calls** with the right arguments, such as `time.ticks_ms()`, `range(3)` and an
+  event's `set()`. src/signatures.stet lists them.
+
 ## What it can't see
 - It doesn't work out what a test means, so a circuit may be one that the real values never take.
 - A name stands for everything that's ever assigned or passed to it. That can blame one caller for
   another's argument, and it misses a coroutine whose variable is overwritten before it's awaited.
 - It doesn't follow `getattr`, `functools.partial`, overloaded operators, dataclass fields, or the
-  callbacks of code that wasn't given. A blocking call behind one of those is missed.
+  callbacks of code that wasn't given. A blocking call behind one of those is missed. So is a wrong value
+  that `setattr`, or code that wasn't given, puts in a field.
 - It reads the syntax of the Python that it was built with.
 
 A program of 13,000 lines takes under a second. One of 145,000 tangled lines takes about a minute and
@@ -74,8 +102,9 @@ These are **proved** of the searches, for any graph:
   depth.
 
 These are **only tested**: turning Python into that graph, which includes working out what each name
-and call refers to; the list of library calls; choosing which functions are tasks and which findings
+and call refers to and which lines may raise; the list of library calls; choosing which functions are tasks and which findings
 to show; the verdicts on helpers; finding what's never started or awaited; and the report's text.
 test/against_python.py really runs a hundred random programs. It checks that no pause-free circuit or
 blocking call that Python ran went unreported, and that Python can take the reported circuit of each
-loop that it reached. The types of what the parser returns are checked at run time.
+loop that it reached. test/slips.py runs over 4,000 kinds of line inside a `try`, and checks that each
+one that froze Python's tasks is reported, and that the plain ones aren't. The types of what the parser returns are checked at run time.

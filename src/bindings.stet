@@ -1,4 +1,4 @@
-// Works out which variables are sure to have been set, going by the order of the statements.
+// Works out which variables and fields are sure to have been set, going by the order of statements.
 import ./cells { Place }
 import ./facts { Facts }
 import ./program { Program }
@@ -8,6 +8,7 @@ import ./variables { Variables }
 pub type Bindings {
   set_reads: Set<NodeId> = Set(),  // the variables that their own routine has set by then
   kept: Set<Place> = Set(),        // what's set by the time that other code can look
+  deleted_members: Set<Text> = Set(),
 }
 
 // `loop_runs` are the calls that run the event loop. Tasks see a module's variables as they are
@@ -28,7 +29,12 @@ pub fn Bindings.of(
 
 pub fn Bindings.is_set_at(self, read: NodeId) -> Bool { @set_reads.has(read) }
 
-pub fn Bindings.keeps(self, place: Place) -> Bool { @kept.has(place) }
+// Whether a module or a class always has this variable, or a class's `__init__` sets this field.
+pub fn Bindings.keeps(self, place: Place) -> Bool {
+  @kept.has(place)
+    and place is :variable(_, name) | :field(_, name)
+    and not @deleted_members.has(name)
+}
 
 // What's set on every route to some point. It's none where there's no route.
 type Known = Set<Place>?
@@ -61,8 +67,10 @@ fn Walker.variable(self, node: NodeId, name: Str) -> Place {
 
 fn Walker.find_deletions(edit self) {
   for id, node in @program.nodes {
-    if node.shape is :delete(target) and @program.nodes[target].shape is :variable(name) {
-      _ = @deleted.add(@variable(id, name))
+    if node.shape is :delete(target) {
+      shape = @program.nodes[target].shape
+      if shape is :variable(name) { _ = @deleted.add(@variable(id, name)) }
+      if shape is :attribute(_, name) { _ = @bindings.deleted_members.add(name) }
     }
 
     :try_except(_, handlers, _) = node.shape else continue
@@ -86,9 +94,12 @@ fn Walker.walk_scope(edit self, id: ScopeId, take inherited: Set<Place>) {
   if @at_exits is none or @imported.has(id) { @note_exit() }
   at_exits = @at_exits.take() else return
   for place in at_exits {
-    if scope.kind is :module and place is :variable(owner, _) and owner == id {
-      _ = @bindings.kept.add(place)
+    is_kept = match place {
+      :variable(owner, _) => owner == id and scope.kind is :module | :class_body
+      else => scope.name == "__init__"
     }
+
+    if is_kept { _ = @bindings.kept.add(place) }
   }
 }
 
@@ -112,7 +123,8 @@ fn Walker.walk(edit self, node: NodeId) {
     :constant(_) | :imported(_, _) | :again(_) => {}
     :variable(name) => {
       place = @variable(node, name)
-      if known.has(place) or @caught.has(place) { _ = @bindings.set_reads.add(node) }
+      is_set = known.has(place) or @caught.has(place)
+      if is_set and @class_being_made(node) is none { _ = @bindings.set_reads.add(node) }
     }
     :attribute(part, _) | :spread(part) | :import_all(part) | :negation(part) => @walk(part)
     :awaiting(part) | :comprehension(part, _, _) | :yielding(part) | :delete(part) => @walk(part)
@@ -155,6 +167,7 @@ fn Walker.walk(edit self, node: NodeId) {
     :try_finally(body, cleanup) | :with_body(body, cleanup) => @walk_cleanup(body, cleanup)
     :jump(kind, value) => {
       @walk(value)
+      if kind is :returning { @note_exit() }
       before = @known.take()
       if kind is :breaking { @at_breaks = on_both(@at_breaks.take(), before) }
     }
@@ -167,9 +180,25 @@ fn Walker.walk_assignment(edit self, node: NodeId, target: Target, value: NodeId
   @walk(value)
   match target {
     :variable(name) => @set(@variable(node, name))
-    :attribute(owner, _) => @walk(owner)
+    :attribute(owner, name) => if @class_being_made(owner) is some(class) {
+      _ = @bindings.set_reads.add(owner)
+      @set(:field(class, name))
+    } else {
+      @walk(owner)
+    }
     :item(owner, key) => @walk_all([owner, key])
   }
+}
+
+// Returns the class, if the node is the `self` of its `__init__`. That object may still lack some
+// of its fields, so it only counts as set where it's being given one.
+fn Walker.class_being_made(self, node: NodeId) -> ScopeId? {
+  scope = @program.scopes[@scope]
+  is_self = scope.name == "__init__"
+    and @program.nodes[node].shape is :variable(name)
+    and scope.parameters.first() is some(first)
+    and first.name == name
+  if is_self { scope.parent } else { none }
 }
 
 // `otherwise` is none if only a `break` leaves the loop. The body may run no times.

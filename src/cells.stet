@@ -28,6 +28,10 @@ pub type Value =
   | wait(site: NodeId, doubt: Doubt?)  // a library's coroutine
   | task(site: NodeId)
 
+pub fn Value.is_number(self) -> Bool { self is :zero | :positive | :number }
+
+pub fn Value.is_number_or_text(self) -> Bool { @is_number() or self is :text(_) }
+
 pub type CollectionAction = adds | extends | takes | copies | pairs | other
 
 pub type Place =

@@ -40,6 +40,7 @@ pub type Facts {
   to_await: Set<NodeId> = Set(),
   to_start: Set<NodeId> = Set(),
 
+  pub readonly decorated: Set<ScopeId> = Set(),    // classes
   pub readonly managers: Set<ScopeId> = Set(),     // the generators that a `with` uses
   pub readonly swallowing: Set<NodeId> = Set(),    // each `leave` that can swallow an exception
   pub readonly unseen_modules: Set<Text> = Set(),  // imported, but neither given nor in the catalog
@@ -180,7 +181,7 @@ fn Solver.operate(edit self, operator: Operator, operands: [NodeId]) {
 
   for position, operand in operands {
     for value in @values(operand) {
-      is_number = value is :zero | :positive | :number
+      is_number = value.is_number()
       may_be_zero_divisor = operator is :division and position > 0 and value is not :positive
       if not is_number or may_be_zero_divisor { @add_effect(:may_raise) }
       @give([if is_number { :number } else { :unknown }])

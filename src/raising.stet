@@ -1,7 +1,7 @@
 // Says which nodes may raise an exception of their own, apart from what the facts say they run. The
 // rule is that a node may raise unless it plainly can't, so every case here lists what's plain, and
 // README.md has the same list. A node is plain only if it's so for each of its operands' values.
-part raising/calls
+part raising/calls, raising/objects
 
 import graph { Components, Graph }
 import ./bindings { Bindings }
@@ -11,7 +11,7 @@ import ./library
 import ./modules { Modules }
 import ./program { Program }
 import ./signatures { Need }
-import ./syntax { Argument, CollectionKind, NodeId, Operator, ScopeId }
+import ./syntax { Argument, CollectionKind, NodeId, Operator, ScopeId, ScopeKind }
 import ./variables { Variables }
 
 pub type Raising {
@@ -110,7 +110,10 @@ fn Raising.is_plain(self, node: NodeId) -> Bool {
     :imported(_, _) | :import_all(_) => false
     :call(callee, arguments) => @facts.values(callee).all(value => @can_call(value, arguments))
     :awaiting(operand) => @meets(operand, :new_wait)
-    :attribute(_, _) | :assign(:attribute(_, _), _) | :enter(_, _) => true
+    :attribute(owner, name) => @facts.values(owner).all(value => @has_member(value, name))
+    :assign(:attribute(owner, name), _) =>
+      @facts.values(owner).all(value => @can_set_member(value, name))
+    :enter(manager, is_async) => @facts.values(manager).all(value => @can_enter(value, is_async))
 
     // What can go wrong with these is found at their `iterator` or their `enter`.
     :next_item(_, _) | :spread(_) | :leave(_, _) => true
@@ -122,9 +125,7 @@ fn Raising.is_plain(self, node: NodeId) -> Bool {
   }
 }
 
-fn is_number(value: Value) -> Bool { value is :zero | :positive | :number }
-
-fn is_simple(value: Value) -> Bool { is_number(value) or value is :text(_) | :nothing }
+fn is_simple(value: Value) -> Bool { value.is_number_or_text() or value is :nothing }
 
 // Any other value may be an object of hers, or hold one.
 fn Raising.can_print(self, value: Value) -> Bool { is_simple(value) or not @has_own_formats }
@@ -133,7 +134,7 @@ fn Raising.can_operate(self, operator: Operator, operands: [NodeId]) -> Bool {
   match operator {
     // The facts have what dividing by zero does.
     :arithmetic | :division | :number_format =>
-      operands.all(operand => @facts.values(operand).all(value => is_number(value)))
+      operands.all(operand => @facts.values(operand).all(value => value.is_number()))
     :equality => operands.all(operand => @facts.values(operand).all(value => is_simple(value)))
     :format => @facts.values(operands[0]).all(value => @can_print(value))
     :identity | :join | :harmless => true

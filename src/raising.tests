@@ -91,3 +91,38 @@ test "a recursion may be too deep" {
   expect raises("def a(): [b() for _ in 'x']|def b():| a()")
   expect not raises("def a(): a()|def b():| a()")
 }
+
+const pump = """
+  class Pump:
+    def __init__(self, level=1):
+      self.level = level
+      if level: self.late = 1
+    def off(self): pass
+    def selfless(): pass
+    @property
+    def fixed(self): return 1
+  class Child(Pump):
+    def __init__(self): pass
+  pump = Pump()
+
+  """
+
+test "an attribute has to be in the class, or always be set by its __init__" {
+  expect not raises(pump + each("pump.level += 1", "pump.off()", "pump.fixed", "Child().off()"))
+  expect raises(
+    pump + each("pump.levle", "pump.late", "Child().level", "del pump.level|pump.level")
+  )
+  expect raises(pump + each("pump.selfless()", "pump.fixed = 2", "pump = None|pump.off()"))
+  expect raises(pump + each("Pump(1, 2)", "with pump: pass", "(1,).append(2)"))
+}
+
+test "an object may lack a field until its __init__ ends" {
+  initializer = "class Pump:| def __init__(self):|  "
+  expect not raises(initializer + "self.level = 1") and raises(initializer + "self.show()")
+}
+
+test "a dataclass's arguments replace its defaults" {
+  config = "from dataclasses import dataclass|@dataclass|class Config:| period: int = 5|"
+  expect not raises(config + "c = Config()|c.period + 1")
+  expect raises(config + "c = Config(None)|c.period + 1")
+}

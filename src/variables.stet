@@ -19,6 +19,8 @@ pub fn Variables.of(program: Program) -> Variables {
 
 pub fn Variables.is_bound_in(self, scope: ScopeId, name: Str) -> Bool { @bound[scope].has(name) }
 
+pub fn Variables.names_in(self, scope: ScopeId) -> List<Text> { @bound[scope].keys() }
+
 // Returns the scope whose variable `name` is, as seen from `user`. That's the module if no other
 // scope has it.
 pub fn Variables.owner(self, program: Program, user: ScopeId, name: Str) -> ScopeId {

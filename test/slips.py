@@ -25,6 +25,7 @@ DEFINITIONS = {
     "Bare": "class Bare: pass",
     "Slotted": "class Slotted: __slots__ = ()",
     "Frozen": "@dataclasses.dataclass(frozen=True)\nclass Frozen:\n level: int = 1",
+    "Mode": "class Mode(enum.Enum): DRY = 1",
     "Abstract": "class Abstract(abc.ABC):\n @abc.abstractmethod\n def off(self): pass",
     "Hasty": "class Hasty:\n def __init__(self): self.show(); self.level = 1\n def show(self): print(self.level)",
     "Eager": "class Eager:\n def __init__(self): return 1",
@@ -51,7 +52,7 @@ VALUES = NUMBERS + TEXTS + """
     None; 2j; ...; [1]; (1,); {1}; {1: 2}; {1: 2}.get(3); ['a'].append('b'); range(2); enumerate([1]); [[1]]
     (1 / 0 for _ in [1]); log; few(); ticks(); rest(); asyncio.sleep(1); asyncio.gather(rest()); asyncio; len
     asyncio.Event(); Pump; Pump(); Child(); Bare(); Slotted(); Frozen(); Frozen(None).level; Unsure(); Half()
-    Broken(); [Broken()]; copy.copy(Broken())
+    Broken(); [Broken()]; copy.copy(Broken()); Mode.DRY
 """.strip().replace("\n    ", "; ").split("; ")
 
 # `x` stands for the value, and `|` ends a line.
@@ -109,7 +110,7 @@ def source_of(keeping, value, line):
     for name, definition in reversed(DEFINITIONS.items()):
         if re.search(rf"\b{name}\b", task):
             task = definition + "\n" + task
-    return "import abc, asyncio, contextlib, copy, dataclasses, gc, itertools, time\n" + task + "\n"
+    return "import abc, asyncio, contextlib, copy, dataclasses, enum, gc, itertools, time\n" + task + "\n"
 
 
 def cases(rng):
@@ -189,9 +190,10 @@ def main():
     asyncio.set_event_loop_policy(Policy())
     programs = list(cases(random.Random(0)))
 
-    # One class with its own `__repr__` makes the checker warier of `print` in all the files of a run.
-    complaints = check([each for each in programs if "Broken" in each[0]])
-    complaints += check([each for each in programs if "Broken" not in each[0]])
+    # A `__repr__` makes the checker warier in all the files of a run, and so does deleting a field.
+    complaints = []
+    for is_wary in (True, False):
+        complaints += check([each for each in programs if ("Broken" in each[0] or "del x." in each[0]) == is_wary])
     assert not complaints, "\n".join([*complaints[:10], f"{len(complaints)} of {len(programs)} programs were misjudged"])
 
 

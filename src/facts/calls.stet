@@ -186,6 +186,10 @@ fn Solver.gathered(edit self, arguments: [Argument]) -> List<Value> {
 // A decorator that wasn't given is taken to leave the function as it is.
 fn Solver.decorate(edit self, decorator: NodeId, decorated: NodeId) {
   originals = @values(decorated)
+  for original in originals {
+    if original is :class(class) { _ = @facts.decorated.add(class) }
+  }
+
   for value in @values(decorator) {
     if value is :function(function)
         and @program.scopes[function].parameters.first() is some(first) {

@@ -69,6 +69,9 @@ fn Solver.member(edit self, owner: Value, name: Str) -> List<Value> {
       if @modules.child(id, name) is some(child) { values.push(:module(child)) }
       values
     }
+    :class(class) if @is_enum(class) => @class_member(class, name, owner).map(value => {
+      if value.is_number_or_text() { Value.unknown } else { value }
+    })
     :class(class) => @class_member(class, name, owner)
     :instance(class) => @watch(:field(class, name)) + @class_member(class, name, owner)
     :collection(site) => [:collection_method(site, collection_action(name))]

@@ -112,7 +112,8 @@ fn Solver.set_field(edit self, class: ScopeId, name: Str, values: [Value]) {
 
 fn Solver.construct(edit self, class: ScopeId, arguments: [Argument]) {
   @give([:instance(class)])
-  for initializer in @class_member(class, "__init__", :instance(class)) {
+  initializers = @class_member(class, "__init__", :instance(class))
+  for initializer in initializers {
     if initializer is :method(function) {
       @pass_arguments(function, arguments, 1)
       _ = @run(function)
@@ -125,6 +126,25 @@ fn Solver.construct(edit self, class: ScopeId, arguments: [Argument]) {
   if not @variables.is_bound_in(class, "__init__") and @program.scopes[class].bases.is_empty() {
     @escape_arguments(arguments)
   }
+
+  has_own_initializer = initializers.any(each => each is :method(_))
+  if not has_own_initializer and not arguments.is_empty() { @replace_defaults(class) }
+}
+
+// The arguments of a dataclass or a named tuple may take the place of its numbers and texts.
+fn Solver.replace_defaults(edit self, class: ScopeId) {
+  for name in @variables.names_in(class) {
+    if @watch(:variable(class, name)).any(value => value.is_number_or_text()) {
+      @store(:field(class, name), [:unknown])
+    }
+  }
+}
+
+// An enum's members aren't the numbers or texts that they're written as.
+fn Solver.is_enum(self, class: ScopeId) -> Bool {
+  @program.scopes[class].bases.any(base => {
+    @program.nodes[base].shape is :variable(name) | :attribute(_, name) and name is "Enum" | "Flag"
+  })
 }
 
 // Returns what an argument is taken to be when nothing is known of it, going by its annotation or

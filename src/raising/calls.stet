@@ -8,7 +8,7 @@ fn Raising.can_call(self, callee: Value, arguments: [Argument]) -> Bool {
   match callee {
     :function(function) => @accepts(function, keywords)
     :method(function) => @accepts(function, [none] + keywords)
-    :class(_) => true
+    :class(class) => @can_construct(class, keywords)
     :library(name) => {
       slots = signatures.of_library(name) else return false
       positions = signatures.assign(slots, keywords) else return false
@@ -33,8 +33,8 @@ fn Raising.meets(self, argument: NodeId, need: Need) -> Bool {
   shape = @program.nodes[argument].shape
   @facts.values(argument).all(value => match need {
     :anything => true
-    :number => is_number(value)
-    :number_or_none => is_number(value) or value is :nothing
+    :number => value.is_number()
+    :number_or_none => value.is_number() or value is :nothing
     :whole_number => value is :zero | :positive or shape is :constant(:integer(_))
     :range_step => value is :positive or (value is :number and shape is :constant(:integer(_)))
     :text => value is :text(_)

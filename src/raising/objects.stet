@@ -1,0 +1,109 @@
+// The uses of attributes and objects that plainly can't raise.
+part of raising
+
+fn Raising.has_member(self, owner: Value, name: Str) -> Bool {
+  match owner {
+    :module(id) => @modules.child(id, name) is not none
+      or (@modules.scope(id) is some(scope) and @has_global(scope, name))
+    :library(known) => known.member(name) is not none
+    :collection(site) => name == "append" and @kind_of(site) is some(:list)
+    :class(class) => @definer(class, name) is not none
+    :instance(class) if @definer(class, name) is not none =>
+      @members_of_kind(class, name, :getter).all(getter => @accepts(getter, [none]))
+    :instance(class) =>
+      @definer(class, "__init__") is some(maker) and @bindings.keeps(:field(maker, name))
+    else => false
+  }
+}
+
+fn Raising.can_set_member(self, owner: Value, name: Str) -> Bool {
+  match owner {
+    :module(_) => true
+    :instance(class) => {
+      setters = @members_of_kind(class, name, :setter)
+      is_read_only = setters.is_empty() and not @members_of_kind(class, name, :getter).is_empty()
+      @is_ordinary(class)
+        and not is_read_only
+        and setters.all(setter => @accepts(setter, [none, none]))
+    }
+    else => false
+  }
+}
+
+fn Raising.can_construct(self, class: ScopeId, keywords: [Text?]) -> Bool {
+  if not @is_ordinary(class) { return false }
+  if @definer(class, "__init__") is none { return keywords.is_empty() }
+
+  @has_method(class, "__init__", false, keywords)
+    and @members_of_kind(class, "__init__", :function).all(initializer => {
+      @facts.held_in(:result(initializer)).all(result => result is :nothing)
+    })
+}
+
+// A `with` looks for both methods before it runs either.
+fn Raising.can_enter(self, manager: Value, is_async: Bool) -> Bool {
+  (enter, leave) = if is_async { ("__aenter__", "__aexit__") } else { ("__enter__", "__exit__") }
+  match manager {
+    :library(known) => known.member(enter) is not none and known.member(leave) is not none
+    :instance(class) =>
+      @has_method(class, enter, is_async, []) and @has_method(class, leave, is_async, [none; 3])
+    else => false
+  }
+}
+
+fn Raising.has_method(self, class: ScopeId, name: Str, is_async: Bool, keywords: [Text?]) -> Bool {
+  members = @members(class, name)
+  not members.is_empty() and members.all(member => {
+    :function(method) = member else return false
+    scope = @program.scopes[method]
+    scope.kind is :function
+      and scope.is_async == is_async
+      and not scope.is_generator
+      and @accepts(method, [none] + keywords)
+  })
+}
+
+// Whether nothing changes how the class's objects are made, or how their fields are set.
+fn Raising.is_ordinary(self, class: ScopeId) -> Bool {
+  ["__new__", "__slots__", "__setattr__"].all(name => @definer(class, name) is none)
+    and @lineage(class).all(each => {
+      each is :class(own) and not @facts.decorated.has(own)
+        or each is :library(base) and base.text() == "object"
+    })
+}
+
+// Returns the class and all its bases, in the order that a name is looked for in them.
+fn Raising.lineage(self, class: ScopeId) -> Set<Value> {
+  var lineage = Set<Value>(), pending: List<Value> = [:class(class)]
+  while pending.pop() is some(next) {
+    if lineage.add(next) and next is :class(own) {
+      for base in reverse @program.scopes[own].bases { pending.append(@facts.values(base).keys()) }
+    }
+  }
+
+  lineage
+}
+
+// Returns the first class of the lineage whose body always sets the name.
+fn Raising.definer(self, class: ScopeId, name: Str) -> ScopeId? {
+  for each in @lineage(class) {
+    if each is :class(own) and @bindings.keeps(:variable(own, name)) { return own }
+  }
+
+  none
+}
+
+fn Raising.members(self, class: ScopeId, name: Str) -> List<Value> {
+  definer = @definer(class, name) else return []
+  @facts.held_in(:variable(definer, name))
+}
+
+fn Raising.members_of_kind(self, class: ScopeId, name: Str, kind: ScopeKind) -> List<ScopeId> {
+  @members(class, name).filter_map(member => {
+    if member is :function(function) and @program.scopes[function].kind == kind {
+      some(function)
+    } else {
+      none
+    }
+  })
+}
