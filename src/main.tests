@@ -376,3 +376,77 @@ test "lines that plainly can't raise don't skip the pause" with scenarios {
       """
   })
 }
+
+test "a task that a constructor makes as main ends is never started" with scenarios {
+  with_tool(() => {
+    result = check("""
+      import asyncio
+
+      class Pump:
+          def __init__(self):
+              self.task = asyncio.create_task(self.run())
+
+          async def run(self):
+              while True:
+                  await asyncio.sleep(1)
+
+      async def main():
+          Pump()
+
+      asyncio.run(main())
+      """)
+
+    expect result.exit_code == 1
+    expect result.stdout == """
+      main.py:4   Pump.__init__  never pauses
+      main.py:7   Pump.run       always pauses
+      main.py:11  main           never pauses
+
+      main.py:5: never started: main doesn't pause after creating this task, and the event loop ends with main
+          main.py:12, in main: Pump()
+          main.py:5, in Pump.__init__: self.task = asyncio.create_task(self.run())
+
+      1 problem in 1 file.
+
+      """
+  })
+}
+
+test "a helper's task is fine if a wait can follow" with scenarios {
+  with_tool(() => {
+    result = check("""
+      import asyncio
+
+      async def job():
+          await asyncio.sleep(1)
+
+      def start_early():
+          asyncio.create_task(job())
+
+      async def start_late():
+          asyncio.create_task(job())
+
+      async def main():
+          start_early()
+          await asyncio.sleep(60)
+          await start_late()
+
+      asyncio.run(main())
+      """)
+
+    expect result.exit_code == 1
+    expect result.stdout == """
+      main.py:3   job          always pauses
+      main.py:6   start_early  never pauses
+      main.py:9   start_late   never pauses
+      main.py:12  main         always pauses
+
+      main.py:10: never started: main doesn't pause after creating this task, and the event loop ends with main
+          main.py:15, in main: await start_late()
+          main.py:10, in start_late: asyncio.create_task(job())
+
+      1 problem in 1 file.
+
+      """
+  })
+}
