@@ -11,6 +11,7 @@ None.
 4. A known blocking call in a task is reported, however many direct calls hide it.
 5. If I create a task or a wait, and nothing starts or awaits it, I'm told.
 6. My code is only read and never run, and a file that couldn't be read never passes the check.
+7. A task that the end of main cuts off is reported, however many direct calls hide its creation.
 
 ## Other rules
 - A `for` over a list or a range that can go around without pausing is only a note, since it ends.
@@ -33,6 +34,9 @@ None.
   lets exceptions through.
 - A socket's calls count as blocking, even after `setblocking(False)`.
 - A coroutine counts as started if it's awaited on any route, or is stored where other code can get it.
+- A task is cut off if there's a chain of calls from main to its creation after which no wait can follow,
+  not even in a handler. It's reported once, with the shortest such chain. That isn't looked for if the
+  program has a `run_forever`, runs the event loop in several places, or also awaits main.
 - A blocking call or a loop is reported once, with one chain of calls, however many tasks reach it.
 - An import is looked for beside its file, then in the folders above, each with its lib/, and then
   among all the given files. A file of her own never replaces `asyncio` or `time`.

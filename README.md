@@ -49,7 +49,7 @@ example/pump.py:11: blocking: time.sleep holds up every task until it returns
 | `loop` | A task can go around a loop with no guaranteed pause. | Put `await asyncio.sleep(0)` on the circuit. |
 | `blocking` | A task reaches a call that's known to block. src/library.stet lists them. | Use the asyncio version. |
 | `never awaited` | Nothing awaits a wait such as `asyncio.sleep(1)`. | Add `await`. |
-| `never started` | An async function is called and dropped, or the event loop never gets to run a task. | Await it or make it a task, and keep `main` waiting. |
+| `never started` | An async function is called and dropped, or the event loop never gets to run a task, as when `main` or its helper creates one and no wait can follow. | Await it or make it a task, and keep `main` waiting. |
 | `note` | A `for` loop doesn't pause but will end, or a coroutine goes to code that wasn't given. | Often none. Notes don't change the exit code. |
 
 ## Lines that may raise
@@ -107,4 +107,5 @@ to show; the verdicts on helpers; finding what's never started or awaited; and t
 test/against_python.py really runs a hundred random programs. It checks that no pause-free circuit or
 blocking call that Python ran went unreported, and that Python can take the reported circuit of each
 loop that it reached. test/slips.py runs over 4,000 kinds of line inside a `try`, and checks that each
-one that froze Python's tasks is reported, and that the plain ones aren't. The types of what the parser returns are checked at run time.
+one that froze Python's tasks is reported, and that the plain ones aren't. test/cut_off.py runs 200
+random programs with every choice, and checks that just the tasks that no wait follows are reported. The types of what the parser returns are checked at run time.

@@ -13,7 +13,7 @@ pub type Kind =
   | finite_loop(circuit: List<StepId>)
   | abandoned(Abandoned)
   | no_event_loop
-  | cut_off_by_main
+  | cut_off_by_main(calls: List<StepId>)
 
 // `step` is where the trouble is.
 pub data Finding { step: StepId, kind: Kind }
@@ -98,5 +98,6 @@ fn never_started(analysis: Analysis) -> List<Finding> {
 
   findings
     + unstarted.without_event_loop(analysis).map(step => Finding { step, kind: :no_event_loop })
-    + unstarted.cut_off_by_main(analysis).map(step => Finding { step, kind: :cut_off_by_main })
+    + unstarted.cut_off_by_main(analysis)
+      .map(task => Finding { step: task.creation, kind: :cut_off_by_main(task.calls) })
 }

@@ -17,7 +17,7 @@ fn found(source: Str) -> Text {
           :plain_result => "plain"
         }
         :no_event_loop => "no loop"
-        :cut_off_by_main => "cut off"
+        :cut_off_by_main(_) => "cut off"
       }
 
       "{word} {analysis.flow.labels[finding.step].line}"
@@ -155,6 +155,44 @@ test "a task needs main to wait for something" {
   expect found(main + "  await water()\nasyncio.run(main())") == "cut off 3"
   expect found(main + "  await other()\nasyncio.run(main())") == ""
   expect found(main + "asyncio.run(main())\nasyncio.get_event_loop().run_forever()") == ""
+}
+
+// `|` ends a line of main. The task is created on line 2, or by a generator on line 3 or 4.
+fn found_in_main(body: Str) -> Text {
+  found("""
+    async def water(): pass
+    def start(): asyncio.create_task(water())
+    def before(): asyncio.create_task(water()); yield
+    def behind(): yield; asyncio.create_task(water())
+    def log(): pass
+    async def rest(): await asyncio.sleep(1)
+    async def main():
+      {body.replace("|", "\n  ")}
+    import asyncio; asyncio.run(main())
+    """)
+}
+
+test "a helper's task is reported once, if any of its calls has no wait after it" {
+  expect found_in_main(each("start(); start()", "start(); await rest(); start()")) == "cut off 2"
+  expect found_in_main("try: start(); log()|except Exception: await rest()") == "cut off 2"
+  fine = each(
+    "start(); await rest()",
+    "try: start(); risky()|except Exception: await rest()",
+    "try: risky()|finally: start()|await rest()",
+    "while x: await rest(); start()",
+    "await asyncio.to_thread(start)",
+  )
+
+  expect found_in_main(fine) == ""
+}
+
+test "a generator's task is judged by what follows the part that creates it" {
+  expect found_in_main("with before(): await rest()") == ""
+  expect found_in_main("with before(): pass") == "cut off 3"
+  expect found_in_main("with behind(): pass|await rest()") == ""
+  expect found_in_main("with behind(): await rest()") == "cut off 4"
+  expect found_in_main("list(behind())") == "cut off 4"
+  expect found_in_main("list(behind()); await rest()") == ""
 }
 
 test "a for loop that may never end is a problem" {

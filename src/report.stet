@@ -72,8 +72,12 @@ fn describe(analysis: Analysis, finding: Finding) -> Text {
     :abandoned(what) => "{describe_abandoned(analysis, what)}\n" + source
     :no_event_loop =>
       "never started: this task is created, but nothing runs the event loop\n" + source
-    :cut_off_by_main => "never started: {name} doesn't pause after creating this task, and the event loop ends with {name}\n"
-      + source
+    :cut_off_by_main(calls) => {
+      main = analysis.program.name_of(analysis.flow.labels[calls.first() else finding.step].routine)
+      "never started: {main} doesn't pause after creating this task, and the event loop ends with {main}\n"
+        + routes.show_calls(analysis, calls)
+        + source
+    }
   }
 }
 

@@ -23,6 +23,10 @@ chain = [f"def f{n}(nap): f{n - 1}(nap)" for n in range(1, DEPTH)]
 report = check_lines("calls.py", ["def f0(nap): nap(1)", *chain, f"async def task(): f{DEPTH - 1}(time.sleep)"])
 assert "calls.py:2: blocking: time.sleep" in report and report.count(", in f") == DEPTH
 
+start = ["async def job(): pass", "def f0(_): asyncio.create_task(job())", *chain]
+report = check_lines("tasks.py", [*start, f"async def main(): f{DEPTH - 1}(0)", "asyncio.run(main())"])
+assert "tasks.py:3: never started: main" in report and report.count(", in f") == DEPTH
+
 # Each helper awaits the next twice, so a circuit that was written out in full would never end.
 chain = [f"async def f{n}(): await f{n + 1}(); await f{n + 1}()" for n in range(DEPTH)]
 task = ["async def task():", "  while True: await f0()", *chain]
