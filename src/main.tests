@@ -450,3 +450,81 @@ test "a helper's task is fine if a wait can follow" with scenarios {
       """
   })
 }
+
+test "a socket that accept gave her blocks" with scenarios {
+  with_tool(() => {
+    result = check("""
+      import asyncio, socket
+
+      server = socket.socket()
+      client, address = server.accept()
+
+      def command(connection):
+          return connection.recv(64)
+
+      async def listen():
+          while True:
+              print(command(client))
+              print(client.readline())
+              await asyncio.sleep(1)
+
+      asyncio.run(listen())
+      """)
+
+    expect result.exit_code == 1
+    expect result.stdout == """
+      main.py:6  command  blocks everything: socket.socket().recv at main.py:7
+      main.py:9  listen   blocks everything: socket.socket().readline at main.py:12
+
+      main.py:7: blocking: socket.socket().recv holds up every task until it returns
+          main.py:11, in listen: print(command(client))
+          main.py:7, in command: return connection.recv(64)
+
+      main.py:12: blocking: socket.socket().readline holds up every task until it returns
+          main.py:12, in listen: print(client.readline())
+
+      2 problems in 1 file.
+
+      """
+  })
+}
+
+test "the waits of a stream that she was handed have to be awaited" with scenarios {
+  with_tool(() => {
+    result = check("""
+      import asyncio
+
+      async def serve(reader, writer):
+          await reader.readline()
+          writer.write(b"ok")
+          writer.drain()
+
+      async def main():
+          await asyncio.start_server(serve, "0.0.0.0", 80)
+          incoming, outgoing = await asyncio.open_connection("hub", 80)
+          incoming.readline()
+          outgoing.wait_closed()
+          await asyncio.sleep(3600)
+
+      asyncio.run(main())
+      """)
+
+    expect result.exit_code == 1
+    expect result.stdout == """
+      main.py:3  serve  sometimes pauses
+      main.py:8  main   always pauses
+
+      main.py:6: never awaited: this wait does nothing without `await`
+          main.py:6, in serve: writer.drain()
+
+      main.py:11: never awaited: this wait does nothing without `await`
+          main.py:11, in main: incoming.readline()
+
+      main.py:12: never awaited: this wait does nothing without `await`
+          main.py:12, in main: outgoing.wait_closed()
+
+      3 problems in 1 file.
+
+      """
+  })
+}
