@@ -12,6 +12,7 @@ None.
 5. If I create a task or a wait, and nothing starts or awaits it, I'm told.
 6. My code is only read and never run, and a file that couldn't be read never passes the check.
 7. A task that the end of main cuts off is reported, however many direct calls hide its creation.
+8. A socket or a stream is checked in the same way whether I made it or was handed it.
 
 ## Other rules
 - A `for` over a list or a range that can go around without pausing is only a note, since it ends.
@@ -19,7 +20,7 @@ None.
   a task, or one that the check can't see into.
 - Loops and blocking calls that only run at startup aren't reported, since they have nobody to freeze.
 - Every async function counts as a task's code, even if nothing starts it. So does a callback that's
-  given to the event loop. A function that's handed to a thread doesn't.
+  given to the event loop or to `start_server`. A function that's handed to a thread doesn't.
 - A helper "blocks everything" if it leads to a blocking call or to a loop that would be a problem,
   even if it also pauses. "Always pauses" means before it returns or yields: it may still raise first.
 - A `while` or an `async for` that can go around without pausing is a problem. So is a `for` over an
@@ -32,7 +33,8 @@ None.
   follow a pause, unless the program raises one itself.
 - A decorator that wasn't given leaves its function as it is, and a context manager that wasn't given
   lets exceptions through.
-- A socket's calls count as blocking, even after `setblocking(False)`.
+- A socket's calls count as blocking, even after `setblocking(False)`. A socket from `accept`, `dup`,
+  `makefile`, `socketpair` or `create_server` is named `socket.socket()`, like one that I made.
 - A coroutine counts as started if it's awaited on any route, or is stored where other code can get it.
 - A task is cut off if there's a chain of calls from main to its creation after which no wait can follow,
   not even in a handler. It's reported once, with the shortest such chain. That isn't looked for if the

@@ -48,7 +48,7 @@ example/pump.py:11: blocking: time.sleep holds up every task until it returns
 |-|-|-|
 | `loop` | A task can go around a loop with no guaranteed pause. | Put `await asyncio.sleep(0)` on the circuit. |
 | `blocking` | A task reaches a call that's known to block. src/library.stet lists them. | Use the asyncio version. |
-| `never awaited` | Nothing awaits a wait such as `asyncio.sleep(1)`. | Add `await`. |
+| `never awaited` | Nothing awaits a wait such as `asyncio.sleep(1)` or a stream's `drain()`. | Add `await`. |
 | `never started` | An async function is called and dropped, or the event loop never gets to run a task, as when `main` or its helper creates one and no wait can follow. | Await it or make it a task, and keep `main` waiting. |
 | `note` | A `for` loop doesn't pause but will end, or a coroutine goes to code that wasn't given. | Often none. Notes don't change the exit code. |
 
@@ -102,7 +102,7 @@ These are **proved** of the searches, for any graph:
   depth.
 
 These are **only tested**: turning Python into that graph, which includes working out what each name
-and call refers to and which lines may raise; the list of library calls; choosing which functions are tasks and which findings
+and call refers to and which lines may raise; the list of library calls, and of the sockets and streams that they hand over; choosing which functions are tasks and which findings
 to show; the verdicts on helpers; finding what's never started or awaited; and the report's text.
 test/against_python.py really runs a hundred random programs. It checks that no pause-free circuit or
 blocking call that Python ran went unreported, and that Python can take the reported circuit of each

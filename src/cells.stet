@@ -40,6 +40,7 @@ pub type Place =
   | field(class: ScopeId, name: Text)
   | subclasses(ScopeId)
   | items(site: NodeId)
+  | outcome(site: NodeId)  // what awaiting a library's wait is known to give
   | result(ScopeId)
   | yielded(ScopeId)
   | star_imports(ScopeId)

@@ -1,10 +1,16 @@
 // Works out what each expression may be, and from that what each call and each `await` may do. It
 // follows values through variables, arguments, results and imports, and ignores the order in which
 // statements run. So a name stands for everything that's ever assigned to it.
-part facts/calls, facts/items, facts/managers, facts/names, facts/objects, facts/starting
+part facts/calls
+part facts/connections
+part facts/items
+part facts/managers
+part facts/names
+part facts/objects
+part facts/starting
 
 import ./cells { Cells, CollectionAction, Place, Value }
-import ./library { Doubt }
+import ./library { Doubt, Handover }
 import ./modules { ModuleId, Modules }
 import ./program { Program }
 import ./syntax { Argument, Constant, ForLoop, NodeId, Operator, ScopeId, Target }

@@ -27,6 +27,7 @@ pub type Role =
   | measures   // is harmless, and returns a number or a truth value
   | describes  // is harmless, and returns text
   | converts   // may raise, but doesn't keep its arguments
+  | opens      // may raise, and returns a connection
   | returns_argument
   | makes_range
   | never_ends    // returns an iterator
@@ -53,6 +54,11 @@ const catalog: List<(Role, Text)> = [
     :blocks,
     `{socket.socket,socket.create_connection}().{accept,connect,recv,recvfrom,recv_into,sendall}`,
   ),
+  (:blocks, `{socket.socket,socket.create_connection}().{read,readline,readinto}`),
+  (
+    :opens,
+    `{socket.socket,socket.create_connection}().{dup,makefile} socket.{create_server,socketpair}`,
+  ),
   (
     :blocks,
     `network.WLAN().scan wifi.radio.connect umqtt.{simple,robust}.MQTTClient().{connect,wait_msg}`,
@@ -69,8 +75,10 @@ const catalog: List<(Role, Text)> = [
   ),
   (:may_pause(:queue_ready), `asyncio.{Queue,LifoQueue,PriorityQueue}().{get,put,join}`),
   (:may_pause(:tasks_done), `asyncio.{wait,TaskGroup().__aexit__}`),
-  (:may_pause(:unseen), `asyncio.{open_connection,start_server} asyncio.Condition().wait`),
-  (:may_pause(:unseen), `asyncio.{StreamReader,StreamWriter}().{read,readline,readexactly,drain}`),
+  (:may_pause(:unseen), `asyncio.open_{,unix_}connection asyncio.start_{,unix_}server`),
+  (:may_pause(:unseen), `asyncio.Condition().wait asyncio.Loop().sock_accept`),
+  (:may_pause(:unseen), `asyncio.{StreamReader,StreamWriter}().read{,line,exactly,until,into}`),
+  (:may_pause(:unseen), `asyncio.{StreamReader,StreamWriter}().{drain,wait_closed}`),
   (:limits_wait, `asyncio.{wait_for,wait_for_ms}`),
   (:gathers, `asyncio.gather`),
   (
@@ -110,6 +118,20 @@ const catalog: List<(Role, Text)> = [
   (:interrupts_wait, `asyncio.{CancelledError,TimeoutError}`),
 ]
 
+// How a call gives her a connection, which then goes by the name of one that she made.
+pub data Handover { way: Way, connection: Name }
+pub type Way = returned | in_pair | to_handler
+
+// A stream's two ends have the same waits here, as they do on her board, so one name does for both.
+const handover_catalog: List<(Way, Text, Text)> = [
+  (:returned, `socket.socket()`, `socket.{socket,create_connection}().{dup,makefile}`),
+  (:returned, `socket.socket()`, `socket.create_server`),
+  (:in_pair, `socket.socket()`, `socket.{socket,create_connection}().accept`),
+  (:in_pair, `socket.socket()`, `socket.socketpair asyncio.Loop().sock_accept`),
+  (:in_pair, `asyncio.StreamReader()`, `asyncio.open_{,unix_}connection`),
+  (:to_handler, `asyncio.StreamReader()`, `asyncio.start_{,unix_}server`),
+]
+
 // The catalog has no need of these builtins, but a handler or a test may name them.
 const other_builtins: List<Text> = [
   `__name__ Exception BaseException KeyboardInterrupt SystemExit GeneratorExit Stop{,Async}Iteration`,
@@ -128,6 +150,7 @@ pub type Name { index: Size }
 const roles: Map<Text, Role?> = index_catalog()
 const texts: List<Text> = roles.keys()
 const indexes: Map<Text, Size> = index_texts()
+const handovers: Map<Name, Handover> = index_handovers()
 
 fn index_catalog() -> Map<Text, Role?> {
   var found = Map<Text, Role?>()
@@ -147,6 +170,17 @@ fn index_catalog() -> Map<Text, Role?> {
 fn index_texts() -> Map<Text, Size> {
   var found = Map<Text, Size>()
   for index, text in texts { found[text] = index }
+  found
+}
+
+fn index_handovers() -> Map<Name, Handover> {
+  var found = Map<Name, Handover>()
+  for (way, connection, calls) in handover_catalog {
+    for call in find_all(calls) {
+      found[call] = Handover { way, connection: find_all(connection)[0] }
+    }
+  }
+
   found
 }
 
@@ -178,5 +212,7 @@ pub fn Name.member(self, member: Str) -> Name? { find("{texts[@index]}.{member}"
 pub fn Name.result(self) -> Name? { find("{texts[@index]}()") }
 
 pub fn Name.role(self) -> Role? { try roles.get(texts[@index]) }
+
+pub fn Name.handover(self) -> Handover? { handovers.get(self) }
 
 pub fn Name.text(self) -> Str { texts[@index].trim_prefix("builtins.") }

@@ -114,7 +114,7 @@ fn Solver.call_library(edit self, name: library.Name, arguments: [Argument]) {
     :starts_task => :starts_task
     :runs_main => :runs_main
     :runs_forever => :runs_forever
-    :converts => :may_raise
+    :converts | :opens => :may_raise
     else => :carries_on
   })
 
@@ -137,6 +137,15 @@ fn Solver.call_library(edit self, name: library.Name, arguments: [Argument]) {
   @expect_coroutines(role, arguments)
   if role is :gathers | :runs_in_thread { _ = @futures.add(@node) }
   if role is :schedules_callback { @schedule(arguments) }
+  if role is :starts_task {
+    for value in @first_argument(arguments) { @forward_outcome(value) }
+  }
+
+  if name.handover() is some(handover) {
+    outcome = @hand_over(handover, arguments)
+    if role is not :may_pause(_) { return @give([outcome]) }
+    @store(:outcome(@node), [outcome])
+  }
 
   @give(match role {
     :pauses | :runs_in_thread => [:wait(@node, none)]
@@ -211,6 +220,7 @@ fn Solver.await_values(edit self, operand: NodeId) {
   _ = @facts.to_await.add(operand)
   for value in @values(operand) {
     @mark_started(value)
+    if value is :wait(site, _) | :task(site) { @give(@watch(:outcome(site))) }
     match value {
       :coroutine(_, function) => @give(@run(function))
       :wait(site, _) if site != operand and @futures.has(site) => @wait(:tasks_done)
