@@ -22,6 +22,7 @@ pub fn Bindings.of(
 ) -> Bindings {
   var walker = Walker { program, facts, variables, loop_runs, imported }
   walker.find_deletions()
+  walker.find_captures()
   for file in program.files { walker.pending.push((file.module, Set())) }
   while walker.pending.pop() is some((scope, inherited)) { walker.walk_scope(scope, inherited) }
   take walker.bindings
@@ -52,7 +53,8 @@ type Walker {
   loop_runs: read Set<NodeId>,
   imported: read Set<ScopeId>,
   bindings: Bindings = Bindings {},
-  deleted: Set<Place> = Set(),  // by a `del`, or by the end of an `except ... as`
+  deleted: Set<Place> = Set(),                 // by a `del`, or by the end of an `except ... as`
+  captured: Map<ScopeId, Set<Place>> = Map(),  // what each scope reads of the functions around it
   pending: List<(ScopeId, Set<Place>)> = [],
   scope: ScopeId = 0,
   known: Known = none,
@@ -76,6 +78,20 @@ fn Walker.find_deletions(edit self) {
     :try_except(_, handlers, _) = node.shape else continue
     for handler in handlers {
       if handler.name is some(name) { _ = @deleted.add(@variable(id, name)) }
+    }
+  }
+}
+
+fn Walker.find_captures(edit self) {
+  for node in @program.nodes {
+    :variable(name) = node.shape else continue
+    owner = @variables.owner(@program, node.scope, name)
+    if @program.scopes[owner].kind is :module { continue }
+
+    var scope = node.scope
+    while scope != owner and @program.scopes[scope].parent is some(parent) {
+      _ = @captured.get_or_insert(scope, Set()).add(:variable(owner, name))
+      scope = parent
     }
   }
 }
@@ -139,8 +155,8 @@ fn Walker.walk(edit self, node: NodeId) {
 
     // A nested function can count on what its parent has set so far.
     :define(defined) => {
-      is_nested = @program.scopes[@scope].kind is not :module
-      @pending.push((defined, if is_nested { copy known } else { Set() }))
+      captured = @captured.get(defined)?.keys() else []
+      @pending.push((defined, Set.of(captured.filter(place => known.has(place)))))
     }
     :branch(condition, if_true, if_false) => {
       @walk(condition)

@@ -25,6 +25,11 @@ test "a local has to be set on every route" {
   expect raises("x = 0|def f():| x += 1") and not raises("x = 0|def f():| global x| x += 1")
 }
 
+test "a nested function can count on what was set before it was defined" {
+  nested = "| def g():|  def h():|   x"
+  expect not raises("def f(c):| x = 1" + nested) and raises("def f(c):| if c: x = 1" + nested)
+}
+
 test "a handler's variable is set only inside it" {
   handler = "def f():| e = 1| try: pass| except OSError as e:|  pass|"
   expect not raises(handler + "  e") and raises(handler + " e")

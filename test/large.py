@@ -41,6 +41,8 @@ cases = ["  match x:", *[f"   case {n}: await asyncio.sleep(0)" for n in range(D
 assert check_lines("cases.py", loop + cases).count("<- false") == DEPTH
 assert "1 problem" in check_lines("sum.py", [*loop, "  x = x" + " + x" * 2900])
 assert f"{DEPTH:,} problems" in check_lines("loops.py", ["async def task():", *[" while x: pass"] * DEPTH])
+nested = [f" x{n} = 1\n def g{n}(): return x{n}" for n in range(DEPTH)]
+assert check_lines("nested.py", ["async def task():", *nested], exit_code=0).count("task.g") == DEPTH
 
 # Real code, which has most of Python's syntax in it.
 assert "Queue.get" in check(os.path.dirname(asyncio.__file__), exit_code=1)
