@@ -102,10 +102,14 @@ These are **proved** of the searches, for any graph:
   depth.
 
 These are **only tested**: turning Python into that graph, which includes working out what each name
-and call refers to and which lines may raise; the list of library calls, and of the sockets and streams that they hand over; choosing which functions are tasks and which findings
-to show; the verdicts on helpers; finding what's never started or awaited; and the report's text.
-test/against_python.py really runs a hundred random programs. It checks that no pause-free circuit or
-blocking call that Python ran went unreported, and that Python can take the reported circuit of each
-loop that it reached. test/slips.py runs over 4,000 kinds of line inside a `try`, and checks that each
-one that froze Python's tasks is reported, and that the plain ones aren't. test/cut_off.py runs 200
-random programs with every choice, and checks that just the tasks that no wait follows are reported. The types of what the parser returns are checked at run time.
+and call refers to and which lines may raise; the list of library calls, and of the sockets and streams
+that they hand over; choosing which functions are tasks and which findings to show; the verdicts on
+helpers; finding what's never started or awaited; and the report's text. The types of what the parser
+returns are checked at run time. Three scripts compare the reports with what Python really does:
+- test/against_python.py runs a hundred random programs. It checks that no pause-free circuit or
+  blocking call that Python ran went unreported, and that Python can take the reported circuit of each
+  loop that it reached.
+- test/slips.py runs over 4,000 pairs of a value and a line inside a `try`. It checks that each one that
+  froze the other tasks is reported, and that a list of plain ones aren't.
+- test/cut_off.py runs 200 random programs with every choice. It checks that the tasks that are reported
+  as cut off are just those with a chain of calls that no wait follows.
