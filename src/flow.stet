@@ -1,6 +1,7 @@
 // Turns the program into one graph of steps, with a label on each that says what it stands for.
 // Every test that isn't a constant may go either way.
 part flow/exceptions
+part flow/graph
 
 import ./circuits { Span }
 import ./facts { Abandoned, Effect, Ending, Facts }
@@ -27,25 +28,8 @@ pub data Label { routine: ScopeId, node: NodeId, line: Size, event: Event }
 // A loop in a `finally` is listed once for each way of getting there.
 pub data Loop { routine: ScopeId, node: NodeId, span: Span }
 
-// `steps` and `labels` have the same indexes.
-pub data Flow { steps: List<Step>, labels: List<Label>, entries: List<StepId>, loops: List<Loop> }
-
-// The graph begins with an entry and an exit for each Ending, for every scope in turn.
-const ends_per_scope = 1 + Ending.all.size
-
-fn entry_of(routine: ScopeId) -> StepId { routine * ends_per_scope }
-
-pub fn exit_of(routine: ScopeId, ending: Ending) -> StepId { entry_of(routine) + 1 + Int(ending) }
-
 pub fn Flow.of(program: Program, facts: Facts) -> Flow {
-  var flow = Flow { steps: [], labels: [], entries: [], loops: [] }
-  for routine, scope in program.scopes {
-    label = Label { routine, node: scope.body, line: scope.line, event: :silent }
-    flow.entries.push(entry_of(routine))
-    flow.steps.grow_by(ends_per_scope, Step { gate: :open, next: [] })
-    flow.labels.grow_by(ends_per_scope, label)
-  }
-
+  flow = Flow.of_ends(program)
   var builder = Builder { program, facts, raising: Raising.of(program, facts), flow }
   for routine, scope in program.scopes {
     if scope.kind is not :class_body | :comprehension { builder.add_routine(routine) }
@@ -77,21 +61,25 @@ fn Builder.add_routine(edit self, routine: ScopeId) {
 }
 
 fn Builder.link(edit self, from: StepId?, to: StepId) {
-  if from is some(step) { @flow.steps[step].next.push(to) }
+  if from is some(step) { @flow.link(step, to) }
 }
 
 // Adds a step that nothing leads to yet, and continues from there.
-fn Builder.begin(edit self, node: NodeId, event: Event, gate: Gate = :open) -> StepId {
-  step = @flow.steps.size
-  @flow.steps.push(Step { gate, next: [] })
-  @flow.labels.push(Label { routine: @routine, node, line: @program.nodes[node].line, event })
+fn Builder.begin(edit self, node: NodeId, event: Event, line: Size? = none) -> StepId {
+  step = @flow.add_step(Label {
+    routine: @routine,
+    node,
+    line: line else @program.nodes[node].line,
+    event,
+  })
+
   @at = step
   step
 }
 
-fn Builder.step(edit self, node: NodeId, event: Event, gate: Gate = :open) {
+fn Builder.step(edit self, node: NodeId, event: Event) {
   from = @at else return
-  step = @begin(node, event, gate)
+  step = @begin(node, event)
   @link(from, step)
 }
 
@@ -182,20 +170,11 @@ fn Builder.add_alternatives(edit self, node: NodeId, effects: [Effect]) {
     @at = start
     @add_failure(node, effect)
     @at = start
-    @step(node, :does(effect), gate_of(effect))
+    @step(node, :does(effect))
     ends.push(@at)
   }
 
   if ends.size > 1 { @join(node, ends) }
-}
-
-fn gate_of(effect: Effect) -> Gate {
-  match effect {
-    :pauses => :pause
-    :runs(function, ending) => :helper(exit_of(function, ending))
-    :carries_on | :may_raise | :may_pause(_) | :blocks(_) => :open
-    :starts_task | :runs_main | :runs_forever => :open
-  }
 }
 
 // Returns where the code continues if the condition is true, and where if it's false.
@@ -313,6 +292,6 @@ fn Builder.close_loop(edit self, node: NodeId, top: StepId, mark: Size) -> List<
   continues = @take_jumps(mark, :continuing)
   @join(node, continues + [@at])
   @link(@at, top)
-  @flow.loops.push(Loop { routine: @routine, node, span: Span { top, end: @flow.steps.size } })
+  @flow.add_loop(top)
   @take_jumps(mark, :breaking)
 }

@@ -6,10 +6,7 @@ fn Builder.add_failure(edit self, node: NodeId, effect: Effect) {
   match effect {
     :carries_on | :pauses | :starts_task => return
     :may_raise | :may_pause(_) | :blocks(_) | :runs_main | :runs_forever => @step(node, :raises)
-    :runs(function, _) => {
-      failure = Effect.runs(function, :raised)
-      @step(node, :does(failure), gate_of(failure))
-    }
+    :runs(function, _) => @step(node, :does(:runs(function, :raised)))
   }
 
   @jump(:raising)
@@ -33,8 +30,7 @@ fn Builder.add_try(edit self, node: NodeId, body: NodeId, handlers: [Handler], o
   raised = @begin(node, :silent)
   for from in raises { @link(from, raised) }
   for handler in handlers {
-    caught = @begin(node, :caught)
-    @flow.labels[caught].line = handler.line
+    caught = @begin(node, :caught, handler.line)
     if not @facts.only_follows_pause(handler.classes) { @link(raised, caught) }
     @add_all(handler.classes)
     @add(handler.body)
