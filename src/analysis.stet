@@ -6,15 +6,35 @@ import ./program { Program }
 import ./search { Reached, StepId }
 import ./syntax { ScopeId }
 
-pub data Analysis {
-  program: Program,
-  facts: Facts,
-  flow: Flow,
-  calls: CallGraph,
-  unpaused: Reached,   // the steps that their routine can get to without a pause
-  may_pause: Reached,  // the routines that wait for something on at least one route
-  in_tasks: Reached,   // the routines that a task can run
+pub type Analysis {
+  pub readonly program: Program,
+  pub readonly facts: Facts,
+  pub readonly flow: Flow,
+  pub readonly calls: CallGraph,
+  pub readonly unpaused: Reached,   // the steps that their routine can get to without a pause
+  pub readonly may_pause: Reached,  // the routines that wait for something on at least one route
+  pub readonly in_tasks: Reached,   // the routines that a task can run
 }
+  claim @unpaused.is_search_of(@flow.entries, @flow.steps)
+  claim @calls.has_calls_of(@flow.labels)
+
+  // A task's code is every async function and callback, and whatever a task's code calls.
+  claim every id, scope in @program.scopes {
+    if scope.is_async or @facts.callbacks.has(id) { @in_tasks.includes(id) }
+  }
+  claim every label in @flow.labels {
+    if @in_tasks.includes(label.routine) and label.event is :does(:runs(callee, _)) {
+      @in_tasks.includes(callee)
+    }
+  }
+
+  // A routine may pause if it has a wait, or calls a routine that may.
+  claim every label in @flow.labels {
+    if label.event is :does(:pauses | :may_pause(_))
+        or (label.event is :does(:runs(callee, _)) and @may_pause.includes(callee)) {
+      @may_pause.includes(label.routine)
+    }
+  }
 
 pub fn Analysis.of(take program: Program) -> Analysis {
   facts = Facts.of(program)
@@ -30,6 +50,10 @@ pub fn Analysis.of(take program: Program) -> Analysis {
 // Any async function may be run by a task, and the event loop's callbacks count as tasks. The
 // search starts from as few of them as it can, so that a chain of calls begins at the task itself.
 fn task_code(program: Program, facts: Facts, calls: CallGraph) -> Reached {
+  claim every id, scope in program.scopes {
+    if scope.is_async or facts.callbacks.has(id) { result.includes(id) }
+  }
+
   claim every caller: ScopeId, callee: ScopeId {
     if result.includes(caller) and calls.has_call(caller, callee) { result.includes(callee) }
   }
@@ -39,8 +63,19 @@ fn task_code(program: Program, facts: Facts, calls: CallGraph) -> Reached {
     if scope.is_async or facts.callbacks.has(id) { starts.push(id) }
   }
 
-  outermost = calls.below(starts.filter(id => not calls.is_called(id)))
-  calls.below(starts.filter(id => not calls.is_called(id) or not outermost.has(id)))
+  prove every id, scope in program.scopes {
+    if scope.is_async or facts.callbacks.has(id) { starts.has(id) }
+  }
+
+  uncalled = starts.filter(id => not calls.is_called(id))
+  outermost = calls.below(uncalled)
+  roots = starts.filter(id => not calls.is_called(id) or not outermost.has(id))
+  reached = calls.below(roots)
+  prove every id in uncalled { roots.has(id) }
+  proof call_graph.below_more(calls, uncalled, outermost, reached)
+  prove every id in starts { roots.has(id) or outermost.includes(id) }
+  prove every id in starts { reached.includes(id) }
+  reached
 }
 
 // Returns the calls that lead from a task to the routine.

@@ -1,5 +1,5 @@
 // Says which routines run which, by a direct call or by an `await`. Starting a task isn't a call.
-import ./flow { Flow }
+import ./flow { Flow, Label }
 import ./program { Program }
 import ./search { Reached, Step, StepId }
 import ./syntax { ScopeId }
@@ -11,15 +11,27 @@ pub type CallGraph {
   sites: Map<(ScopeId, ScopeId), StepId>,
 }
   claim every routine in @callees { routine.gate is :open }
+  claim every routine in @callers { routine.gate is :open }
 
 pub spec fn CallGraph.has_call(self, caller: ScopeId, callee: ScopeId) -> Bool {
   @callees.get(caller) is some(routine) and routine.next.has(callee)
 }
 
-pub fn CallGraph.of(program: Program, flow: Flow) -> CallGraph {
-  claim every label in flow.labels {
-    if label.event is :does(:runs(callee, _)) { result.has_call(label.routine, callee) }
+pub spec fn CallGraph.has_caller(self, callee: ScopeId, caller: ScopeId) -> Bool {
+  @callers.get(callee) is some(routine) and routine.next.has(caller)
+}
+
+// Whether it has every call that a step makes, in both directions.
+pub spec fn CallGraph.has_calls_of(self, labels: [Label]) -> Bool {
+  every label in labels {
+    if label.event is :does(:runs(callee, _)) {
+      @has_call(label.routine, callee) and @has_caller(callee, label.routine)
+    }
   }
+}
+
+pub fn CallGraph.of(program: Program, flow: Flow) -> CallGraph {
+  claim result.has_calls_of(flow.labels)
 
   no_calls = List.filled(program.scopes.size, Step { gate: :open, next: [] })
   var callees = copy no_calls, callers = no_calls, sites = Map<(ScopeId, ScopeId), StepId>()
@@ -35,9 +47,13 @@ pub fn CallGraph.of(program: Program, flow: Flow) -> CallGraph {
 
 pub fn CallGraph.is_called(self, routine: ScopeId) -> Bool { not @callers[routine].next.is_empty() }
 
+pub spec fn CallGraph.is_below(self, reached: Reached, routines: [ScopeId]) -> Bool {
+  reached.is_search_of(routines, @callees)
+}
+
 // Returns `routines`, and all that they run through any number of calls.
 pub fn CallGraph.below(self, routines: [ScopeId]) -> Reached {
-  claim every routine in routines { result.includes(routine) }
+  claim @is_below(result, routines)
   claim every caller: ScopeId, callee: ScopeId {
     if result.includes(caller) and @has_call(caller, callee) { result.includes(callee) }
   }
@@ -46,11 +62,29 @@ pub fn CallGraph.below(self, routines: [ScopeId]) -> Reached {
 }
 
 // Returns `routines`, and all that run one of them through any number of calls.
-pub fn CallGraph.above(self, routines: [ScopeId]) -> Reached { Reached.from(routines, @callers) }
+pub fn CallGraph.above(self, routines: [ScopeId]) -> Reached {
+  claim result.is_ordered() and every routine in routines { result.includes(routine) }
+  claim every callee: ScopeId, caller: ScopeId {
+    if result.includes(callee) and @has_caller(callee, caller) { result.includes(caller) }
+  }
+
+  Reached.from(routines, @callers)
+}
 
 // Returns the steps that make the calls on a route from `below`.
 pub fn CallGraph.sites_along(self, route: [ScopeId]) -> List<StepId> {
   var steps = List<StepId>()
   for at in 1..route.size { steps.push(@sites[(route[at - 1], route[at])]) }
   steps
+}
+
+// What's below some routines is also below any more of them.
+pub proof fn below_more(calls: CallGraph, routines: [ScopeId], reached: Reached, wider: Reached) {
+  require calls.is_below(reached, routines), wider.is_complete(calls.callees)
+  require every routine in routines { wider.includes(routine) }
+  claim every id: ScopeId {
+    if reached.includes(id) { wider.includes(id) }
+  } by {
+    if reached.includes(id) { search.is_least(reached, routines, calls.callees, wider, id) }
+  }
 }

@@ -72,6 +72,15 @@ pub spec fn Reached.is_ordered(self) -> Bool {
     }
 }
 
+// Whether this is just what can be reached from `entries`.
+pub spec fn Reached.is_search_of(self, entries: [StepId], steps: [Step]) -> Bool {
+  (every entry in entries { @includes(entry) })
+    and @is_complete(steps)
+    and @is_justified(steps)
+    and @starts_only_at(entries)
+    and @is_ordered()
+}
+
 pub fn Reached.has(self, step: StepId) -> Bool {
   claim result == @includes(step)
 
@@ -100,10 +109,7 @@ pub fn Reached.can_pass(self, gate: Gate) -> Bool {
 }
 
 pub fn Reached.from(entries: [StepId], steps: [Step]) -> Reached {
-  claim every entry in entries { result.includes(entry) }
-  claim result.is_complete(steps)
-  claim result.is_justified(steps) and result.starts_only_at(entries)
-  claim result.is_ordered()
+  claim result.is_search_of(entries, steps)
 
   var reached = Reached { arrivals: List.filled(steps.size, none), order: [] }
   for entry in entries { reached.arrive(entry, none) }
@@ -199,4 +205,27 @@ pub proof fn reaches_along(reached: Reached, steps: [Step], route: [StepId], at:
   claim reached.includes(route[at])
 
   if at > 0 { reaches_along(reached, steps, route, at - 1) }
+}
+
+pub spec fn Reached.rank_of(self, step: Int) -> Int {
+  if @arrivals.get(step) is some(some(arrival)) { arrival.rank } else { 0 }
+}
+
+// A search finds nothing that a complete one from the same entries could leave out.
+pub proof fn is_least(
+  reached: Reached,
+  entries: [StepId],
+  steps: [Step],
+  other: Reached,
+  id: StepId,
+) {
+  require reached.is_search_of(entries, steps), reached.includes(id)
+  require other.is_complete(steps), every entry in entries { other.includes(entry) }
+  claim other.includes(id)
+  decreases reached.rank_of(id)
+
+  if reached.arrivals[id] is some(arrival) and arrival.previous is some(previous) {
+    is_least(reached, entries, steps, other, previous)
+    if steps[previous].gate is :helper(exit) { is_least(reached, entries, steps, other, exit) }
+  }
 }
