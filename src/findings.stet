@@ -2,6 +2,7 @@
 import ./analysis { Analysis }
 import ./circuits
 import ./facts { Abandoned }
+import ./flow { Label }
 import ./library
 import ./search { StepId }
 import ./syntax { NodeId, ScopeId }
@@ -21,6 +22,22 @@ pub data Finding { step: StepId, kind: Kind }
 // The rest are notes.
 pub fn Finding.is_problem(self) -> Bool { @kind is not :finite_loop(_) | :abandoned(:passed_out) }
 
+// One call can be wrong in several ways, if a name stands for several functions.
+type Topic = blocking | spinning | finite | abandoned(Abandoned) | no_event_loop | cut_off
+
+fn Finding.subject(self, labels: [Label]) -> (NodeId, Topic) {
+  topic = match @kind {
+    :blocking_call(_) => Topic.blocking
+    :spinning_loop(_) => :spinning
+    :finite_loop(_) => :finite
+    :abandoned(what) => :abandoned(what)
+    :no_event_loop => :no_event_loop
+    :cut_off_by_main(_) => :cut_off
+  }
+
+  (labels[@step].node, topic)
+}
+
 // Returns the findings in the order of the files and their lines.
 pub fn find_all(analysis: Analysis) -> List<Finding> {
   labels = analysis.flow.labels
@@ -28,15 +45,23 @@ pub fn find_all(analysis: Analysis) -> List<Finding> {
   findings.retain(finding => analysis.in_tasks.has(labels[finding.step].routine))
   findings.append(never_started(analysis))
 
-  // A `finally` has several copies of its steps.
-  var seen = Set<NodeId>()
-  findings.retain(finding => seen.add(labels[finding.step].node))
+  findings = without_copies(findings, labels)
   findings.sort_by(finding => {
     label = labels[finding.step]
     (analysis.program.file_of(label.routine).module, label.line)
   })
 
   findings
+}
+
+// A `finally` has several copies of its steps.
+fn without_copies(findings: [Finding], labels: [Label]) -> List<Finding> {
+  var kept = List<Finding>(), seen = Set<(NodeId, Topic)>()
+  for finding in findings {
+    if seen.add(finding.subject(labels)) { kept.push(finding) }
+  }
+
+  kept
 }
 
 // Returns the blocking calls and the loops, whether or not a task runs them.

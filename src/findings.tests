@@ -233,3 +233,10 @@ test "a manager can hide a blocking call" {
   valve = "class Valve:\n  def __enter__(self): pass\n  def __exit__(self, *e): time.sleep(1)\n"
   expect found(valve + "async def task():\n  with Valve(): pass") == "blocking 3"
 }
+
+test "one finding doesn't hide another about the same call" {
+  expect found("async def task():\n  nap = time.sleep if x else asyncio.sleep\n  nap(1)")
+    == "blocking 3, unawaited 3"
+  expect found_in_main("run = asyncio.create_task if x else water|screen.show(run(other))")
+    == "passed out 9, cut off 9"
+}
