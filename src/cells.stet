@@ -98,6 +98,10 @@ pub fn Cells.watch(edit self, place: Place, reader: NodeId) -> List<Value> {
 
 pub fn Cells.values_of(self, node: NodeId) -> read Set<Value> { @cells[node].values }
 
+pub spec fn Cells.holds(self, node: NodeId, value: Value) -> Bool {
+  @cells.get(node) is some(cell) and cell.values.has(value)
+}
+
 // Returns the values of a place that isn't a node.
 pub fn Cells.held_in(self, place: Place) -> List<Value> {
   index = @indexes.get(place) else return []

@@ -83,6 +83,8 @@ pub fn Facts.of(program: Program) -> Facts {
 
 pub fn Facts.values(self, node: NodeId) -> read Set<Value> { @cells.values_of(node) }
 
+pub spec fn Facts.may_be(self, node: NodeId, value: Value) -> Bool { @cells.holds(node, value) }
+
 pub fn Facts.held_in(self, place: Place) -> List<Value> { @cells.held_in(place) }
 
 pub fn Facts.effects_of(self, node: NodeId) -> List<Effect> { @effects.get(node)?.keys() else [] }

@@ -1,8 +1,10 @@
 // Decides what to tell the user.
+part proofs/findings
+
 import ./analysis { Analysis }
 import ./circuits
 import ./facts { Abandoned }
-import ./flow { Label }
+import ./flow { Label, Loop }
 import ./library
 import ./search { StepId }
 import ./syntax { NodeId, ScopeId }
@@ -20,56 +22,106 @@ pub type Kind =
 pub data Finding { step: StepId, kind: Kind }
 
 // The rest are notes.
-pub fn Finding.is_problem(self) -> Bool { @kind is not :finite_loop(_) | :abandoned(:passed_out) }
+pub fn Finding.is_problem(self) -> Bool {
+  claim result == match @kind {
+    :blocking_call(_) | :spinning_loop(_) | :no_event_loop | :cut_off_by_main(_) => true
+    :abandoned(what) => what is not :passed_out
+    :finite_loop(_) => false
+  }
+
+  @kind is not :finite_loop(_) | :abandoned(:passed_out)
+}
 
 // One call can be wrong in several ways, if a name stands for several functions.
 type Topic = blocking | spinning | finite | abandoned(Abandoned) | no_event_loop | cut_off
 
-fn Finding.subject(self, labels: [Label]) -> (NodeId, Topic) {
-  topic = match @kind {
-    :blocking_call(_) => Topic.blocking
+fn Kind.topic(self) -> Topic {
+  match self {
+    :blocking_call(_) => :blocking
     :spinning_loop(_) => :spinning
     :finite_loop(_) => :finite
     :abandoned(what) => :abandoned(what)
     :no_event_loop => :no_event_loop
     :cut_off_by_main(_) => :cut_off
   }
-
-  (labels[@step].node, topic)
 }
 
 // Returns the findings in the order of the files and their lines.
 pub fn find_all(analysis: Analysis) -> List<Finding> {
+  claim every finding in result { is_founded(finding, analysis) }
+  claim every finding in result {
+    if finding.is_stall() {
+      analysis.in_tasks.includes(analysis.flow.labels[finding.step].routine)
+    }
+  }
+
+  claim every label in analysis.flow.labels {
+    if label.event is :does(:blocks(_)) and analysis.in_tasks.includes(label.routine) {
+      tells(result, analysis.flow.labels, label.node, :blocking)
+    }
+  }
+
+  claim every each in analysis.flow.loops {
+    if analysis.in_tasks.includes(each.routine) and has_circuit(each, analysis) {
+      (if must_be_problem(each.node, analysis) {
+        tells(result, analysis.flow.labels, each.node, :spinning)
+      })
+        and if is_statement(each.node, analysis) {
+          tells(result, analysis.flow.labels, each.node, :spinning)
+            or tells(result, analysis.flow.labels, each.node, :finite)
+        }
+    }
+  }
+
+  claim every label in analysis.flow.labels {
+    if label.event is :abandons(what) {
+      tells(result, analysis.flow.labels, label.node, :abandoned(what))
+    }
+  }
+
   labels = analysis.flow.labels
-  var findings = stalls(analysis)
-  findings.retain(finding => analysis.in_tasks.has(labels[finding.step].routine))
-  findings.append(never_started(analysis))
-
-  findings = without_copies(findings, labels)
-  findings.sort_by(finding => {
-    label = labels[finding.step]
-    (analysis.program.file_of(label.routine).module, label.line)
-  })
-
-  findings
+  in_tasks = stalls(analysis).filter(finding => analysis.in_tasks.has(labels[finding.step].routine))
+  in_order(without_copies(in_tasks + abandoned(analysis) + never_run(analysis), labels), analysis)
 }
 
 // A `finally` has several copies of its steps.
 fn without_copies(findings: [Finding], labels: [Label]) -> List<Finding> {
+  claim tells_the_same(result, findings, labels)
+
   var kept = List<Finding>(), seen = Set<(NodeId, Topic)>()
-  for finding in findings {
-    if seen.add(finding.subject(labels)) { kept.push(finding) }
+  for at, finding in findings {
+    invariant tells_the_same(kept, findings[..at], labels)
+    invariant every subject in seen { tells(kept, labels, subject.0, subject.1) }
+
+    if seen.add((labels[finding.step].node, finding.kind.topic())) { kept.push(finding) }
   }
 
   kept
 }
 
+fn in_order(findings: [Finding], analysis: Analysis) -> List<Finding> {
+  claim every finding in result { findings.has(finding) }
+  claim every finding in findings { result.has(finding) }
+
+  findings.sorted_by(finding => {
+    label = analysis.flow.labels[finding.step]
+    (analysis.program.file_of(label.routine).module, label.line)
+  })
+}
+
 // Returns the blocking calls and the loops, whether or not a task runs them.
 pub fn stalls(analysis: Analysis) -> List<Finding> {
+  claim every finding in result { finding.is_stall() and is_founded(finding, analysis) }
+  claim has_blocking_calls(result, analysis.flow.labels)
+  claim every each in analysis.flow.loops { has_loop(result, each, analysis) }
+
   blocking_calls(analysis) + unpaused_loops(analysis)
 }
 
 fn blocking_calls(analysis: Analysis) -> List<Finding> {
+  claim every finding in result { finding.is_stall() and is_founded(finding, analysis) }
+  claim has_blocking_calls(result, analysis.flow.labels)
+
   var findings = List<Finding>()
   for step, label in analysis.flow.labels {
     if label.event is :does(:blocks(name)) {
@@ -81,30 +133,47 @@ fn blocking_calls(analysis: Analysis) -> List<Finding> {
 }
 
 fn unpaused_loops(analysis: Analysis) -> List<Finding> {
+  claim every finding in result { finding.is_stall() and is_founded(finding, analysis) }
+  claim every each in analysis.flow.loops { has_loop(result, each, analysis) }
+
   // A generator is taken to end unless it has a loop that might not.
   open_ended = analysis.flow.loops.filter(each => may_not_end(analysis, each.node, _ => true))
   endless_generators = Set.of(open_ended.map(each => each.routine))
 
   var findings = List<Finding>()
   for each in analysis.flow.loops {
-    circuit = circuits.find(analysis.flow.steps, analysis.unpaused, each.span) else continue
-    form = if analysis.program.nodes[each.node].shape is :for_loop(header) {
-      header.form
-    } else {
-      :statement
-    }
-
-    can_spin = may_not_end(analysis, each.node, generator => endless_generators.has(generator))
-    kind = match (form, can_spin) {
-      (:statement | :comprehension, true) => Kind.spinning_loop(circuit)
-      (:statement, false) => :finite_loop(circuit)
-      (:comprehension, false) | (:generator_expression, _) => continue
-    }
-
+    kind = judge_loop(analysis, each, endless_generators) else continue
     findings.push(Finding { step: each.span.top, kind })
   }
 
   findings
+}
+
+fn judge_loop(analysis: Analysis, each: Loop, endless_generators: Set<ScopeId>) -> Kind? {
+  claim if result is some(kind) {
+    kind is :spinning_loop(circuit) | :finite_loop(circuit)
+      and circuits.is_circuit(circuit, analysis.flow.steps, analysis.unpaused, each.span)
+  }
+
+  claim if has_circuit(each, analysis) and must_be_problem(each.node, analysis) {
+    result is some(:spinning_loop(_))
+  }
+
+  claim if has_circuit(each, analysis) and is_statement(each.node, analysis) { result is not none }
+
+  circuit = try circuits.find(analysis.flow.steps, analysis.unpaused, each.span)
+  form = if analysis.program.nodes[each.node].shape is :for_loop(header) {
+    header.form
+  } else {
+    :statement
+  }
+
+  can_spin = may_not_end(analysis, each.node, generator => endless_generators.has(generator))
+  match (form, can_spin) {
+    (:statement | :comprehension, true) => Kind.spinning_loop(circuit)
+    (:statement, false) => Kind.finite_loop(circuit)
+    (:comprehension, false) | (:generator_expression, _) => none
+  }
 }
 
 fn may_not_end(analysis: Analysis, node: NodeId, is_endless: fn(ScopeId) -> Bool) -> Bool {
@@ -115,14 +184,24 @@ fn may_not_end(analysis: Analysis, node: NodeId, is_endless: fn(ScopeId) -> Bool
     })
 }
 
-fn never_started(analysis: Analysis) -> List<Finding> {
+fn abandoned(analysis: Analysis) -> List<Finding> {
+  claim every finding in result { not finding.is_stall() and is_founded(finding, analysis) }
+  claim every step, label in analysis.flow.labels {
+    if label.event is :abandons(what) { result.has(Finding { step, kind: :abandoned(what) }) }
+  }
+
   var findings = List<Finding>()
   for step, label in analysis.flow.labels {
     if label.event is :abandons(what) { findings.push(Finding { step, kind: :abandoned(what) }) }
   }
 
   findings
-    + unstarted.without_event_loop(analysis).map(step => Finding { step, kind: :no_event_loop })
+}
+
+fn never_run(analysis: Analysis) -> List<Finding> {
+  claim every finding in result { finding.kind is :no_event_loop | :cut_off_by_main(_) }
+
+  unstarted.without_event_loop(analysis).map(step => Finding { step, kind: :no_event_loop })
     + unstarted.cut_off_by_main(analysis)
       .map(task => Finding { step: task.creation, kind: :cut_off_by_main(task.calls) })
 }
