@@ -87,6 +87,12 @@ pub fn Reached.has(self, step: StepId) -> Bool {
   @arrivals[step] is not none
 }
 
+pub fn Reached.has_any(self, steps: [StepId]) -> Bool {
+  claim result == any step in steps { @includes(step) }
+
+  steps.any(step => @has(step))
+}
+
 pub fn Reached.previous(self, step: StepId) -> StepId? { @arrivals[step]?.previous }
 
 // The steps that were reached, nearest first.

@@ -1,8 +1,8 @@
 // Finds the tasks that are handed to an event loop, but that it never gets to run.
 import ./analysis { Analysis }
-import ./facts { Effect, Ending }
+import ./facts { Ending }
 import ./search { StepId }
-import ./sequels { Endings, Sequel }
+import ./sequels { Endings, Sequels }
 import ./syntax { NodeId, ScopeId }
 
 // Returns the steps that create a task at startup, in a program that never runs the event loop.
@@ -31,8 +31,8 @@ pub fn cut_off_by_main(analysis: Analysis) -> List<CutOff> {
 
   var callers = Map<Visit, Caller?>(), pending = Deque<Visit>()
   for main in main_functions(analysis) {
-    callers[Visit { routine: main, awaited: 0 }] = none
-    pending.push_back(Visit { routine: main, awaited: 0 })
+    callers[Visit { routine: main, awaited: Endings {} }] = none
+    pending.push_back(Visit { routine: main, awaited: Endings {} })
   }
 
   if pending.is_empty() { return [] }
@@ -64,27 +64,35 @@ pub fn cut_off_by_main(analysis: Analysis) -> List<CutOff> {
 // Returns those of the callee's endings that a wait can follow, when `node` calls it in `visit`.
 fn awaited_endings(
   analysis: Analysis,
-  after: Map<(NodeId, Effect), Sequel>,
+  after: Sequels,
   node: NodeId,
   callee: ScopeId,
   visit: Visit,
 ) -> Endings {
-  var awaited: Endings = 0
-  for ending in Ending.all {
-    is_awaited = match after.get((node, :runs(callee, ending))) {
-      some(sequel) => sequel.leads_to_wait(visit.awaited)
-
-      // A `with` runs its generator in two halves, and each is judged at its own node.
-      none if analysis.facts.managers.has(callee) => true
-
-      // `list` or `sum` goes on in the same way when its generator has yielded and when it's done.
-      none => after.get((node, :runs(callee, :yielded)))?.leads_to_wait(visit.awaited) else false
-    }
-
-    if is_awaited { awaited |= sequels.only(ending) }
+  Endings {
+    returned: is_awaited(analysis, after, node, callee, :returned, visit.awaited),
+    raised: is_awaited(analysis, after, node, callee, :raised, visit.awaited),
+    yielded: is_awaited(analysis, after, node, callee, :yielded, visit.awaited),
   }
+}
 
-  awaited
+fn is_awaited(
+  analysis: Analysis,
+  after: Sequels,
+  node: NodeId,
+  callee: ScopeId,
+  ending: Ending,
+  awaited: Endings,
+) -> Bool {
+  match after.get((node, :runs(callee, ending))) {
+    some(sequel) => sequel.leads_to_wait(awaited)
+
+    // A `with` runs its generator in two halves, and each is judged at its own node.
+    none if analysis.facts.managers.has(callee) => true
+
+    // `list` or `sum` goes on in the same way when its generator has yielded and when it's done.
+    none => after.get((node, :runs(callee, :yielded)))?.leads_to_wait(awaited) else false
+  }
 }
 
 fn calls_to(goal: Visit, callers: Map<Visit, Caller?>) -> List<StepId> {
