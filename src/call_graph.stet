@@ -21,13 +21,25 @@ pub spec fn CallGraph.has_caller(self, callee: ScopeId, caller: ScopeId) -> Bool
   @callers.get(callee) is some(routine) and routine.next.has(caller)
 }
 
-// Whether it has every call that a step makes, in both directions.
+pub spec fn makes_call(labels: [Label], caller: ScopeId, callee: ScopeId) -> Bool {
+  any label in labels {
+    label.routine == caller and label.event is :does(:runs(helper, _)) and helper == callee
+  }
+}
+
+// Whether it has every call that a step makes, in both directions, and no others.
 pub spec fn CallGraph.has_calls_of(self, labels: [Label]) -> Bool {
-  every label in labels {
+  (every label in labels {
     if label.event is :does(:runs(callee, _)) {
       @has_call(label.routine, callee) and @has_caller(callee, label.routine)
     }
-  }
+  })
+    and (every caller, routine in @callees {
+      every callee in routine.next { makes_call(labels, caller, callee) }
+    })
+    and every callee, routine in @callers {
+      every caller in routine.next { makes_call(labels, caller, callee) }
+    }
 }
 
 pub fn CallGraph.of(program: Program, flow: Flow) -> CallGraph {
@@ -86,5 +98,17 @@ pub proof fn below_more(calls: CallGraph, routines: [ScopeId], reached: Reached,
     if reached.includes(id) { wider.includes(id) }
   } by {
     if reached.includes(id) { search.is_least(reached, routines, calls.callees, wider, id) }
+  }
+}
+
+pub proof fn called_by_step(calls: CallGraph, labels: [Label], routine: ScopeId) {
+  require calls.has_calls_of(labels)
+  claim if routine < calls.callers.size {
+    calls.is_called(routine)
+      == any label in labels { label.event is :does(:runs(callee, _)) and callee == routine }
+  }
+
+  if calls.callers.get(routine)?.next.first() is some(caller) {
+    prove makes_call(labels, caller, routine)
   }
 }

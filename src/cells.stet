@@ -98,8 +98,8 @@ pub fn Cells.watch(edit self, place: Place, reader: NodeId) -> List<Value> {
 
 pub fn Cells.values_of(self, node: NodeId) -> read Set<Value> { @cells[node].values }
 
-pub spec fn Cells.holds(self, node: NodeId, value: Value) -> Bool {
-  @cells.get(node) is some(cell) and cell.values.has(value)
+pub spec fn Cells.listed_values(self, node: NodeId) -> [Value] {
+  if @cells.get(node) is some(cell) { cell.values.keys() } else { [] }
 }
 
 // Returns the values of a place that isn't a node.

@@ -83,7 +83,7 @@ pub fn Facts.of(program: Program) -> Facts {
 
 pub fn Facts.values(self, node: NodeId) -> read Set<Value> { @cells.values_of(node) }
 
-pub spec fn Facts.may_be(self, node: NodeId, value: Value) -> Bool { @cells.holds(node, value) }
+pub spec fn Facts.listed_values(self, node: NodeId) -> [Value] { @cells.listed_values(node) }
 
 pub fn Facts.held_in(self, place: Place) -> List<Value> { @cells.held_in(place) }
 

@@ -1,12 +1,18 @@
 // Finds the tasks that are handed to an event loop, but that it never gets to run.
+part proofs/unstarted
+
 import ./analysis { Analysis }
-import ./facts { Ending }
+import ./call_graph
+import ./facts { Effect, Ending }
+import ./flow { Label }
 import ./search { StepId }
 import ./sequels { Endings, Sequels }
 import ./syntax { NodeId, ScopeId }
 
 // Returns the steps that create a task at startup, in a program that never runs the event loop.
 pub fn without_event_loop(analysis: Analysis) -> List<StepId> {
+  claim every step in result { creates_task(step, analysis) }
+
   if analysis.flow.labels.any(label => label.event is :does(:runs_main | :runs_forever)) {
     return []
   }
@@ -23,42 +29,154 @@ pub data CutOff { creation: StepId, calls: List<StepId> }
 data Visit { routine: ScopeId, awaited: Endings }
 data Caller { visit: Visit, step: StepId }
 
+// Has the visits in the order of their depth. Main has no caller.
+type Visits = Map<Visit, Caller?>
+
 // Returns the tasks that no wait can follow, among those that are created by the function that
 // `asyncio.run` is given, or by what it calls. The event loop stops as soon as that function ends.
 pub fn cut_off_by_main(analysis: Analysis) -> List<CutOff> {
-  labels = analysis.flow.labels
-  if labels.any(label => label.event is :does(:runs_forever)) { return [] }
-
-  var callers = Map<Visit, Caller?>(), pending = Deque<Visit>()
-  for main in main_functions(analysis) {
-    callers[Visit { routine: main, awaited: Endings {} }] = none
-    pending.push_back(Visit { routine: main, awaited: Endings {} })
-  }
-
-  if pending.is_empty() { return [] }
-
-  after = sequels.find_all(analysis)
-  steps = calls_and_creations(analysis)
-  var found = List<CutOff>(), seen = Set<NodeId>()
-  while pending.pop_front() is some(visit) {
-    for step in steps[visit.routine] {
-      node = labels[step].node
-      if labels[step].event is :does(:runs(callee, _)) {
-        next = Visit {
-          routine: callee,
-          awaited: awaited_endings(analysis, after, node, callee, visit),
-        }
-
-        if callers.has(next) { continue }
-        callers[next] = some(Caller { visit, step })
-        pending.push_back(next)
-      } else if not after[(node, :starts_task)].leads_to_wait(visit.awaited) and seen.add(node) {
-        found.push(CutOff { creation: step, calls: calls_to(visit, callers) })
-      }
+  claim every task in result { is_cut_off(task.creation, task.calls, analysis) }
+  claim every creation: StepId, calls: List<StepId> {
+    if is_cut_off(creation, calls, analysis) {
+      has_task(result, analysis.flow.labels[creation].node, analysis)
     }
   }
 
-  found
+  mains = main_functions(analysis)
+  if mains.is_empty() { return [] }
+
+  after = sequels.find_all(analysis)
+  steps = calls_and_creations(analysis)
+  visits = visit_all(analysis, after, steps, mains)
+  var found = Map<NodeId, CutOff>()
+  for visit, _ in visits {
+    invariant are_cut_off(found, analysis)
+    invariant every done, _ in visits { _rest.has(done) or has_stranded(found, done, analysis) }
+
+    add_stranded(edit found, visit, visits, analysis, after, steps)
+  }
+
+  prove every main: ScopeId, calls: List<StepId> {
+    if is_main(main, analysis)
+        and end_of(Visit { routine: main, awaited: Endings {} }, calls, analysis) is some(end) {
+      has_stranded(found, end, analysis)
+    }
+  } by {
+    reaches_end(Visit { routine: main, awaited: Endings {} }, calls, visits, analysis)
+  }
+
+  found.values()
+}
+
+fn visit_all(
+  analysis: Analysis,
+  after: Sequels,
+  steps: [List<StepId>],
+  mains: Set<ScopeId>,
+) -> Visits {
+  proved require sequels.are_sequels(after, analysis) and are_by_routine(steps, analysis)
+  proved require every main in mains { is_main(main, analysis) }
+  claim every main in mains { result.has(Visit { routine: main, awaited: Endings {} }) }
+  claim are_founded(result, analysis)
+  claim every visit, _ in result { has_callees(result, visit, analysis) }
+
+  var visits = Visits(), order = List<Visit>(), done = 0
+  for main in mains {
+    visits[Visit { routine: main, awaited: Endings {} }] = none
+    order.push(Visit { routine: main, awaited: Endings {} })
+  }
+
+  while done < order.size {
+    invariant every main in mains { visits.has(Visit { routine: main, awaited: Endings {} }) }
+    invariant are_founded(visits, analysis)
+    invariant every visit: Visit { visits.has(visit) == order.has(visit) }
+    invariant every at in 0..done { has_callees(visits, order[at], analysis) }
+
+    visit_callees(edit visits, edit order, order[done], analysis, after, steps)
+    done += 1
+  }
+
+  visits
+}
+
+fn visit_callees(
+  edit visits: Visits,
+  edit order: List<Visit>,
+  take visit: Visit,
+  analysis: Analysis,
+  after: Sequels,
+  steps: [List<StepId>],
+) {
+  proved require sequels.are_sequels(after, analysis) and are_by_routine(steps, analysis)
+  proved require visits.has(visit) and are_founded(visits, analysis)
+  proved require every each: Visit { visits.has(each) == order.has(each) }
+  claim are_founded(visits, analysis) and has_callees(visits, visit, analysis)
+  claim every each: Visit { visits.has(each) == order.has(each) }
+  claim every each: Visit {
+    if (old visits).has(each) { visits.has(each) }
+  }
+
+  claim (old order).is_prefix_of(order)
+
+  own = steps[visit.routine]
+  for at, step in own {
+    invariant every done in 0..at {
+      if callee_at(own[done], visit, analysis) is some(next) { visits.has(next) }
+    }
+
+    label = analysis.flow.labels[step]
+    :does(:runs(callee, _)) = label.event else continue
+    next = Visit {
+      routine: callee,
+      awaited: awaited_endings(analysis, after, label.node, callee, visit),
+    }
+
+    if visits.has(next) { continue }
+    visits[next] = some(Caller { visit, step })
+    order.push(next)
+  }
+}
+
+// Adds the creations in this visit that no wait can follow, unless an earlier visit has.
+fn add_stranded(
+  edit found: Map<NodeId, CutOff>,
+  visit: Visit,
+  visits: Visits,
+  analysis: Analysis,
+  after: Sequels,
+  steps: [List<StepId>],
+) {
+  proved require sequels.are_sequels(after, analysis) and are_by_routine(steps, analysis)
+  proved require are_founded(visits, analysis) and are_cut_off(found, analysis)
+  claim are_cut_off(found, analysis) and has_stranded(found, visit, analysis)
+  claim every node: NodeId {
+    if (old found).has(node) { found.has(node) }
+  }
+
+  own = steps[visit.routine]
+  for at, creation in own {
+    invariant are_cut_off(found, analysis)
+    invariant every node: NodeId {
+      if (old found).has(node) { found.has(node) }
+    }
+
+    invariant every done in 0..at {
+      if is_stranded(own[done], visit, analysis) { found.has(analysis.flow.labels[own[done]].node) }
+    }
+
+    label = analysis.flow.labels[creation]
+    if label.event is not :does(:starts_task) or found.has(label.node) { continue }
+    if is_followed(analysis, after, label.node, visit.awaited) { continue }
+    found[label.node] = CutOff { creation, calls: calls_to(visit, visits, analysis) }
+  }
+}
+
+fn is_followed(analysis: Analysis, after: Sequels, creation: NodeId, awaited: Endings) -> Bool {
+  proved require sequels.are_sequels(after, analysis)
+  claim result == sequels.wait_can_follow(creation, :starts_task, awaited, analysis)
+
+  proof sequels.look_up(after, creation, :starts_task, awaited, analysis)
+  after[(creation, :starts_task)].leads_to_wait(awaited)
 }
 
 // Returns those of the callee's endings that a wait can follow, when `node` calls it in `visit`.
@@ -69,6 +187,9 @@ fn awaited_endings(
   callee: ScopeId,
   visit: Visit,
 ) -> Endings {
+  proved require sequels.are_sequels(after, analysis)
+  claim result == awaited_in(callee, node, visit.awaited, analysis)
+
   Endings {
     returned: is_awaited(analysis, after, node, callee, :returned, visit.awaited),
     raised: is_awaited(analysis, after, node, callee, :raised, visit.awaited),
@@ -84,6 +205,11 @@ fn is_awaited(
   ending: Ending,
   awaited: Endings,
 ) -> Bool {
+  proved require sequels.are_sequels(after, analysis)
+  claim result == wait_follows_ending(ending, callee, node, awaited, analysis)
+
+  proof sequels.look_up(after, node, :runs(callee, ending), awaited, analysis)
+  proof sequels.look_up(after, node, :runs(callee, :yielded), awaited, analysis)
   match after.get((node, :runs(callee, ending))) {
     some(sequel) => sequel.leads_to_wait(awaited)
 
@@ -95,9 +221,17 @@ fn is_awaited(
   }
 }
 
-fn calls_to(goal: Visit, callers: Map<Visit, Caller?>) -> List<StepId> {
+fn calls_to(goal: Visit, visits: Visits, analysis: Analysis) -> List<StepId> {
+  proved require are_founded(visits, analysis)
+  claim any main: ScopeId {
+    is_main(main, analysis)
+      and end_of(Visit { routine: main, awaited: Endings {} }, result, analysis) == some(goal)
+  }
+
   var calls = List<StepId>(), visit = goal
-  while callers[visit] is some(caller) {
+  while visits[visit] is some(caller) {
+    invariant end_of(visit, calls.reversed(), analysis) == some(goal)
+
     calls.push(caller.step)
     visit = caller.visit
   }
@@ -107,6 +241,8 @@ fn calls_to(goal: Visit, callers: Map<Visit, Caller?>) -> List<StepId> {
 
 // Returns those steps for each routine.
 fn calls_and_creations(analysis: Analysis) -> List<List<StepId>> {
+  claim are_by_routine(result, analysis)
+
   var steps = List.filled(analysis.program.scopes.size, List<StepId>())
   for step, label in analysis.flow.labels {
     if label.event is :does(:runs(_, _) | :starts_task) { steps[label.routine].push(step) }
@@ -116,6 +252,8 @@ fn calls_and_creations(analysis: Analysis) -> List<List<StepId>> {
 }
 
 fn task_creations(analysis: Analysis) -> List<StepId> {
+  claim every step: StepId { result.has(step) == creates_task(step, analysis) }
+
   var steps = List<StepId>()
   for step, label in analysis.flow.labels {
     if label.event is :does(:starts_task) { steps.push(step) }
@@ -125,16 +263,63 @@ fn task_creations(analysis: Analysis) -> List<StepId> {
 }
 
 fn main_functions(analysis: Analysis) -> Set<ScopeId> {
-  var mains = Set<ScopeId>(), runs = Set<Size>()
-  for label in analysis.flow.labels {
-    if label.event is not :does(:runs_main) { continue }
-    :call(_, [first, ..]) = analysis.program.nodes[label.node].shape else continue
-    _ = runs.add(label.node)
-    for value in analysis.facts.values(first.value) {
-      if value is :coroutine(_, main) and not analysis.calls.is_called(main) { _ = mains.add(main) }
-    }
+  claim every main: ScopeId { result.has(main) == is_main(main, analysis) }
+
+  run = only_run(analysis) else return Set()
+  argument = main_argument(analysis, run) else panic("the run has an argument")
+  var mains = Set<ScopeId>()
+  for main in coroutine_functions(analysis, argument) {
+    if not is_called(analysis, main) { _ = mains.add(main) }
   }
 
-  // A later `run_until_complete` picks up the tasks that an earlier one left.
-  if runs.size > 1 { Set() } else { mains }
+  prove every main: ScopeId {
+    mains.has(main) == (is_uncalled(main, analysis) and may_be_coroutine(argument, main, analysis))
+  }
+
+  mains
+}
+
+fn coroutine_functions(analysis: Analysis, node: NodeId) -> List<ScopeId> {
+  claim every function: ScopeId {
+    result.has(function) == may_be_coroutine(node, function, analysis)
+  }
+
+  var functions = List<ScopeId>()
+  for value in analysis.facts.values(node).keys() {
+    if value is :coroutine(_, function) { functions.push(function) }
+  }
+
+  functions
+}
+
+fn is_called(analysis: Analysis, routine: ScopeId) -> Bool {
+  claim result == not is_uncalled(routine, analysis)
+
+  proof call_graph.called_by_step(analysis.calls, analysis.flow.labels, routine)
+  analysis.calls.is_called(routine)
+}
+
+// Returns the call that runs the event loop, if there's just one. A later `run_until_complete`
+// picks up the tasks that an earlier one left.
+fn only_run(analysis: Analysis) -> NodeId? {
+  claim every node: NodeId { (result == some(node)) == is_only_run(node, analysis) }
+
+  labels = analysis.flow.labels
+  if labels.any(label => label.event is :does(:runs_forever)) { return none }
+  first = try labels.first_where(label => is_run(label, analysis))
+  if labels.any(label => is_run(label, analysis) and label.node != first.node) {
+    none
+  } else {
+    first.node
+  }
+}
+
+fn is_run(label: Label, analysis: Analysis) -> Bool {
+  claim result == runs_a_main(label, analysis)
+
+  label.event is :does(:runs_main) and main_argument(analysis, label.node) is not none
+}
+
+fn main_argument(analysis: Analysis, run: NodeId) -> NodeId? {
+  if analysis.program.nodes[run].shape is :call(_, [first, ..]) { first.value } else { none }
 }

@@ -53,7 +53,7 @@ pub spec fn must_be_problem(node: NodeId, analysis: Analysis) -> Bool {
   some(:for_loop(header)) = analysis.program.nodes.get(node)?.shape else return true
   header.form is not :generator_expression
     and (analysis.program.nodes.get(header.source)?.shape is some(:iterator(_, true))
-      or analysis.facts.may_be(header.source, :endless))
+      or analysis.facts.listed_values(header.source).has(:endless))
 }
 
 pub spec fn is_statement(node: NodeId, analysis: Analysis) -> Bool {

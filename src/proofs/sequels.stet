@@ -108,6 +108,7 @@ proof fn ignores_step(step: Int, found: Sequel?, node: NodeId, effect: Effect, a
 }
 
 pub spec fn are_sequels(sequels: Sequels, analysis: Analysis) -> Bool {
+  opaque
   are_sequels_of_first(analysis.flow.labels.size, sequels, analysis)
 }
 
@@ -179,4 +180,39 @@ proof fn follows_route(
     follows_route(goal, route[1..], analysis, goals, backward, reached)
     prove can_go(route[0], route[1], analysis)
   }
+}
+
+// Whether a wait can follow in the routine itself, or after one of the endings in `awaited`.
+pub spec fn wait_can_follow(
+  node: NodeId,
+  effect: Effect,
+  awaited: Endings,
+  analysis: Analysis,
+) -> Bool {
+  opaque
+  can_follow(:wait, node, effect, analysis)
+    or (awaited.returned and can_follow(:exit(:returned), node, effect, analysis))
+    or (awaited.raised and can_follow(:exit(:raised), node, effect, analysis))
+    or (awaited.yielded and can_follow(:exit(:yielded), node, effect, analysis))
+}
+
+pub proof fn look_up(
+  sequels: Sequels,
+  node: NodeId,
+  effect: Effect,
+  awaited: Endings,
+  analysis: Analysis,
+) {
+  require are_sequels(sequels, analysis), effect is :starts_task | :runs(_, _)
+  claim sequels.has((node, effect)) == has_step(node, effect, analysis)
+  claim wait_can_follow(node, effect, awaited, analysis)
+    == (sequels.get((node, effect)) is some(sequel) and sequel.leads_to_wait(awaited))
+
+  prove is_sequel_of_first(
+    analysis.flow.labels.size,
+    sequels.get((node, effect)),
+    node,
+    effect,
+    analysis,
+  )
 }
