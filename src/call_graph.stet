@@ -1,4 +1,6 @@
 // Says which routines run which, by a direct call or by an `await`. Starting a task isn't a call.
+part proofs/call_graph
+
 import ./flow { Flow, Label }
 import ./program { Program }
 import ./search { Reached, Step, StepId }
@@ -25,6 +27,12 @@ pub spec fn makes_call(labels: [Label], caller: ScopeId, callee: ScopeId) -> Boo
   any label in labels {
     label.routine == caller and label.event is :does(:runs(helper, _)) and helper == callee
   }
+}
+
+// Each routine calls the next.
+pub spec fn is_chain(routines: [ScopeId], labels: [Label]) -> Bool {
+  routines.size > 0
+    and every at in 1..routines.size { makes_call(labels, routines[at - 1], routines[at]) }
 }
 
 // Whether it has every call that a step makes, in both directions, and no others.
@@ -88,27 +96,4 @@ pub fn CallGraph.sites_along(self, route: [ScopeId]) -> List<StepId> {
   var steps = List<StepId>()
   for at in 1..route.size { steps.push(@sites[(route[at - 1], route[at])]) }
   steps
-}
-
-// What's below some routines is also below any more of them.
-pub proof fn below_more(calls: CallGraph, routines: [ScopeId], reached: Reached, wider: Reached) {
-  require calls.is_below(reached, routines), wider.is_complete(calls.callees)
-  require every routine in routines { wider.includes(routine) }
-  claim every id: ScopeId {
-    if reached.includes(id) { wider.includes(id) }
-  } by {
-    if reached.includes(id) { search.is_least(reached, routines, calls.callees, wider, id) }
-  }
-}
-
-pub proof fn called_by_step(calls: CallGraph, labels: [Label], routine: ScopeId) {
-  require calls.has_calls_of(labels)
-  claim if routine < calls.callers.size {
-    calls.is_called(routine)
-      == any label in labels { label.event is :does(:runs(callee, _)) and callee == routine }
-  }
-
-  if calls.callers.get(routine)?.next.first() is some(caller) {
-    prove makes_call(labels, caller, routine)
-  }
 }

@@ -55,33 +55,34 @@ pub fn find_all(analysis: Analysis) -> List<Finding> {
     }
   }
 
-  claim every label in analysis.flow.labels {
-    if label.event is :does(:blocks(_)) and analysis.in_tasks.includes(label.routine) {
-      tells(result, analysis.flow.labels, label.node, :blocking)
-    }
-  }
-
-  claim every each in analysis.flow.loops {
-    if analysis.in_tasks.includes(each.routine) and has_circuit(each, analysis) {
-      (if must_be_problem(each.node, analysis) {
-        tells(result, analysis.flow.labels, each.node, :spinning)
-      })
-        and if is_statement(each.node, analysis) {
-          tells(result, analysis.flow.labels, each.node, :spinning)
-            or tells(result, analysis.flow.labels, each.node, :finite)
-        }
-    }
-  }
-
+  claim tells_of_stalls(result, analysis)
   claim every label in analysis.flow.labels {
     if label.event is :abandons(what) {
       tells(result, analysis.flow.labels, label.node, :abandoned(what))
     }
   }
 
+  claim tells_of_idle_tasks(result, analysis)
+
   labels = analysis.flow.labels
-  in_tasks = stalls(analysis).filter(finding => analysis.in_tasks.has(labels[finding.step].routine))
-  in_order(without_copies(in_tasks + abandoned(analysis) + never_run(analysis), labels), analysis)
+  found = task_stalls(analysis) + abandoned(analysis) + never_run(analysis)
+  findings = in_order(without_copies(found, labels), analysis)
+  proof keeps_telling(findings, task_stalls(analysis), labels)
+  proof keeps_telling(findings, abandoned(analysis), labels)
+  proof keeps_telling(findings, never_run(analysis), labels)
+  findings
+}
+
+fn task_stalls(analysis: Analysis) -> List<Finding> {
+  claim every finding in result {
+    is_founded(finding, analysis)
+      and analysis.in_tasks.includes(analysis.flow.labels[finding.step].routine)
+  }
+
+  claim tells_of_stalls(result, analysis)
+
+  stalls(analysis)
+    .filter(finding => analysis.in_tasks.has(analysis.flow.labels[finding.step].routine))
 }
 
 // A `finally` has several copies of its steps.
@@ -199,7 +200,8 @@ fn abandoned(analysis: Analysis) -> List<Finding> {
 }
 
 fn never_run(analysis: Analysis) -> List<Finding> {
-  claim every finding in result { finding.kind is :no_event_loop | :cut_off_by_main(_) }
+  claim every finding in result { not finding.is_stall() and is_founded(finding, analysis) }
+  claim tells_of_idle_tasks(result, analysis)
 
   unstarted.without_event_loop(analysis).map(step => Finding { step, kind: :no_event_loop })
     + unstarted.cut_off_by_main(analysis)

@@ -11,14 +11,31 @@ import ./syntax { NodeId, ScopeId }
 
 // Returns the steps that create a task at startup, in a program that never runs the event loop.
 pub fn without_event_loop(analysis: Analysis) -> List<StepId> {
-  claim every step in result { creates_task(step, analysis) }
+  claim every step in result { creates_task(step, analysis) and has_no_event_loop(analysis) }
+  claim every step: StepId, chain: List<ScopeId> {
+    if is_created_in_vain(step, chain, analysis) { result.has(step) }
+  }
 
   if analysis.flow.labels.any(label => label.event is :does(:runs_main | :runs_forever)) {
     return []
   }
 
-  at_startup = analysis.calls.below(analysis.program.files.map(file => file.module))
-  task_creations(analysis).filter(step => at_startup.has(analysis.flow.labels[step].routine))
+  modules = analysis.program.files.map(file => file.module)
+  at_startup = analysis.calls.below(modules)
+  prove every step: StepId, chain: List<ScopeId> {
+    if is_created_in_vain(step, chain, analysis) {
+      at_startup.includes(analysis.flow.labels[step].routine)
+    }
+  } by {
+    call_graph.below_along(analysis.calls, analysis.flow.labels, modules, at_startup, chain)
+  }
+
+  var steps = List<StepId>()
+  for step, label in analysis.flow.labels {
+    if label.event is :does(:starts_task) and at_startup.has(label.routine) { steps.push(step) }
+  }
+
+  steps
 }
 
 // `calls` lead from main to the routine that creates the task.
@@ -246,17 +263,6 @@ fn calls_and_creations(analysis: Analysis) -> List<List<StepId>> {
   var steps = List.filled(analysis.program.scopes.size, List<StepId>())
   for step, label in analysis.flow.labels {
     if label.event is :does(:runs(_, _) | :starts_task) { steps[label.routine].push(step) }
-  }
-
-  steps
-}
-
-fn task_creations(analysis: Analysis) -> List<StepId> {
-  claim every step: StepId { result.has(step) == creates_task(step, analysis) }
-
-  var steps = List<StepId>()
-  for step, label in analysis.flow.labels {
-    if label.event is :does(:starts_task) { steps.push(step) }
   }
 
   steps

@@ -14,7 +14,8 @@ pub spec fn is_founded(finding: Finding, analysis: Analysis) -> Bool {
         and circuits.is_circuit(circuit, analysis.flow.steps, analysis.unpaused, each.span)
     }
     :abandoned(what) => label.event == :abandons(what)
-    :no_event_loop | :cut_off_by_main(_) => true
+    :no_event_loop => label.event is :does(:starts_task) and unstarted.has_no_event_loop(analysis)
+    :cut_off_by_main(calls) => unstarted.is_cut_off(finding.step, calls, analysis)
   }
 }
 
@@ -34,6 +35,53 @@ spec fn tells_the_same(kept: [Finding], findings: [Finding], labels: [Label]) ->
   }
 }
 
+// Whether the findings have every blocking call of a task, and every loop of one that has a
+// circuit.
+spec fn tells_of_stalls(findings: [Finding], analysis: Analysis) -> Bool {
+  labels = analysis.flow.labels
+  (every label in labels {
+    if label.event is :does(:blocks(_)) and analysis.in_tasks.includes(label.routine) {
+      tells(findings, labels, label.node, :blocking)
+    }
+  })
+    and every each in analysis.flow.loops {
+      if analysis.in_tasks.includes(each.routine) and has_circuit(each, analysis) {
+        if must_be_problem(each.node, analysis) {
+          tells(findings, labels, each.node, :spinning)
+        } else {
+          not is_statement(each.node, analysis)
+            or tells(findings, labels, each.node, :spinning)
+            or tells(findings, labels, each.node, :finite)
+        }
+      }
+    }
+}
+
+// Whether the findings have every task that the event loop never gets to run.
+spec fn tells_of_idle_tasks(findings: [Finding], analysis: Analysis) -> Bool {
+  (every step: StepId, chain: List<ScopeId> {
+    if unstarted.is_created_in_vain(step, chain, analysis) {
+      tells(findings, analysis.flow.labels, analysis.flow.labels[step].node, :no_event_loop)
+    }
+  })
+    and every step: StepId, calls: List<StepId> {
+      if unstarted.is_cut_off(step, calls, analysis) {
+        tells(findings, analysis.flow.labels, analysis.flow.labels[step].node, :cut_off)
+      }
+    }
+}
+
+proof fn keeps_telling(kept: [Finding], findings: [Finding], labels: [Label]) {
+  require every finding in findings {
+    finding.step < labels.size
+      and tells(kept, labels, labels[finding.step].node, finding.kind.topic())
+  }
+
+  claim every node: NodeId, topic: Topic {
+    if tells(findings, labels, node, topic) { tells(kept, labels, node, topic) }
+  }
+}
+
 pub spec fn has_blocking_calls(findings: [Finding], labels: [Label]) -> Bool {
   every step, label in labels {
     if label.event is :does(:blocks(name)) {
@@ -43,6 +91,7 @@ pub spec fn has_blocking_calls(findings: [Finding], labels: [Label]) -> Bool {
 }
 
 pub spec fn has_circuit(each: Loop, analysis: Analysis) -> Bool {
+  opaque
   any route: List<StepId> {
     circuits.is_circuit(route, analysis.flow.steps, analysis.unpaused, each.span)
   }
@@ -50,6 +99,7 @@ pub spec fn has_circuit(each: Loop, analysis: Analysis) -> Bool {
 
 // A `while`, or a `for` that's async or may be over an endless iterator.
 pub spec fn must_be_problem(node: NodeId, analysis: Analysis) -> Bool {
+  opaque
   some(:for_loop(header)) = analysis.program.nodes.get(node)?.shape else return true
   header.form is not :generator_expression
     and (analysis.program.nodes.get(header.source)?.shape is some(:iterator(_, true))

@@ -11,6 +11,19 @@ pub spec fn is_cut_off(creation: StepId, calls: [StepId], analysis: Analysis) ->
   }
 }
 
+pub spec fn has_no_event_loop(analysis: Analysis) -> Bool {
+  every label in analysis.flow.labels { label.event is not :does(:runs_main | :runs_forever) }
+}
+
+// `chain` leads from a file's top level to the task's creation, and nothing runs the event loop.
+pub spec fn is_created_in_vain(creation: StepId, chain: [ScopeId], analysis: Analysis) -> Bool {
+  has_no_event_loop(analysis)
+    and creates_task(creation, analysis)
+    and call_graph.is_chain(chain, analysis.flow.labels)
+    and (any file in analysis.program.files { file.module == chain[0] })
+    and chain[chain.size - 1] == analysis.flow.labels[creation].routine
+}
+
 pub spec fn creates_task(step: StepId, analysis: Analysis) -> Bool {
   analysis.flow.labels.get(step) is some(label) and label.event is :does(:starts_task)
 }
