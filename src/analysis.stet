@@ -1,9 +1,11 @@
 // All that's worked out about a program, which the findings are drawn from.
+part proofs/analysis
+
 import ./call_graph { CallGraph }
-import ./facts { Facts }
+import ./facts { Ending, Facts }
 import ./flow { Flow }
 import ./program { Program }
-import ./search { Reached, StepId }
+import ./search { Reached, Route, StepId }
 import ./syntax { ScopeId }
 
 pub type Analysis {
@@ -15,6 +17,7 @@ pub type Analysis {
   pub readonly may_pause: Reached,  // the routines that wait for something on at least one route
   pub readonly in_tasks: Reached,   // the routines that a task can run
 }
+  claim @flow.entries.size == @program.scopes.size
   claim @unpaused.is_search_of(@flow.entries, @flow.steps)
   claim @calls.has_calls_of(@flow.labels)
 
@@ -76,6 +79,40 @@ fn task_code(program: Program, facts: Facts, calls: CallGraph) -> Reached {
   prove every id in starts { roots.has(id) or outermost.includes(id) }
   prove every id in starts { reached.includes(id) }
   reached
+}
+
+// Whether a route with no pause on it leads from the routine's own entry to its own exit.
+pub spec fn Analysis.has_unpaused_way(self, routine: ScopeId, ending: Ending) -> Bool {
+  opaque
+  any route: Route {
+    @unpaused.is_unpaused(route.steps, @flow.steps)
+      and @flow.entries.get(routine) == some(route.steps[0])
+      and flow.is_exit(route.steps[route.steps.size - 1], routine, ending)
+  }
+}
+
+pub fn Analysis.can_skip_pause(self, routine: ScopeId, ending: Ending) -> Bool {
+  proved require routine < @program.scopes.size
+  claim result == @has_unpaused_way(routine, ending)
+
+  exit = flow.exit_of(routine, ending)
+  proof exit_is_reached(self, routine, ending, exit)
+  @unpaused.has(exit)
+}
+
+// Awaiting a helper gives the others a turn just if every way through that helper pauses.
+pub proof fn awaiting_helper(analysis: Analysis, step: StepId) {
+  claim if analysis.flow.labels.get(step)?.event is some(:does(:runs(helper, ending)))
+      and helper < analysis.program.scopes.size {
+    analysis.unpaused.lets_through(analysis.flow.steps[step].gate)
+      == analysis.has_unpaused_way(helper, ending)
+  }
+
+  if analysis.flow.labels.get(step)?.event is some(:does(:runs(helper, ending)))
+      and helper < analysis.program.scopes.size
+      and analysis.flow.steps[step].gate is :helper(exit) {
+    exit_is_reached(analysis, helper, ending, exit)
+  }
 }
 
 // Returns the calls that lead from a task to the routine.

@@ -29,6 +29,8 @@ pub data Label { routine: ScopeId, node: NodeId, line: Size, event: Event }
 pub data Loop { routine: ScopeId, node: NodeId, span: Span }
 
 pub fn Flow.of(program: Program, facts: Facts) -> Flow {
+  claim result.entries.size == program.scopes.size
+
   flow = Flow.of_ends(program)
   var builder = Builder { program, facts, raising: Raising.of(program, facts), flow }
   for routine, scope in program.scopes {

@@ -1,7 +1,7 @@
 // Says of each function whether it gives the other tasks a turn.
 import ./analysis { Analysis }
+import ./facts { Ending }
 import ./findings { Finding }
-import ./flow
 import ./syntax { ScopeId }
 
 // A function that can block is said to block, whether or not it also pauses.
@@ -43,12 +43,13 @@ pub fn classify(analysis: Analysis) -> List<Helper> {
 }
 
 fn how_it_pauses(analysis: Analysis, function: ScopeId) -> Verdict {
+  proved require function < analysis.program.scopes.size
+
   if not (analysis.program.scopes[function].is_async and analysis.may_pause.has(function)) {
     return :never_pauses
   }
 
   is_generator = analysis.program.scopes[function].is_generator
-  can_skip_pause =
-    analysis.unpaused.has(flow.exit_of(function, if is_generator { :yielded } else { :returned }))
-  if can_skip_pause { :sometimes_pauses } else { :always_pauses }
+  ending = if is_generator { Ending.yielded } else { :returned }
+  if analysis.can_skip_pause(function, ending) { :sometimes_pauses } else { :always_pauses }
 }

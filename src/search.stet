@@ -10,6 +10,8 @@ pub type Gate = open | pause | helper(exit: StepId)
 
 pub data Step { gate: Gate, next: List<StepId> }
 
+pub spec data Route { steps: List<StepId> }
+
 // `rank` counts the steps that were reached earlier. An entry has no previous step.
 data Arrival { previous: StepId?, rank: Size }
 
@@ -79,6 +81,15 @@ pub spec fn Reached.is_search_of(self, entries: [StepId], steps: [Step]) -> Bool
     and @is_justified(steps)
     and @starts_only_at(entries)
     and @is_ordered()
+}
+
+// Each step leads to the next, and needs no pause to do so.
+pub spec fn Reached.is_unpaused(self, route: [StepId], steps: [Step]) -> Bool {
+  route.size > 0 and every at in 1..route.size {
+    route[at - 1] < steps.size
+      and @lets_through(steps[route[at - 1]].gate)
+      and steps[route[at - 1]].next.has(route[at])
+  }
 }
 
 pub fn Reached.has(self, step: StepId) -> Bool {
@@ -201,16 +212,31 @@ pub fn Reached.route_to(self, goal: StepId) -> List<StepId> {
 
 // However long a route is, its end is reached if its start is and it has no pause on it.
 pub proof fn reaches_along(reached: Reached, steps: [Step], route: [StepId], at: Int) {
-  require reached.is_complete(steps), 0 <= at < route.size, reached.includes(route[0])
-  require every earlier in 0..at {
-    route[earlier] < steps.size
-      and reached.lets_through(steps[route[earlier]].gate)
-      and steps[route[earlier]].next.has(route[earlier + 1])
-  }
-
+  require reached.is_complete(steps), reached.is_unpaused(route, steps)
+  require 0 <= at < route.size, reached.includes(route[0])
   claim reached.includes(route[at])
 
   if at > 0 { reaches_along(reached, steps, route, at - 1) }
+}
+
+// Returns the route by which the search got to the step.
+pub spec fn route_from_entry(
+  reached: Reached,
+  entries: [StepId],
+  steps: [Step],
+  goal: StepId,
+) -> [StepId] {
+  require reached.is_search_of(entries, steps), reached.includes(goal)
+  claim reached.is_unpaused(result, steps)
+    and entries.has(result[0])
+    and result[result.size - 1] == goal
+  decreases reached.rank_of(goal)
+
+  if reached.arrivals[goal] is some(arrival) and arrival.previous is some(previous) {
+    route_from_entry(reached, entries, steps, previous) + [goal]
+  } else {
+    [goal]
+  }
 }
 
 pub spec fn Reached.rank_of(self, step: Int) -> Int {

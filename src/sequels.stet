@@ -4,7 +4,7 @@ part proofs/sequels
 import ./analysis { Analysis }
 import ./facts { Effect, Ending }
 import ./flow { Event }
-import ./search { Reached, Step, StepId }
+import ./search { Reached, Route, Step, StepId }
 import ./syntax { NodeId }
 
 // A set of the ways in which a routine ends.

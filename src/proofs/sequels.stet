@@ -1,8 +1,6 @@
 // What can follow a step, said in terms of routes through the graph.
 part of sequels
 
-pub spec data Route { steps: List<StepId> }
-
 spec fn waits(event: Event, analysis: Analysis) -> Bool {
   event is :does(:pauses | :may_pause(_))
     or (event is :does(:runs(helper, _)) and analysis.may_pause.includes(helper))
