@@ -3,7 +3,7 @@ part proofs/analysis
 
 import ./call_graph { CallGraph }
 import ./facts { Ending, Facts }
-import ./flow { Flow }
+import ./flow { Flow, Label }
 import ./program { Program }
 import ./search { Reached, Route, StepId }
 import ./syntax { ScopeId }
@@ -21,44 +21,74 @@ pub type Analysis {
   claim @unpaused.is_search_of(@flow.entries, @flow.steps)
   claim @calls.has_calls_of(@flow.labels)
 
-  // A task's code is every async function and callback, and whatever a task's code calls.
-  claim every id, scope in @program.scopes {
-    if scope.is_async or @facts.callbacks.has(id) { @in_tasks.includes(id) }
+  claim every routine: ScopeId {
+    @in_tasks.includes(routine) == is_task_code(routine, @program, @facts, @flow.labels)
   }
-  claim every label in @flow.labels {
-    if @in_tasks.includes(label.routine) and label.event is :does(:runs(callee, _)) {
-      @in_tasks.includes(callee)
-    }
+  claim every routine: ScopeId {
+    @may_pause.includes(routine) == leads_to_wait(routine, @flow.labels)
   }
 
-  // A routine may pause if it has a wait, or calls a routine that may.
-  claim every label in @flow.labels {
-    if label.event is :does(:pauses | :may_pause(_))
-        or (label.event is :does(:runs(callee, _)) and @may_pause.includes(callee)) {
-      @may_pause.includes(label.routine)
-    }
+// A task's code is every async function and callback, and all that they call at any depth.
+pub spec fn is_task_code(
+  routine: ScopeId,
+  program: Program,
+  facts: Facts,
+  labels: [Label],
+) -> Bool {
+  opaque
+  any id, scope in program.scopes {
+    (scope.is_async or facts.callbacks.has(id)) and call_graph.leads_to(labels, id, routine)
   }
+}
+
+pub spec fn leads_to_wait(routine: ScopeId, labels: [Label]) -> Bool {
+  opaque
+  any label in labels {
+    label.event is :does(:pauses | :may_pause(_))
+      and call_graph.leads_to(labels, routine, label.routine)
+  }
+}
 
 pub fn Analysis.of(take program: Program) -> Analysis {
   facts = Facts.of(program)
   flow = Flow.of(program, facts)
   calls = CallGraph.of(program, flow)
-  waits = flow.labels.filter(label => label.event is :does(:pauses | :may_pause(_)))
   unpaused = Reached.from(flow.entries, flow.steps)
-  may_pause = calls.above(waits.map(label => label.routine))
-  in_tasks = task_code(program, facts, calls)
+  may_pause = waiting_code(calls, flow.labels)
+  in_tasks = task_code(program, facts, calls, flow.labels)
   Analysis { program, facts, flow, calls, unpaused, may_pause, in_tasks }
+}
+
+fn waiting_code(calls: CallGraph, labels: [Label]) -> Reached {
+  proved require calls.has_calls_of(labels)
+  claim every routine: ScopeId { result.includes(routine) == leads_to_wait(routine, labels) }
+
+  var waiting = List<ScopeId>()
+  for label in labels {
+    if label.event is :does(:pauses | :may_pause(_)) { waiting.push(label.routine) }
+  }
+
+  prove every routine in waiting {
+    any label in labels {
+      label.event is :does(:pauses | :may_pause(_)) and label.routine == routine
+    }
+  }
+
+  prove every label in labels {
+    if label.event is :does(:pauses | :may_pause(_)) { waiting.has(label.routine) }
+  }
+
+  reached = calls.above(waiting)
+  proof call_graph.above_is_exact(calls, labels, waiting, reached)
+  reached
 }
 
 // Any async function may be run by a task, and the event loop's callbacks count as tasks. The
 // search starts from as few of them as it can, so that a chain of calls begins at the task itself.
-fn task_code(program: Program, facts: Facts, calls: CallGraph) -> Reached {
-  claim every id, scope in program.scopes {
-    if scope.is_async or facts.callbacks.has(id) { result.includes(id) }
-  }
-
-  claim every caller: ScopeId, callee: ScopeId {
-    if result.includes(caller) and calls.has_call(caller, callee) { result.includes(callee) }
+fn task_code(program: Program, facts: Facts, calls: CallGraph, labels: [Label]) -> Reached {
+  proved require calls.has_calls_of(labels)
+  claim every routine: ScopeId {
+    result.includes(routine) == is_task_code(routine, program, facts, labels)
   }
 
   var starts = List<ScopeId>()
@@ -78,6 +108,12 @@ fn task_code(program: Program, facts: Facts, calls: CallGraph) -> Reached {
   proof call_graph.below_more(calls, uncalled, outermost, reached)
   prove every id in starts { roots.has(id) or outermost.includes(id) }
   prove every id in starts { reached.includes(id) }
+  prove every id in starts {
+    id < program.scopes.size and (program.scopes[id].is_async or facts.callbacks.has(id))
+  }
+
+  prove every id in roots { starts.has(id) }
+  proof call_graph.below_is_exact(calls, labels, roots, reached)
   reached
 }
 

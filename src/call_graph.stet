@@ -3,7 +3,7 @@ part proofs/call_graph
 
 import ./flow { Flow, Label }
 import ./program { Program }
-import ./search { Reached, Step, StepId }
+import ./search { Reached, Route, Step, StepId }
 import ./syntax { ScopeId }
 
 // `callees` and `callers` are graphs of routines. `sites` has a step for each caller and callee.
@@ -33,6 +33,16 @@ pub spec fn makes_call(labels: [Label], caller: ScopeId, callee: ScopeId) -> Boo
 pub spec fn is_chain(routines: [ScopeId], labels: [Label]) -> Bool {
   routines.size > 0
     and every at in 1..routines.size { makes_call(labels, routines[at - 1], routines[at]) }
+}
+
+// Whether any number of calls, or none, lead from one routine to the other.
+pub spec fn leads_to(labels: [Label], from: ScopeId, to: ScopeId) -> Bool {
+  opaque
+  any chain: Route {
+    is_chain(chain.steps, labels)
+      and chain.steps[0] == from
+      and chain.steps[chain.steps.size - 1] == to
+  }
 }
 
 // Whether it has every call that a step makes, in both directions, and no others.
@@ -81,9 +91,13 @@ pub fn CallGraph.below(self, routines: [ScopeId]) -> Reached {
   Reached.from(routines, @callees)
 }
 
+pub spec fn CallGraph.is_above(self, reached: Reached, routines: [ScopeId]) -> Bool {
+  reached.is_search_of(routines, @callers)
+}
+
 // Returns `routines`, and all that run one of them through any number of calls.
 pub fn CallGraph.above(self, routines: [ScopeId]) -> Reached {
-  claim result.is_ordered() and every routine in routines { result.includes(routine) }
+  claim @is_above(result, routines)
   claim every callee: ScopeId, caller: ScopeId {
     if result.includes(callee) and @has_caller(callee, caller) { result.includes(caller) }
   }

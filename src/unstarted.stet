@@ -5,37 +5,40 @@ import ./analysis { Analysis }
 import ./call_graph
 import ./facts { Effect, Ending }
 import ./flow { Label }
-import ./search { StepId }
+import ./search { Reached, StepId }
 import ./sequels { Endings, Sequels }
 import ./syntax { NodeId, ScopeId }
 
 // Returns the steps that create a task at startup, in a program that never runs the event loop.
 pub fn without_event_loop(analysis: Analysis) -> List<StepId> {
-  claim every step in result { creates_task(step, analysis) and has_no_event_loop(analysis) }
-  claim every step: StepId, chain: List<ScopeId> {
-    if is_created_in_vain(step, chain, analysis) { result.has(step) }
-  }
+  claim every step: StepId { result.has(step) == is_created_in_vain(step, analysis) }
 
   if analysis.flow.labels.any(label => label.event is :does(:runs_main | :runs_forever)) {
     return []
   }
 
-  modules = analysis.program.files.map(file => file.module)
-  at_startup = analysis.calls.below(modules)
-  prove every step: StepId, chain: List<ScopeId> {
-    if is_created_in_vain(step, chain, analysis) {
-      at_startup.includes(analysis.flow.labels[step].routine)
-    }
-  } by {
-    call_graph.below_along(analysis.calls, analysis.flow.labels, modules, at_startup, chain)
-  }
-
+  at_startup = startup_code(analysis)
   var steps = List<StepId>()
   for step, label in analysis.flow.labels {
+    invariant every id: StepId {
+      steps.has(id) == (id < step and is_created_in_vain(id, analysis))
+    }
+
     if label.event is :does(:starts_task) and at_startup.has(label.routine) { steps.push(step) }
   }
 
   steps
+}
+
+fn startup_code(analysis: Analysis) -> Reached {
+  claim every routine: ScopeId {
+    result.includes(routine) == runs_at_startup(routine, analysis)
+  }
+
+  modules = analysis.program.files.map(file => file.module)
+  reached = analysis.calls.below(modules)
+  proof call_graph.below_is_exact(analysis.calls, analysis.flow.labels, modules, reached)
+  reached
 }
 
 // `calls` lead from main to the routine that creates the task.

@@ -11,17 +11,18 @@ pub spec fn is_cut_off(creation: StepId, calls: [StepId], analysis: Analysis) ->
   }
 }
 
-pub spec fn has_no_event_loop(analysis: Analysis) -> Bool {
-  every label in analysis.flow.labels { label.event is not :does(:runs_main | :runs_forever) }
+// A file's top level leads to the task's creation, and nothing runs the event loop.
+pub spec fn is_created_in_vain(creation: StepId, analysis: Analysis) -> Bool {
+  (every label in analysis.flow.labels { label.event is not :does(:runs_main | :runs_forever) })
+    and creates_task(creation, analysis)
+    and runs_at_startup(analysis.flow.labels[creation].routine, analysis)
 }
 
-// `chain` leads from a file's top level to the task's creation, and nothing runs the event loop.
-pub spec fn is_created_in_vain(creation: StepId, chain: [ScopeId], analysis: Analysis) -> Bool {
-  has_no_event_loop(analysis)
-    and creates_task(creation, analysis)
-    and call_graph.is_chain(chain, analysis.flow.labels)
-    and (any file in analysis.program.files { file.module == chain[0] })
-    and chain[chain.size - 1] == analysis.flow.labels[creation].routine
+spec fn runs_at_startup(routine: ScopeId, analysis: Analysis) -> Bool {
+  opaque
+  any file in analysis.program.files {
+    call_graph.leads_to(analysis.flow.labels, file.module, routine)
+  }
 }
 
 pub spec fn creates_task(step: StepId, analysis: Analysis) -> Bool {
