@@ -211,5 +211,9 @@ pub proof fn above_by_call(
   id: ScopeId,
 ) {
   require calls.has_calls_of(labels), calls.is_above(reached, routines), reached.includes(id)
-  claim if reached.previous(id) is some(callee) { makes_call(labels, id, callee) }
+  claim if reached.previous(id) is some(callee) {
+    makes_call(labels, id, callee)
+  } else {
+    routines.has(id)
+  }
 }
