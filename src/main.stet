@@ -16,6 +16,23 @@ type Paths = List<cli.File> where it.size > 0
 Options is cli.Cli { paths as "PATH" }
 
 fn main() -> u8 {
+  // Nothing is checked unless every file was read.
+  claim before Analysis.of(program) {
+    last sources.load returned loaded
+      and loaded.failures.is_empty()
+      and identical(program, loaded.program)
+  }
+
+  // What's printed is the report of all the findings, and the exit code agrees with them.
+  claim before findings.find_all(analysis) {
+    last Analysis.of returned checked and identical(analysis, checked)
+  }
+
+  claim not sources.load called or result == 2 or any findings.find_all(checked) returned found {
+    result == (if found.any(finding => finding.is_problem()) { 1 } else { 0 })
+      and io.printed() == report.show(checked, found).bytes
+  }
+
   options = cli.read<Options>("stallcheck") catch e { return cli.report(e) }
   loaded = sources.load(options.paths)
 

@@ -8,26 +8,54 @@ import ./routes
 import ./search { StepId }
 
 pub fn show(analysis: Analysis, findings: [Finding]) -> Text {
+  claim every finding in findings { result.contains(entry(analysis, finding)) }
+
   notes = findings.filter(finding => not finding.is_problem())
   problems = findings.filter(finding => finding.is_problem())
+  shown = notes + problems
 
   var text = show_helpers(analysis)
-  for finding in notes + problems {
-    text.add("{routes.place(analysis, finding.step)}: {describe(analysis, finding)}\n")
+  for at, finding in shown {
+    invariant every done in 0..at { text.contains(entry(analysis, shown[done])) }
+
+    append(edit text, entry(analysis, finding))
   }
 
+  append(edit text, summary(analysis, problems.size))
+  prove every finding in findings { shown.has(finding) }
+  text
+}
+
+fn append(edit text: Text, more: Str) {
+  claim text.contains(more)
+  claim every part: Text {
+    if (old text).contains(part) { text.contains(part) }
+  }
+
+  spec before = text
+  text.add(more)
+  prove appears_at(text.bytes, more.bytes, before.size)
+  prove every part: Text {
+    every at in 0..before.size + 1 {
+      if appears_at(before.bytes, part.bytes, at) { appears_at(text.bytes, part.bytes, at) }
+    }
+  }
+}
+
+fn summary(analysis: Analysis, problem_count: Size) -> Text {
   unseen = analysis.facts.unseen_modules.keys().sorted()
-  if not unseen.is_empty() {
-    text.add("Imported, but not checked: {unseen.join(", ")}.\n")
-  }
-
-  found = if problems.is_empty() {
+  imports = if unseen.is_empty() { "" } else { "Imported, but not checked: {unseen.join(", ")}.\n" }
+  found = if problem_count == 0 {
     "No problems"
   } else {
-    problems.size.with_noun("problem", "problems")
+    problem_count.with_noun("problem", "problems")
   }
 
-  text + "{found} in {analysis.program.files.size.with_noun("file", "files")}.\n"
+  "{imports}{found} in {analysis.program.files.size.with_noun("file", "files")}.\n"
+}
+
+fn entry(analysis: Analysis, finding: Finding) -> Text {
+  "{routes.place(analysis, finding.step)}: {describe(analysis, finding)}\n"
 }
 
 fn show_helpers(analysis: Analysis) -> Text {

@@ -2,12 +2,19 @@
 import cli
 import io
 import ./program { Program }
-import ./syntax { InvalidSource }
+import ./syntax { InvalidSource, Parser }
 
 // `failures` has a message for each file that couldn't be added to the program.
 pub data Sources { program: Program, failures: List<Text> }
 
 pub fn load(operands: [cli.File]) -> Sources {
+  claim if result.failures.is_empty() {
+    io.stat never failed
+      and io.walk never failed
+      and io.read never failed
+      and Parser.parse never failed
+  }
+
   var sources = Sources { program: Program.new(), failures: [] }, seen = Set<(Int, Int)>()
   for operand in operands {
     files = python_files(operand) catch e {
