@@ -1,0 +1,142 @@
+#!/usr/bin/env python3
+"""Checks random programs in which a coroutine is made, passed from hand to hand, and then started or dropped.
+
+Each such trip is really run, and has to be reported just if Python warns that it was never awaited.
+"""
+import asyncio
+import contextlib
+import gc
+import io
+import os
+import random
+import re
+import subprocess
+import warnings
+
+PROGRAM_COUNT = 300
+TRIPS_PER_PROGRAM = 6
+MOST_HANDS = 3
+
+# A program's trips share these, so that one caller's `await` could be taken to excuse another.
+SHARED = """\
+import asyncio
+yes = 1
+async def water(): pass
+class Pump:
+ async def run(self): pass
+ def later(self): return self.run()
+def returned(): return water()
+def relayed(): return returned()
+async def promised(): return asyncio.sleep(0)
+anonymous = lambda: water()
+"""
+SOURCES = [
+    "water()", "Pump().run()", "asyncio.sleep(0)", "asyncio.Lock().acquire()", "asyncio.Queue().put(1)",
+    "Pump().later()", "returned()", "relayed()", "(await promised())", "anonymous()",
+]
+
+# Each has its definitions, its statements and its expression, where `|` ends a line. IT is the
+# coroutine, and each use gets its own names in place of the Ns.
+HANDS = [
+    ("", "vN = IT", "vN"),
+    ("", "vN = wN = IT", "wN"),
+    ("", "vN, wN = IT, 1", "vN"),
+    ("", "", "(vN := IT)"),
+    ("", "", "(IT if yes else None)"),
+    ("", "", "(None or IT)"),
+    ("", "", "asyncio.wait_for(IT, 5)"),
+    ("", "vN = [IT]", "vN[0]"),
+    ("", "vN = []|vN.append(IT)", "vN.pop()"),
+    ("", "vN = {}|vN['job'] = IT", "vN.get('job')"),
+    ("", "wN = (IT,)|[vN] = [each for each in wN]", "vN"),
+    ("", "for vN in list([IT]): pass", "vN"),
+    ("", "vN = IT", "(lambda: vN)()"),
+    ("class CN: pass", "vN = CN()|vN.job = IT", "vN.job"),
+    ("class CN:| def __init__(self, job): self.job = job", "", "CN(IT).job"),
+    ("class CN:| def __init__(self, job): self.job = job| def get(self): return self.job", "", "CN(IT).get()"),
+    ("def fN(job):| global vN| vN = job", "fN(IT)", "vN"),
+    ("def fN(job): return job", "", "fN(IT)"),
+    ("def fN(*, job=None): return job", "", "fN(job=IT)"),
+    ("async def fN(job): return job", "", "(await fN(IT))"),
+    ("def fN(job): yield job", "for vN in fN(IT): pass", "vN"),
+]
+ENDS = [
+    ("", "await IT"),
+    ("", "await asyncio.create_task(IT)"),
+    ("", "asyncio.ensure_future(IT)"),
+    ("", "asyncio.get_event_loop().create_task(IT)"),
+    ("", "await asyncio.gather(IT)"),
+    ("", "await asyncio.gather(*[IT])"),
+    ("", "async with asyncio.TaskGroup() as vN: vN.create_task(IT)"),
+    ("async def fN(job): await job", "await fN(IT)"),
+    ("def fN(job): asyncio.create_task(job)", "fN(IT)"),
+    ("async def fN(*jobs): await asyncio.gather(*jobs)", "await fN(IT)"),
+    ("", "IT"),
+    ("", "vN = IT"),
+    ("", "if IT: pass"),
+    ("", "vN = IT is None"),
+    ("", "print(IT)"),
+    ("", "print('soil: ' + str(IT))"),
+    ("vN = []", "vN.append(IT)"),
+    ("def fN(job): pass", "fN(IT)"),
+    ("async def fN(job): await job", "fN(IT)"),
+]
+
+
+def write_trip(rng, number):
+    definitions, statements, expression = [], [], rng.choice(SOURCES)
+    hands = rng.choices(HANDS, k=rng.randint(0, MOST_HANDS)) + [(*rng.choice(ENDS), "")]
+    for at, hand in enumerate(hands):
+        defined, run, expression = (re.sub(r"\b([vwfC])N\b", rf"\g<1>{number}_{at}", part).replace("IT", expression) for part in hand)
+        definitions += filter(None, defined.split("|"))
+        statements += filter(None, run.split("|"))
+    return "\n".join([*definitions, f"async def trip{number}():", *(" " + line for line in statements), ""])
+
+
+async def run_and_settle(trip):
+    await trip()
+    for _ in range(4 * MOST_HANDS):
+        await asyncio.sleep(0)
+
+
+def is_dropped(loop, trip, number):
+    names, caught = {}, []
+    with warnings.catch_warnings(action="always"), contextlib.redirect_stdout(io.StringIO()):
+        warnings.showwarning = lambda message, *_: caught.append(str(message))
+        exec(SHARED + trip, names)
+        loop.run_until_complete(run_and_settle(names[f"trip{number}"]))
+        names.clear()
+        gc.collect()
+    return any("was never awaited" in message for message in caught)
+
+
+def main():
+    rng = random.Random(0)
+    programs = {f"trips{at}.py": [write_trip(rng, number) for number in range(TRIPS_PER_PROGRAM)] for at in range(PROGRAM_COUNT)}
+    for file, trips in programs.items():
+        with open(file, "w") as out:
+            out.write(SHARED + "".join(trips))
+
+    result = subprocess.run([os.environ["PROGRAM"], *programs], capture_output=True, text=True)
+    assert result.returncode == 1, result.stderr
+    reported = {(file, int(line)) for file, line in re.findall(r"^(\S+):(\d+): never (?:started|awaited):", result.stdout, re.M)}
+
+    gc.freeze()
+    loop, complaints, dropped_count = asyncio.new_event_loop(), [], 0
+    for file, trips in programs.items():
+        end = SHARED.count("\n")
+        complaints += [f"{file}:{line} is blamed for what its caller does" for line in range(end + 1) if (file, line) in reported]
+        for number, trip in enumerate(trips):
+            start, end = end, end + trip.count("\n")
+            is_reported = any((file, line + 1) in reported for line in range(start, end))
+            dropped_count += is_reported
+            if is_reported != is_dropped(loop, trip, number):
+                complaints.append(f"In {file}, this is {'reported but runs' if is_reported else 'dropped but passes'}:\n{trip}")
+    loop.close()
+
+    count = PROGRAM_COUNT * TRIPS_PER_PROGRAM
+    assert not complaints, "\n".join([*sorted(complaints, key=len)[:10], f"{len(complaints)} of {count} trips were misjudged"])
+    assert count / 3 < dropped_count < count * 2 / 3, "too few trips of one kind were tried"
+
+
+main()
