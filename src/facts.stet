@@ -95,15 +95,15 @@ type Solver {
   modules: Modules,
   facts: Facts,
   node: NodeId = 0,                // the one that's being evaluated
-  returned: Set<NodeId> = Set(),   // the operand of each `return`
+  returned: Set<NodeId> = Set(),   // what's returned, and goes nowhere else
   futures: Set<NodeId> = Set(),    // the sites of waits that go on without being awaited
   field_names: Set<Text> = Set(),  // the attributes that are assigned anywhere
   catching: Set<ScopeId> = Set(),  // the functions that have an `except`
 }
 
 fn Solver.survey(edit self) {
+  @find_returned()
   for node in @program.nodes {
-    if node.shape is :jump(:returning, value) { _ = @returned.add(value) }
     if node.shape is :assign(:attribute(_, name), _) { _ = @field_names.add(name) }
     if node.shape is :try_except(_, _, _) { _ = @catching.add(node.scope) }
   }

@@ -138,6 +138,19 @@ test "a wait that a helper returns has to be awaited by each caller" {
     == "unawaited 2"
 }
 
+test "that's so if the helper names the wait first, or chooses one, unless it also keeps it" {
+  callers = "\nasync def task(): await nap()\nasync def other(): nap()"
+  returns = each("job = asyncio.sleep(1); return job", "return asyncio.sleep(1) if x else None")
+  expect found("def nap(): {returns}" + callers) == "unawaited 3"
+
+  keeps = each(
+    "job = asyncio.sleep(1); jobs.append(job); return job",
+    "job = jobs[0] = asyncio.sleep(1); return job",
+    "global job; job = asyncio.sleep(1); return job",
+  )
+  expect found("def nap(): {keeps}" + callers) == ""
+}
+
 test "a task needs a coroutine" {
   expect found_in_task(each("asyncio.create_task(water)", "await water")) == "uncalled 4"
   expect found_in_task("asyncio.create_task(ignore(1))") == "plain 4"

@@ -29,10 +29,17 @@ def returned(): return water()
 def relayed(): return returned()
 async def promised(): return asyncio.sleep(0)
 anonymous = lambda: water()
+def chosen(): return water() if yes else asyncio.sleep(0)
+def fallen_back(): return None or water()
+def named():
+ job = water()
+ same = job
+ return same
 """
 SOURCES = [
     "water()", "Pump().run()", "asyncio.sleep(0)", "asyncio.Lock().acquire()", "asyncio.Queue().put(1)",
     "Pump().later()", "returned()", "relayed()", "(await promised())", "anonymous()",
+    "chosen()", "fallen_back()", "named()",
 ]
 
 # Each has its definitions, its statements and its expression, where `|` ends a line. IT is the

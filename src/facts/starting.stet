@@ -54,6 +54,48 @@ fn Solver.expect_coroutines(edit self, role: library.Role, arguments: [Argument]
   }
 }
 
+// What's assigned to a local variable, and how many of its reads aren't yet known to be returned.
+data Local { assigned: List<NodeId> = [], other_reads: Int = 0 }
+
+// Follows each `return` back through choices, and through the local variables that are only
+// returned.
+fn Solver.find_returned(edit self) {
+  var pending = List<NodeId>(), locals = Map<(ScopeId, Text), Local>(), reused = Set<NodeId>()
+  for node in @program.nodes {
+    match node.shape {
+      :jump(:returning, value) => pending.push(value)
+      :again(original) => _ = reused.add(original)
+      :variable(name) => if @local(node.scope, name) is some(key) {
+        locals.get_or_insert(key, Local {}).other_reads += 1
+      }
+      :assign(:variable(name), value) => if @local(node.scope, name) is some(key) {
+        locals.get_or_insert(key, Local {}).assigned.push(value)
+      }
+      else => {}
+    }
+  }
+
+  while pending.pop() is some(id) {
+    if reused.has(id) or not @returned.add(id) { continue }
+    node = @program.nodes[id]
+    match node.shape {
+      :branch(_, if_true, if_false) => pending.extend([if_true, if_false])
+      :short_circuit(_, operands) => pending.extend(operands)
+      :variable(name) => if @local(node.scope, name) is some(key) and key.0 == node.scope {
+        edit local = locals[key]
+        local.other_reads -= 1
+        if local.other_reads == 0 { pending.extend(local.assigned) }
+      }
+      else => {}
+    }
+  }
+}
+
+fn Solver.local(self, user: ScopeId, name: Str) -> (ScopeId, Text)? {
+  owner = @variables.owner(@program, user, name)
+  if @program.scopes[owner].kind is :module { none } else { (owner, name) }
+}
+
 // After `return asyncio.sleep(1)`, it's up to each caller to await the result. So the coroutine
 // becomes the current node's own, and one caller that awaits it doesn't excuse another.
 fn Solver.adopt(edit self, result: Value, function: ScopeId) -> Value {
