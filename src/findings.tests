@@ -242,6 +242,15 @@ test "a coroutine in a list still has to be started" {
   expect found_in_task("await asyncio.wait([water()])") == ""
 }
 
+test "a coroutine in a helper's *args or **kwargs still has to be started" {
+  task =
+    "async def water(): pass\nasync def task(): log(" + each("1, water()", "*[water()]") + ")\n"
+  expect found(task + "def log(*parts): print(*parts)") == "unstarted 2"
+  expect found(task + "def log(*parts): screen.show(*parts)") == "passed out 2"
+  expect found(task + "def log(*parts): scheduler.add_all(parts)") == ""
+  expect found(task + "def log(*parts): asyncio.create_task(parts[-1])") == ""
+}
+
 test "a manager can hide a blocking call" {
   valve = "class Valve:\n  def __enter__(self): pass\n  def __exit__(self, *e): time.sleep(1)\n"
   expect found(valve + "async def task():\n  with Valve(): pass") == "blocking 3"

@@ -65,6 +65,9 @@ HANDS = [
     ("def fN(job): return job", "", "fN(IT)"),
     ("def fN(*, job=None): return job", "", "fN(job=IT)"),
     ("async def fN(job): return job", "", "(await fN(IT))"),
+    ("def fN(*jobs): return jobs[0]", "", "fN(IT)"),
+    ("def fN(**jobs): return jobs['job']", "", "fN(job=IT)"),
+    ("def fN(job): return job", "", "fN(*[IT])"),
     ("def fN(job): yield job", "for vN in fN(IT): pass", "vN"),
 ]
 ENDS = [
@@ -78,6 +81,7 @@ ENDS = [
     ("async def fN(job): await job", "await fN(IT)"),
     ("def fN(job): asyncio.create_task(job)", "fN(IT)"),
     ("async def fN(*jobs): await asyncio.gather(*jobs)", "await fN(IT)"),
+    ("def fN(*jobs):| for job in jobs: asyncio.create_task(job)", "fN(IT)"),
     ("", "IT"),
     ("", "vN = IT"),
     ("", "if IT: pass"),
@@ -86,6 +90,8 @@ ENDS = [
     ("", "print('soil: ' + str(IT))"),
     ("vN = []", "vN.append(IT)"),
     ("def fN(job): pass", "fN(IT)"),
+    ("def fN(*parts): print(*parts)", "fN('soil:', IT)"),
+    ("def fN(**fields): pass", "fN(soil=IT)"),
     ("async def fN(job): await job", "fN(IT)"),
 ]
 

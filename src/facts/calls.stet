@@ -12,7 +12,24 @@ fn Solver.define_function(edit self, function: ScopeId) {
     if (has_escaped and not is_receiver) or parameter.kind is :variadic(_) {
       @pass(function, position, [:unknown])
     }
+
+    if parameter.kind is :variadic(_) { @pass_extras(function, position) }
   }
+}
+
+// Of the arguments that go to a `*args` or a `**kwargs`, only the coroutines are followed. They're
+// the items of a collection whose site is the function's body.
+fn Solver.add_extras(edit self, function: ScopeId, values: [Value]) {
+  @store(:items(@program.scopes[function].body), values.filter(value => site_of(value) is not none))
+  @escape(values.filter(value => site_of(value) is none))
+}
+
+fn Solver.pass_extras(edit self, function: ScopeId, position: Size) {
+  site = @program.scopes[function].body
+  extras = @watch(:items(site))
+  if extras.is_empty() { return }
+  @pass(function, position, [:collection(site)])
+  if @has_escaped(:collection(site)) { @escape(extras) }
 }
 
 fn Solver.pass(edit self, function: ScopeId, position: Size, values: [Value]) {
@@ -50,16 +67,23 @@ fn Solver.pass_arguments(edit self, function: ScopeId, arguments: [Argument], fi
     is_spread = is_spread or @program.nodes[argument.value].shape is :spread(_)
     if argument.keyword is some(keyword) {
       named = parameters.find_where(each => each.name == keyword and each.kind is not :variadic(_))
-      if named is some(position) { @pass(function, position, values) } else { @escape(values) }
+      if named is some(position) {
+        @pass(function, position, values)
+      } else {
+        @add_extras(function, values)
+      }
     } else if is_spread {
       // After a `*x`, an argument could land on any of the parameters that are left.
-      for position in next..parameters.size { @pass(function, position, values) }
-      @escape(values)
+      for position in next..parameters.size {
+        if parameters[position].kind is not :variadic(_) { @pass(function, position, values) }
+      }
+
+      @add_extras(function, values)
     } else if @has_positional(function, next) {
       @pass(function, next, values)
       next += 1
     } else {
-      @escape(values)
+      @add_extras(function, values)
     }
   }
 }
