@@ -46,6 +46,8 @@ pub type Facts {
   to_await: Set<NodeId> = Set(),
   to_start: Set<NodeId> = Set(),
 
+  to_call: Set<NodeId> = Set(),  // the expressions that the event loop is given as callbacks
+
   pub readonly decorated: Set<ScopeId> = Set(),    // classes
   pub readonly managers: Set<ScopeId> = Set(),     // the generators that a `with` uses
   pub readonly swallowing: Set<NodeId> = Set(),    // each `leave` that can swallow an exception

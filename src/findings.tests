@@ -15,6 +15,7 @@ fn found(source: Str) -> Text {
           :wait => "unawaited"
           :uncalled(_) => "uncalled"
           :plain_result => "plain"
+          :async_callback(_) => "async callback"
         }
         :no_event_loop => "no loop"
         :cut_off_by_main(_) => "cut off"
@@ -154,6 +155,15 @@ test "that's so if the helper names the wait first, or chooses one, unless it al
 test "a task needs a coroutine" {
   expect found_in_task(each("asyncio.create_task(water)", "await water")) == "uncalled 4"
   expect found_in_task("asyncio.create_task(ignore(1))") == "plain 4"
+}
+
+test "the event loop doesn't await what a callback returns" {
+  schedule = "asyncio.get_event_loop()." + each("call_soon(", "call_later(5, ", "add_reader(fd, ")
+  expect found_in_task(schedule + "water)") == "async callback 4"
+  expect found_in_task(schedule + "lambda: water())") == "unstarted 4"
+  expect found_in_task(schedule + "lambda: asyncio.create_task(water()))") == ""
+  expect found_in_task(schedule + "asyncio.create_task, water())") == ""
+  expect found_in_task(schedule + "lambda job: asyncio.create_task(job()), water)") == ""
 }
 
 test "a task needs an event loop that runs" {

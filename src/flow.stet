@@ -161,7 +161,7 @@ fn Builder.add(edit self, node: NodeId) {
   start = @at
   @add_alternatives(node, @facts.effects_of(node))
   if @raising.may_raise(node) { @add_raise_from(start, node) }
-  if @facts.abandoned(node) is some(what) { @step(node, :abandons(what)) }
+  if @facts.abandoned(@program, node) is some(what) { @step(node, :abandons(what)) }
 }
 
 // Adds a route for each thing that the node may do.

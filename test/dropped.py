@@ -82,6 +82,10 @@ ENDS = [
     ("def fN(job): asyncio.create_task(job)", "fN(IT)"),
     ("async def fN(*jobs): await asyncio.gather(*jobs)", "await fN(IT)"),
     ("def fN(*jobs):| for job in jobs: asyncio.create_task(job)", "fN(IT)"),
+    ("", "asyncio.get_event_loop().call_soon(asyncio.ensure_future, IT)"),
+    ("", "vN = IT|asyncio.get_event_loop().call_soon(lambda: asyncio.create_task(vN))"),
+    ("", "vN = IT|asyncio.get_event_loop().call_later(0, lambda: vN)"),
+    ("async def fN(job): await job", "asyncio.get_event_loop().call_soon(fN, IT)"),
     ("", "IT"),
     ("", "vN = IT"),
     ("", "if IT: pass"),

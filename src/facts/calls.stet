@@ -145,6 +145,7 @@ fn Solver.call_library(edit self, name: library.Name, arguments: [Argument]) {
   match role {
     :harmless | :measures | :describes | :converts | :returns_argument | :limits_wait => {}
     :makes_range => {}
+    :schedules_callback => @hand_to_loop(name, arguments)
     :copies_items => {
       items = if arguments is [first, ..] { @items_of(first.value, false) } else { [] }
       return @collect(items)
@@ -196,6 +197,33 @@ fn Solver.call_library(edit self, name: library.Name, arguments: [Argument]) {
     :returns_argument => @first_argument(arguments)
     else => [library_value(name.result())]
   })
+}
+
+// The event loop may pass the callback anything, and drops its result.
+fn Solver.hand_to_loop(edit self, name: library.Name, arguments: [Argument]) {
+  position = if name.text().contains("call_soon") { 0 } else { 1 }
+  for at, argument in arguments {
+    if at != position or argument.keyword is not none {
+      @escape(@values(argument.value))
+      continue
+    }
+
+    _ = @facts.to_call.add(argument.value)
+    for value in @values(argument.value) {
+      if value is :function(callback) | :method(callback) {
+        _ = @facts.called.add(callback)
+        for parameter in (if value is :method(_) {
+          1
+        } else {
+          0
+        })..@program.scopes[callback].parameters.size {
+          @pass(callback, parameter, [:unknown])
+        }
+      } else {
+        @escape([value])
+      }
+    }
+  }
 }
 
 fn Solver.schedule(edit self, arguments: [Argument]) {

@@ -4,12 +4,13 @@ part of facts
 pub type Abandoned =
   | coroutine(function: ScopeId)
   | wait
-  | passed_out                   // as in `screen.show(read())`, which may or may not await it
-  | uncalled(function: ScopeId)  // as in `create_task(water)`
-  | plain_result                 // as in `create_task(water())`, where water isn't async
+  | passed_out                         // as in `screen.show(read())`, which may or may not await it
+  | uncalled(function: ScopeId)        // as in `create_task(water)`
+  | plain_result                       // as in `create_task(water())`, where water isn't async
+  | async_callback(function: ScopeId)  // as in `loop.call_later(5, water)`
 
 // Says why the node's value never runs, if it was meant to.
-pub fn Facts.abandoned(self, node: NodeId) -> Abandoned? {
+pub fn Facts.abandoned(self, program: Program, node: NodeId) -> Abandoned? {
   values = @values(node)
   if not @started.has(node) and @passed_out.has(node) { return :passed_out }
   if not @started.has(node) and not @escaped.has(node) {
@@ -22,6 +23,14 @@ pub fn Facts.abandoned(self, node: NodeId) -> Abandoned? {
   if @to_await.has(node) and values.all(value => value is :function(_) | :method(_)) {
     for value in values {
       if value is :function(function) | :method(function) { return :uncalled(function) }
+    }
+  }
+
+  if @to_call.has(node) {
+    for value in values {
+      if value is :function(function) | :method(function) and program.scopes[function].is_async {
+        return :async_callback(function)
+      }
     }
   }
 
