@@ -41,6 +41,7 @@ pub type Place =
   | subclasses(ScopeId)
   | items(site: NodeId)
   | outcome(site: NodeId)  // what awaiting a library's wait is known to give
+  | feeds(site: NodeId)  // the iterators that may never end, among those of a generator expression
   | result(ScopeId)
   | yielded(ScopeId)
   | star_imports(ScopeId)

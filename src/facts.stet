@@ -140,7 +140,10 @@ fn Solver.evaluate(edit self) {
     :attribute(owner, name) => for value in @values(owner) { @give(@member(value, name)) }
     :item(owner, _) => @subscript(owner)
     :collection(items, _) => @collect(@values_of_all(items))
-    :comprehension(_, element, _) => @collect(@values(element))
+    :comprehension(filler, element, kind) => {
+      @collect(@values(element))
+      if kind is :lazy { @relay_endless(filler) }
+    }
     :iterator(source, is_async) => @make_iterator(source, is_async)
     :next_item(source, is_async) => @give(@items_of(source, is_async))
     :enter(manager, is_async) => for value in @values(manager) { @enter(value, is_async) }

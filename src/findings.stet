@@ -2,6 +2,7 @@
 part proofs/findings
 
 import ./analysis { Analysis }
+import ./cells { Value }
 import ./circuits
 import ./facts { Abandoned }
 import ./flow { Label, Loop }
@@ -181,8 +182,17 @@ fn may_not_end(analysis: Analysis, node: NodeId, is_endless: fn(ScopeId) -> Bool
   :for_loop(header) = analysis.program.nodes[node].shape else return true
   analysis.program.nodes[header.source].shape is :iterator(_, true)
     or analysis.facts.values(header.source).any(value => {
-      value is :endless | :instance(_) or (value is :generator(generator) and is_endless(generator))
+      if value is :collection(site) {
+        analysis.facts.held_in(:feeds(site)).any(feed => may_go_on(feed, is_endless))
+      } else {
+        may_go_on(value, is_endless)
+      }
     })
+}
+
+fn may_go_on(iterator: Value, is_endless: fn(ScopeId) -> Bool) -> Bool {
+  iterator is :endless | :instance(_)
+    or (iterator is :generator(generator) and is_endless(generator))
 }
 
 fn abandoned(analysis: Analysis) -> List<Finding> {

@@ -227,6 +227,23 @@ test "a for loop that may never end is a problem" {
   expect found(generators + "  for _ in {finite}: pass") == "note 5"
 }
 
+test "making a generator expression neither pauses nor holds up the lines after it" {
+  expect found_in_task("while True: naps = (await asyncio.sleep(1) for _ in range(3))") == "loop 4"
+  expect found_in_task("ids = (n for n in itertools.count())\n  time.sleep(1)") == "blocking 5"
+}
+
+test "a generator expression lasts as long as what it loops over" {
+  endless = each(
+    "(n for n in itertools.count())",
+    "(n for _ in x if y for n in itertools.count())",
+    "enumerate(m for m in (n for n in itertools.count()))",
+  )
+
+  expect found_in_task("for _ in {endless}: pass") == "loop 4"
+  expect found_in_task("for _ in (n for n in range(3)): pass") == "note 4"
+  expect found_in_task("for nap in (asyncio.sleep(1) for _ in itertools.count()): await nap") == ""
+}
+
 test "an async for pauses only if each item takes a pause" {
   task = "async def task():\n  async for _ in ticks(): pass\n"
   ticks = "async def ticks():\n  for _ in x:\n"

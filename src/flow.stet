@@ -265,7 +265,9 @@ fn Builder.add_for(edit self, node: NodeId, header: ForLoop) {
   @join(node, [if @facts.has_first_item(@program, header) { none } else { start }, @at])
   @run_out_of_items(node, header)
   @add(header.otherwise)
-  @join(node, breaks + [@at])
+
+  // Nothing may ever ask a generator expression for an item.
+  @join(node, breaks + [@at, if header.form is :generator_expression { start } else { none }])
 }
 
 fn Builder.run_out_of_items(edit self, node: NodeId, header: ForLoop) {

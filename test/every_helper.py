@@ -68,7 +68,7 @@ KINDS = {
     ),
 }
 TASK = "async def f():| BODY| while coin:|  BODY"
-ENDLESS_LOOPS = ["while coin:", "while coin:", "while True:", "for _ in itertools.count():"]
+ENDLESS_LOOPS = ["while coin:", "while coin:", "while True:", "for _ in itertools.count():", "for _ in (1 for _ in itertools.count()):"]
 FINITE_LOOPS = ["for _ in range(few):", "for _ in (1, 2):"]
 PAUSE = "await asyncio.sleep(0)"
 
@@ -152,6 +152,7 @@ class Writer:
         else:
             jump = choose(["return", "raise OSError"] + ["break", "continue"] * context.is_in_loop)
             lines = ["pass", "risky()", choose(["time.sleep(0)", "nap(0)", "input()"]), f"if coin: {jump}"]
+            lines.append(f"unused = ({PAUSE if context.is_async else 1} for _ in {choose(['(1, 2)', 'itertools.count()'])})")
             headers = [choose(lines + [PAUSE] * 4 * context.is_async + ["yield"] * 2 * context.can_yield)]
 
         for header in headers:

@@ -178,8 +178,29 @@ fn Solver.ranges(edit self, arguments: [Argument]) -> List<Value> {
 
 // Returns what `enumerate`, `map` or the like passes on of an argument's being endless.
 fn Solver.endless_among(edit self, arguments: [Argument]) -> List<Value> {
-  @values_of_all(arguments.map(argument => argument.value))
-    .filter(value => value is :endless | :generator(_))
+  @endless_in(@values_of_all(arguments.map(argument => argument.value)))
+}
+
+fn Solver.endless_in(edit self, values: [Value]) -> List<Value> {
+  var endless = List<Value>()
+  for value in values {
+    if value is :endless | :generator(_) { endless.push(value) }
+    if value is :collection(site) { endless.append(@watch(:feeds(site))) }
+  }
+
+  endless
+}
+
+// A generator expression lasts as long as any of its loops.
+fn Solver.relay_endless(edit self, filler: NodeId) {
+  match @program.nodes[filler].shape {
+    :for_loop(header) => {
+      @store(:feeds(@node), @endless_in(@values(header.source)))
+      @relay_endless(header.body)
+    }
+    :block([_, rest]) | :branch(_, rest, _) => @relay_endless(rest)
+    else => {}
+  }
 }
 
 // Whether the loop's body is sure to run at least once.
