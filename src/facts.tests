@@ -137,6 +137,18 @@ test "a method is found in the right class" {
     == "event_set"
 }
 
+test "with several bases, a method is looked for in CPython's order too" {
+  base = "class A:\n  def step(self): pass\n"
+  diamond = "class B(A): pass\nclass C(A):\n  def step(self): pass\nclass D(B, C): pass\nd = D()\n"
+  expect effects(base + diamond + "d.step()  # ?") == "runs line 2, runs line 5"
+  expect effects(
+    base + "class B(A):\n  def step(self): pass\nclass D(B, A): pass\nd = D()\nd.step()  # ?"
+  ) == "runs line 4"
+
+  mixin = "class M:\n  def step(self):\n    super().step()  # ?\nclass D(M, A): pass\nD().step()"
+  expect effects(base + mixin) == "runs line 2"
+}
+
 test "classes that inherit from each other don't hang the search" {
   expect effects("class A(B): pass\nclass B(A): pass\nA().missing()  # ?") == ""
 }

@@ -18,7 +18,7 @@ import subprocess
 import sys
 import types
 
-PROGRAM_COUNT = 600
+PROGRAM_COUNT = 1000
 HELPERS_PER_FILE = 2
 RUNS, FUEL = 40, 60
 
@@ -42,6 +42,15 @@ KINDS = {
     "override": (
         "class f_base:| async def run(self):|  BODY|class f(f_base):| async def run(self):|  BODY|  await super().run()",
         "await f().run()",
+    ),
+    "diamond": (
+        "class f_base:| def run(self):|  pass|class f_left(f_base):| pass|class f_right(f_base):| def run(self):|  BODY"
+        "|class f(f_left, f_right):| pass",
+        "f().run()",
+    ),
+    "mixin": (
+        "class f_base:| def run(self):|  BODY|class f_mixin:| def run(self):|  super().run()|class f(f_mixin, f_base):| pass",
+        "f().run()",
     ),
     "field": ("class f_part:| def run(self):|  BODY|class f:| def __init__(self):|  self.part = f_part()", "f().part.run()"),
     "constructor": ("class f:| def __init__(self):|  BODY", "f()"),

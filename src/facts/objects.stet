@@ -27,7 +27,12 @@ fn Solver.look_up(edit self, classes: [Value], name: Str) -> List<Value> {
     match next {
       :class(class) => {
         found.append(@watch(:variable(class, name)))
-        if @variables.is_bound_in(class, name) { break }
+        if @variables.is_bound_in(class, name) {
+          // CPython asks a base's other subclasses before the base.
+          if not pending.is_empty() { found.append(@first_binding(@cpython_order(classes), name)) }
+          break
+        }
+
         pending.append(@bases(class).reversed())
       }
 
@@ -40,6 +45,29 @@ fn Solver.look_up(edit self, classes: [Value], name: Str) -> List<Value> {
   }
 
   found
+}
+
+// Returns these classes and their bases, each before all that it inherits from. That's none of them
+// while a base has no values yet.
+fn Solver.cpython_order(edit self, classes: [Value]) -> List<ScopeId> {
+  var order = List<ScopeId>(), seen = Set<ScopeId>(), pending = classes.map(class => (class, false))
+  while pending.pop() is some((next, has_bases_listed)) {
+    if next is :nothing { return [] }
+    :class(class) = next else continue
+    if has_bases_listed {
+      order.push(class)
+    } else if seen.add(class) {
+      pending.push((next, true))
+      pending.append(@bases(class).map(base => (base, false)))
+    }
+  }
+
+  order.reversed()
+}
+
+fn Solver.first_binding(edit self, classes: [ScopeId], name: Str) -> List<Value> {
+  class = classes.first_where(each => @variables.is_bound_in(each, name)) else return []
+  @watch(:variable(class, name))
 }
 
 // Returns what `receiver.name` is, given what the class has under that name.
@@ -86,7 +114,17 @@ fn Solver.inherited_member(edit self, method: ScopeId, name: Str) -> List<Value>
   members = @look_up(@bases(class), name)
   receivers = @watch(:variable(method, @program.scopes[method].parameters[0].name))
   var values = List<Value>()
-  for receiver in receivers { values.append(@bind(members, receiver)) }
+  for receiver in receivers {
+    values.append(@bind(members, receiver))
+
+    // In CPython, a mixin's `super()` leads on to the other bases of the object's own class.
+    :instance(own) | :class(own) = receiver else continue
+    order = @cpython_order([:class(own)])
+    if order.find(class) is some(at) {
+      values.append(@bind(@first_binding(order[at + 1..], name), receiver))
+    }
+  }
+
   values
 }
 
