@@ -70,6 +70,56 @@ test "a blocking call is found wherever it's written" {
   expect found("async def task(): {body}") == "blocking 1"
 }
 
+test "a blocking call is found wherever its function was kept" {
+  body = each(
+    "fs = []; fs.extend([nap]); fs[0]()",
+    "fs = \{}; fs.update(\{1: nap}); fs.get(1, None)()",
+    "\{}.get(1, nap)()",
+    "[f() for f in \{1: nap}.values()]",
+    "sorted([nap])[0]()",
+    "(lambda f: f())(*[nap])",
+    "Pump.run = nap; Pump.run()",
+    "asyncio.get_event_loop().call_soon(Pump().later)",
+  )
+
+  pump = "class Pump:\n  def later(self): self.stop()\n  def stop(self): nap()\n"
+  expect found("def nap(): time.sleep(1)\n{pump}async def task():\n  {body}") == "blocking 1"
+}
+
+test "a parameter's annotation says whether its calls block" {
+  expect found("import socket\nasync def serve(client: socket.socket): client.recv(1)")
+    == "blocking 2"
+}
+
+test "each kind of blocking call is known by its usual name" {
+  (module, call) = each(
+    ("time", each("sleep(1)", "sleep_ms(1)", "sleep_us(1)")),
+    ("sys", each("stdin.read(1)", "stdin.readline()")),
+    ("machine", each("lightsleep(1)", "deepsleep(1)", "sleep(1)", "time_pulse_us(pin, 1)")),
+    ("pyb", "delay(1)"),
+    ("microcontroller", "delay_us(1)"),
+    ("alarm", "light_sleep_until_alarms(x)"),
+    ("dht", "DHT22(pin).measure()"),
+    ("urequests", "post(url)"),
+    ("requests", "Session().get(url)"),
+    ("httpx", "get(url)"),
+    ("adafruit_requests", "Session(pool).get(url)"),
+    ("urllib.request", "urlopen(url)"),
+    ("ntptime", "settime()"),
+    ("socket", "getaddrinfo(host, 80)"),
+    ("select", "select(x, x, x)"),
+    ("network", "WLAN(0).scan()"),
+    ("wifi", "radio.connect(x)"),
+    ("umqtt.simple", "MQTTClient(x, y).wait_msg()"),
+    ("os", "system(x)"),
+    ("subprocess", each("run(x)", "check_output(x)", "Popen(x).communicate()")),
+    ("threading", each("Thread().join()", "Event().wait()")),
+    ("serial", "Serial(x).readline()"),
+  )
+
+  expect found("import {module} as library\nasync def task(): library.{call}") == "blocking 2"
+}
+
 test "a blocking call is found in cleanup that only a cancel leads to" {
   task = "async def task():\n try:\n  while True: await asyncio.sleep(1)\n"
   expect found(task + " finally: time.sleep(1)") == "blocking 4"

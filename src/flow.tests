@@ -53,6 +53,17 @@ test "an inner loop may not run at all" {
   expect not spins("while True:| await always()| if x: break")
 }
 
+test "a range is sure to have an item only if its bounds say so" {
+  expect spins("for _ in range({each("0", "3, 3", "3, 1, 1", "1, 3, -1", "x, 3")}): await always()")
+  expect not spins("for _ in range({each("3", "1, 3", "1, 3, 2", "3, 1, -1")}): await always()")
+}
+
+test "a time limit doesn't make a doubtful wait sure to pause" {
+  waited = each("never()", "other", "asyncio.create_task(never())", "asyncio.gather(always())")
+  expect spins("await asyncio.wait_for({waited}, 5)")
+  expect not spins("await asyncio.wait_for(always(), 5)")
+}
+
 test "an exception can skip the pause" {
   expect spins("try:| sensor.read()| await always()|except OSError: pass")
   expect spins("try: await risky()|except OSError: pass")

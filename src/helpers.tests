@@ -32,3 +32,8 @@ test "a helper blocks if it leads to a blocking call or a loop that can spin" {
 test "a plain function may return an async generator expression" {
   expect verdict("def readings(): return (await x async for x in y)") == "never"
 }
+
+test "an async generator always pauses only if it does before each item" {
+  expect verdict("async def ticks():\n  while True: await asyncio.sleep(1); yield") == "always"
+  expect verdict("async def ticks():\n  while True: yield; await asyncio.sleep(1)") == "sometimes"
+}

@@ -167,6 +167,27 @@ test "what's never started or awaited is shown with its line" with scenarios {
   })
 }
 
+test "each way of not starting a coroutine has its own words, and only a note passes"
+    with scenarios {
+  with_tool(() => {
+    (line, exit_code, words) = each(
+      ("asyncio.create_task(water)", 1, "never started: water is named here, but isn't called"),
+      ("asyncio.create_task(stop())", 1, "never started: a plain function is called here"),
+      ("loop.call_later(5, water)", 1, "never started: water is async, and the event loop doesn't"),
+      ("screen.show(water())", 0, "note: this isn't awaited here"),
+    )
+
+    result = check("""
+      import asyncio; loop = asyncio.get_event_loop()
+      async def water(): pass
+      def stop(): pass
+      async def task(): {line}
+      """)
+
+    expect Int(result.exit_code) == exit_code and result.stdout.contains("main.py:4: {words}")
+  })
+}
+
 test "a circuit says why it misses each await" with scenarios {
   with_tool(() => {
     result = check("""
