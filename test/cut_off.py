@@ -2,7 +2,7 @@
 """Checks random programs whose helpers create tasks, and runs each in Python with every choice.
 
 A task has to be reported if there's a chain of calls to it that no run follows with a wait, and the
-chain under a report has to be one of those.
+chain under a report has to be the shortest of those.
 """
 import builtins
 import os
@@ -122,6 +122,7 @@ def main():
         f"The chains that are cut off are {sorted(cut_off)}, and those reported are {chains}, in:\n{source}"
         for (source, cut_off), chains in zip(programs, reports)
         if [chain[-1] for chain in chains] != sorted({chain[-1] for chain in cut_off}) or not cut_off.issuperset(chains)
+        or any(other[-1] == chain[-1] and len(other) < len(chain) for chain in chains for other in cut_off)
     ]
     assert not complaints, "\n".join([*complaints[:3], f"{len(complaints)} of {PROGRAM_COUNT} programs were misjudged"])
 

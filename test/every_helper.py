@@ -295,8 +295,16 @@ def complaints(writer, machine, report):
             yield f"{place}: no task runs this"
 
 
+def broken_chains(writer, chains):
+    """A chain under a blocking call has to begin in a task, and go from each helper to one that it uses."""
+    for chain in chains:
+        names = ["event loop", *(writer.owners[place] for place in chain)]
+        if not all(callee in {caller, *writer.callees[caller]} for caller, callee in itertools.pairwise(names)):
+            yield f"{chain}: this isn't a chain of calls from a task"
+
+
 def check(writers):
-    """Returns what's said of each place, for each program."""
+    """Returns what's said of each place, and the chains under the blocking calls, for each program."""
     for number, writer in enumerate(writers):
         for module, file in FILES.items():
             os.makedirs(os.path.dirname(f"{number}/{file}"), exist_ok=True)
@@ -308,7 +316,11 @@ def check(writers):
     modules, reports = {file: module for module, file in FILES.items()}, [{} for _ in writers]
     for number, file, line, text in re.findall(r"^(\d+)/(\S+?):(\d+)(?:: | +\S+ +)(.*)", result.stdout, re.M):
         reports[int(number)].setdefault((modules[file], int(line)), []).append(text)
-    return reports
+    chains = [[] for _ in writers]
+    for number, rows in re.findall(r"^(\d+)/\S+ blocking: .*\n((?: .*\n)+)", result.stdout, re.M):
+        chains[int(number)].append([(modules[file], int(line)) for file, line in re.findall(r"^ +\d+/(\S+):(\d+), in", rows, re.M)])
+    assert sum(len(chain) > 3 for each in chains for chain in each) > 100, "too few long chains were tried"
+    return reports, chains
 
 
 def main():
@@ -318,11 +330,11 @@ def main():
 
     writers = [Writer(random.Random(seed)) for seed in range(PROGRAM_COUNT)]
     failures, stalling_kinds = [], collections.Counter()
-    for number, (writer, report) in enumerate(zip(writers, check(writers))):
+    for number, (writer, report, chains) in enumerate(zip(writers, *check(writers))):
         machine = Machine(writer.sources, random.Random(number))
         for _ in range(RUNS):
             machine.run()
-        if found := list(complaints(writer, machine, report)):
+        if found := [*complaints(writer, machine, report), *broken_chains(writer, chains)]:
             listing = [f"{module}:{at + 1:<3} {line}" for module in FILES for at, line in enumerate(writer.sources[module])]
             failures.append("\n".join([f"In program {number}:", *found, *listing]))
         stalling = {writer.owners[place] for place in machine.spun | machine.blocked}
