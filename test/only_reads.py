@@ -1,0 +1,50 @@
+#!/usr/bin/env python3
+"""Checks on a real disk that her code is never run, and that nothing passes unless it was all read."""
+import os
+import subprocess
+from pathlib import Path
+
+
+def check(folder, stdout=subprocess.PIPE):
+    return subprocess.run([os.environ["PROGRAM"], "."], cwd=folder, stdout=stdout, stderr=subprocess.PIPE, text=True, timeout=60)
+
+
+def folder_with(name, source):
+    os.mkdir(name)
+    Path(name, "main.py").write_text(source)
+    return Path(name)
+
+
+# Running any of these would end the checker, even where its sandbox stops a write. The last few have
+# the names of modules that its own parser imports.
+trap = "open('ran', 'w')\nimport os\nos._exit(77)\n"
+traps = folder_with("traps", trap + "import pump\n@pump.start()\ndef f(x=exit(77)) -> exit(77): pass\n")
+names = ["pump.py", "__init__.py", "sitecustomize.py", "ast.py", "re.py", "stet.py", "syntax.py"]
+for name in names:
+    (traps / name).write_text(trap)
+result = check(traps)
+assert result.returncode == 0 and result.stdout.endswith("No problems in 8 files.\n"), result
+assert sorted(os.listdir(traps)) == sorted(["main.py", *names])
+
+Path("outside.py").write_text("")
+spoilers = {
+    "dangling": lambda path: path.symlink_to("gone.py"),
+    "circular": lambda path: path.symlink_to(path.name),
+    "outward": lambda path: path.symlink_to("../outside.py"),
+    "not_utf8": lambda path: path.write_bytes(b"name = '\xff'"),
+    "null_byte": lambda path: path.write_bytes(b"x = 1\0"),
+    "unknown_coding": lambda path: path.write_text("# coding: basil\n"),
+    "too_deep": lambda path: path.write_text("x = " + "-" * 100_000 + "1"),
+}
+for name, spoil in spoilers.items():
+    spoil(folder_with(name, "") / "pump.py")
+    result = check(name)
+    assert (result.returncode, result.stdout) == (2, "") and "pump.py" in result.stderr, (name, result)
+
+# A link to a folder isn't followed, so what she imports through it has to be named.
+(folder_with("linked", "import pump") / "lib").symlink_to("../traps")
+assert "Imported, but not checked: pump." in check("linked").stdout
+
+if os.path.exists("/dev/full"):
+    with open("/dev/full", "w") as full:
+        assert check(folder_with("unprinted", ""), stdout=full).returncode == 2
