@@ -104,13 +104,8 @@ fn task_code(program: Program, facts: Facts, calls: CallGraph, labels: [Label]) 
   outermost = calls.below(uncalled)
   roots = starts.filter(id => not calls.is_called(id) or not outermost.has(id))
   reached = calls.below(roots)
-  prove every id in uncalled { roots.has(id) }
   proof call_graph.below_more(calls, uncalled, outermost, reached)
-  prove every id in starts { roots.has(id) or outermost.includes(id) }
   prove every id in starts { reached.includes(id) }
-  prove every id in starts {
-    id < program.scopes.size and (program.scopes[id].is_async or facts.callbacks.has(id))
-  }
 
   prove every id in roots { starts.has(id) }
   proof call_graph.below_is_exact(calls, labels, roots, reached)

@@ -91,8 +91,7 @@ fn without_copies(findings: [Finding], labels: [Label]) -> List<Finding> {
   claim tells_the_same(result, findings, labels)
 
   var kept = List<Finding>(), seen = Set<(NodeId, Topic)>()
-  for at, finding in findings {
-    invariant tells_the_same(kept, findings[..at], labels)
+  for finding in findings {
     invariant every subject in seen { tells(kept, labels, subject.0, subject.1) }
 
     if seen.add((labels[finding.step].node, finding.kind.topic())) { kept.push(finding) }

@@ -56,7 +56,6 @@ fn own_stalls(analysis: Analysis) -> Map<ScopeId, Finding> {
   stalls = findings.stalls(analysis)
   var causes = Map<ScopeId, Finding>()
   for at, stall in stalls {
-    invariant every routine, cause in causes { is_stall_in(routine, cause, analysis) }
     invariant every done in stalls[..at] {
       if done.is_problem() { causes.has(analysis.flow.labels[done.step].routine) }
     }

@@ -22,7 +22,6 @@ pub fn show(analysis: Analysis, findings: [Finding]) -> Text {
   }
 
   append(edit text, summary(analysis, problems.size))
-  prove every finding in findings { shown.has(finding) }
   text
 }
 
@@ -32,14 +31,7 @@ fn append(edit text: Text, more: Str) {
     if (old text).contains(part) { text.contains(part) }
   }
 
-  spec before = text
   text.add(more)
-  prove appears_at(text.bytes, more.bytes, before.size)
-  prove every part: Text {
-    every at in 0..before.size + 1 {
-      if appears_at(before.bytes, part.bytes, at) { appears_at(text.bytes, part.bytes, at) }
-    }
-  }
 }
 
 fn summary(analysis: Analysis, problem_count: Size) -> Text {

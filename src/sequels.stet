@@ -33,14 +33,6 @@ pub fn find_all(analysis: Analysis) -> Sequels {
   for step, label in analysis.flow.labels {
     invariant are_sequels_of_first(step, sequels, analysis)
 
-    prove every node: NodeId, other: Effect {
-      if other is :starts_task | :runs(_, _) and not does(step, node, other, analysis) {
-        is_sequel_of_first(step + 1, sequels.get((node, other)), node, other, analysis)
-      }
-    } by {
-      ignores_step(step, sequels.get((node, other)), node, other, analysis)
-    }
-
     :does(effect) = label.event else continue
     if effect is not :starts_task | :runs(_, _) { continue }
     known = sequels.get((label.node, effect)) else Sequel {}

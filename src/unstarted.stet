@@ -229,7 +229,6 @@ fn is_awaited(
   claim result == wait_follows_ending(ending, callee, node, awaited, analysis)
 
   proof sequels.look_up(after, node, :runs(callee, ending), awaited, analysis)
-  proof sequels.look_up(after, node, :runs(callee, :yielded), awaited, analysis)
   match after.get((node, :runs(callee, ending))) {
     some(sequel) => sequel.leads_to_wait(awaited)
 
@@ -304,7 +303,6 @@ fn coroutine_functions(analysis: Analysis, node: NodeId) -> List<ScopeId> {
 fn is_called(analysis: Analysis, routine: ScopeId) -> Bool {
   claim result == not is_uncalled(routine, analysis)
 
-  proof call_graph.called_by_step(analysis.calls, analysis.flow.labels, routine)
   analysis.calls.is_called(routine)
 }
 

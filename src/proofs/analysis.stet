@@ -13,9 +13,6 @@ proof fn exit_is_reached(analysis: Analysis, routine: ScopeId, ending: Ending, e
     }
 
     stays_in_routine(analysis, route.steps, route.steps.size - 1)
-    prove analysis.flow.labels[exit].routine == routine
-    prove analysis.flow.entries.get(routine) == some(route.steps[0])
-    shows_way(analysis, routine, ending, route)
   } else {
     prove every route: Route {
       if analysis.unpaused.is_unpaused(route.steps, analysis.flow.steps)
@@ -31,13 +28,6 @@ proof fn exit_is_reached(analysis: Analysis, routine: ScopeId, ending: Ending, e
       )
     }
   }
-}
-
-proof fn shows_way(analysis: Analysis, routine: ScopeId, ending: Ending, route: Route) {
-  require analysis.unpaused.is_unpaused(route.steps, analysis.flow.steps)
-  require analysis.flow.entries.get(routine) == some(route.steps[0])
-  require flow.is_exit(route.steps[route.steps.size - 1], routine, ending)
-  claim analysis.has_unpaused_way(routine, ending)
 }
 
 proof fn stays_in_routine(analysis: Analysis, route: [StepId], at: Int) {

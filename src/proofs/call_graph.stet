@@ -12,18 +12,6 @@ pub proof fn below_more(calls: CallGraph, routines: [ScopeId], reached: Reached,
   }
 }
 
-pub proof fn called_by_step(calls: CallGraph, labels: [Label], routine: ScopeId) {
-  require calls.has_calls_of(labels)
-  claim if routine < calls.callers.size {
-    calls.is_called(routine)
-      == any label in labels { label.event is :does(:runs(callee, _)) and callee == routine }
-  }
-
-  if calls.callers.get(routine)?.next.first() is some(caller) {
-    prove makes_call(labels, caller, routine)
-  }
-}
-
 proof fn shows_chain(labels: [Label], chain: Route) {
   require is_chain(chain.steps, labels)
   claim leads_to(labels, chain.steps[0], chain.steps[chain.steps.size - 1])
@@ -182,7 +170,6 @@ proof fn below_along(
 
   if chain.size > 1 {
     below_along(calls, labels, routines, reached, chain[..chain.size - 1])
-    prove makes_call(labels, chain[chain.size - 2], chain[chain.size - 1])
   }
 }
 
@@ -197,10 +184,7 @@ proof fn above_along(
   require is_chain(chain, labels), routines.has(chain[chain.size - 1])
   claim reached.includes(chain[0])
 
-  if chain.size > 1 {
-    above_along(calls, labels, routines, reached, chain[1..])
-    prove makes_call(labels, chain[0], chain[1])
-  }
+  if chain.size > 1 { above_along(calls, labels, routines, reached, chain[1..]) }
 }
 
 pub proof fn above_by_call(

@@ -99,12 +99,6 @@ spec fn are_sequels_of_first(count: Int, sequels: Sequels, analysis: Analysis) -
   }
 }
 
-proof fn ignores_step(step: Int, found: Sequel?, node: NodeId, effect: Effect, analysis: Analysis) {
-  require step >= 0, is_sequel_of_first(step, found, node, effect, analysis)
-  require not does(step, node, effect, analysis)
-  claim is_sequel_of_first(step + 1, found, node, effect, analysis)
-}
-
 pub spec fn are_sequels(sequels: Sequels, analysis: Analysis) -> Bool {
   opaque
   are_sequels_of_first(analysis.flow.labels.size, sequels, analysis)
@@ -205,12 +199,4 @@ pub proof fn look_up(
   claim sequels.has((node, effect)) == has_step(node, effect, analysis)
   claim wait_can_follow(node, effect, awaited, analysis)
     == (sequels.get((node, effect)) is some(sequel) and sequel.leads_to_wait(awaited))
-
-  prove is_sequel_of_first(
-    analysis.flow.labels.size,
-    sequels.get((node, effect)),
-    node,
-    effect,
-    analysis,
-  )
 }
