@@ -49,7 +49,7 @@ example/pump.py:11: blocking: time.sleep holds up every task until it returns
 | `loop` | A task can go around a loop with no guaranteed pause. | Put `await asyncio.sleep(0)` on the circuit. |
 | `blocking` | A task reaches a call that's known to block. src/library.stet lists them. | Use the asyncio version. |
 | `never awaited` | Nothing awaits a wait such as `asyncio.sleep(1)` or a stream's `drain()`. | Add `await`. |
-| `never started` | An async function is called and dropped, or the event loop never gets to run a task, as when `main` or its helper creates one and no wait can follow. | Await it or make it a task, and keep `main` waiting. |
+| `never started` | An async function is called and dropped or is given as a callback, or the event loop never gets to run a task, as when `main` or its helper creates one and no wait can follow. | Await it or make it a task, and keep `main` waiting. |
 | `note` | A `for` loop doesn't pause but will end, or a coroutine goes to code that wasn't given. | Often none. Notes don't change the exit code. |
 
 ## Lines that may raise
@@ -83,6 +83,12 @@ one that's ever `None` isn't a number. Only these plainly can't raise:
 - It doesn't work out what a test means, so a circuit may be one that the real values never take.
 - A name stands for everything that's ever assigned or passed to it. That can blame one caller for
   another's argument, and it misses a coroutine whose variable is overwritten before it's awaited.
+- For the same reason, one caller's `await` excuses a helper's other callers if the helper hands back its
+  argument, returns a list of coroutines, or does something else with the one that it returns. An `await`
+  that can never run excuses a coroutine too.
+- A generator expression's calls count as made where it's written. So a blocking call is missed in one
+  that's made at startup and used by a task.
+- It doesn't see a loop inside library code, as when `any` or `sum` is given an endless generator.
 - It doesn't follow `getattr`, `functools.partial`, overloaded operators, dataclass fields, or the
   callbacks of code that wasn't given. A blocking call behind one of those is missed. So is a wrong value
   that `setattr`, or code that wasn't given, puts in a field.
@@ -93,23 +99,52 @@ over a gigabyte.
 
 ## How sure it is
 The code is turned into a graph of steps (src/facts.stet and src/flow.stet), which is then searched.
-These are **proved** of the searches, for any graph:
-- A helper's end is found to be reachable without a pause exactly when a route there has no pause, and
-  awaits only helpers of which the same was found first.
-- A circuit that's found is complete, stays inside its loop, and has no guaranteed pause. If none is
-  found for a loop, there is none.
-- If a function counts as a task's code, so does every function that the graph says it calls, at any
-  depth.
+**The proofs begin at that graph,** and hold whatever the Python was. A call, a wait or a loop that never
+got into the graph is outside them. They say nothing of a run that crashes or never ends.
 
-These are **only tested**: turning Python into that graph, which includes working out what each name
-and call refers to and which lines may raise; the list of library calls, and of the sockets and streams
-that they hand over; choosing which functions are tasks and which findings to show; the verdicts on
-helpers; finding what's never started or awaited; and the report's text. The types of what the parser
-returns are checked at run time. Three scripts compare the reports with what Python really does:
-- test/against_python.py runs a hundred random programs. It checks that no pause-free circuit or
-  blocking call that Python ran went unreported, and that Python can take the reported circuit of each
-  loop that it reached.
+These are **proved**:
+- Awaiting a helper counts as a pause exactly when no way from that helper's own start to its own end
+  is free of pauses. Helpers can't vouch for each other in a circle.
+- A task's code is exactly the async functions, the callbacks, and all that they call at any depth.
+- Every blocking call in a task's code is reported. No blocking call or loop is reported anywhere else.
+- If a task's `while` or `for` statement has a circuit with no guaranteed pause, it's reported. It's a
+  problem, and not just a note, if it's a `while`, an `async for`, or a `for` that's directly over an
+  endless iterator. Which other `for` loops are problems is only tested.
+- Every loop that's reported comes with a circuit that's complete, stays inside the loop, and has no
+  guaranteed pause.
+- A helper "blocks everything" if its calls lead to a blocking call or to such a problem loop, and the
+  cause that's named is one that they do lead to. Otherwise it "never pauses" if it isn't async or leads
+  to no wait, "sometimes pauses" if it has a way through with no guaranteed pause, and "always pauses"
+  if it has none.
+- A task is reported as cut off exactly when a chain of calls from main creates it, and no route leads
+  on from there to a wait. The report's chain is such a one. That it's the shortest is only tested, and
+  so is the choice of which routes count after a generator's part has run.
+- If nothing runs the event loop, every task that's created at startup is reported.
+- Every coroutine or wait that was found to be dropped is reported. Finding them is only tested.
+- There's no report if reading or parsing a file failed. Unless the exit code is 2, what's printed has
+  an entry for each finding, and the code is 1 exactly when one of them is a problem.
+
+These are **checked at run time**: the types of what the parser returns, that the parser stays in its
+sandbox, and that no link in the graph leads from one function into another.
+
+These are **only tested**: finding the files in a folder; turning Python into the graph, which includes
+working out what each name and call refers to, which functions are callbacks, which coroutines are
+dropped and which lines may raise; the list of library calls, and of the sockets and streams that they
+hand over; the chain of calls from a task to a blocking call or a loop; and the report's words, including
+how a circuit is shown. Five scripts compare the reports with what Python really does:
+- test/against_python.py runs a hundred random programs of async helpers. It checks that no pause-free
+  circuit or blocking call that Python ran went unreported, and that Python can take the reported
+  circuit of each loop that it reached.
+- test/every_helper.py runs a thousand random programs of three files, with plain helpers, methods,
+  properties, several bases, `for`, `with`, iterators and generators. It checks that each stall that
+  Python ran into is reported, that the verdicts and the chains under blocking calls fit, and that
+  neither a loop that begins with a pause nor code that no task calls is blamed.
+- test/dropped.py runs 1,800 coroutines and waits that are stored, returned or passed on, and then
+  started or dropped. It checks that those reported are just those that Python warns were never awaited.
 - test/slips.py runs over 4,000 pairs of a value and a line inside a `try`. It checks that each one that
   froze the other tasks is reported, and that a list of plain ones aren't.
 - test/cut_off.py runs 200 random programs with every choice. It checks that the tasks that are reported
   as cut off are just those with a chain of calls that no wait follows.
+
+test/only_reads.py checks on a real disk that your code isn't run, and that a file that can't be read
+doesn't pass. test/large.py tries very long and very deep programs.
