@@ -86,6 +86,35 @@ test "a blocking call is found wherever its function was kept" {
   expect found("def nap(): time.sleep(1)\n{pump}async def task():\n  {body}") == "blocking 1"
 }
 
+// `|` ends a line. A pump's `pulse` blocks, on line 2.
+fn found_with_pump(source: Str) -> Text {
+  found("class Pump:| def pulse(self): time.sleep(1)|{source}".replace("|", "\n"))
+}
+
+test "an object is followed through a wrapper's *args and **kwargs" {
+  logged = "def logged(f):| def wrapper(*args, **kwargs): f(*args, **kwargs)| return wrapper|"
+  water = "@logged|def water(pump): pump.pulse()|"
+  call = each("water(Pump())", "water(pump=Pump())")
+  expect found_with_pump("{logged}{water}async def task(): {call}") == "blocking 2"
+}
+
+test "an argument that a wrapper passes on isn't taken for the method's own object" {
+  logged = "def logged(f):| def wrapper(*args): f(*args)| return wrapper|"
+  bed = "class Bed:| def pulse(self): pass| @logged| def fit(self, pump): self.pulse()|"
+  expect found_with_pump("{logged}{bed}async def task(): Bed().fit(Pump())") == ""
+}
+
+test "an object is followed to a callback, from a task and into a case" {
+  body = each(
+    "asyncio.get_event_loop().call_later(5, lambda pump: pump.pulse(), Pump())",
+    "pump = await asyncio.create_task(make()); pump.pulse()",
+    "match Pump():|  case Pump() as pump: pump.pulse()",
+  )
+
+  expect found_with_pump("async def make(): return Pump()|async def task():| {body}")
+    == "blocking 2"
+}
+
 test "a parameter's annotation says whether its calls block" {
   expect found("import socket\nasync def serve(client: socket.socket): client.recv(1)")
     == "blocking 2"
