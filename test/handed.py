@@ -1,0 +1,120 @@
+#!/usr/bin/env python3
+"""Checks random programs in which an object is passed from hand to hand, and then one of its methods is called.
+
+Each such trip is really run, and has to be reported just if it reached a blocking call.
+"""
+import asyncio
+import os
+import random
+import re
+import subprocess
+import types
+
+PROGRAM_COUNT = 300
+TRIPS_PER_PROGRAM = 6
+MOST_HANDS = 3
+
+HEADER = "import asyncio, functools, time\n"
+PUMP = "class PumpN:| def pulse(self): time.sleep(1)| def rest(self): pass"
+
+# Each has its definitions, its statements and its expression, where `|` ends a line. IT is the
+# object, and each use gets its own names in place of the Ns.
+HANDS = [
+    ("", "vN, wN = IT, 1", "vN"),
+    ("", "", "(None or IT)"),
+    ("", "vN = []|vN.append(IT)", "vN.pop()"),
+    ("", "vN = {}|vN['pump'] = IT", "vN.get('pump')"),
+    ("", "vN = {}|vN.update(pump=IT)", "vN['pump']"),
+    ("", "for _, vN in enumerate([IT]): pass", "vN"),
+    ("", "match IT:| case vN: pass", "vN"),
+    ("", "match IT:| case object() as vN: pass", "vN"),
+    ("", "match (1, [IT]):| case (1, [vN, *_]): pass", "vN"),
+    ("", "match {'pump': IT}:| case {'pump': vN}: pass", "vN"),
+    ("class CN:| def __init__(self, it): self.it = it", "match CN(IT):| case CN(it=vN): pass", "vN"),
+    ("class CN:| def __init__(self, it): self.it = it", "", "CN(IT).it"),
+    (
+        "class CN:| def __init__(self, it): self.it = it"
+        "|class DN(CN):| def __init__(self, *args, **kwargs): super().__init__(*args, **kwargs)",
+        "", "DN(IT).it",
+    ),
+    ("def fN(it): return it", "", "fN(IT)"),
+    ("def fN(it): return it", "", "fN(*[IT])"),
+    ("def fN(it): return it", "", "fN(**{'it': IT})"),
+    ("def fN(*all): return all[0]", "", "fN(IT)"),
+    ("def fN(**all): return all['it']", "", "fN(it=IT)"),
+    ("def fN(f, *args): return f(*args)", "", "fN(lambda it: it, IT)"),
+    (
+        "def gN(f):| @functools.wraps(f)| def wrapper(*args, **kwargs): return f(*args, **kwargs)| return wrapper"
+        "|class CN:| @gN| def get(self, it): return it",
+        "", "CN().get(IT)",
+    ),
+    ("def fN(it): yield it", "for vN in fN(IT): pass", "vN"),
+    ("async def fN(it): return it", "", "(await fN(IT))"),
+    ("async def fN(it): return it", "", "(await asyncio.wait_for(fN(IT), 5))"),
+    ("async def fN(it): return it", "", "(await asyncio.create_task(fN(IT)))"),
+    ("async def fN(it): return it", "", "(await asyncio.gather(fN(IT)))[0]"),
+]
+
+# USE is the name of a method.
+ENDS = [
+    ("", "IT.USE()"),
+    ("def fN(*all):| for it in all: it.USE()", "fN(IT)"),
+    ("def fN(*jobs): jobs[0]()", "fN(IT.USE)"),
+    ("async def fN(it): it.USE()", "asyncio.create_task(fN(IT))"),
+    ("", "asyncio.get_event_loop().call_soon(IT.USE)"),
+    ("def fN(it): it.USE()", "asyncio.get_event_loop().call_later(0, fN, IT)"),
+    ("class CN:| def __call__(self, it): it.USE()", "asyncio.get_event_loop().call_soon(CN(), IT)"),
+]
+
+
+def write_trip(rng, number):
+    definitions, statements, expression = PUMP.replace("N", str(number)).split("|"), [], f"Pump{number}()"
+    method = rng.choice(["pulse", "pulse", "rest"])
+    hands = rng.choices(HANDS, k=rng.randint(0, MOST_HANDS)) + [(*rng.choice(ENDS), "")]
+    for at, hand in enumerate(hands):
+        defined, run, expression = (
+            re.sub(r"\b([vwfgCD])N\b", rf"\g<1>{number}_{at}", part).replace("USE", method).replace("IT", expression) for part in hand
+        )
+        definitions += filter(None, defined.split("|"))
+        statements += filter(None, run.split("|"))
+    return "\n".join([*definitions, f"async def trip{number}():", *(" " + line for line in statements), ""])
+
+
+async def blocks(trip, number):
+    names, naps = {}, []
+    exec(HEADER + trip, names)
+    names["time"] = types.SimpleNamespace(sleep=naps.append)
+    await names[f"trip{number}"]()
+    for _ in range(4):
+        await asyncio.sleep(0)
+    return bool(naps)
+
+
+async def main():
+    rng = random.Random(0)
+    programs = {f"trips{at}.py": [write_trip(rng, number) for number in range(TRIPS_PER_PROGRAM)] for at in range(PROGRAM_COUNT)}
+    for file, trips in programs.items():
+        with open(file, "w") as out:
+            out.write(HEADER + "".join(trips))
+
+    result = subprocess.run([os.environ["PROGRAM"], *programs], capture_output=True, text=True)
+    assert result.returncode == 1, result.stderr
+    reported = {(file, int(line)) for file, line in re.findall(r"^(\S+):(\d+): (?:blocking|loop|never \w+):", result.stdout, re.M)}
+
+    complaints, blocked_count = [], 0
+    for file, trips in programs.items():
+        end = HEADER.count("\n")
+        for number, trip in enumerate(trips):
+            start, end = end, end + trip.count("\n")
+            blamed = [line for line in range(1, end - start + 1) if (file, start + line) in reported]
+            has_blocked = await blocks(trip, number)
+            blocked_count += has_blocked
+            if blamed != [2] * has_blocked:
+                complaints.append(f"In {file}, this {'blocks' if has_blocked else 'is fine'}, and lines {blamed} are reported:\n{trip}")
+
+    count = PROGRAM_COUNT * TRIPS_PER_PROGRAM
+    assert not complaints, "\n".join([*sorted(complaints, key=len)[:10], f"{len(complaints)} of {count} trips were misjudged"])
+    assert count / 2 < blocked_count < count * 3 / 4, "too few trips of one kind were tried"
+
+
+asyncio.run(main())
