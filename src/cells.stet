@@ -40,7 +40,7 @@ pub type Place =
   | field(class: ScopeId, name: Text)
   | subclasses(ScopeId)
   | items(site: NodeId)
-  | outcome(site: NodeId)  // what awaiting a library's wait is known to give
+  | outcome(site: NodeId)  // what awaiting a task or a library's wait is known to give
   | feeds(site: NodeId)  // the iterators that may never end, among those of a generator expression
   | result(ScopeId)
   | yielded(ScopeId)

@@ -47,6 +47,7 @@ const stream_sources: List<Text> = [
   "async def h(r, w): await use(r)|async def f(): await asyncio.start_server(h, '', 80)",
   "async def h(r, w): await use(w)|asyncio.create_task(asyncio.start_unix_server(client_connected_cb=h))",
   "async def f(): await asyncio.start_server(lambda r, w: use(w), '', 80)",
+  "async def h(*ends): await use(ends[1])|async def f(): await asyncio.start_server(h, '', 80)",
   "class Web:| async def h(self, r, w): await use(w)| async def f(self): await asyncio.start_server(self.h)",
   "class Web:| async def __call__(self, r, w): await use(w)|async def f(): await asyncio.start_server(Web())",
 ]

@@ -345,10 +345,9 @@ class Translator:
         cases = []
         for case in node.cases:
             self.line = case.pattern.lineno
-            names = [getattr(part, "name", None) or getattr(part, "rest", None) for part in ast.walk(case.pattern)]
             always_matches = isinstance(case.pattern, ast.MatchAs) and case.pattern.pattern is None
             matches = self.add(Shape.constant(Constant.integer(1))) if always_matches else self.unknown()
-            captures = [self.bind(name, self.unknown()) for name in names if name]
+            captures = self.captures(case.pattern, subject)
             condition = self.add(Shape.short_circuit(True, [matches, *self.visit_all([case.guard])]))
             cases.append((self.line, condition, self.block(*captures, self.suite(case.body))))
 
@@ -357,6 +356,31 @@ class Translator:
             rest = self.add(Shape.branch(condition, body, rest))
         self.line = node.lineno
         return self.block(subject, rest)
+
+    def captures(self, pattern, value):
+        """Returns the nodes that bind a pattern's names to the parts of a value that has already run."""
+        def bound(name):
+            return [self.bind(name, self.again(value))] if name else []
+
+        def within(part, patterns):
+            return [part, *[node for each in patterns for node in self.captures(each, part)]]
+
+        match pattern:
+            case ast.MatchAs(inner, name):
+                return bound(name) + self.captures(inner, value)
+            case ast.MatchStar(name) if name:
+                return [self.assign(ast.Starred(ast.Name(name)), self.again(value))]
+            case ast.MatchOr(patterns):
+                return within(self.again(value), patterns)
+            case ast.MatchSequence(patterns):
+                return within(self.items_of(self.again(value)), patterns)
+            case ast.MatchMapping(_, patterns, rest):
+                return bound(rest) + within(self.items_of(self.again(value)), patterns)
+            case ast.MatchClass(_, by_position, members, by_member):
+                fields = [self.add(Shape.attribute(self.again(value), member)) for member in members]
+                named = [node for field, each in zip(fields, by_member) for node in within(field, [each])]
+                return within(self.unknown(), by_position) + named
+        return []
 
     def visit_While(self, node):
         condition, body = self.visit(node.test), self.suite_in(node.body, is_in_loop=True)

@@ -17,11 +17,10 @@ fn Solver.define_function(edit self, function: ScopeId) {
   }
 }
 
-// Of the arguments that go to a `*args` or a `**kwargs`, only the coroutines are followed. They're
-// the items of a collection whose site is the function's body.
+// The arguments that go to a `*args` or a `**kwargs` are the items of a collection whose site is
+// the function's body.
 fn Solver.add_extras(edit self, function: ScopeId, values: [Value]) {
-  @store(:items(@program.scopes[function].body), values.filter(value => site_of(value) is not none))
-  @escape(values.filter(value => site_of(value) is none))
+  @store(:items(@program.scopes[function].body), values)
 }
 
 fn Solver.pass_extras(edit self, function: ScopeId, position: Size) {
@@ -73,12 +72,7 @@ fn Solver.pass_arguments(edit self, function: ScopeId, arguments: [Argument], fi
         @add_extras(function, values)
       }
     } else if is_spread {
-      // After a `*x`, an argument could land on any of the parameters that are left.
-      for position in next..parameters.size {
-        if parameters[position].kind is not :variadic(_) { @pass(function, position, values) }
-      }
-
-      @add_extras(function, values)
+      @pass_anywhere(Callee { function, first: next }, values)
     } else if @has_positional(function, next) {
       @pass(function, next, values)
       next += 1
@@ -86,6 +80,39 @@ fn Solver.pass_arguments(edit self, function: ScopeId, arguments: [Argument], fi
       @add_extras(function, values)
     }
   }
+}
+
+// `first` is the position of the parameter that takes the first argument.
+data Callee { function: ScopeId, first: Size }
+
+// Returns the functions of hers that are run by calling the value, unless it's a class.
+fn Solver.callees(edit self, value: Value) -> List<Callee> {
+  callables = if value is :instance(class) {
+    @class_member(class, "__call__", value)
+  } else {
+    [value]
+  }
+
+  callables.filter_map(callable => match callable {
+    :function(function) => some(Callee { function, first: 0 })
+    :method(function) => Callee { function, first: 1 }
+    else => none
+  })
+}
+
+// Passes values that could land on any parameter, as after a `*x`. Only a method's own class can be
+// its `self`, though.
+fn Solver.pass_anywhere(edit self, callee: Callee, values: [Value]) {
+  parameters = @program.scopes[callee.function].parameters
+  for position in callee.first..parameters.size {
+    if position == 0 and @class_of(callee.function) is not none {
+      @pass(callee.function, position, [:unknown])
+    } else if parameters[position].kind is not :variadic(_) {
+      @pass(callee.function, position, values)
+    }
+  }
+
+  @add_extras(callee.function, values)
 }
 
 // Returns the values of a call. Calling an async function or a generator runs none of its code.
@@ -163,7 +190,7 @@ fn Solver.call_library(edit self, name: library.Name, arguments: [Argument]) {
   if role is :gathers | :runs_in_thread { _ = @futures.add(@node) }
   if role is :schedules_callback { @schedule(arguments) }
   if role is :starts_task {
-    for value in @first_argument(arguments) { @forward_outcome(value) }
+    for value in @first_argument(arguments) { @store(:outcome(@node), @outcome_of(value)) }
   }
 
   if name.handover() is some(handover) {
@@ -199,43 +226,40 @@ fn Solver.call_library(edit self, name: library.Name, arguments: [Argument]) {
   })
 }
 
-// The event loop may pass the callback anything, and drops its result.
+// The event loop passes the callback the arguments that come after it, and drops its result.
 fn Solver.hand_to_loop(edit self, name: library.Name, arguments: [Argument]) {
   position = if name.text().contains("call_soon") { 0 } else { 1 }
+  var others: List<Value> = [:unknown]
   for at, argument in arguments {
-    if at != position or argument.keyword is not none {
-      @escape(@values(argument.value))
-      continue
-    }
+    if at != position or argument.keyword is not none { others.append(@values(argument.value)) }
+  }
 
-    _ = @facts.to_call.add(argument.value)
-    for value in @values(argument.value) {
-      if value is :function(callback) | :method(callback) {
-        _ = @facts.called.add(callback)
-        for parameter in (if value is :method(_) {
-          1
-        } else {
-          0
-        })..@program.scopes[callback].parameters.size {
-          @pass(callback, parameter, [:unknown])
-        }
-      } else {
-        @escape([value])
-      }
+  @escape(others)
+  some(Argument { keyword: none, value: callback }) = arguments.get(position) else return
+  _ = @facts.to_call.add(callback)
+  for value in @values(callback) {
+    callees = @callees(value)
+    if callees.is_empty() { @escape([value]) }
+    for callee in callees {
+      _ = @facts.called.add(callee.function)
+      @pass_anywhere(callee, others)
     }
   }
 }
 
 fn Solver.schedule(edit self, arguments: [Argument]) {
-  for argument in arguments {
-    for value in @values(argument.value) {
-      if value is :function(callback) | :method(callback) { _ = @facts.callbacks.add(callback) }
-    }
+  for value in @values_of_all(arguments.map(argument => argument.value)) {
+    for callee in @callees(value) { _ = @facts.callbacks.add(callee.function) }
   }
 }
 
 // `gather` makes a task of each coroutine, and a new task can't finish until its creator pauses.
 fn Solver.gathered(edit self, arguments: [Argument]) -> List<Value> {
+  @store(:outcome(@node), [:collection(@node)])
+  for value in @values_of_all(arguments.map(argument => argument.value)) {
+    @fill(@outcome_of(value))
+  }
+
   has_first =
     arguments.first() is some(first) and @program.nodes[first.value].shape is not :spread(_)
   @first_argument(arguments).map(value => {
@@ -283,6 +307,15 @@ fn Solver.await_values(edit self, operand: NodeId) {
       :nothing | :zero | :positive | :number | :text(_) | :function(_) | :method(_) => {}
       else => @wait(:unseen)
     }
+  }
+}
+
+// Returns what awaiting the value is known to give.
+fn Solver.outcome_of(edit self, awaitable: Value) -> List<Value> {
+  match awaitable {
+    :coroutine(_, function) => @watch(:result(function))
+    :wait(site, _) | :task(site) => @watch(:outcome(site))
+    else => []
   }
 }
 

@@ -24,22 +24,13 @@ fn Solver.hand_over(edit self, handover: Handover, arguments: [Argument]) -> Val
 }
 
 fn Solver.give_to_handler(edit self, handler: Value, stream: Value) {
-  callees = if handler is :instance(class) {
-    @class_member(class, "__call__", handler)
-  } else {
-    [handler]
-  }
-
-  for callee in callees {
-    :function(function) | :method(function) = callee else continue
-    reader = if callee is :method(_) { 1 } else { 0 }
-    for position in reader..reader + 2 {
-      if @has_positional(function, position) { @pass(function, position, [stream]) }
+  for callee in @callees(handler) {
+    for position in callee.first..callee.first + 2 {
+      if @has_positional(callee.function, position) {
+        @pass(callee.function, position, [stream])
+      } else {
+        @add_extras(callee.function, [stream])
+      }
     }
   }
-}
-
-// Awaiting the current node gives what awaiting `awaitable` would.
-fn Solver.forward_outcome(edit self, awaitable: Value) {
-  if awaitable is :wait(site, _) | :task(site) { @store(:outcome(@node), @watch(:outcome(site))) }
 }

@@ -13,6 +13,11 @@ table collection_action(method: Str) -> CollectionAction {
 // Makes the current node a collection that has these items, among others.
 fn Solver.collect(edit self, items: [Value]) {
   @give([:collection(@node)])
+  @fill(items)
+}
+
+// Adds to the items of the collection whose site is the current node.
+fn Solver.fill(edit self, items: [Value]) {
   @store(:items(@node), items)
   if @has_escaped(:collection(@node)) {
     @escape(@watch(:items(@node)))
@@ -59,7 +64,7 @@ fn Solver.call_collection(
       if arguments.last() is some(last) { @store(:items(site), @values(last.value)) }
       @give_item_or_none(site)
     }
-    :extends => for argument in arguments { @store(:items(site), @items_of(argument.value, false)) }
+    :extends => @store(:items(site), @contents(arguments))
     :takes => {
       if arguments.size == 1 { @give_item_or_none(site) } else { @give(@watch(:items(site))) }
       if arguments is [_, default] { @give(@values(default.value)) }
@@ -68,6 +73,17 @@ fn Solver.call_collection(
     :pairs => @collect([:collection(site)])
     :other => @give([:unknown])
   }
+}
+
+// Returns the items that a call such as `update(others, basil=pump)` is given.
+fn Solver.contents(edit self, arguments: [Argument]) -> List<Value> {
+  var items = List<Value>()
+  for argument in arguments {
+    is_item = argument.keyword is not none
+    items.append(if is_item { @values(argument.value) } else { @items_of(argument.value, false) })
+  }
+
+  items
 }
 
 // If no item is ever found, the node is left without values, and so becomes unknown.

@@ -115,7 +115,7 @@ fn Solver.adopt(edit self, result: Value, function: ScopeId) -> Value {
 
 fn Solver.moved_here(edit self, awaitable: Value) -> Value {
   @mark_started(awaitable)
-  @forward_outcome(awaitable)
+  @store(:outcome(@node), @outcome_of(awaitable))
   match awaitable {
     :wait(site, _) if @futures.has(site) => :wait(@node, :tasks_done)
     :coroutine(_, function) => :coroutine(@node, function)
