@@ -115,6 +115,18 @@ test "an object is followed to a callback, from a task and into a case" {
     == "blocking 2"
 }
 
+test "an object is followed through the library's collections and iterators" {
+  body = each(
+    "for pump in itertools.cycle(pumps): pump.pulse(); await asyncio.sleep(60)",
+    "next(pump for pump in pumps if pump.is_dry).pulse()",
+    "min(pumps, key=id).pulse()",
+    "by_name = dict(basil=Pump()); by_name['basil'].pulse()",
+    "queue = asyncio.Queue(); queue.put_nowait(Pump()); (await queue.get()).pulse()",
+  )
+
+  expect found_with_pump("pumps = [Pump()]|async def task():| {body}") == "blocking 2"
+}
+
 test "a parameter's annotation says whether its calls block" {
   expect found("import socket\nasync def serve(client: socket.socket): client.recv(1)")
     == "blocking 2"
@@ -300,9 +312,25 @@ test "a generator's task is judged by what follows the part that creates it" {
 test "a for loop that may never end is a problem" {
   generators =
     "def forever():\n  while True: yield\ndef few(): yield 1; yield 2\nasync def task():\n"
-  endless = each("itertools.count()", "enumerate(itertools.cycle(x))", "iter(f, None)", "forever()")
+  endless = each(
+    "itertools.count()",
+    "enumerate(itertools.cycle(x))",
+    "iter(f, None)",
+    "forever()",
+    "zip(itertools.count(), itertools.cycle(x))",
+    "zip(itertools.count(), forever())",
+    "itertools.islice(forever(), 1, None)",
+  )
+
   expect found(generators + "  for _ in {endless}: pass") == "loop 5"
-  finite = each("few()", "itertools.repeat(1, 3)", "zip(itertools.count(), x)")
+  finite = each(
+    "few()",
+    "itertools.repeat(1, 3)",
+    "zip(itertools.count(), x)",
+    "zip(itertools.count(), few())",
+    "itertools.islice(forever(), 3)",
+  )
+
   expect found(generators + "  for _ in {finite}: pass") == "note 5"
 }
 
