@@ -14,7 +14,7 @@ PROGRAM_COUNT = 300
 TRIPS_PER_PROGRAM = 6
 MOST_HANDS = 3
 
-HEADER = "import asyncio, functools, time\n"
+HEADER = "import asyncio, collections, copy, functools, itertools, random, time\n"
 PUMP = "class PumpN:| def pulse(self): time.sleep(1)| def rest(self): pass"
 
 # Each has its definitions, its statements and its expression, where `|` ends a line. IT is the
@@ -53,7 +53,28 @@ HANDS = [
     ("async def fN(it): return it", "", "(await asyncio.wait_for(fN(IT), 5))"),
     ("async def fN(it): return it", "", "(await asyncio.create_task(fN(IT)))"),
     ("async def fN(it): return it", "", "(await asyncio.gather(fN(IT)))[0]"),
+    ("", "vN = asyncio.Queue()|await vN.put(IT)", "(await vN.get())"),
+    ("", "vN = asyncio.LifoQueue()|vN.put_nowait(IT)", "vN.get_nowait()"),
+    ("", "vN = collections.deque()|vN.append(IT)", "vN.popleft()"),
+    ("", "vN = dict()|vN['pump'] = IT", "vN['pump']"),
+    ("", "", "dict(pump=IT)['pump']"),
+    ("", "", "dict(zip('a', [IT]))['a']"),
+    ("", "", "collections.OrderedDict([('pump', IT)])['pump']"),
+    ("", "", "{'pump': IT}.popitem()[1]"),
+    ("", "", "next(iter([]), IT)"),
+    ("", "", "max(IT, 0, key=lambda each: each != 0)"),
+    ("", "", "copy.copy(IT)"),
+    ("", "", "copy.deepcopy(IT)"),
 ]
+
+# Each of these has the object as its only item, and each of those takes it out again.
+ITERABLES = [
+    "frozenset([IT])", "collections.deque([IT])", "reversed([IT])", "random.sample([IT], 1)", "(each for each in [IT])",
+    "iter([IT])", "filter(None, [IT])", "itertools.chain([], [IT])", "itertools.repeat(IT, 1)",
+    "itertools.islice(itertools.cycle([IT]), 1)",
+]
+TAKERS = [("for vN in ALL: pass", "vN"), ("", "next(iter(ALL))"), ("", "min(ALL, key=id)"), ("", "random.choice(list(ALL))")]
+HANDS += [("", run.replace("ALL", each), value.replace("ALL", each)) for each in ITERABLES for run, value in TAKERS]
 
 # USE is the name of a method.
 ENDS = [
