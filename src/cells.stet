@@ -19,6 +19,8 @@ pub type Value =
   | parents(method: ScopeId)  // super()
   | collection(site: NodeId)
   | collection_method(site: NodeId, action: CollectionAction)
+  | queue(site: NodeId)  // has a queue's items, beside the library's value that has its waits
+  | queue_method(site: NodeId, action: QueueAction)
   | range(has_items: Bool)
   | endless  // an iterator that never ends
   | generator(ScopeId)
@@ -33,6 +35,8 @@ pub fn Value.is_number(self) -> Bool { self is :zero | :positive | :number }
 pub fn Value.is_number_or_text(self) -> Bool { @is_number() or self is :text(_) }
 
 pub type CollectionAction = adds | extends | takes | copies | pairs | other
+
+pub type QueueAction = puts | gets | gets_at_once
 
 pub type Place =
   | node(NodeId)

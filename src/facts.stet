@@ -4,13 +4,14 @@
 part facts/calls
 part facts/connections
 part facts/items
+part facts/iterators
 part facts/managers
 part facts/names
 part facts/objects
 part facts/starting
 
-import ./cells { Cells, CollectionAction, Place, Value }
-import ./library { Doubt, Handover }
+import ./cells { Cells, CollectionAction, Place, QueueAction, Value }
+import ./library { Doubt, Handover, ItemUse }
 import ./modules { ModuleId, Modules }
 import ./program { Program }
 import ./syntax { Argument, Constant, ForLoop, NodeId, Operator, ScopeId, Target }

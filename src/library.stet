@@ -30,14 +30,25 @@ pub type Role =
   | opens      // may raise, and returns a connection
   | returns_argument
   | makes_range
-  | never_ends    // returns an iterator
-  | relays_items  // returns an iterator that lasts as long as its argument
-  | copies_items
-  | numbers_items  // enumerate
-  | zips_items
+  | uses_items(ItemUse)
+  | makes_queue
   | suppresses
   | finds_parents
   | interrupts_wait  // is an exception that only ends a pause
+
+// What a call makes of its arguments' items.
+pub type ItemUse =
+  | copies
+  | builds_dict
+  | picks_one
+  | counts
+  | cycles
+  | repeats
+  | relays  // returns an iterator that lasts as long as its argument
+  | maps
+  | slices
+  | enumerates
+  | zips
 
 // Braces list alternatives, as in a shell.
 const catalog: List<(Role, Text)> = [
@@ -105,13 +116,21 @@ const catalog: List<(Role, Text)> = [
     `builtins.len time.{time,monotonic,monotonic_ns,ticks_ms,ticks_us,ticks_add,ticks_diff}`,
   ),
   (:converts, `builtins.{int,float,round,abs}`),
-  (:returns_argument, `micropython.const builtins.const`),
+  (:returns_argument, `micropython.const builtins.const copy.{copy,deepcopy}`),
   (:makes_range, `builtins.range`),
-  (:never_ends, `itertools.{count,cycle,repeat}`),
-  (:relays_items, `builtins.{iter,map,filter} itertools.chain`),
-  (:copies_items, `builtins.{list,tuple,set,sorted,reversed}`),
-  (:numbers_items, `builtins.enumerate`),
-  (:zips_items, `builtins.zip`),
+  (:uses_items(:copies), `builtins.{list,tuple,set,frozenset,sorted,reversed}`),
+  (:uses_items(:copies), `collections.deque random.{sample,choices}`),
+  (:uses_items(:builds_dict), `builtins.dict collections.OrderedDict`),
+  (:uses_items(:picks_one), `builtins.{next,min,max} random.choice`),
+  (:uses_items(:counts), `itertools.count`),
+  (:uses_items(:cycles), `itertools.cycle`),
+  (:uses_items(:repeats), `itertools.repeat`),
+  (:uses_items(:relays), `builtins.{iter,filter} itertools.chain`),
+  (:uses_items(:maps), `builtins.map`),
+  (:uses_items(:slices), `itertools.islice`),
+  (:uses_items(:enumerates), `builtins.enumerate`),
+  (:uses_items(:zips), `builtins.zip`),
+  (:makes_queue, `asyncio.{Queue,LifoQueue,PriorityQueue}`),
   (:harmless, `contextlib.{suppress,suppress().__enter__}`),
   (:suppresses, `contextlib.suppress().__exit__`),
   (:finds_parents, `builtins.super`),

@@ -48,6 +48,7 @@ fn Solver.call(edit self, callee: Value, arguments: [Argument]) {
       @call(if method is :method(_) { method } else { :unknown }, arguments)
     }
     :collection_method(site, action) => @call_collection(site, action, arguments)
+    :queue_method(site, action) => @call_queue(site, action, arguments)
     :library(name) => @call_library(name, arguments)
     :nothing | :zero | :positive | :number | :text(_) => {}
     else => {
@@ -135,7 +136,7 @@ fn Solver.call_outside(edit self, arguments: [Argument]) {
   @add_effect(:may_raise)
   @escape_arguments(arguments)
 
-  for value in @values_of_all(arguments.map(argument => argument.value)) {
+  for value in @argument_values(arguments) {
     if site_of(value) is some(site) { _ = @facts.passed_out.add(site) }
 
     // A function such as `next` or `sum` runs the generator that it's given.
@@ -146,7 +147,11 @@ fn Solver.call_outside(edit self, arguments: [Argument]) {
 }
 
 fn Solver.escape_arguments(edit self, arguments: [Argument]) {
-  for argument in arguments { @escape(@values(argument.value)) }
+  @escape(@argument_values(arguments))
+}
+
+fn Solver.argument_values(edit self, arguments: [Argument]) -> List<Value> {
+  @values_of_all(arguments.map(argument => argument.value))
 }
 
 fn Solver.first_argument(edit self, arguments: [Argument]) -> List<Value> {
@@ -165,7 +170,7 @@ fn Solver.call_library(edit self, name: library.Name, arguments: [Argument]) {
     :starts_task => :starts_task
     :runs_main => :runs_main
     :runs_forever => :runs_forever
-    :converts | :opens => :may_raise
+    :converts | :opens | :makes_queue => :may_raise
     else => :carries_on
   })
 
@@ -173,16 +178,7 @@ fn Solver.call_library(edit self, name: library.Name, arguments: [Argument]) {
     :harmless | :measures | :describes | :converts | :returns_argument | :limits_wait => {}
     :makes_range => {}
     :schedules_callback => @hand_to_loop(name, arguments)
-    :copies_items => {
-      items = if arguments is [first, ..] { @items_of(first.value, false) } else { [] }
-      return @collect(items)
-    }
-
-    // Unpacking one of their pairs gives the items of the arguments.
-    :numbers_items | :zips_items => {
-      @collect(@values_of_all(arguments.map(argument => argument.value)))
-      return if role is :numbers_items { @give(@endless_among(arguments)) }
-    }
+    :uses_items(use) => return @use_items(name, use, arguments)
     else => @escape_arguments(arguments)
   }
 
@@ -214,9 +210,7 @@ fn Solver.call_library(edit self, name: library.Name, arguments: [Argument]) {
     })
     :finds_parents => [:parents(@scope())]
     :makes_range => @ranges(arguments)
-    :never_ends if name.text() != "itertools.repeat" or arguments.size == 1 => [:endless]
-    :relays_items if name.text() == "iter" and arguments.size == 2 => [:endless, :unknown]
-    :relays_items => @endless_among(arguments) + [:unknown]
+    :makes_queue => [library_value(name.result()), :queue(@node)]
     :interrupts_wait => [:library(name)]
     :gets_loop => [library_value(library.find("asyncio.Loop()"))]
     :measures | :converts => [:number]
@@ -248,7 +242,7 @@ fn Solver.hand_to_loop(edit self, name: library.Name, arguments: [Argument]) {
 }
 
 fn Solver.schedule(edit self, arguments: [Argument]) {
-  for value in @values_of_all(arguments.map(argument => argument.value)) {
+  for value in @argument_values(arguments) {
     for callee in @callees(value) { _ = @facts.callbacks.add(callee.function) }
   }
 }
@@ -256,9 +250,7 @@ fn Solver.schedule(edit self, arguments: [Argument]) {
 // `gather` makes a task of each coroutine, and a new task can't finish until its creator pauses.
 fn Solver.gathered(edit self, arguments: [Argument]) -> List<Value> {
   @store(:outcome(@node), [:collection(@node)])
-  for value in @values_of_all(arguments.map(argument => argument.value)) {
-    @fill(@outcome_of(value))
-  }
+  for value in @argument_values(arguments) { @fill(@outcome_of(value)) }
 
   has_first =
     arguments.first() is some(first) and @program.nodes[first.value].shape is not :spread(_)

@@ -14,9 +14,7 @@ fn Solver.hand_over(edit self, handover: Handover, arguments: [Argument]) -> Val
     }
     :to_handler => {
       @schedule(arguments)
-      for value in @values_of_all(arguments.map(argument => argument.value)) {
-        @give_to_handler(value, connection)
-      }
+      for value in @argument_values(arguments) { @give_to_handler(value, connection) }
 
       :unknown
     }

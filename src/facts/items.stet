@@ -3,11 +3,11 @@ part of facts
 
 table collection_action(method: Str) -> CollectionAction {
   "append" or "appendleft" or "add" or "insert" or "setdefault" => :adds
-  "extend" or "update"         => :extends
-  "pop" or "popleft" or "get"  => :takes
-  "values" or "keys" or "copy" => :copies
-  "items"                      => :pairs
-  _                            => :other
+  "extend" or "extendleft" or "update"      => :extends
+  "pop" or "popleft" or "get"               => :takes
+  "values" or "keys" or "copy" or "popitem" => :copies
+  "items"                                   => :pairs
+  _                                         => :other
 }
 
 // Makes the current node a collection that has these items, among others.
@@ -189,33 +189,6 @@ fn Solver.ranges(edit self, arguments: [Argument]) -> List<Value> {
       :range(if step > 0 { start < stop } else { start > stop }),
     ]
     else => [:range(false)]
-  }
-}
-
-// Returns what `enumerate`, `map` or the like passes on of an argument's being endless.
-fn Solver.endless_among(edit self, arguments: [Argument]) -> List<Value> {
-  @endless_in(@values_of_all(arguments.map(argument => argument.value)))
-}
-
-fn Solver.endless_in(edit self, values: [Value]) -> List<Value> {
-  var endless = List<Value>()
-  for value in values {
-    if value is :endless | :generator(_) { endless.push(value) }
-    if value is :collection(site) { endless.append(@watch(:feeds(site))) }
-  }
-
-  endless
-}
-
-// A generator expression lasts as long as any of its loops.
-fn Solver.relay_endless(edit self, filler: NodeId) {
-  match @program.nodes[filler].shape {
-    :for_loop(header) => {
-      @store(:feeds(@node), @endless_in(@values(header.source)))
-      @relay_endless(header.body)
-    }
-    :block([_, rest]) | :branch(_, rest, _) => @relay_endless(rest)
-    else => {}
   }
 }
 

@@ -75,6 +75,11 @@ fn Solver.member(edit self, owner: Value, name: Str) -> List<Value> {
     :class(class) => @class_member(class, name, owner)
     :instance(class) => @watch(:field(class, name)) + @class_member(class, name, owner)
     :collection(site) => [:collection_method(site, collection_action(name))]
+    :queue(site) => if queue_action(name) is some(action) {
+      [:queue_method(site, action)]
+    } else {
+      []
+    }
     :parents(method) => @inherited_member(method, name)
     :library(known) => [library_value(known.member(name))]
 

@@ -1,0 +1,106 @@
+// What the library's collections, iterators and queues do with her items, and which never end.
+part of facts
+
+fn Solver.use_items(edit self, name: library.Name, use: ItemUse, arguments: [Argument]) {
+  if use is :picks_one {
+    @call_outside(arguments)
+  } else if use is not :copies | :builds_dict | :enumerates | :zips {
+    @escape_arguments(arguments)
+  }
+
+  first = arguments.first_items(1)
+  match use {
+    :copies => @collect(@contents(first))
+    :builds_dict => @build_dict(@contents(arguments))
+    :picks_one => {
+      @give(@contents(first) + [:unknown])
+      candidates = arguments.filter(argument => argument.keyword is none | some("default"))
+      if candidates.size > 1 { @give(@argument_values(candidates)) }
+    }
+    :counts => @give([:endless])
+
+    // It ends at once if it has no items.
+    :cycles => @relay(@contents(first), [:endless])
+    :repeats => @relay(@argument_values(first), if arguments.size == 1 { [:endless] } else { [] })
+    :relays if name.text() == "iter" and arguments.size == 2 => @relay([:unknown], [:endless])
+    :relays => @relay(@contents(arguments), @endless_among(arguments))
+    :maps => @relay([:unknown], @endless_among(arguments))
+    :slices => {
+      has_no_stop = @argument_values(arguments.first_items(3).last_items(1)).has(:nothing)
+      @relay(@contents(first), if has_no_stop { @endless_among(first) } else { [] })
+    }
+
+    // Unpacking one of their pairs gives the items of the arguments.
+    :enumerates => @relay(@argument_values(arguments), @endless_among(arguments))
+    :zips => @relay(@argument_values(arguments), @endless_in_all(arguments))
+  }
+}
+
+// Makes the current node an iterator over the items, which may last as long as any of `endless`.
+fn Solver.relay(edit self, items: [Value], endless: [Value]) {
+  @collect(items)
+  @give(endless)
+}
+
+// Each item may be a key or a value, or a pair of them.
+fn Solver.build_dict(edit self, items: [Value]) {
+  @collect(items)
+  for item in items {
+    if item is :collection(site) { @fill(@watch(:items(site))) }
+  }
+}
+
+table queue_action(method: Str) -> QueueAction? {
+  "put" or "put_nowait" => :puts
+  "get"                 => :gets
+  "get_nowait"          => :gets_at_once
+  _                     => none
+}
+
+fn Solver.call_queue(edit self, site: NodeId, action: QueueAction, arguments: [Argument]) {
+  match action {
+    :puts => @store(:items(site), @argument_values(arguments))
+    :gets => @store(:outcome(@node), @watch(:items(site)))
+    :gets_at_once => @give(@watch(:items(site)))
+  }
+}
+
+// Returns what `enumerate`, `map` or the like passes on of an argument's being endless.
+fn Solver.endless_among(edit self, arguments: [Argument]) -> List<Value> {
+  @endless_in(@argument_values(arguments))
+}
+
+// A `zip` ends with the first of its arguments to end, so a generator among them decides.
+fn Solver.endless_in_all(edit self, arguments: [Argument]) -> List<Value> {
+  var generators = List<Value>(), are_all_endless = not arguments.is_empty()
+  for argument in arguments {
+    endless = @endless_among([argument])
+    if endless.is_empty() { return [] }
+    are_all_endless = are_all_endless and endless.has(:endless)
+    generators.append(endless.filter(value => value is not :endless))
+  }
+
+  if are_all_endless { generators + [:endless] } else { generators }
+}
+
+fn Solver.endless_in(edit self, values: [Value]) -> List<Value> {
+  var endless = List<Value>()
+  for value in values {
+    if value is :endless | :generator(_) { endless.push(value) }
+    if value is :collection(site) { endless.append(@watch(:feeds(site))) }
+  }
+
+  endless
+}
+
+// A generator expression lasts as long as any of its loops.
+fn Solver.relay_endless(edit self, filler: NodeId) {
+  match @program.nodes[filler].shape {
+    :for_loop(header) => {
+      @store(:feeds(@node), @endless_in(@values(header.source)))
+      @relay_endless(header.body)
+    }
+    :block([_, rest]) | :branch(_, rest, _) => @relay_endless(rest)
+    else => {}
+  }
+}
