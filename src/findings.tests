@@ -127,6 +127,23 @@ test "an object is followed through the library's collections and iterators" {
   expect found_with_pump("pumps = [Pump()]|async def task():| {body}") == "blocking 2"
 }
 
+test "a decorator of hers can be a class, an object or a method" {
+  wraps = "(self, f):|  def wrapper(): Pump().pulse(); f()|  return wrapper|"
+  decorator = each(
+    "class Retry:| def __init__(self, f): self.f = f| def __call__(self): Pump().pulse()|@Retry",
+    "class Retry:| def __call__{wraps}@Retry()",
+    "class Bus:| def locked{wraps}bus = Bus()|@bus.locked",
+  )
+
+  expect found_with_pump("{decorator}|def read(): pass|async def task(): read()") == "blocking 2"
+}
+
+test "a function that a method's decorator keeps is found where it's run" {
+  plan = "class Plan:| jobs = []| def add(self, f): self.jobs.append(f); return f|plan = Plan()|"
+  job = "@plan.add|def water(): Pump().pulse()|"
+  expect found_with_pump("{plan}{job}async def task(): plan.jobs[0]()") == "blocking 2"
+}
+
 test "a parameter's annotation says whether its calls block" {
   expect found("import socket\nasync def serve(client: socket.socket): client.recv(1)")
     == "blocking 2"
