@@ -34,6 +34,19 @@ KINDS = {
     "relay": ("async def f_inner():| BODY|def f():| return f_inner()", "await f()"),
     "closure": ("def f():| def inner():|  BODY| return inner", "f()()"),
     "decorated": ("def f_wrap(g):| def wrapper():|  BODY|  g()| return wrapper|@f_wrap|def f():| BODY", "f()"),
+    "decorated by a class": (
+        "class f_wrap:| def __init__(self, g):|  self.g = g| def __call__(self):|  BODY|  self.g()|@f_wrap|def f():| BODY",
+        "f()",
+    ),
+    "decorated by an object": (
+        "class f_wrap:| def __call__(self, g):|  async def wrapper():|   BODY|   if coin: await g()|  return wrapper"
+        "|@f_wrap()|async def f():| BODY",
+        "await f()",
+    ),
+    "decorated by a method": (
+        "class f_plan:| def add(self, g):|  self.job = g|  return g|f = f_plan()|@f.add|def f_job():| BODY",
+        "f.job()",
+    ),
     "method": ("class f_class:| def run(self):|  BODY|f = f_class()", "f.run()"),
     "async method": ("class f:| async def run(self):|  BODY", "await f().run()"),
     "static method": ("class f:| @staticmethod| def run():|  BODY", "f.run()", "f().run()"),
