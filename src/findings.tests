@@ -138,6 +138,12 @@ test "a decorator of hers can be a class, an object or a method" {
   expect found_with_pump("{decorator}|def read(): pass|async def task(): read()") == "blocking 2"
 }
 
+test "a decorator that's used twice on one function still wraps the others" {
+  retry = "def retry(f):| def wrapper(): Pump().pulse(); f()| return wrapper|"
+  reads = "@retry|@retry|def dial(): pass|@retry|def read(): pass|"
+  expect found_with_pump("{retry}{reads}async def task(): read()") == "blocking 2"
+}
+
 test "a function that a method's decorator keeps is found where it's run" {
   plan = "class Plan:| jobs = []| def add(self, f): self.jobs.append(f); return f|plan = Plan()|"
   job = "@plan.add|def water(): Pump().pulse()|"

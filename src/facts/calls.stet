@@ -267,17 +267,25 @@ fn Solver.decorate(edit self, decorator: NodeId, decorated: NodeId) {
     if original is :class(class) { _ = @facts.decorated.add(class) }
   }
 
+  arguments = [Argument { keyword: none, value: decorated }]
   for value in @values(decorator) {
-    if value is :function(function)
-        and @program.scopes[function].parameters.first() is some(first) {
-      @pass_arguments(function, [Argument { keyword: none, value: decorated }], 0)
+    callees = @callees(value)
+    for callee in callees {
+      @pass_arguments(callee.function, arguments, callee.first)
 
       // One that returns its argument mustn't mix up all the functions that it decorates.
-      passed = Set.of(@watch(:variable(function, first.name)))
-      for result in @invoke(function) {
-        if passed.has(result) or result is :unknown { @give(originals) } else { @give([result]) }
+      parameter = @program.scopes[callee.function].parameters.get(callee.first) else continue
+      passed = Set.of(@watch(:variable(callee.function, parameter.name)))
+      for result in @invoke(callee.function) {
+        is_wrapper = result is :function(inner) and @program.scopes[inner].parent == callee.function
+        is_original = result is :unknown or (passed.has(result) and not is_wrapper)
+        if is_original { @give(originals) } else { @give([result]) }
       }
-    } else {
+    }
+
+    if value is :class(class) and not @callees(:instance(class)).is_empty() {
+      @construct(class, arguments)
+    } else if callees.is_empty() {
       @escape(originals)
       @give(originals)
     }
