@@ -150,6 +150,38 @@ test "a function that a method's decorator keeps is found where it's run" {
   expect found_with_pump("{plan}{job}async def task(): plan.jobs[0]()") == "blocking 2"
 }
 
+test "a builtin runs the function that it's given" {
+  body = each(
+    "list(map(lambda pump: pump.pulse(), [Pump()]))",
+    "min([Pump()], key=Pump.pulse)",
+    "pumps = [Pump()]; pumps.sort(key=lambda pump: pump.pulse())",
+  )
+
+  expect found_with_pump("async def task(): {body}") == "blocking 2"
+}
+
+test "a builtin runs her object's own iterator" {
+  bed = "class Bed:| def __iter__(self): return self| def __next__(self): Pump().pulse()|"
+  task = bed + "async def task():| "
+  expect found_with_pump(task + each("list(Bed())", "sum(Bed())", "next(Bed())")) == "blocking 2"
+  expect found_with_pump(task + "for _ in enumerate(Bed()): pass") == "blocking 2, loop 7"
+}
+
+test "a generator runs when it's sent a value or is zipped" {
+  body = each("readings().send(None)", "for _ in zip(readings(), x): await asyncio.sleep(1)")
+  expect found_with_pump("def readings(): Pump().pulse(); yield|async def task():| {body}")
+    == "blocking 2"
+}
+
+test "making an object runs its __new__ and its __post_init__" {
+  bed = each(
+    "class Bed:| def __new__(cls): Pump().pulse(); return super().__new__(cls)",
+    "@dataclass|class Bed:| def __post_init__(self): Pump().pulse()",
+  )
+
+  expect found_with_pump("{bed}|async def task(): Bed()") == "blocking 2"
+}
+
 test "a parameter's annotation says whether its calls block" {
   expect found("import socket\nasync def serve(client: socket.socket): client.recv(1)")
     == "blocking 2"
