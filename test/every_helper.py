@@ -9,6 +9,7 @@ import asyncio
 import builtins
 import collections
 import contextlib
+import dataclasses
 import gc
 import itertools
 import os
@@ -30,6 +31,10 @@ HEADER = "import asyncio, contextlib, itertools, time; from time import sleep as
 # statements, and a YIELDS has yields among them. A use that ends in a colon gets a body too.
 KINDS = {
     "function": ("def f():| BODY", "f()", "[f() for _ in range(few)]", "[f][0]()", "(lambda g: g())(f)"),
+    "function for a builtin": (
+        "def f(item):| BODY| return 0",
+        "list(map(f, [1]))", "list(filter(f, [1]))", "sorted([1], key=f)", "max([1], key=f)", "[1].sort(key=f)",
+    ),
     "coroutine": ("async def f():| BODY", "await f()", "coin and await f()", "[await f() for _ in range(few)]"),
     "relay": ("async def f_inner():| BODY|def f():| return f_inner()", "await f()"),
     "closure": ("def f():| def inner():|  BODY| return inner", "f()()"),
@@ -66,15 +71,20 @@ KINDS = {
         "f().run()",
     ),
     "field": ("class f_part:| def run(self):|  BODY|class f:| def __init__(self):|  self.part = f_part()", "f().part.run()"),
-    "constructor": ("class f:| def __init__(self):|  BODY", "f()"),
+    "constructor": ("class f:| def __init__(self):|  BODY", "f()", "list(map(lambda _: f(), [1]))"),
+    "constructor for a builtin": ("class f:| def __init__(self, item):|  BODY", "list(map(f, [1]))"),
+    "allocator": ("class f:| def __new__(cls):|  BODY|  return object.__new__(cls)", "f()"),
+    "dataclass": ("@dataclass|class f:| def __post_init__(self):|  BODY", "f()"),
     "callable": ("class f:| def __call__(self):|  BODY", "f()()"),
     "property": ("class f:| @property| def x(self):|  BODY| @x.setter| def x(self, value):|  BODY", "f().x", "f().x = 1"),
     "generator": ("def f():| YIELDS", "for _ in f():", "list(f())", "for _ in enumerate(f()):"),
+    "generator for a builtin": ("def f():| YIELDS", "next(f(), 0)", "f().send(None)", "for _ in zip(f(), (1, 2)):", "1 in f()"),
+    "iterable": ("class f:| def __iter__(self):|  YIELDS", "for _ in f():", "list(f())", "any(f())", "for _ in map(str, f()):"),
     "relaying generator": ("def f_inner():| YIELDS|def f():| yield from f_inner()| BODY", "for _ in f():"),
     "async generator": ("async def f():| YIELDS", "async for _ in f():", "[1 async for _ in f()]"),
     "iterator": (
         "class f:| def __iter__(self):|  return self| def __next__(self):|  if coin: raise StopIteration|  BODY",
-        "for _ in f():",
+        "for _ in f():", "next(f(), 0)", "tuple(f())", "for _ in enumerate(f()):",
     ),
     "async iterator": (
         "class f:| def __aiter__(self):|  return self| async def __anext__(self):|  if coin: raise StopAsyncIteration|  BODY",
@@ -235,7 +245,7 @@ class Machine:
         self.spun, self.blocked, self.blockers, self.paused, self.unpaused = set(), set(), set(), set(), set()
         self.modules = {"asyncio": asyncio, "contextlib": contextlib, "itertools": itertools}
         self.modules.update(time=types.SimpleNamespace(sleep=self.block), parts=types.SimpleNamespace())
-        names = dict(vars(builtins), machine=self, risky=self.risky, input=self.block, __import__=self.load)
+        names = dict(vars(builtins), machine=self, risky=self.risky, input=self.block, dataclass=dataclasses.dataclass, __import__=self.load)
         for name, lines in sources.items():
             self.modules[name] = module = types.ModuleType(name)
             module.__builtins__ = names

@@ -63,6 +63,9 @@ HANDS = [
     ("", "", "{'pump': IT}.popitem()[1]"),
     ("", "", "next(iter([]), IT)"),
     ("", "", "max(IT, 0, key=lambda each: each != 0)"),
+    ("", "", "list(map(lambda each: each, [IT]))[0]"),
+    ("class CN:| def __init__(self, it): self.it = it", "", "next(map(CN, [IT])).it"),
+    ("class CN:| def __init__(self, it): self.all = [it]| def __iter__(self): return iter(self.all)", "", "list(CN(IT))[0]"),
     ("", "", "copy.copy(IT)"),
     ("", "", "copy.deepcopy(IT)"),
 ]
@@ -80,6 +83,7 @@ HANDS += [("", run.replace("ALL", each), value.replace("ALL", each)) for each in
 ENDS = [
     ("", "IT.USE()"),
     ("def fN(*all):| for it in all: it.USE()", "fN(IT)"),
+    ("", "sorted([IT], key=lambda it: it.USE())"),
     ("def fN(*jobs): jobs[0]()", "fN(IT.USE)"),
     ("async def fN(it): it.USE()", "asyncio.create_task(fN(IT))"),
     ("", "asyncio.get_event_loop().call_soon(IT.USE)"),
