@@ -34,7 +34,7 @@ pub fn Value.is_number(self) -> Bool { self is :zero | :positive | :number }
 
 pub fn Value.is_number_or_text(self) -> Bool { @is_number() or self is :text(_) }
 
-pub type CollectionAction = adds | extends | takes | copies | pairs | other
+pub type CollectionAction = adds | extends | takes | copies | pairs | sorts | other
 
 pub type QueueAction = puts | gets | gets_at_once
 

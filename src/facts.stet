@@ -145,8 +145,8 @@ fn Solver.evaluate(edit self) {
       @collect(@values(element))
       if kind is :lazy { @relay_endless(filler) }
     }
-    :iterator(source, is_async) => @make_iterator(source, is_async)
-    :next_item(source, is_async) => @give(@items_of(source, is_async))
+    :iterator(source, is_async) => @give(@iterators(@values(source), is_async))
+    :next_item(source, is_async) => @give(@items_in(@values(source), is_async))
     :enter(manager, is_async) => for value in @values(manager) { @enter(value, is_async) }
     :leave(manager, is_async) => for value in @values(manager) { @leave(value, is_async) }
     :yielding(operand) => @yield_values(@values(operand))
@@ -202,6 +202,9 @@ fn Solver.operate(edit self, operator: Operator, operands: [NodeId]) {
 
       // A sum or a slice of collections has their items.
       if value is :collection(_) { @give([value]) }
+
+      // `in` asks a generator for its items.
+      if value is :generator(generator) { _ = @resume(generator, :yielded) }
     }
   }
 }

@@ -41,10 +41,12 @@ pub type ItemUse =
   | copies
   | builds_dict
   | picks_one
+  | consumes
   | counts
   | cycles
   | repeats
   | relays  // returns an iterator that lasts as long as its argument
+  | filters
   | maps
   | slices
   | enumerates
@@ -122,10 +124,12 @@ const catalog: List<(Role, Text)> = [
   (:uses_items(:copies), `collections.deque random.{sample,choices}`),
   (:uses_items(:builds_dict), `builtins.dict collections.OrderedDict`),
   (:uses_items(:picks_one), `builtins.{next,min,max} random.choice`),
+  (:uses_items(:consumes), `builtins.{sum,any,all}`),
   (:uses_items(:counts), `itertools.count`),
   (:uses_items(:cycles), `itertools.cycle`),
   (:uses_items(:repeats), `itertools.repeat`),
-  (:uses_items(:relays), `builtins.{iter,filter} itertools.chain`),
+  (:uses_items(:relays), `builtins.iter itertools.chain`),
+  (:uses_items(:filters), `builtins.filter`),
   (:uses_items(:maps), `builtins.map`),
   (:uses_items(:slices), `itertools.islice`),
   (:uses_items(:enumerates), `builtins.enumerate`),

@@ -19,7 +19,7 @@ import subprocess
 import sys
 import types
 
-PROGRAM_COUNT = 1000
+PROGRAM_COUNT = 2000
 HELPERS_PER_FILE = 2
 RUNS, FUEL = 40, 60
 

@@ -6,6 +6,7 @@ table collection_action(method: Str) -> CollectionAction {
   "extend" or "extendleft" or "update"      => :extends
   "pop" or "popleft" or "get"               => :takes
   "values" or "keys" or "copy" or "popitem" => :copies
+  "sort"                                    => :sorts
   "items"                                   => :pairs
   _                                         => :other
 }
@@ -58,7 +59,7 @@ fn Solver.call_collection(
   action: CollectionAction,
   arguments: [Argument],
 ) {
-  @add_effect(if action is :takes | :other { :may_raise } else { :carries_on })
+  @add_effect(if action is :takes | :sorts | :other { :may_raise } else { :carries_on })
   match action {
     :adds => {
       if arguments.last() is some(last) { @store(:items(site), @values(last.value)) }
@@ -71,6 +72,7 @@ fn Solver.call_collection(
     }
     :copies => @collect(@watch(:items(site)))
     :pairs => @collect([:collection(site)])
+    :sorts => @call_key(arguments, @watch(:items(site)))
     :other => @give([:unknown])
   }
 }
@@ -79,8 +81,9 @@ fn Solver.call_collection(
 fn Solver.contents(edit self, arguments: [Argument]) -> List<Value> {
   var items = List<Value>()
   for argument in arguments {
+    values = @values(argument.value)
     is_item = argument.keyword is not none
-    items.append(if is_item { @values(argument.value) } else { @items_of(argument.value, false) })
+    items.append(if is_item { values } else { @items_in(@iterators(values, false), false) })
   }
 
   items
@@ -92,23 +95,27 @@ fn Solver.give_item_or_none(edit self, site: NodeId) {
   if not items.is_empty() { @give(items + [:nothing]) }
 }
 
-fn Solver.make_iterator(edit self, source: NodeId, is_async: Bool) {
-  for value in @values(source) {
+// Only an object of hers has an iterator that isn't the value itself.
+fn Solver.iterators(edit self, values: [Value], is_async: Bool) -> List<Value> {
+  var iterators = List<Value>()
+  for value in values {
     :instance(class) = value else {
-      @give([value])
+      iterators.push(value)
       continue
     }
 
     for method in @class_member(class, if is_async { "__aiter__" } else { "__iter__" }, value) {
-      if method is :method(function) { @give(@invoke(function)) } else { @give([:unknown]) }
+      iterators.append(if method is :method(function) { @invoke(function) } else { [:unknown] })
     }
   }
+
+  iterators
 }
 
-// Returns the items of the node's values, and adds what getting one may do.
-fn Solver.items_of(edit self, source: NodeId, is_async: Bool) -> List<Value> {
+// Returns the iterators' items, and adds what getting one may do.
+fn Solver.items_in(edit self, iterators: [Value], is_async: Bool) -> List<Value> {
   var items = List<Value>()
-  for value in @values(source) {
+  for value in iterators {
     match value {
       :nothing => {}
       :collection(_) | :range(_) | :text(_) | :endless => {

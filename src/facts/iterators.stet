@@ -2,7 +2,7 @@
 part of facts
 
 fn Solver.use_items(edit self, name: library.Name, use: ItemUse, arguments: [Argument]) {
-  if use is :picks_one {
+  if use is :picks_one | :consumes {
     @call_outside(arguments)
   } else if use is not :copies | :builds_dict | :enumerates | :zips {
     @escape_arguments(arguments)
@@ -10,12 +10,22 @@ fn Solver.use_items(edit self, name: library.Name, use: ItemUse, arguments: [Arg
 
   first = arguments.first_items(1)
   match use {
-    :copies => @collect(@contents(first))
+    :copies => {
+      items = @contents(first)
+      @call_key(arguments, items)
+      @collect(items)
+    }
     :builds_dict => @build_dict(@contents(arguments))
     :picks_one => {
-      @give(@contents(first) + [:unknown])
-      candidates = arguments.filter(argument => argument.keyword is none | some("default"))
-      if candidates.size > 1 { @give(@argument_values(candidates)) }
+      others = arguments.filter(argument => argument.keyword is none | some("default"))
+      var candidates = @contents(first) + @items_in(@argument_values(first), false)
+      if others.size > 1 { candidates.append(@argument_values(others)) }
+      @call_key(arguments, candidates)
+      @give(candidates + [:unknown])
+    }
+    :consumes => {
+      _ = @contents(first)
+      @give([:unknown])
     }
     :counts => @give([:endless])
 
@@ -24,15 +34,23 @@ fn Solver.use_items(edit self, name: library.Name, use: ItemUse, arguments: [Arg
     :repeats => @relay(@argument_values(first), if arguments.size == 1 { [:endless] } else { [] })
     :relays if name.text() == "iter" and arguments.size == 2 => @relay([:unknown], [:endless])
     :relays => @relay(@contents(arguments), @endless_among(arguments))
-    :maps => @relay([:unknown], @endless_among(arguments))
+    :filters | :maps => {
+      iterables = arguments[first.size..]
+      items = @contents(iterables)
+      results = @call_with(@argument_values(first), items)
+      @relay(if use is :maps { results } else { items }, @endless_among(iterables))
+    }
     :slices => {
       has_no_stop = @argument_values(arguments.first_items(3).last_items(1)).has(:nothing)
       @relay(@contents(first), if has_no_stop { @endless_among(first) } else { [] })
     }
 
     // Unpacking one of their pairs gives the items of the arguments.
-    :enumerates => @relay(@argument_values(arguments), @endless_among(arguments))
-    :zips => @relay(@argument_values(arguments), @endless_in_all(arguments))
+    :enumerates | :zips => {
+      _ = @contents(arguments)
+      endless = if use is :zips { @endless_in_all(arguments) } else { @endless_among(first) }
+      @relay(@argument_values(arguments), endless)
+    }
   }
 }
 
@@ -40,6 +58,38 @@ fn Solver.use_items(edit self, name: library.Name, use: ItemUse, arguments: [Arg
 fn Solver.relay(edit self, items: [Value], endless: [Value]) {
   @collect(items)
   @give(endless)
+}
+
+fn Solver.call_key(edit self, arguments: [Argument], items: [Value]) {
+  keys = @argument_values(arguments.filter(argument => argument.keyword is some("key")))
+  _ = @call_with(keys, items)
+}
+
+// Makes the calls that a builtin does, of any of the callables with any of the items. Returns their
+// results.
+fn Solver.call_with(edit self, callables: [Value], items: [Value]) -> List<Value> {
+  var results = List<Value>()
+  for callable in callables {
+    if callable is :class(class) {
+      for maker in @makers(class) {
+        @pass_anywhere(maker, items)
+        _ = @run(maker.function)
+      }
+
+      results.push(:instance(class))
+      continue
+    }
+
+    if callable is :library(name) and name.role() is some(:blocks) { @add_effect(:blocks(name)) }
+    callees = @callees(callable)
+    if callees.is_empty() { results.push(:unknown) }
+    for callee in callees {
+      @pass_anywhere(callee, items)
+      results.append(@invoke(callee.function))
+    }
+  }
+
+  results
 }
 
 // Each item may be a key or a value, or a pair of them.
@@ -67,26 +117,26 @@ fn Solver.call_queue(edit self, site: NodeId, action: QueueAction, arguments: [A
 
 // Returns what `enumerate`, `map` or the like passes on of an argument's being endless.
 fn Solver.endless_among(edit self, arguments: [Argument]) -> List<Value> {
-  @endless_in(@argument_values(arguments))
+  @endless_in(@iterators(@argument_values(arguments), false))
 }
 
-// A `zip` ends with the first of its arguments to end, so a generator among them decides.
+// A `zip` ends with the first of its arguments to end, so an iterator of hers among them decides.
 fn Solver.endless_in_all(edit self, arguments: [Argument]) -> List<Value> {
-  var generators = List<Value>(), are_all_endless = not arguments.is_empty()
+  var own = List<Value>(), are_all_endless = not arguments.is_empty()
   for argument in arguments {
     endless = @endless_among([argument])
     if endless.is_empty() { return [] }
     are_all_endless = are_all_endless and endless.has(:endless)
-    generators.append(endless.filter(value => value is not :endless))
+    own.append(endless.filter(value => value is not :endless))
   }
 
-  if are_all_endless { generators + [:endless] } else { generators }
+  if are_all_endless { own + [:endless] } else { own }
 }
 
 fn Solver.endless_in(edit self, values: [Value]) -> List<Value> {
   var endless = List<Value>()
   for value in values {
-    if value is :endless | :generator(_) { endless.push(value) }
+    if value is :endless | :generator(_) | :instance(_) { endless.push(value) }
     if value is :collection(site) { endless.append(@watch(:feeds(site))) }
   }
 

@@ -89,6 +89,10 @@ fn Solver.member(edit self, owner: Value, name: Str) -> List<Value> {
       // Reading a sensor's property can raise.
       @add_effect(:may_raise)
       if name is "send" | "throw" | "close" | "cancel" | "__await__" { @mark_started(owner) }
+      if owner is :generator(generator) and name is "send" | "throw" | "close" | "__next__" {
+        _ = @resume(generator, :yielded)
+      }
+
       [:unknown]
     }
   }

@@ -148,17 +148,30 @@ fn Solver.set_field(edit self, class: ScopeId, name: Str, values: [Value]) {
   }
 }
 
-fn Solver.construct(edit self, class: ScopeId, arguments: [Argument]) {
-  @give([:instance(class)])
-  initializers = @class_member(class, "__init__", :instance(class))
-  for initializer in initializers {
-    if initializer is :method(function) {
-      @pass_arguments(function, arguments, 1)
-      _ = @run(function)
-    } else {
-      @call_outside(arguments)
+// Returns the functions of hers that are run as an object of the class is made.
+fn Solver.makers(edit self, class: ScopeId) -> List<Callee> {
+  var makers = List<Callee>()
+  for name in ["__new__", "__init__", "__post_init__"] {
+    receiver = if name == "__new__" { Value.class(class) } else { :instance(class) }
+    for member in @look_up([:class(class)], name) {
+      :function(function) = member else continue
+      _ = @method(function, receiver)
+      makers.push(Callee { function, first: 1 })
     }
   }
+
+  makers
+}
+
+fn Solver.construct(edit self, class: ScopeId, arguments: [Argument]) {
+  @give([:instance(class)])
+  for maker in @makers(class) {
+    @pass_arguments(maker.function, arguments, maker.first)
+    _ = @run(maker.function)
+  }
+
+  initializers = @class_member(class, "__init__", :instance(class))
+  if initializers.any(each => each is not :method(_)) { @call_outside(arguments) }
 
   // A dataclass keeps its arguments in a way that isn't followed.
   if not @variables.is_bound_in(class, "__init__") and @program.scopes[class].bases.is_empty() {
