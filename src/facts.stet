@@ -152,7 +152,7 @@ fn Solver.evaluate(edit self) {
     :yielding(operand) => @yield_values(@values(operand))
     :operation(operator, operands) => @operate(operator, operands)
     :negation(_) => @give([:number])
-    :call(callee, arguments) => for value in @values(callee) { @call(value, arguments) }
+    :call(callee, arguments) => @call_any(@values(callee), arguments)
     :decorate(decorator, decorated) => @decorate(decorator, decorated)
     :awaiting(operand) => @await_values(operand)
     :define(defined) if @program.scopes[defined].kind is :class_body => @define_class(defined)

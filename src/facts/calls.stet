@@ -37,6 +37,19 @@ fn Solver.pass(edit self, function: ScopeId, position: Size, values: [Value]) {
   if values.has(:unknown) { @store(place, @assume_argument(function, position)) }
 }
 
+fn Solver.call_any(edit self, callees: [Value], arguments: [Argument]) {
+  for callee in callees { @call(callee, arguments) }
+
+  // A name may stand for hundreds of collections, so what extends them is only worked out once.
+  extended = callees.filter_map(callee => {
+    if callee is :collection_method(site, :extends) { some(site) } else { none }
+  })
+
+  if extended.is_empty() { return }
+  items = @contents(arguments)
+  for site in extended { @store(:items(site), items) }
+}
+
 fn Solver.call(edit self, callee: Value, arguments: [Argument]) {
   match callee {
     :function(function) | :method(function) => {

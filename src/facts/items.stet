@@ -65,7 +65,7 @@ fn Solver.call_collection(
       if arguments.last() is some(last) { @store(:items(site), @values(last.value)) }
       @give_item_or_none(site)
     }
-    :extends => @store(:items(site), @contents(arguments))
+    :extends => {}  // See `call_any`.
     :takes => {
       if arguments.size == 1 { @give_item_or_none(site) } else { @give(@watch(:items(site))) }
       if arguments is [_, default] { @give(@values(default.value)) }
@@ -77,16 +77,16 @@ fn Solver.call_collection(
   }
 }
 
-// Returns the items that a call such as `update(others, basil=pump)` is given.
+// Returns the items that a call such as `update(others, basil=pump)` is given, each once.
 fn Solver.contents(edit self, arguments: [Argument]) -> List<Value> {
-  var items = List<Value>()
+  var items = Set<Value>()
   for argument in arguments {
     values = @values(argument.value)
     is_item = argument.keyword is not none
-    items.append(if is_item { values } else { @items_in(@iterators(values, false), false) })
+    items.extend(if is_item { values } else { @items_in(@iterators(values, false), false) })
   }
 
-  items
+  items.keys()
 }
 
 // If no item is ever found, the node is left without values, and so becomes unknown.
