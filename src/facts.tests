@@ -92,6 +92,27 @@ test "a function is followed into another file" {
   expect marked_effects(program) == "runs line 3"
 }
 
+test "a file of hers is looked into, even if it has a library's name" {
+  (file, source) = each(
+    ("drivers/wifi.py", "import wifi\nwifi.connect()  # ?"),
+    ("drivers/wifi.py", "from wifi import *\nconnect()  # ?"),
+    ("network/link.py", "from network import link\nlink.connect()  # ?"),
+    ("network/link.py", "from network.link import connect\nconnect()  # ?"),
+  )
+
+  var program = Program.new()
+  program.add_file("main.py", source)
+  program.add_file(file, "def connect(): pass")
+  expect marked_effects(program) == "runs line 1"
+}
+
+test "the library's own calls are still known beside such a file" {
+  var program = Program.new()
+  program.add_file("main.py", "from umqtt import simple\nsimple.MQTTClient().wait_msg()  # ?")
+  program.add_file("lib/umqtt/simple.py", "class MQTTClient:\n  def wait_msg(self): pass")
+  expect marked_effects(program) == "umqtt.simple.MQTTClient().wait_msg"
+}
+
 const pump = """
   class Pump:
     def __init__(self, nap=time.sleep): self.nap = nap

@@ -45,6 +45,12 @@ for name, spoil in spoilers.items():
 (folder_with("linked", "import pump") / "lib").symlink_to("../traps")
 assert "Imported, but not checked: pump." in check("linked").stdout
 
+# A link to a file is a module of its own, even if the file was read under another name.
+aliased = folder_with("aliased", "import pump\nasync def water(): pump.pulse()")
+(aliased / "old_pump.py").write_text("def pulse(): input()")
+(aliased / "pump.py").symlink_to("old_pump.py")
+assert "/pump.py:1: blocking: input" in check("aliased").stdout
+
 if os.path.exists("/dev/full"):
     with open("/dev/full", "w") as full:
         assert check(folder_with("unprinted", ""), stdout=full).returncode == 2
