@@ -1,0 +1,62 @@
+#!/usr/bin/env python3
+"""Tries a module with a blocking call under each name, in each place and by each kind of import.
+
+Wherever Python can import the module, the call has to be reported.
+"""
+import itertools
+import os
+import subprocess
+import sys
+from concurrent.futures import ThreadPoolExecutor
+from pathlib import Path
+
+# All but the first are also libraries on a board.
+NAMES = ["pump", "wifi", "network", "alarm"]
+
+# Each has the files, of which the first has the call, and the folder that she adds to Python's path.
+PLACES = [
+    ("NAME.py", "."),
+    ("NAME.py __init__.py", "."),
+    ("NAME/__init__.py", "."),
+    ("NAME/link.py", "."),
+    ("NAME/link.py NAME/__init__.py __init__.py", "."),
+    ("lib/NAME.py", "lib"),
+    ("lib/NAME/link.py", "lib"),
+    ("drivers/NAME.py", "drivers"),
+    ("drivers/NAME/link.py", "drivers"),
+]
+IMPORTS = [
+    "import NAME; connect = NAME.connect",
+    "from NAME import connect",
+    "from NAME import *",
+    "import NAME.link; connect = NAME.link.connect",
+    "import NAME.link as link; connect = link.connect",
+    "from NAME import link; connect = link.connect",
+    "from NAME.link import *",
+]
+
+
+def judge(number, case):
+    """Returns whether the call is reported, or None if Python can't import it."""
+    name, (files, path), line = case
+    folder, files = Path(str(number)), files.replace("NAME", name).split()
+    sources = dict.fromkeys(files, "") | {
+        files[0]: "def connect(): input()",
+        "main.py": f"import sys; sys.path.append({path!r})\n{line.replace('NAME', name)}\nconnect\nasync def task(): connect()",
+    }
+    for file, source in sources.items():
+        (folder / file).parent.mkdir(parents=True, exist_ok=True)
+        (folder / file).write_text(source)
+
+    if subprocess.run([sys.executable, "-BS", "main.py"], cwd=folder, capture_output=True).returncode:
+        return None
+    result = subprocess.run([os.environ["PROGRAM"], "."], cwd=folder, capture_output=True, text=True)
+    return f"./{files[0]}:1: blocking: input" in result.stdout and "not checked" not in result.stdout
+
+
+cases = list(itertools.product(NAMES, PLACES, IMPORTS))
+with ThreadPoolExecutor(4) as pool:
+    verdicts = list(pool.map(judge, itertools.count(), cases))
+missed = [str(case) for case, verdict in zip(cases, verdicts) if verdict is False]
+assert not missed, "\n".join([*missed[:10], f"{len(missed)} of {len(cases) - verdicts.count(None)} layouts were misjudged"])
+assert verdicts.count(True) > 100, "too few layouts were tried"
