@@ -52,25 +52,44 @@ pub fn Modules.above(self, importer: ScopeId, dots: Size) -> ModuleId? {
   folder
 }
 
-// Finds the first name of an absolute import. The real search path isn't known, so this tries the
-// importer's folder and those above it, each with its lib/, and then any other folder.
+// Finds the first name of an absolute import, unless that's a library's.
 pub fn Modules.find(self, importer: ScopeId, name: Str) -> ModuleId? {
-  // A board may keep a copy of asyncio in lib/, but the catalog knows better what it does.
-  known = library.find_module(name)
-  if known?.text() is some("asyncio" | "time") { return none }
+  if is_always_library(name) { return none }
+  nearby = @nearby(importer, name)
+  if library.find_module(name) is none { return nearby.first() else @anywhere(name) }
 
-  var next: ModuleId? = @folders[importer]
+  // Neither a package's own file nor a bare folder hides a library.
+  nearby.first_where(found => {
+    @scope(found) is not none and not (@all[found].parent is some(folder) and @is_package(folder))
+  })
+}
+
+// Finds another module of hers that has the library's name, and may be what she meant by it.
+pub fn Modules.namesake(self, importer: ScopeId, known: library.Name) -> ModuleId? {
+  name = known.text()
+  if is_always_library(name) or name.contains(".") { return none }
+  @nearby(importer, name).first_where(found => @scope(found) != importer) else @anywhere(name)
+}
+
+// A board may keep a copy of asyncio in lib/, but the catalog knows better what it does.
+fn is_always_library(name: Str) -> Bool {
+  library.find_module(name)?.text() is some("asyncio" | "time")
+}
+
+// The real search path isn't known, so this tries the importer's folder and those above it, each
+// with its lib/. The nearest comes first.
+fn Modules.nearby(self, importer: ScopeId, name: Str) -> List<ModuleId> {
+  var nearby = List<ModuleId>(), next: ModuleId? = @folders[importer]
   while next is some(folder) {
     in_lib = if @child(folder, "lib") is some(lib) { @child(lib, name) } else { none }
-    if (@child(folder, name) else in_lib) is some(found) {
-      // Neither a package's own file nor a bare folder hides a library.
-      if known is none or (not @is_package(folder) and @scope(found) is not none) { return found }
-    }
-
+    if (@child(folder, name) else in_lib) is some(found) { nearby.push(found) }
     next = @all[folder].parent
   }
 
-  if known is not none { return none }
+  nearby
+}
+
+fn Modules.anywhere(self, name: Str) -> ModuleId? {
   for id, module in @all {
     if not @is_package(id) and module.children.get(name) is some(found) { return found }
   }

@@ -18,4 +18,5 @@ test "a file can stand in for a library, but not for asyncio or from inside a pa
   expect found(["main.py", "dht.py"], "dht") == "dht.py"
   expect found(["main.py", "lib/asyncio/__init__.py"], "asyncio") is none
   expect found(["net/__init__.py", "net/socket.py"], "socket") is none
+  expect found(["net/__init__.py", "net/wifi.py", "wifi.py"], "wifi") == "wifi.py"
 }

@@ -15,7 +15,7 @@ pub fn load(operands: [cli.File]) -> Sources {
       and Parser.parse never failed
   }
 
-  var sources = Sources { program: Program.new(), failures: [] }, seen = Set<(Int, Int)>()
+  var sources = Sources { program: Program.new(), failures: [] }, seen = Set<Identity>()
   for operand in operands {
     files = python_files(operand) catch e {
       sources.failures.push("{e.unquoted()}")
@@ -55,8 +55,15 @@ fn python_files(operand: cli.File) -> List<(Text, Path)> {
 // That covers .git and .venv, and the ._main.py files that a Mac leaves on a board's drive.
 fn is_hidden(relative: Str) -> Bool { relative.starts_with(".") or relative.contains("/.") }
 
-// `seen` has the device and inode of each file, since operands may overlap.
-fn add_once(edit program: Program, edit seen: Set<(Int, Int)>, name: Str, path: Path) {
-  if io.stat(path) is some(stat) and not seen.add((stat.device, stat.inode)) { return }
+// Operands may overlap. But a link that gives a file another name makes another module of it.
+data Identity { device: Int, inode: Int, file_name: Text }
+
+fn add_once(edit program: Program, edit seen: Set<Identity>, name: Str, path: Path) {
+  file_name = name.split('/').last() else name
+  if io.stat(path) is some(stat)
+      and not seen.add(Identity { device: stat.device, inode: stat.inode, file_name }) {
+    return
+  }
+
   program.add_file(name, io.read(path))
 }

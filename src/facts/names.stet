@@ -18,7 +18,13 @@ fn Solver.read_global(edit self, module: ScopeId, name: Str) -> List<Value> {
     done += 1
     values.append(@watch(:variable(scope, name)))
     for source in @watch(:star_imports(scope)) {
-      if source is :module(id) and @modules.scope(id) is some(other) { modules.push_unique(other) }
+      own = match source {
+        :module(id) => some(id)
+        :library(known) => @modules.namesake(scope, known)
+        else => none
+      }
+
+      if own is some(id) and @modules.scope(id) is some(other) { modules.push_unique(other) }
       if source is :library(known) and known.member(name) is some(found) {
         values.push(:library(found))
       }
@@ -36,7 +42,7 @@ fn Solver.import_module(edit self, dots: Size, path: [Text]) {
   } else if @modules.find(importer, path[0]) is some(top) {
     @submodule(top, path[1..])
   } else {
-    library_module(path)
+    @library_module(importer, path)
   }
 
   if module is :unknown {
@@ -46,10 +52,24 @@ fn Solver.import_module(edit self, dots: Size, path: [Text]) {
   @give([module])
 }
 
-fn library_module(path: [Text]) -> Value {
-  var known = library.find_module(path[0])
-  for name in path[1..] { known = known?.member(name) }
-  library_value(known)
+fn Solver.library_module(self, importer: ScopeId, path: [Text]) -> Value {
+  top = library.find_module(path[0]) else return :unknown
+  var known = top
+  for name in path[1..] {
+    known = known.member(name) else return @submodule(@modules.namesake(importer, top), path[1..])
+  }
+
+  :library(known)
+}
+
+// A name that the catalog doesn't have may be in a module of hers that's named like the library.
+fn Solver.library_member(edit self, known: library.Name, name: Str) -> List<Value> {
+  if known.member(name) is some(found) { return [:library(found)] }
+  own = @modules.namesake(@program.file_of(@scope()).module, known) else return [:unknown]
+  is_hers = @modules.child(own, name) is not none
+    or (@modules.scope(own) is some(scope) and @variables.is_bound_in(scope, name))
+  values = @member(:module(own), name)
+  if is_hers { values } else { values + [:unknown] }
 }
 
 fn Solver.submodule(self, top: ModuleId?, path: [Text]) -> Value {
@@ -81,7 +101,7 @@ fn Solver.member(edit self, owner: Value, name: Str) -> List<Value> {
       []
     }
     :parents(method) => @inherited_member(method, name)
-    :library(known) => [library_value(known.member(name))]
+    :library(known) => @library_member(known, name)
 
     // A variable often starts as None, and is given its object before it's used.
     :nothing => []
