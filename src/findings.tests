@@ -312,6 +312,25 @@ test "the event loop doesn't await what a callback returns" {
   expect found_in_task(schedule + "lambda job: asyncio.create_task(job()), water)") == ""
 }
 
+test "a library call that wants something else doesn't start a coroutine" {
+  body = each(
+    "await asyncio.sleep(water())",
+    "asyncio.get_event_loop().call_later(5, water())",
+    "await asyncio.to_thread(water())",
+    "await asyncio.start_server(water(), '', 80)",
+  )
+
+  expect found_in_task(body) == "unstarted 4"
+  expect found_in_task("time.sleep(water())") == "blocking 4, unstarted 4"
+}
+
+test "a thread doesn't await an async function, but needs no await to start" {
+  run = "asyncio.get_event_loop().run_in_executor(None, "
+  expect found_in_task("await " + each("asyncio.to_thread(", run) + "water)") == "async callback 4"
+  expect found_in_task(run + "ignore, 1)") == ""
+  expect found_in_task("await asyncio.to_thread(asyncio.run, water())") == ""
+}
+
 test "a task needs an event loop that runs" {
   start = "async def water(): pass\nloop = asyncio.get_event_loop()\ndef start(): loop.create_task(water())\n"
   expect found(start + "start()") == "no loop 3"
