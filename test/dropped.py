@@ -12,6 +12,7 @@ import random
 import re
 import subprocess
 import warnings
+from concurrent.futures import ThreadPoolExecutor
 
 PROGRAM_COUNT = 300
 TRIPS_PER_PROGRAM = 6
@@ -97,6 +98,14 @@ ENDS = [
     ("def fN(*parts): print(*parts)", "fN('soil:', IT)"),
     ("def fN(**fields): pass", "fN(soil=IT)"),
     ("async def fN(job): await job", "fN(IT)"),
+    ("", "try: await asyncio.sleep(IT)|except TypeError: pass"),
+    ("", "try: await asyncio.to_thread(IT)|except TypeError: pass"),
+    ("", "try: await asyncio.get_event_loop().run_in_executor(None, IT)|except TypeError: pass"),
+    ("", "asyncio.get_event_loop().call_later(0, IT)"),
+    ("async def fN(job): await job", "await asyncio.to_thread(fN, IT)"),
+    ("async def fN(job): await job", "await asyncio.get_event_loop().run_in_executor(None, fN, IT)"),
+    ("", "await asyncio.to_thread(asyncio.run, IT)"),
+    ("", "await IT|asyncio.get_event_loop().run_in_executor(None, int)"),
 ]
 
 
@@ -108,6 +117,14 @@ def write_trip(rng, number):
         definitions += filter(None, defined.split("|"))
         statements += filter(None, run.split("|"))
     return "\n".join([*definitions, f"async def trip{number}():", *(" " + line for line in statements), ""])
+
+
+class PromptExecutor(ThreadPoolExecutor):
+    """Waits for each job's thread to end, so that it doesn't hold a coroutine beyond its trip."""
+
+    def submit(self, *job):
+        with ThreadPoolExecutor(1) as pool:
+            return pool.submit(*job)
 
 
 async def run_and_settle(trip):
@@ -140,6 +157,8 @@ def main():
 
     gc.freeze()
     loop, complaints, dropped_count = asyncio.new_event_loop(), [], 0
+    loop.set_default_executor(PromptExecutor())
+    loop.set_exception_handler(lambda *_: None)
     for file, trips in programs.items():
         end = SHARED.count("\n")
         complaints += [f"{file}:{line} is blamed for what its caller does" for line in range(end + 1) if (file, line) in reported]
