@@ -47,7 +47,7 @@ pub type Facts {
   to_await: Set<NodeId> = Set(),
   to_start: Set<NodeId> = Set(),
 
-  to_call: Set<NodeId> = Set(),  // the expressions that the event loop is given as callbacks
+  to_call: Map<NodeId, Caller> = Map(),  // the expressions that ought to be plain functions
 
   pub readonly decorated: Set<ScopeId> = Set(),    // classes
   pub readonly managers: Set<ScopeId> = Set(),     // the generators that a `with` uses
@@ -227,6 +227,11 @@ fn Solver.escape(edit self, values: [Value]) {
       @store(:escaped(:function(function)), [:unknown])
     }
   }
+}
+
+// Does the same for a library call that never awaits a coroutine that it's given.
+fn Solver.lend(edit self, values: [Value]) {
+  @escape(values.filter(value => site_of(value) is none))
 }
 
 fn Solver.has_escaped(edit self, value: Value) -> Bool { not @watch(:escaped(value)).is_empty() }

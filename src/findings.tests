@@ -15,7 +15,7 @@ fn found(source: Str) -> Text {
           :wait => "unawaited"
           :uncalled(_) => "uncalled"
           :plain_result => "plain"
-          :async_callback(_) => "async callback"
+          :async_callback(_, _) => "async callback"
         }
         :no_event_loop => "no loop"
         :cut_off_by_main(_) => "cut off"
@@ -328,6 +328,8 @@ test "a thread doesn't await an async function, but needs no await to start" {
   run = "asyncio.get_event_loop().run_in_executor(None, "
   expect found_in_task("await " + each("asyncio.to_thread(", run) + "water)") == "async callback 4"
   expect found_in_task(run + "ignore, 1)") == ""
+  expect found_in_task("f = water if x else ignore; await (f() if x else asyncio.to_thread(f))")
+    == ""
   expect found_in_task("await asyncio.to_thread(asyncio.run, water())") == ""
 }
 

@@ -17,7 +17,8 @@ pub type Role =
   | may_pause(Doubt)  // returns a wait that may not
   | limits_wait       // returns a wait that's only as sure to pause as its argument
   | gathers
-  | runs_in_thread
+  | waits_for_thread  // returns a wait that starts a thread
+  | starts_thread     // returns a wait for one that it has started
   | starts_task
   | runs_main  // runs the event loop until its argument ends
   | runs_forever
@@ -79,8 +80,9 @@ const catalog: List<(Role, Text)> = [
   (:blocks, `os.{system,wait,waitpid} subprocess.{run,call,check_call,check_output}`),
   (:blocks, `subprocess.Popen().{wait,communicate} threading.{Thread().join,Event().wait}`),
   (:blocks, `serial.Serial().{read,readline,read_until}`),
-  (:pauses, `asyncio.{sleep,sleep_ms,to_thread}`),
-  (:runs_in_thread, `asyncio.Loop().run_in_executor`),
+  (:pauses, `asyncio.{sleep,sleep_ms}`),
+  (:waits_for_thread, `asyncio.to_thread`),
+  (:starts_thread, `asyncio.Loop().run_in_executor`),
   (:may_pause(:event_set), `asyncio.{Event,ThreadSafeFlag}().wait`),
   (
     :may_pause(:lock_free),

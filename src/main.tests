@@ -174,6 +174,7 @@ test "each way of not starting a coroutine has its own words, and only a note pa
       ("asyncio.create_task(water)", 1, "never started: water is named here, but isn't called"),
       ("asyncio.create_task(stop())", 1, "never started: a plain function is called here"),
       ("loop.call_later(5, water)", 1, "never started: water is async, and the event loop doesn't"),
+      ("await asyncio.to_thread(water)", 1, "never started: water is async, and a thread doesn't"),
       ("screen.show(water())", 0, "note: this isn't awaited here"),
     )
 

@@ -108,7 +108,9 @@ fn describe_abandoned(analysis: Analysis, what: Abandoned) -> Text {
     :wait => "never awaited: this wait does nothing without `await`"
     :uncalled(function) =>
       "never started: {analysis.program.name_of(function)} is named here, but isn't called"
-    :async_callback(function) => "never started: {analysis.program.name_of(function)} is async, and the event loop doesn't await a callback"
+    :async_callback(function, :event_loop) => "never started: {analysis.program.name_of(function)} is async, and the event loop doesn't await a callback"
+    :async_callback(function, :thread) =>
+      "never started: {analysis.program.name_of(function)} is async, and a thread doesn't await it"
     :plain_result =>
       "never started: a plain function is called here, so there's no coroutine to start"
   }

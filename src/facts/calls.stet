@@ -190,13 +190,19 @@ fn Solver.call_library(edit self, name: library.Name, arguments: [Argument]) {
   match role {
     :harmless | :measures | :describes | :converts | :returns_argument | :limits_wait => {}
     :makes_range => {}
+    :blocks | :pauses | :opens | :may_pause(:unseen) => @lend(@argument_values(arguments))
     :schedules_callback => @hand_to_loop(name, arguments)
+    :waits_for_thread => @hand_to_thread(0, arguments)
+    :starts_thread => {
+      @hand_to_thread(1, arguments)
+      _ = @facts.started.add(@node)
+    }
     :uses_items(use) => return @use_items(name, use, arguments)
     else => @escape_arguments(arguments)
   }
 
   @expect_coroutines(role, arguments)
-  if role is :gathers | :runs_in_thread { _ = @futures.add(@node) }
+  if role is :gathers | :starts_thread { _ = @futures.add(@node) }
   if role is :schedules_callback { @schedule(arguments) }
   if role is :starts_task {
     for value in @first_argument(arguments) { @store(:outcome(@node), @outcome_of(value)) }
@@ -209,7 +215,7 @@ fn Solver.call_library(edit self, name: library.Name, arguments: [Argument]) {
   }
 
   @give(match role {
-    :pauses | :runs_in_thread => [:wait(@node, none)]
+    :pauses | :waits_for_thread | :starts_thread => [:wait(@node, none)]
     :may_pause(doubt) => [:wait(@node, doubt)]
 
     // Since Python 3.12, `wait_for` runs its argument in the same task, and adds no pause.
@@ -243,13 +249,25 @@ fn Solver.hand_to_loop(edit self, name: library.Name, arguments: [Argument]) {
 
   @escape(others)
   some(Argument { keyword: none, value: callback }) = arguments.get(position) else return
-  _ = @facts.to_call.add(callback)
+  @facts.to_call[callback] = :event_loop
   for value in @values(callback) {
     callees = @callees(value)
-    if callees.is_empty() { @escape([value]) }
+    if callees.is_empty() { @lend([value]) }
     for callee in callees {
       _ = @facts.called.add(callee.function)
       @pass_anywhere(callee, others)
+    }
+  }
+}
+
+// `position` is that of the function, which gets the other arguments.
+fn Solver.hand_to_thread(edit self, position: Size, arguments: [Argument]) {
+  for at, argument in arguments {
+    if at == position and argument.keyword is none {
+      @facts.to_call[argument.value] = :thread
+      @lend(@values(argument.value))
+    } else {
+      @escape(@values(argument.value))
     }
   }
 }

@@ -4,10 +4,12 @@ part of facts
 pub type Abandoned =
   | coroutine(function: ScopeId)
   | wait
-  | passed_out                         // as in `screen.show(read())`, which may or may not await it
-  | uncalled(function: ScopeId)        // as in `create_task(water)`
-  | plain_result                       // as in `create_task(water())`, where water isn't async
-  | async_callback(function: ScopeId)  // as in `loop.call_later(5, water)`
+  | passed_out  // as in `screen.show(read())`, which may or may not await it
+  | uncalled(function: ScopeId)  // as in `create_task(water)`
+  | plain_result  // as in `create_task(water())`, where water isn't async
+  | async_callback(function: ScopeId, caller: Caller)  // as in `loop.call_later(5, water)`
+
+pub type Caller = event_loop | thread
 
 // Says why the node's value never runs, if it was meant to.
 pub fn Facts.abandoned(self, program: Program, node: NodeId) -> Abandoned? {
@@ -26,10 +28,15 @@ pub fn Facts.abandoned(self, program: Program, node: NodeId) -> Abandoned? {
     }
   }
 
-  if @to_call.has(node) {
+  // A helper may send only the plain ones among its jobs to a thread, and await the rest.
+  has_plain = values.any(value => {
+    value is :function(function) | :method(function) and not program.scopes[function].is_async
+  })
+
+  if @to_call.get(node) is some(caller) and not (caller is :thread and has_plain) {
     for value in values {
       if value is :function(function) | :method(function) and program.scopes[function].is_async {
-        return :async_callback(function)
+        return :async_callback(function, caller)
       }
     }
   }
