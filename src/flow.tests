@@ -101,6 +101,25 @@ test "a timeout or a cancel comes after a pause, unless she raises it herself" {
   expect spins("try: await risky()|except (asyncio.TimeoutError, OSError): pass")
 }
 
+test "a task that has already been canceled or timed out raises without a pause" {
+  class = each("asyncio.CancelledError", "asyncio.TimeoutError")
+  job = "job = asyncio.create_task(always())|async def join(): await job|"
+  expect spins("{job}try: await {each("job", "join()")}; await always()|except {class}: pass")
+  expect not spins("{job}try: await always()|except {class}: pass|await join()")
+}
+
+test "a generator that was made earlier may have run out" {
+  ticks = "async def ticks(): await always(); yield; await always()|"
+  expect spins(ticks + "if x: stream = ticks()|async for _ in stream: pass")
+  expect not spins(ticks + "async for _ in ticks(): pass")
+}
+
+test "a generator swallows an exception if a manager around its yield does" {
+  manager = "@contextlib.contextmanager|def m():| with "
+  expect spins(manager + "contextlib.suppress(OSError): yield|with m(): await risky()")
+  expect not spins(manager + "other: yield|with m(): await risky()")
+}
+
 test "an async with pauses only if its manager must" {
   expect spins("async with {each("asyncio.Lock()", "other", "asyncio.timeout(1)")}: pass")
   manager = "class M:| async def __aenter__(self): pass| async def __aexit__(self, *e): "
