@@ -49,7 +49,9 @@ pub type Place =
   | result(ScopeId)
   | yielded(ScopeId)
   | star_imports(ScopeId)
-  | escaped(Value)  // isn't empty once code that wasn't given may hold the value
+  | catches(ScopeId)     // isn't empty if the function may swallow an exception
+  | interrupts(ScopeId)  // isn't empty if it may pass on an earlier cancel or timeout
+  | escaped(Value)       // isn't empty once code that wasn't given may hold the value
 
 data Cell { values: Set<Value> = Set(), readers: Set<NodeId> = Set() }
 

@@ -14,7 +14,7 @@ import ./cells { Cells, CollectionAction, Place, QueueAction, Value }
 import ./library { Doubt, Handover, ItemUse }
 import ./modules { ModuleId, Modules }
 import ./program { Program }
-import ./syntax { Argument, Constant, ForLoop, NodeId, Operator, ScopeId, Target }
+import ./syntax { Argument, Constant, ForLoop, Node, NodeId, Operator, ScopeId, Target }
 import ./variables { Variables }
 
 // How a run of a function ends.
@@ -37,6 +37,7 @@ pub type Facts {
   effects: Map<NodeId, Set<Effect>> = Map(),
   called: Set<ScopeId> = Set(),
   raises_interruptions: Bool = false,
+  interrupting: Set<NodeId> = Set(),  // each may pass on an earlier cancel or timeout
 
   // These have the sites of coroutines.
   started: Set<NodeId> = Set(),     // awaited, or made a task
@@ -101,14 +102,13 @@ type Solver {
   returned: Set<NodeId> = Set(),   // what's returned, and goes nowhere else
   futures: Set<NodeId> = Set(),    // the sites of waits that go on without being awaited
   field_names: Set<Text> = Set(),  // the attributes that are assigned anywhere
-  catching: Set<ScopeId> = Set(),  // the functions that have an `except`
 }
 
 fn Solver.survey(edit self) {
   @find_returned()
   for node in @program.nodes {
     if node.shape is :assign(:attribute(_, name), _) { _ = @field_names.add(name) }
-    if node.shape is :try_except(_, _, _) { _ = @catching.add(node.scope) }
+    if @is_catching(node) { @store(:catches(node.scope), [:unknown]) }
   }
 }
 

@@ -273,11 +273,14 @@ fn Builder.add_for(edit self, node: NodeId, header: ForLoop) {
 fn Builder.run_out_of_items(edit self, node: NodeId, header: ForLoop) {
   if @facts.values(header.source).all(value => value is :endless) { @at = none }
   @step(node, :out_of_items)
-  @add_alternatives(header.advance, @facts.effects_of(header.advance).map(effect => match effect {
+  var endings = @facts.effects_of(header.advance).map(effect => match effect {
     :runs(generator, :yielded) => Effect.runs(generator, :returned)
     :runs(next_method, _) => :runs(next_method, :raised)
     else => effect
-  }))
+  })
+
+  if @facts.may_be_spent(@program, header) { endings.push_unique(:carries_on) }
+  @add_alternatives(header.advance, endings)
 }
 
 // A `yield` hands control to the loop that asked for an item. The next run may begin after it.

@@ -141,8 +141,15 @@ fn Solver.invoke(edit self, function: ScopeId) -> List<Value> {
 // Returns the function's results.
 fn Solver.run(edit self, function: ScopeId) -> List<Value> {
   _ = @facts.called.add(function)
-  @add_effect(:runs(function, :returned))
+  @run_until(function, :returned)
   @watch(:result(function)).map(result => @adopt(result, function))
+}
+
+fn Solver.run_until(edit self, function: ScopeId, until: Ending) {
+  @add_effect(:runs(function, until))
+  if @program.scopes[function].is_async and not @watch(:interrupts(function)).is_empty() {
+    @pass_on_interruption()
+  }
 }
 
 fn Solver.call_outside(edit self, arguments: [Argument]) {
@@ -352,5 +359,6 @@ fn Solver.outcome_of(edit self, awaitable: Value) -> List<Value> {
 
 fn Solver.wait(edit self, doubt: Doubt?) {
   @add_effect(if doubt is some(reason) { :may_pause(reason) } else { :pauses })
+  if doubt is some(:tasks_done) { @pass_on_interruption() }
   @give([:unknown])
 }

@@ -143,7 +143,7 @@ fn Solver.items_in(edit self, iterators: [Value], is_async: Bool) -> List<Value>
 
 // Runs a generator from its start or from any `yield`, and returns what it may yield.
 fn Solver.resume(edit self, generator: ScopeId, until: Ending) -> List<Value> {
-  @add_effect(:runs(generator, until))
+  @run_until(generator, until)
   @watch(:yielded(generator))
 }
 
@@ -210,4 +210,12 @@ pub fn Facts.has_first_item(self, program: Program, header: ForLoop) -> Bool {
       and items.any(item => program.nodes[item].shape is not :spread(_))
     else => false
   })
+}
+
+// Whether the loop may be over a generator that was made earlier, and so may have ended already.
+pub fn Facts.may_be_spent(self, program: Program, header: ForLoop) -> Bool {
+  :iterator(source, _) = program.nodes[header.source].shape else panic("a source is an iterator")
+  is_new = program.nodes[source].shape is :call(_, _)
+    and not @effects_of(source).any(effect => effect is :runs(_, _))
+  not is_new and @values(source).any(value => value is :generator(_))
 }

@@ -28,7 +28,7 @@ fn Solver.leave(edit self, manager: Value, is_async: Bool) {
     :nothing => {}
     :generator(generator) => {
       _ = @resume(generator, :returned)
-      can_swallow = @catching.has(generator)
+      can_swallow = not @watch(:catches(generator)).is_empty()
     }
     :library(name) => {
       @use_library_manager(name.member(method), is_async)
@@ -41,7 +41,15 @@ fn Solver.leave(edit self, manager: Value, is_async: Bool) {
     else => _ = @outside_special(is_async)
   }
 
-  if can_swallow { _ = @facts.swallowing.add(@node) }
+  if not can_swallow { return }
+  _ = @facts.swallowing.add(@node)
+  @store(:catches(@scope()), [:unknown])
+}
+
+// A `return` in a `finally` drops the exception. A cleanup's nodes come right after its body's.
+fn Solver.is_catching(self, node: Node) -> Bool {
+  :try_finally(body, cleanup) = node.shape else return node.shape is :try_except(_, _, _)
+  @program.nodes[body + 1..cleanup].any(each => each.shape is :jump(:returning, _))
 }
 
 fn Solver.use_library_manager(edit self, method: library.Name?, is_async: Bool) {
@@ -56,10 +64,26 @@ fn is_interruption(value: Value) -> Bool {
   value is :library(name) and name.role() is some(:interrupts_wait)
 }
 
-// Whether a handler for these classes can only be reached after a pause. That's so of a cancel or a
-// timeout, unless the program raises one itself.
-pub fn Facts.only_follows_pause(self, classes: [NodeId]) -> Bool {
-  not @raises_interruptions
-    and not classes.is_empty()
+// Records that the current node may await a task that was canceled or timed out earlier.
+fn Solver.pass_on_interruption(edit self) {
+  _ = @facts.interrupting.add(@node)
+  var scope = @scope()
+  while @program.scopes[scope].kind is :comprehension
+      and @program.scopes[scope].parent is some(parent) {
+    scope = parent
+  }
+
+  @store(:interrupts(scope), [:unknown])
+}
+
+// Whether a handler for these classes only catches a cancel or an asyncio timeout.
+pub fn Facts.are_interruptions(self, classes: [NodeId]) -> Bool {
+  not classes.is_empty()
     and classes.all(class => @values(class).all(value => is_interruption(value)))
+}
+
+// Whether the node may raise a cancel or a timeout without having paused. Any may, if the program
+// raises one itself.
+pub fn Facts.may_interrupt(self, node: NodeId) -> Bool {
+  @raises_interruptions or @interrupting.has(node)
 }

@@ -22,7 +22,9 @@ fn Builder.add_raise_from(edit self, start: StepId?, node: NodeId) {
 // Exceptions aren't told apart, so nearly any handler may catch any of them.
 fn Builder.add_try(edit self, node: NodeId, body: NodeId, handlers: [Handler], otherwise: NodeId) {
   mark = @jumps.size
+  first_step = @flow.labels.size
   @add(body)
+  may_be_interrupted = @flow.labels[first_step..].any(label => @facts.may_interrupt(label.node))
   raises = @take_jumps(mark, :raising)
   @add(otherwise)
   var ends: List<StepId?> = [@at]
@@ -31,7 +33,7 @@ fn Builder.add_try(edit self, node: NodeId, body: NodeId, handlers: [Handler], o
   for from in raises { @link(from, raised) }
   for handler in handlers {
     caught = @begin(node, :caught, handler.line)
-    if not @facts.only_follows_pause(handler.classes) { @link(raised, caught) }
+    if may_be_interrupted or not @facts.are_interruptions(handler.classes) { @link(raised, caught) }
     @add_all(handler.classes)
     @add(handler.body)
     ends.push(@at)
