@@ -25,6 +25,10 @@ test "a socket's calls block, whether she made it or was handed it" {
     "c = server.accept()[0].makefile('rwb', 0)",
     "c = server.dup()",
     "_, c = socket.socketpair()",
+    "import ussl; c = ussl.wrap_socket(server)",
+    "import ssl; c = ssl.SSLContext(x).wrap_socket(server)",
+    "import ssl; c = ssl.create_default_context().wrap_socket(server)",
+    "import socketpool; c = socketpool.SocketPool(radio).socket()",
   )
 
   method =
