@@ -73,6 +73,8 @@ const catalog: List<(Role, Text)> = [
     :opens,
     `{socket.socket,socket.create_connection}().{dup,makefile} socket.{create_server,socketpair}`,
   ),
+  (:opens, `{ssl,ssl.SSLContext(),ssl.create_default_context()}.wrap_socket`),
+  (:opens, `socketpool.SocketPool().socket`),
   (
     :blocks,
     `network.WLAN().scan wifi.radio.connect umqtt.{simple,robust}.MQTTClient().{connect,wait_msg}`,
@@ -150,7 +152,8 @@ pub type Way = returned | in_pair | to_handler
 // A stream's two ends have the same waits here, as they do on her board, so one name does for both.
 const handover_catalog: List<(Way, Text, Text)> = [
   (:returned, `socket.socket()`, `socket.{socket,create_connection}().{dup,makefile}`),
-  (:returned, `socket.socket()`, `socket.create_server`),
+  (:returned, `socket.socket()`, `socket.create_server socketpool.SocketPool().socket`),
+  (:returned, `socket.socket()`, `{ssl,ssl.SSLContext(),ssl.create_default_context()}.wrap_socket`),
   (:in_pair, `socket.socket()`, `socket.{socket,create_connection}().accept`),
   (:in_pair, `socket.socket()`, `socket.socketpair asyncio.Loop().sock_accept`),
   (:in_pair, `asyncio.StreamReader()`, `asyncio.open_{,unix_}connection`),
