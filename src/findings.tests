@@ -347,6 +347,30 @@ test "a task needs main to wait for something" {
   expect found(main + "asyncio.run(main())\nasyncio.get_event_loop().run_forever()") == ""
 }
 
+// `|` ends a line. The task is created on line 2.
+fn found_at_startup(source: Str) -> Text {
+  found("""
+    import asyncio; loop = asyncio.get_event_loop()
+    def start(): loop.create_task(water())
+    async def water(): pass
+    async def main(): start()
+    def run(): loop.run_until_complete(water())
+    {source.replace("|", "\n")}
+    """)
+}
+
+test "a task needs the event loop to run after it's created" {
+  run = each("run()", "loop.run_until_complete(water())", "loop.run_forever()")
+  expect found_at_startup("{run}|start()") == "cut off 2"
+  expect found_at_startup("start()|{run}") == ""
+  expect found_at_startup("while x: {run}; start()") == ""
+}
+
+test "an earlier run of the event loop doesn't save a task that main cuts off" {
+  expect found_at_startup("run()|asyncio.run(main())") == "cut off 2"
+  expect found_at_startup("loop.run_until_complete(main())|run()") == ""
+}
+
 // `|` ends a line of main. The task is created on line 2, or by a generator on line 3 or 4.
 fn found_in_main(body: Str) -> Text {
   found("""

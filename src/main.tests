@@ -434,6 +434,54 @@ test "a task that a constructor makes as main ends is never started" with scenar
   })
 }
 
+test "a driver's own demo doesn't hide a task that main cuts off" with scenarios {
+  with_tool(() => {
+    write_file(
+      "soil.py",
+      """
+        import asyncio
+        async def demo(): await asyncio.sleep(1)
+        if __name__ == "__main__": asyncio.run(demo())
+        """,
+    )
+
+    write_file(
+      "main.py",
+      """
+        import asyncio, soil
+        async def main(): asyncio.create_task(soil.demo())
+        asyncio.run(main())
+        """,
+    )
+
+    expect run_command("main.py soil.py").stdout.contains("main.py:2: never started: main doesn't")
+  })
+}
+
+test "a task that's created too late is shown, unless another file may run it" with scenarios {
+  with_tool(() => {
+    late = """
+      import asyncio; loop = asyncio.get_event_loop()
+      async def water(): pass
+      loop.run_until_complete(water())
+      loop.create_task(water())
+      """
+
+    expect check(late).stdout.ends_with("""
+      main.py:4: never started: this task is created after the event loop's last run
+          main.py:4, in the top level: loop.create_task(water())
+
+      1 problem in 1 file.
+
+      """)
+
+    (earlier, import_line) = each(("setup.py", "import setup"), ("boot.py", ""))
+    write_file(earlier, late)
+    write_file("main.py", "{import_line}\nimport asyncio; asyncio.get_event_loop().run_forever()")
+    expect run_command("main.py {earlier}").exit_code == 0
+  })
+}
+
 test "a helper's task is fine if a wait can follow" with scenarios {
   with_tool(() => {
     result = check("""
