@@ -2,9 +2,11 @@
 """Checks random programs whose helpers create tasks, and runs each in Python with every choice.
 
 A task has to be reported if there's a chain of calls to it that no run follows with a wait, and the
-chain under a report has to be the shortest of those.
+chain under a report has to be the shortest of those. Some programs do it all from their top level,
+where running the event loop takes the place of a wait.
 """
 import builtins
+import contextlib
 import os
 import random
 import re
@@ -13,16 +15,18 @@ import sys
 import types
 from concurrent.futures import ThreadPoolExecutor
 
-PROGRAM_COUNT = 200
+PROGRAM_COUNT = 400
 HELPER_COUNT = 4
 MOST_TOSSES = 12
+RUN = "asyncio.run(job())"
 
 
 class Writer:
     def __init__(self, rng):
         self.rng, self.lines, self.calls = rng, ["import asyncio; coin = 0", "async def job(): pass"], []
+        self.has_main, self.can_return = rng.random() < 0.5, True
         for number in range(HELPER_COUNT):
-            kind = rng.choice(["function", "coroutine", "constructor"])
+            kind = rng.choice(["function", "constructor"] + ["coroutine"] * self.has_main)
             self.is_async = kind == "coroutine"
             if kind == "constructor":
                 self.lines.append(f"class f{number}:")
@@ -30,9 +34,15 @@ class Writer:
             else:
                 self.write_block("async " * self.is_async + f"def f{number}():", 0, 1)
             self.calls.append("await " * self.is_async + f"f{number}()")
-        self.is_async = True
-        self.write_block("async def main():", 0, 1)
-        self.source = "\n".join([*self.lines, "asyncio.run(main())\n"])
+        self.is_async = self.can_return = self.has_main
+        if self.has_main:
+            self.write_block("async def main():", 0, 1)
+        self.startup_line = len(self.lines)
+        if self.has_main:
+            self.lines += [RUN] * rng.randint(0, 1) + ["asyncio.run(main())"]
+        else:
+            self.write_block("if True:", 0, 1, first=[RUN])
+        self.source = "\n".join([*self.lines, ""])
 
     def write_block(self, header, indent, nesting, first=()):
         self.lines += [" " * indent + header, *(" " * (indent + 1) + line for line in first)]
@@ -47,18 +57,21 @@ class Writer:
             self.write_block("try:", indent, nesting - 1, first=["risky()"])
             self.write_block(self.rng.choice(["except Exception:", "finally:"]), indent, nesting - 1)
         else:
-            lines = ["asyncio.create_task(job())", "await asyncio.sleep(0)", "risky()", "if coin: return", *self.calls * 2]
+            wait = "await asyncio.sleep(0)" if self.has_main else RUN
+            lines = ["asyncio.create_task(job())", wait, "risky()", *["if coin: return"] * self.can_return, *self.calls * 2]
             self.lines.append(" " * indent + self.rng.choice([each for each in lines if self.is_async or "await" not in each]))
 
 
 class Machine(dict):
-    """Is a program's globals. A chain is the lines from main's down to the one that creates a task."""
+    """Is a program's globals. A chain is the lines from main's, or the top level's, down to the one that creates a task."""
 
-    def __init__(self, source):
+    def __init__(self, writer):
         self.created, self.started = set(), set()
-        exec(compile(source.removesuffix("asyncio.run(main())\n"), "sample", "exec"), self)
+        definitions, startup = writer.lines[:writer.startup_line], writer.lines[writer.startup_line:]
+        exec(compile("\n".join(definitions), "sample", "exec"), self)
+        self.startup = compile("\n".join([""] * len(definitions) + startup), "sample", "exec")
         del self["coin"]
-        self.update(asyncio=types.SimpleNamespace(create_task=self.create_task, sleep=self.sleep), risky=self.risky)
+        self.update(asyncio=types.SimpleNamespace(create_task=self.create_task, sleep=self.sleep, run=self.run), risky=self.risky)
 
     def __missing__(self, name):
         return self.toss() if name == "coin" else getattr(builtins, name)
@@ -82,15 +95,18 @@ class Machine(dict):
     async def sleep(self, seconds):
         self.started |= self.waiting
 
+    def run(self, coroutine):
+        self.started |= self.waiting
+        with contextlib.suppress(StopIteration):
+            coroutine.send(None)
+
     def run_every_way(self):
         """Returns False if there are too many ways."""
         pending = [[]]
         while pending:
             self.given, self.tosses, self.waiting = pending.pop(), [], set()
-            try:
-                self["main"]().send(None)
-            except (StopIteration, OSError):
-                pass
+            with contextlib.suppress(OSError):
+                exec(self.startup, self)
             if len(self.tosses) > MOST_TOSSES:
                 return False
             pending += [self.tosses[:at] + [True] for at in range(len(self.given), len(self.tosses))]
@@ -98,22 +114,22 @@ class Machine(dict):
 
 
 def reported_chains(number, source):
-    """Each program has a run of its own, since the checker looks for just one main."""
+    """Each program is checked by itself, as hers would be."""
     with open(f"tasks{number}.py", "w") as out:
         out.write(source)
     result = subprocess.run([os.environ["PROGRAM"], f"tasks{number}.py"], capture_output=True, text=True)
     assert result.returncode in (0, 1), result.stderr
-    reports = re.findall(r"never started: main doesn't pause .* ends with main\n((?: .*\n)+)", result.stdout)
+    reports = re.findall(r"never started: (?:main doesn't pause .* ends with main|.* after the event loop's last run)\n((?: .*\n)+)", result.stdout)
     return [tuple(int(line) for line in re.findall(r"\.py:(\d+), in", rows)) for rows in reports]
 
 
 def main():
     rng, programs = random.Random(0), []
     while len(programs) < PROGRAM_COUNT:
-        source = Writer(rng).source
-        machine = Machine(source)
+        writer = Writer(rng)
+        machine = Machine(writer)
         if machine.run_every_way() and machine.created:
-            programs.append((source, machine.created - machine.started))
+            programs.append((writer.source, machine.created - machine.started))
     assert sum(any(len(chain) > 2 for chain in cut_off) for _, cut_off in programs) > 20, "too few deep chains"
 
     with ThreadPoolExecutor(4) as pool:
