@@ -3,7 +3,7 @@ part proofs/analysis
 
 import ./call_graph { CallGraph }
 import ./facts { Ending, Facts }
-import ./flow { Flow, Label }
+import ./flow { Event, Flow, Label }
 import ./program { Program }
 import ./search { Reached, Route, StepId }
 import ./syntax { ScopeId }
@@ -15,6 +15,7 @@ pub type Analysis {
   pub readonly calls: CallGraph,
   pub readonly unpaused: Reached,   // the steps that their routine can get to without a pause
   pub readonly may_pause: Reached,  // the routines that wait for something on at least one route
+  pub readonly may_wait: Reached,   // those, and the ones that run the event loop
   pub readonly in_tasks: Reached,   // the routines that a task can run
 }
   claim @flow.entries.size == @program.scopes.size
@@ -25,7 +26,10 @@ pub type Analysis {
     @in_tasks.includes(routine) == is_task_code(routine, @program, @facts, @flow.labels)
   }
   claim every routine: ScopeId {
-    @may_pause.includes(routine) == leads_to_wait(routine, @flow.labels)
+    @may_pause.includes(routine) == leads_to_wait(routine, @flow.labels, :awaits)
+  }
+  claim every routine: ScopeId {
+    @may_wait.includes(routine) == leads_to_wait(routine, @flow.labels, :awaits_and_runs)
   }
 
 // A task's code is every async function and callback, and all that they call at any depth.
@@ -41,11 +45,26 @@ pub spec fn is_task_code(
   }
 }
 
-pub spec fn leads_to_wait(routine: ScopeId, labels: [Label]) -> Bool {
+// Running the event loop gives the tasks a turn too, though it's no pause.
+pub type Waits = awaits | awaits_and_runs
+
+pub fn Waits.has(self, event: Event) -> Bool {
+  event is :does(:pauses | :may_pause(_))
+    or (self is :awaits_and_runs and event is :does(:runs_main | :runs_forever))
+}
+
+pub spec fn Waits.includes(self, event: Event) -> Bool {
+  match event {
+    :does(:pauses | :may_pause(_)) => true
+    :does(:runs_main | :runs_forever) => self is :awaits_and_runs
+    else => false
+  }
+}
+
+pub spec fn leads_to_wait(routine: ScopeId, labels: [Label], waits: Waits) -> Bool {
   opaque
   any label in labels {
-    label.event is :does(:pauses | :may_pause(_))
-      and call_graph.leads_to(labels, routine, label.routine)
+    waits.includes(label.event) and call_graph.leads_to(labels, routine, label.routine)
   }
 }
 
@@ -54,28 +73,29 @@ pub fn Analysis.of(take program: Program) -> Analysis {
   flow = Flow.of(program, facts)
   calls = CallGraph.of(program, flow)
   unpaused = Reached.from(flow.entries, flow.steps)
-  may_pause = waiting_code(calls, flow.labels)
+  may_pause = waiting_code(calls, flow.labels, :awaits)
+  may_wait = waiting_code(calls, flow.labels, :awaits_and_runs)
   in_tasks = task_code(program, facts, calls, flow.labels)
-  Analysis { program, facts, flow, calls, unpaused, may_pause, in_tasks }
+  Analysis { program, facts, flow, calls, unpaused, may_pause, may_wait, in_tasks }
 }
 
-fn waiting_code(calls: CallGraph, labels: [Label]) -> Reached {
+fn waiting_code(calls: CallGraph, labels: [Label], waits: Waits) -> Reached {
   proved require calls.has_calls_of(labels)
-  claim every routine: ScopeId { result.includes(routine) == leads_to_wait(routine, labels) }
+  claim every routine: ScopeId {
+    result.includes(routine) == leads_to_wait(routine, labels, waits)
+  }
 
   var waiting = List<ScopeId>()
   for label in labels {
-    if label.event is :does(:pauses | :may_pause(_)) { waiting.push(label.routine) }
+    if waits.has(label.event) { waiting.push(label.routine) }
   }
 
   prove every routine in waiting {
-    any label in labels {
-      label.event is :does(:pauses | :may_pause(_)) and label.routine == routine
-    }
+    any label in labels { waits.includes(label.event) and label.routine == routine }
   }
 
   prove every label in labels {
-    if label.event is :does(:pauses | :may_pause(_)) { waiting.has(label.routine) }
+    if waits.includes(label.event) { waiting.has(label.routine) }
   }
 
   reached = calls.above(waiting)

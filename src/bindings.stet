@@ -12,15 +12,14 @@ pub type Bindings {
 }
 
 // `loop_runs` are the calls that run the event loop. Tasks see a module's variables as they are
-// there, and as they are at its end if it's among `imported` or has no such call.
+// there, and as they are at its end if it's imported or has no such call.
 pub fn Bindings.of(
   program: Program,
   facts: Facts,
   variables: Variables,
   loop_runs: Set<NodeId>,
-  imported: Set<ScopeId>,
 ) -> Bindings {
-  var walker = Walker { program, facts, variables, loop_runs, imported }
+  var walker = Walker { program, facts, variables, loop_runs }
   walker.find_deletions()
   walker.find_captures()
   for file in program.files { walker.pending.push((file.module, Set())) }
@@ -51,7 +50,6 @@ type Walker {
   facts: read Facts,
   variables: read Variables,
   loop_runs: read Set<NodeId>,
-  imported: read Set<ScopeId>,
   bindings: Bindings = Bindings {},
   deleted: Set<Place> = Set(),                 // by a `del`, or by the end of an `except ... as`
   captured: Map<ScopeId, Set<Place>> = Map(),  // what each scope reads of the functions around it
@@ -107,7 +105,7 @@ fn Walker.walk_scope(edit self, id: ScopeId, take inherited: Set<Place>) {
   for parameter in scope.parameters { @set(:variable(id, parameter.name)) }
   @walk(scope.body)
 
-  if @at_exits is none or @imported.has(id) { @note_exit() }
+  if @at_exits is none or @facts.imported.has(id) { @note_exit() }
   at_exits = @at_exits.take() else return
   for place in at_exits {
     is_kept = match place {

@@ -54,6 +54,7 @@ pub type Facts {
   pub readonly managers: Set<ScopeId> = Set(),     // the generators that a `with` uses
   pub readonly swallowing: Set<NodeId> = Set(),    // each `leave` that can swallow an exception
   pub readonly unseen_modules: Set<Text> = Set(),  // imported, but neither given nor in the catalog
+  pub readonly imported: Set<ScopeId> = Set(),     // the modules that are
   pub readonly callbacks: Set<ScopeId> = Set(),    // what the event loop is asked to call
 }
 
@@ -82,6 +83,7 @@ pub fn Facts.of(program: Program) -> Facts {
   }
 
   solver.settle()
+  solver.find_imported()
   take solver.facts
 }
 

@@ -28,8 +28,7 @@ pub fn Raising.of(program: Program, facts: Facts) -> Raising {
   variables = Variables.of(program)
   modules = Modules.of(program)
   calls = calls_between_scopes(program, facts)
-  imported = imported_modules(program, facts, modules)
-  bindings = Bindings.of(program, facts, variables, loop_runs(program, facts, calls), imported)
+  bindings = Bindings.of(program, facts, variables, loop_runs(program, facts, calls))
   has_own_formats = program.nodes.any(node => {
     node.shape is :assign(:variable(name), _) and name is "__str__" | "__repr__" | "__format__"
   })
@@ -74,20 +73,6 @@ fn loop_runs(program: Program, facts: Facts, calls: Graph) -> Set<NodeId> {
   }
 
   runs
-}
-
-fn imported_modules(program: Program, facts: Facts, modules: Modules) -> Set<ScopeId> {
-  var imported = Set<ScopeId>()
-  for id, node in program.nodes {
-    if node.shape is not :imported(_, _) | :attribute(_, _) { continue }
-    for value in facts.values(id) {
-      if value is :module(module) and modules.scope(module) is some(scope) {
-        _ = imported.add(scope)
-      }
-    }
-  }
-
-  imported
 }
 
 pub fn Raising.may_raise(self, node: NodeId) -> Bool { not @is_plain(node) or @recurses(node) }

@@ -6,6 +6,7 @@ import ./findings { Finding }
 import ./helpers { Verdict }
 import ./routes
 import ./search { StepId }
+import ./syntax { ScopeId }
 
 pub fn show(analysis: Analysis, findings: [Finding]) -> Text {
   claim every finding in findings { result.contains(entry(analysis, finding)) }
@@ -93,12 +94,21 @@ fn describe(analysis: Analysis, finding: Finding) -> Text {
     :no_event_loop =>
       "never started: this task is created, but nothing runs the event loop\n" + source
     :cut_off_by_main(calls) => {
-      main = analysis.program.name_of(analysis.flow.labels[calls.first() else finding.step].routine)
-      "never started: {main} doesn't pause after creating this task, and the event loop ends with {main}\n"
+      main = analysis.flow.labels[calls.first() else finding.step].routine
+      "never started: {describe_cut_off(analysis, main)}\n"
         + routes.show_calls(analysis, calls)
         + source
     }
   }
+}
+
+fn describe_cut_off(analysis: Analysis, main: ScopeId) -> Text {
+  if analysis.program.scopes[main].kind is :module {
+    return "this task is created after the event loop's last run"
+  }
+
+  name = analysis.program.name_of(main)
+  "{name} doesn't pause after creating this task, and the event loop ends with {name}"
 }
 
 fn describe_abandoned(analysis: Analysis, what: Abandoned) -> Text {

@@ -1,4 +1,5 @@
-// Says what can follow a call, or a task's creation, within its own routine.
+// Says what can follow a call, a task's creation or a run of the event loop, within its own
+// routine. Such a run counts as a wait here.
 part proofs/sequels
 
 import ./analysis { Analysis }
@@ -34,7 +35,7 @@ pub fn find_all(analysis: Analysis) -> Sequels {
     invariant are_sequels_of_first(step, sequels, analysis)
 
     :does(effect) = label.event else continue
-    if effect is not :starts_task | :runs(_, _) { continue }
+    if effect is not :starts_task | :runs(_, _) | :runs_main { continue }
     known = sequels.get((label.node, effect)) else Sequel {}
     sequel = before.widen(known, analysis.flow.steps[step].next)
     prove is_sequel_of_first(step, sequels.get((label.node, effect)), label.node, effect, analysis)
@@ -117,8 +118,8 @@ fn steps_of(goal: Goal, analysis: Analysis) -> List<StepId> {
 fn is_wait(analysis: Analysis, event: Event) -> Bool {
   claim result == waits(event, analysis)
 
-  event is :does(:pauses | :may_pause(_))
-    or (event is :does(:runs(helper, _)) and analysis.may_pause.has(helper))
+  event is :does(:pauses | :may_pause(_) | :runs_main | :runs_forever)
+    or (event is :does(:runs(helper, _)) and analysis.may_wait.has(helper))
 }
 
 // Leaves out the route of an exception from a helper that can neither raise one nor wait.

@@ -54,6 +54,7 @@ type Visits = Map<Visit, Caller?>
 
 // Returns the tasks that no wait can follow, among those that are created by the function that
 // `asyncio.run` is given, or by what it calls. The event loop stops as soon as that function ends.
+// A top level that ends the program counts as a main too, and its waits are runs of the event loop.
 pub fn cut_off_by_main(analysis: Analysis) -> List<CutOff> {
   claim every task in result { is_cut_off(task.creation, task.calls, analysis) }
   claim every creation: StepId, calls: List<StepId> {
@@ -62,10 +63,8 @@ pub fn cut_off_by_main(analysis: Analysis) -> List<CutOff> {
     }
   }
 
-  mains = main_functions(analysis)
-  if mains.is_empty() { return [] }
-
   after = sequels.find_all(analysis)
+  mains = find_mains(analysis, after)
   steps = calls_and_creations(analysis)
   visits = visit_all(analysis, after, steps, mains)
   var found = Map<NodeId, CutOff>()
@@ -270,18 +269,100 @@ fn calls_and_creations(analysis: Analysis) -> List<List<StepId>> {
   steps
 }
 
-fn main_functions(analysis: Analysis) -> Set<ScopeId> {
+fn find_mains(analysis: Analysis, after: Sequels) -> Set<ScopeId> {
+  proved require sequels.are_sequels(after, analysis)
   claim every main: ScopeId { result.has(main) == is_main(main, analysis) }
 
-  run = only_run(analysis) else return Set()
-  argument = main_argument(analysis, run) else panic("the run has an argument")
   var mains = Set<ScopeId>()
-  for main in coroutine_functions(analysis, argument) {
-    if not is_called(analysis, main) { _ = mains.add(main) }
+  mains.extend(last_top_levels(analysis))
+  mains.extend(main_functions(analysis, last_runs(analysis, after)))
+  mains
+}
+
+// Returns the top levels that run the event loop, and that no other file goes on from.
+fn last_top_levels(analysis: Analysis) -> List<ScopeId> {
+  claim every routine: ScopeId { result.has(routine) == is_last_top_level(routine, analysis) }
+
+  var routines = List<ScopeId>()
+  for file in analysis.program.files {
+    is_last = not analysis.facts.imported.has(file.module) and not file.is_boot
+    if is_last and analysis.may_wait.has(file.module) { routines.push(file.module) }
   }
 
-  prove every main: ScopeId {
-    mains.has(main) == (is_uncalled(main, analysis) and may_be_coroutine(argument, main, analysis))
+  routines
+}
+
+// Returns the calls that run the event loop for the last time. A later `run_until_complete` picks
+// up the tasks that an earlier one left.
+fn last_runs(analysis: Analysis, after: Sequels) -> List<NodeId> {
+  proved require sequels.are_sequels(after, analysis)
+  claim every node: NodeId { result.has(node) == is_last_run(node, analysis) }
+
+  var runs = closing_runs(analysis, after)
+  if only_run(analysis) is some(run) { runs.push(run) }
+  runs
+}
+
+// Returns the runs that a last top level makes itself, and that no other can follow.
+fn closing_runs(analysis: Analysis, after: Sequels) -> List<NodeId> {
+  proved require sequels.are_sequels(after, analysis)
+  claim every node: NodeId {
+    result.has(node) == any label in analysis.flow.labels {
+      label.node == node and is_closing_run(label, analysis)
+    }
+  }
+
+  top_levels = last_top_levels(analysis)
+  var runs = List<NodeId>()
+  for at, label in analysis.flow.labels {
+    invariant every node: NodeId {
+      runs.has(node) == any done in analysis.flow.labels[..at] {
+        done.node == node and is_closing_run(done, analysis)
+      }
+    }
+
+    is_closing = is_run(label, analysis)
+      and top_levels.has(label.routine)
+      and not is_run_again(analysis, after, label.node)
+    prove is_closing == is_closing_run(label, analysis)
+    if is_closing { runs.push(label.node) }
+  }
+
+  runs
+}
+
+fn is_run_again(analysis: Analysis, after: Sequels, run: NodeId) -> Bool {
+  proved require sequels.are_sequels(after, analysis)
+  claim result == sequels.wait_can_follow(run, :runs_main, Endings {}, analysis)
+
+  proof sequels.look_up(after, run, :runs_main, Endings {}, analysis)
+  after[(run, :runs_main)].leads_to_wait(Endings {})
+}
+
+fn main_functions(analysis: Analysis, runs: [NodeId]) -> List<ScopeId> {
+  claim every main: ScopeId {
+    result.has(main) == any run in runs { is_main_of(run, main, analysis) }
+  }
+
+  var mains = List<ScopeId>()
+  for at, run in runs {
+    invariant every main: ScopeId {
+      mains.has(main) == any done in runs[..at] { is_main_of(done, main, analysis) }
+    }
+
+    mains.append(mains_of(analysis, run))
+  }
+
+  mains
+}
+
+fn mains_of(analysis: Analysis, run: NodeId) -> List<ScopeId> {
+  claim every main: ScopeId { result.has(main) == is_main_of(run, main, analysis) }
+
+  argument = main_argument(analysis, run) else panic("the run has an argument")
+  var mains = List<ScopeId>()
+  for main in coroutine_functions(analysis, argument) {
+    if not is_called(analysis, main) { mains.push(main) }
   }
 
   mains
@@ -306,8 +387,7 @@ fn is_called(analysis: Analysis, routine: ScopeId) -> Bool {
   analysis.calls.is_called(routine)
 }
 
-// Returns the call that runs the event loop, if there's just one. A later `run_until_complete`
-// picks up the tasks that an earlier one left.
+// Returns the call that runs the event loop, if there's just one.
 fn only_run(analysis: Analysis) -> NodeId? {
   claim every node: NodeId { (result == some(node)) == is_only_run(node, analysis) }
 

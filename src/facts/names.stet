@@ -52,6 +52,17 @@ fn Solver.import_module(edit self, dots: Size, path: [Text]) {
   @give([module])
 }
 
+fn Solver.find_imported(edit self) {
+  for id, node in @program.nodes {
+    if node.shape is not :imported(_, _) | :attribute(_, _) { continue }
+    for value in @facts.values(id).keys() {
+      if value is :module(module) and @modules.scope(module) is some(scope) {
+        _ = @facts.imported.add(scope)
+      }
+    }
+  }
+}
+
 fn Solver.library_module(self, importer: ScopeId, path: [Text]) -> Value {
   top = library.find_module(path[0]) else return :unknown
   var known = top

@@ -3,7 +3,7 @@ part of helpers
 
 spec fn is_right(verdict: Verdict, function: ScopeId, analysis: Analysis) -> Bool {
   scope = analysis.program.scopes.get(function) else return false
-  can_pause = scope.is_async and leads_to_wait(function, analysis.flow.labels)
+  can_pause = scope.is_async and leads_to_wait(function, analysis.flow.labels, :awaits)
   can_skip =
     analysis.has_unpaused_way(function, if scope.is_generator { :yielded } else { :returned })
   match verdict {

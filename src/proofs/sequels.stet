@@ -2,8 +2,8 @@
 part of sequels
 
 spec fn waits(event: Event, analysis: Analysis) -> Bool {
-  event is :does(:pauses | :may_pause(_))
-    or (event is :does(:runs(helper, _)) and analysis.may_pause.includes(helper))
+  event is :does(:pauses | :may_pause(_) | :runs_main | :runs_forever)
+    or (event is :does(:runs(helper, _)) and analysis.may_wait.includes(helper))
 }
 
 spec fn is_at(goal: Goal, step: StepId, analysis: Analysis) -> Bool {
@@ -18,7 +18,7 @@ spec fn can_go(from: StepId, to: StepId, analysis: Analysis) -> Bool {
   analysis.flow.steps.get(from) is some(step)
     and step.next.has(to)
     and if analysis.flow.labels[from].event is :does(:runs(helper, :raised)) {
-      analysis.unpaused.lets_through(step.gate) or analysis.may_pause.includes(helper)
+      analysis.unpaused.lets_through(step.gate) or analysis.may_wait.includes(helper)
     }
 }
 
@@ -93,7 +93,7 @@ spec fn is_sequel_of_first(
 
 spec fn are_sequels_of_first(count: Int, sequels: Sequels, analysis: Analysis) -> Bool {
   every node: NodeId, effect: Effect {
-    if effect is :starts_task | :runs(_, _) {
+    if effect is :starts_task | :runs(_, _) | :runs_main {
       is_sequel_of_first(count, sequels.get((node, effect)), node, effect, analysis)
     }
   }
@@ -195,7 +195,7 @@ pub proof fn look_up(
   awaited: Endings,
   analysis: Analysis,
 ) {
-  require are_sequels(sequels, analysis), effect is :starts_task | :runs(_, _)
+  require are_sequels(sequels, analysis), effect is :starts_task | :runs(_, _) | :runs_main
   claim sequels.has((node, effect)) == has_step(node, effect, analysis)
   claim wait_can_follow(node, effect, awaited, analysis)
     == (sequels.get((node, effect)) is some(sequel) and sequel.leads_to_wait(awaited))

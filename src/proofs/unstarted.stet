@@ -29,14 +29,40 @@ pub spec fn creates_task(step: StepId, analysis: Analysis) -> Bool {
   analysis.flow.labels.get(step) is some(label) and label.event is :does(:starts_task)
 }
 
-// The event loop is run in just one place, with a coroutine of this function, which nothing calls.
+// No task gets another turn once this routine has ended.
 spec fn is_main(main: ScopeId, analysis: Analysis) -> Bool {
   opaque
-  is_uncalled(main, analysis) and any run: NodeId {
-    is_only_run(run, analysis)
-      and analysis.program.nodes.get(run)?.shape is some(:call(_, [first, ..]))
-      and may_be_coroutine(first.value, main, analysis)
+  is_last_top_level(main, analysis) or any run: NodeId {
+    is_last_run(run, analysis) and is_main_of(run, main, analysis)
   }
+}
+
+spec fn is_last_top_level(routine: ScopeId, analysis: Analysis) -> Bool {
+  opaque
+  analysis.may_wait.includes(routine)
+    and not analysis.facts.imported.has(routine)
+    and any file in analysis.program.files { file.module == routine and not file.is_boot }
+}
+
+spec fn is_last_run(node: NodeId, analysis: Analysis) -> Bool {
+  opaque
+  is_only_run(node, analysis)
+    or any label in analysis.flow.labels { label.node == node and is_closing_run(label, analysis) }
+}
+
+spec fn is_closing_run(label: Label, analysis: Analysis) -> Bool {
+  opaque
+  runs_a_main(label, analysis)
+    and is_last_top_level(label.routine, analysis)
+    and not sequels.wait_can_follow(label.node, :runs_main, Endings {}, analysis)
+}
+
+// The run is given a coroutine of this function, which nothing calls.
+spec fn is_main_of(run: NodeId, main: ScopeId, analysis: Analysis) -> Bool {
+  opaque
+  is_uncalled(main, analysis)
+    and analysis.program.nodes.get(run)?.shape is some(:call(_, [first, ..]))
+    and may_be_coroutine(first.value, main, analysis)
 }
 
 spec fn is_uncalled(routine: ScopeId, analysis: Analysis) -> Bool {
