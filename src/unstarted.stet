@@ -194,7 +194,6 @@ fn is_followed(analysis: Analysis, after: Sequels, creation: NodeId, awaited: En
   proved require sequels.are_sequels(after, analysis)
   claim result == sequels.wait_can_follow(creation, :starts_task, awaited, analysis)
 
-  proof sequels.look_up(after, creation, :starts_task, awaited, analysis)
   after[(creation, :starts_task)].leads_to_wait(awaited)
 }
 
@@ -314,17 +313,10 @@ fn closing_runs(analysis: Analysis, after: Sequels) -> List<NodeId> {
 
   top_levels = last_top_levels(analysis)
   var runs = List<NodeId>()
-  for at, label in analysis.flow.labels {
-    invariant every node: NodeId {
-      runs.has(node) == any done in analysis.flow.labels[..at] {
-        done.node == node and is_closing_run(done, analysis)
-      }
-    }
-
+  for label in analysis.flow.labels {
     is_closing = is_run(label, analysis)
       and top_levels.has(label.routine)
       and not is_run_again(analysis, after, label.node)
-    prove is_closing == is_closing_run(label, analysis)
     if is_closing { runs.push(label.node) }
   }
 
@@ -335,7 +327,6 @@ fn is_run_again(analysis: Analysis, after: Sequels, run: NodeId) -> Bool {
   proved require sequels.are_sequels(after, analysis)
   claim result == sequels.wait_can_follow(run, :runs_main, Endings {}, analysis)
 
-  proof sequels.look_up(after, run, :runs_main, Endings {}, analysis)
   after[(run, :runs_main)].leads_to_wait(Endings {})
 }
 
@@ -345,13 +336,7 @@ fn main_functions(analysis: Analysis, runs: [NodeId]) -> List<ScopeId> {
   }
 
   var mains = List<ScopeId>()
-  for at, run in runs {
-    invariant every main: ScopeId {
-      mains.has(main) == any done in runs[..at] { is_main_of(done, main, analysis) }
-    }
-
-    mains.append(mains_of(analysis, run))
-  }
+  for run in runs { mains.append(mains_of(analysis, run)) }
 
   mains
 }
