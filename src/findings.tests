@@ -233,6 +233,15 @@ test "the event loop's callbacks count as tasks" {
     == "blocking 1"
 }
 
+test "so do a signal's handler and the callback for a task's end" {
+  schedule = each(
+    "asyncio.get_event_loop().add_signal_handler(15, off)",
+    "asyncio.create_task(water()).add_done_callback(off)",
+  )
+
+  expect found("def off(*_): time.sleep(1)\nasync def task(): {schedule}") == "blocking 1"
+}
+
 // The body is on line 4.
 fn found_in_task(body: Str) -> Text {
   found("async def water(): pass\ndef ignore(x): pass\nasync def task():\n  {body}")
