@@ -109,6 +109,7 @@ const catalog: List<(Role, Text)> = [
     :schedules_callback,
     `asyncio.Loop().{call_soon,call_soon_threadsafe,call_later,call_at,add_reader,add_writer}`,
   ),
+  (:schedules_callback, `asyncio.Loop().add_signal_handler asyncio.Task().add_done_callback`),
   (:harmless, `builtins.{print,object} abc.ABC gc.collect`),
   (:describes, `builtins.{repr,str}`),
   (:measures, `builtins.{bool,isinstance} asyncio.{Event,ThreadSafeFlag}().is_set`),

@@ -248,7 +248,8 @@ fn Solver.call_library(edit self, name: library.Name, arguments: [Argument]) {
 
 // The event loop passes the callback the arguments that come after it, and drops its result.
 fn Solver.hand_to_loop(edit self, name: library.Name, arguments: [Argument]) {
-  position = if name.text().contains("call_soon") { 0 } else { 1 }
+  comes_first = name.text().contains("call_soon") or name.text().ends_with("add_done_callback")
+  position = if comes_first { 0 } else { 1 }
   var others: List<Value> = [:unknown]
   for at, argument in arguments {
     if at != position or argument.keyword is not none { others.append(@values(argument.value)) }

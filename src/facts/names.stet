@@ -111,6 +111,7 @@ fn Solver.member(edit self, owner: Value, name: Str) -> List<Value> {
     } else {
       []
     }
+    :task(_) => [library_value(library.find("asyncio.Task().{name}"))]
     :parents(method) => @inherited_member(method, name)
     :library(known) => @library_member(known, name)
 
