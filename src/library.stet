@@ -218,6 +218,8 @@ fn expand_all(patterns: Str) -> List<Text> {
 }
 
 fn expand(pattern: Str) -> List<Text> {
+  require pattern.split('{').list()[1..].all(rest => rest.contains("}"))
+
   (before, some(rest)) = pattern.cut('{') else return [pattern]
   (choices, some(after)) = rest.cut('}') else panic("the catalog's braces are in pairs")
   choices.split(',').list().flat_map(choice => expand("{before}{choice}{after}"))
