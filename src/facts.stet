@@ -54,8 +54,11 @@ pub type Facts {
   pub readonly managers: Set<ScopeId> = Set(),     // the generators that a `with` uses
   pub readonly swallowing: Set<NodeId> = Set(),    // each `leave` that can swallow an exception
   pub readonly unseen_modules: Set<Text> = Set(),  // imported, but neither given nor in the catalog
-  pub readonly imported: Set<ScopeId> = Set(),     // the modules that are
   pub readonly callbacks: Set<ScopeId> = Set(),    // what the event loop is asked to call
+
+  // These have the scopes of files.
+  pub readonly imported: Set<ScopeId> = Set(),
+  pub readonly handing_on: Set<ScopeId> = Set(),  // another's top level may come after its own
 }
 
 pub fn Facts.of(program: Program) -> Facts {
@@ -84,6 +87,7 @@ pub fn Facts.of(program: Program) -> Facts {
 
   solver.settle()
   solver.find_imported()
+  solver.find_handing_on()
   take solver.facts
 }
 

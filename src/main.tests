@@ -479,6 +479,10 @@ test "a task that's created too late is shown, unless another file may run it" w
     write_file(earlier, late)
     write_file("main.py", "{import_line}\nimport asyncio; asyncio.get_event_loop().run_forever()")
     expect run_command("main.py {earlier}").exit_code == 0
+
+    write_file("app.py", "import asyncio; asyncio.get_event_loop().run_forever()")
+    write_file("main.py", late + "\nimport app")
+    expect run_command("main.py app.py").exit_code == 0
   })
 }
 

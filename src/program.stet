@@ -2,8 +2,7 @@
 import printf
 import ./syntax { Node, NodeId, Parser, Scope, ScopeId }
 
-// A board runs boot.py, and then goes on to main.py.
-pub data SourceFile { name: Text, is_boot: Bool, module: ScopeId, lines: List<Text> }
+pub data SourceFile { name: Text, module: ScopeId, lines: List<Text> }
 
 pub type Program {
   pub readonly files: List<SourceFile> = [],
@@ -19,7 +18,6 @@ pub fn Program.add_file(edit self, name: Str, source: [u8]) {
   @file_of_scope.grow_by(tree.scopes.size, @files.size)
   @files.push(SourceFile {
     name: printf.replace_control_chars(name),
-    is_boot: name == "boot.py" or name.ends_with("/boot.py"),
     module: @scopes.size,
     lines: take tree.lines,
   })

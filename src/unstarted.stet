@@ -284,7 +284,7 @@ fn last_top_levels(analysis: Analysis) -> List<ScopeId> {
 
   var routines = List<ScopeId>()
   for file in analysis.program.files {
-    is_last = not analysis.facts.imported.has(file.module) and not file.is_boot
+    is_last = not analysis.facts.handing_on.has(file.module)
     if is_last and analysis.may_wait.has(file.module) { routines.push(file.module) }
   }
 

@@ -63,6 +63,27 @@ fn Solver.find_imported(edit self) {
   }
 }
 
+// A board goes on from boot.py to main.py, and an imported file to its importer. A file may also
+// import another of hers once it has got going.
+fn Solver.find_handing_on(edit self) {
+  @facts.handing_on = @facts.imported
+  for file in @program.files {
+    if file.name.split('/').last() is some("boot.py") { _ = @facts.handing_on.add(file.module) }
+  }
+
+  var going = Set<ScopeId>()
+  for id, node in @program.nodes {
+    if @program.scopes[node.scope].kind is not :module { continue }
+    if @facts.effects_of(id).any(effect => effect is :runs(_, _) | :runs_main | :runs_forever) {
+      _ = going.add(node.scope)
+    }
+
+    is_own_import =
+      node.shape is :imported(_, _) and @facts.values(id).any(value => value is :module(_))
+    if is_own_import and going.has(node.scope) { _ = @facts.handing_on.add(node.scope) }
+  }
+}
+
 fn Solver.library_module(self, importer: ScopeId, path: [Text]) -> Value {
   top = library.find_module(path[0]) else return :unknown
   var known = top

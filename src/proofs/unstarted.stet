@@ -40,8 +40,8 @@ spec fn is_main(main: ScopeId, analysis: Analysis) -> Bool {
 spec fn is_last_top_level(routine: ScopeId, analysis: Analysis) -> Bool {
   opaque
   analysis.may_wait.includes(routine)
-    and not analysis.facts.imported.has(routine)
-    and any file in analysis.program.files { file.module == routine and not file.is_boot }
+    and not analysis.facts.handing_on.has(routine)
+    and any file in analysis.program.files { file.module == routine }
 }
 
 spec fn is_last_run(node: NodeId, analysis: Analysis) -> Bool {
