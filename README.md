@@ -49,7 +49,7 @@ example/pump.py:11: blocking: time.sleep holds up every task until it returns
 | `loop` | A task can go around a loop with no guaranteed pause. | Put `await asyncio.sleep(0)` on the circuit. |
 | `blocking` | A task reaches a call that's known to block. src/library.stet lists them. | Use the asyncio version. |
 | `never awaited` | Nothing awaits a wait such as `asyncio.sleep(1)` or a stream's `drain()`. | Add `await`. |
-| `never started` | An async function is called and dropped or is given as a callback, or the event loop never gets to run a task, as when `main` or its helper creates one and no wait can follow. | Await it or make it a task, and keep `main` waiting. |
+| `never started` | An async function is called and dropped or is given as a callback or to a thread, or the event loop never gets to run a task, as when `main` or its helper creates one and no wait can follow, or it's created after the loop's last run. | Await it or make it a task, and keep `main` waiting. |
 | `note` | A `for` loop doesn't pause but will end, or a coroutine goes to code that wasn't given. | Often none. Notes don't change the exit code. |
 
 ## Lines that may raise
@@ -81,21 +81,28 @@ one that's ever `None` isn't a number. Only these plainly can't raise:
 
 ## What it can't see
 - It doesn't work out what a test means, so a circuit may be one that the real values never take.
-- A name stands for everything that's ever assigned or passed to it. That can blame one caller for
-  another's argument, and it misses a coroutine whose variable is overwritten before it's awaited.
+- A name stands for everything that's ever assigned or passed to it, and the items of a collection or a
+  `*args` aren't told apart. That can blame one caller for another's argument, as when two functions share
+  a decorator. It also misses a coroutine whose variable is overwritten before it's awaited.
 - For the same reason, one caller's `await` excuses a helper's other callers if the helper hands back its
   argument, returns a list of coroutines, or does something else with the one that it returns. An `await`
   that can never run excuses a coroutine too.
 - A generator expression's calls count as made where it's written. So a blocking call is missed in one
   that's made at startup and used by a task.
 - It doesn't see a loop inside library code, as when `any` or `sum` is given an endless generator.
-- It doesn't follow `getattr`, `functools.partial`, overloaded operators, dataclass fields, or the
-  callbacks of code that wasn't given. A blocking call behind one of those is missed. So is a wrong value
-  that `setattr`, or code that wasn't given, puts in a field.
+- It doesn't follow `getattr`, `functools.partial`, `type(x)`, `x.__class__`, `property(f)` as a call,
+  dataclass fields, special methods such as `__getitem__`, `__str__` and `__await__`, or a plain generator
+  that's used as a task. A blocking call behind one of those is missed. So is a wrong value that `setattr`,
+  or code that wasn't given, puts in a field.
+- It loses track of what goes into a library that src/library.stet doesn't list. So it misses a blocking
+  call in an interrupt's or a timer's handler, or in an object that comes back out of a `defaultdict`.
+- A file's top level counts as startup, even if it's a task that first imports it.
+- A run of the event loop counts even if it's in a function that nothing calls. If there are several runs,
+  a task that main cuts off is only found if the last is at a file's top level. NOTES.md has the rule.
 - It reads the syntax of the Python that it was built with.
 
-A program of 13,000 lines takes under a second. One of 145,000 tangled lines takes about a minute and
-over a gigabyte.
+A program of 13,000 lines takes under a second. One of 132,000 tangled lines takes over a minute and
+about 1.4 gigabytes.
 
 ## How sure it is
 The code is turned into a graph of steps (src/facts.stet and src/flow.stet), which is then searched.
@@ -116,13 +123,16 @@ These are **proved**:
   cause that's named is one that they do lead to. Otherwise it "never pauses" if it isn't async or leads
   to no wait, "sometimes pauses" if it has a way through with no guaranteed pause, and "always pauses"
   if it has none.
-- A task is reported as cut off exactly when a chain of calls from main creates it, and no route leads
-  on from there to a wait. The report's chain is such a one. That it's the shortest is only tested, and
-  so is the choice of which routes count after a generator's part has run.
-- If nothing runs the event loop, every task that's created at startup is reported.
+- Where the check can tell which function is main, a task is reported as cut off exactly when a chain of
+  calls from main creates it, and no route leads on from there to a wait. The same goes for the file that
+  ends the program, and a run of the event loop. The report's chain is such a one. That it's the shortest
+  is only tested. So are which file ends the program, and which routes count after a generator's part
+  has run.
+- If the program has no call that runs the event loop, every task that's created at startup is reported.
 - Every coroutine or wait that was found to be dropped is reported. Finding them is only tested.
 - There's no report if reading or parsing a file failed. Unless the exit code is 2, what's printed has
-  an entry for each finding, and the code is 1 exactly when one of them is a problem.
+  an entry for each finding, and the code is 1 exactly when one of them is a problem. That a readable
+  program does get a report is only tested.
 
 These are **checked at run time**: the types of what the parser returns, that the parser stays in its
 sandbox, and that no link in the graph leads from one function into another.
@@ -131,20 +141,26 @@ These are **only tested**: finding the files in a folder; turning Python into th
 working out what each name and call refers to, which functions are callbacks, which coroutines are
 dropped and which lines may raise; the list of library calls, and of the sockets and streams that they
 hand over; the chain of calls from a task to a blocking call or a loop; and the report's words, including
-how a circuit is shown. Five scripts compare the reports with what Python really does:
+how a circuit is shown. Eight scripts compare the reports with what Python really does:
 - test/against_python.py runs a hundred random programs of async helpers. It checks that no pause-free
   circuit or blocking call that Python ran went unreported, and that Python can take the reported
   circuit of each loop that it reached.
-- test/every_helper.py runs a thousand random programs of three files, with plain helpers, methods,
-  properties, several bases, `for`, `with`, iterators and generators. It checks that each stall that
-  Python ran into is reported, that the verdicts and the chains under blocking calls fit, and that
-  neither a loop that begins with a pause nor code that no task calls is blamed.
+- test/every_helper.py runs 2,000 random programs of three files, with plain helpers, methods,
+  properties, decorators, several bases, builtins, `for`, `with`, iterators and generators. It checks that
+  each stall that Python ran into is reported, that the verdicts and the chains under blocking calls fit,
+  and that neither a loop that begins with a pause nor code that no task calls is blamed.
+- test/handed.py passes 1,800 objects through arguments, collections, queues, tasks and callbacks. It
+  checks that the blocking calls that are reported are just those that ran.
+- test/layouts.py imports a module under several names, from several places. It checks that its blocking
+  call is reported wherever Python could import it.
+- test/worn_out.py runs 368 loops that catch errors or reuse a task or a generator. It checks that each
+  one that froze the other tasks is reported.
 - test/dropped.py runs 1,800 coroutines and waits that are stored, returned or passed on, and then
   started or dropped. It checks that those reported are just those that Python warns were never awaited.
 - test/slips.py runs over 4,000 pairs of a value and a line inside a `try`. It checks that each one that
   froze the other tasks is reported, and that a list of plain ones aren't.
-- test/cut_off.py runs 200 random programs with every choice. It checks that the tasks that are reported
-  as cut off are just those with a chain of calls that no wait follows.
+- test/cut_off.py runs 400 random programs with every choice. It checks that the tasks that are reported
+  as cut off are just those with a chain of calls that no wait or run of the event loop follows.
 
 test/only_reads.py checks on a real disk that your code isn't run, and that a file that can't be read
 doesn't pass. test/large.py tries very long and very deep programs.
