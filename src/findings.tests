@@ -193,6 +193,7 @@ test "each kind of blocking call is known by its usual name" {
     ("sys", each("stdin.read(1)", "stdin.readline()")),
     ("machine", each("lightsleep(1)", "deepsleep(1)", "sleep(1)", "time_pulse_us(pin, 1)")),
     ("pyb", "delay(1)"),
+    (each("machine", "esp", "pyb"), "dht_readinto(pin, buffer)"),
     ("microcontroller", "delay_us(1)"),
     ("alarm", "light_sleep_until_alarms(x)"),
     ("dht", "DHT22(pin).measure()"),

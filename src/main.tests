@@ -602,3 +602,53 @@ test "the waits of a stream that she was handed have to be awaited" with scenari
       """
   })
 }
+
+test "her own copy of dht.py is read, and its dht_readinto blocks" with scenarios {
+  with_tool(() => {
+    write_file(
+      "app/main.py",
+      """
+        import asyncio, dht
+
+        sensor = dht.DHT22(4)
+
+        async def sense():
+            while True:
+                sensor.measure()
+                await asyncio.sleep(60)
+
+        asyncio.run(sense())
+        """,
+    )
+
+    write_file(
+      "app/lib/dht.py",
+      """
+        from machine import dht_readinto
+
+        class DHT22:
+            def __init__(self, pin):
+                self.pin = pin
+                self.buf = bytearray(5)
+
+            def measure(self):
+                dht_readinto(self.pin, self.buf)
+        """,
+    )
+
+    result = run_command("app")
+    expect result.exit_code == 1
+    expect result.stdout == """
+      app/lib/dht.py:4  DHT22.__init__  never pauses
+      app/lib/dht.py:8  DHT22.measure   blocks everything: machine.dht_readinto at app/lib/dht.py:9
+      app/main.py:5     sense           blocks everything: machine.dht_readinto at app/lib/dht.py:9
+
+      app/lib/dht.py:9: blocking: machine.dht_readinto holds up every task until it returns
+          app/main.py:7, in sense: sensor.measure()
+          app/lib/dht.py:9, in DHT22.measure: dht_readinto(self.pin, self.buf)
+
+      1 problem in 2 files.
+
+      """
+  })
+}
