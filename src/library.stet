@@ -58,6 +58,7 @@ const catalog: List<(Role, Text)> = [
   (:blocks, `time.{sleep,sleep_ms,sleep_us} builtins.input sys.stdin.{read,readline}`),
   (:blocks, `machine.{lightsleep,deepsleep,sleep,time_pulse_us} pyb.{delay,udelay}`),
   (:blocks, `microcontroller.delay_us alarm.light_sleep_until_alarms dht.{DHT11,DHT22}().measure`),
+  (:blocks, `{machine,esp,pyb}.dht_readinto`),
   (
     :blocks,
     `{requests,requests.Session(),adafruit_requests.Session(),httpx}.{get,post,put,patch,delete,head,request}`,
