@@ -652,3 +652,32 @@ test "her own copy of dht.py is read, and its dht_readinto blocks" with scenario
       """
   })
 }
+
+test "wait_for's keywords may come in any order, and ensure_future pauses" with scenarios {
+  with_tool(() => {
+    result = check("""
+      import asyncio
+
+      async def job():
+          await asyncio.sleep(1)
+
+      async def sense():
+          while True:
+              await asyncio.wait_for(timeout=5, fut=job())
+
+      async def blink():
+          while True:
+              await asyncio.ensure_future(asyncio.sleep(1))
+      """)
+
+    expect result.exit_code == 0
+    expect result.stdout == """
+      main.py:3   job    always pauses
+      main.py:6   sense  always pauses
+      main.py:10  blink  always pauses
+
+      No problems in 1 file.
+
+      """
+  })
+}
