@@ -1,9 +1,23 @@
 // Builds programs for the tests.
+import ./analysis { Analysis }
+import ./findings
 import ./program { Program }
+import ./report
 
 // The usual imports go at the end, so that the source keeps its line numbers.
 pub fn program_of(source: Str) -> Program {
   var program = Program.new()
   program.add_file("main.py", "{source}\nimport asyncio, contextlib, itertools, time\n")
   program
+}
+
+// Returns the report without the lines that quote the source, and with single spaces in its table.
+// `|` ends a line of the source.
+pub fn headlines(source: Str) -> Text {
+  analysis = Analysis.of(program_of(source.replace("|", "\n")))
+  report.show(analysis, findings.find_all(analysis))
+    .lines()
+    .filter(line => line.starts_with("main.py:"))
+    .map(line => line.words().list().join(" "))
+    .join("\n")
 }
