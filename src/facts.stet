@@ -56,6 +56,8 @@ pub type Facts {
   pub readonly unseen_modules: Set<Text> = Set(),  // imported, but neither given nor in the catalog
   pub readonly callbacks: Set<ScopeId> = Set(),    // what the event loop is asked to call
 
+  pub readonly main_arguments: Map<NodeId, NodeId> = Map(),  // what each run of the loop is given
+
   // These have the scopes of files.
   pub readonly imported: Set<ScopeId> = Set(),
   pub readonly handing_on: Set<ScopeId> = Set(),  // another's top level may come after its own

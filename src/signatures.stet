@@ -81,10 +81,14 @@ const plain_calls: List<(Text, List<Slot>)> = [
   (`asyncio.{Event,ThreadSafeFlag}().{set,clear,is_set} asyncio.get_{event,running}_loop`, []),
   (`asyncio.sleep`, [required(:number, "delay"), optional(:anything, "result")]),
   (`asyncio.sleep_ms`, [required(:number)]),
-  (`asyncio.{wait_for,wait_for_ms}`, [required(:new_wait), required(:number_or_none, "timeout")]),
+  (`asyncio.wait_for`, [required(:new_wait, "fut"), required(:number_or_none, "timeout")]),
+  (`asyncio.wait_for_ms`, [required(:new_wait, "aw"), required(:number_or_none, "timeout")]),
   (`asyncio.gather`, [several(:new_wait), keyword(:number, "return_exceptions")]),
-  (`asyncio.{create_task,Loop().create_task}`, [required(:new_coroutine), keyword(:text, "name")]),
-  (`asyncio.ensure_future`, [required(:new_coroutine)]),
+  (
+    `asyncio.{create_task,Loop().create_task}`,
+    [required(:new_coroutine, "coro"), keyword(:text, "name")],
+  ),
+  (`asyncio.ensure_future`, [required(:new_coroutine, "coro_or_future")]),
   (`asyncio.to_thread`, [required(:anything), several(:anything)]),
 ]
 

@@ -393,5 +393,5 @@ fn is_run(label: Label, analysis: Analysis) -> Bool {
 }
 
 fn main_argument(analysis: Analysis, run: NodeId) -> NodeId? {
-  if analysis.program.nodes[run].shape is :call(_, [first, ..]) { first.value } else { none }
+  analysis.facts.main_arguments.get(run)
 }

@@ -212,7 +212,7 @@ fn Solver.call_library(edit self, name: library.Name, arguments: [Argument]) {
   if role is :gathers | :starts_thread { _ = @futures.add(@node) }
   if role is :schedules_callback { @schedule(arguments) }
   if role is :starts_task {
-    for value in @first_argument(arguments) { @store(:outcome(@node), @outcome_of(value)) }
+    for value in @awaitables(arguments) { @store(:outcome(@node), @outcome_of(value)) }
   }
 
   if name.handover() is some(handover) {
@@ -226,13 +226,13 @@ fn Solver.call_library(edit self, name: library.Name, arguments: [Argument]) {
     :may_pause(doubt) => [:wait(@node, doubt)]
 
     // Since Python 3.12, `wait_for` runs its argument in the same task, and adds no pause.
-    :limits_wait => @first_argument(arguments).map(value => @moved_here(value))
+    :limits_wait => @awaitables(arguments).map(value => @moved_here(value))
     :gathers => @gathered(arguments)
     :starts_task if name.text().ends_with("create_task") => [:task(@node)]
 
     // `ensure_future` and `shield` may be given a task that has finished.
-    :starts_task => @first_argument(arguments).map(value => {
-      if value is :coroutine(_, _) { Value.task(@node) } else { :unknown }
+    :starts_task => @awaitables(arguments).map(value => {
+      if @needs_task(value) { Value.task(@node) } else { :unknown }
     })
     :finds_parents => [:parents(@scope())]
     :makes_range => @ranges(arguments)

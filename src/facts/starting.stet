@@ -52,22 +52,44 @@ fn Solver.mark_started(edit self, value: Value) {
   if site_of(value) is some(site) { _ = @facts.started.add(site) }
 }
 
+// A future goes on by itself, so it's used as it is.
+fn Solver.needs_task(self, value: Value) -> Bool {
+  site_of(value) is some(site) and not @futures.has(site)
+}
+
+// Finds the argument at a position, or else the one that has any of these keywords.
+fn find_argument(arguments: [Argument], position: Size, keywords: [Str]) -> NodeId? {
+  if arguments.get(position) is some(Argument { keyword: none, value }) { return value }
+  arguments.first_where(each => each.keyword is some(keyword) and keywords.has(keyword))?.value
+}
+
+// Finds the coroutine that's given to `create_task`, `run`, `wait_for` or the like.
+fn find_awaitable(arguments: [Argument]) -> NodeId? {
+  keywords = ["coro", "coro_or_future", "arg", "main", "main_task", "future", "fut", "aw"]
+  find_argument(arguments, 0, keywords) else arguments.first()?.value
+}
+
+fn Solver.awaitables(edit self, arguments: [Argument]) -> List<Value> {
+  @values(find_awaitable(arguments) else return [:unknown])
+}
+
 // Notes the arguments of a library call that have to be coroutines.
 fn Solver.expect_coroutines(edit self, role: library.Role, arguments: [Argument]) {
-  expected = match role {
-    :starts_task | :runs_main | :limits_wait => arguments.first_items(1)
-    :gathers => arguments
-    else => return
-  }
-
-  for argument in expected {
-    for value in @values(argument.value) { @mark_started(value) }
-    if argument.keyword is not none { continue }
-    _ = @facts.to_await.add(argument.value)
-    if @program.nodes[argument.value].shape is :call(_, _) {
-      _ = @facts.to_start.add(argument.value)
+  if role is :gathers {
+    for argument in arguments {
+      if argument.keyword is none { @expect_coroutine(argument.value) }
     }
+  } else if role is :starts_task | :runs_main | :limits_wait {
+    awaitable = find_awaitable(arguments) else return
+    @expect_coroutine(awaitable)
+    if role is :runs_main { @facts.main_arguments[@node] = awaitable }
   }
+}
+
+fn Solver.expect_coroutine(edit self, argument: NodeId) {
+  for value in @values(argument) { @mark_started(value) }
+  _ = @facts.to_await.add(argument)
+  if @program.nodes[argument].shape is :call(_, _) { _ = @facts.to_start.add(argument) }
 }
 
 // What's assigned to a local variable, and how many of its reads aren't yet known to be returned.
@@ -117,7 +139,9 @@ fn Solver.local(self, user: ScopeId, name: Str) -> (ScopeId, Text)? {
 fn Solver.adopt(edit self, result: Value, function: ScopeId) -> Value {
   is_fresh =
     site_of(result) is some(site) and @returned.has(site) and @program.nodes[site].scope == function
-  if is_fresh { @moved_here(result) } else { result }
+  if not is_fresh { return result }
+  if not @needs_task(result) { _ = @futures.add(@node) }
+  @moved_here(result)
 }
 
 fn Solver.moved_here(edit self, awaitable: Value) -> Value {

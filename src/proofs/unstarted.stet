@@ -61,8 +61,8 @@ spec fn is_closing_run(label: Label, analysis: Analysis) -> Bool {
 spec fn is_main_of(run: NodeId, main: ScopeId, analysis: Analysis) -> Bool {
   opaque
   is_uncalled(main, analysis)
-    and analysis.program.nodes.get(run)?.shape is some(:call(_, [first, ..]))
-    and may_be_coroutine(first.value, main, analysis)
+    and analysis.facts.main_arguments.get(run) is some(argument)
+    and may_be_coroutine(argument, main, analysis)
 }
 
 spec fn is_uncalled(routine: ScopeId, analysis: Analysis) -> Bool {
@@ -89,8 +89,7 @@ spec fn is_only_run(node: NodeId, analysis: Analysis) -> Bool {
 }
 
 spec fn runs_a_main(label: Label, analysis: Analysis) -> Bool {
-  label.event is :does(:runs_main)
-    and analysis.program.nodes.get(label.node)?.shape is some(:call(_, [_, ..]))
+  label.event is :does(:runs_main) and analysis.facts.main_arguments.has(label.node)
 }
 
 spec fn is_stranded(creation: StepId, visit: Visit, analysis: Analysis) -> Bool {
