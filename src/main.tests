@@ -681,3 +681,96 @@ test "wait_for's keywords may come in any order, and ensure_future pauses" with 
       """
   })
 }
+
+test "a button's, a timer's or a scheduled handler is a task's code" with scenarios {
+  with_tool(() => {
+    result = check("""
+      import asyncio, micropython, time
+      from machine import Pin, Timer
+
+      def pressed(pin):
+          time.sleep_ms(200)
+
+      def tick(timer):
+          time.sleep(1)
+
+      def later(argument):
+          time.sleep(2)
+
+      def setup():
+          time.sleep(3)
+
+      async def main():
+          micropython.schedule(later, 0)
+          await asyncio.sleep(60)
+
+      setup()
+      Pin(4, Pin.IN).irq(trigger=Pin.IRQ_FALLING, handler=pressed)
+      Timer(0).init(period=1000, callback=tick)
+      asyncio.run(main())
+      """)
+
+    expect result.exit_code == 1
+    expect result.stdout == """
+      main.py:4   pressed  blocks everything: time.sleep_ms at main.py:5
+      main.py:7   tick     blocks everything: time.sleep at main.py:8
+      main.py:10  later    blocks everything: time.sleep at main.py:11
+      main.py:13  setup    blocks everything: time.sleep at main.py:14
+      main.py:16  main     always pauses
+
+      main.py:5: blocking: time.sleep_ms holds up every task until it returns
+          main.py:5, in pressed: time.sleep_ms(200)
+
+      main.py:8: blocking: time.sleep holds up every task until it returns
+          main.py:8, in tick: time.sleep(1)
+
+      main.py:11: blocking: time.sleep holds up every task until it returns
+          main.py:11, in later: time.sleep(2)
+
+      3 problems in 1 file.
+
+      """
+  })
+}
+
+test "so is a message's handler, and an async handler is never started" with scenarios {
+  with_tool(() => {
+    result = check("""
+      import asyncio, time
+      from machine import Pin
+      from umqtt.simple import MQTTClient
+
+      def on_message(topic, message):
+          time.sleep(30)
+
+      async def stop(pin):
+          await asyncio.sleep(1)
+
+      async def main():
+          client = MQTTClient("balcony", "hub")
+          client.set_callback(on_message)
+          Pin(4, Pin.IN).irq(stop)
+          while True:
+              client.check_msg()
+              await asyncio.sleep(1)
+
+      asyncio.run(main())
+      """)
+
+    expect result.exit_code == 1
+    expect result.stdout == """
+      main.py:5   on_message  blocks everything: time.sleep at main.py:6
+      main.py:8   stop        always pauses
+      main.py:11  main        always pauses
+
+      main.py:6: blocking: time.sleep holds up every task until it returns
+          main.py:6, in on_message: time.sleep(30)
+
+      main.py:14: never started: stop is async, and the event loop doesn't await a callback
+          main.py:14, in main: Pin(4, Pin.IN).irq(stop)
+
+      2 problems in 1 file.
+
+      """
+  })
+}
