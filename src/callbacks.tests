@@ -44,6 +44,9 @@ fn report_on(place: Str, taker: Str, callback: Str) -> Text {
     """)
 }
 
+// A row of the table has no colon after its line number.
+fn has_finding(report: Str) -> Bool { report.lines().any(line => line.cut(' ').0.ends_with(":")) }
+
 const places: List<Text> = ["", "def setup(): ", "async def task(): "]
 
 test "every callback is checked like one of call_later's" {
@@ -63,14 +66,13 @@ test "every callback is checked like one of call_later's" {
   place = each(places)
   report = report_on(place, each(takers), callback)
   expect report == report_on(place, "loop.call_later(5, IT)", callback)
-  expect if problem is some(words) { report.contains(words) } else { not report.contains(": ") }
+  expect if problem is some(words) { report.contains(words) } else { not has_finding(report) }
 }
 
 test "a callback gets the arguments that come with it" {
   taker = each("loop.call_later(5, IT, Pump())", "micropython.schedule(IT, Pump())")
   expect report_on("", taker, "lambda pump: pump.pulse()").contains("main.py:2: blocking:")
-  expect not report_on("", "micropython.schedule(asyncio.create_task, IT)", "water()")
-    .contains(": ")
+  expect not has_finding(report_on("", "micropython.schedule(asyncio.create_task, IT)", "water()"))
 }
 
 test "a thread's function isn't a callback" {

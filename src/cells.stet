@@ -46,6 +46,7 @@ pub type Place =
   | items(site: NodeId)
   | outcome(site: NodeId)  // what awaiting a task or a library's wait is known to give
   | feeds(site: NodeId)  // the iterators that may never end, among those of a generator expression
+  | callees(NodeId)  // the functions that run when what she hands over there is called
   | result(ScopeId)
   | yielded(ScopeId)
   | star_imports(ScopeId)

@@ -1,6 +1,7 @@
 // Works out what each expression may be, and from that what each call and each `await` may do. It
 // follows values through variables, arguments, results and imports, and ignores the order in which
 // statements run. So a name stands for everything that's ever assigned to it.
+part facts/callbacks
 part facts/calls
 part facts/connections
 part facts/items
@@ -54,7 +55,7 @@ pub type Facts {
   pub readonly managers: Set<ScopeId> = Set(),     // the generators that a `with` uses
   pub readonly swallowing: Set<NodeId> = Set(),    // each `leave` that can swallow an exception
   pub readonly unseen_modules: Set<Text> = Set(),  // imported, but neither given nor in the catalog
-  pub readonly callbacks: Set<ScopeId> = Set(),    // what the event loop is asked to call
+  pub readonly callbacks: Set<ScopeId> = Set(),    // what the event loop or her board is to call
 
   pub readonly main_arguments: Map<NodeId, NodeId> = Map(),  // what each run of the loop is given
 

@@ -23,12 +23,13 @@ pub type Role =
   | runs_main  // runs the event loop until its argument ends
   | runs_forever
   | gets_loop
-  | schedules_callback
-  | harmless   // doesn't keep its arguments, and only raises if they're wrong
-  | measures   // is harmless, and returns a number or a truth value
-  | describes  // is harmless, and returns text
-  | converts   // may raise, but doesn't keep its arguments
-  | opens      // may raise, and returns a connection
+  | schedules_callback(position: Size)
+  | sets_handler  // of a pin or a timer
+  | harmless      // doesn't keep its arguments, and only raises if they're wrong
+  | measures      // is harmless, and returns a number or a truth value
+  | describes     // is harmless, and returns text
+  | converts      // may raise, but doesn't keep its arguments
+  | opens         // may raise, and returns a connection
   | returns_argument
   | makes_range
   | uses_items(ItemUse)
@@ -107,10 +108,14 @@ const catalog: List<(Role, Text)> = [
   (:runs_forever, `asyncio.Loop().run_forever`),
   (:gets_loop, `asyncio.{get_event_loop,get_running_loop,new_event_loop}`),
   (
-    :schedules_callback,
-    `asyncio.Loop().{call_soon,call_soon_threadsafe,call_later,call_at,add_reader,add_writer}`,
+    :schedules_callback(0),
+    `asyncio.Loop().call_soon{,_threadsafe} asyncio.Task().add_done_callback`,
   ),
-  (:schedules_callback, `asyncio.Loop().add_signal_handler asyncio.Task().add_done_callback`),
+  (:schedules_callback(0), `micropython.schedule umqtt.{simple,robust}.MQTTClient().set_callback`),
+  (:schedules_callback(1), `asyncio.Loop().{call_later,call_at,add_reader,add_writer}`),
+  (:schedules_callback(1), `asyncio.Loop().add_signal_handler`),
+  (:sets_handler, `{machine,pyb}.Pin().irq pyb.Timer().callback`),
+  (:sets_handler, `{machine,pyb}.Timer{,.__init__,().__init__,().init}`),
   (:harmless, `builtins.{print,object} abc.ABC gc.collect`),
   (:describes, `builtins.{repr,str}`),
   (:measures, `builtins.{bool,isinstance} asyncio.{Event,ThreadSafeFlag}().is_set`),
@@ -242,6 +247,8 @@ pub fn find_module(text: Str) -> Name? { find(text) else find(try text.strip_pre
 pub fn Name.member(self, member: Str) -> Name? { find("{texts[@index]}.{member}") }
 
 pub fn Name.result(self) -> Name? { find("{texts[@index]}()") }
+
+pub fn Name.owner(self) -> Name? { find(texts[@index].cut_last('.').0) }
 
 pub fn Name.role(self) -> Role? { try roles.get(texts[@index]) }
 

@@ -77,7 +77,7 @@ fn Solver.pass_arguments(edit self, function: ScopeId, arguments: [Argument], fi
   var next = first, is_spread = false
   for argument in arguments {
     values = @values(argument.value)
-    is_spread = is_spread or @program.nodes[argument.value].shape is :spread(_)
+    is_spread = is_spread or @is_spread(argument.value)
     if argument.keyword is some(keyword) {
       named = parameters.find_where(each => each.name == keyword and each.kind is not :variadic(_))
       if named is some(position) {
@@ -95,6 +95,8 @@ fn Solver.pass_arguments(edit self, function: ScopeId, arguments: [Argument], fi
     }
   }
 }
+
+fn Solver.is_spread(self, argument: NodeId) -> Bool { @program.nodes[argument].shape is :spread(_) }
 
 // `first` is the position of the parameter that takes the first argument.
 data Callee { function: ScopeId, first: Size }
@@ -198,7 +200,8 @@ fn Solver.call_library(edit self, name: library.Name, arguments: [Argument]) {
     :harmless | :measures | :describes | :converts | :returns_argument | :limits_wait => {}
     :makes_range => {}
     :blocks | :pauses | :opens | :may_pause(:unseen) => @lend(@argument_values(arguments))
-    :schedules_callback => @hand_to_loop(name, arguments)
+    :schedules_callback(position) => @hand_to_loop(position, arguments)
+    :sets_handler => @hand_to_board(name, arguments)
     :waits_for_thread => @hand_to_thread(0, arguments)
     :starts_thread => {
       @hand_to_thread(1, arguments)
@@ -210,7 +213,6 @@ fn Solver.call_library(edit self, name: library.Name, arguments: [Argument]) {
 
   @expect_coroutines(role, arguments)
   if role is :gathers | :starts_thread { _ = @futures.add(@node) }
-  if role is :schedules_callback { @schedule(arguments) }
   if role is :starts_task {
     for value in @awaitables(arguments) { @store(:outcome(@node), @outcome_of(value)) }
   }
@@ -246,53 +248,12 @@ fn Solver.call_library(edit self, name: library.Name, arguments: [Argument]) {
   })
 }
 
-// The event loop passes the callback the arguments that come after it, and drops its result.
-fn Solver.hand_to_loop(edit self, name: library.Name, arguments: [Argument]) {
-  comes_first = name.text().contains("call_soon") or name.text().ends_with("add_done_callback")
-  position = if comes_first { 0 } else { 1 }
-  var others: List<Value> = [:unknown]
-  for at, argument in arguments {
-    if at != position or argument.keyword is not none { others.append(@values(argument.value)) }
-  }
-
-  @escape(others)
-  some(Argument { keyword: none, value: callback }) = arguments.get(position) else return
-  @facts.to_call[callback] = :event_loop
-  for value in @values(callback) {
-    callees = @callees(value)
-    if callees.is_empty() { @lend([value]) }
-    for callee in callees {
-      _ = @facts.called.add(callee.function)
-      @pass_anywhere(callee, others)
-    }
-  }
-}
-
-// `position` is that of the function, which gets the other arguments.
-fn Solver.hand_to_thread(edit self, position: Size, arguments: [Argument]) {
-  for at, argument in arguments {
-    if at == position and argument.keyword is none {
-      @facts.to_call[argument.value] = :thread
-      @lend(@values(argument.value))
-    } else {
-      @escape(@values(argument.value))
-    }
-  }
-}
-
-fn Solver.schedule(edit self, arguments: [Argument]) {
-  for value in @argument_values(arguments) {
-    for callee in @callees(value) { _ = @facts.callbacks.add(callee.function) }
-  }
-}
-
 // `gather` makes a task of each coroutine, and a new task can't finish until its creator pauses.
 fn Solver.gathered(edit self, arguments: [Argument]) -> List<Value> {
   @store(:outcome(@node), [:collection(@node)])
   for value in @argument_values(arguments) { @fill(@outcome_of(value)) }
 
-  has_first =
-    arguments.first() is some(first) and @program.nodes[first.value].shape is not :spread(_)
+  has_first = arguments.first() is some(first) and not @is_spread(first.value)
   @first_argument(arguments).map(value => {
     is_new = has_first and value is :coroutine(_, _) | :wait(_, _)
     Value.wait(@node, if is_new { none } else { :tasks_done })

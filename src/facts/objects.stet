@@ -171,7 +171,13 @@ fn Solver.construct(edit self, class: ScopeId, arguments: [Argument]) {
   }
 
   initializers = @class_member(class, "__init__", :instance(class))
-  if initializers.any(each => each is not :method(_)) { @call_outside(arguments) }
+  for initializer in initializers {
+    if initializer is :library(name) and name.role() is some(:sets_handler) {
+      @hand_to_board(name, arguments)
+    } else if initializer is not :method(_) {
+      @call_outside(arguments)
+    }
+  }
 
   // A dataclass keeps its arguments in a way that isn't followed.
   if not @variables.is_bound_in(class, "__init__") and @program.scopes[class].bases.is_empty() {

@@ -28,14 +28,14 @@ pub fn Facts.abandoned(self, program: Program, node: NodeId) -> Abandoned? {
     }
   }
 
-  // A helper may send only the plain ones among its jobs to a thread, and await the rest.
-  has_plain = values.any(value => {
-    value is :function(function) | :method(function) and not program.scopes[function].is_async
-  })
+  if @to_call.get(node) is some(caller) {
+    callees = @held_in(:callees(node))
 
-  if @to_call.get(node) is some(caller) and not (caller is :thread and has_plain) {
-    for value in values {
-      if value is :function(function) | :method(function) and program.scopes[function].is_async {
+    // A helper may send only the plain ones among its jobs to a thread, and await the rest.
+    is_excused = caller is :thread
+      and callees.any(each => each is :function(plain) and not program.scopes[plain].is_async)
+    for callee in callees {
+      if callee is :function(function) and program.scopes[function].is_async and not is_excused {
         return :async_callback(function, caller)
       }
     }

@@ -1,0 +1,62 @@
+// The functions that she hands over for the event loop, her board or a thread to call.
+part of facts
+
+// `position` is that of the callback, which gets the other arguments.
+fn Solver.hand_to_loop(edit self, position: Size, arguments: [Argument]) {
+  spread = arguments.first_items(position).first_where(each => @is_spread(each.value))
+  callback = spread?.value else find_argument(arguments, position, ["callback", "fn", "func", "f"])
+  others = @argument_values(arguments.filter(each => {
+    callback != some(each.value) or @is_spread(each.value)
+  }))
+
+  @escape(others)
+  @schedule(arguments)
+  if callback is some(node) { @call_back(node, others + [:unknown]) }
+}
+
+// Boards differ in the order of these arguments, so any may be the handler. It gets the pin or the
+// timer.
+fn Solver.hand_to_board(edit self, name: library.Name, arguments: [Argument]) {
+  device = library_value(name.result() else name.owner())
+  @schedule(arguments)
+  for argument in arguments { @call_back(argument.value, [device]) }
+}
+
+// Whoever calls a callback drops its result.
+fn Solver.call_back(edit self, callback: NodeId, passed: [Value]) {
+  @expect_plain_function(callback, :event_loop)
+  for value in @values(callback) {
+    callees = @callees(value)
+    if callees.is_empty() { @lend([value]) }
+    for callee in callees {
+      _ = @facts.called.add(callee.function)
+      @pass_anywhere(callee, passed)
+    }
+  }
+}
+
+fn Solver.schedule(edit self, arguments: [Argument]) {
+  for value in @argument_values(arguments) {
+    for callee in @callees(value) { _ = @facts.callbacks.add(callee.function) }
+  }
+}
+
+// `position` is that of the function, which gets the other arguments.
+fn Solver.hand_to_thread(edit self, position: Size, arguments: [Argument]) {
+  function = find_argument(arguments, position, ["func"])
+  for argument in arguments {
+    if function == some(argument.value) {
+      @expect_plain_function(argument.value, :thread)
+      @lend(@values(argument.value))
+    } else {
+      @escape(@values(argument.value))
+    }
+  }
+}
+
+fn Solver.expect_plain_function(edit self, node: NodeId, caller: Caller) {
+  @facts.to_call[node] = caller
+  for value in @values(node) {
+    @store(:callees(node), @callees(value).map(callee => Value.function(callee.function)))
+  }
+}
