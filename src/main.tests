@@ -774,3 +774,29 @@ test "so is a message's handler, and an async handler is never started" with sce
       """
   })
 }
+
+test "a blocking call that's itself the callback is shown at that line" with scenarios {
+  with_tool(() => {
+    result = check("""
+      import asyncio, time
+
+      async def main():
+          loop = asyncio.get_event_loop()
+          loop.call_later(1, time.sleep, 1)
+          await loop.run_in_executor(None, time.sleep, 1)
+
+      asyncio.run(main())
+      """)
+
+    expect result.exit_code == 1
+    expect result.stdout == """
+      main.py:3  main  always pauses
+
+      main.py:5: blocking: time.sleep holds up every task until it returns
+          main.py:5, in main: loop.call_later(1, time.sleep, 1)
+
+      1 problem in 1 file.
+
+      """
+  })
+}
