@@ -69,6 +69,30 @@ test "every callback is checked like one of call_later's" {
   expect if problem is some(words) { report.contains(words) } else { not has_finding(report) }
 }
 
+test "a blocking call is reported wherever it's the callback, even if that's arranged at startup" {
+  (callback, name) = each(
+    ("time.sleep", "time.sleep"),
+    ("(input if x else start)", "input"),
+    ("simple.MQTTClient().wait_msg", "umqtt.simple.MQTTClient().wait_msg"),
+  )
+
+  others: List<Text> = [
+    "loop.call_later(1, IT, 1)",
+    "loop.call_later(*[1, IT])",
+    "asyncio.create_task(water()).add_done_callback(IT)",
+    "asyncio.create_task(asyncio.start_server(IT, '', 80))",
+  ]
+
+  expect report_on(each(places), each(takers + others), callback)
+    .contains("main.py:14: blocking: {name} holds up every task")
+}
+
+test "one that's only passed to the callback isn't" {
+  expect not has_finding(
+    report_on("", each("loop.call_soon(start, IT)", "micropython.schedule(start, IT)"), "input")
+  )
+}
+
 test "a callback gets the arguments that come with it" {
   taker = each("loop.call_later(5, IT, Pump())", "micropython.schedule(IT, Pump())")
   expect report_on("", taker, "lambda pump: pump.pulse()").contains("main.py:2: blocking:")
@@ -82,6 +106,7 @@ test "a thread's function isn't a callback" {
     "loop.run_in_executor(func=IT, executor=None)",
   )
 
-  expect not report_on("async def task(): ", taker, "nap").contains(": blocking:")
+  expect not report_on("async def task(): ", taker, each("nap", "time.sleep"))
+    .contains(": blocking:")
   expect report_on("async def task(): ", taker, "water").contains("a thread doesn't await it")
 }
