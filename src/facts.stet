@@ -29,6 +29,7 @@ pub type Effect =
   | pauses
   | may_pause(Doubt)
   | blocks(library.Name)
+  | blocks_later(library.Name)  // hands over a blocking call as a callback
   | starts_task
   | runs_main
   | runs_forever

@@ -13,6 +13,7 @@ import ./unstarted
 
 pub type Kind =
   | blocking_call(library.Name)
+  | blocking_callback(library.Name)
   | spinning_loop(circuit: List<StepId>)
   | finite_loop(circuit: List<StepId>)
   | abandoned(Abandoned)
@@ -25,7 +26,8 @@ pub data Finding { step: StepId, kind: Kind }
 // The rest are notes.
 pub fn Finding.is_problem(self) -> Bool {
   claim result == match @kind {
-    :blocking_call(_) | :spinning_loop(_) | :no_event_loop | :cut_off_by_main(_) => true
+    :blocking_call(_) | :blocking_callback(_) | :spinning_loop(_) => true
+    :no_event_loop | :cut_off_by_main(_) => true
     :abandoned(what) => what is not :passed_out
     :finite_loop(_) => false
   }
@@ -38,7 +40,7 @@ type Topic = blocking | spinning | finite | abandoned(Abandoned) | no_event_loop
 
 fn Kind.topic(self) -> Topic {
   match self {
-    :blocking_call(_) => :blocking
+    :blocking_call(_) | :blocking_callback(_) => :blocking
     :spinning_loop(_) => :spinning
     :finite_loop(_) => :finite
     :abandoned(what) => :abandoned(what)
@@ -58,6 +60,12 @@ pub fn find_all(analysis: Analysis) -> List<Finding> {
 
   claim tells_of_stalls(result, analysis)
   claim every label in analysis.flow.labels {
+    if label.event is :does(:blocks_later(_)) {
+      tells(result, analysis.flow.labels, label.node, :blocking)
+    }
+  }
+
+  claim every label in analysis.flow.labels {
     if label.event is :abandons(what) {
       tells(result, analysis.flow.labels, label.node, :abandoned(what))
     }
@@ -66,9 +74,11 @@ pub fn find_all(analysis: Analysis) -> List<Finding> {
   claim tells_of_idle_tasks(result, analysis)
 
   labels = analysis.flow.labels
-  found = task_stalls(analysis) + abandoned(analysis) + never_run(analysis)
+  found =
+    task_stalls(analysis) + blocking_callbacks(analysis) + abandoned(analysis) + never_run(analysis)
   findings = in_order(without_copies(found, labels), analysis)
   proof keeps_telling(findings, task_stalls(analysis), labels)
+  proof keeps_telling(findings, blocking_callbacks(analysis), labels)
   proof keeps_telling(findings, abandoned(analysis), labels)
   proof keeps_telling(findings, never_run(analysis), labels)
   findings
@@ -192,6 +202,25 @@ fn may_not_end(analysis: Analysis, node: NodeId, is_endless: fn(ScopeId) -> Bool
 fn may_go_on(iterator: Value, is_endless: fn(ScopeId) -> Bool) -> Bool {
   iterator is :endless | :instance(_)
     or (iterator is :generator(generator) and is_endless(generator))
+}
+
+// A callback runs among the tasks, whoever hands it over.
+fn blocking_callbacks(analysis: Analysis) -> List<Finding> {
+  claim every finding in result { not finding.is_stall() and is_founded(finding, analysis) }
+  claim every step, label in analysis.flow.labels {
+    if label.event is :does(:blocks_later(name)) {
+      result.has(Finding { step, kind: :blocking_callback(name) })
+    }
+  }
+
+  var findings = List<Finding>()
+  for step, label in analysis.flow.labels {
+    if label.event is :does(:blocks_later(name)) {
+      findings.push(Finding { step, kind: :blocking_callback(name) })
+    }
+  }
+
+  findings
 }
 
 fn abandoned(analysis: Analysis) -> List<Finding> {

@@ -6,7 +6,7 @@ fn found(source: Str) -> Text {
   find_all(analysis)
     .map(finding => {
       word = match finding.kind {
-        :blocking_call(_) => "blocking"
+        :blocking_call(_) | :blocking_callback(_) => "blocking"
         :spinning_loop(_) => "loop"
         :finite_loop(_) => "note"
         :abandoned(what) => match what {

@@ -4,6 +4,7 @@ import ./analysis { Analysis }
 import ./facts { Abandoned }
 import ./findings { Finding }
 import ./helpers { Verdict }
+import ./library
 import ./routes
 import ./search { StepId }
 import ./syntax { ScopeId }
@@ -82,9 +83,9 @@ fn describe(analysis: Analysis, finding: Finding) -> Text {
   name = analysis.program.name_of(routine)
   source = routes.show_calls(analysis, [finding.step])
   match finding.kind {
-    :blocking_call(call) => "blocking: {call.text()} holds up every task until it returns\n"
-      + routes.show_calls(analysis, analysis.calls_to(routine))
-      + source
+    :blocking_call(call) =>
+      describe_blocking(call) + routes.show_calls(analysis, analysis.calls_to(routine)) + source
+    :blocking_callback(call) => describe_blocking(call) + source
     :spinning_loop(circuit) =>
       "loop: {name} can go around this loop without pausing\n" + show_loop(analysis, circuit)
     :finite_loop(circuit) =>
@@ -100,6 +101,10 @@ fn describe(analysis: Analysis, finding: Finding) -> Text {
         + source
     }
   }
+}
+
+fn describe_blocking(call: library.Name) -> Text {
+  "blocking: {call.text()} holds up every task until it returns\n"
 }
 
 fn describe_cut_off(analysis: Analysis, main: ScopeId) -> Text {

@@ -68,7 +68,7 @@ fn rows_of(analysis: Analysis, route: [StepId]) -> List<Row> {
 fn remark_on(analysis: Analysis, event: Event) -> Text? {
   match event {
     :silent | :statement | :does(:carries_on | :may_raise | :pauses) => none
-    :does(:starts_task | :runs_main | :runs_forever) => none
+    :does(:starts_task | :runs_main | :runs_forever | :blocks_later(_)) => none
     :abandons(_) => "it isn't awaited"
     :tested(is_true) => "{is_true}"
     :raises => "raises an exception"

@@ -26,12 +26,19 @@ fn Solver.hand_to_board(edit self, name: library.Name, arguments: [Argument]) {
 fn Solver.call_back(edit self, callback: NodeId, passed: [Value]) {
   @expect_plain_function(callback, :event_loop)
   for value in @values(callback) {
+    @note_blocking_callback(value)
     callees = @callees(value)
     if callees.is_empty() { @lend([value]) }
     for callee in callees {
       _ = @facts.called.add(callee.function)
       @pass_anywhere(callee, passed)
     }
+  }
+}
+
+fn Solver.note_blocking_callback(edit self, callback: Value) {
+  if callback is :library(name) and name.role() is some(:blocks) {
+    @add_effect(:blocks_later(name))
   }
 }
 

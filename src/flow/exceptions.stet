@@ -4,7 +4,7 @@ part of flow
 
 fn Builder.add_failure(edit self, node: NodeId, effect: Effect) {
   match effect {
-    :carries_on | :pauses | :starts_task => return
+    :carries_on | :pauses | :starts_task | :blocks_later(_) => return
     :may_raise | :may_pause(_) | :blocks(_) | :runs_main | :runs_forever => @step(node, :raises)
     :runs(function, _) => @step(node, :does(:runs(function, :raised)))
   }

@@ -55,7 +55,7 @@ fn gate_of(event: Event) -> Gate {
   match effect {
     :pauses => :pause
     :runs(function, ending) => :helper(exit_of(function, ending))
-    :carries_on | :may_raise | :may_pause(_) | :blocks(_) => :open
+    :carries_on | :may_raise | :may_pause(_) | :blocks(_) | :blocks_later(_) => :open
     :starts_task | :runs_main | :runs_forever => :open
   }
 }

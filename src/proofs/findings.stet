@@ -1,6 +1,7 @@
 // What the claims about findings say.
 part of findings
 
+// Whether it holds up the routine that it's in.
 pub spec fn Finding.is_stall(self) -> Bool {
   @kind is :blocking_call(_) | :spinning_loop(_) | :finite_loop(_)
 }
@@ -9,6 +10,7 @@ pub spec fn Finding.is_stall(self) -> Bool {
 pub spec fn is_founded(finding: Finding, analysis: Analysis) -> Bool {
   analysis.flow.labels.get(finding.step) is some(label) and match finding.kind {
     :blocking_call(name) => label.event == :does(:blocks(name))
+    :blocking_callback(name) => label.event == :does(:blocks_later(name))
     :spinning_loop(circuit) | :finite_loop(circuit) => any each in analysis.flow.loops {
       each.span.top == finding.step
         and circuits.is_circuit(circuit, analysis.flow.steps, analysis.unpaused, each.span)
