@@ -800,3 +800,51 @@ test "a blocking call that's itself the callback is shown at that line" with sce
       """
   })
 }
+
+test "a folder with no __init__.py doesn't hide a module of the same name" with scenarios {
+  with_tool(() => {
+    write_file(
+      "app/main.py",
+      """
+        import asyncio, pump
+
+        async def main():
+            pump.pulse()
+            await asyncio.sleep(60)
+
+        asyncio.run(main())
+        """,
+    )
+
+    write_file(
+      "app/lib/pump.py",
+      """
+        import time
+
+        def pulse():
+            time.sleep(5)
+        """,
+    )
+
+    write_file(
+      "app/pump/calibration.py",
+      """
+        LITRES_PER_MINUTE = 2
+        """,
+    )
+
+    result = run_command("app")
+    expect result.exit_code == 1
+    expect result.stdout == """
+      app/lib/pump.py:3  pulse  blocks everything: time.sleep at app/lib/pump.py:4
+      app/main.py:3      main   blocks everything: time.sleep at app/lib/pump.py:4
+
+      app/lib/pump.py:4: blocking: time.sleep holds up every task until it returns
+          app/main.py:4, in main: pump.pulse()
+          app/lib/pump.py:4, in pulse: time.sleep(5)
+
+      1 problem in 3 files.
+
+      """
+  })
+}
