@@ -1,5 +1,6 @@
 #!/usr/bin/env python3
-"""Tries a module with a blocking call under each name, in each place and by each kind of import.
+"""Tries a module with a blocking call under each name, in each place and by each kind of import, with and
+without a bare folder of the same name.
 
 Wherever Python can import the module, the call has to be reported.
 """
@@ -25,6 +26,7 @@ PLACES = [
     ("drivers/NAME.py", "drivers"),
     ("drivers/NAME/link.py", "drivers"),
 ]
+DECOYS = ["", "NAME/calibration.py", "lib/NAME/calibration.py", "archive/NAME/calibration.py"]
 IMPORTS = [
     "import NAME; connect = NAME.connect",
     "from NAME import connect",
@@ -38,8 +40,8 @@ IMPORTS = [
 
 def judge(number, case):
     """Returns whether the call is reported, or None if Python can't import it."""
-    name, (files, path), line = case
-    folder, files = Path(str(number)), files.replace("NAME", name).split()
+    name, (files, path), decoy, line = case
+    folder, files = Path(str(number)), f"{files} {decoy}".replace("NAME", name).split()
     sources = dict.fromkeys(files, "") | {
         files[0]: "def connect(): input()",
         "main.py": f"import sys; sys.path.append({path!r})\n{line.replace('NAME', name)}\nconnect\nasync def task(): connect()",
@@ -54,9 +56,9 @@ def judge(number, case):
     return f"./{files[0]}:1: blocking: input" in result.stdout and "not checked" not in result.stdout
 
 
-cases = list(itertools.product(NAMES, PLACES, IMPORTS))
+cases = list(itertools.product(NAMES, PLACES, DECOYS, IMPORTS))
 with ThreadPoolExecutor(4) as pool:
     verdicts = list(pool.map(judge, itertools.count(), cases))
 missed = [str(case) for case, verdict in zip(cases, verdicts) if verdict is False]
 assert not missed, "\n".join([*missed[:10], f"{len(missed)} of {len(cases) - verdicts.count(None)} layouts were misjudged"])
-assert verdicts.count(True) > 100, "too few layouts were tried"
+assert verdicts.count(True) > 400, "too few layouts were tried"
