@@ -52,23 +52,42 @@ pub fn Modules.above(self, importer: ScopeId, dots: Size) -> ModuleId? {
   folder
 }
 
-// Finds the first name of an absolute import, unless that's a library's.
-pub fn Modules.find(self, importer: ScopeId, name: Str) -> ModuleId? {
-  if is_always_library(name) { return none }
+// Finds what the first name of an absolute import may be, unless that's a library's.
+pub fn Modules.find(self, importer: ScopeId, name: Str) -> List<ModuleId> {
+  if is_always_library(name) { return [] }
   nearby = @nearby(importer, name)
-  if library.find_module(name) is none { return nearby.first() else @anywhere(name) }
+  if library.find_module(name) is none { return @first_of(nearby, name) }
 
   // Neither a package's own file nor a bare folder hides a library.
-  nearby.first_where(found => {
-    @scope(found) is not none and not (@all[found].parent is some(folder) and @is_package(folder))
+  copies = nearby.filter(found => {
+    not @is_bare(found) and not (@all[found].parent is some(folder) and @is_package(folder))
   })
+
+  copies.first_items(1)
 }
 
-// Finds another module of hers that has the library's name, and may be what she meant by it.
-pub fn Modules.namesake(self, importer: ScopeId, known: library.Name) -> ModuleId? {
+// Finds the other modules of hers that have the library's name, and may be what she meant by it.
+pub fn Modules.namesakes(self, importer: ScopeId, known: library.Name) -> List<ModuleId> {
   name = known.text()
-  if is_always_library(name) or name.contains(".") { return none }
-  @nearby(importer, name).first_where(found => @scope(found) != importer) else @anywhere(name)
+  if is_always_library(name) or name.contains(".") { return [] }
+  @first_of(@nearby(importer, name).filter(found => @scope(found) != importer), name)
+}
+
+// A board stops at a bare folder, but CPython looks on for a file, and joins the folders if there's
+// none. So this returns the first file and the bare folders before it, except for a folder whose
+// modules a nearer one hides.
+fn Modules.first_of(self, nearby: [ModuleId], name: Str) -> List<ModuleId> {
+  has_file = nearby.any(module => not @is_bare(module))
+  var found = List<ModuleId>(), inside = Set<Text>()
+  for module in nearby + (if has_file { [] } else { @anywhere(name) }) {
+    if not @is_bare(module) { return found + [module] }
+    children = @all[module].children.keys()
+    if children.any(child => inside.has(child)) { continue }
+    found.push(module)
+    inside.extend(children)
+  }
+
+  found
 }
 
 // A board may keep a copy of asyncio in lib/, but the catalog knows better what it does.
@@ -81,20 +100,26 @@ fn is_always_library(name: Str) -> Bool {
 fn Modules.nearby(self, importer: ScopeId, name: Str) -> List<ModuleId> {
   var nearby = List<ModuleId>(), next: ModuleId? = @folders[importer]
   while next is some(folder) {
-    in_lib = if @child(folder, "lib") is some(lib) { @child(lib, name) } else { none }
-    if (@child(folder, name) else in_lib) is some(found) { nearby.push(found) }
+    if @child(folder, name) is some(found) { nearby.push(found) }
+    if @child(folder, "lib") is some(lib) and @child(lib, name) is some(found) {
+      nearby.push(found)
+    }
+
     next = @all[folder].parent
   }
 
   nearby
 }
 
-fn Modules.anywhere(self, name: Str) -> ModuleId? {
+fn Modules.anywhere(self, name: Str) -> List<ModuleId> {
+  var found = List<ModuleId>()
   for id, module in @all {
-    if not @is_package(id) and module.children.get(name) is some(found) { return found }
+    if not @is_package(id) and module.children.get(name) is some(child) { found.push(child) }
   }
 
-  none
+  found
 }
+
+fn Modules.is_bare(self, id: ModuleId) -> Bool { @scope(id) is none }
 
 fn Modules.is_package(self, id: ModuleId) -> Bool { @all[id].is_folder and @scope(id) is not none }

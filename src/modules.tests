@@ -3,7 +3,7 @@ fn found(files: [Str], name: Str) -> Text? {
   var program = Program.new()
   for file in files { program.add_file(file, "") }
   modules = Modules.of(program)
-  program.file_of(try modules.scope(try modules.find(0, name))).name
+  program.file_of(try modules.scope(try modules.find(0, name).last())).name
 }
 
 test "the nearest file of that name is found" {
@@ -19,4 +19,15 @@ test "a file can stand in for a library, but not for asyncio or from inside a pa
   expect found(["main.py", "lib/asyncio/__init__.py"], "asyncio") is none
   expect found(["net/__init__.py", "net/socket.py"], "socket") is none
   expect found(["net/__init__.py", "net/wifi.py", "wifi.py"], "wifi") == "wifi.py"
+}
+
+test "a bare folder is still found beside a file, but not beside another program's copy of it" {
+  var program = Program.new()
+  for file in ["a/main.py", "a/pump/x.py", "a/lib/pump.py", "b/lib/pump.py"] {
+    program.add_file(file, "")
+  }
+
+  modules = Modules.of(program)
+  expect modules.find(0, "pump").map(found => modules.scope(found)) == [none, some(2)]
+  expect modules.find(0, "lib").size == 1
 }

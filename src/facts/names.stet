@@ -18,13 +18,13 @@ fn Solver.read_global(edit self, module: ScopeId, name: Str) -> List<Value> {
     done += 1
     values.append(@watch(:variable(scope, name)))
     for source in @watch(:star_imports(scope)) {
-      own = match source {
-        :module(id) => some(id)
-        :library(known) => @modules.namesake(scope, known)
-        else => none
+      own: List<ModuleId> = match source {
+        :module(id) => [id]
+        :library(known) => @modules.namesakes(scope, known)
+        else => []
       }
 
-      if own is some(id) and @modules.scope(id) is some(other) { modules.push_unique(other) }
+      for other in own.filter_map(id => @modules.scope(id)) { modules.push_unique(other) }
       if source is :library(known) and known.member(name) is some(found) {
         values.push(:library(found))
       }
@@ -37,19 +37,17 @@ fn Solver.read_global(edit self, module: ScopeId, name: Str) -> List<Value> {
 fn Solver.import_module(edit self, dots: Size, path: [Text]) {
   @add_effect(:may_raise)
   importer = @program.file_of(@scope()).module
-  module = if dots > 0 {
-    @submodule(@modules.above(importer, dots), path)
-  } else if @modules.find(importer, path[0]) is some(top) {
-    @submodule(top, path[1..])
+  found = if dots == 0 {
+    @absolute_import(importer, path)
+  } else if @modules.above(importer, dots) is some(folder) {
+    @submodules([folder], path)
   } else {
-    @library_module(importer, path)
+    []
   }
 
-  if module is :unknown {
-    _ = @facts.unseen_modules.add(".".repeat(dots) + path.join("."))
-  }
-
-  @give([module])
+  if not found.is_empty() { return @give(found) }
+  _ = @facts.unseen_modules.add(".".repeat(dots) + path.join("."))
+  @give([:unknown])
 }
 
 fn Solver.find_imported(edit self) {
@@ -84,30 +82,39 @@ fn Solver.find_handing_on(edit self) {
   }
 }
 
-fn Solver.library_module(self, importer: ScopeId, path: [Text]) -> Value {
-  top = library.find_module(path[0]) else return :unknown
+fn Solver.absolute_import(self, importer: ScopeId, path: [Text]) -> List<Value> {
+  own = @modules.find(importer, path[0])
+  if not own.is_empty() { return @submodules(own, path[1..]) }
+
+  top = library.find_module(path[0]) else return []
   var known = top
   for name in path[1..] {
-    known = known.member(name) else return @submodule(@modules.namesake(importer, top), path[1..])
+    known = known.member(name) else return @submodules(@modules.namesakes(importer, top), path[1..])
   }
 
-  :library(known)
+  [:library(known)]
 }
 
 // A name that the catalog doesn't have may be in a module of hers that's named like the library.
 fn Solver.library_member(edit self, known: library.Name, name: Str) -> List<Value> {
   if known.member(name) is some(found) { return [:library(found)] }
-  own = @modules.namesake(@program.file_of(@scope()).module, known) else return [:unknown]
-  is_hers = @modules.child(own, name) is not none
-    or (@modules.scope(own) is some(scope) and @variables.is_bound_in(scope, name))
-  values = @member(:module(own), name)
+  var values = List<Value>(), is_hers = false
+  for own in @modules.namesakes(@program.file_of(@scope()).module, known) {
+    values.append(@member(:module(own), name))
+    is_hers = is_hers
+      or @modules.child(own, name) is not none
+      or (@modules.scope(own) is some(scope) and @variables.is_bound_in(scope, name))
+  }
+
   if is_hers { values } else { values + [:unknown] }
 }
 
-fn Solver.submodule(self, top: ModuleId?, path: [Text]) -> Value {
-  var module = top else return :unknown
-  for name in path { module = @modules.child(module, name) else return :unknown }
-  :module(module)
+fn Solver.submodules(self, tops: [ModuleId], path: [Text]) -> List<Value> {
+  tops.filter_map(top => {
+    var module = top
+    for name in path { module = try @modules.child(module, name) }
+    some(Value.module(module))
+  })
 }
 
 fn library_value(name: library.Name?) -> Value {
