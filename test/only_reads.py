@@ -41,9 +41,11 @@ for name, spoil in spoilers.items():
     result = check(name)
     assert (result.returncode, result.stdout) == (2, "") and "pump.py" in result.stderr, (name, result)
 
-# A link to a folder isn't followed, so what she imports through it has to be named.
-(folder_with("linked", "import pump") / "lib").symlink_to("../traps")
-assert "Imported, but not checked: pump." in check("linked").stdout
+# What's behind a link to a folder is read too.
+(folder_with("drivers", "") / "pump.py").write_text("import time\ndef pulse(): time.sleep(5)")
+(folder_with("linked", "import pump\nasync def main(): pump.pulse()") / "lib").symlink_to("../drivers")
+result = check("linked")
+assert result.returncode == 1 and "./lib/pump.py:2: blocking: time.sleep" in result.stdout, result
 
 # A link to a file is a module of its own, even if the file was read under another name.
 aliased = folder_with("aliased", "import pump\nasync def water(): pump.pulse()")
