@@ -1,0 +1,86 @@
+#!/usr/bin/env python3
+"""Reaches her drivers through each kind of link to a folder, and gives the check each set of folders.
+
+Python really imports the driver, so its blocking call has to be reported, and just once. If a file
+beside it can't be parsed, there mustn't be a report at all.
+"""
+import itertools
+import os
+import subprocess
+import sys
+from concurrent.futures import ThreadPoolExecutor
+from pathlib import Path
+
+# Each has where the drivers are, and the links that lead there from app/LINK. TOP is an absolute path.
+ROUTES = [
+    ("drivers", {"app/LINK": "../drivers"}),
+    ("drivers", {"app/LINK": "TOP/drivers"}),
+    ("drivers", {"app/LINK": "../current", "current": "drivers"}),
+    ("drivers", {"app/LINK": "../drivers", "app/again": "../drivers", "drivers/back": "../app", "drivers/up": ".."}),
+    ("app/drivers", {"app/LINK": "drivers", "app/here": "."}),
+    ("app/.vendor/drivers", {"app/LINK": ".vendor/drivers"}),
+    (".shared", {"app/LINK": "../.shared"}),
+    ("notes.txt", {"app/LINK": "../notes.txt"}),
+]
+
+# Each has the link's name, and an import through it.
+IMPORTS = [
+    ("lib", "sys.path.append('lib'); import pump"),
+    ("lib", "from lib import pump"),
+    ("lib.v2", "sys.path.append('lib.v2'); import pump"),
+    ("hardware", "import hardware.pump as pump"),
+]
+OPERANDS = ["app", "app/", "app app/LINK", "app/LINK app", "app REAL", "REAL app", "."]
+
+
+def check(top, *operands):
+    return subprocess.run([os.environ["PROGRAM"], *operands], cwd=top, capture_output=True, text=True, timeout=60)
+
+
+def lay_out(name, files, links):
+    top = Path(name).absolute()
+    for file, source in files.items():
+        (top / file).parent.mkdir(parents=True, exist_ok=True)
+        (top / file).write_text(source)
+    for link, target in links.items():
+        (top / link).symlink_to(target.replace("TOP", str(top)))
+    return top
+
+
+def misjudged(number, case):
+    """Returns the operands that the check is wrong about."""
+    (real, links), (name, line) = case
+    files = {"app/main.py": f"import sys\n{line}\npump.pulse\nasync def task(): pump.pulse()", f"{real}/pump.py": "def pulse(): input()"}
+    top = lay_out(str(number), files, {link.replace("LINK", name): target for link, target in links.items()})
+    subprocess.run([sys.executable, "-BS", "main.py"], cwd=top / "app", check=True)
+
+    commands = [each.replace("LINK", name).replace("REAL", real).split() for each in OPERANDS]
+    results = [check(top, *command) for command in commands]
+    (top / real / "spare").mkdir()
+    (top / real / "spare/broken.py").write_text("(")
+    return [
+        f"{' '.join(command)} with {case}" for command, result in zip(commands, results)
+        if result.stdout.count("pump.py:1: blocking: input") != 1 or not result.stdout.endswith("\n1 problem in 2 files.\n")
+        or check(top, *command).returncode != 2
+    ]
+
+
+cases = list(itertools.product(ROUTES, IMPORTS))
+with ThreadPoolExecutor(4) as pool:
+    wrong = [each for found in pool.map(misjudged, itertools.count(), cases) for each in found]
+assert not wrong, "\n".join([*wrong[:10], f"{len(wrong)} of {len(cases) * len(OPERANDS)} runs were misjudged"])
+
+# A link behind a link is followed too.
+files = {"app/main.py": "", "drivers/pump.py": "", "sensors/soil.py": "("}
+result = check(lay_out("nested", files, {"app/lib": "../drivers", "drivers/more": "../sensors"}), "app")
+assert result.returncode == 2 and "app/lib/more/soil.py:1:" in result.stderr, result
+
+# None of these links hides a Python file that would have been read.
+files = {"app/main.py": "", "app/.git/x": "", "venv/broken.py": "(", "README": "(", "photos/basil.png": ""}
+links = {"app/.venv": "../venv", "app/.git/hooks": "../../venv", "app/README": "../README", "app/photos": "../photos", "app/old": "../gone"}
+result = check(lay_out("harmless", files, links), "app")
+assert (result.returncode, result.stdout, result.stderr) == (0, "No problems in 1 file.\n", ""), result
+
+# A link that can't be followed may hide anything.
+result = check(lay_out("circular", {"app/main.py": ""}, {"app/lib": "lib"}), "app")
+assert (result.returncode, result.stdout) == (2, "") and "app/lib" in result.stderr, result
