@@ -2,7 +2,8 @@ stet 55 sha384:26ddffcae810c9e652173bd82c143449b901fbec22662ef3d37be99e9c436ea6b
 
 // All that this program may access. If its code needs more, stet check says what to add.
 limits src/main.stet
-  may read args
+  // A link in a folder that she gives may lead to another folder of hers, anywhere.
+  may read anything
   only src/sources may use files
 
 foreign src/syntax sandboxed

@@ -16,20 +16,37 @@ pub fn Modules.of(program: Program) -> Modules {
   root = Module { parent: none, children: Map(), scope: none, is_folder: true }
   var modules = Modules { all: [root], folders: Map() }
   for file in program.files {
-    var path = file.name.trim_suffix(".py").split('/').filter(part => part is not "" | ".")
+    var path = parts_of(file.name.trim_suffix(".py"))
     stem = path.pop() else ""
-    var folder: ModuleId = 0
-    for part in path {
-      folder = modules.add_child(folder, part)
-      modules.all[folder].is_folder = true
-    }
-
+    folder = modules.add_folder(path)
     module = if stem == "__init__" { folder } else { modules.add_child(folder, stem) }
     modules.all[module].scope = file.module
     modules.folders[file.module] = folder
   }
 
+  for alias in program.aliases {
+    folder = modules.descend(0, parts_of(alias.folder)) else continue
+    var path = parts_of(alias.name)
+    name = path.pop() else continue
+    parent = modules.add_folder(path)
+    _ = modules.all[parent].children.get_or_insert(name, folder)
+  }
+
   modules
+}
+
+fn parts_of(path: Str) -> List<Text> {
+  path.split('/').filter(part => part is not "" | ".").map(part => "{part}")
+}
+
+fn Modules.add_folder(edit self, path: [Text]) -> ModuleId {
+  var folder: ModuleId = 0
+  for part in path {
+    folder = @add_child(folder, part)
+    @all[folder].is_folder = true
+  }
+
+  folder
 }
 
 fn Modules.add_child(edit self, parent: ModuleId, name: Str) -> ModuleId {
@@ -41,6 +58,12 @@ fn Modules.add_child(edit self, parent: ModuleId, name: Str) -> ModuleId {
 
 pub fn Modules.child(self, parent: ModuleId, name: Str) -> ModuleId? {
   @all[parent].children.get(name)
+}
+
+pub fn Modules.descend(self, top: ModuleId, path: [Text]) -> ModuleId? {
+  var module = top
+  for name in path { module = try @child(module, name) }
+  module
 }
 
 pub fn Modules.scope(self, module: ModuleId) -> ScopeId? { @all[module].scope }

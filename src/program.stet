@@ -4,8 +4,12 @@ import ./syntax { Node, NodeId, Parser, Scope, ScopeId }
 
 pub data SourceFile { name: Text, module: ScopeId, lines: List<Text> }
 
+// Another name for a folder, such as a link gives it.
+pub data Alias { name: Text, folder: Text }
+
 pub type Program {
   pub readonly files: List<SourceFile> = [],
+  pub readonly aliases: List<Alias> = [],
   pub readonly nodes: List<Node> = [],
   pub readonly scopes: List<Scope> = [],
   file_of_scope: List<Size> = [],
@@ -25,6 +29,8 @@ pub fn Program.add_file(edit self, name: Str, source: [u8]) {
   @nodes.append(take tree.nodes)
   @scopes.append(take tree.scopes)
 }
+
+pub fn Program.add_alias(edit self, take alias: Alias) { @aliases.push(alias) }
 
 pub fn Program.file_of(self, scope: ScopeId) -> read SourceFile { @files[@file_of_scope[scope]] }
 

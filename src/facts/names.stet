@@ -110,11 +110,7 @@ fn Solver.library_member(edit self, known: library.Name, name: Str) -> List<Valu
 }
 
 fn Solver.submodules(self, tops: [ModuleId], path: [Text]) -> List<Value> {
-  tops.filter_map(top => {
-    var module = top
-    for name in path { module = try @modules.child(module, name) }
-    some(Value.module(module))
-  })
+  tops.filter_map(top => @modules.descend(top, path)).map(module => Value.module(module))
 }
 
 fn library_value(name: library.Name?) -> Value {
