@@ -848,3 +848,115 @@ test "a folder with no __init__.py doesn't hide a module of the same name" with 
       """
   })
 }
+
+test "a dataclass, a named tuple or a partial doesn't hide a blocking call" with scenarios {
+  with_tool(() => {
+    result = check("""
+      import asyncio, time
+      from collections import namedtuple
+      from dataclasses import dataclass
+      from functools import partial
+
+      class Pump:
+          def pulse(self):
+              time.sleep(5)
+
+      class Probe:
+          def read(self):
+              time.sleep_ms(750)
+
+      @dataclass
+      class Zone:
+          pump: Pump
+
+      Bed = namedtuple("Bed", ("name", "probe"))
+
+      def beep(seconds):
+          time.sleep(seconds)
+
+      basil = Zone(Pump())
+      mint = Bed("mint", Probe())
+      short_beep = partial(beep, 1)
+
+      async def water():
+          basil.pump.pulse()
+
+      async def sense():
+          mint.probe.read()
+
+      async def alarm():
+          short_beep()
+      """)
+
+    expect result.exit_code == 1
+    expect result.stdout == """
+      main.py:7   Pump.pulse  blocks everything: time.sleep at main.py:8
+      main.py:11  Probe.read  blocks everything: time.sleep_ms at main.py:12
+      main.py:20  beep        blocks everything: time.sleep at main.py:21
+      main.py:27  water       blocks everything: time.sleep at main.py:8
+      main.py:30  sense       blocks everything: time.sleep_ms at main.py:12
+      main.py:33  alarm       blocks everything: time.sleep at main.py:21
+
+      main.py:8: blocking: time.sleep holds up every task until it returns
+          main.py:28, in water: basil.pump.pulse()
+          main.py:8, in Pump.pulse: time.sleep(5)
+
+      main.py:12: blocking: time.sleep_ms holds up every task until it returns
+          main.py:31, in sense: mint.probe.read()
+          main.py:12, in Probe.read: time.sleep_ms(750)
+
+      main.py:21: blocking: time.sleep holds up every task until it returns
+          main.py:34, in alarm: short_beep()
+          main.py:21, in beep: time.sleep(seconds)
+
+      3 problems in 1 file.
+
+      """
+  })
+}
+
+test "a coroutine is followed through an inherited field and out of a partial" with scenarios {
+  with_tool(() => {
+    result = check("""
+      import asyncio
+      from dataclasses import dataclass
+      from functools import partial
+
+      @dataclass
+      class Named:
+          name: str
+
+      @dataclass
+      class Job(Named):
+          work: object
+
+      async def water(seconds):
+          await asyncio.sleep(seconds)
+
+      async def mist(seconds):
+          await asyncio.sleep(seconds)
+
+      async def main():
+          job = Job("basil", water(30))
+          await job.work
+          quick_mist = partial(mist, 5)
+          quick_mist()
+          await asyncio.sleep(60)
+
+      asyncio.run(main())
+      """)
+
+    expect result.exit_code == 1
+    expect result.stdout == """
+      main.py:13  water  always pauses
+      main.py:16  mist   always pauses
+      main.py:19  main   always pauses
+
+      main.py:23: never started: mist is called, but isn't awaited or made a task
+          main.py:23, in main: quick_mist()
+
+      1 problem in 1 file.
+
+      """
+  })
+}
