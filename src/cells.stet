@@ -14,6 +14,7 @@ pub type Value =
   | text(may_be_empty: Bool)
   | function(ScopeId)
   | method(ScopeId)  // a function that has its first argument already
+  | partial(site: NodeId)
   | class(ScopeId)
   | instance(ScopeId)
   | parents(method: ScopeId)  // super()
@@ -46,7 +47,7 @@ pub type Place =
   | items(site: NodeId)
   | outcome(site: NodeId)  // what awaiting a task or a library's wait is known to give
   | feeds(site: NodeId)  // the iterators that may never end, among those of a generator expression
-  | callees(NodeId)  // the functions that run when what she hands over there is called
+  | callees(NodeId)  // the functions that a call of that callback or partial runs
   | result(ScopeId)
   | yielded(ScopeId)
   | star_imports(ScopeId)

@@ -9,6 +9,7 @@ part facts/iterators
 part facts/managers
 part facts/names
 part facts/objects
+part facts/partials
 part facts/starting
 
 import ./cells { Cells, CollectionAction, Place, QueueAction, Value }
@@ -232,7 +233,7 @@ fn Solver.assign(edit self, target: Target, values: [Value]) {
 fn Solver.escape(edit self, values: [Value]) {
   for value in values {
     if site_of(value) is some(site) { _ = @facts.escaped.add(site) }
-    if value is :collection(_) | :generator(_) { @store(:escaped(value), [:unknown]) }
+    if value is :collection(_) | :generator(_) | :partial(_) { @store(:escaped(value), [:unknown]) }
     if value is :function(function) | :method(function) {
       @store(:escaped(:function(function)), [:unknown])
     }

@@ -34,6 +34,7 @@ pub type Role =
   | makes_range
   | uses_items(ItemUse)
   | makes_queue
+  | makes_partial
   | suppresses
   | finds_parents
   | interrupts_wait  // is an exception that only ends a pause
@@ -146,6 +147,7 @@ const catalog: List<(Role, Text)> = [
   (:uses_items(:enumerates), `builtins.enumerate`),
   (:uses_items(:zips), `builtins.zip`),
   (:makes_queue, `asyncio.{Queue,LifoQueue,PriorityQueue}`),
+  (:makes_partial, `functools.partial`),
   (:harmless, `contextlib.{suppress,suppress().__enter__}`),
   (:suppresses, `contextlib.suppress().__exit__`),
   (:finds_parents, `builtins.super`),

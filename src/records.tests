@@ -77,6 +77,7 @@ test "a partial's arguments reach its function, whoever calls it" {
     "scheduler.add(partial(run_later, nap))",
     "partial(*[nap, 1])()",
     "f = run_second| for x in [1, nap]: await rest(); f = partial(f, x)| f()",
+    "@napping| @napping| def f(): pass| @napping| def g(): pass| g()",
     "@partial(Job, nap)| def f(): pass",
     "@partial(run_second, 1)| def f(): nap()",
   )
@@ -85,6 +86,7 @@ test "a partial's arguments reach its function, whoever calls it" {
     """
       def run(job): job()
       def run_second(_, job): job()
+      def napping(f): return partial(run_second, f, nap)
       async def run_later(job): job()
       class Job:| def __init__(self, job, _): job()| def __call__(self): pass
       """,

@@ -27,9 +27,12 @@ fn Solver.call_back(edit self, callback: NodeId, passed: [Value]) {
   @expect_plain_function(callback, :event_loop)
   for value in @values(callback) {
     @note_blocking_callback(value)
-    callees = @callees(value)
-    if callees.is_empty() { @lend([value]) }
-    for callee in callees {
+    for call in @calls_of(value, []).filter(each => @callees(each.callee).is_empty()) {
+      @lend([call.callee])
+      @escape_arguments(call.arguments)
+    }
+
+    for callee in @callees(value) {
       _ = @facts.called.add(callee.function)
       @pass_anywhere(callee, passed)
     }
@@ -37,8 +40,8 @@ fn Solver.call_back(edit self, callback: NodeId, passed: [Value]) {
 }
 
 fn Solver.note_blocking_callback(edit self, callback: Value) {
-  if callback is :library(name) and name.role() is some(:blocks) {
-    @add_effect(:blocks_later(name))
+  for call in @calls_of(callback, []) {
+    if blocking_name(call.callee) is some(name) { @add_effect(:blocks_later(name)) }
   }
 }
 
@@ -63,7 +66,9 @@ fn Solver.hand_to_thread(edit self, position: Size, arguments: [Argument]) {
 
 fn Solver.expect_plain_function(edit self, node: NodeId, caller: Caller) {
   @facts.to_call[node] = caller
-  for value in @values(node) {
-    @store(:callees(node), @callees(value).map(callee => Value.function(callee.function)))
-  }
+  for value in @values(node) { @note_callees(node, value) }
+}
+
+fn Solver.note_callees(edit self, node: NodeId, value: Value) {
+  @store(:callees(node), @callees(value).map(callee => Value.function(callee.function)))
 }

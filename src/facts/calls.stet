@@ -56,6 +56,9 @@ fn Solver.call(edit self, callee: Value, arguments: [Argument]) {
       @pass_arguments(function, arguments, if callee is :method(_) { 1 } else { 0 })
       @give(@invoke(function))
     }
+    :partial(_) => for call in @calls_of(callee, arguments) {
+      @call_any([call.callee], call.arguments)
+    }
     :class(class) => @construct(class, arguments)
     :instance(class) => for method in @class_member(class, "__call__", callee) {
       @call(if method is :method(_) { method } else { :unknown }, arguments)
@@ -103,6 +106,11 @@ data Callee { function: ScopeId, first: Size }
 
 // Returns the functions of hers that are run by calling the value, unless it's a class.
 fn Solver.callees(edit self, value: Value) -> List<Callee> {
+  if value is :partial(_) {
+    return @calls_of(value, [])
+      .flat_map(call => @callees(call.callee).map(each => each.after(call)))
+  }
+
   callables = if value is :instance(class) {
     @class_member(class, "__call__", value)
   } else {
@@ -181,6 +189,15 @@ fn Solver.first_argument(edit self, arguments: [Argument]) -> List<Value> {
   @values(first.value)
 }
 
+fn blocking_name(callee: Value) -> library.Name? {
+  if callee is :library(name) and name.role() is some(:blocks) { name } else { none }
+}
+
+// Whether these are the current node's own arguments, with none from a partial.
+fn Solver.is_written_out(self, arguments: [Argument]) -> Bool {
+  arguments == arguments_at(@program, @node)
+}
+
 fn Solver.call_library(edit self, name: library.Name, arguments: [Argument]) {
   role = name.role() else {
     @call_outside(arguments)
@@ -207,6 +224,8 @@ fn Solver.call_library(edit self, name: library.Name, arguments: [Argument]) {
       @hand_to_thread(1, arguments)
       _ = @facts.started.add(@node)
     }
+    :makes_partial if @is_written_out(arguments) and not arguments.is_empty() =>
+      return @make_partial()
     :uses_items(use) => return @use_items(name, use, arguments)
     else => @escape_arguments(arguments)
   }
@@ -277,17 +296,24 @@ fn Solver.decorate(edit self, decorator: NodeId, decorated: NodeId) {
       parameter = @program.scopes[callee.function].parameters.get(callee.first) else continue
       passed = Set.of(@watch(:variable(callee.function, parameter.name)))
       for result in @invoke(callee.function) {
-        is_wrapper = result is :function(inner) and @program.scopes[inner].parent == callee.function
+        is_wrapper = match result {
+          :function(inner) => @program.scopes[inner].parent == callee.function
+          :partial(site) => @program.nodes[site].scope == callee.function
+          else => false
+        }
+
         is_original = result is :unknown or (passed.has(result) and not is_wrapper)
         if is_original { @give(originals) } else { @give([result]) }
       }
     }
 
-    if value is :class(class) and not @callees(:instance(class)).is_empty() {
-      @construct(class, arguments)
-    } else if callees.is_empty() {
-      @escape(originals)
-      @give(originals)
+    for call in @calls_of(value, arguments) {
+      if call.callee is :class(class) and not @callees(:instance(class)).is_empty() {
+        @construct(class, call.arguments)
+      } else if @callees(call.callee).is_empty() {
+        @escape(originals)
+        @give(originals)
+      }
     }
   }
 }
@@ -304,7 +330,14 @@ fn Solver.await_values(edit self, operand: NodeId) {
       :task(site) => @wait(if site == operand { none } else { :tasks_done })
 
       // These can't be awaited.
-      :nothing | :zero | :positive | :number | :text(_) | :function(_) | :method(_) => {}
+      :nothing
+        | :zero
+        | :positive
+        | :number
+        | :text(_)
+        | :function(_)
+        | :method(_)
+        | :partial(_) => {}
       else => @wait(:unseen)
     }
   }

@@ -69,24 +69,18 @@ fn Solver.call_key(edit self, arguments: [Argument], items: [Value]) {
 // results.
 fn Solver.call_with(edit self, callables: [Value], items: [Value]) -> List<Value> {
   var results = List<Value>()
-  for callable in callables {
-    if callable is :class(class) {
-      for maker in @makers(class) {
-        @pass_anywhere(maker, items)
-        _ = @run(maker.function)
-      }
-
+  for call in callables.flat_map(callable => @calls_of(callable, [])) {
+    @pass_loosely(call, items)
+    if call.callee is :class(class) {
+      @run_makers(class)
       results.push(:instance(class))
       continue
     }
 
-    if callable is :library(name) and name.role() is some(:blocks) { @add_effect(:blocks(name)) }
-    callees = @callees(callable)
+    if blocking_name(call.callee) is some(name) { @add_effect(:blocks(name)) }
+    callees = @callees(call.callee)
     if callees.is_empty() { results.push(:unknown) }
-    for callee in callees {
-      @pass_anywhere(callee, items)
-      results.append(@invoke(callee.function))
-    }
+    for callee in callees { results.append(@invoke(callee.function)) }
   }
 
   results

@@ -163,12 +163,18 @@ fn Solver.makers(edit self, class: ScopeId) -> List<Callee> {
   makers
 }
 
+fn Solver.pass_to_class(edit self, class: ScopeId, arguments: [Argument]) {
+  for maker in @makers(class) { @pass_arguments(maker.function, arguments, maker.first) }
+}
+
+fn Solver.run_makers(edit self, class: ScopeId) {
+  for maker in @makers(class) { _ = @run(maker.function) }
+}
+
 fn Solver.construct(edit self, class: ScopeId, arguments: [Argument]) {
   @give([:instance(class)])
-  for maker in @makers(class) {
-    @pass_arguments(maker.function, arguments, maker.first)
-    _ = @run(maker.function)
-  }
+  @pass_to_class(class, arguments)
+  @run_makers(class)
 
   initializers = @class_member(class, "__init__", :instance(class))
   for initializer in initializers {

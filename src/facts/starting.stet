@@ -22,9 +22,10 @@ pub fn Facts.abandoned(self, program: Program, node: NodeId) -> Abandoned? {
     }
   }
 
-  if @to_await.has(node) and values.all(value => value is :function(_) | :method(_)) {
+  if @to_await.has(node) and values.all(value => value is :function(_) | :method(_) | :partial(_)) {
     for value in values {
-      if value is :function(function) | :method(function) { return :uncalled(function) }
+      named = if value is :partial(site) { @held_in(:callees(site)).first() } else { some(value) }
+      if named is some(:function(function) | :method(function)) { return :uncalled(function) }
     }
   }
 
