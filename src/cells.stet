@@ -17,6 +17,9 @@ pub type Value =
   | partial(site: NodeId)
   | class(ScopeId)
   | instance(ScopeId)
+  // one that's made for her, and its object's class
+  | initializer(record: ScopeId, class: ScopeId?)
+  | options(site: NodeId)     // those of a call of `dataclass` or `field`
   | parents(method: ScopeId)  // super()
   | collection(site: NodeId)
   | collection_method(site: NodeId, action: CollectionAction)
@@ -44,6 +47,7 @@ pub type Place =
   | variable(ScopeId, Text)
   | field(class: ScopeId, name: Text)
   | subclasses(ScopeId)
+  | decorators(ScopeId)  // those that make the class a dataclass
   | items(site: NodeId)
   | outcome(site: NodeId)  // what awaiting a task or a library's wait is known to give
   | feeds(site: NodeId)  // the iterators that may never end, among those of a generator expression

@@ -10,13 +10,15 @@ part facts/managers
 part facts/names
 part facts/objects
 part facts/partials
+part facts/records
 part facts/starting
 
+import graph
 import ./cells { Cells, CollectionAction, Place, QueueAction, Value }
 import ./library { Doubt, Handover, ItemUse }
 import ./modules { ModuleId, Modules }
 import ./program { Program }
-import ./syntax { Argument, Constant, ForLoop, Node, NodeId, Operator, ScopeId, Target }
+import ./syntax { Argument, Constant, Field, ForLoop, Node, NodeId, Operator, ScopeId, Target }
 import ./variables { Variables }
 
 // How a run of a function ends.
@@ -91,6 +93,7 @@ pub fn Facts.of(program: Program) -> Facts {
   }
 
   solver.settle()
+  solver.move_factory_effects()
   solver.find_imported()
   solver.find_handing_on()
   take solver.facts
@@ -113,10 +116,18 @@ type Solver {
   returned: Set<NodeId> = Set(),   // what's returned, and goes nowhere else
   futures: Set<NodeId> = Set(),    // the sites of waits that go on without being awaited
   field_names: Set<Text> = Set(),  // the attributes that are assigned anywhere
+
+  declared_names: Set<Text> = Set(),               // the fields that any class declares
+  factories: Set<NodeId> = Set(),                  // the calls of `field` that have a factory
+  factory_runs: Map<NodeId, Set<NodeId>> = Map(),  // those that each node runs
 }
 
 fn Solver.survey(edit self) {
   @find_returned()
+  for scope in @program.scopes {
+    @declared_names.extend(scope.fields.map(field => field.name))
+  }
+
   for node in @program.nodes {
     if node.shape is :assign(:attribute(_, name), _) { _ = @field_names.add(name) }
     if @is_catching(node) { @store(:catches(node.scope), [:unknown]) }

@@ -35,6 +35,9 @@ pub type Role =
   | uses_items(ItemUse)
   | makes_queue
   | makes_partial
+  | makes_dataclass
+  | describes_field
+  | replaces_fields
   | suppresses
   | finds_parents
   | interrupts_wait  // is an exception that only ends a pause
@@ -148,6 +151,9 @@ const catalog: List<(Role, Text)> = [
   (:uses_items(:zips), `builtins.zip`),
   (:makes_queue, `asyncio.{Queue,LifoQueue,PriorityQueue}`),
   (:makes_partial, `functools.partial`),
+  (:makes_dataclass, `dataclasses.dataclass`),
+  (:describes_field, `dataclasses.field`),
+  (:replaces_fields, `dataclasses.replace`),
   (:harmless, `contextlib.{suppress,suppress().__enter__}`),
   (:suppresses, `contextlib.suppress().__exit__`),
   (:finds_parents, `builtins.super`),

@@ -171,6 +171,10 @@ test "a field is followed through copies, items and annotations" {
     (tuple, "Job('basil', Pump())._asdict()['work'].pulse()"),
     ("names = 'name work'|Job = namedtuple('Job', names)", "Job('basil', Pump()).work.pulse()"),
     (record, "replace(Job('basil', None), work=Pump()).work.pulse()"),
+    (
+      "@dataclass|class Job:| work: InitVar[Pump] = Pump()| def __post_init__(self, work): work.pulse()",
+      "Job()",
+    ),
     (record, "Job('basil', config.pump).work.pulse()"),
     (record + "| async def run(self): self.work.pulse()", "pass"),
     (each(tuple, record), "Job(*['basil', Pump()]).work.pulse()"),

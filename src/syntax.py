@@ -8,8 +8,8 @@ import threading
 import warnings
 
 from stet import (
-    Argument, CollectionKind, Constant, ForLoop, Handler, InvalidSource, Jump, LoopForm, Node, Operator,
-    Parameter, ParameterKind, Scope, ScopeKind, Shape, Target, Tree,
+    Argument, CollectionKind, Constant, Field, FieldKind, ForLoop, Handler, InvalidSource, Jump, LoopForm,
+    Node, Operator, Parameter, ParameterKind, Scope, ScopeKind, Shape, Target, Tree,
 )
 
 METHOD_DECORATORS = {
@@ -20,6 +20,8 @@ METHOD_DECORATORS = {
     "getter": ScopeKind.getter,
     "setter": ScopeKind.setter,
 }
+
+FIELD_KINDS = {"InitVar": FieldKind.passed_on, "ClassVar": FieldKind.of_class, "KW_ONLY": FieldKind.keywords_follow}
 
 COLLECTION_KINDS = {
     ast.List: CollectionKind.list,
@@ -102,8 +104,22 @@ def format_operator(field):
     return Operator.unchecked
 
 
+def last_name(node):
+    return getattr(node, "id", None) or getattr(node, "attr", None)
+
+
 def method_kind(decorator):
-    return METHOD_DECORATORS.get(getattr(decorator, "id", None) or getattr(decorator, "attr", None))
+    return METHOD_DECORATORS.get(last_name(decorator))
+
+
+def field_kind(annotation):
+    if is_text(annotation):
+        return FIELD_KINDS.get(annotation.value.split("[")[0].split(".")[-1], FieldKind.kept)
+    return FIELD_KINDS.get(last_name(annotation.value if isinstance(annotation, ast.Subscript) else annotation), FieldKind.kept)
+
+
+def is_text(node):
+    return isinstance(node, ast.Constant) and isinstance(node.value, str)
 
 
 def is_plain_sequence(node):
@@ -161,7 +177,7 @@ class Translator:
     # Scopes
 
     def open_scope(self, kind, name, is_async=False, parameters=(), bases=()):
-        scope = Scope(kind, name, self.scope, self.line, 0, is_async, False, list(parameters), list(bases), [], [])
+        scope = Scope(kind, name, self.scope, self.line, 0, is_async, False, list(parameters), list(bases), [], [], [])
         self.scopes.append(scope)
         self.scope = self.first_scope + len(self.scopes) - 1
 
@@ -209,9 +225,11 @@ class Translator:
 
     # Definitions
 
+    def named_type(self, annotation):
+        return self.visit(annotation) if isinstance(annotation, (ast.Name, ast.Attribute)) else None
+
     def parameter(self, node, kind, default=None):
-        has_named_type = isinstance(node.annotation, (ast.Name, ast.Attribute))
-        annotation = self.visit(node.annotation) if has_named_type else None
+        annotation = self.named_type(node.annotation)
         return Parameter(node.arg, kind, self.visit(default) if default else None, annotation)
 
     def parameters(self, node):
@@ -303,7 +321,11 @@ class Translator:
         return self.block(self.assign(first, value), *[self.assign(target, self.again(value)) for target in others])
 
     def visit_AnnAssign(self, node):
-        return self.assign(node.target, self.visit(node.value)) if node.value else self.block()
+        value = self.visit(node.value) if node.value else None
+        scope = self.scope_at(self.scope)
+        if scope.kind == ScopeKind.class_body and isinstance(node.target, ast.Name):
+            scope.fields.append(Field(node.target.id, field_kind(node.annotation), value, self.named_type(node.annotation)))
+        return self.assign(node.target, value) if node.value else self.block()
 
     def visit_AugAssign(self, node):
         before = self.visit(node.target)

@@ -100,6 +100,7 @@ pub data Scope {
   is_generator: Bool,
   parameters: List<Parameter>,
   bases: List<NodeId>,
+  fields: List<Field>,
   globals: List<Text>,
   nonlocals: List<Text>,
 }
@@ -120,6 +121,12 @@ pub type ParameterKind =
   | positional(takes_keyword: Bool)
   | keyword_only
   | variadic(of_keywords: Bool)
+
+// A name that a class's body annotates.
+pub data Field { name: Text, kind: FieldKind, default: NodeId?, annotation: NodeId? }
+
+// The last three are for an InitVar, a ClassVar and KW_ONLY.
+pub type FieldKind = kept | passed_on | of_class | keywords_follow
 
 // The first scope is the module's own.
 pub data Tree { nodes: List<Node>, scopes: List<Scope>, lines: List<Text> }

@@ -60,6 +60,8 @@ fn Solver.call(edit self, callee: Value, arguments: [Argument]) {
       @call_any([call.callee], call.arguments)
     }
     :class(class) => @construct(class, arguments)
+    :initializer(record, class) => @call_initializer(record, class, arguments)
+    :options(_) => @make_records(@first_argument(arguments), callee)
     :instance(class) => for method in @class_member(class, "__call__", callee) {
       @call(if method is :method(_) { method } else { :unknown }, arguments)
     }
@@ -226,6 +228,9 @@ fn Solver.call_library(edit self, name: library.Name, arguments: [Argument]) {
     }
     :makes_partial if @is_written_out(arguments) and not arguments.is_empty() =>
       return @make_partial()
+    :makes_dataclass => return @call_dataclass(arguments)
+    :describes_field if @is_written_out(arguments) => return @describe_field()
+    :replaces_fields => return @replace_fields(arguments)
     :uses_items(use) => return @use_items(name, use, arguments)
     else => @escape_arguments(arguments)
   }
@@ -288,6 +293,11 @@ fn Solver.decorate(edit self, decorator: NodeId, decorated: NodeId) {
 
   arguments = [Argument { keyword: none, value: decorated }]
   for value in @values(decorator) {
+    if is_dataclass_decorator(value) {
+      @make_records(originals, value)
+      continue
+    }
+
     callees = @callees(value)
     for callee in callees {
       @pass_arguments(callee.function, arguments, callee.first)

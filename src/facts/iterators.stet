@@ -73,6 +73,8 @@ fn Solver.call_with(edit self, callables: [Value], items: [Value]) -> List<Value
     @pass_loosely(call, items)
     if call.callee is :class(class) {
       @run_makers(class)
+      for record in @initializers(class) { @run_record(record, call.arguments) }
+
       results.push(:instance(class))
       continue
     }

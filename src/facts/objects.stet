@@ -6,6 +6,8 @@ fn Solver.define_class(edit self, class: ScopeId) {
   for base in @bases(class) {
     if base is :class(parent) { @store(:subclasses(parent), [:class(class)]) }
   }
+
+  @assume_fields(class)
 }
 
 // A base that has no values yet appears as `nothing`.
@@ -27,7 +29,7 @@ fn Solver.look_up(edit self, classes: [Value], name: Str) -> List<Value> {
     match next {
       :class(class) => {
         found.append(@watch(:variable(class, name)))
-        if @variables.is_bound_in(class, name) {
+        if @binds(class, name) {
           // CPython asks a base's other subclasses before the base.
           if not pending.is_empty() { found.append(@first_binding(@cpython_order(classes), name)) }
           break
@@ -40,11 +42,18 @@ fn Solver.look_up(edit self, classes: [Value], name: Str) -> List<Value> {
       :nothing => break
       :library(base) if base.result()?.member(name) is some(known) => found.push(:library(known))
       :library(base) if base.role() is some(:harmless) => {}
-      else => if not @field_names.has(name) { found.push(:unknown) }
+      else => if not @field_names.has(name) and not @is_record_field(classes, name) {
+        found.push(:unknown)
+      }
     }
   }
 
   found
+}
+
+fn Solver.binds(edit self, class: ScopeId, name: Str) -> Bool {
+  @variables.is_bound_in(class, name)
+    or (name == "__init__" and @watch(:variable(class, name)).has(:initializer(class, none)))
 }
 
 // Returns these classes and their bases, each before all that it inherits from. That's none of them
@@ -66,7 +75,7 @@ fn Solver.cpython_order(edit self, classes: [Value]) -> List<ScopeId> {
 }
 
 fn Solver.first_binding(edit self, classes: [ScopeId], name: Str) -> List<Value> {
-  class = classes.first_where(each => @variables.is_bound_in(each, name)) else return []
+  class = classes.first_where(each => @binds(each, name)) else return []
   @watch(:variable(class, name))
 }
 
@@ -75,7 +84,12 @@ fn Solver.bind(edit self, members: [Value], receiver: Value) -> List<Value> {
   var bound = List<Value>()
   for member in members {
     :function(function) = member else {
-      bound.push(member)
+      match (member, receiver) {
+        (:options(_), _) => {}
+        (:initializer(record, none), :instance(class)) => bound.push(:initializer(record, class))
+        else => bound.push(member)
+      }
+
       continue
     }
 
@@ -105,7 +119,14 @@ fn Solver.has_positional(self, function: ScopeId, position: Size) -> Bool {
 }
 
 fn Solver.class_member(edit self, class: ScopeId, name: Str, receiver: Value) -> List<Value> {
-  @bind(@look_up([:class(class)], name), receiver)
+  members = @look_up([:class(class)], name)
+  if not @is_record_field([:class(class)], name) { return @bind(members, receiver) }
+
+  // A record copies a field's default to the object, so a function there is no method.
+  members.flat_map(member => {
+    is_plain = member is :function(function) and @program.scopes[function].kind is :function
+    if is_plain { [member] } else { @bind([member], receiver) }
+  })
 }
 
 // Returns `super().name`, for the `super()` in `method`.
@@ -164,7 +185,17 @@ fn Solver.makers(edit self, class: ScopeId) -> List<Callee> {
 }
 
 fn Solver.pass_to_class(edit self, class: ScopeId, arguments: [Argument]) {
-  for maker in @makers(class) { @pass_arguments(maker.function, arguments, maker.first) }
+  for maker in @argument_takers(class) { @pass_arguments(maker.function, arguments, maker.first) }
+
+  for record in @initializers(class) { @pass_to_record(record, class, arguments) }
+}
+
+// A record passes its `__post_init__` only some of the arguments.
+fn Solver.argument_takers(edit self, class: ScopeId) -> List<Callee> {
+  @makers(class).filter(maker => {
+    @program.scopes[maker.function].name != "__post_init__"
+      or (not @is_record(class) and @records_among([:class(class)]).is_empty())
+  })
 }
 
 fn Solver.run_makers(edit self, class: ScopeId) {
@@ -176,6 +207,10 @@ fn Solver.construct(edit self, class: ScopeId, arguments: [Argument]) {
   @pass_to_class(class, arguments)
   @run_makers(class)
 
+  records = @initializers(class)
+  for record in records { @run_record(record, arguments) }
+
+  if not records.is_empty() { return }
   initializers = @class_member(class, "__init__", :instance(class))
   for initializer in initializers {
     if initializer is :library(name) and name.role() is some(:sets_handler) {
@@ -185,7 +220,7 @@ fn Solver.construct(edit self, class: ScopeId, arguments: [Argument]) {
     }
   }
 
-  // A dataclass keeps its arguments in a way that isn't followed.
+  // A decorator that wasn't given may keep the arguments.
   if not @variables.is_bound_in(class, "__init__") and @program.scopes[class].bases.is_empty() {
     @escape_arguments(arguments)
   }
@@ -194,7 +229,7 @@ fn Solver.construct(edit self, class: ScopeId, arguments: [Argument]) {
   if not has_own_initializer and not arguments.is_empty() { @replace_defaults(class) }
 }
 
-// The arguments of a dataclass or a named tuple may take the place of its numbers and texts.
+// An initializer that wasn't given may put its arguments in place of the class's numbers and texts.
 fn Solver.replace_defaults(edit self, class: ScopeId) {
   for name in @variables.names_in(class) {
     if @watch(:variable(class, name)).any(value => value.is_number_or_text()) {
@@ -218,9 +253,12 @@ fn Solver.assume_argument(edit self, function: ScopeId, position: Size) -> List<
     return @family(class).map(each => if is_class { Value.class(each) } else { :instance(each) })
   }
 
-  annotation = @program.scopes[function].parameters[position].annotation else return [:unknown]
+  @assume_annotated(@program.scopes[function].parameters[position].annotation)
+}
+
+fn Solver.assume_annotated(edit self, annotation: NodeId?) -> List<Value> {
   var values = List<Value>()
-  for value in @values(annotation) {
+  for value in @values(annotation else return [:unknown]) {
     match value {
       :class(class) => values.append(@family(class).map(each => Value.instance(each)))
       :library(name) => values.push(library_value(name.result()))

@@ -71,8 +71,14 @@ fn Solver.calls_of(edit self, value: Value, arguments: [Argument]) -> List<Call>
 
 // Passes values that could land on any parameter after those that the call fills by position.
 fn Solver.pass_loosely(edit self, call: Call, values: [Value]) {
-  callees = if call.callee is :class(class) { @makers(class) } else { @callees(call.callee) }
-  for callee in callees { @pass_anywhere(callee.after(call), values) }
+  for callee in @callees(call.callee) { @pass_anywhere(callee.after(call), values) }
+
+  :class(class) = call.callee else return
+  for maker in @argument_takers(class) { @pass_anywhere(maker.after(call), values) }
+
+  for record in @initializers(class) {
+    @pass_to_members(record, class, call.positional_count(), values)
+  }
 }
 
 fn Callee.after(self, call: Call) -> Callee {

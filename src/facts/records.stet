@@ -1,0 +1,247 @@
+// Dataclasses. A record is a class that's given an initializer for the fields that it declares.
+part of facts
+
+// A field, as an argument of the initializer. `factories` are the `field` calls that make its
+// default.
+data Member {
+  field: Field,
+  is_argument: Bool,
+  is_positional: Bool,
+  defaults: List<Value>,
+  factories: List<NodeId>,
+}
+
+// A call of `dataclass` has either the class or just the options.
+fn Solver.call_dataclass(edit self, arguments: [Argument]) {
+  class = find_argument(arguments, 0, []) else return @give([:options(@node)])
+  @make_records(@values(class), :options(@node))
+}
+
+// `decorator` is `dataclass` itself, or its options.
+fn Solver.make_records(edit self, classes: [Value], decorator: Value) {
+  @give(classes)
+  for value in classes {
+    :class(class) = value else continue
+    @store(:decorators(class), [decorator])
+    if @flag([decorator], "init") != some(false) and not @variables.is_bound_in(class, "__init__") {
+      @store(:variable(class, "__init__"), [:initializer(class, none)])
+    }
+  }
+}
+
+fn is_dataclass_decorator(value: Value) -> Bool {
+  value is :options(_) or (value is :library(name) and name.role() is some(:makes_dataclass))
+}
+
+// A call of `field` stands for its default. The factory's effects are moved later to where it runs.
+fn Solver.describe_field(edit self) {
+  @give([:options(@node)])
+  if @option(@node, "default") is some(default) { @give(@values(default)) }
+  if @option(@node, "default_factory") is some(factory) {
+    _ = @factories.add(@node)
+    @call_any(@values(factory), [])
+  }
+}
+
+fn Solver.option(self, site: NodeId, name: Str) -> NodeId? {
+  arguments_at(@program, site)
+    .first_where(each => each.keyword is some(keyword) and keyword == name)?.value
+}
+
+// Returns an option that's written as True or False.
+fn Solver.flag(self, values: [Value], name: Str) -> Bool? {
+  for value in values {
+    if value is :options(site)
+        and @option(site, name) is some(option)
+        and @program.nodes[option].shape is :constant(:integer(number)) {
+      return number != 0
+    }
+  }
+
+  none
+}
+
+fn Solver.is_record(edit self, class: ScopeId) -> Bool { not @watch(:decorators(class)).is_empty() }
+
+// Returns the records among these classes and their bases, with the bases first.
+fn Solver.records_among(edit self, classes: [Value]) -> List<ScopeId> {
+  @cpython_order(classes).filter(class => @is_record(class)).reversed()
+}
+
+fn Solver.is_record_field(edit self, classes: [Value], name: Str) -> Bool {
+  @declared_names.has(name) and @records_among(classes).any(record => {
+    @program.scopes[record].fields.any(field => field.name == name and field.kind is :kept)
+  })
+}
+
+// Returns none while a base has no values yet. A field that's declared again keeps its place.
+fn Solver.members(edit self, record: ScopeId) -> List<Member>? {
+  owners = @records_among([:class(record)])
+  if owners.is_empty() { return none }
+
+  var members = Map<Text, Member>()
+  for owner in owners {
+    var is_keyword_only = @flag(@watch(:decorators(owner)), "kw_only") else false
+    for field in @program.scopes[owner].fields {
+      if field.kind is :keywords_follow { is_keyword_only = true }
+      options = if field.default is some(default) { @values(default) } else { [] }
+      is_argument = field.kind is :kept | :passed_on and @flag(options, "init") != some(false)
+      members[field.name] = Member {
+        field,
+        is_argument,
+        is_positional: is_argument and not (@flag(options, "kw_only") else is_keyword_only),
+        defaults: options.filter(value => value is not :options(_)),
+        factories: options.filter_map(value => {
+          if value is :options(site) and @factories.has(site) { some(site) } else { none }
+        }),
+      }
+    }
+  }
+
+  members.values()
+}
+
+// Returns the records whose initializers are called as an object of the class is made.
+fn Solver.initializers(edit self, class: ScopeId) -> List<ScopeId> {
+  @look_up([:class(class)], "__init__")
+    .filter_map(value => if value is :initializer(record, _) { some(record) } else { none })
+}
+
+// `class` is that of the object, and is none if the object is the first argument.
+fn Solver.call_initializer(edit self, record: ScopeId, class: ScopeId?, arguments: [Argument]) {
+  @give([:nothing])
+  receivers: List<Value> = if class is some(own) {
+    [:instance(own)]
+  } else {
+    @first_argument(arguments)
+  }
+
+  rest = if class is none { arguments[min(arguments.size, 1)..] } else { arguments }
+  for receiver in receivers {
+    :instance(own) = receiver else continue
+    @pass_to_record(record, own, rest)
+    @run_record(record, rest)
+  }
+}
+
+fn Solver.pass_to_record(edit self, record: ScopeId, class: ScopeId, arguments: [Argument]) {
+  members = @members(record) else return
+  for member in members.filter(each => each.field.kind is :kept | :passed_on) {
+    @set_record_member(class, members, member, member.defaults)
+  }
+
+  positional = members.filter(member => member.is_positional)
+  var is_spread = false
+  for at, argument in arguments {
+    is_spread = is_spread or @is_spread(argument.value)
+    taker = if argument.keyword is some(keyword) {
+      members.first_where(each => each.field.name == keyword)
+    } else {
+      positional.get(at)
+    }
+
+    if is_spread and argument.keyword is none {
+      @pass_to_members(record, class, @placed_count(arguments), @values(argument.value))
+    } else if taker is some(member) {
+      @set_record_member(class, members, member, @values(argument.value))
+    } else {
+      // It may be for a field of a base that wasn't given.
+      @call_outside([argument])
+    }
+  }
+}
+
+// Counts the arguments whose positions are known.
+fn Solver.placed_count(self, arguments: [Argument]) -> Size {
+  arguments.find_where(each => each.keyword is not none or @is_spread(each.value))
+    else arguments.size
+}
+
+// Passes values that could land on any field but the first few that go by position.
+fn Solver.pass_to_members(
+  edit self,
+  record: ScopeId,
+  class: ScopeId,
+  skipped: Size,
+  values: [Value],
+) {
+  members = @members(record) else return
+  var position = 0
+  for member in members.filter(each => each.is_argument) {
+    if member.is_positional { position += 1 }
+    if position > skipped or not member.is_positional {
+      @set_record_member(class, members, member, values)
+    }
+  }
+}
+
+fn Solver.set_record_member(
+  edit self,
+  class: ScopeId,
+  members: [Member],
+  member: Member,
+  given: [Value],
+) {
+  var values = given.filter(value => value is not :unknown)
+  if given.has(:unknown) { values.append(@assume_annotated(member.field.annotation)) }
+  if member.field.kind is :kept { return @set_field(class, member.field.name, values) }
+
+  // An `InitVar` goes to `__post_init__` instead.
+  passed_on = members.filter(each => each.field.kind is :passed_on)
+  position = passed_on.find_where(each => each.field.name == member.field.name) else return
+  for method in @class_member(class, "__post_init__", :instance(class)) {
+    if method is :method(function) and @has_positional(function, position + 1) {
+      @pass(function, position + 1, values)
+    }
+  }
+}
+
+// Notes that the current node runs the factory of each field that may have no argument.
+fn Solver.run_record(edit self, record: ScopeId, arguments: [Argument]) {
+  for owner in @records_among([:class(record)]) { _ = @facts.called.add(owner) }
+
+  by_position = @placed_count(arguments)
+  var position = 0
+  for member in @members(record) else [] {
+    if member.is_positional { position += 1 }
+    is_given = (member.is_positional and position <= by_position)
+      or arguments.any(each => each.keyword is some(keyword) and keyword == member.field.name)
+    if not is_given {
+      @factory_runs.get_or_insert(@node, Set()).extend(member.factories)
+    }
+  }
+}
+
+// `replace` makes a new object, and gives it the other fields of the old one.
+fn Solver.replace_fields(edit self, arguments: [Argument]) {
+  changes = arguments[min(arguments.size, 1)..]
+  for original in @first_argument(arguments) {
+    if original is :instance(class) {
+      @pass_to_class(class, changes)
+      @run_makers(class)
+      @give([original])
+    } else if original is not :nothing {
+      @call_outside(arguments)
+      @give([:unknown])
+    }
+  }
+}
+
+// A record that no given code makes is there for other code, which could pass it anything.
+fn Solver.assume_fields(edit self, record: ScopeId) {
+  if not @is_record(record) or not @has_escaped(:function(record)) { return }
+  for class in @family(record) { @pass_to_members(record, class, 0, [:unknown]) }
+}
+
+// A factory may make another record, which has factories of its own.
+fn Solver.move_factory_effects(edit self) {
+  var moved = Map<NodeId, Set<Effect>>()
+  for site in @factories { moved[site] = @facts.effects.swap_remove(site) else Set() }
+
+  for node, sites in @factory_runs {
+    if @factories.has(node) { continue }
+    for site in graph.reachable(sites.keys(), each => @factory_runs.get(each)?.keys() else []) {
+      @facts.effects.get_or_insert(node, Set()).add_all(moved[site])
+    }
+  }
+}
