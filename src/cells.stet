@@ -19,8 +19,9 @@ pub type Value =
   | instance(ScopeId)
   // one that's made for her, and its object's class
   | initializer(record: ScopeId, class: ScopeId?)
-  | options(site: NodeId)     // those of a call of `dataclass` or `field`
-  | parents(method: ScopeId)  // super()
+  | tuple_maker(class: ScopeId)  // a named tuple's `_make`
+  | options(site: NodeId)        // those of a call of `dataclass` or `field`
+  | parents(method: ScopeId)     // super()
   | collection(site: NodeId)
   | collection_method(site: NodeId, action: CollectionAction)
   | queue(site: NodeId)  // has a queue's items, beside the library's value that has its waits

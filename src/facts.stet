@@ -78,6 +78,7 @@ pub fn Facts.of(program: Program) -> Facts {
 
   solver.survey()
   solver.settle()
+  solver.assume_bases()
   solver.assume_receivers()
   solver.settle()
 
@@ -224,6 +225,7 @@ fn Solver.operate(edit self, operator: Operator, operands: [NodeId]) {
 
       // A sum or a slice of collections has their items.
       if value is :collection(_) { @give([value]) }
+      for site in @tuple_sites(value) { @give([:collection(site)]) }
 
       // `in` asks a generator for its items.
       if value is :generator(generator) { _ = @resume(generator, :yielded) }

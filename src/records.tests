@@ -112,7 +112,7 @@ const ordinary = "class Job:| def __init__(self, name, work): self.work = work"
 // Each defines a `Job` whose second argument is its `work`.
 const records: List<Text> = [
   "@dataclass|class Job:| name: str| work: object",
-  "@dataclass(frozen=True)|class Job:| name: str| work: object = None",
+  "@dataclass(frozen=True)|class Job:| name: str| work: object",
   "@dataclass|class Named:| name: str|@dataclass|class Job(Named):| work: object = field()",
   "class Job:| name: str| work: object|Job = dataclass(Job)",
   "@dataclass|class Job(Unseen):| name: str| work: object",
@@ -168,6 +168,7 @@ test "a field is followed through copies, items and annotations" {
     (tuple, "Job('basil', Pump())[1:][0].pulse()"),
     (tuple, "Job('basil', None)._replace(work=Pump()).work.pulse()"),
     (tuple, "Job._make(['basil', Pump()]).work.pulse()"),
+    (tuple, "next(map(Job._make, [('basil', Pump())])).work.pulse()"),
     (tuple, "Job('basil', Pump())._asdict()['work'].pulse()"),
     ("names = 'name work'|Job = namedtuple('Job', names)", "Job('basil', Pump()).work.pulse()"),
     (record, "replace(Job('basil', None), work=Pump()).work.pulse()"),

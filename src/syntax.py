@@ -122,6 +122,16 @@ def is_text(node):
     return isinstance(node, ast.Constant) and isinstance(node.value, str)
 
 
+def tuple_fields(node):
+    """Returns the names and the types of a named tuple's fields, or none of them if they aren't written out."""
+    if is_text(node):
+        return [(name, None) for name in node.value.replace(",", " ").split()]
+    if not is_plain_sequence(node):
+        return []
+    pairs = [each.elts if is_plain_sequence(each) and len(each.elts) == 2 else (each, None) for each in node.elts]
+    return [(name.value, annotation) for name, annotation in pairs] if all(is_text(name) for name, _ in pairs) else []
+
+
 def is_plain_sequence(node):
     return isinstance(node, (ast.Tuple, ast.List)) and not any(isinstance(item, ast.Starred) for item in node.elts)
 
@@ -139,6 +149,7 @@ class Translator:
         self.scope = None
         self.line = 1
         self.is_in_loop = False
+        self.tuple_makers = {"namedtuple", "NamedTuple"}  # and what they're imported as
 
     def visit(self, node):
         outer_line, self.line = self.line, getattr(node, "lineno", self.line)
@@ -177,7 +188,7 @@ class Translator:
     # Scopes
 
     def open_scope(self, kind, name, is_async=False, parameters=(), bases=()):
-        scope = Scope(kind, name, self.scope, self.line, 0, is_async, False, list(parameters), list(bases), [], [], [])
+        scope = Scope(kind, name, self.scope, self.line, 0, is_async, False, list(parameters), list(bases), [], False, [], [])
         self.scopes.append(scope)
         self.scope = self.first_scope + len(self.scopes) - 1
 
@@ -270,10 +281,31 @@ class Translator:
     def visit_ClassDef(self, node):
         bases = self.visit_all(node.bases)
         keywords = self.visit_all(keyword.value for keyword in node.keywords)
-        self.open_scope(ScopeKind.class_body, node.name, bases=bases)
+        is_named_tuple = any(last_name(base) in self.tuple_makers for base in node.bases)
+        self.open_scope(ScopeKind.class_body, node.name, bases=[] if is_named_tuple else bases)
+        self.update_scope(self.scope, is_named_tuple=is_named_tuple)
         defined = self.close_scope(self.suite_in(node.body, is_in_loop=False))
         value = self.block(*bases, *keywords, self.add(Shape.define(defined)))
         return self.bind_decorated(node.name, node.decorator_list, value)
+
+    def named_tuple(self, call, arguments):
+        """Defines the class that a call of `namedtuple` makes."""
+        keywords = {keyword.arg: keyword.value for keyword in call.keywords}
+        declared = tuple_fields(call.args[1] if len(call.args) > 1 else keywords.get("field_names"))
+        given = next((argument.value for argument in arguments if argument.keyword == "defaults"), None)
+        if is_plain_sequence(keywords.get("defaults")):
+            defaults = self.nodes[given - self.first_node].shape.items
+        else:
+            defaults = [] if given is None else [self.items_of(self.again(given))] * len(declared)
+
+        padded = ([None] * len(declared) + defaults)[len(defaults):]
+        fields = [
+            Field(printable(name), FieldKind.kept, default, self.named_type(annotation))
+            for (name, annotation), default in zip(declared, padded)
+        ]
+        self.open_scope(ScopeKind.class_body, "namedtuple")
+        self.update_scope(self.scope, fields=fields, is_named_tuple=True)
+        return self.add(Shape.define(self.close_scope(self.block())))
 
     def visit_Import(self, node):
         bindings = []
@@ -287,6 +319,8 @@ class Translator:
         bindings = []
         for alias in node.names:
             module = self.add(Shape.imported(node.level, node.module.split(".") if node.module else []))
+            if alias.asname and alias.name in self.tuple_makers:
+                self.tuple_makers.add(alias.asname)
             if alias.name == "*":
                 bindings.append(self.add(Shape.import_all(module)))
             else:
@@ -571,6 +605,8 @@ class Translator:
         for keyword in node.keywords:
             value = self.visit(keyword.value) if keyword.arg else self.visit_Starred(ast.Starred(keyword.value))
             arguments.append(Argument(keyword.arg, value))
+        if last_name(node.func) in self.tuple_makers:
+            return self.block(callee, *[argument.value for argument in arguments], self.named_tuple(node, arguments))
         return self.add(Shape.call(callee, arguments))
 
     def visit_Await(self, node):

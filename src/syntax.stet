@@ -101,6 +101,7 @@ pub data Scope {
   parameters: List<Parameter>,
   bases: List<NodeId>,
   fields: List<Field>,
+  is_named_tuple: Bool,  // a call of `namedtuple` defines such a class too
   globals: List<Text>,
   nonlocals: List<Text>,
 }

@@ -61,6 +61,7 @@ fn Solver.call(edit self, callee: Value, arguments: [Argument]) {
     }
     :class(class) => @construct(class, arguments)
     :initializer(record, class) => @call_initializer(record, class, arguments)
+    :tuple_maker(_) => @give(@call_with([callee], @argument_values(arguments)))
     :options(_) => @make_records(@first_argument(arguments), callee)
     :instance(class) => for method in @class_member(class, "__call__", callee) {
       @call(if method is :method(_) { method } else { :unknown }, arguments)

@@ -36,11 +36,10 @@ fn Solver.values_of_all(edit self, nodes: [NodeId]) -> List<Value> {
 fn Solver.subscript(edit self, owner: NodeId) {
   @add_effect(:may_raise)
   for value in @values(owner) {
-    if value is :collection(site) {
-      @give(@watch(:items(site)))
-    } else if value is not :nothing {
-      @give([:unknown])
-    }
+    sites: List<NodeId> = if value is :collection(site) { [site] } else { @tuple_sites(value) }
+    for site in sites { @give(@watch(:items(site))) }
+
+    if sites.is_empty() and value is not :nothing { @give([:unknown]) }
   }
 }
 
@@ -104,6 +103,7 @@ fn Solver.iterators(edit self, values: [Value], is_async: Bool) -> List<Value> {
       continue
     }
 
+    iterators.append(@tuple_sites(value).map(site => Value.collection(site)))
     for method in @class_member(class, if is_async { "__aiter__" } else { "__iter__" }, value) {
       iterators.append(if method is :method(function) { @invoke(function) } else { [:unknown] })
     }

@@ -70,6 +70,11 @@ fn Solver.call_key(edit self, arguments: [Argument], items: [Value]) {
 fn Solver.call_with(edit self, callables: [Value], items: [Value]) -> List<Value> {
   var results = List<Value>()
   for call in callables.flat_map(callable => @calls_of(callable, [])) {
+    if call.callee is :tuple_maker(class) {
+      results.append(@call_with([:class(class)], @items_in(@iterators(items, false), false)))
+      continue
+    }
+
     @pass_loosely(call, items)
     if call.callee is :class(class) {
       @run_makers(class)

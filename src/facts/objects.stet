@@ -7,6 +7,7 @@ fn Solver.define_class(edit self, class: ScopeId) {
     if base is :class(parent) { @store(:subclasses(parent), [:class(class)]) }
   }
 
+  if @program.scopes[class].is_named_tuple { @define_named_tuple(class) }
   @assume_fields(class)
 }
 
@@ -35,6 +36,7 @@ fn Solver.look_up(edit self, classes: [Value], name: Str) -> List<Value> {
           break
         }
 
+        found.append(@unnamed_fields(class, name))
         pending.append(@bases(class).reversed())
       }
 
@@ -53,7 +55,8 @@ fn Solver.look_up(edit self, classes: [Value], name: Str) -> List<Value> {
 
 fn Solver.binds(edit self, class: ScopeId, name: Str) -> Bool {
   @variables.is_bound_in(class, name)
-    or (name == "__init__" and @watch(:variable(class, name)).has(:initializer(class, none)))
+    or (name is "__init__" | "__new__"
+      and @watch(:variable(class, name)).has(:initializer(class, none)))
 }
 
 // Returns these classes and their bases, each before all that it inherits from. That's none of them
@@ -87,6 +90,7 @@ fn Solver.bind(edit self, members: [Value], receiver: Value) -> List<Value> {
       match (member, receiver) {
         (:options(_), _) => {}
         (:initializer(record, none), :instance(class)) => bound.push(:initializer(record, class))
+        (:tuple_maker(_), :instance(class) | :class(class)) => bound.push(:tuple_maker(class))
         else => bound.push(member)
       }
 
@@ -215,7 +219,7 @@ fn Solver.construct(edit self, class: ScopeId, arguments: [Argument]) {
   for initializer in initializers {
     if initializer is :library(name) and name.role() is some(:sets_handler) {
       @hand_to_board(name, arguments)
-    } else if initializer is not :method(_) {
+    } else if initializer is not :method(_) | :initializer(_, _) {
       @call_outside(arguments)
     }
   }

@@ -1,4 +1,5 @@
-// Dataclasses. A record is a class that's given an initializer for the fields that it declares.
+// A record is a dataclass or a named tuple, which is given an initializer for the fields it
+// declares.
 part of facts
 
 // A field, as an argument of the initializer. `factories` are the `field` calls that make its
@@ -27,6 +28,36 @@ fn Solver.make_records(edit self, classes: [Value], decorator: Value) {
       @store(:variable(class, "__init__"), [:initializer(class, none)])
     }
   }
+}
+
+// A subclass passes its arguments on to `__new__` in CPython, and to `__init__` on a board.
+fn Solver.define_named_tuple(edit self, class: ScopeId) {
+  for name in ["__new__", "__init__", "_replace"] {
+    @store(:variable(class, name), [:initializer(class, none)])
+  }
+
+  @store(:variable(class, "_make"), [:tuple_maker(class)])
+  @store(:variable(class, "_asdict"), [:collection_method(@program.scopes[class].body, :copies)])
+}
+
+// A named tuple's fields are also the items of a collection whose site is its class's body.
+fn Solver.tuple_sites(edit self, value: Value) -> List<NodeId> {
+  :instance(class) = value else return []
+  @records_among([:class(class)]).filter_map(record => {
+    scope = @program.scopes[record]
+    if scope.is_named_tuple { some(scope.body) } else { none }
+  })
+}
+
+fn Solver.add_items(edit self, class: ScopeId, values: [Value]) {
+  for site in @tuple_sites(:instance(class)) { @store(:items(site), values) }
+}
+
+// If a named tuple's names aren't written out, any of its items may have any name.
+fn Solver.unnamed_fields(edit self, class: ScopeId, name: Str) -> List<Value> {
+  scope = @program.scopes[class]
+  is_unnamed = scope.is_named_tuple and scope.fields.is_empty() and not name.starts_with("_")
+  if is_unnamed { @watch(:items(scope.body)) } else { [] }
 }
 
 fn is_dataclass_decorator(value: Value) -> Bool {
@@ -61,7 +92,9 @@ fn Solver.flag(self, values: [Value], name: Str) -> Bool? {
   none
 }
 
-fn Solver.is_record(edit self, class: ScopeId) -> Bool { not @watch(:decorators(class)).is_empty() }
+fn Solver.is_record(edit self, class: ScopeId) -> Bool {
+  @program.scopes[class].is_named_tuple or not @watch(:decorators(class)).is_empty()
+}
 
 // Returns the records among these classes and their bases, with the bases first.
 fn Solver.records_among(edit self, classes: [Value]) -> List<ScopeId> {
@@ -103,13 +136,21 @@ fn Solver.members(edit self, record: ScopeId) -> List<Member>? {
 
 // Returns the records whose initializers are called as an object of the class is made.
 fn Solver.initializers(edit self, class: ScopeId) -> List<ScopeId> {
-  @look_up([:class(class)], "__init__")
-    .filter_map(value => if value is :initializer(record, _) { some(record) } else { none })
+  var records = List<ScopeId>()
+  for name in ["__new__", "__init__"] {
+    for value in @look_up([:class(class)], name) {
+      if value is :initializer(record, _)
+          and @program.scopes[record].is_named_tuple == (name == "__new__") {
+        records.push(record)
+      }
+    }
+  }
+
+  records
 }
 
-// `class` is that of the object, and is none if the object is the first argument.
+// `class` is that of the object. If it's none, the first argument is the object or its class.
 fn Solver.call_initializer(edit self, record: ScopeId, class: ScopeId?, arguments: [Argument]) {
-  @give([:nothing])
   receivers: List<Value> = if class is some(own) {
     [:instance(own)]
   } else {
@@ -118,9 +159,10 @@ fn Solver.call_initializer(edit self, record: ScopeId, class: ScopeId?, argument
 
   rest = if class is none { arguments[min(arguments.size, 1)..] } else { arguments }
   for receiver in receivers {
-    :instance(own) = receiver else continue
+    :instance(own) | :class(own) = receiver else continue
     @pass_to_record(record, own, rest)
     @run_record(record, rest)
+    @give([if @program.scopes[record].is_named_tuple { :instance(own) } else { :nothing }])
   }
 }
 
@@ -144,6 +186,8 @@ fn Solver.pass_to_record(edit self, record: ScopeId, class: ScopeId, arguments: 
       @pass_to_members(record, class, @placed_count(arguments), @values(argument.value))
     } else if taker is some(member) {
       @set_record_member(class, members, member, @values(argument.value))
+    } else if @program.scopes[record].is_named_tuple {
+      @add_items(class, @values(argument.value))
     } else {
       // It may be for a field of a base that wasn't given.
       @call_outside([argument])
@@ -166,6 +210,7 @@ fn Solver.pass_to_members(
   values: [Value],
 ) {
   members = @members(record) else return
+  @add_items(class, values)
   var position = 0
   for member in members.filter(each => each.is_argument) {
     if member.is_positional { position += 1 }
@@ -184,6 +229,7 @@ fn Solver.set_record_member(
 ) {
   var values = given.filter(value => value is not :unknown)
   if given.has(:unknown) { values.append(@assume_annotated(member.field.annotation)) }
+  @add_items(class, values)
   if member.field.kind is :kept { return @set_field(class, member.field.name, values) }
 
   // An `InitVar` goes to `__post_init__` instead.
@@ -223,6 +269,16 @@ fn Solver.replace_fields(edit self, arguments: [Argument]) {
     } else if original is not :nothing {
       @call_outside(arguments)
       @give([:unknown])
+    }
+  }
+}
+
+// A record's fields can't be laid out while it has a base that nothing is known of.
+fn Solver.assume_bases(edit self) {
+  for class, scope in @program.scopes {
+    if @facts.held_in(:decorators(class)).is_empty() { continue }
+    for base in scope.bases {
+      if @facts.values(base).is_empty() { @store(:node(base), [:unknown]) }
     }
   }
 }

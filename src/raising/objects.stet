@@ -67,7 +67,9 @@ fn Raising.has_method(self, class: ScopeId, name: Str, is_async: Bool, keywords:
 fn Raising.is_ordinary(self, class: ScopeId) -> Bool {
   ["__new__", "__slots__", "__setattr__"].all(name => @definer(class, name) is none)
     and @lineage(class).all(each => {
-      each is :class(own) and not @facts.decorated.has(own)
+      each is :class(own)
+          and not @facts.decorated.has(own)
+          and not @program.scopes[own].is_named_tuple
         or each is :library(base) and base.text() == "object"
     })
 }
