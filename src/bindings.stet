@@ -31,10 +31,10 @@ pub fn Bindings.is_set_at(self, read: NodeId) -> Bool { @set_reads.has(read) }
 
 // Whether a module or a class always has this variable, or a class's `__init__` sets this field.
 pub fn Bindings.keeps(self, place: Place) -> Bool {
-  @kept.has(place)
-    and place is :variable(_, name) | :field(_, name)
-    and not @deleted_members.has(name)
+  @kept.has(place) and place is :variable(_, name) | :field(_, name) and not @is_ever_deleted(name)
 }
+
+pub fn Bindings.is_ever_deleted(self, member: Str) -> Bool { @deleted_members.has(member) }
 
 // What's set on every route to some point. It's none where there's no route.
 type Known = Set<Place>?

@@ -18,6 +18,7 @@ import ./cells { Cells, CollectionAction, Place, QueueAction, Value }
 import ./library { Doubt, Handover, ItemUse }
 import ./modules { ModuleId, Modules }
 import ./program { Program }
+import ./signatures { Slot }
 import ./syntax { Argument, Constant, Field, ForLoop, Node, NodeId, Operator, ScopeId, Target }
 import ./variables { Variables }
 
@@ -55,7 +56,11 @@ pub type Facts {
 
   to_call: Map<NodeId, Caller> = Map(),  // the expressions that ought to be plain functions
 
-  pub readonly decorated: Set<ScopeId> = Set(),    // classes
+  // These have the scopes of classes.
+  pub readonly decorated: Set<ScopeId> = Set(),        // by anything but `dataclass`
+  pub readonly frozen: Set<ScopeId> = Set(),           // the records that may refuse to set a field
+  pub readonly layouts: Map<ScopeId, Layout> = Map(),  // those that a record's initializer makes
+
   pub readonly managers: Set<ScopeId> = Set(),     // the generators that a `with` uses
   pub readonly swallowing: Set<NodeId> = Set(),    // each `leave` that can swallow an exception
   pub readonly unseen_modules: Set<Text> = Set(),  // imported, but neither given nor in the catalog
@@ -94,6 +99,7 @@ pub fn Facts.of(program: Program) -> Facts {
   }
 
   solver.settle()
+  solver.find_layouts()
   solver.move_factory_effects()
   solver.find_imported()
   solver.find_handing_on()

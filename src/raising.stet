@@ -6,7 +6,7 @@ part raising/calls, raising/objects
 import graph { Components, Graph }
 import ./bindings { Bindings }
 import ./cells { Value }
-import ./facts { Facts }
+import ./facts { Facts, Layout }
 import ./library
 import ./modules { Modules }
 import ./program { Program }
@@ -22,6 +22,7 @@ pub type Raising {
   bindings: Bindings,
   cycles: Components,     // of the scopes that call each other
   has_own_formats: Bool,  // some class says how its objects are printed
+  has_gaps: Bool,         // some dataclass may lack a field, and then can't be printed
 }
 
 pub fn Raising.of(program: Program, facts: Facts) -> Raising {
@@ -33,8 +34,9 @@ pub fn Raising.of(program: Program, facts: Facts) -> Raising {
     node.shape is :assign(:variable(name), _) and name is "__str__" | "__repr__" | "__format__"
   })
 
+  has_gaps = facts.layouts.any((_, layout) => layout.has_other_fields)
   cycles = calls.strongly_connected_components()
-  Raising { program, facts, variables, modules, bindings, cycles, has_own_formats }
+  Raising { program, facts, variables, modules, bindings, cycles, has_own_formats, has_gaps }
 }
 
 // The call graph can't be used, since it comes from the steps, and those depend on this module.
@@ -113,7 +115,10 @@ fn Raising.is_plain(self, node: NodeId) -> Bool {
 fn is_simple(value: Value) -> Bool { value.is_number_or_text() or value is :nothing }
 
 // Any other value may be an object of hers, or hold one.
-fn Raising.can_print(self, value: Value) -> Bool { is_simple(value) or not @has_own_formats }
+fn Raising.can_print(self, value: Value) -> Bool {
+  is_simple(value)
+    or not (@has_own_formats or (@has_gaps and value is :instance(_) | :collection(_)))
+}
 
 fn Raising.can_operate(self, operator: Operator, operands: [NodeId]) -> Bool {
   match operator {

@@ -15,6 +15,8 @@ import warnings
 # A program gets only the definitions that it names.
 DEFINITIONS = {
     "log": "def log(message, end=''): print(message, end=end)",
+    "greet": "greet = functools.partial(log, 'hello')",
+    "doze": "doze = functools.partial(asyncio.sleep, 1)",
     "strict": "def strict(a, /, b=1, *, c): pass",
     "loose": "def loose(*rest): pass",
     "options": "def options(**named): pass",
@@ -25,6 +27,13 @@ DEFINITIONS = {
     "Bare": "class Bare: pass",
     "Slotted": "class Slotted: __slots__ = ()",
     "Frozen": "@dataclasses.dataclass(frozen=True)\nclass Frozen:\n level: int = 1",
+    "Zone": "@dataclasses.dataclass\nclass Zone:\n level: int\n _: dataclasses.KW_ONLY\n LIMIT: int = dataclasses.field(default=3)",
+    "Late": "@dataclasses.dataclass\nclass Late:\n level: int = dataclasses.field(init=False)\n def off(self): self.level = 0",
+    "Fussy": "@dataclasses.dataclass\nclass Fussy:\n level: dataclasses.InitVar[int]\n def __post_init__(self): pass",
+    "Costly": "@dataclasses.dataclass\nclass Costly:\n level: int = dataclasses.field(default_factory=len)",
+    "Bed": "Bed = collections.namedtuple('Bed', 'level LIMIT', defaults=[3])",
+    "Vague": "ONE = [3]\nVague = collections.namedtuple('Vague', 'level LIMIT', defaults=ONE)",
+    "Nameless": "Nameless = collections.namedtuple('Nameless', 'level'.split())",
     "Mode": "class Mode(enum.Enum): DRY = 1",
     "Abstract": "class Abstract(abc.ABC):\n @abc.abstractmethod\n def off(self): pass",
     "Hasty": "class Hasty:\n def __init__(self): self.show(); self.level = 1\n def show(self): print(self.level)",
@@ -44,6 +53,7 @@ DEFINITIONS = {
  @property
  def circular(self): return self.circular""",
     "Child": "class Child(Pump):\n def __init__(self): pass",
+    "Heir": "@dataclasses.dataclass\nclass Heir(Pump): pass",
 }
 
 NUMBERS = ["0", "3", "-2", "1.5", "0.0", "5 * 60"]
@@ -52,7 +62,7 @@ VALUES = NUMBERS + TEXTS + """
     None; 2j; ...; [1]; (1,); {1}; {1: 2}; {1: 2}.get(3); ['a'].append('b'); range(2); enumerate([1]); [[1]]
     (1 / 0 for _ in [1]); log; few(); ticks(); rest(); asyncio.sleep(1); asyncio.gather(rest()); asyncio; len
     asyncio.Event(); Pump; Pump(); Child(); Bare(); Slotted(); Frozen(); Frozen(None).level; Unsure(); Half()
-    Broken(); [Broken()]; copy.copy(Broken()); Mode.DRY
+    Broken(); [Broken()]; copy.copy(Broken()); Mode.DRY; Zone(1); Zone(None); Late(); Heir(); Bed(1); greet; doze
 """.strip().replace("\n    ", "; ").split("; ")
 
 # `x` stands for the value, and `|` ends a line.
@@ -91,12 +101,14 @@ ALWAYS_PLAIN = """
     y = Pump().level + 1; y = []|y.append(len(y)); for n in range(9, 0, -1): print(n); for n in few(): pass
     with Pump(): pass; asyncio.create_task(rest()); await asyncio.gather(rest(), rest()); y = time.monotonic() - 1
     try: 1 / 0|except Exception as error: log(error); await asyncio.to_thread(lambda: 1)
+    y = Zone(1, LIMIT=2).level + Zone(level=1).LIMIT; Zone(1).level = 2; y = Bed(1).LIMIT + Frozen().level; greet(end=''); await doze()
 """.strip().replace("\n    ", "; ").split("; ")
 ALWAYS_FAILING = """
     log(); log(1, 2, 3); log(1, message=1); log(1, colour=1); log(*[]); log(**{'a': 1}); strict(1); strict(a=1, c=2)
     strict(1, 2, 3); loose(a=1); options(1); forever(); Pump(1, 2); Bare(1); Abstract(); Hasty(); Eager(); Pump.off()
     await rest(1, 2); await log(1); few(1); super(); import nowhere; y = y; def f(): return y|f()|y = 1
     try: 1 / 0|except Misspelt: pass; try: 1 / 0|finally: pass
+    Zone(); Zone(1, 2); Zone(1, level=1); Late(1); Fussy(1); Costly(); Bed(); Bed(1, 2, 3); Vague(); Nameless(); greet(message=1)
 """.strip().replace("\n    ", "; ").split("; ")
 
 
@@ -110,7 +122,7 @@ def source_of(keeping, value, line):
     for name, definition in reversed(DEFINITIONS.items()):
         if re.search(rf"\b{name}\b", task):
             task = definition + "\n" + task
-    return "import abc, asyncio, contextlib, copy, dataclasses, enum, gc, itertools, time\n" + task + "\n"
+    return "import abc, asyncio, collections, contextlib, copy, dataclasses, enum, functools, gc, itertools, time\n" + task + "\n"
 
 
 def cases(rng):

@@ -229,7 +229,7 @@ fn Solver.call_library(edit self, name: library.Name, arguments: [Argument]) {
     }
     :makes_partial if @is_written_out(arguments) and not arguments.is_empty() =>
       return @make_partial()
-    :makes_dataclass => return @call_dataclass(arguments)
+    :makes_dataclass if @is_written_out(arguments) => return @call_dataclass(arguments)
     :describes_field if @is_written_out(arguments) => return @describe_field()
     :replaces_fields => return @replace_fields(arguments)
     :uses_items(use) => return @use_items(name, use, arguments)
@@ -288,15 +288,15 @@ fn Solver.gathered(edit self, arguments: [Argument]) -> List<Value> {
 // A decorator that wasn't given is taken to leave the function as it is.
 fn Solver.decorate(edit self, decorator: NodeId, decorated: NodeId) {
   originals = @values(decorated)
-  for original in originals {
-    if original is :class(class) { _ = @facts.decorated.add(class) }
-  }
-
   arguments = [Argument { keyword: none, value: decorated }]
   for value in @values(decorator) {
     if is_dataclass_decorator(value) {
       @make_records(originals, value)
       continue
+    }
+
+    for original in originals {
+      if original is :class(class) { _ = @facts.decorated.add(class) }
     }
 
     callees = @callees(value)

@@ -12,6 +12,15 @@ data Member {
   factories: List<NodeId>,
 }
 
+// What a record's initializer takes, and the fields that it always sets.
+pub data Layout {
+  slots: List<Slot>,
+  fields: List<Text>,
+  passed_on_count: Size,
+  has_factories: Bool,
+  has_other_fields: Bool,
+}
+
 // A call of `dataclass` has either the class or just the options.
 fn Solver.call_dataclass(edit self, arguments: [Argument]) {
   class = find_argument(arguments, 0, []) else return @give([:options(@node)])
@@ -24,14 +33,23 @@ fn Solver.make_records(edit self, classes: [Value], decorator: Value) {
   for value in classes {
     :class(class) = value else continue
     @store(:decorators(class), [decorator])
+    if decorator is :options(site) and arguments_at(@program, site).any(each => @may_freeze(each)) {
+      _ = @facts.frozen.add(class)
+    }
+
     if @flag([decorator], "init") != some(false) and not @variables.is_bound_in(class, "__init__") {
       @store(:variable(class, "__init__"), [:initializer(class, none)])
     }
   }
 }
 
+fn Solver.may_freeze(self, option: Argument) -> Bool {
+  option.keyword is some("frozen" | "slots") or @is_spread(option.value)
+}
+
 // A subclass passes its arguments on to `__new__` in CPython, and to `__init__` on a board.
 fn Solver.define_named_tuple(edit self, class: ScopeId) {
+  _ = @facts.frozen.add(class)
   for name in ["__new__", "__init__", "_replace"] {
     @store(:variable(class, name), [:initializer(class, none)])
   }
@@ -300,4 +318,39 @@ fn Solver.move_factory_effects(edit self) {
       @facts.effects.get_or_insert(node, Set()).add_all(moved[site])
     }
   }
+}
+
+fn Solver.find_layouts(edit self) {
+  for class, scope in @program.scopes {
+    if scope.kind is not :class_body { continue }
+    [record] = @initializers(class) else continue
+    members = @members(record) else continue
+    if members.is_empty() and @program.scopes[record].is_named_tuple { continue }
+
+    slots = members.filter(member => member.is_argument).map(member => Slot {
+      name: member.field.name,
+      kind: if member.is_positional { :positional(true) } else { :keyword_only },
+      is_required: not @has_default(member),
+      need: :anything,
+    })
+
+    always_set = members.filter(member => {
+      member.field.kind is :kept and (member.is_argument or @has_default(member))
+    })
+
+    @facts.layouts[class] = Layout {
+      slots: slots.sorted_by(slot => slot.kind is :keyword_only),
+      fields: always_set.map(member => member.field.name),
+      has_other_fields: always_set.size < members.count(member => member.field.kind is :kept),
+      passed_on_count: members.count(member => member.field.kind is :passed_on),
+      has_factories: members.any(member => not member.factories.is_empty()),
+    }
+  }
+}
+
+// A named tuple's defaults may be the items of a list whose size isn't known.
+fn Solver.has_default(self, member: Member) -> Bool {
+  default = member.field.default else return false
+  @program.nodes[default].shape is not :next_item(_, _)
+    and not (member.defaults.is_empty() and member.factories.is_empty())
 }

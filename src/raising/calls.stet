@@ -8,6 +8,10 @@ fn Raising.can_call(self, callee: Value, arguments: [Argument]) -> Bool {
   match callee {
     :function(function) => @accepts(function, keywords)
     :method(function) => @accepts(function, [none] + keywords)
+    :partial(site) => {
+      (wrapped, all) = facts.unwrap(@program, site, arguments)
+      @facts.values(wrapped).all(value => value is not :partial(_) and @can_call(value, all))
+    }
     :class(class) => @can_construct(class, keywords)
     :library(name) => {
       slots = signatures.of_library(name) else return false

@@ -10,6 +10,8 @@ fn Raising.has_member(self, owner: Value, name: Str) -> Bool {
     :class(class) => @definer(class, name) is not none
     :instance(class) if @definer(class, name) is not none =>
       @members_of_kind(class, name, :getter).all(getter => @accepts(getter, [none]))
+    :instance(class) if @facts.layouts.get(class) is some(layout) =>
+      layout.fields.has(name) and not @bindings.is_ever_deleted(name)
     :instance(class) =>
       @definer(class, "__init__") is some(maker) and @bindings.keeps(:field(maker, name))
     else => false
@@ -24,6 +26,7 @@ fn Raising.can_set_member(self, owner: Value, name: Str) -> Bool {
       is_read_only = setters.is_empty() and not @members_of_kind(class, name, :getter).is_empty()
       @is_ordinary(class)
         and not is_read_only
+        and not @lineage(class).any(each => each is :class(own) and @facts.frozen.has(own))
         and setters.all(setter => @accepts(setter, [none, none]))
     }
     else => false
@@ -32,12 +35,28 @@ fn Raising.can_set_member(self, owner: Value, name: Str) -> Bool {
 
 fn Raising.can_construct(self, class: ScopeId, keywords: [Text?]) -> Bool {
   if not @is_ordinary(class) { return false }
-  if @definer(class, "__init__") is none { return keywords.is_empty() }
+  if @facts.layouts.get(class) is some(layout) { return @can_fill(class, layout, keywords) }
+  if @definer(class, "__init__") is none {
+    return keywords.is_empty() and @lineage(class).all(each => {
+      :class(own) = each else return true
+      @facts.held_in(:variable(own, "__init__")).is_empty()
+    })
+  }
 
   @has_method(class, "__init__", false, keywords)
     and @members_of_kind(class, "__init__", :function).all(initializer => {
       @facts.held_in(:result(initializer)).all(result => result is :nothing)
     })
+}
+
+fn Raising.can_fill(self, class: ScopeId, layout: Layout, keywords: [Text?]) -> Bool {
+  passed_on = List<Text?>.filled(layout.passed_on_count, none)
+  signatures.assign(layout.slots, keywords) is not none
+    and not layout.has_factories
+    and layout.fields.all(name => @members_of_kind(class, name, :getter).is_empty())
+    and @definer(class, "__init__") is none
+    and (@definer(class, "__post_init__") is none
+      or @has_method(class, "__post_init__", false, passed_on))
 }
 
 // A `with` looks for both methods before it runs either.
@@ -67,9 +86,7 @@ fn Raising.has_method(self, class: ScopeId, name: Str, is_async: Bool, keywords:
 fn Raising.is_ordinary(self, class: ScopeId) -> Bool {
   ["__new__", "__slots__", "__setattr__"].all(name => @definer(class, name) is none)
     and @lineage(class).all(each => {
-      each is :class(own)
-          and not @facts.decorated.has(own)
-          and not @program.scopes[own].is_named_tuple
+      each is :class(own) and not @facts.decorated.has(own)
         or each is :library(base) and base.text() == "object"
     })
 }
@@ -86,10 +103,15 @@ fn Raising.lineage(self, class: ScopeId) -> Set<Value> {
   lineage
 }
 
-// Returns the first class of the lineage whose body always sets the name.
+// Returns the first class of the lineage whose body always sets the name. A dataclass takes a
+// `field` call out of its class again.
 fn Raising.definer(self, class: ScopeId, name: Str) -> ScopeId? {
   for each in @lineage(class) {
-    if each is :class(own) and @bindings.keeps(:variable(own, name)) { return own }
+    if each is :class(own)
+        and @bindings.keeps(:variable(own, name))
+        and not @facts.held_in(:variable(own, name)).any(value => value is :options(_)) {
+      return own
+    }
   }
 
   none
