@@ -960,3 +960,35 @@ test "a coroutine is followed through an inherited field and out of a partial" w
       """
   })
 }
+
+test "a sleep that was made before the loop can't pause twice" with scenarios {
+  with_tool(() => {
+    result = check("""
+      import asyncio
+
+      async def blink():
+          tick = asyncio.sleep(1)
+          while True:
+              await tick
+
+      async def sense():
+          while True:
+              nap = asyncio.sleep(1)
+              await nap
+      """)
+
+    expect result.exit_code == 1
+    expect result.stdout == """
+      main.py:3  blink  blocks everything: the loop at main.py:5
+      main.py:8  sense  always pauses
+
+      main.py:5: loop: blink can go around this loop without pausing
+           5 | while True:
+           6 |     await tick  <- it doesn't pause if it was awaited before
+           5 | while True:  <- and around again
+
+      1 problem in 1 file.
+
+      """
+  })
+}
