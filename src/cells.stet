@@ -47,6 +47,7 @@ pub type Place =
   | node(NodeId)
   | variable(ScopeId, Text)
   | field(class: ScopeId, name: Text)
+  | awaitable_fields(class: ScopeId)  // the coroutines and waits in any of its fields
   | subclasses(ScopeId)
   | decorators(ScopeId)  // those that make the class a dataclass
   | items(site: NodeId)

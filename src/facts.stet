@@ -50,6 +50,10 @@ pub type Facts {
   escaped: Set<NodeId> = Set(),     // other code may hold it
   passed_out: Set<NodeId> = Set(),  // an argument of an unknown function
 
+  // The awaitable of a `wait_for` or of a field's factory is made at other nodes than its site.
+  origins: Map<NodeId, Set<NodeId>> = Map(),
+  pub readonly takers: Set<NodeId> = Set(),  // each takes an item out of a collection
+
   // These have the expressions that ought to be coroutines.
   to_await: Set<NodeId> = Set(),
   to_start: Set<NodeId> = Set(),

@@ -48,6 +48,14 @@ test "helpers that await each other pause only if one of them must" {
   expect found(task + "async def a():\n  if x: await b()\n  else: await asyncio.sleep(0)") == ""
 }
 
+test "a kept sleep is used up by a for too, unless the for hands out the sleeps" {
+  task = "tick = asyncio.sleep(1)\nasync def task():\n  "
+  expect found(task + "for _ in range(3): await tick") == "note 3"
+  expect found(task + "for _ in itertools.count(): await tick") == "loop 3"
+  expect found(task + each("await tick", "for nap in [tick, asyncio.sleep(1)]: await nap")) == ""
+  expect found(task + "while True: await asyncio.create_task(tick)") == ""
+}
+
 test "a blocking call is reported only where a task can run it" {
   helper = "def pulse():\n  time.sleep(1)\n  input()\n"
   expect found(helper + "pulse()") == ""

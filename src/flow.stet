@@ -7,6 +7,7 @@ import ./circuits { Span }
 import ./facts { Abandoned, Effect, Ending, Facts }
 import ./program { Program }
 import ./raising { Raising }
+import ./reuse
 import ./search { Gate, Step, StepId }
 import ./syntax { ForLoop, Handler, Jump, NodeId, ScopeId }
 
@@ -20,7 +21,8 @@ pub type Event =
   | caught
   | out_of_items
   | resumed
-  | skips_await  // an `and` or an `or` is settled before its await
+  | skips_await   // an `and` or an `or` is settled before its await
+  | awaits_again  // what's awaited has finished already
 
 // A routine is a function, or the top level of a module.
 pub data Label { routine: ScopeId, node: NodeId, line: Size, event: Event }
@@ -28,11 +30,20 @@ pub data Label { routine: ScopeId, node: NodeId, line: Size, event: Event }
 // A loop in a `finally` is listed once for each way of getting there.
 pub data Loop { routine: ScopeId, node: NodeId, span: Span }
 
+// It takes the graph to find the awaits that may be given something used, which then change it.
 pub fn Flow.of(program: Program, facts: Facts) -> Flow {
   claim result.entries.size == program.scopes.size
 
+  flow = build(program, facts, Set())
+  reused = reuse.find(program, facts, flow)
+  if reused.is_empty() { flow } else { build(program, facts, reused) }
+}
+
+fn build(program: Program, facts: Facts, reused: Set<NodeId>) -> Flow {
+  claim result.entries.size == program.scopes.size
+
   flow = Flow.of_ends(program)
-  var builder = Builder { program, facts, raising: Raising.of(program, facts), flow }
+  var builder = Builder { program, facts, reused, raising: Raising.of(program, facts), flow }
   for routine, scope in program.scopes {
     if scope.kind is not :class_body | :comprehension { builder.add_routine(routine) }
   }
@@ -47,6 +58,7 @@ data PendingJump { kind: Jump, from: StepId }
 type Builder {
   program: read Program,
   facts: read Facts,
+  reused: read Set<NodeId>,
   raising: Raising,
   flow: Flow,
   routine: ScopeId = 0,
@@ -160,6 +172,12 @@ fn Builder.add(edit self, node: NodeId) {
 
   start = @at
   @add_alternatives(node, @facts.effects_of(node))
+  if @reused.has(node) {
+    after_wait = replace(edit @at, start)
+    @step(node, :awaits_again)
+    @join(node, [after_wait, @at])
+  }
+
   if @raising.may_raise(node) { @add_raise_from(start, node) }
   if @facts.abandoned(@program, node) is some(what) { @step(node, :abandons(what)) }
 }

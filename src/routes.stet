@@ -74,6 +74,7 @@ fn remark_on(analysis: Analysis, event: Event) -> Text? {
     :raises => "raises an exception"
     :caught => "catches it"
     :skips_await => "skips the await"
+    :awaits_again => "it doesn't pause if it was awaited before"
     :resumed => "carries on from here"
     :out_of_items => "has no more items"
     :does(:may_pause(doubt)) => doubt.reason

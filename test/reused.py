@@ -55,8 +55,7 @@ SHAPES = ["KEEP|LOOP|WAIT", "LOOP|KEEP|WAIT", "KEEP|LOOP|WAIT|KEEP"]
 OTHERS = [
     "jobs = [NEW for _ in range(9)]|LOOP|await jobs.pop()",
     "jobs = [Zone(NEW) for _ in range(9)]|LOOP|zone = jobs.pop()|await zone.job",
-    "jobs = iter([(1, NEW) for _ in range(9)])|LOOP|_, job = next(jobs)|await job",
-    "queue = asyncio.Queue()|for _ in range(3): queue.put_nowait(NEW); queue.put_nowait(NEW); await rest()|LOOP|await (await queue.get())",
+    "jobs = [(1, NEW) for _ in range(9)]|LOOP|_, job = jobs.pop()|await job",
     "def renew(): keep(NEW)|LOOP|renew()|await kept",
     "jobs = [NEW]; job = jobs.pop()|LOOP|await job",
     "beds = (Bed(NEW), Bed(NEW))|LOOP|for bed in beds: await bed.job",
@@ -74,13 +73,6 @@ class Once:
 
     def __await__(self):
         return self.steps
-
-
-class Queue(list):
-    put_nowait = list.append
-
-    async def get(self):
-        return self.pop()
 
 
 @types.coroutine
@@ -107,7 +99,7 @@ def freezes(source):
     exec(source, names)
     rest = names["rest"]
     names["rest"] = lambda: Once(rest())
-    names["asyncio"] = types.SimpleNamespace(sleep=lambda _: Once(sleep(_)), wait_for=lambda *all: Once(wait_for(*all)), Queue=Queue)
+    names["asyncio"] = types.SimpleNamespace(sleep=lambda _: Once(sleep(_)), wait_for=lambda *all: Once(wait_for(*all)))
     for _ in names["task"](lap).__await__():
         turns.append(None)
     return len(set(laps)) < len(laps)

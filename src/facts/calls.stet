@@ -253,7 +253,7 @@ fn Solver.call_library(edit self, name: library.Name, arguments: [Argument]) {
     :may_pause(doubt) => [:wait(@node, doubt)]
 
     // Since Python 3.12, `wait_for` runs its argument in the same task, and adds no pause.
-    :limits_wait => @awaitables(arguments).map(value => @moved_here(value))
+    :limits_wait => @awaitables(arguments).map(value => @limit(value))
     :gathers => @gathered(arguments)
     :starts_task if name.text().ends_with("create_task") => [:task(@node)]
 

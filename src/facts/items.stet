@@ -66,6 +66,7 @@ fn Solver.call_collection(
     }
     :extends => {}  // See `call_any`.
     :takes => {
+      _ = @facts.takers.add(@node)
       if arguments.size == 1 { @give_item_or_none(site) } else { @give(@watch(:items(site))) }
       if arguments is [_, default] { @give(@values(default.value)) }
     }

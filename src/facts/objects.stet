@@ -164,6 +164,7 @@ fn Solver.class_of(self, function: ScopeId) -> ScopeId? {
 
 fn Solver.set_field(edit self, class: ScopeId, name: Str, values: [Value]) {
   @store(:field(class, name), values)
+  @store(:awaitable_fields(class), values.filter(value => site_of(value) is not none))
   for member in @look_up([:class(class)], name) {
     if member is :function(setter) and @program.scopes[setter].kind is :setter {
       _ = @method(setter, :instance(class))

@@ -312,10 +312,11 @@ fn Solver.move_factory_effects(edit self) {
   var moved = Map<NodeId, Set<Effect>>()
   for site in @factories { moved[site] = @facts.effects.swap_remove(site) else Set() }
 
-  for node, sites in @factory_runs {
+  for node, sites in copy @factory_runs {
     if @factories.has(node) { continue }
     for site in graph.reachable(sites.keys(), each => @factory_runs.get(each)?.keys() else []) {
       @facts.effects.get_or_insert(node, Set()).add_all(moved[site])
+      @add_origin(site, node)
     }
   }
 }

@@ -49,6 +49,33 @@ fn site_of(value: Value) -> NodeId? {
   if value is :coroutine(site, _) | :wait(site, _) { site } else { none }
 }
 
+// Returns the sites of the coroutines and waits that the node may be, and all that they come from.
+pub fn Facts.awaitable_sites(self, node: NodeId) -> Set<NodeId> {
+  @with_origins(@values(node).filter_map(value => site_of(value)))
+}
+
+// Does the same for those in its items and its objects' fields too.
+pub fn Facts.sites_within(self, node: NodeId) -> Set<NodeId> {
+  values = graph.reachable(@values(node).keys(), value => match value {
+    :collection(site) => @held_in(:items(site))
+    :instance(class) => @held_in(:awaitable_fields(class))
+    else => []
+  })
+
+  @with_origins(values.filter_map(value => site_of(value)))
+}
+
+fn Facts.with_origins(self, sites: [NodeId]) -> Set<NodeId> {
+  graph.reachable(sites, site => @origins.get(site)?.keys() else [])
+}
+
+// Whether running this site makes a new awaitable.
+pub fn Facts.is_origin(self, site: NodeId) -> Bool { not @origins.has(site) }
+
+fn Solver.add_origin(edit self, site: NodeId, origin: NodeId) {
+  _ = @facts.origins.get_or_insert(site, Set()).add(origin)
+}
+
 fn Solver.mark_started(edit self, value: Value) {
   if site_of(value) is some(site) { _ = @facts.started.add(site) }
 }
@@ -142,7 +169,14 @@ fn Solver.adopt(edit self, result: Value, function: ScopeId) -> Value {
     site_of(result) is some(site) and @returned.has(site) and @program.nodes[site].scope == function
   if not is_fresh { return result }
   if not @needs_task(result) { _ = @futures.add(@node) }
+  if site_of(result) is some(site) and not @facts.is_origin(site) { @add_origin(@node, site) }
   @moved_here(result)
+}
+
+// Returns the wait that `wait_for` makes, which is only as new as its argument.
+fn Solver.limit(edit self, awaitable: Value) -> Value {
+  if site_of(awaitable) is some(site) { @add_origin(@node, site) }
+  @moved_here(awaitable)
 }
 
 fn Solver.moved_here(edit self, awaitable: Value) -> Value {
