@@ -235,7 +235,11 @@ fn Solver.operate(edit self, operator: Operator, operands: [NodeId]) {
 
       // A sum or a slice of collections has their items.
       if value is :collection(_) { @give([value]) }
-      for site in @tuple_sites(value) { @give([:collection(site)]) }
+
+      // So does a slice of a named tuple.
+      if operator is :other and position == 0 {
+        for site in @tuple_sites(value) { @give([:collection(site)]) }
+      }
 
       // `in` asks a generator for its items.
       if value is :generator(generator) { _ = @resume(generator, :yielded) }

@@ -34,6 +34,17 @@ report = check_lines("awaits.py", [*task, f"async def f{DEPTH}(): x and await as
 assert report.count("  How f") == DEPTH + 1
 check_lines("awaits.py", [*task, f"async def f{DEPTH}(): await asyncio.sleep(0)"], exit_code=0)
 
+# One sleep is awaited at the end of them all, and then each helper makes and keeps its own.
+assert "awaited before" in check_lines("kept.py", [*task, f"async def f{DEPTH}(): await tick", "tick = asyncio.sleep(1)"])
+chain = [f"async def f{n}(): tick = asyncio.sleep(1); await tick; await f{n + 1}()" for n in range(DEPTH)]
+check_lines("fresh.py", [*task[:2], *chain], exit_code=0)
+
+records = [f"@dataclass\nclass R{n}: inner: object\nr{n} = R{n}(partial(lambda it: it.inner(), r{n - 1}))" for n in range(1, DEPTH)]
+start = ["from dataclasses import dataclass; from functools import partial", "@dataclass\nclass R0: inner: object", "r0 = R0(input)"]
+assert "blocking: input" in check_lines("records.py", [*start, *records, f"async def task(): r{DEPTH - 1}.inner()"])
+tangle = [start[0], "f = time.sleep", *["f = partial(f)"] * 100, "async def task(): f(1)"]
+assert "blocking: time.sleep" in check_lines("partials.py", tangle)
+
 loop = ["async def task():", " while True:"]
 branches = ["  if x: await asyncio.sleep(0)", *["  elif x: await asyncio.sleep(0)"] * 900]
 assert check_lines("branches.py", loop + branches).count("<- false") == 901
