@@ -185,3 +185,8 @@ test "a field is followed through copies, items and annotations" {
   expect findings_of("class Pump:| def pulse(self): nap()|{definitions}", body)
     == ["blocking: time.sleep holds up every task until it returns"]
 }
+
+test "a dataclass that has its own __init__ only has what that gives it" {
+  job = "@dataclass|class Job:| work: object| def __init__(self): self.work = rest"
+  expect findings_of(job, "while True: await Job().work()").is_empty()
+}

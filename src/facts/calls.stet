@@ -341,14 +341,8 @@ fn Solver.await_values(edit self, operand: NodeId) {
       :task(site) => @wait(if site == operand { none } else { :tasks_done })
 
       // These can't be awaited.
-      :nothing
-        | :zero
-        | :positive
-        | :number
-        | :text(_)
-        | :function(_)
-        | :method(_)
-        | :partial(_) => {}
+      :nothing | :zero | :positive | :number | :text(_) => {}
+      :function(_) | :method(_) | :partial(_) => {}
       else => @wait(:unseen)
     }
   }

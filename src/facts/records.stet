@@ -304,7 +304,9 @@ fn Solver.assume_bases(edit self) {
 // A record that no given code makes is there for other code, which could pass it anything.
 fn Solver.assume_fields(edit self, record: ScopeId) {
   if not @is_record(record) or not @has_escaped(:function(record)) { return }
-  for class in @family(record) { @pass_to_members(record, class, 0, [:unknown]) }
+  for class in @family(record) {
+    if @initializers(class).has(record) { @pass_to_members(record, class, 0, [:unknown]) }
+  }
 }
 
 // A factory may make another record, which has factories of its own.
