@@ -1,21 +1,7 @@
 # Notes
 
 ## Open questions
-- Should a link to a folder fail the check, under rule 6? It isn't followed, and what's imported through
-  it is listed as "Imported, but not checked", with no change to the exit code. A link to a .py file
-  outside the folder does fail it.
-- README's "What it can't see" lists stalls and dropped coroutines that pass with "No problems", against
-  rules 3, 4, 5 and 7. Which of them does your code have? Each could be followed, at the price of more
-  false alarms. The likeliest on a board are an interrupt's or a timer's handler, an import inside a task,
-  `functools.partial`, and a class with `__await__`.
-- Should awaiting the same sleep twice count as a pause, as in `tick = asyncio.sleep(1)` and then
-  `while True: await tick`? It does now. CPython ends the task with an error, but MicroPython may spin.
-- Should a line that can never run be reported, such as a `create_task` after the await of a helper that
-  never returns? It isn't, since the task is never created.
-- Should your own copy of a library hide that library's blocking calls? It does, since the copy is read
-  instead. So with a lib/dht.py, `measure()` passes, as it blocks in native code.
-- Should `select.poll().poll`, `queue.Queue().get` and a thread's lock count as blocking? They don't, since
-  each can be used without waiting. A socket's calls do count, even after `setblocking(False)`.
+None.
 
 ## Rules that must always hold
 1. Awaiting a helper gives the others a turn only if every way through that helper pauses.
@@ -27,6 +13,9 @@
 6. My code is only read and never run, and a file that couldn't be read never passes the check.
 7. A task that the end of main cuts off is reported, however many direct calls hide its creation.
 8. A socket or a stream is checked in the same way whether I made it or was handed it.
+9. A handler that my board calls is checked like a callback of the event loop.
+10. A dataclass, a namedtuple or a `partial` hides nothing that an ordinary class or call would show.
+11. If a folder that I give links to another, the check never passes with that one's Python files unread.
 
 ## Other rules
 - A `for` over a list or a range that can go around without pausing is only a note, since it ends.
@@ -34,7 +23,12 @@
   a task, or one that the check can't see into.
 - Loops and blocking calls that only run at startup aren't reported, since they have nobody to freeze.
 - Every async function counts as a task's code, even if nothing starts it. So does a callback that's
-  given to the event loop or to `start_server`. A function that's handed to a thread doesn't.
+  given, by position or keyword, to the event loop, `start_server`, `micropython.schedule` or a `umqtt`
+  client's `set_callback`. So does any function that's given to a `Pin`'s `irq`, or to a `Timer` or its
+  `init` or `callback`, from `machine` or `pyb`. A function that's handed to a thread doesn't.
+- A blocking call that's itself the callback is reported where it's handed over, even at startup. That
+  doesn't make the function that hands it over "block everything".
+- A line that can never run isn't reported, such as one after the await of a helper that never returns.
 - A helper "blocks everything" if it leads to a blocking call or to a loop that would be a problem,
   even if it also pauses. "Always pauses" means before it returns or yields: it may still raise first.
 - A `while` or an `async for` that can go around without pausing is a problem. So is a `for` over an
@@ -46,14 +40,16 @@
 - A `for` may run no times, unless its items are plainly there, as in `range(3)` or a tuple. A generator
   that was made earlier may have run out.
 - `wait_for` is only as sure to pause as its argument. `gather` is sure to if its first argument is a
-  coroutine and it's awaited at once.
+  coroutine and it's awaited at once. So are `create_task`, `ensure_future` and `shield` of a coroutine or
+  a wait, but not of a task or a future.
 - Any handler may catch what a line raises. But one for only a cancel or an asyncio timeout is taken to
   follow a pause, unless the program raises one itself, or the `try` awaits a task that may have ended.
 - A decorator that wasn't given leaves its function as it is, and a context manager that wasn't given
   lets exceptions through.
 - A socket's calls count as blocking, even after `setblocking(False)`. A socket from `accept`, `dup`,
   `makefile`, `socketpair`, `create_server`, `ssl` or a `SocketPool` is named `socket.socket()`, like one
-  that I made.
+  that I made. `select.poll().poll`, `queue.Queue().get` and a thread's lock don't count as blocking.
+- A field's `default_factory` runs wherever an object may be made without that argument.
 - A coroutine counts as started if it's awaited anywhere, or is stored where other code can get it. The
   event loop drops what a callback returns, so that doesn't count. Nor does giving it to a sleep or a
   blocking call, or in place of a callback or a thread's function. `run_in_executor` needs no await.
@@ -69,6 +65,11 @@
 - An import is looked for beside its file, then in the folders above, each with its lib/, and then
   among all the given files. A file of her own never replaces `asyncio` or `time`. It replaces another
   library only if it's found nearby and isn't inside a package. Otherwise it supplies the names that the
-  catalog lacks.
+  catalog lacks. So my own lib/dht.py is read, and it's its `dht_readinto` that blocks.
+- A folder with no `__init__.py` doesn't end that search. The import stands for both the folder and the
+  module that's found after it.
 - In a folder, names that begin with a dot are skipped. If any file can't be read, or a folder has no
   Python files, there's no report at all.
+- A link to a folder is followed wherever it leads. Its files are read once, and go by their own names if
+  I gave those too. A link to nothing is skipped, unless it's named like a Python file. One that can't be
+  followed fails the check, and so does a .py file that's a link out of the folder.

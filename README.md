@@ -8,9 +8,9 @@ runs it.
     stet release -o out/stallcheck    # needs Python 3.11 or later, and a C compiler
     out/stallcheck example
 
-Give it the whole program, as files or folders, since it only looks into what it's given. It exits
-with 0 if there are no problems, 1 if there are, and 2 if a file couldn't be read or parsed. For
-example/, it prints:
+Give it the whole program, as files or folders, since it only looks into what it's given, and into the
+folders that those link to, wherever they are. It exits with 0 if there are no problems, 1 if there are,
+and 2 if a file couldn't be read or parsed. For example/, it prints:
 
 ```text
 example/main.py:8   log            never pauses
@@ -47,10 +47,19 @@ example/pump.py:11: blocking: time.sleep holds up every task until it returns
 | It says | When | The usual cure |
 |-|-|-|
 | `loop` | A task can go around a loop with no guaranteed pause. | Put `await asyncio.sleep(0)` on the circuit. |
-| `blocking` | A task reaches a call that's known to block. src/library.stet lists them. | Use the asyncio version. |
+| `blocking` | A task, a callback or a pin's, timer's or MQTT handler reaches a call that's known to block, or the callback is such a call. src/library.stet lists them. | Use the asyncio version. |
 | `never awaited` | Nothing awaits a wait such as `asyncio.sleep(1)` or a stream's `drain()`. | Add `await`. |
 | `never started` | An async function is called and dropped or is given as a callback or to a thread, or the event loop never gets to run a task, as when `main` or its helper creates one and no wait can follow, or it's created after the loop's last run. | Await it or make it a task, and keep `main` waiting. |
 | `note` | A `for` loop doesn't pause but will end, or a coroutine goes to code that wasn't given. | Often none. Notes don't change the exit code. |
+
+## A sleep that's kept
+A sleep or a coroutine only pauses the first time that it's awaited. So **an `await` is no guaranteed pause
+if a loop repeats it, itself or through helpers, and doesn't get a new one for it.** A loop gets one if it
+or its helpers make one, or take one out of a collection with `pop` or `get`, or if it's a `for` over them.
+
+The limit is that any such line counts, even one that a lap skips or that gives the same one again. So a
+sleep that's only renewed under an `if` passes, and so does `ticks.get("pump")`. The other way around, an
+`await` that one loop repeats doesn't count for any other loop, and `await jobs[i]` is taken to repeat.
 
 ## Lines that may raise
 An exception that's caught can skip the pause after it, so a line may raise unless it plainly can't.
@@ -61,19 +70,21 @@ one that's ever `None` isn't a number. Only these plainly can't raise:
   through its file before the event loop runs, or a common builtin. A name that's ever deleted isn't set.
 - **Numbers:** `+`, `-`, `*`, comparing, and `/`, `//` or `%` by a positive whole constant.
 - **Printing:** `print`, `str`, `repr` or an f-string's `{x}` of text, a number or `None`. Any other
-  value is plain too, if no class of yours has a `__str__`, `__repr__` or `__format__`. A format such as
+  value is plain too, if no class of yours has a `__str__`, `__repr__` or `__format__`. Objects and
+  collections aren't if a dataclass has a field with `init=False` and no default. A format such as
   `{x:5.1f}` has to be of a number, and suit both an int and a float.
 - **Tests:** `is`; `==` on text, numbers and `None`; and the truth of anything but an object or an
   unknown value.
 - **Collections** that are written out: making a list or a tuple, or a set or a dict of text and numbers,
   and a list's `append`. Also `len` of them, of text or of a `range`, and a `for` over any of those or over
   a generator function of yours.
-- **Calling a helper of yours,** or making a lambda, if the arguments fit, none is a `*x` or a `**x`,
+- **Calling a helper of yours,** also through one `partial`, or making a lambda, if the arguments fit, none is a `*x` or a `**x`,
   there's no recursion, and the helper does only plain things.
 - **Your objects:** reading what the module or the class defines, or a field that `__init__` always sets
   itself; a `with` that finds both its methods; and making an object or setting its field, if its class
   has no decorator, `__slots__`, `__new__`, `__setattr__` or base from a library. Inside `__init__`,
-  `self` is only plain for setting a field.
+  `self` is only plain for setting a field. A dataclass or a namedtuple is as plain, except for making
+  one that has a `default_factory`, and setting a field of a namedtuple or with `frozen` or `slots`.
 - **Waits:** `asyncio.sleep` for a number, and `await`, `create_task`, `gather` or `wait_for` of a call
   that's written right there.
 - **A few other library calls** with the right arguments, such as `time.ticks_ms()`, `range(3)` and an
@@ -90,12 +101,15 @@ one that's ever `None` isn't a number. Only these plainly can't raise:
 - A generator expression's calls count as made where it's written. So a blocking call is missed in one
   that's made at startup and used by a task.
 - It doesn't see a loop inside library code, as when `any` or `sum` is given an endless generator.
-- It doesn't follow `getattr`, `functools.partial`, `type(x)`, `x.__class__`, `property(f)` as a call,
-  dataclass fields, special methods such as `__getitem__`, `__str__` and `__await__`, or a plain generator
-  that's used as a task. A blocking call behind one of those is missed. So is a wrong value that `setattr`,
-  or code that wasn't given, puts in a field.
-- It loses track of what goes into a library that src/library.stet doesn't list. So it misses a blocking
-  call in an interrupt's or a timer's handler, or in an object that comes back out of a `defaultdict`.
+- It doesn't follow `getattr`, `type(x)`, `x.__class__`, `property(f)` as a call, a `case` that takes an
+  object's fields by position, special methods such as `__getitem__`, `__str__` and `__await__`, or a plain
+  generator that's used as a task. A blocking call behind one of those is missed. So is a wrong value that
+  `setattr`, or code that wasn't given, puts in a field.
+- It loses track of what goes into a library call that src/library.stet doesn't list. So it misses a
+  blocking call in a UART's or Bluetooth's handler, behind `partialmethod`, `reduce` or `make_dataclass`,
+  or in an object that comes back out of a `defaultdict`, `asdict` or `astuple`.
+- `namedtuple` and `NamedTuple` are known by those names, or by what the file imports them as. If the
+  fields' names aren't written out in the call, any field stands for all of them.
 - A file's top level counts as startup, even if it's a task that first imports it.
 - A run of the event loop counts even if it's in a function that nothing calls. If there are several runs,
   a task that main cuts off is only found if the last is at a file's top level. NOTES.md has the rule.
@@ -113,7 +127,8 @@ These are **proved**:
 - Awaiting a helper counts as a pause exactly when no way from that helper's own start to its own end
   is free of pauses. Helpers can't vouch for each other in a circle.
 - A task's code is exactly the async functions, the callbacks, and all that they call at any depth.
-- Every blocking call in a task's code is reported. No blocking call or loop is reported anywhere else.
+- Every blocking call in a task's code is reported, and so is every one that was found to be a callback
+  itself. No other blocking call is, and no loop outside a task's code.
 - If a task's `while` or `for` statement has a circuit with no guaranteed pause, it's reported. It's a
   problem, and not just a note, if it's a `while`, an `async for`, or a `for` that's directly over an
   endless iterator. Which other `for` loops are problems is only tested.
@@ -137,11 +152,12 @@ These are **proved**:
 These are **checked at run time**: the types of what the parser returns, that the parser stays in its
 sandbox, and that no link in the graph leads from one function into another.
 
-These are **only tested**: finding the files in a folder; turning Python into the graph, which includes
-working out what each name and call refers to, which functions are callbacks, which coroutines are
-dropped and which lines may raise; the list of library calls, and of the sockets and streams that they
-hand over; the chain of calls from a task to a blocking call or a loop; and the report's words, including
-how a circuit is shown. Eight scripts compare the reports with what Python really does:
+These are **only tested**: finding the files in a folder and behind its links; turning Python into the
+graph, which includes working out what each name, field and call refers to, what's a callback, what a run
+of the event loop is given, which coroutines are dropped or awaited again, and which lines may raise; the
+list of library calls, and of the sockets and streams that they hand over; the chain of calls from a task
+to a blocking call or a loop; and the report's words, including how a circuit is shown. Eleven scripts
+compare the reports with what Python really does:
 - test/against_python.py runs a hundred random programs of async helpers. It checks that no pause-free
   circuit or blocking call that Python ran went unreported, and that Python can take the reported
   circuit of each loop that it reached.
@@ -151,13 +167,19 @@ how a circuit is shown. Eight scripts compare the reports with what Python reall
   and that neither a loop that begins with a pause nor code that no task calls is blamed.
 - test/handed.py passes 1,800 objects through arguments, collections, queues, tasks and callbacks. It
   checks that the blocking calls that are reported are just those that ran.
-- test/layouts.py imports a module under several names, from several places. It checks that its blocking
-  call is reported wherever Python could import it.
+- test/layouts.py imports a module under several names, from several places, and beside a bare folder of
+  the same name. It checks that its blocking call is reported wherever Python could import it.
+- test/links.py imports a driver through each kind of link to a folder. It checks that its blocking call
+  is reported once, whichever folders are given, and that a broken file beside it never passes.
+- test/records.py runs 1,000 random dataclasses, named tuples and partials. It checks that each object is
+  found in the field or the parameter that Python put it in, and that no other argument is.
+- test/reused.py runs 885 loops that await a kept sleep or coroutine, with a stand-in for a board's
+  asyncio. It checks that those reported are just those that froze the other tasks.
 - test/worn_out.py runs 368 loops that catch errors or reuse a task or a generator. It checks that each
   one that froze the other tasks is reported.
 - test/dropped.py runs 1,800 coroutines and waits that are stored, returned or passed on, and then
   started or dropped. It checks that those reported are just those that Python warns were never awaited.
-- test/slips.py runs over 4,000 pairs of a value and a line inside a `try`. It checks that each one that
+- test/slips.py runs over 5,000 pairs of a value and a line inside a `try`. It checks that each one that
   froze the other tasks is reported, and that a list of plain ones aren't.
 - test/cut_off.py runs 400 random programs with every choice. It checks that the tasks that are reported
   as cut off are just those with a chain of calls that no wait or run of the event loop follows.
