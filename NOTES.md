@@ -16,6 +16,10 @@ None.
 9. A handler that my board calls is checked like a callback of the event loop.
 10. A dataclass, a namedtuple or a `partial` hides nothing that an ordinary class or call would show.
 11. If a folder that I give links to another, the check never passes with that one's Python files unread.
+12. If my promises are true, no hold-up is understated, however helpers, loops and exceptions split up its
+    blocking calls.
+13. A limit or a promise never hides a finding. At most, it turns a blocking call or a loop into a note.
+14. Without `--limit`, my comments change no answer.
 
 ## Other rules
 - A `for` over a list or a range that can go around without pausing is only a note, since it ends.
@@ -73,3 +77,19 @@ None.
 - A link to a folder is followed wherever it leads. Its files are read once, and go by their own names if
   I gave those too. A link to nothing is skipped, unless it's named like a Python file. One that can't be
   followed fails the check, and so does a .py file that's a link out of the folder.
+
+## Other rules, with `--limit`
+- Half a microsecond rounds up, and a negative whole number is no time or no laps. A sleep of 0 is still a
+  blocking call, so repeating it in an uncounted loop has no known end.
+- `5 if cold else 30` is known, and so is a name that a `for` or an unpacking takes from a tuple or a list
+  of known numbers. What a function returns is unknown, and so is `delays[0]`.
+- Only a `range` with one argument, written in the `for` itself, is counted. A tuple or a list with a `*x`
+  in it isn't. A comprehension's `for` is counted like any other.
+- A `while` may test its condition once more than it has laps. A lap in which it pauses isn't one of those
+  promised, so the rest of that lap comes on top of them.
+- A promise is a whole comment, and the spaces around its words don't matter. `1 laps` will do, and `2 lap`
+  won't. A promise of laps is for the `while` or `for` statement on its line, or else for each `for` of
+  the comprehensions there.
+- A blocking call that's itself the callback is a hold-up of its own, with the arguments that it's handed.
+- What only runs at startup is in no hold-up and never becomes a note, so its helper still "blocks
+  everything".
