@@ -11,6 +11,7 @@ pub type Value =
   | zero
   | positive  // a whole number
   | number
+  | written(Written)  // only while the known numbers are being worked out
   | text(may_be_empty: Bool)
   | function(ScopeId)
   | method(ScopeId)  // a function that has its first argument already
@@ -35,7 +36,9 @@ pub type Value =
   | wait(site: NodeId, doubt: Doubt?)  // a library's coroutine
   | task(site: NodeId)
 
-pub fn Value.is_number(self) -> Bool { self is :zero | :positive | :number }
+pub type Written = whole(Int) | ten_millionths(Int)
+
+pub fn Value.is_number(self) -> Bool { self is :zero | :positive | :number | :written(_) }
 
 pub fn Value.is_number_or_text(self) -> Bool { @is_number() or self is :text(_) }
 

@@ -8,13 +8,15 @@ part facts/items
 part facts/iterators
 part facts/managers
 part facts/names
+part facts/numbers
 part facts/objects
 part facts/partials
 part facts/records
 part facts/starting
 
 import graph
-import ./cells { Cells, CollectionAction, Place, QueueAction, Value }
+import ./cells { Cells, CollectionAction, Place, QueueAction, Value, Written }
+import ./lengths { Length, Micros }
 import ./library { Doubt, Handover, ItemUse }
 import ./modules { ModuleId, Modules }
 import ./program { Program }
@@ -78,8 +80,14 @@ pub type Facts {
 }
 
 pub fn Facts.of(program: Program) -> Facts {
+  solver = Solver.solve(program, tells_numbers_apart: false)
+  take solver.facts
+}
+
+fn Solver.solve(program: Program, tells_numbers_apart: Bool) -> Solver {
   var solver = Solver {
     program,
+    tells_numbers_apart,
     variables: Variables.of(program),
     modules: Modules.of(program),
     facts: Facts { cells: Cells.new(program.nodes.size) },
@@ -107,7 +115,7 @@ pub fn Facts.of(program: Program) -> Facts {
   solver.move_factory_effects()
   solver.find_imported()
   solver.find_handing_on()
-  take solver.facts
+  solver
 }
 
 pub fn Facts.values(self, node: NodeId) -> read Set<Value> { @cells.values_of(node) }
@@ -120,6 +128,7 @@ pub fn Facts.effects_of(self, node: NodeId) -> List<Effect> { @effects.get(node)
 
 type Solver {
   program: read Program,
+  tells_numbers_apart: Bool,
   variables: Variables,
   modules: Modules,
   facts: Facts,
@@ -131,6 +140,8 @@ type Solver {
   declared_names: Set<Text> = Set(),               // the fields that any class declares
   factories: Set<NodeId> = Set(),                  // the calls of `field` that have a factory
   factory_runs: Map<NodeId, Set<NodeId>> = Map(),  // those that each node runs
+
+  sleeps: Map<(NodeId, library.Name), Set<NodeId?>> = Map(),  // the arguments that each may get
 }
 
 fn Solver.survey(edit self) {
@@ -156,7 +167,13 @@ fn Solver.watch(edit self, place: Place) -> List<Value> { @facts.cells.watch(pla
 
 fn Solver.values(edit self, node: NodeId) -> List<Value> { @watch(:node(node)) }
 
-fn Solver.store(edit self, place: Place, values: [Value]) { @facts.cells.add(place, values) }
+fn Solver.store(edit self, place: Place, values: [Value]) {
+  if @tells_numbers_apart and not @keeps_numbers(place) {
+    @facts.cells.add(place, values.map(value => blurred(value)))
+  } else {
+    @facts.cells.add(place, values)
+  }
+}
 
 // Adds to the values of the current node.
 fn Solver.give(edit self, values: [Value]) { @store(:node(@node), values) }
@@ -169,6 +186,7 @@ fn Solver.scope(self) -> ScopeId { @program.nodes[@node].scope }
 
 fn Solver.evaluate(edit self) {
   match @program.nodes[@node].shape {
+    :constant(constant) if @tells_numbers_apart => @give([written_value_of(constant)])
     :constant(constant) => @give([value_of(constant)])
     :variable(name) => @give(@read_variable(name))
     :attribute(owner, name) => for value in @values(owner) { @give(@member(value, name)) }
@@ -211,7 +229,7 @@ fn value_of(constant: Constant) -> Value {
     :nothing => :nothing
     :integer(0) => :zero
     :integer(value) if value > 0 => :positive
-    :integer(_) | :number(_) => :number
+    :integer(_) | :number(_, _) => :number
     :text(is_empty) => :text(is_empty)
     :other(_) => :unknown
   }

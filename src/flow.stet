@@ -200,7 +200,7 @@ fn Builder.add_alternatives(edit self, node: NodeId, effects: [Effect]) {
 // Returns where the code continues if the condition is true, and where if it's false.
 fn Builder.add_condition(edit self, node: NodeId) -> (StepId?, StepId?) {
   match @program.nodes[node].shape {
-    :constant(:nothing | :integer(0) | :number(true) | :text(true) | :other(true)) => (none, @at)
+    :constant(:nothing | :integer(0) | :number(true, _) | :text(true) | :other(true)) => (none, @at)
     :constant(_) => (@at, none)
     :negation(operand) => {
       (when_true, when_false) = @add_condition(operand)

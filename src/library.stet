@@ -1,5 +1,6 @@
 // What's known about the libraries of CPython, MicroPython and CircuitPython. A name is dotted, and
 // `()` stands for the result of a call, as in `asyncio.Event().wait`.
+import ./lengths { Micros }
 
 // Why a wait isn't sure to pause.
 pub table Doubt | reason: Str {
@@ -160,6 +161,14 @@ const catalog: List<(Role, Text)> = [
   (:interrupts_wait, `asyncio.{CancelledError,TimeoutError}`),
 ]
 
+// The sleeps, and how many microseconds they take for an argument of 1.
+table time_unit_of(name: Str) -> Micros? {
+  "time.sleep"                   => 1_000_000
+  "time.sleep_ms" or "pyb.delay" => 1000
+  "time.sleep_us" or "pyb.udelay" or "microcontroller.delay_us" => 1
+  _                              => none
+}
+
 // How a call gives her a connection, which then goes by the name of one that she made.
 pub data Handover { way: Way, connection: Name }
 pub type Way = returned | in_pair | to_handler
@@ -259,6 +268,8 @@ pub fn Name.result(self) -> Name? { find("{texts[@index]}()") }
 pub fn Name.owner(self) -> Name? { find(texts[@index].cut_last('.').0) }
 
 pub fn Name.role(self) -> Role? { try roles.get(texts[@index]) }
+
+pub fn Name.time_unit(self) -> Micros? { time_unit_of(texts[@index]) }
 
 pub fn Name.handover(self) -> Handover? { handovers.get(self) }
 

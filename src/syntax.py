@@ -79,8 +79,17 @@ def constant_of(value):
     if isinstance(value, int) and abs(value) < 2**63:
         return Constant.integer(int(value))
     if isinstance(value, (int, float)):
-        return Constant.number(value == 0)
+        return Constant.number(value == 0, ten_millionths(value))
     return Constant.text(not value) if isinstance(value, (str, bytes)) else Constant.other(not value)
+
+
+def ten_millionths(number):
+    """Goes by the digits that were written, since the nearest float may be just below them."""
+    if not 0 <= number < 2**63 // 10**7:
+        return 0 if number < 0 else 2**63 - 1
+    digits, _, exponent = repr(number).partition("e")
+    whole, _, decimals = digits.partition(".")
+    return int(whole + decimals) * 10**7 // 10 ** (len(decimals) - int(exponent or 0))
 
 
 def operator_of(op):

@@ -47,7 +47,7 @@ pub type Shape =
 pub type Constant =
   | nothing
   | integer(value: Int)
-  | number(is_zero: Bool)
+  | number(is_zero: Bool, ten_millionths: Int)  // rounded down, and the largest Int if it has more
   | text(is_empty: Bool)
   | other(is_false: Bool)  // `...` or a complex number
 

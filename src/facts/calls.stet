@@ -69,7 +69,7 @@ fn Solver.call(edit self, callee: Value, arguments: [Argument]) {
     :collection_method(site, action) => @call_collection(site, action, arguments)
     :queue_method(site, action) => @call_queue(site, action, arguments)
     :library(name) => @call_library(name, arguments)
-    :nothing | :zero | :positive | :number | :text(_) => {}
+    :nothing | :zero | :positive | :number | :written(_) | :text(_) => {}
     else => {
       @call_outside(arguments)
       @give([:unknown])
@@ -207,6 +207,7 @@ fn Solver.call_library(edit self, name: library.Name, arguments: [Argument]) {
     return @give([library_value(name.result())])
   }
 
+  if role is :blocks { @note_sleep(:library(name), arguments) }
   @add_effect(match role {
     :blocks => :blocks(name)
     :starts_task => :starts_task
@@ -341,7 +342,7 @@ fn Solver.await_values(edit self, operand: NodeId) {
       :task(site) => @wait(if site == operand { none } else { :tasks_done })
 
       // These can't be awaited.
-      :nothing | :zero | :positive | :number | :text(_) => {}
+      :nothing | :zero | :positive | :number | :written(_) | :text(_) => {}
       :function(_) | :method(_) | :partial(_) => {}
       else => @wait(:unseen)
     }

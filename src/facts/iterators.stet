@@ -50,6 +50,9 @@ fn Solver.use_items(edit self, name: library.Name, use: ItemUse, arguments: [Arg
       _ = @contents(arguments)
       endless = if use is :zips { @endless_in_all(arguments) } else { @endless_among(first) }
       @relay(@argument_values(arguments), endless)
+
+      // The index is an unknown number, like a range's items.
+      if use is :enumerates and @tells_numbers_apart { @fill([:range(false)]) }
     }
   }
 }
@@ -85,6 +88,7 @@ fn Solver.call_with(edit self, callables: [Value], items: [Value]) -> List<Value
     }
 
     if blocking_name(call.callee) is some(name) { @add_effect(:blocks(name)) }
+    @note_sleep(call.callee, [])
     callees = @callees(call.callee)
     if callees.is_empty() { results.push(:unknown) }
     for callee in callees { results.append(@invoke(callee.function)) }

@@ -62,6 +62,7 @@ fn Solver.calls_of(edit self, value: Value, arguments: [Argument]) -> List<Call>
     bound = sites.keys().flat_map(site => unwrap(@program, site, []).1)
     values = @argument_values(bound + arguments)
     for call in calls {
+      @note_sleep(call.callee, [])
       @pass_loosely(Call { callee: call.callee, arguments: [] }, values)
     }
   }

@@ -1,0 +1,100 @@
+// The numbers that are known: how long each sleep takes, and how many laps each `for` has.
+part of facts
+
+// These leave out what's unknown. One call may stand for several sleeps.
+pub data Numbers { times: Map<(NodeId, library.Name), Length>, laps: Map<NodeId, Int> }
+
+// This follows the values all over again, so telling the numbers apart can't change a finding.
+pub fn Numbers.of(program: Program) -> Numbers {
+  solver = Solver.solve(program, tells_numbers_apart: true)
+  var numbers = Numbers { times: Map(), laps: Map() }
+  for (node, name), arguments in solver.sleeps {
+    unit = name.time_unit() else panic("only sleeps are noted")
+    written = solver.known_numbers(arguments.keys()) else continue
+    var longest = Length.idle
+    for number in written { longest = longest.or_longer(time_of(number, unit)) }
+    numbers.times[(node, name)] = longest
+  }
+
+  for id, node in program.nodes {
+    if node.shape is :for_loop(header) and solver.count_laps(header) is some(laps) {
+      numbers.laps[id] = laps
+    }
+  }
+
+  numbers
+}
+
+fn time_of(number: Written, unit: Micros) -> Length {
+  match number {
+    :whole(count) => lengths.of(max(count, 0), unit)
+    :ten_millionths(count) => {
+      half_micros = count / (5_000_000 / unit)
+      lengths.of(half_micros.ceil_div(2), 1)
+    }
+  }
+}
+
+// Returns all that the nodes may be, if that's only written numbers.
+fn Solver.known_numbers(self, nodes: [NodeId?]) -> List<Written>? {
+  var numbers = List<Written>()
+  for node in nodes {
+    for value in @facts.values(try node) {
+      :written(number) = value else return none
+      numbers.push(number)
+    }
+  }
+
+  numbers
+}
+
+fn Solver.count_laps(self, header: ForLoop) -> Int? {
+  :iterator(source, false) = @program.nodes[header.source].shape else return none
+  match @program.nodes[source].shape {
+    :collection(items, :list | :tuple) if not items.any(item => @is_spread(item)) => items.size
+    :call(callee, [stop]) if @is_range(callee) and not @is_spread(stop.value) => {
+      var most = 0
+      for number in try @known_numbers([stop.value]) {
+        :whole(count) = number else return none
+        most = max(most, count)
+      }
+
+      most
+    }
+    else => none
+  }
+}
+
+fn Solver.is_range(self, callee: NodeId) -> Bool {
+  @facts.values(callee).all(value => value is :library(name) and name.role() is some(:makes_range))
+}
+
+// Records what a sleep at the current node is given. Without arguments, its time is unknown.
+fn Solver.note_sleep(edit self, callee: Value, arguments: [Argument]) {
+  if callee is :library(name) and name.time_unit() is not none {
+    argument = if arguments is [only] { some(only.value) } else { none }
+    _ = @sleeps.get_or_insert((@node, name), Set()).add(argument)
+  }
+}
+
+fn written_value_of(constant: Constant) -> Value {
+  match constant {
+    :integer(value) => :written(:whole(value))
+    :number(_, ten_millionths) => :written(:ten_millionths(ten_millionths))
+    else => value_of(constant)
+  }
+}
+
+// Whether a number is still known once it has been put there. A dict's keys aren't all followed.
+fn Solver.keeps_numbers(self, place: Place) -> Bool {
+  match place {
+    :variable(_, _) | :field(_, _) => true
+    :node(node) => @program.nodes[node].shape is not :item(_, _)
+    :items(site) => @program.nodes[site].shape is :collection(_, :list | :tuple)
+    else => false
+  }
+}
+
+fn blurred(value: Value) -> Value {
+  if value is :written(_) { :number } else { value }
+}

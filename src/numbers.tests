@@ -1,0 +1,77 @@
+import ./facts { Numbers }
+import ./samples { program_of }
+
+fn numbers_in(source: Str) -> Numbers { Numbers.of(program_of(source.replace("|", "\n"))) }
+
+// Lists the times that are known.
+fn times(source: Str) -> Text {
+  numbers_in(source).times.values().map(time => time.text()).join(", ")
+}
+
+fn laps(source: Str) -> List<Int> { numbers_in(source).laps.values() }
+
+test "each sleep has its own unit" {
+  expect times("time.sleep(2)") == "2000 ms"
+  expect times(each("time.sleep_ms(2)", "import pyb|pyb.delay(2)")) == "2 ms"
+  expect times(
+    "import pyb, microcontroller|"
+      + each("time.sleep_us(2)", "pyb.udelay(2)", "microcontroller.delay_us(2)")
+  ) == "0.002 ms"
+  expect times("(time.sleep or time.sleep_ms)(2)") == "2000 ms, 2 ms"
+  expect times("import machine|machine.lightsleep(2)") == ""
+}
+
+test "a time is rounded to the nearest microsecond" {
+  expect times("time.sleep({each("0.0000025", "3.4e-6", "0.000003")})") == "0.003 ms"
+  expect times("time.sleep_ms(1.0005)") == "1.001 ms" and times("time.sleep(0.29)") == "290 ms"
+  expect times("time.sleep_us({each("0.49", "0", "0.0", "-5", "1e-300")})") == "0 ms"
+  expect times("time.sleep_us(8.64e10)") == "86400000 ms"
+  huge = each("86400000001", "1e999", "9223372036854775807", "99999999999999999999")
+  expect times("time.{each("sleep", "sleep_us")}({huge})") == "no known end"
+}
+
+test "the largest number that a name, a parameter or a field is given counts" {
+  expect times(
+    each(
+      "ms = 30|ms = const(5)|time.sleep_ms(ms)",
+      "ms = 5 if x else 30.0|time.sleep_ms(ms)",
+      "def f(ms=5): time.sleep_ms(ms)|f(ms=30)",
+      "class A:| ms = 5| def f(self): time.sleep_ms(self.ms)|A().ms = 30",
+      "for ms in (5, 30): time.sleep_ms(ms)",
+      "from functools import partial|partial(time.sleep_ms, 30)()",
+    )
+  ) == "30 ms"
+}
+
+test "anything else that it may be makes it unknown" {
+  other = each(
+    "ms = 2 * 3",
+    "ms += 1",
+    "ms = None",
+    "ms = x",
+    "ms = int(7)",
+    "def f(): return 7|ms = f()",
+    "ms = (7, 8)[0]",
+    "for ms in range(7): pass",
+    "for ms, _ in enumerate([1, 1, 1]): pass",
+    "d = \{1: 1}|d[500] = 1|for ms in d: pass",
+    "d = [1]|fill(d)|for ms in d: pass",
+  )
+  expect times("ms = 5|{other}|time.sleep_ms(ms)") == ""
+  expect times("def f(ms=5): time.sleep_ms(ms)|" + each("", "f(); other(f)")) == ""
+}
+
+test "a sleep that's reached through tangled partials is unknown" {
+  start = "from functools import partial|p = partial(time.sleep)|"
+  expect times(start + "(partial(p, 1) or partial(p, 500))()") == "500000 ms"
+  expect times(start + "partial(partial(p, 1) or partial(p, 500))()") == ""
+}
+
+test "a for is counted if it's over a known range or items that are written there" {
+  expect laps("N = 2|N = 3|for _ in {each("range(3)", "range(N)", "a, b, c", "[a, b, c]")}: pass")
+    == [3]
+  expect laps("[x for x in {each("range(0)", "range(-2)", "()")}]") == [0]
+  uncounted = each("range(x)", "range(1 + 2)", "range(1, 4)", "range(*T)", "T", "[1, *T]", "'abc'")
+  expect laps("T = (-9, 2)|for _ in {uncounted}: pass") == []
+  expect laps("def range(n): return x|for _ in range(3): pass") == []
+}
