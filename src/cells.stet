@@ -63,6 +63,8 @@ pub type Place =
   | catches(ScopeId)     // isn't empty if the function may swallow an exception
   | interrupts(ScopeId)  // isn't empty if it may pass on an earlier cancel or timeout
   | escaped(Value)       // isn't empty once code that wasn't given may hold the value
+  | tampered(ScopeId)    // isn't empty if its objects' fields may be set without being named
+  | stray_member(Text)   // isn't empty if that's set on something unknown
 
 data Cell { values: Set<Value> = Set(), readers: Set<NodeId> = Set() }
 

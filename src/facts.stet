@@ -160,6 +160,7 @@ fn Solver.settle(edit self) {
   while @facts.cells.next_queued() is some(node) {
     @node = node
     @evaluate()
+    if @tells_numbers_apart { @allow_for_tampering() }
   }
 }
 

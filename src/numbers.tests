@@ -75,3 +75,20 @@ test "a for is counted if it's over a known range or items that are written ther
   expect laps("T = (-9, 2)|for _ in {uncounted}: pass") == []
   expect laps("def range(n): return x|for _ in range(3): pass") == []
 }
+
+test "a number that may be replaced in a way that isn't followed is unknown" {
+  start = "MS = 5|class A:| ms = MS|a = A()|time.sleep_ms(a.ms)|"
+  expect times(start + each("", "other.speed = 500", "class B: pass|setattr(B(), k, v)")) == "5 ms"
+  expect times(
+    start + each(
+      "setattr(a, k, v)",
+      "setattr(A, k, v)",
+      "a.__dict__.update(x)",
+      "vars(a)[k] = v",
+      "object.__setattr__(a, k, v)",
+      "globals().update(x)",
+      "import main|setattr(main, k, v)",
+      "other.ms = 500",
+    )
+  ) == ""
+}

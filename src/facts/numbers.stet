@@ -98,3 +98,43 @@ fn Solver.keeps_numbers(self, place: Place) -> Bool {
 fn blurred(value: Value) -> Value {
   if value is :written(_) { :number } else { value }
 }
+
+// A number isn't known if something such as `setattr` may put another in its place.
+fn Solver.allow_for_tampering(edit self) {
+  match @program.nodes[@node].shape {
+    :call(callee, arguments) => if @program.nodes[callee].shape is :variable(name)
+        | :attribute(_, name) {
+      if name is "setattr" | "__setattr__" | "vars" { @tamper_with(@first_argument(arguments)) }
+      if name is "globals" | "exec" { @blur_variables(@program.file_of(@scope()).module) }
+    }
+    :attribute(owner, "__dict__") => @tamper_with(@values(owner))
+    :assign(:attribute(owner, name), _) => if @values(owner).has(:unknown) {
+      @store(:stray_member(name), [:unknown])
+    }
+    :attribute(owner, name) => {
+      is_unsure = not @watch(:stray_member(name)).is_empty()
+        or @values(owner)
+          .any(value => value is :instance(class) and not @watch(:tampered(class)).is_empty())
+      if is_unsure and @facts.values(@node).any(value => value.is_number()) { @give([:number]) }
+    }
+    else => {}
+  }
+}
+
+fn Solver.tamper_with(edit self, owners: [Value]) {
+  for owner in owners {
+    match owner {
+      :instance(class) => @store(:tampered(class), [:unknown])
+      :class(class) => @blur_variables(class)
+      :module(id) => if @modules.scope(id) is some(scope) { @blur_variables(scope) }
+      else => {}
+    }
+  }
+}
+
+fn Solver.blur_variables(edit self, scope: ScopeId) {
+  for name in @variables.names_in(scope) {
+    place = Place.variable(scope, name)
+    @store(place, @watch(place).map(value => blurred(value)))
+  }
+}
