@@ -5,11 +5,12 @@ import importlib.util
 import re
 import sys
 import threading
+import tokenize
 import warnings
 
 from stet import (
-    Argument, CollectionKind, Constant, Field, FieldKind, ForLoop, Handler, InvalidSource, Jump, LoopForm,
-    Node, Operator, Parameter, ParameterKind, Scope, ScopeKind, Shape, Target, Tree,
+    Argument, CollectionKind, Comment, Constant, Field, FieldKind, ForLoop, Handler, InvalidSource, Jump,
+    LoopForm, Node, Operator, Parameter, ParameterKind, Scope, ScopeKind, Shape, Target, Tree,
 )
 
 METHOD_DECORATORS = {
@@ -56,6 +57,15 @@ def parse(source, first_node, first_scope):
         with room_to_recurse():
             translator.visit(module)
         return Tree(translator.nodes, translator.scopes, [printable(line) for line in lines])
+
+
+def comments(lines):
+    with settings_lock, warnings.catch_warnings(action="ignore"):
+        try:
+            tokens = tokenize.generate_tokens((line + "\n" for line in lines).__next__)
+            return [Comment(token.start[0], token.string) for token in tokens if token.type == tokenize.COMMENT]
+        except (SyntaxError, tokenize.TokenError) as error:
+            raise InvalidSource(None, printable(f"its comments can't be read: {error}"))
 
 
 @contextlib.contextmanager

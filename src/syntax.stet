@@ -134,6 +134,9 @@ pub data Tree { nodes: List<Node>, scopes: List<Scope>, lines: List<Text> }
 
 pub data InvalidSource { line: Size?, message: Text }
 
+pub data Comment { line: Size, text: Text }
+
 pub port Parser {
   parse(source: [u8], first_node: NodeId, first_scope: ScopeId) readonly -> Tree fails InvalidSource
+  comments(lines: [Text]) readonly -> List<Comment> fails InvalidSource
 }
