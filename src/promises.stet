@@ -1,7 +1,7 @@
 // Her `# stallcheck:` comments, which give the times and the laps that the code doesn't.
 import ./lengths { Length }
 import ./program { Program }
-import ./syntax { NodeId, Parser, ScopeId }
+import ./syntax { Node, NodeId, Parser, ScopeId }
 
 // The count is kept as its digits, since it may not fit in an Int.
 pub data Laps { digits: Text }
@@ -14,6 +14,7 @@ type Promise = time(Length) | laps(Laps)
 // `failures` has a message for each comment that's meant as a promise, and isn't one.
 pub type Promises {
   by_line: Map<(ScopeId, Size), Promise> = Map(),
+  statement_lines: Set<(ScopeId, Size)> = Set(),  // those that begin a `while` or a `for` statement
   pub readonly failures: List<Text> = [],
 }
 
@@ -38,7 +39,16 @@ pub fn Promises.of(program: Program) -> Promises {
     }
   }
 
+  for id, node in program.nodes {
+    if is_loop_statement(node) { _ = promises.statement_lines.add(line_of(program, id)) }
+  }
+
   promises
+}
+
+fn is_loop_statement(node: Node) -> Bool {
+  node.shape is :while_loop(_, _, _)
+    or (node.shape is :for_loop(header) and header.form is :statement)
 }
 
 fn line_of(program: Program, node: NodeId) -> (ScopeId, Size) {
@@ -49,8 +59,11 @@ pub fn Promises.time_at(self, program: Program, node: NodeId) -> Length? {
   if @by_line.get(line_of(program, node)) is some(:time(length)) { length } else { none }
 }
 
+// A promise about a statement says nothing of a comprehension on the same line.
 pub fn Promises.laps_at(self, program: Program, node: NodeId) -> Laps? {
-  if @by_line.get(line_of(program, node)) is some(:laps(laps)) { laps } else { none }
+  line = line_of(program, node)
+  if @statement_lines.has(line) and not is_loop_statement(program.nodes[node]) { return none }
+  if @by_line.get(line) is some(:laps(laps)) { laps } else { none }
 }
 
 fn parse(words: Str) -> Promise? {

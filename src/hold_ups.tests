@@ -1,0 +1,85 @@
+import ./samples { program_of }
+
+// Lists the milliseconds of each blocking call's hold-up, and then the longest's, with ? for no
+// known end. In the source, `|` ends a line, `nap` is a blocking sleep and PAUSE is a guaranteed
+// pause.
+fn held(source: Str) -> Text {
+  lines = source.replace("|", "\n").replace("PAUSE", "await asyncio.sleep(0)")
+  analysis = Analysis.of(program_of("{lines}\nfrom time import sleep_ms as nap"))
+  hold_ups = HoldUps.of(analysis, findings.find_all(analysis), Promises.of(analysis.program))
+  "{hold_ups.through.values().map(length => brief(length)).join(" ")} of {brief(hold_ups.longest)}"
+}
+
+fn brief(length: Length) -> Text {
+  if length is :endless { "?" } else { length.text().trim_suffix(" ms") }
+}
+
+fn task(body: Str) -> Text { "async def task():| {body.replace("|", "| ")}|" }
+
+test "the calls between two guaranteed pauses are added up" {
+  expect held(task("pass")) == " of 0"
+  expect held(task("nap(1)|nap(2)|PAUSE|nap(4)|await other()|nap(8)")) == "3 3 12 12 of 12"
+  expect held(task("if x: nap(1)|else: nap(2)|nap(4)")) == "5 6 6 of 6"
+  expect held(task("nap(1)|input()|PAUSE|nap(4)")) == "? ? 4 of ?"
+}
+
+test "other tasks and startup aren't added" {
+  other = "async def other(): nap(2)|nap(100)|while x: pass"
+  expect held(task("nap(1)|await asyncio.{each("gather", "create_task")}(other())") + other)
+    == "1 2 of 2"
+}
+
+test "a helper returns to the caller that called it, or to any after a pause" {
+  callers = "async def a(): nap(10); await f()|async def b(): await f(); nap(20)|"
+  expect held(callers + "async def f(): nap(1)") == "11 21 21 of 21"
+  expect held(callers + "async def f(): nap(1); PAUSE; nap(2)") == "11 22 11 22 of 22"
+}
+
+test "counted loops multiply, and a lap that pauses is one of the count" {
+  expect held(task("for _ in range(3):| for _ in a, b: nap(1)")) == "6 of 6"
+  expect held(task("for _ in range(1): nap(1); PAUSE; nap(2)")) == "1 2 of 2"
+  expect held(task("for _ in range(9): nap(1); PAUSE; nap(2)")) == "3 3 of 3"
+  expect held(task("for _ in range(3):| if x: PAUSE; nap(100)| else: nap(1)")) == "102 102 of 102"
+  expect held(task("for _ in range(3):| if x: nap(100); break| nap(1)")) == "102 102 of 102"
+  expect held(task("nap(1)|for _ in range(0): nap(100)|nap(2)")) == "3 0 3 of 3"
+  expect held(task("for _ in range(86400001): nap(1)")) == "? of ?"
+}
+
+test "only a call that can be repeated without a count has no known end" {
+  expect held(task("for _ in x: nap({each("0", "1")})")) == "? of ?"
+  expect held(task("for _ in x:| if y: nap(1); break")) == "1 of 1"
+  expect held(task("f()") + "def f():| nap(1)| if x: f()") == "? of ?"
+  expect held(task("f()") + "def f():| if x: f()| else: nap(1)") == "1 of 1"
+  expect held(task("nap(1)|PAUSE|await task()")) == "1 of 1"
+  expect held(task("PAUSE|if x: await task()|nap(1)")) == "? of ?"
+}
+
+test "a loop that's still a problem has no known end, even without a blocking call" {
+  expect held(task("while x: pass")) == " of ?"
+  expect held(task("nap(1)|PAUSE|nap(2)|while True: pass")) == "1 ? of ?"
+}
+
+test "a promise counts the laps that start after a pause" {
+  expect held(task("while x:  # stallcheck: 2 laps| nap(1)")) == "2 of 2"
+  expect held(task("while True:  # stallcheck: 2 laps| await other()| nap(1)")) == "3 of 3"
+  expect held(task("while not nap(10):  # stallcheck: 2 laps| nap(1)")) == "32 32 of 32"
+  expect held(task("while True:| while x: nap(1)  # stallcheck: 2 laps")) == "? of ?"
+}
+
+test "a promise is ignored where the code gives the number" {
+  expect held(task("for _ in range(3): nap(1)  # stallcheck: {each("1 lap", "9 ms")}")) == "3 of 3"
+  expect held(task("nap(1); nap(x); input()  # stallcheck: 10 ms")) == "21 21 21 of 21"
+  expect held(task("(nap or input)(50)  # stallcheck: 10 ms")) == "50 of 50"
+}
+
+test "a promise is for a comprehension only if its line has no other loop" {
+  expect held(task("[nap(1) for _ in x]  # stallcheck: 2 laps")) == "2 of 2"
+  expect held(task("while [nap(1) for _ in x]: pass  # stallcheck: 2 laps")) == "? of ?"
+}
+
+test "a generator's parts run between the laps of its loop" {
+  generator = "def g():| for _ in range(3):|  nap(1)|  yield|  nap(2)"
+  expect held(task("for _ in g(): PAUSE") + generator) == "3 3 of 3"
+  expect held(task("for _ in g(): pass") + generator) == "? ? of ?"
+  expect held(task("with g(): nap(4)") + "def g(): nap(1); yield; nap(2)").ends_with("of 7")
+}

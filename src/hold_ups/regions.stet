@@ -1,0 +1,81 @@
+// A region is a loop. The routes inside it only go back to the start of the current lap, and the
+// earlier laps are put in front of them as they leave.
+part of hold_ups
+
+// A `while` may start its test once more than its body.
+data Region {
+  span: Span,
+  around: Routes,  // those that come back to the top
+  to_lap: Routes,
+  to_test: Routes,
+  has_laps: Bool,
+}
+
+fn Walker.enter_loop(edit self, each: Loop, entering: Routes) -> Routes {
+  counted: Int? = @numbers.laps.get(each.node)
+  promise = if counted is none { @promises.laps_at(@analysis.program, each.node) } else { none }
+  if promise is some(laps) { @promised[each.node] = laps }
+  count = counted else promise?.count()
+
+  around = routes_by(_ => @patterns.declare())
+  is_problem = @spinning.has(each.node) and promise is none
+  lap = @patterns.both(around[Int(Origin.top)], if is_problem { patterns.endless } else { empty })
+
+  // The current lap is one of the count. So is one that the route began in, unless the count is a
+  // promise, which starts afresh at a pause.
+  [to_lap, to_test] = arrays.map([1, 0], current => routes_by(origin => {
+    begun = if promise is none or origin is :anywhere { 1 } else { 0 }
+    from_outside = @with_laps(entering[Int(origin)], count.map(all => all - current), lap)
+    if origin is :top { return from_outside }
+    from_inside = @with_laps(around[Int(origin)], count.map(all => all - current - begun), lap)
+    @patterns.either(from_outside, from_inside)
+  }))
+
+  @regions.push(Region { span: each.span, around, to_lap, to_test, has_laps: count != some(0) })
+  @stop(each.span.top, starting(:top))
+  starting(:top)
+}
+
+fn Walker.with_laps(edit self, start: PatternId, count: Int?, lap: PatternId) -> PatternId {
+  laps = @patterns.up_to(count, lap)
+  @patterns.both(start, laps)
+}
+
+// Returns the routes as they're seen from outside the region.
+fn Walker.leave(edit self, region: Region, step: StepId, routes: Routes) -> Routes {
+  if not region.has_laps { return starting(:anywhere) }
+
+  // A condition's nodes come before the body's.
+  is_in_test = @analysis.program.nodes[@node_of(region.span.top)].shape
+      is :while_loop(condition, _, _)
+    and @node_of(step) <= condition
+  @joined(if is_in_test { region.to_test } else { region.to_lap }, routes)
+}
+
+// Records that a hold-up may get this far, whether or not it ever reaches a pause.
+fn Walker.stop(edit self, step: StepId, inner: Routes) {
+  var routes = inner
+  for depth in reverse 0..@regions.size { routes = @leave(@regions[depth], step, routes) }
+  @offer_to_callers(@partway_through(@analysis.flow.labels[step].routine), routes)
+}
+
+fn Walker.follow(edit self, step: StepId, next: StepId, inner: Routes) {
+  var routes = inner
+  for depth in reverse 0..@regions.size {
+    region = @regions[depth]
+    if next == region.span.top {
+      for at, choice in region.around { @patterns.allow(choice, routes[at]) }
+      return
+    }
+
+    if region.span.top < next < region.span.end { break }
+    routes = @leave(region, step, routes)
+  }
+
+  if next > step { @send(next, routes) } else { @offer_to_callers(@to_exit(next), routes) }
+}
+
+fn Walker.send(edit self, step: StepId, routes: Routes) {
+  earlier: Routes? = @arriving.get(step)
+  @arriving[step] = if earlier is some(others) { @either(others, routes) } else { routes }
+}

@@ -1,0 +1,122 @@
+// Follows the steps in order. Only a loop's top and a routine's exits have routes from later steps.
+part of hold_ups
+
+// Where a route with no guaranteed pause on it began.
+type Origin =
+  | top      // at the top of the innermost region, or else as the routine was called
+  | resumed  // after a `yield`
+  | wait
+  | anywhere  // as a task may at its start. This covers the steps that nothing leads to as well.
+
+// Has a pattern for the routes from each Origin.
+type Routes = [PatternId; Origin.all.size]
+
+fn routes_by(pattern_of: fn(Origin) -> PatternId) -> Routes {
+  arrays.filled_by(at => pattern_of(Origin.all[at]))
+}
+
+fn starting(origin: Origin) -> Routes {
+  routes_by(each => if each == origin or each is :anywhere { empty } else { impossible })
+}
+
+type Walker {
+  analysis: read Analysis,
+  promises: read Promises,
+  numbers: Numbers,
+  spinning: Set<NodeId> = Set(),  // the loops that are problems, but for any promise
+  promised: Map<NodeId, Laps> = Map(),
+  patterns: Patterns = Patterns.new(),
+  calls: Map<NodeId, PatternId> = Map(),  // the blocking ones
+  arriving: Map<StepId, Routes> = Map(),  // at the steps that are still to come
+  exits: Map<StepId, Routes> = Map(),
+  // the routes that stop anywhere in a routine or its helpers
+  partway: Map<ScopeId, Routes> = Map(),
+  regions: List<Region> = [],  // those around the current step, from the outermost
+}
+
+// Returns the pattern of all the hold-ups.
+fn Walker.walk(edit self) -> PatternId {
+  all = @patterns.declare()
+  loops = Map.of(@analysis.flow.loops, each => (each.span.top, each))
+  for entry in @analysis.flow.entries { @arriving[entry] = starting(:top) }
+
+  for step, label in @analysis.flow.labels {
+    @regions.retain(region => step < region.span.end)
+    var routes = @arriving.swap_remove(step) else starting(:anywhere)
+    if loops.get(step) is some(each) { routes = @enter_loop(each, routes) }
+    if label.event is :does(:blocks_later(_)) { @patterns.allow(all, @blocking_call(label.node)) }
+
+    routes = @pass(step, routes)
+    for next in @analysis.flow.steps[step].next { @follow(step, next, routes) }
+  }
+
+  for routine, routes in @partway {
+    if not @analysis.in_tasks.has(routine) { continue }
+    for pattern in routes { @patterns.allow(all, pattern) }
+  }
+
+  all
+}
+
+fn Walker.node_of(self, step: StepId) -> NodeId { @analysis.flow.labels[step].node }
+
+// Returns the routes that go on from the step.
+fn Walker.pass(edit self, step: StepId, routes: Routes) -> Routes {
+  match @analysis.flow.labels[step].event {
+    :does(:pauses) => starting(:wait)
+    :does(:may_pause(_)) => @either(routes, starting(:wait))
+    :does(:blocks(_)) => @spend(step, routes, @blocking_call(@node_of(step)))
+    :does(:runs(helper, ending)) => @run(step, routes, helper, ending)
+    :resumed => starting(:resumed)
+    else => routes
+  }
+}
+
+// The copies of a call in a `finally` share one pattern.
+fn Walker.blocking_call(edit self, node: NodeId) -> PatternId {
+  if not @calls.has(node) { @calls[node] = @patterns.add(:takes(@time_of(node))) }
+  @calls[node]
+}
+
+fn Walker.spend(edit self, step: StepId, routes: Routes, time: PatternId) -> Routes {
+  after = @extended(routes, time)
+  @stop(step, after)
+  after
+}
+
+// A hold-up may end in the helper, go through it, or begin in it and come out here.
+fn Walker.run(edit self, step: StepId, routes: Routes, helper: ScopeId, ending: Ending) -> Routes {
+  _ = @spend(step, routes, @partway_through(helper)[Int(Origin.top)])
+  @joined(routes, @to_exit(flow.exit_of(helper, ending)))
+}
+
+// Returns the routes out of a helper or a region, given those that lead to its top.
+fn Walker.joined(edit self, outer: Routes, inner: Routes) -> Routes {
+  var begun_inside = inner
+  from_top = replace(edit begun_inside[Int(Origin.top)], impossible)
+  @either(@extended(outer, from_top), begun_inside)
+}
+
+fn Walker.extended(edit self, routes: Routes, more: PatternId) -> Routes {
+  routes_by(origin => @patterns.both(routes[Int(origin)], more))
+}
+
+fn Walker.either(edit self, first: Routes, second: Routes) -> Routes {
+  routes_by(origin => @patterns.either(first[Int(origin)], second[Int(origin)]))
+}
+
+fn Walker.to_exit(edit self, exit: StepId) -> Routes {
+  @exits.get_or_insert_by(exit, () => routes_by(_ => @patterns.declare()))
+}
+
+fn Walker.partway_through(edit self, routine: ScopeId) -> Routes {
+  @partway.get_or_insert_by(routine, () => routes_by(_ => @patterns.declare()))
+}
+
+// To its caller, resuming a generator is like calling it.
+fn Walker.offer_to_callers(edit self, choices: Routes, routes: Routes) {
+  for origin in Origin.all {
+    seen_as = if origin is :resumed { Origin.top } else { origin }
+    @patterns.allow(choices[Int(seen_as)], routes[Int(origin)])
+  }
+}
