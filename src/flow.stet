@@ -18,6 +18,7 @@ pub type Event =
   | does(Effect)
   | abandons(Abandoned)
   | raises
+  | fails_in(Effect)  // raises in place of finishing that, but may have blocked or paused first
   | caught
   | out_of_items
   | resumed
@@ -29,6 +30,15 @@ pub data Label { routine: ScopeId, node: NodeId, line: Size, event: Event }
 
 // A loop in a `finally` is listed once for each way of getting there.
 pub data Loop { routine: ScopeId, node: NodeId, span: Span }
+
+// A `try` with routes that an ordinary exception doesn't take from `raised`, so they have no links.
+pub data Try {
+  body: Span,
+  raised: StepId,
+  unlinked_handlers: List<StepId>,
+  past_handlers: StepId?,
+  may_be_interrupted: Bool,  // without a pause
+}
 
 // It takes the graph to find the awaits that may be given something used, which then change it.
 pub fn Flow.of(program: Program, facts: Facts) -> Flow {

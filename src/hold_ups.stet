@@ -1,5 +1,6 @@
 // Works out how long the tasks can be held up. One pass over the graph writes all its hold-ups as a
 // pattern, whose longest sequences are then measured.
+part hold_ups/interruptions
 part hold_ups/regions
 part hold_ups/walk
 
@@ -8,7 +9,7 @@ import ./analysis { Analysis }
 import ./circuits { Span }
 import ./facts { Ending, Numbers }
 import ./findings { Finding }
-import ./flow { Label, Loop }
+import ./flow { Label, Loop, Try }
 import ./lengths { Length }
 import ./longest { Longest }
 import ./patterns { PatternId, Patterns, empty, impossible }

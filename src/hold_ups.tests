@@ -83,3 +83,52 @@ test "a generator's parts run between the laps of its loop" {
   expect held(task("for _ in g(): pass") + generator) == "? ? of ?"
   expect held(task("with g(): nap(4)") + "def g(): nap(1); yield; nap(2)").ends_with("of 7")
 }
+
+test "a blocking call may take its time and then raise" {
+  expect held(task("try: nap(1); PAUSE|except OSError: nap(2)|nap(4)")) == "7 7 7 of 7"
+  expect held(task("try:| if nap(1): PAUSE|finally: nap(2)")) == "3 3 of 3"
+  expect held(task("try: await f()|except OSError: nap(2)") + "async def f(): nap(1); PAUSE")
+    == "3 3 of 3"
+}
+
+test "a cancel goes through each cleanup on the way to its handler" {
+  caller = task("try: await f(); PAUSE|except asyncio.CancelledError: nap(8)")
+    + "async def f():| try: PAUSE| "
+  cleanup = each(
+    "finally:|  for _ in range(2): nap(1)",
+    "except asyncio.CancelledError: nap(2); raise",
+    "except Exception: pass| finally: nap(2)",
+  )
+  expect held(caller + cleanup) == "10 10 of 10"
+}
+
+test "a cancel goes through a context manager's own handler" {
+  manager = "def g():| try: yield| except asyncio.CancelledError: nap(2)"
+  expect held(task("with g():| try: PAUSE| finally: nap(1)") + manager).starts_with("3 3")
+}
+
+test "only a wait in the try leads to a handler for a timeout" {
+  expect held(task("while True:| try: nap(1); PAUSE; nap(2)| except asyncio.TimeoutError: nap(4)"))
+    == "5 3 5 of 5"
+}
+
+test "a wait that fails starts a promise afresh" {
+  body = "| if y: nap(1); continue| try: PAUSE| except OSError: nap(10)"
+  expect held(task("while x:  # stallcheck: 2 laps" + body)) == "12 12 of 12"
+}
+
+test "an exit gets past a handler for any Exception" {
+  (line, expected) = each(
+    ("work()", "1 2 of 2"),
+    ("sys.exit()", "3 3 of 3"),
+    ("raise asyncio.CancelledError", "3 3 of 3"),
+  )
+  expect held(task("try:| try: nap(1); {line}; PAUSE| except Exception: PAUSE|finally: nap(2)"))
+    == expected
+}
+
+test "a call that nothing leads to still takes its time" {
+  expect held(task("try: {each("pass", "f()")}|except OSError: nap(1); nap(2)") + "def f(): pass")
+    == "3 3 of 3"
+  expect held(task("f()|nap(1)") + "def f(): raise NotImplementedError") == "1 of 1"
+}

@@ -71,7 +71,7 @@ fn remark_on(analysis: Analysis, event: Event) -> Text? {
     :does(:starts_task | :runs_main | :runs_forever | :blocks_later(_)) => none
     :abandons(_) => "it isn't awaited"
     :tested(is_true) => "{is_true}"
-    :raises => "raises an exception"
+    :raises | :fails_in(_) => "raises an exception"
     :caught => "catches it"
     :skips_await => "skips the await"
     :awaits_again => "it doesn't pause if it was awaited before"

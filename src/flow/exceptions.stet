@@ -1,11 +1,13 @@
 // Routes that an exception takes. One that's raised after a pause can't be on a pause-free route,
-// so it has no steps, and every handler is added whether or not anything leads to it.
+// so nothing leads to its step. Every handler is added, whether or not anything leads to it.
 part of flow
 
 fn Builder.add_failure(edit self, node: NodeId, effect: Effect) {
   match effect {
-    :carries_on | :pauses | :starts_task | :blocks_later(_) => return
-    :may_raise | :may_pause(_) | :blocks(_) | :runs_main | :runs_forever => @step(node, :raises)
+    :carries_on | :starts_task | :blocks_later(_) => return
+    :pauses => if @at is not none { _ = @begin(node, :fails_in(effect)) }
+    :may_raise | :may_pause(_) | :blocks(_) | :runs_main | :runs_forever =>
+      @step(node, :fails_in(effect))
     :runs(function, _) => @step(node, :does(:runs(function, :raised)))
   }
 
@@ -24,6 +26,7 @@ fn Builder.add_try(edit self, node: NodeId, body: NodeId, handlers: [Handler], o
   mark = @jumps.size
   first_step = @flow.labels.size
   @add(body)
+  end_step = @flow.labels.size
   may_be_interrupted = @flow.labels[first_step..].any(label => @facts.may_interrupt(label.node))
   raises = @take_jumps(mark, :raising)
   @add(otherwise)
@@ -31,26 +34,39 @@ fn Builder.add_try(edit self, node: NodeId, body: NodeId, handlers: [Handler], o
 
   raised = @begin(node, :silent)
   for from in raises { @link(from, raised) }
+  var unlinked_handlers = List<StepId>(), past_handlers: StepId? = none
   for handler in handlers {
     caught = @begin(node, :caught, handler.line)
-    if may_be_interrupted or not @facts.are_interruptions(handler.classes) { @link(raised, caught) }
+    if may_be_interrupted or not @facts.are_interruptions(handler.classes) {
+      @link(raised, caught)
+    } else {
+      unlinked_handlers.push(caught)
+    }
+
     @add_all(handler.classes)
     @add(handler.body)
     ends.push(@at)
   }
 
-  if not handlers.any(handler => @catches_everything(handler)) {
+  if not handlers.any(handler => handler.classes.is_empty() or @names(handler, "BaseException")) {
     @at = raised
+    if handlers.any(handler => @names(handler, "Exception")) {
+      past_handlers = @begin(node, :silent)
+    }
+
     @jump(:raising)
+  }
+
+  if first_step < end_step and (past_handlers is not none or not unlinked_handlers.is_empty()) {
+    span = Span { top: first_step, end: end_step }
+    @flow.add_try(Try { body: span, raised, unlinked_handlers, past_handlers, may_be_interrupted })
   }
 
   @join(node, ends)
 }
 
-fn Builder.catches_everything(self, handler: Handler) -> Bool {
-  handler.classes.is_empty() or handler.classes.any(class => {
-    @program.nodes[class].shape is :variable(name) and name is "Exception" | "BaseException"
-  })
+fn Builder.names(self, handler: Handler, class: Str) -> Bool {
+  handler.classes.any(each => @program.nodes[each].shape is :variable(name) and name == class)
 }
 
 // Each way of leaving the body gets its own copy of the cleanup, and then goes on its way.

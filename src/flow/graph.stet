@@ -7,6 +7,7 @@ pub type Flow {
   pub readonly labels: List<Label>,
   pub readonly entries: List<StepId>,
   pub readonly loops: List<Loop>,
+  pub readonly tries: List<Try>,
 }
   claim @steps.size == @labels.size and @entries.size * ends_per_scope <= @steps.size
   claim every routine, entry in @entries { entry == routine * ends_per_scope }
@@ -71,6 +72,7 @@ fn Flow.of_ends(program: Program) -> Flow {
     }),
     entries: List.filled_by(program.scopes.size, routine => entry_of(routine)),
     loops: [],
+    tries: [],
   }
 }
 
@@ -95,3 +97,5 @@ fn Flow.add_loop(edit self, top: StepId) {
     span: Span { top, end: @steps.size },
   })
 }
+
+fn Flow.add_try(edit self, take each: Try) { @tries.push(each) }

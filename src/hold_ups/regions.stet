@@ -1,15 +1,11 @@
-// A region is a loop. The routes inside it only go back to the start of the current lap, and the
-// earlier laps are put in front of them as they leave.
+// A region is a loop or the body of a `try`. The routes inside it only go back to the start of the
+// current lap, and what came earlier is put in front of them as they leave.
 part of hold_ups
 
-// A `while` may start its test once more than its body.
-data Region {
-  span: Span,
-  around: Routes,  // those that come back to the top
-  to_lap: Routes,
-  to_test: Routes,
-  has_laps: Bool,
-}
+data Region { span: Span, kind: RegionKind, to_lap: Routes }
+
+// `around` has the routes back to the top. A `while` may start its test once more than its body.
+type RegionKind = laps(around: Routes, to_test: Routes) | no_laps | attempt(Try)
 
 fn Walker.enter_loop(edit self, each: Loop, entering: Routes) -> Routes {
   counted: Int? = @numbers.laps.get(each.node)
@@ -31,7 +27,8 @@ fn Walker.enter_loop(edit self, each: Loop, entering: Routes) -> Routes {
     @patterns.either(from_outside, from_inside)
   }))
 
-  @regions.push(Region { span: each.span, around, to_lap, to_test, has_laps: count != some(0) })
+  kind = if count == some(0) { RegionKind.no_laps } else { :laps(around, to_test) }
+  @regions.push(Region { span: each.span, kind, to_lap })
   @stop(each.span.top, starting(:top))
   starting(:top)
 }
@@ -43,13 +40,17 @@ fn Walker.with_laps(edit self, start: PatternId, count: Int?, lap: PatternId) ->
 
 // Returns the routes as they're seen from outside the region.
 fn Walker.leave(edit self, region: Region, step: StepId, routes: Routes) -> Routes {
-  if not region.has_laps { return starting(:anywhere) }
+  match region.kind {
+    :no_laps => starting(:anywhere)
+    :laps(_, to_test) if @is_in_test(step, region.span.top) => @joined(to_test, routes)
+    :laps(_, _) | :attempt(_) => @joined(region.to_lap, routes)
+  }
+}
 
-  // A condition's nodes come before the body's.
-  is_in_test = @analysis.program.nodes[@node_of(region.span.top)].shape
-      is :while_loop(condition, _, _)
+// A condition's nodes come before the body's.
+fn Walker.is_in_test(self, step: StepId, top: StepId) -> Bool {
+  @analysis.program.nodes[@node_of(top)].shape is :while_loop(condition, _, _)
     and @node_of(step) <= condition
-  @joined(if is_in_test { region.to_test } else { region.to_lap }, routes)
 }
 
 // Records that a hold-up may get this far, whether or not it ever reaches a pause.
@@ -64,11 +65,13 @@ fn Walker.follow(edit self, step: StepId, next: StepId, inner: Routes) {
   for depth in reverse 0..@regions.size {
     region = @regions[depth]
     if next == region.span.top {
-      for at, choice in region.around { @patterns.allow(choice, routes[at]) }
+      :laps(around, _) = region.kind else return
+      for at, choice in around { @patterns.allow(choice, routes[at]) }
       return
     }
 
     if region.span.top < next < region.span.end { break }
+    if region.kind is :attempt(each) and next == each.raised { @interrupt(each, routes) }
     routes = @leave(region, step, routes)
   }
 

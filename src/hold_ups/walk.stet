@@ -6,7 +6,8 @@ type Origin =
   | top      // at the top of the innermost region, or else as the routine was called
   | resumed  // after a `yield`
   | wait
-  | anywhere  // as a task may at its start. This covers the steps that nothing leads to as well.
+  | failed_wait  // at one that was canceled, timed out or raised an exception
+  | anywhere     // as a task may at its start. This covers the steps that nothing leads to as well.
 
 // Has a pattern for the routes from each Origin.
 type Routes = [PatternId; Origin.all.size]
@@ -38,16 +39,22 @@ type Walker {
 fn Walker.walk(edit self) -> PatternId {
   all = @patterns.declare()
   loops = Map.of(@analysis.flow.loops, each => (each.span.top, each))
+  tries = Map.of(@analysis.flow.tries, each => (each.body.top, each))
+  exits = may_exit(@analysis)
+  open_tries = @analysis.flow.tries.filter(each => exits or each.may_be_interrupted)
+  ways_past = Map.of(open_tries, each => (each.raised, each.past_handlers))
   for entry in @analysis.flow.entries { @arriving[entry] = starting(:top) }
 
   for step, label in @analysis.flow.labels {
     @regions.retain(region => step < region.span.end)
     var routes = @arriving.swap_remove(step) else starting(:anywhere)
     if loops.get(step) is some(each) { routes = @enter_loop(each, routes) }
+    if tries.get(step) is some(each) { routes = @enter_try(each, routes) }
     if label.event is :does(:blocks_later(_)) { @patterns.allow(all, @blocking_call(label.node)) }
 
     routes = @pass(step, routes)
     for next in @analysis.flow.steps[step].next { @follow(step, next, routes) }
+    if ways_past.get(step) is some(some(past)) { @send(past, routes) }
   }
 
   for routine, routes in @partway {
@@ -65,7 +72,10 @@ fn Walker.pass(edit self, step: StepId, routes: Routes) -> Routes {
   match @analysis.flow.labels[step].event {
     :does(:pauses) => starting(:wait)
     :does(:may_pause(_)) => @either(routes, starting(:wait))
-    :does(:blocks(_)) => @spend(step, routes, @blocking_call(@node_of(step)))
+    :fails_in(:pauses) => starting(:failed_wait)
+    :fails_in(:may_pause(_)) => @either(routes, starting(:failed_wait))
+    :does(:blocks(_)) | :fails_in(:blocks(_)) =>
+      @spend(step, routes, @blocking_call(@node_of(step)))
     :does(:runs(helper, ending)) => @run(step, routes, helper, ending)
     :resumed => starting(:resumed)
     else => routes
@@ -106,7 +116,10 @@ fn Walker.either(edit self, first: Routes, second: Routes) -> Routes {
 }
 
 fn Walker.to_exit(edit self, exit: StepId) -> Routes {
-  @exits.get_or_insert_by(exit, () => routes_by(_ => @patterns.declare()))
+  @exits.get_or_insert_by(
+    exit,
+    () => arrays.map(starting(:anywhere), start => @patterns.add(:either([start]))),
+  )
 }
 
 fn Walker.partway_through(edit self, routine: ScopeId) -> Routes {
