@@ -5,6 +5,7 @@ import ./analysis { Analysis, leads_to_wait }
 import ./call_graph
 import ./facts { Ending }
 import ./findings { Finding }
+import ./limits { Limit }
 import ./syntax { Scope, ScopeId }
 
 // A function that can block is said to block, whether or not it also pauses.
@@ -12,20 +13,20 @@ pub type Verdict = always_pauses | sometimes_pauses | never_pauses | blocks(caus
 
 pub data Helper { function: ScopeId, verdict: Verdict }
 
-pub fn classify(analysis: Analysis) -> List<Helper> {
-  claim every helper in result { is_right(helper.verdict, helper.function, analysis) }
+pub fn classify(analysis: Analysis, limit: Limit? = none) -> List<Helper> {
+  claim every helper in result { is_right(helper.verdict, helper.function, analysis, limit) }
   claim every function, scope in analysis.program.scopes {
     if is_named_function(scope) {
       any helper in result { helper.function == function }
     }
   }
 
-  causes = own_stalls(analysis)
+  causes = own_stalls(analysis, limit)
   nearest = nearest_culprits(analysis, causes.keys())
   var helpers = List<Helper>()
   for function, scope in analysis.program.scopes {
     if scope.kind is :module | :class_body | :comprehension or scope.name == "lambda" { continue }
-    helpers.push(Helper { function, verdict: judge(analysis, function, causes, nearest) })
+    helpers.push(Helper { function, verdict: judge(analysis, function, causes, nearest, limit) })
   }
 
   helpers
@@ -36,10 +37,12 @@ fn judge(
   function: ScopeId,
   causes: Map<ScopeId, Finding>,
   nearest: Map<ScopeId, ScopeId>,
+  limit: Limit?,
 ) -> Verdict {
   proved require function < analysis.program.scopes.size
-  proved require are_causes(causes, analysis) and are_culprits(nearest, causes.keys(), analysis)
-  claim is_right(result, function, analysis)
+  proved require are_causes(causes, analysis, limit)
+    and are_culprits(nearest, causes.keys(), analysis)
+  claim is_right(result, function, analysis, limit)
 
   if nearest.get(function) is some(culprit) { return :blocks(causes[culprit]) }
   scope = analysis.program.scopes[function]
@@ -50,17 +53,19 @@ fn judge(
 }
 
 // Returns the first problem of each routine that has a blocking call or a spinning loop itself.
-fn own_stalls(analysis: Analysis) -> Map<ScopeId, Finding> {
-  claim are_causes(result, analysis)
+fn own_stalls(analysis: Analysis, limit: Limit?) -> Map<ScopeId, Finding> {
+  claim are_causes(result, analysis, limit)
 
   stalls = findings.stalls(analysis)
   var causes = Map<ScopeId, Finding>()
   for at, stall in stalls {
     invariant every done in stalls[..at] {
-      if done.is_problem() { causes.has(analysis.flow.labels[done.step].routine) }
+      if done.is_problem() and not limits.is_excused(done, analysis.flow.labels, limit) {
+        causes.has(analysis.flow.labels[done.step].routine)
+      }
     }
 
-    if stall.is_problem() {
+    if limits.is_problem(stall, analysis.flow.labels, limit) {
       _ = causes.get_or_insert(analysis.flow.labels[stall.step].routine, stall)
     }
   }

@@ -20,7 +20,7 @@ import ./syntax { NodeId, ScopeId }
 pub data HoldUps {
   longest: Length,
   through: Map<NodeId, Length>,  // the longest that each reported blocking call is part of
-  promised: Map<NodeId, Laps>,   // the loops whose promises count
+  promised: Map<NodeId, Laps>,   // the tasks' loops whose promises count
 }
 
 pub fn HoldUps.of(analysis: Analysis, found: [Finding], promises: Promises) -> HoldUps {

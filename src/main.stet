@@ -1,19 +1,27 @@
-// stallcheck PATH...
+// stallcheck [--limit MS] PATH...
 //
 // Finds the ways in which one of a Python program's cooperative tasks can freeze the others.
 import cli
 import io
 import ./analysis { Analysis }
-import ./findings
+import ./findings { Finding }
+import ./hold_ups { HoldUps }
+import ./limits { Limit, Milliseconds }
+import ./promises { Promises }
 import ./report
 import ./sources
 
 // Finds the ways in which one asyncio task can freeze the others. Each PATH is a Python file or a
 // folder of them. Exits with 1 if there are problems, and with 2 if the check couldn't be done.
-data Options { paths: Paths }
+data Options {
+  // let blocking calls hold up the tasks for this many milliseconds at a time
+  limit: Milliseconds?,
+  paths: Paths,
+}
+
 type Paths = List<cli.File> where it.size > 0
 
-Options is cli.Cli { paths as "PATH" }
+Options is cli.Cli { limit as "--limit MS", paths as "PATH" }
 
 fn main() -> u8 {
   // Nothing is checked unless every file was read.
@@ -29,8 +37,10 @@ fn main() -> u8 {
   }
 
   claim not sources.load called or result == 2 or any findings.find_all(checked) returned found {
-    result == (if found.any(finding => finding.is_problem()) { 1 } else { 0 })
-      and io.printed() == report.show(checked, found).bytes
+    any measure returned limit {
+      result == (if has_problems(checked, found, limit) { 1 } else { 0 })
+        and io.printed() == report.show(checked, found, limit).bytes
+    }
   }
 
   options = cli.read<Options>("stallcheck") catch e { return cli.report(e) }
@@ -40,11 +50,30 @@ fn main() -> u8 {
   for failure in loaded.failures { io.print_error("stallcheck: {failure}") }
   if not loaded.failures.is_empty() { return 2 }
 
+  promises = if options.limit is none { Promises.new() } else { Promises.of(loaded.program) }
+  for failure in promises.failures { io.print_error("stallcheck: {failure}") }
+  if not promises.failures.is_empty() { return 2 }
+
   checked = Analysis.of(take loaded.program)
   found = findings.find_all(checked)
-  io.write_stdout(report.show(checked, found)) catch e {
+  limit = measure(checked, found, promises, options.limit)
+  io.write_stdout(report.show(checked, found, limit)) catch e {
     return io.report(2, "stallcheck: the report is incomplete: {e}")
   }
 
-  if found.any(finding => finding.is_problem()) { 1 } else { 0 }
+  if has_problems(checked, found, limit) { 1 } else { 0 }
+}
+
+fn measure(checked: Analysis, found: [Finding], promises: Promises, most: Milliseconds?) -> Limit? {
+  claim result?.most == most
+
+  Limit { most: try most, hold_ups: HoldUps.of(checked, found, promises) }
+}
+
+fn has_problems(checked: Analysis, found: [Finding], limit: Limit?) -> Bool {
+  claim result == any finding in found {
+    finding.is_problem() and not limits.is_excused(finding, checked.flow.labels, limit)
+  }
+
+  found.any(finding => limits.is_problem(finding, checked.flow.labels, limit))
 }

@@ -9,6 +9,10 @@ pub data Laps { digits: Text }
 // So many laps come to over a day, unless they take no time at all.
 pub fn Laps.count(self) -> Int { @digits.parse_digits(10) else Int.max_value() }
 
+pub fn Laps.text(self) -> Text {
+  if @digits == "1" { "1 lap" } else { "{@digits} laps" }
+}
+
 type Promise = time(Length) | laps(Laps)
 
 // `failures` has a message for each comment that's meant as a promise, and isn't one.
@@ -19,6 +23,8 @@ pub type Promises {
 }
 
 const forms = "expected a promise such as `# stallcheck: 25 ms` or `# stallcheck: 4 laps`"
+
+pub fn Promises.new() -> Promises { Promises {} }
 
 pub fn Promises.of(program: Program) -> Promises {
   var promises = Promises {}

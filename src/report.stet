@@ -5,25 +5,26 @@ import ./facts { Abandoned }
 import ./findings { Finding }
 import ./helpers { Verdict }
 import ./library
+import ./limits { Limit }
 import ./routes
 import ./search { StepId }
 import ./syntax { ScopeId }
 
-pub fn show(analysis: Analysis, findings: [Finding]) -> Text {
-  claim every finding in findings { result.contains(entry(analysis, finding)) }
+pub fn show(analysis: Analysis, findings: [Finding], limit: Limit? = none) -> Text {
+  claim every finding in findings { result.contains(entry(analysis, finding, limit)) }
 
-  notes = findings.filter(finding => not finding.is_problem())
-  problems = findings.filter(finding => finding.is_problem())
+  notes = findings.filter(finding => not limits.is_problem(finding, analysis.flow.labels, limit))
+  problems = findings.filter(finding => limits.is_problem(finding, analysis.flow.labels, limit))
   shown = notes + problems
 
-  var text = show_helpers(analysis)
+  var text = show_helpers(analysis, limit)
   for at, finding in shown {
-    invariant every done in 0..at { text.contains(entry(analysis, shown[done])) }
+    invariant every done in 0..at { text.contains(entry(analysis, shown[done], limit)) }
 
-    append(edit text, entry(analysis, finding))
+    append(edit text, entry(analysis, finding, limit))
   }
 
-  append(edit text, summary(analysis, problems.size))
+  append(edit text, summary(analysis, problems.size, limit))
   text
 }
 
@@ -36,24 +37,30 @@ fn append(edit text: Text, more: Str) {
   text.add(more)
 }
 
-fn summary(analysis: Analysis, problem_count: Size) -> Text {
+fn summary(analysis: Analysis, problem_count: Size, limit: Limit?) -> Text {
   unseen = analysis.facts.unseen_modules.keys().sorted()
   imports = if unseen.is_empty() { "" } else { "Imported, but not checked: {unseen.join(", ")}.\n" }
+  longest = if limit is some(given) {
+    "Longest hold-up: {given.hold_ups.longest.text()}.\n"
+  } else {
+    ""
+  }
+
   found = if problem_count == 0 {
     "No problems"
   } else {
     problem_count.with_noun("problem", "problems")
   }
 
-  "{imports}{found} in {analysis.program.files.size.with_noun("file", "files")}.\n"
+  "{imports}{longest}{found} in {analysis.program.files.size.with_noun("file", "files")}.\n"
 }
 
-fn entry(analysis: Analysis, finding: Finding) -> Text {
-  "{routes.place(analysis, finding.step)}: {describe(analysis, finding)}\n"
+fn entry(analysis: Analysis, finding: Finding, limit: Limit?) -> Text {
+  "{routes.place(analysis, finding.step)}: {describe(analysis, finding, limit)}\n"
 }
 
-fn show_helpers(analysis: Analysis) -> Text {
-  rows = helpers.classify(analysis).map(helper => {
+fn show_helpers(analysis: Analysis, limit: Limit?) -> Text {
+  rows = helpers.classify(analysis, limit).map(helper => {
     file = analysis.program.file_of(helper.function)
     row: List<Text> = [
       "{file.name}:{analysis.program.scopes[helper.function].line}",
@@ -78,14 +85,20 @@ fn describe_verdict(analysis: Analysis, verdict: Verdict) -> Text {
   }
 }
 
-fn describe(analysis: Analysis, finding: Finding) -> Text {
+fn describe(analysis: Analysis, finding: Finding, limit: Limit?) -> Text {
   routine = analysis.flow.labels[finding.step].routine
+  node = analysis.flow.labels[finding.step].node
   name = analysis.program.name_of(routine)
   source = routes.show_calls(analysis, [finding.step])
   match finding.kind {
-    :blocking_call(call) =>
-      describe_blocking(call) + routes.show_calls(analysis, analysis.calls_to(routine)) + source
-    :blocking_callback(call) => describe_blocking(call) + source
+    :blocking_call(call) => describe_blocking(analysis, finding, call, limit)
+      + routes.show_calls(analysis, analysis.calls_to(routine))
+      + source
+    :blocking_callback(call) => describe_blocking(analysis, finding, call, limit) + source
+    :spinning_loop(circuit) | :finite_loop(circuit)
+      if limit?.hold_ups.promised.get(node) is some(laps) =>
+        "note: {name} can go around this loop without pausing, for at most {laps.text()}\n"
+          + show_loop(analysis, circuit)
     :spinning_loop(circuit) =>
       "loop: {name} can go around this loop without pausing\n" + show_loop(analysis, circuit)
     :finite_loop(circuit) =>
@@ -103,8 +116,17 @@ fn describe(analysis: Analysis, finding: Finding) -> Text {
   }
 }
 
-fn describe_blocking(call: library.Name) -> Text {
-  "blocking: {call.text()} holds up every task until it returns\n"
+fn describe_blocking(
+  analysis: Analysis,
+  finding: Finding,
+  call: library.Name,
+  limit: Limit?,
+) -> Text {
+  given = limit else return "blocking: {call.text()} holds up every task until it returns\n"
+  word = if limits.is_problem(finding, analysis.flow.labels, limit) { "blocking" } else { "note" }
+  length = given.hold_ups.through[analysis.flow.labels[finding.step].node]
+  joint = if length is :endless { "with" } else { "of" }
+  "{word}: {call.text()} is part of a hold-up {joint} {length.text()}\n"
 }
 
 fn describe_cut_off(analysis: Analysis, main: ScopeId) -> Text {

@@ -10,7 +10,7 @@ type RegionKind = laps(around: Routes, to_test: Routes) | no_laps | attempt(Try)
 fn Walker.enter_loop(edit self, each: Loop, entering: Routes) -> Routes {
   counted: Int? = @numbers.laps.get(each.node)
   promise = if counted is none { @promises.laps_at(@analysis.program, each.node) } else { none }
-  if promise is some(laps) { @promised[each.node] = laps }
+  if promise is some(laps) and @analysis.in_tasks.has(each.routine) { @promised[each.node] = laps }
   count = counted else promise?.count()
 
   around = routes_by(_ => @patterns.declare())
