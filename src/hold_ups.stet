@@ -1,5 +1,6 @@
 // Works out how long the tasks can be held up. One pass over the graph writes all its hold-ups as a
 // pattern, whose longest sequences are then measured.
+part hold_ups/chains
 part hold_ups/interruptions
 part hold_ups/regions
 part hold_ups/walk
@@ -19,8 +20,9 @@ import ./syntax { NodeId, ScopeId }
 
 pub data HoldUps {
   longest: Length,
-  through: Map<NodeId, Length>,  // the longest that each reported blocking call is part of
-  promised: Map<NodeId, Laps>,   // the tasks' loops whose promises count
+  through: Map<NodeId, Length>,       // the longest that each reported blocking call is part of
+  chains: Map<NodeId, List<StepId>>,  // the calls that it takes, if the usual ones won't do
+  promised: Map<NodeId, Laps>,        // the tasks' loops whose promises count
 }
 
 pub fn HoldUps.of(analysis: Analysis, found: [Finding], promises: Promises) -> HoldUps {
@@ -42,7 +44,13 @@ pub fn HoldUps.of(analysis: Analysis, found: [Finding], promises: Promises) -> H
     through[node] = lengths[walker.calls[node]] else :idle
   }
 
-  HoldUps { longest: measured.lengths[all] else :idle, through, promised: take walker.promised }
+  chains = walker.other_chains(measured, all, lengths)
+  HoldUps {
+    longest: measured.lengths[all] else :idle,
+    through,
+    chains,
+    promised: take walker.promised,
+  }
 }
 
 // A promise only fills in for what the code leaves unknown.

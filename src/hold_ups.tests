@@ -4,10 +4,15 @@ import ./samples { program_of }
 // known end. In the source, `|` ends a line, `nap` is a blocking sleep and PAUSE is a guaranteed
 // pause.
 fn held(source: Str) -> Text {
+  (_, hold_ups) = check(source)
+  "{hold_ups.through.values().map(length => brief(length)).join(" ")} of {brief(hold_ups.longest)}"
+}
+
+fn check(source: Str) -> (Analysis, HoldUps) {
   lines = source.replace("|", "\n").replace("PAUSE", "await asyncio.sleep(0)")
   analysis = Analysis.of(program_of("{lines}\nfrom time import sleep_ms as nap"))
   hold_ups = HoldUps.of(analysis, findings.find_all(analysis), Promises.of(analysis.program))
-  "{hold_ups.through.values().map(length => brief(length)).join(" ")} of {brief(hold_ups.longest)}"
+  (analysis, hold_ups)
 }
 
 fn brief(length: Length) -> Text {
@@ -131,4 +136,30 @@ test "a call that nothing leads to still takes its time" {
   expect held(task("try: {each("pass", "f()")}|except OSError: nap(1); nap(2)") + "def f(): pass")
     == "3 3 of 3"
   expect held(task("f()|nap(1)") + "def f(): raise NotImplementedError") == "1 of 1"
+}
+
+// Lists the lines of each chain that isn't the usual one.
+fn other_chains(source: Str) -> List<List<Size>> {
+  (analysis, hold_ups) = check(source)
+  hold_ups.chains.values().map(chain => chain.map(step => analysis.flow.labels[step].line))
+}
+
+test "the usual chain stays unless another has a longer hold-up" {
+  helpers = "def f(): nap(1)|def g(): f()|"
+  expect other_chains(helpers + task(each("g()|PAUSE|f()", "g()|f()", "f(); PAUSE; f(); f()")))
+    == []
+  expect other_chains(helpers + task("f()|PAUSE|g()|nap(1)")) == [[6, 2]]
+  expect other_chains(helpers + task("f()|PAUSE|for _ in x: f()")) == [[6]]
+  expect other_chains(helpers + task("f()|PAUSE|f(); input()") + "async def main(): await task()")
+    == [[7, 6]]
+  expect other_chains("def f(): input()|" + task("f()|PAUSE|f(); f()")) == []
+}
+
+test "a hold-up that begins in a helper takes the call that it comes out of" {
+  expect other_chains("async def f(): PAUSE; nap(1)|" + task("await f()|await f()|nap(1)")) == [[4]]
+}
+
+test "a chain shows the recursion that makes its hold-up endless" {
+  expect other_chains("def f():| if x: nap(1); f()| else: nap(2)|" + task("f()")) == [[5, 2]]
+  expect other_chains("def f():| if x: f()| else: nap(2)| nap(1)|" + task("f()")) == [[6, 2]]
 }

@@ -91,12 +91,9 @@ fn find_circles(patterns: [Pattern], lengths: [Length?], shut: Set<PatternId>) -
 
 fn grows(patterns: [Pattern], lengths: [Length?], circles: Components, circle: Size) -> Bool {
   circles.members(circle).any(id => {
-    parts_of(patterns[id], lengths).any(part => part.adds_to_circle(id, circles))
+    parts_of(patterns[id], lengths)
+      .any(part => part.rest is not :idle and circles.labels[part.id] == circles.labels[id])
   })
-}
-
-fn Part.adds_to_circle(self, whole: PatternId, circles: Components) -> Bool {
-  @rest is not :idle and circles.labels[@id] == circles.labels[whole]
 }
 
 // Returns, for each pattern, the longest of the root's sequences that it's a part of. Being inside
@@ -132,4 +129,38 @@ fn Longest.rests(
   }
 
   rests
+}
+
+// Says how each pattern comes to be in the longest of a root's sequences that it's a part of.
+pub type Ways { reached: Reached }
+
+// The search has two steps for each pattern: one for the ways to it that are longest, and one for
+// any.
+// A way through a circle that grows is endless, and is to pass one of `landmarks` if the circle has
+// any.
+pub fn Longest.ways_from(self, root: PatternId, landmarks: Set<PatternId>) -> Ways {
+  circles = find_circles(@patterns, @lengths, Set())
+  rests = @rests(root, Set(), circles)
+  is_growing = List.filled_by(circles.count, circle => grows(@patterns, @lengths, circles, circle))
+  marked = Set.of(landmarks.map(id => circles.labels[id]))
+  var steps = List.filled(@patterns.size * 2, Step { gate: :open, next: [] })
+  for id, pattern in @patterns {
+    rest = rests[id] else continue
+    circle = circles.labels[id]
+    if is_growing[circle] and (landmarks.has(id) or not marked.has(circle)) {
+      steps[id * 2 + 1].next.push(id * 2)
+    }
+
+    for part in parts_of(pattern, @lengths) {
+      if rests[part.id] == some(rest.plus(part.rest)) { steps[id * 2].next.push(part.id * 2) }
+      steps[id * 2 + 1].next.push(part.id * 2 + 1)
+    }
+  }
+
+  Ways { reached: Reached.from([root * 2, root * 2 + 1], steps) }
+}
+
+// Returns the patterns from the root to this one, each of which is a part of the one before.
+pub fn Ways.to(self, pattern: PatternId) -> List<PatternId> {
+  @reached.route_to(pattern * 2).map(step => step / 2)
 }

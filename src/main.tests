@@ -1390,3 +1390,57 @@ test "a comment that's no proper promise is named, and there's no report" with s
     expect result.stdout == "" and result.stderr.contains("main.py:6")
   })
 }
+
+test "the chain of calls is one that the longest hold-up takes" with scenarios {
+  with_tool(() => {
+    write_file(
+      "main.py",
+      """
+        import asyncio, time
+        from machine import Pin
+
+        def click(ms):
+            time.sleep_ms(ms)
+
+        async def greet():
+            click(5)
+            await asyncio.sleep(1)
+
+        async def alarm():
+            for _ in range(3):
+                click(20)
+            await asyncio.sleep(1)
+
+        def pressed(pin):
+            time.sleep_ms(15)
+
+        Pin(4, Pin.IN).irq(pressed)
+        """,
+    )
+
+    result = run_command("--limit 50 main.py")
+    expect result.exit_code == 1
+    expect result.stdout == """
+      main.py:4   click    blocks everything: time.sleep_ms at main.py:5
+      main.py:7   greet    blocks everything: time.sleep_ms at main.py:5
+      main.py:11  alarm    blocks everything: time.sleep_ms at main.py:5
+      main.py:16  pressed  never pauses
+
+      main.py:12: note: alarm can go around this loop without pausing, until its items run out
+          12 | for _ in range(3):
+          13 |     click(20)
+          12 | for _ in range(3):  <- and around again
+
+      main.py:17: note: time.sleep_ms is part of a hold-up of 15 ms
+          main.py:17, in pressed: time.sleep_ms(15)
+
+      main.py:5: blocking: time.sleep_ms is part of a hold-up of 60 ms
+          main.py:13, in alarm: click(20)
+          main.py:5, in click: time.sleep_ms(ms)
+
+      Longest hold-up: 60 ms.
+      1 problem in 1 file.
+
+      """
+  })
+}

@@ -92,7 +92,10 @@ fn describe(analysis: Analysis, finding: Finding, limit: Limit?) -> Text {
   source = routes.show_calls(analysis, [finding.step])
   match finding.kind {
     :blocking_call(call) => describe_blocking(analysis, finding, call, limit)
-      + routes.show_calls(analysis, analysis.calls_to(routine))
+      + routes.show_calls(
+        analysis,
+        limit?.hold_ups.chains.get(node) else analysis.calls_to(routine),
+      )
       + source
     :blocking_callback(call) => describe_blocking(analysis, finding, call, limit) + source
     :spinning_loop(circuit) | :finite_loop(circuit)

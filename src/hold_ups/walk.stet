@@ -28,6 +28,7 @@ type Walker {
   promised: Map<NodeId, Laps> = Map(),
   patterns: Patterns = Patterns.new(),
   calls: Map<NodeId, PatternId> = Map(),  // the blocking ones
+  sites: Map<PatternId, StepId> = Map(),  // what runs each use of a helper's pattern
   arriving: Map<StepId, Routes> = Map(),  // at the steps that are still to come
   exits: Map<StepId, Routes> = Map(),
   // the routes that stop anywhere in a routine or its helpers
@@ -96,8 +97,9 @@ fn Walker.spend(edit self, step: StepId, routes: Routes, time: PatternId) -> Rou
 
 // A hold-up may end in the helper, go through it, or begin in it and come out here.
 fn Walker.run(edit self, step: StepId, routes: Routes, helper: ScopeId, ending: Ending) -> Routes {
-  _ = @spend(step, routes, @partway_through(helper)[Int(Origin.top)])
-  @joined(routes, @to_exit(flow.exit_of(helper, ending)))
+  _ = @spend(step, routes, @run_by(step, @partway_through(helper)[Int(Origin.top)]))
+  inner = @to_exit(flow.exit_of(helper, ending))
+  @joined(routes, arrays.map(inner, pattern => @run_by(step, pattern)))
 }
 
 // Returns the routes out of a helper or a region, given those that lead to its top.
