@@ -163,3 +163,14 @@ test "a chain shows the recursion that makes its hold-up endless" {
   expect other_chains("def f():| if x: nap(1); f()| else: nap(2)|" + task("f()")) == [[5, 2]]
   expect other_chains("def f():| if x: f()| else: nap(2)| nap(1)|" + task("f()")) == [[6, 2]]
 }
+
+test "a callback has a hold-up of its own, with the arguments that it's handed" {
+  start = "from functools import partial|loop = asyncio.get_event_loop()|def f(ms): nap(ms)|"
+  for call in ["call_later(99, nap, 2)", "call_soon(partial(nap, 2))", "call_later(99, f, 2)"] {
+    expect held(start + task("loop.{call}|nap(1)")) == "2 1 of 2"
+  }
+
+  expect held(start + "loop.call_soon(input)  # stallcheck: 3 ms") == "3 of 3"
+  expect held(start + "loop.call_soon({each("nap", "f")}, {each("x", "*x")})") == "? of ?"
+  expect held(start + "f(1)|asyncio.create_task(x).add_done_callback(f)") == "? of ?"
+}

@@ -2,7 +2,7 @@
 part of facts
 
 // `position` is that of the callback, which gets the other arguments.
-fn Solver.hand_to_loop(edit self, position: Size, arguments: [Argument]) {
+fn Solver.hand_to_loop(edit self, name: library.Name, position: Size, arguments: [Argument]) {
   spread = arguments.first_items(position).first_where(each => @is_spread(each.value))
   callback = spread?.value else find_argument(arguments, position, ["callback", "fn", "func", "f"])
   others = @argument_values(arguments.filter(each => {
@@ -11,7 +11,12 @@ fn Solver.hand_to_loop(edit self, position: Size, arguments: [Argument]) {
 
   @escape(others)
   @schedule(arguments)
-  if callback is some(node) { @call_back(node, others + [:unknown]) }
+  node = callback else return
+
+  // `set_callback` and `add_done_callback` supply the arguments themselves.
+  is_plain = not name.text().ends_with("_callback")
+    and arguments.all(each => each.keyword is none and not @is_spread(each.value))
+  @call_back(node, others + [:unknown], if is_plain { arguments[position + 1..] } else { none })
 }
 
 // Boards differ in the order of these arguments, so any may be the handler. It gets the pin or the
@@ -19,14 +24,15 @@ fn Solver.hand_to_loop(edit self, position: Size, arguments: [Argument]) {
 fn Solver.hand_to_board(edit self, name: library.Name, arguments: [Argument]) {
   device = library_value(name.result() else name.owner())
   @schedule(arguments)
-  for argument in arguments { @call_back(argument.value, [device]) }
+  for argument in arguments { @call_back(argument.value, [device], none) }
 }
 
-// Whoever calls a callback drops its result.
-fn Solver.call_back(edit self, callback: NodeId, passed: [Value]) {
+// Whoever calls a callback drops its result. `exact` has its arguments if their positions are
+// known.
+fn Solver.call_back(edit self, callback: NodeId, passed: [Value], exact: [Argument]?) {
   @expect_plain_function(callback, :event_loop)
   for value in @values(callback) {
-    @note_blocking_callback(value)
+    @note_blocking_callback(value, exact)
     for call in @calls_of(value, []).filter(each => @callees(each.callee).is_empty()) {
       @lend([call.callee])
       @escape_arguments(call.arguments)
@@ -34,13 +40,18 @@ fn Solver.call_back(edit self, callback: NodeId, passed: [Value]) {
 
     for callee in @callees(value) {
       _ = @facts.called.add(callee.function)
-      @pass_anywhere(callee, passed)
+      if @tells_numbers_apart and exact is some(arguments) and value is not :partial(_) {
+        @pass_arguments(callee.function, arguments, callee.first)
+      } else {
+        @pass_anywhere(callee, passed)
+      }
     }
   }
 }
 
-fn Solver.note_blocking_callback(edit self, callback: Value) {
+fn Solver.note_blocking_callback(edit self, callback: Value, exact: [Argument]?) {
   for call in @calls_of(callback, []) {
+    @note_sleep(call.callee, call.arguments + (copy exact else []))
     if blocking_name(call.callee) is some(name) { @add_effect(:blocks_later(name)) }
   }
 }

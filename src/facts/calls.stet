@@ -221,7 +221,7 @@ fn Solver.call_library(edit self, name: library.Name, arguments: [Argument]) {
     :harmless | :measures | :describes | :converts | :returns_argument | :limits_wait => {}
     :makes_range => {}
     :blocks | :pauses | :opens | :may_pause(:unseen) => @lend(@argument_values(arguments))
-    :schedules_callback(position) => @hand_to_loop(position, arguments)
+    :schedules_callback(position) => @hand_to_loop(name, position, arguments)
     :sets_handler => @hand_to_board(name, arguments)
     :waits_for_thread => @hand_to_thread(0, arguments)
     :starts_thread => {

@@ -22,7 +22,7 @@ fn Solver.hand_over(edit self, handover: Handover, arguments: [Argument]) -> Val
 }
 
 fn Solver.give_to_handler(edit self, handler: Value, stream: Value) {
-  @note_blocking_callback(handler)
+  @note_blocking_callback(handler, none)
   for callee in @callees(handler) {
     for position in callee.first..callee.first + 2 {
       if @has_positional(callee.function, position) {
