@@ -12,6 +12,7 @@ part facts/numbers
 part facts/objects
 part facts/partials
 part facts/records
+part facts/repeats
 part facts/starting
 
 import graph
@@ -80,7 +81,11 @@ pub type Facts {
 }
 
 pub fn Facts.of(program: Program) -> Facts {
-  solver = Solver.solve(program, tells_numbers_apart: false)
+  var solver = Solver.solve(program, tells_numbers_apart: false)
+  solver.find_layouts()
+  solver.move_factory_effects()
+  solver.find_imported()
+  solver.find_handing_on()
   take solver.facts
 }
 
@@ -111,10 +116,6 @@ fn Solver.solve(program: Program, tells_numbers_apart: Bool) -> Solver {
   }
 
   solver.settle()
-  solver.find_layouts()
-  solver.move_factory_effects()
-  solver.find_imported()
-  solver.find_handing_on()
   solver
 }
 
@@ -142,6 +143,7 @@ type Solver {
   factory_runs: Map<NodeId, Set<NodeId>> = Map(),  // those that each node runs
 
   sleeps: Map<(NodeId, library.Name), Set<NodeId?>> = Map(),  // the arguments that each may get
+  iterating: Set<NodeId> = Set(),  // each runs something for an item at a time
 }
 
 fn Solver.survey(edit self) {

@@ -3,12 +3,13 @@
 part hold_ups/chains
 part hold_ups/interruptions
 part hold_ups/regions
+part hold_ups/repeats
 part hold_ups/walk
 
 import arrays
 import ./analysis { Analysis }
 import ./circuits { Span }
-import ./facts { Ending, Numbers }
+import ./facts { Effect, Ending, Numbers }
 import ./findings { Finding }
 import ./flow { Label, Loop, Try }
 import ./lengths { Length }

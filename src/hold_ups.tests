@@ -174,3 +174,36 @@ test "a callback has a hold-up of its own, with the arguments that it's handed" 
   expect held(start + "loop.call_soon({each("nap", "f")}, {each("x", "*x")})") == "? of ?"
   expect held(start + "f(1)|asyncio.create_task(x).add_done_callback(f)") == "? of ?"
 }
+
+test "a builtin that runs her code for each item is an uncounted loop" {
+  helpers = "def f(_): nap(1)|def g():| while x: f(0); yield|class A:| def __iter__(self): return self| def __next__(self): f(0)|"
+  line = each(
+    "sum(g())",
+    "list(A())",
+    "[*g()]",
+    "a, b = g()",
+    "1 in g()",
+    "bytes(g())",
+    "[].extend(g())",
+    "sorted(x, key=f)",
+    "list(map(f, x))",
+  )
+  expect held(helpers + task(line)) == "? of ?"
+  expect held(
+    helpers + task(each("next(g())", "next(A())", "g().send(None)", "if next(g()): pass"))
+  ) == "1 of 1"
+}
+
+test "asking for an item may run a generator to its end" {
+  expect held("def g(): yield; nap(1)|" + task("next(g(), 0)|nap(2)")) == "3 3 of 3"
+}
+
+test "all that makes an object is added up" {
+  start = "from dataclasses import dataclass, field|def f(): nap(1)|@dataclass|class A:"
+    + "| a: int = field(default_factory=f)| b: int = field(default_factory=f)"
+    + "| def __new__(cls): nap(4)| def __post_init__(self): nap(8)|"
+  expect held(start + task("A()")) == "14 14 14 of 14"
+  outer = "@dataclass|class B:| a: A = field(default_factory=A)|"
+  expect held(start + outer + task("B()")) == "14 14 14 of 14"
+  expect held(start + outer + " b: A = field(default_factory=A)|" + task("B()")) == "? ? ? of ?"
+}

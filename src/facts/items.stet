@@ -117,6 +117,7 @@ fn Solver.iterators(edit self, values: [Value], is_async: Bool) -> List<Value> {
 fn Solver.items_in(edit self, iterators: [Value], is_async: Bool) -> List<Value> {
   var items = List<Value>()
   for value in iterators {
+    if value is :instance(_) { _ = @iterating.add(@node) }
     match value {
       :nothing => {}
       :collection(_) | :range(_) | :text(_) | :endless => {
@@ -144,6 +145,7 @@ fn Solver.items_in(edit self, iterators: [Value], is_async: Bool) -> List<Value>
 
 // Runs a generator from its start or from any `yield`, and returns what it may yield.
 fn Solver.resume(edit self, generator: ScopeId, until: Ending) -> List<Value> {
+  _ = @iterating.add(@node)
   @run_until(generator, until)
   @watch(:yielded(generator))
 }

@@ -78,6 +78,7 @@ fn Solver.call_with(edit self, callables: [Value], items: [Value]) -> List<Value
       continue
     }
 
+    _ = @iterating.add(@node)
     @pass_loosely(call, items)
     if call.callee is :class(class) {
       @run_makers(class)

@@ -2,12 +2,16 @@
 part of facts
 
 // These leave out what's unknown. One call may stand for several sleeps.
-pub data Numbers { times: Map<(NodeId, library.Name), Length>, laps: Map<NodeId, Int> }
+pub data Numbers {
+  times: Map<(NodeId, library.Name), Length>,
+  laps: Map<NodeId, Int>,
+  repeats: Repeats,
+}
 
 // This follows the values all over again, so telling the numbers apart can't change a finding.
 pub fn Numbers.of(program: Program) -> Numbers {
   solver = Solver.solve(program, tells_numbers_apart: true)
-  var numbers = Numbers { times: Map(), laps: Map() }
+  var numbers = Numbers { times: Map(), laps: Map(), repeats: solver.find_repeats() }
   for (node, name), arguments in solver.sleeps {
     unit = name.time_unit() else panic("only sleeps are noted")
     written = solver.known_numbers(arguments.keys()) else continue

@@ -28,12 +28,16 @@ type Walker {
   promised: Map<NodeId, Laps> = Map(),
   patterns: Patterns = Patterns.new(),
   calls: Map<NodeId, PatternId> = Map(),  // the blocking ones
-  sites: Map<PatternId, StepId> = Map(),  // what runs each use of a helper's pattern
+  sites: Map<PatternId, Site> = Map(),    // what runs each use of a helper's pattern
   arriving: Map<StepId, Routes> = Map(),  // at the steps that are still to come
   exits: Map<StepId, Routes> = Map(),
   // the routes that stop anywhere in a routine or its helpers
   partway: Map<ScopeId, Routes> = Map(),
   regions: List<Region> = [],  // those around the current step, from the outermost
+
+  steps: Map<NodeId, StepId> = Map(),  // one at which each node does something
+  staged: Map<NodeId, PatternId> = Map(),
+  rerun: Map<NodeId, PatternId> = Map(),
 }
 
 // Returns the pattern of all the hold-ups.
@@ -45,6 +49,9 @@ fn Walker.walk(edit self) -> PatternId {
   open_tries = @analysis.flow.tries.filter(each => exits or each.may_be_interrupted)
   ways_past = Map.of(open_tries, each => (each.raised, each.past_handlers))
   for entry in @analysis.flow.entries { @arriving[entry] = starting(:top) }
+  for step, label in @analysis.flow.labels {
+    if label.event is :does(_) { @steps[label.node] = step }
+  }
 
   for step, label in @analysis.flow.labels {
     @regions.retain(region => step < region.span.end)
@@ -69,14 +76,21 @@ fn Walker.walk(edit self) -> PatternId {
 fn Walker.node_of(self, step: StepId) -> NodeId { @analysis.flow.labels[step].node }
 
 // Returns the routes that go on from the step.
-fn Walker.pass(edit self, step: StepId, routes: Routes) -> Routes {
-  match @analysis.flow.labels[step].event {
+fn Walker.pass(edit self, step: StepId, arriving: Routes) -> Routes {
+  Label { node, event, .. } = @analysis.flow.labels[step]
+  reruns = if event is :does(_) | :fails_in(_) { @reruns(node) } else { empty }
+  routes = if reruns == empty { arriving } else { @spend(step, arriving, reruns) }
+  if event is :does(:runs(_, _) | :blocks(_)) | :fails_in(:blocks(_))
+      and @numbers.repeats.stages.has(node) {
+    return @spend(step, routes, @all_stages(node))
+  }
+
+  match event {
     :does(:pauses) => starting(:wait)
     :does(:may_pause(_)) => @either(routes, starting(:wait))
     :fails_in(:pauses) => starting(:failed_wait)
     :fails_in(:may_pause(_)) => @either(routes, starting(:failed_wait))
-    :does(:blocks(_)) | :fails_in(:blocks(_)) =>
-      @spend(step, routes, @blocking_call(@node_of(step)))
+    :does(:blocks(_)) | :fails_in(:blocks(_)) => @spend(step, routes, @blocking_call(node))
     :does(:runs(helper, ending)) => @run(step, routes, helper, ending)
     :resumed => starting(:resumed)
     else => routes
@@ -97,9 +111,13 @@ fn Walker.spend(edit self, step: StepId, routes: Routes, time: PatternId) -> Rou
 
 // A hold-up may end in the helper, go through it, or begin in it and come out here.
 fn Walker.run(edit self, step: StepId, routes: Routes, helper: ScopeId, ending: Ending) -> Routes {
-  _ = @spend(step, routes, @run_by(step, @partway_through(helper)[Int(Origin.top)]))
+  _ = @spend(step, routes, @into(step, helper))
   inner = @to_exit(flow.exit_of(helper, ending))
-  @joined(routes, arrays.map(inner, pattern => @run_by(step, pattern)))
+  @joined(routes, arrays.map(inner, pattern => @run_by(step, helper, pattern)))
+}
+
+fn Walker.into(edit self, step: StepId, helper: ScopeId) -> PatternId {
+  @run_by(step, helper, @partway_through(helper)[Int(Origin.top)])
 }
 
 // Returns the routes out of a helper or a region, given those that lead to its top.
