@@ -144,6 +144,8 @@ type Solver {
 
   sleeps: Map<(NodeId, library.Name), Set<NodeId?>> = Map(),  // the arguments that each may get
   iterating: Set<NodeId> = Set(),  // each runs something for an item at a time
+  lazy: Set<NodeId> = Set(),  // the sites of generator expressions, `map` and the like
+  draws: Map<NodeId, Set<NodeId>> = Map(),  // those whose items each node may ask for
 }
 
 fn Solver.survey(edit self) {
@@ -197,7 +199,10 @@ fn Solver.evaluate(edit self) {
     :collection(items, _) => @collect(@values_of_all(items))
     :comprehension(filler, element, kind) => {
       @collect(@values(element))
-      if kind is :lazy { @relay_endless(filler) }
+      if kind is :lazy {
+        _ = @lazy.add(@node)
+        @relay_endless(filler)
+      }
     }
     :iterator(source, is_async) => @give(@iterators(@values(source), is_async))
     :next_item(source, is_async) => @give(@items_in(@values(source), is_async))
@@ -264,6 +269,7 @@ fn Solver.operate(edit self, operator: Operator, operands: [NodeId]) {
 
       // `in` asks a generator for its items.
       if value is :generator(generator) { _ = @resume(generator, :yielded) }
+      @draw_from(value)
     }
   }
 }

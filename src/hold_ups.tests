@@ -207,3 +207,28 @@ test "all that makes an object is added up" {
   expect held(start + outer + task("B()")) == "14 14 14 of 14"
   expect held(start + outer + " b: A = field(default_factory=A)|" + task("B()")) == "? ? ? of ?"
 }
+
+test "a generator expression is counted only if it's used up where it's written" {
+  naps = "(nap(1) for _ in range(3))"
+  expect held(task(each("sum{naps}", "''.join{naps}", "[*{naps}]") + "|nap(2)")) == "5 5 of 5"
+  kept = each(naps, "enumerate{naps}", "map(nap, y)", "(z for z in {naps})")
+  use = each("list(it)", "list(zip(it))", "for _ in it: pass", "''.join(it)")
+  expect held(task("it = {kept}|PAUSE|nap(2)|{use}|PAUSE|nap(4)")) == "? ? 4 of ?"
+}
+
+// The loop asks once more than it has laps, and `enumerate` is taken to ask once too.
+test "a promise counts a generator's items, also through enumerate" {
+  (source, expected) = each(("g()", "4 of 4"), ("enumerate(g())", "5 of 5"))
+  expect held(
+    "def g():| while True: nap(1); yield|" + task("for _ in {source}: pass  # stallcheck: 3 laps")
+  ) == expected
+}
+
+test "a dropped generator's cleanup may come into any hold-up" {
+  user = "|" + task("for _ in g(): PAUSE; break|nap(2)")
+  expect held(
+    "def g():| try: yield| {each("finally", "except", "except GeneratorExit")}: nap(1)" + user
+  ) == "? ? of ?"
+  expect held("def g():| yield| try: pass| finally: nap(1)" + user) == "3 3 of 3"
+  expect held("def g():| try: yield| finally: pass" + user) == "2 of 2"
+}

@@ -173,6 +173,7 @@ fn Solver.call_outside(edit self, arguments: [Argument]) {
     if site_of(value) is some(site) { _ = @facts.passed_out.add(site) }
 
     // A function such as `next` or `sum` runs the generator that it's given.
+    @draw_from(value)
     if value is :generator(function) and not @program.scopes[function].is_async {
       _ = @resume(function, :yielded)
     }

@@ -117,6 +117,7 @@ fn Solver.iterators(edit self, values: [Value], is_async: Bool) -> List<Value> {
 fn Solver.items_in(edit self, iterators: [Value], is_async: Bool) -> List<Value> {
   var items = List<Value>()
   for value in iterators {
+    @draw_from(value)
     if value is :instance(_) { _ = @iterating.add(@node) }
     match value {
       :nothing => {}

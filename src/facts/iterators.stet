@@ -59,6 +59,7 @@ fn Solver.use_items(edit self, name: library.Name, use: ItemUse, arguments: [Arg
 
 // Makes the current node an iterator over the items, which may last as long as any of `endless`.
 fn Solver.relay(edit self, items: [Value], endless: [Value]) {
+  _ = @lazy.add(@node)
   @collect(items)
   @give(endless)
 }

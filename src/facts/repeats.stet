@@ -8,11 +8,14 @@ pub data Repeats {
 
   // The node may do what these nodes do any number of times, as `sum` does with a generator.
   reruns: Map<NodeId, List<NodeId>> = Map(),
+
+  // These run if a generator is dropped halfway, and there's no telling when that is.
+  closings: List<NodeId>,
 }
 
 // The factories' effects mustn't have been moved yet.
 fn Solver.find_repeats(self) -> Repeats {
-  var repeats = Repeats {}
+  var repeats = Repeats { closings: @find_closings() }
   advances = Set.of(@program.nodes.filter_map(node => {
     if node.shape is :for_loop(header) { some(header.advance) } else { none }
   }))
@@ -29,7 +32,76 @@ fn Solver.find_repeats(self) -> Repeats {
     }
   }
 
+  for node, sites in @draws {
+    // What's used up where it's written has its steps there.
+    kept = sites.keys().filter(site => not @is_operand(site, node))
+    later = graph.reachable(kept, site => @nodes_within(site) + (@draws.get(site)?.keys() else []))
+    busy =
+      later.keys().filter(each => { not @stages_of(each).is_empty() or @factory_runs.has(each) })
+
+    for each in busy {
+      if @lazy.has(each) and @takes_one_item(each) { continue }
+      repeats.reruns.get_or_insert(node, []).push(each)
+    }
+  }
+
   repeats
+}
+
+fn Solver.draw_from(edit self, value: Value) {
+  if @tells_numbers_apart and value is :collection(site) and @lazy.has(site) {
+    _ = @draws.get_or_insert(@node, Set()).add(site)
+  }
+}
+
+fn Solver.is_operand(self, site: NodeId, node: NodeId) -> Bool {
+  match @program.nodes[node].shape {
+    :call(_, arguments) => arguments.any(argument => argument.value == site)
+    :next_item(source, _) => @program.nodes[source].shape == :iterator(site, false)
+    :operation(_, operands) => operands.has(site)
+    else => false
+  }
+}
+
+// A generator expression's own nodes come between its first iterable and itself.
+fn Solver.nodes_within(self, site: NodeId) -> List<NodeId> {
+  :comprehension(filler, _, _) = @program.nodes[site].shape else return []
+  :for_loop(header) = @program.nodes[filler].shape else panic("a comprehension has a loop")
+  :iterator(iterable, _) = @program.nodes[header.source].shape else panic("a source is an iterator")
+  nodes_between(iterable, filler)
+}
+
+fn nodes_between(before: NodeId, last: NodeId) -> List<NodeId> {
+  List.filled_by(last - before, at => before + 1 + at)
+}
+
+// A `with` sees its generator to the end, and an async one is closed by a task of its own.
+fn Solver.find_closings(self) -> List<NodeId> {
+  var closings = List<NodeId>(), last_yields = Map<ScopeId, Size>()
+  for node in @program.nodes {
+    if @program.scopes[node.scope].is_async or @facts.managers.has(node.scope) { continue }
+    if node.shape is :yielding(_) { last_yields[node.scope] = node.line }
+    if not (last_yields.get(node.scope) is some(line) and line >= node.line) { continue }
+    match node.shape {
+      :try_finally(body, cleanup) | :with_body(body, cleanup) =>
+        closings.append(nodes_between(body, cleanup))
+      :try_except(body, handlers, _) => for at, handler in handlers {
+        before = if at == 0 { body } else { handlers[at - 1].body }
+        if @catches_closing(handler.classes) {
+          closings.append(nodes_between(before, handler.body))
+        }
+      }
+      else => {}
+    }
+  }
+
+  closings
+}
+
+fn Solver.catches_closing(self, classes: [NodeId]) -> Bool {
+  classes.is_empty() or classes.any(class => {
+    @program.nodes[class].shape is :variable(name) and name is "GeneratorExit" | "BaseException"
+  })
 }
 
 fn Solver.stages_of(self, node: NodeId) -> List<List<Effect>> {

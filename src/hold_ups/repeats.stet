@@ -14,17 +14,31 @@ fn Walker.all_stages(edit self, node: NodeId) -> PatternId {
   whole
 }
 
-// Returns the pattern of all that the node may do any number of times.
-fn Walker.reruns(edit self, node: NodeId) -> PatternId {
+// Returns the pattern of all that the step may do any number of times.
+fn Walker.reruns(edit self, step: StepId) -> PatternId {
+  node = @node_of(step)
   others = copy @numbers.repeats.reruns.get(node) else return empty
   if @rerun.get(node) is some(known) { return known }
   once = @patterns.declare()
   @rerun[node] = @patterns.up_to(none, once)
   for other in others {
-    @patterns.allow(once, @any_of(other, @analysis.facts.effects_of(other)))
+    one = @any_of(other, @analysis.facts.effects_of(other))
+    @patterns.allow(once, if other == node { one } else { @run_by(step, none, one) })
   }
 
   @rerun[node]
+}
+
+// Returns the pattern of what may come into any hold-up, as generators are dropped.
+fn Walker.closings(edit self) -> PatternId {
+  once = @patterns.declare()
+  for node in copy @numbers.repeats.closings {
+    step = @steps.get(node) else continue
+    if not @analysis.in_tasks.has(@analysis.flow.labels[step].routine) { continue }
+    @patterns.allow(once, @any_of(node, @analysis.facts.effects_of(node)))
+  }
+
+  @patterns.up_to(none, once)
 }
 
 // A helper counts for as far as it can get, however it ends.

@@ -70,7 +70,7 @@ fn Walker.walk(edit self) -> PatternId {
     for pattern in routes { @patterns.allow(all, pattern) }
   }
 
-  all
+  @patterns.both(all, @closings())
 }
 
 fn Walker.node_of(self, step: StepId) -> NodeId { @analysis.flow.labels[step].node }
@@ -78,7 +78,7 @@ fn Walker.node_of(self, step: StepId) -> NodeId { @analysis.flow.labels[step].no
 // Returns the routes that go on from the step.
 fn Walker.pass(edit self, step: StepId, arriving: Routes) -> Routes {
   Label { node, event, .. } = @analysis.flow.labels[step]
-  reruns = if event is :does(_) | :fails_in(_) { @reruns(node) } else { empty }
+  reruns = if event is :does(_) | :fails_in(_) { @reruns(step) } else { empty }
   routes = if reruns == empty { arriving } else { @spend(step, arriving, reruns) }
   if event is :does(:runs(_, _) | :blocks(_)) | :fails_in(:blocks(_))
       and @numbers.repeats.stages.has(node) {
