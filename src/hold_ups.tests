@@ -66,6 +66,8 @@ test "a loop that's still a problem has no known end, even without a blocking ca
 
 test "a promise counts the laps that start after a pause" {
   expect held(task("while x:  # stallcheck: 2 laps| nap(1)")) == "2 of 2"
+  expect held(task("while {each("x", "x and y", "not x")}:  # stallcheck: 2 laps| nap(1)|nap(4)"))
+    == "6 6 of 6"
   expect held(task("while True:  # stallcheck: 2 laps| await other()| nap(1)")) == "3 of 3"
   expect held(task("while not nap(10):  # stallcheck: 2 laps| nap(1)")) == "32 32 of 32"
   expect held(task("while True:| while x: nap(1)  # stallcheck: 2 laps")) == "? of ?"

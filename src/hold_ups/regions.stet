@@ -50,7 +50,7 @@ fn Walker.leave(edit self, region: Region, step: StepId, routes: Routes) -> Rout
 // A condition's nodes come before the body's.
 fn Walker.is_in_test(self, step: StepId, top: StepId) -> Bool {
   @analysis.program.nodes[@node_of(top)].shape is :while_loop(condition, _, _)
-    and @node_of(step) <= condition
+    and (step == top or @node_of(step) <= condition)
 }
 
 // Records that a hold-up may get this far, whether or not it ever reaches a pause.
