@@ -6,6 +6,12 @@ pub type Micros = Int where 0 <= it <= day
 // `idle` has no blocking call at all. So it can be repeated for free, unlike a sleep of 0.
 pub type Length = idle | micros(Micros) | endless
 
+pub spec fn Length.amount(self) -> Int {
+  if self is :micros(micros) { micros } else { 0 }
+}
+
+pub spec fn Length.covers(self, micros: Int) -> Bool { self is :endless or micros <= @amount() }
+
 // Returns the length of `count` units of that many microseconds.
 pub fn of(count: Int, unit: Micros) -> Length {
   require count >= 0

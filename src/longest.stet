@@ -1,4 +1,6 @@
 // Finds the longest sequence that each pattern stands for, and the longest that each is a part of.
+part proofs/longest
+
 import graph { Components, Graph }
 import ./lengths { Length }
 import ./patterns { Pattern, PatternId }
@@ -6,10 +8,35 @@ import ./search { Reached, Step }
 
 // A length is none if the pattern stands for no sequence at all.
 pub type Longest { pub readonly patterns: List<Pattern>, pub readonly lengths: List<Length?> }
+  claim are_enough(@lengths, @patterns)
+
+pub fn Longest.of(take patterns: List<Pattern>) -> Longest {
+  claim result.patterns == old patterns
+
+  lengths = solve(patterns)
+  if not fits(lengths, patterns) { panic("no pattern is shorter than its parts make it") }
+  Longest { patterns, lengths }
+}
+
+fn fits(lengths: [Length?], patterns: [Pattern]) -> Bool {
+  claim if result { are_enough(lengths, patterns) }
+
+  for at, pattern in patterns {
+    invariant every id in 0..at {
+      every way: Way {
+        if allows(patterns[id], lengths, way.micros()) { covers_at(lengths, id, way.micros()) }
+      }
+    }
+
+    if longer(measure(pattern, lengths), lengths[at]) != lengths[at] { return false }
+  }
+
+  lengths.size == patterns.size
+}
 
 // The patterns of a circle are parts of each other, so they're equally long. They're endless if
 // going around adds a blocking call.
-pub fn Longest.of(take patterns: List<Pattern>) -> Longest {
+fn solve(patterns: [Pattern]) -> List<Length?> {
   var lengths = idle_if_possible(patterns)
   circles = find_circles(patterns, lengths, Set())
   for circle in 0..circles.count {
@@ -22,15 +49,21 @@ pub fn Longest.of(take patterns: List<Pattern>) -> Longest {
     }
   }
 
-  Longest { patterns, lengths }
+  lengths
 }
 
-pub fn longer(first: Length?, second: Length?) -> Length? {
+fn longer(first: Length?, second: Length?) -> Length? {
   length = first else return second
   length.or_longer(second else return first)
 }
 
 fn measure(pattern: Pattern, lengths: [Length?]) -> Length? {
+  claim every way: Way {
+    if allows(pattern, lengths, way.micros()) {
+      result is some(length) and length.covers(way.micros())
+    }
+  }
+
   match pattern {
     :takes(length) => length
     :either(options) => {

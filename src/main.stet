@@ -36,11 +36,19 @@ fn main() -> u8 {
     last Analysis.of returned checked and identical(analysis, checked)
   }
 
-  claim not sources.load called or result == 2 or any findings.find_all(checked) returned found {
-    any measure returned limit {
-      result == (if has_problems(checked, found, limit) { 1 } else { 0 })
-        and io.printed() == report.show(checked, found, limit).bytes
-    }
+  claim before measure(analysis, all, _, _) {
+    last findings.find_all(checked) returned found
+      and identical(analysis, checked)
+      and identical(all, found)
+  }
+
+  claim measure.calls.size <= 1
+  claim not sources.load called or result == 2 or any measure(checked, found, _, _) returned limit {
+    result == (if has_problems(checked, found, limit) { 1 } else { 0 })
+  }
+
+  claim not sources.load called or result == 2 or any measure(checked, found, _, _) returned limit {
+    io.printed() == report.show(checked, found, limit).bytes
   }
 
   options = cli.read<Options>("stallcheck") catch e { return cli.report(e) }
