@@ -7,16 +7,16 @@ import subprocess
 DEPTH = 10_000
 
 
-def check(path, exit_code):
-    result = subprocess.run([os.environ["PROGRAM"], path], capture_output=True, text=True, timeout=120)
+def check(path, exit_code, options=()):
+    result = subprocess.run([os.environ["PROGRAM"], *options, path], capture_output=True, text=True, timeout=120)
     assert result.returncode == exit_code, (path, result.returncode, result.stderr)
     return result.stdout
 
 
-def check_lines(name, lines, exit_code=1):
+def check_lines(name, lines, exit_code=1, options=()):
     with open(name, "w") as out:
         out.write("\n".join(["import asyncio, time", *lines]) + "\n")
-    return check(name, exit_code)
+    return check(name, exit_code, options)
 
 
 chain = [f"def f{n}(nap): f{n - 1}(nap)" for n in range(1, DEPTH)]
@@ -57,3 +57,18 @@ assert check_lines("nested.py", ["async def task():", *nested], exit_code=0).cou
 
 # Real code, which has most of Python's syntax in it.
 assert "Queue.get" in check(os.path.dirname(asyncio.__file__), exit_code=1)
+
+# Hold-ups through a deep chain of calls, one that doubles at each call, and many loops in a row.
+LIMIT = ["--limit", "60000"]
+chain = ["def f0(ms): time.sleep_ms(ms)", *[f"def f{n}(ms): f{n - 1}(ms)" for n in range(1, DEPTH)]]
+task = ["async def task():", " f0(1)", " await asyncio.sleep(0)", f" for _ in range(60_000): f{DEPTH - 1}(1)"]
+report = check_lines("deep.py", chain + task, 0, LIMIT)
+assert "hold-up of 60000 ms" in report and report.count(", in f") == DEPTH
+chain = ["def f0(): time.sleep_us(1)", *[f"def f{n}(): f{n - 1}(); f{n - 1}()" for n in range(1, DEPTH)]]
+assert "of 68719476.736 ms" in check_lines("doubling.py", [*chain, "async def task(): f36()"], 1, LIMIT)
+assert "with no known end" in check_lines("doubling.py", [*chain, f"async def task(): f{DEPTH - 1}()"], 1, LIMIT)
+loops = [" while x: time.sleep_ms(2)  # stallcheck: 3 laps"] * DEPTH
+assert check_lines("promises.py", ["async def task():", *loops], 0, LIMIT).count("of 60000 ms") == DEPTH
+calls = [f" nap({n})" for n in range(DEPTH)]
+assert "of 99990 ms" in check_lines("numbers.py", ["def nap(us): time.sleep_us(us)", "async def task():", *calls], 1, LIMIT)
+assert "Longest hold-up" in check(os.path.dirname(asyncio.__file__), 1, LIMIT)
