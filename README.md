@@ -10,7 +10,7 @@ runs it.
 
 Give it the whole program, as files or folders, since it only looks into what it's given, and into the
 folders that those link to, wherever they are. It exits with 0 if there are no problems, 1 if there are,
-and 2 if a file couldn't be read or parsed. For example/, it prints:
+and 2 if a file couldn't be read or parsed, or a limit or a promise is malformed. For example/, it prints:
 
 ```text
 example/main.py:8   log            never pauses
@@ -50,7 +50,59 @@ example/pump.py:11: blocking: time.sleep holds up every task until it returns
 | `blocking` | A task, a callback or a pin's, timer's or MQTT handler reaches a call that's known to block, or the callback is such a call. src/library.stet lists them. | Use the asyncio version. |
 | `never awaited` | Nothing awaits a wait such as `asyncio.sleep(1)` or a stream's `drain()`. | Add `await`. |
 | `never started` | An async function is called and dropped or is given as a callback or to a thread, or the event loop never gets to run a task, as when `main` or its helper creates one and no wait can follow, or it's created after the loop's last run. | Await it or make it a task, and keep `main` waiting. |
-| `note` | A `for` loop doesn't pause but will end, or a coroutine goes to code that wasn't given. | Often none. Notes don't change the exit code. |
+| `note` | A `for` loop doesn't pause but will end, or a coroutine goes to code that wasn't given. With `--limit`, a blocking call is short enough, or a loop has your promise. | Often none. Notes don't change the exit code. |
+
+## How long the pump can be held up
+    out/stallcheck --limit 50 example
+
+With a limit of 0 to 60000 milliseconds, each blocking call is judged by the longest *hold-up* that it's
+part of, and is only a note if that's within the limit. A hold-up begins where a task or a callback starts,
+or at any wait. It lasts until the next guaranteed pause, through helpers, loops and handlers, and its
+length is the sum of its blocking calls. The report ends with the longest of all.
+
+**Ordinary lines count as no time,** and so does any library call that isn't known to block. **Several tasks'
+hold-ups can follow one another,** and callbacks' too, so the pump may wait for longer than the longest one.
+
+- A sleep's time is known for `time.sleep`, `sleep_ms`, `sleep_us`, `pyb.delay`, `pyb.udelay` and
+  `microcontroller.delay_us`, if its argument is a written number, or a name, parameter or field that's only
+  ever given those. The largest counts. Arithmetic is unknown, and so is every other blocking call.
+- A `for` is counted if it's over `range(N)` with N known, or over a tuple or a list written right there.
+- A hold-up has **no known end** if it has a call of unknown time, can repeat a blocking call by recursion
+  or an uncounted loop, can go around a loop that's still a problem, or exceeds a day.
+
+You can promise what the code doesn't say. The check takes your word, unless the code gives the number.
+
+```python
+air.measure()    # stallcheck: 25.5 ms
+while rows > 0:  # stallcheck: 4 laps
+```
+
+The first gives the time of each blocking call that's reported on its line. The second says that the loop,
+once entered, starts at most that many laps without a pause, and makes a note of it. Any other
+`# stallcheck:` comment exits with 2. Without `--limit`, comments aren't read.
+
+### Where a hold-up is overstated
+- Every test may go either way, and any blocking call may take its whole time and then raise. So may an
+  iterator that's asked for one more item after the last promised lap.
+- A name has its largest number for every caller. It's unknown if it may get anything else, which includes
+  a parameter of a function that nothing calls, or that goes to a thread or to code that wasn't given. So is
+  what `setattr`, `vars`, `__dict__`, `globals` or `exec` may replace, a field whose name is also set on an
+  unknown object, and what comes through a dict, a `*args`, an index or a function's result.
+- Each item of a generator, and each end of a `with` on one, may cost as much as the generator's slowest
+  part. `enumerate` and `iter` cost one item more.
+- What runs your code for each item is an uncounted loop that takes no promise: `map`, `filter`, a `key=`, and
+  `sum`, `list`, `in`, unpacking or the like of a generator function or an iterator. So is any use of a
+  generator expression, except by a library call or an operator right where it's written.
+- If a task's plain generator has a blocking call in a `finally`, a `with`'s exit or a bare `except` around
+  a `yield`, no hold-up has a known end, since that runs whenever the generator is dropped. That doesn't
+  apply to a `contextmanager`.
+- `__new__`, `__init__`, `__post_init__` and default factories that run together each count by their slowest
+  route, even one that raises. They have no known end if making one object can fill the same field twice.
+- Any exception may get past an `except Exception` if its `try` awaits a task, the program raises a cancel
+  itself, or a task uses `sys.exit`, `SystemExit` or the like.
+- A blocking call that's reported counts even if nothing leads to it, unless its loop has no laps.
+
+What the check can't see, as listed below, is missing from a hold-up too.
 
 ## A sleep that's kept
 A sleep or a coroutine only pauses the first time that it's awaited. So **an `await` is no guaranteed pause
@@ -116,7 +168,7 @@ one that's ever `None` isn't a number. Only these plainly can't raise:
 - It reads the syntax of the Python that it was built with.
 
 A program of 13,000 lines takes under a second. One of 132,000 tangled lines takes over a minute and
-about 1.4 gigabytes.
+about 1.4 gigabytes. With `--limit`, a large one takes about twice the time and the memory.
 
 ## How sure it is
 The code is turned into a graph of steps (src/facts.stet and src/flow.stet), which is then searched.
@@ -137,7 +189,7 @@ These are **proved**:
 - A helper "blocks everything" if its calls lead to a blocking call or to such a problem loop, and the
   cause that's named is one that they do lead to. Otherwise it "never pauses" if it isn't async or leads
   to no wait, "sometimes pauses" if it has a way through with no guaranteed pause, and "always pauses"
-  if it has none.
+  if it has none. Calls and loops that became notes don't count.
 - Where the check can tell which function is main, a task is reported as cut off exactly when a chain of
   calls from main creates it, and no route leads on from there to a wait. The same goes for the file that
   ends the program, and a run of the event loop. The report's chain is such a one. That it's the shortest
@@ -148,16 +200,22 @@ These are **proved**:
 - There's no report if reading or parsing a file failed. Unless the exit code is 2, what's printed has
   an entry for each finding, and the code is 1 exactly when one of them is a problem. That a readable
   program does get a report is only tested.
+- A limit or a promise never hides a finding. A problem becomes a note just if it's a blocking call whose
+  hold-up was found to be within the limit, or a loop that was found to have a promise. **That no hold-up is
+  understated is only tested,** apart from the check below. So is that nothing changes without `--limit`.
 
 These are **checked at run time**: the types of what the parser returns, that the parser stays in its
-sandbox, and that no link in the graph leads from one function into another.
+sandbox, and that no link in the graph leads from one function into another. With `--limit`, the hold-ups
+are written as patterns of blocking calls (src/patterns.stet), and each pattern's length is checked against
+those of its parts. It's proved that no sequence that a pattern allows is then longer than that length.
 
 These are **only tested**: finding the files in a folder and behind its links; turning Python into the
 graph, which includes working out what each name, field and call refers to, what's a callback, what a run
 of the event loop is given, which coroutines are dropped or awaited again, and which lines may raise; the
 list of library calls, and of the sockets and streams that they hand over; the chain of calls from a task
-to a blocking call or a loop; and the report's words, including how a circuit is shown. Eleven scripts
-compare the reports with what Python really does:
+to a blocking call or a loop; the known numbers and the promises; that the patterns have every hold-up, and
+which is the longest through each call; and the report's words, including how a circuit is shown. Twelve
+scripts compare the reports with what Python really does:
 - test/against_python.py runs a hundred random programs of async helpers. It checks that no pause-free
   circuit or blocking call that Python ran went unreported, and that Python can take the reported
   circuit of each loop that it reached.
@@ -183,6 +241,9 @@ compare the reports with what Python really does:
   froze the other tasks is reported, and that a list of plain ones aren't.
 - test/cut_off.py runs 400 random programs with every choice. It checks that the tasks that are reported
   as cut off are just those with a chain of calls that no wait or run of the event loop follows.
+- test/held_up.py times 600 random programs with counted and promised loops, handlers, cancels and
+  generators. It checks that no hold-up is understated. Those with no `try`, `with` or generator, and few
+  enough choices to try them all, must have exact lengths and chains of calls.
 
 test/only_reads.py checks on a real disk that your code isn't run, and that a file that can't be read
 doesn't pass. test/large.py tries very long and very deep programs.
