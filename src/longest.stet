@@ -22,12 +22,6 @@ fn fits(lengths: [Length?], patterns: [Pattern]) -> Bool {
   claim if result { are_enough(lengths, patterns) }
 
   for at, pattern in patterns {
-    invariant every id in 0..at {
-      every way: Way {
-        if allows(patterns[id], lengths, way.micros()) { covers_at(lengths, id, way.micros()) }
-      }
-    }
-
     if longer(measure(pattern, lengths), lengths[at]) != lengths[at] { return false }
   }
 

@@ -42,7 +42,6 @@ pub proof fn is_never_understated(longest: Longest, id: PatternId, way: Way) {
   claim longest.lengths[id] is some(length) and length.covers(way.micros())
 
   is_allowed(longest, longest.patterns[id], way)
-  is_covered(longest, id, way)
 }
 
 spec fn covers_at(lengths: [Length?], id: Int, micros: Int) -> Bool {
@@ -76,26 +75,15 @@ proof fn is_allowed(longest: Longest, pattern: Pattern, way: Way) {
   require way.is_through(pattern, longest.patterns)
   claim allows(pattern, longest.lengths, way.micros())
 
-  if way is :option(id, inner) {
-    is_allowed(longest, longest.patterns[id], inner)
-    is_covered(longest, id, inner)
-  }
+  if way is :option(id, inner) { is_allowed(longest, longest.patterns[id], inner) }
 
   if way is :pair(first, second) and pattern is :both(one, other) {
     is_allowed(longest, longest.patterns[one], first)
-    is_covered(longest, one, first)
     is_allowed(longest, longest.patterns[other], second)
-    is_covered(longest, other, second)
   }
 
   if way is :pair(first, second) and pattern is :up_to(count, lap) {
     is_allowed(longest, longest.patterns[lap], first)
-    is_covered(longest, lap, first)
     if count > 1 { is_allowed(longest, :up_to(count - 1, lap), second) }
   }
-}
-
-proof fn is_covered(longest: Longest, id: PatternId, way: Way) {
-  require id < longest.patterns.size, allows(longest.patterns[id], longest.lengths, way.micros())
-  claim covers_at(longest.lengths, id, way.micros())
 }
