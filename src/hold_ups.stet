@@ -6,7 +6,6 @@ part hold_ups/regions
 part hold_ups/repeats
 part hold_ups/walk
 
-import arrays
 import ./analysis { Analysis }
 import ./circuits { Span }
 import ./facts { Effect, Ending, Numbers }

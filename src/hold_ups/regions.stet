@@ -17,20 +17,32 @@ fn Walker.enter_loop(edit self, each: Loop, entering: Routes) -> Routes {
   is_problem = @spinning.has(each.node) and promise is none
   lap = @patterns.both(around[Int(Origin.top)], if is_problem { patterns.endless } else { empty })
 
-  // The current lap is one of the count. So is one that the route began in, unless the count is a
-  // promise, which starts afresh at a pause.
-  [to_lap, to_test] = arrays.map([1, 0], current => routes_by(origin => {
-    begun = if promise is none or origin is :anywhere { 1 } else { 0 }
-    from_outside = @with_laps(entering[Int(origin)], count.map(all => all - current), lap)
-    if origin is :top { return from_outside }
-    from_inside = @with_laps(around[Int(origin)], count.map(all => all - current - begun), lap)
-    @patterns.either(from_outside, from_inside)
-  }))
-
+  // The current lap is one of the count.
+  to_lap = @to_top(entering, around, lap, count.map(all => all - 1), promise is not none)
+  to_test = @to_top(entering, around, lap, count, promise is not none)
   kind = if count == some(0) { RegionKind.no_laps } else { :laps(around, to_test) }
   @regions.push(Region { span: each.span, kind, to_lap })
   @stop(each.span.top, starting(:top))
   starting(:top)
+}
+
+// Returns the routes to a loop's top that have started at most `count` laps. A lap that a route
+// began in is one of them, unless the count is a promise, which starts afresh at a pause.
+fn Walker.to_top(
+  edit self,
+  entering: Routes,
+  around: Routes,
+  lap: PatternId,
+  count: Int?,
+  is_promise: Bool,
+) -> Routes {
+  routes_by(origin => {
+    from_outside = @with_laps(entering[Int(origin)], count, lap)
+    if origin is :top { return from_outside }
+    begun = if is_promise and origin is not :anywhere { 0 } else { 1 }
+    from_inside = @with_laps(around[Int(origin)], count.map(all => all - begun), lap)
+    @patterns.either(from_outside, from_inside)
+  })
 }
 
 fn Walker.with_laps(edit self, start: PatternId, count: Int?, lap: PatternId) -> PatternId {

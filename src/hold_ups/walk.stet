@@ -13,7 +13,9 @@ type Origin =
 type Routes = [PatternId; Origin.all.size]
 
 fn routes_by(pattern_of: fn(Origin) -> PatternId) -> Routes {
-  arrays.filled_by(at => pattern_of(Origin.all[at]))
+  var routes: Routes = [impossible; Origin.all.size]
+  for origin in Origin.all { routes[Int(origin)] = pattern_of(origin) }
+  routes
 }
 
 fn starting(origin: Origin) -> Routes {
@@ -113,7 +115,7 @@ fn Walker.spend(edit self, step: StepId, routes: Routes, time: PatternId) -> Rou
 fn Walker.run(edit self, step: StepId, routes: Routes, helper: ScopeId, ending: Ending) -> Routes {
   _ = @spend(step, routes, @into(step, helper))
   inner = @to_exit(flow.exit_of(helper, ending))
-  @joined(routes, arrays.map(inner, pattern => @run_by(step, helper, pattern)))
+  @joined(routes, routes_by(origin => @run_by(step, helper, inner[Int(origin)])))
 }
 
 fn Walker.into(edit self, step: StepId, helper: ScopeId) -> PatternId {
@@ -136,10 +138,9 @@ fn Walker.either(edit self, first: Routes, second: Routes) -> Routes {
 }
 
 fn Walker.to_exit(edit self, exit: StepId) -> Routes {
-  @exits.get_or_insert_by(
-    exit,
-    () => arrays.map(starting(:anywhere), start => @patterns.add(:either([start]))),
-  )
+  @exits.get_or_insert_by(exit, () => routes_by(origin => @patterns.add(:either([
+    starting(:anywhere)[Int(origin)],
+  ]))))
 }
 
 fn Walker.partway_through(edit self, routine: ScopeId) -> Routes {
