@@ -1,7 +1,8 @@
 # Notes
 
 ## Open questions
-None.
+- Should a blocking call after the await of a helper that never returns be reported? A rule below says no,
+  but it is, as it was before `--limit`, whose ticket keeps every other answer.
 
 ## Rules that must always hold
 1. Awaiting a helper gives the others a turn only if every way through that helper pauses.
