@@ -1,8 +1,10 @@
 # Notes
 
 ## Open questions
-- Should a blocking call after the await of a helper that never returns be reported? A rule below says no,
-  but it is, as it was before `--limit`, whose ticket keeps every other answer.
+- Is a finding on a driver's line "the driver's own" even if my program runs into it? Leaving it out would
+  break rules 3, 4, 5, 7, 9 and 12, so it stays. The rules for `--drivers` below say which those are.
+- Should I be told of a wait or a coroutine that a driver makes and drops by itself, in a helper that I
+  use? It's left out, since rule 5 is about those that I create.
 
 ## Rules that must always hold
 1. Awaiting a helper gives the others a turn only if every way through that helper pauses.
@@ -21,6 +23,7 @@
     blocking calls.
 13. A limit or a promise never hides a finding. At most, it turns a blocking call or a loop into a note.
 14. Without `--limit`, my comments change no answer.
+15. `--drivers` changes no finding on a line of my own files, and no verdict on a helper of mine.
 
 ## Other rules
 - A `for` over a list or a range that can go around without pausing is only a note, since it ends.
@@ -33,7 +36,8 @@
   `init` or `callback`, from `machine` or `pyb`. A function that's handed to a thread doesn't.
 - A blocking call that's itself the callback is reported where it's handed over, even at startup. That
   doesn't make the function that hands it over "block everything".
-- A line that can never run isn't reported, such as one after the await of a helper that never returns.
+- A line that can never run isn't reported, such as one after a `return`. But a blocking call after the
+  await of a helper that never returns is.
 - A helper "blocks everything" if it leads to a blocking call or to a loop that would be a problem,
   even if it also pauses. "Always pauses" means before it returns or yields: it may still raise first.
 - A `while` or an `async for` that can go around without pausing is a problem. So is a `for` over an
@@ -94,3 +98,20 @@
 - A blocking call that's itself the callback is a hold-up of its own, with the arguments that it's handed.
 - What only runs at startup is in no hold-up and never becomes a note, so its helper still "blocks
   everything".
+
+## Other rules, with `--drivers`
+- A file is in FOLDER if it's really there, or if the name that it goes by leads through FOLDER to a link.
+  So a link from FOLDER to files that I gave by their own names doesn't make drivers of them.
+- My program is my own files, and all that they call, make a coroutine of, pass as an argument or import,
+  at any depth. What a driver has under `if __name__ == "__main__":` isn't part of it.
+- My tasks are the async functions of my program, the callbacks that it hands over, any task's code in my
+  own files, and all that those call.
+- A finding on a driver's line is the driver's own, unless it's one of these:
+  - a blocking call or a loop in my tasks, even as a note. Its chain of calls is from one of them.
+  - a blocking call that my program hands over as a callback.
+  - a task that my program's main cuts off, or that my program creates with no run of the event loop.
+  - a function that my program fails to start, if it's mine, or I pass it or store it in a field.
+- With `--limit`, a driver's blocking call is judged by my tasks' hold-ups alone. My own lines and my
+  helpers' verdicts still go by all of them, by rule 15. So a helper can "block everything" by a call that's
+  only a note.
+- `Longest hold-up` is the longest in my tasks or through a blocking call that's shown.
