@@ -1,9 +1,10 @@
-// stallcheck [--limit MS] PATH...
+// stallcheck [--limit MS] [--drivers FOLDER]... PATH...
 //
 // Finds the ways in which one of a Python program's cooperative tasks can freeze the others.
 import cli
 import io
 import ./analysis { Analysis }
+import ./drivers { Drivers }
 import ./findings { Finding }
 import ./hold_ups { HoldUps }
 import ./limits { Limit, Milliseconds }
@@ -16,12 +17,16 @@ import ./sources
 data Options {
   // let blocking calls hold up the tasks for this many milliseconds at a time
   limit: Milliseconds?,
+  // leave out the helpers and the own findings of the files in this folder
+  drivers: List<cli.File>,
   paths: Paths,
 }
 
 type Paths = List<cli.File> where it.size > 0
 
-Options is cli.Cli { limit as "--limit MS", paths as "PATH" }
+Options is cli.Cli {
+  limit as "--limit MS", drivers as "--drivers FOLDER", paths as "PATH"
+}
 
 fn main() -> u8 {
   // Nothing is checked unless every file was read.
@@ -48,11 +53,13 @@ fn main() -> u8 {
   }
 
   claim not sources.load called or result == 2 or any measure(checked, found, _, _) returned limit {
-    io.printed() == report.show(checked, found, limit).bytes
+    any Drivers.of returned drivers {
+      io.printed() == report.show(checked, found, limit, drivers).bytes
+    }
   }
 
   options = cli.read<Options>("stallcheck") catch e { return cli.report(e) }
-  loaded = sources.load(options.paths)
+  loaded = sources.load(options.paths, options.drivers)
 
   // A missing file could hide a stall in any of the others, so there's no partial report.
   for failure in loaded.failures { io.print_error("stallcheck: {failure}") }
@@ -63,9 +70,10 @@ fn main() -> u8 {
   if not promises.failures.is_empty() { return 2 }
 
   checked = Analysis.of(take loaded.program)
+  drivers = Drivers.of(loaded.drivers)
   found = findings.find_all(checked)
   limit = measure(checked, found, promises, options.limit)
-  io.write_stdout(report.show(checked, found, limit)) catch e {
+  io.write_stdout(report.show(checked, found, limit, drivers)) catch e {
     return io.report(2, "stallcheck: the report is incomplete: {e}")
   }
 

@@ -1444,3 +1444,129 @@ test "the chain of calls is one that the longest hold-up takes" with scenarios {
       """
   })
 }
+
+const display_source = """
+  import asyncio
+  from oled import Oled
+
+  screen = Oled()
+
+  async def display():
+      while True:
+          screen.text("basil")
+          await asyncio.sleep(1)
+
+  asyncio.run(display())
+  """
+
+const oled_source = """
+  import asyncio, time
+
+  class Oled:
+      def __init__(self):
+          time.sleep_ms(100)
+          self.rows = []
+
+      def text(self, words):
+          self.rows.append(words)
+
+  async def scrolling_demo():
+      while True:
+          time.sleep_ms(200)
+  """
+
+const led_source = """
+  import asyncio
+
+  async def blink():
+      asyncio.sleep(1)
+
+  async def demo():
+      blink()
+      for _ in range(3):
+          print("on")
+  """
+
+test "without --drivers, lib is reported like the rest" with scenarios {
+  with_tool(() => {
+    write_file(
+      "main.py",
+      """
+        import asyncio
+
+        async def main():
+            await asyncio.sleep(1)
+
+        asyncio.run(main())
+        """,
+    )
+
+    write_file(
+      "lib/led.py",
+      """
+        import asyncio
+
+        async def blink():
+            asyncio.sleep(1)
+        """,
+    )
+
+    result = run_command("main.py lib")
+    expect result.exit_code == 1
+    expect result.stdout == """
+      main.py:3     main   always pauses
+      lib/led.py:3  blink  never pauses
+
+      lib/led.py:4: never awaited: this wait does nothing without `await`
+          lib/led.py:4, in blink: asyncio.sleep(1)
+
+      1 problem in 2 files.
+
+      """
+  })
+}
+
+test "a driver's helpers have no rows, however its folder is spelled" with scenarios {
+  with_tool(() => {
+    write_file("main.py", "def f(): pass")
+    write_file("lib/lights/led.py", "def a_long_name(): pass")
+    folder = each("lib", "lib/", "./lib", "lib/lights/..", "lib --drivers lib/lights")
+    paths = each("lib", "./lib/", ".", "lib/lights", "lib//lights/./led.py")
+    expect run_command("--drivers {folder} main.py {paths}")
+      == CommandResult { stdout: "main.py:1  f  never pauses\n\nNo problems in 2 files.\n" }
+  })
+}
+
+test "a path that goes into the drivers' folder and out again is hers" with scenarios {
+  with_tool(() => {
+    write_file("main.py", "def f(): pass")
+    write_file("lib/led.py", "def g(): pass")
+    expect run_command("--drivers lib {each("lib/..", "lib/../main.py lib")}").stdout
+      == "lib/../main.py:1  f  never pauses\n\nNo problems in 2 files.\n"
+  })
+}
+
+test "the drivers' folder has to be one, and to hold a checked file" with scenarios {
+  with_tool(() => {
+    write_file("main.py", display_source)
+    write_file("lib/oled.py", oled_source)
+    write_file("vendor/led.py", led_source)
+    (folder, reason) = each(
+      ("vendor", "none of the checked files are here"),
+      ("lbi", "no such file or folder"),
+      ("main.py", "it isn't a folder"),
+    )
+
+    expect run_command("{each("", "--drivers lib ")}--drivers {folder} main.py lib")
+      == CommandResult { exit_code: 2, stderr: "stallcheck: --drivers {folder}: {reason}\n" }
+  })
+}
+
+test "a driver that can't be parsed still fails the check" with scenarios {
+  with_tool(() => {
+    write_file("main.py", "")
+    write_file("lib/bad.py", "while True\n")
+    expect run_command("--drivers lib main.py lib")
+      == CommandResult { exit_code: 2, stderr: "stallcheck: lib/bad.py:1: expected ':'\n" }
+  })
+}

@@ -1,6 +1,7 @@
 // Puts the findings into words. The problems come last, where a terminal leaves them in view.
 import unicode
 import ./analysis { Analysis }
+import ./drivers { Drivers }
 import ./facts { Abandoned }
 import ./findings { Finding }
 import ./helpers { Verdict }
@@ -10,14 +11,19 @@ import ./routes
 import ./search { StepId }
 import ./syntax { ScopeId }
 
-pub fn show(analysis: Analysis, findings: [Finding], limit: Limit? = none) -> Text {
+pub fn show(
+  analysis: Analysis,
+  findings: [Finding],
+  limit: Limit? = none,
+  drivers: Drivers? = none,
+) -> Text {
   claim every finding in findings { result.contains(entry(analysis, finding, limit)) }
 
   notes = findings.filter(finding => not limits.is_problem(finding, analysis.flow.labels, limit))
   problems = findings.filter(finding => limits.is_problem(finding, analysis.flow.labels, limit))
   shown = notes + problems
 
-  var text = show_helpers(analysis, limit)
+  var text = show_helpers(analysis, limit, drivers)
   for at, finding in shown {
     invariant every done in 0..at { text.contains(entry(analysis, shown[done], limit)) }
 
@@ -59,8 +65,13 @@ fn entry(analysis: Analysis, finding: Finding, limit: Limit?) -> Text {
   "{routes.place(analysis, finding.step)}: {describe(analysis, finding, limit)}\n"
 }
 
-fn show_helpers(analysis: Analysis, limit: Limit?) -> Text {
-  rows = helpers.classify(analysis, limit).map(helper => {
+fn show_helpers(analysis: Analysis, limit: Limit?, drivers: Drivers?) -> Text {
+  var hers = helpers.classify(analysis, limit)
+  if drivers is some(given) {
+    hers.retain(helper => not given.has(helper.function, analysis))
+  }
+
+  rows = hers.map(helper => {
     file = analysis.program.file_of(helper.function)
     row: List<Text> = [
       "{file.name}:{analysis.program.scopes[helper.function].line}",

@@ -84,3 +84,12 @@ assert (result.returncode, result.stdout, result.stderr) == (0, "No problems in 
 # A link that can't be followed may hide anything.
 result = check(lay_out("circular", {"app/main.py": ""}, {"app/lib": "lib"}), "app")
 assert (result.returncode, result.stdout) == (2, "") and "app/lib" in result.stderr, result
+
+# A driver may be linked into its folder, and the folder may be a link. A link back makes no driver of her file.
+files = {"app/main.py": "def mine(): pass", "vendor/led.py": "def blink(): pass", "downloads/oled/text.py": "def show(): pass"}
+top = lay_out("drivers", files, {"app/lib": "../vendor", "vendor/oled": "../downloads/oled", "vendor/back": "../app"})
+for folder in ["app/lib", "vendor", f"{top}/app/lib/"]:
+    for paths in [["app"], [f"{top}/app"], ["vendor", "app"], ["app/main.py", "vendor/led.py", "./app/lib//oled/text.py"]]:
+        result = check(top, "--drivers", folder, *paths)
+        assert result.stdout.removeprefix(f"{top}/") == "app/main.py:1  mine  never pauses\n\nNo problems in 3 files.\n", result
+assert check(top / "downloads/oled", "--drivers", "..", "text.py").stdout == "No problems in 1 file.\n"
