@@ -73,7 +73,9 @@ pub type Facts {
   pub readonly unseen_modules: Set<Text> = Set(),  // imported, but neither given nor in the catalog
   pub readonly callbacks: Set<ScopeId> = Set(),    // what the event loop or her board is to call
 
-  pub readonly main_arguments: Map<NodeId, NodeId> = Map(),  // what each run of the loop is given
+  pub readonly handovers: Map<NodeId, Set<ScopeId>> = Map(),  // the callbacks that each call sets
+  pub readonly imports: Map<NodeId, Set<ScopeId>> = Map(),    // the files that each import runs
+  pub readonly main_arguments: Map<NodeId, NodeId> = Map(),   // what each run of the loop is given
 
   // These have the scopes of files.
   pub readonly imported: Set<ScopeId> = Set(),
@@ -216,7 +218,7 @@ fn Solver.evaluate(edit self) {
     :awaiting(operand) => @await_values(operand)
     :define(defined) if @program.scopes[defined].kind is :class_body => @define_class(defined)
     :define(defined) => @define_function(defined)
-    :imported(dots, path) => @import_module(dots, path)
+    :imported(dots, path, _) => @import_module(dots, path)
     :import_all(source) => @store(:star_imports(@scope()), @values(source))
     :again(original) | :spread(original) => @give(@values(original))
     :assign(target, value) => @assign(target, @values(value))

@@ -68,6 +68,20 @@ pub fn Modules.descend(self, top: ModuleId, path: [Text]) -> ModuleId? {
 
 pub fn Modules.scope(self, module: ModuleId) -> ScopeId? { @all[module].scope }
 
+// Returns the files that importing `path` below the module runs, which include its packages'.
+pub fn Modules.run_by_import(self, top: ModuleId, path: [Text]) -> List<ScopeId> {
+  var deepest = top
+  for name in path { deepest = @child(deepest, name) else break }
+
+  var files = List<ScopeId>(), next: ModuleId? = deepest
+  while next is some(module) {
+    if @scope(module) is some(file) { files.push(file) }
+    next = @all[module].parent
+  }
+
+  files
+}
+
 // Returns the folder that a relative import starts from.
 pub fn Modules.above(self, importer: ScopeId, dots: Size) -> ModuleId? {
   var folder = @folders[importer]

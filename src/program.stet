@@ -12,6 +12,7 @@ pub type Program {
   pub readonly aliases: List<Alias> = [],
   pub readonly nodes: List<Node> = [],
   pub readonly scopes: List<Scope> = [],
+  pub readonly script_only: Set<NodeId> = Set(),  // importing their file doesn't run these
   file_of_scope: List<Size> = [],
 }
 
@@ -26,6 +27,7 @@ pub fn Program.add_file(edit self, name: Str, source: [u8]) {
     lines: take tree.lines,
   })
 
+  @script_only.extend(tree.script_only)
   @nodes.append(take tree.nodes)
   @scopes.append(take tree.scopes)
 }

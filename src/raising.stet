@@ -94,7 +94,7 @@ fn Raising.is_plain(self, node: NodeId) -> Bool {
     :iterator(source, is_async) => @facts.values(source).all(each => @can_iterate(each, is_async))
     :define(defined) => @program.scopes[defined].name == "lambda"
     :item(_, _) | :assign(:item(_, _), _) | :delete(_) | :decorate(_, _) => false
-    :imported(_, _) | :import_all(_) => false
+    :imported(_, _, _) | :import_all(_) => false
     :call(callee, arguments) => @facts.values(callee).all(value => @can_call(value, arguments))
     :awaiting(operand) => @meets(operand, :new_wait)
     :attribute(owner, name) => @facts.values(owner).all(value => @has_member(value, name))

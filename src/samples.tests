@@ -21,3 +21,13 @@ pub fn headlines(source: Str) -> Text {
     .map(line => line.words().list().join(" "))
     .join("\n")
 }
+
+// Returns her main.py and some drivers, each with its name. `|` ends a line.
+pub fn with_drivers(source: Str, drivers: [(Str, Str)]) -> Analysis {
+  var program = program_of(source.replace("|", "\n"))
+  for (name, driver) in drivers {
+    program.add_file(name, "{driver.replace("|", "\n")}\nimport asyncio, machine, time\n")
+  }
+
+  Analysis.of(program)
+}

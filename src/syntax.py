@@ -56,7 +56,7 @@ def parse(source, first_node, first_scope):
         translator = Translator(first_node, first_scope)
         with room_to_recurse():
             translator.visit(module)
-        return Tree(translator.nodes, translator.scopes, [printable(line) for line in lines])
+        return Tree(translator.nodes, translator.scopes, [printable(line) for line in lines], translator.script_only)
 
 
 def comments(lines):
@@ -155,6 +155,15 @@ def is_plain_sequence(node):
     return isinstance(node, (ast.Tuple, ast.List)) and not any(isinstance(item, ast.Starred) for item in node.elts)
 
 
+def is_script_test(node):
+    match node:
+        case ast.Compare(ast.Name("__name__"), [ast.Eq()], [ast.Constant("__main__")]):
+            return True
+        case ast.Compare(ast.Constant("__main__"), [ast.Eq()], [ast.Name("__name__")]):
+            return True
+    return False
+
+
 def deleted_parts(target):
     return [part for each in target.elts for part in deleted_parts(each)] if is_plain_sequence(target) else [target]
 
@@ -164,7 +173,7 @@ class Translator:
 
     def __init__(self, first_node, first_scope):
         self.first_node, self.first_scope = first_node, first_scope
-        self.nodes, self.scopes = [], []
+        self.nodes, self.scopes, self.script_only = [], [], []
         self.scope = None
         self.line = 1
         self.is_in_loop = False
@@ -330,14 +339,14 @@ class Translator:
         bindings = []
         for alias in node.names:
             path = alias.name.split(".")
-            module = self.add(Shape.imported(0, path if alias.asname else path[:1]))
+            module = self.add(Shape.imported(0, path, []) if alias.asname else Shape.imported(0, path[:1], path[1:]))
             bindings.append(self.bind(alias.asname or path[0], module))
         return self.block(*bindings)
 
     def visit_ImportFrom(self, node):
         bindings = []
         for alias in node.names:
-            module = self.add(Shape.imported(node.level, node.module.split(".") if node.module else []))
+            module = self.add(Shape.imported(node.level, node.module.split(".") if node.module else [], []))
             if alias.asname and alias.name in self.tuple_makers:
                 self.tuple_makers.add(alias.asname)
             if alias.name == "*":
@@ -410,7 +419,10 @@ class Translator:
         return self.block()
 
     def visit_If(self, node):
-        return self.add(Shape.branch(self.visit(node.test), self.suite(node.body), self.suite(node.orelse)))
+        condition, body = self.visit(node.test), self.suite(node.body)
+        if is_script_test(node.test):
+            self.script_only.extend(range(condition + 1, body + 1))
+        return self.add(Shape.branch(condition, body, self.suite(node.orelse)))
 
     def visit_IfExp(self, node):
         return self.add(Shape.branch(*self.visit_all([node.test, node.body, node.orelse])))

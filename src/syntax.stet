@@ -21,8 +21,8 @@ pub type Shape =
   | decorate(decorator: NodeId, decorated: NodeId)
   | awaiting(operand: NodeId)
   | yielding(operand: NodeId)
-  | define(defined: ScopeId)  // a function, a lambda or a class
-  | imported(dots: Size, path: List<Text>)
+  | define(defined: ScopeId)                                   // a function, a lambda or a class
+  | imported(dots: Size, path: List<Text>, below: List<Text>)  // `import a.b` is a, but runs b too
   | import_all(source: NodeId)
   | again(original: NodeId)  // the value of a node that has already run
   | iterator(source: NodeId, is_async: Bool)
@@ -129,8 +129,13 @@ pub data Field { name: Text, kind: FieldKind, default: NodeId?, annotation: Node
 // The last three are for an InitVar, a ClassVar and KW_ONLY.
 pub type FieldKind = kept | passed_on | of_class | keywords_follow
 
-// The first scope is the module's own.
-pub data Tree { nodes: List<Node>, scopes: List<Scope>, lines: List<Text> }
+// The first scope is the module's own. `script_only` has what's under `if __name__ == "__main__":`.
+pub data Tree {
+  nodes: List<Node>,
+  scopes: List<Scope>,
+  lines: List<Text>,
+  script_only: List<NodeId>,
+}
 
 pub data InvalidSource { line: Size?, message: Text }
 

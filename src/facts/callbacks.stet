@@ -58,7 +58,10 @@ fn Solver.note_blocking_callback(edit self, callback: Value, exact: [Argument]?)
 
 fn Solver.schedule(edit self, arguments: [Argument]) {
   for value in @argument_values(arguments) {
-    for callee in @callees(value) { _ = @facts.callbacks.add(callee.function) }
+    for callee in @callees(value) {
+      _ = @facts.callbacks.add(callee.function)
+      _ = @facts.handovers.get_or_insert(@node, Set()).add(callee.function)
+    }
   }
 }
 

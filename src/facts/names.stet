@@ -52,13 +52,22 @@ fn Solver.import_module(edit self, dots: Size, path: [Text]) {
 
 fn Solver.find_imported(edit self) {
   for id, node in @program.nodes {
-    if node.shape is not :imported(_, _) | :attribute(_, _) { continue }
+    if node.shape is not :imported(_, _, _) | :attribute(_, _) { continue }
     for value in @facts.values(id).keys() {
-      if value is :module(module) and @modules.scope(module) is some(scope) {
-        _ = @facts.imported.add(scope)
+      :module(module) = value else continue
+      if @modules.scope(module) is some(scope) { _ = @facts.imported.add(scope) }
+      match node.shape {
+        :imported(_, _, below) => @note_import(id, module, below)
+        :attribute(from, _) if @program.nodes[from].shape is :imported(_, _, _) =>
+          @note_import(from, module, [])
+        else => {}
       }
     }
   }
+}
+
+fn Solver.note_import(edit self, node: NodeId, module: ModuleId, below: [Text]) {
+  @facts.imports.get_or_insert(node, Set()).extend(@modules.run_by_import(module, below))
 }
 
 // A board goes on from boot.py to main.py, and an imported file to its importer. A file may also
@@ -77,7 +86,7 @@ fn Solver.find_handing_on(edit self) {
     }
 
     is_own_import =
-      node.shape is :imported(_, _) and @facts.values(id).any(value => value is :module(_))
+      node.shape is :imported(_, _, _) and @facts.values(id).any(value => value is :module(_))
     if is_own_import and going.has(node.scope) { _ = @facts.handing_on.add(node.scope) }
   }
 }
