@@ -103,8 +103,7 @@ fn waiting_code(calls: CallGraph, labels: [Label], waits: Waits) -> Reached {
   reached
 }
 
-// Any async function may be run by a task, and the event loop's callbacks count as tasks. The
-// search starts from as few of them as it can, so that a chain of calls begins at the task itself.
+// Any async function may be run by a task, and the event loop's callbacks count as tasks.
 fn task_code(program: Program, facts: Facts, calls: CallGraph, labels: [Label]) -> Reached {
   proved require calls.has_calls_of(labels)
   claim every routine: ScopeId {
@@ -118,6 +117,17 @@ fn task_code(program: Program, facts: Facts, calls: CallGraph, labels: [Label]) 
 
   prove every id, scope in program.scopes {
     if scope.is_async or facts.callbacks.has(id) { starts.has(id) }
+  }
+
+  called_from(starts, calls, labels)
+}
+
+// The search starts from as few of them as it can, so that a chain of calls begins at the task
+// itself.
+pub fn called_from(starts: [ScopeId], calls: CallGraph, labels: [Label]) -> Reached {
+  proved require calls.has_calls_of(labels)
+  claim every routine: ScopeId {
+    result.includes(routine) == any start in starts { call_graph.leads_to(labels, start, routine) }
   }
 
   uncalled = starts.filter(id => not calls.is_called(id))

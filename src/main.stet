@@ -4,7 +4,7 @@
 import cli
 import io
 import ./analysis { Analysis }
-import ./drivers { Drivers }
+import ./drivers { Drivers, sift }
 import ./findings { Finding }
 import ./hold_ups { HoldUps }
 import ./limits { Limit, Milliseconds }
@@ -36,7 +36,8 @@ fn main() -> u8 {
       and identical(program, loaded.program)
   }
 
-  // What's printed is the report of all the findings, and the exit code agrees with them.
+  // What's printed is the report of all the findings but the drivers' own, and the exit code agrees
+  // with them.
   claim before findings.find_all(analysis) {
     last Analysis.of returned checked and identical(analysis, checked)
   }
@@ -47,14 +48,30 @@ fn main() -> u8 {
       and identical(all, found)
   }
 
-  claim measure.calls.size <= 1
-  claim not sources.load called or result == 2 or any measure(checked, found, _, _) returned limit {
-    result == (if has_problems(checked, found, limit) { 1 } else { 0 })
+  claim before Drivers.of(analysis, modules) {
+    (last Analysis.of returned checked and identical(analysis, checked))
+      and last sources.load returned loaded
+      and identical(modules, loaded.drivers)
   }
 
-  claim not sources.load called or result == 2 or any measure(checked, found, _, _) returned limit {
-    any Drivers.of returned drivers {
-      io.printed() == report.show(checked, found, limit, drivers).bytes
+  claim before sift(analysis, all, given) {
+    (last measure(checked, found, _, _) returned _
+        and identical(analysis, checked)
+        and identical(all, found))
+      and last Drivers.of returned drivers
+      and identical(given, drivers)
+  }
+
+  claim measure.calls.size <= 1 and sift.calls.size <= 1
+  claim not sources.load called or result == 2 or any sift(checked, _, _) returned shown {
+    any measure returned limit {
+      result == (if has_problems(checked, shown, limit) { 1 } else { 0 })
+    }
+  }
+
+  claim not sources.load called or result == 2 or any sift(checked, _, drivers) returned shown {
+    any measure returned limit {
+      io.printed() == report.show(checked, shown, limit, drivers).bytes
     }
   }
 
@@ -70,14 +87,15 @@ fn main() -> u8 {
   if not promises.failures.is_empty() { return 2 }
 
   checked = Analysis.of(take loaded.program)
-  drivers = Drivers.of(loaded.drivers)
+  drivers = Drivers.of(checked, loaded.drivers)
   found = findings.find_all(checked)
   limit = measure(checked, found, promises, options.limit)
-  io.write_stdout(report.show(checked, found, limit, drivers)) catch e {
+  shown = sift(checked, found, drivers)
+  io.write_stdout(report.show(checked, shown, limit, drivers)) catch e {
     return io.report(2, "stallcheck: the report is incomplete: {e}")
   }
 
-  if has_problems(checked, found, limit) { 1 } else { 0 }
+  if has_problems(checked, shown, limit) { 1 } else { 0 }
 }
 
 fn measure(checked: Analysis, found: [Finding], promises: Promises, most: Milliseconds?) -> Limit? {

@@ -1570,3 +1570,118 @@ test "a driver that can't be parsed still fails the check" with scenarios {
       == CommandResult { exit_code: 2, stderr: "stallcheck: lib/bad.py:1: expected ':'\n" }
   })
 }
+
+test "a driver's sloppy demo doesn't fail the check" with scenarios {
+  with_tool(() => {
+    write_file("main.py", display_source)
+    write_file("lib/oled.py", oled_source)
+    result = run_command("--drivers lib main.py lib")
+    expect result.exit_code == 0
+    expect result.stdout == """
+      main.py:6  display  always pauses
+
+      No problems in 2 files.
+
+      """
+  })
+}
+
+test "her loop around a driver that never pauses is still reported" with scenarios {
+  with_tool(() => {
+    write_file(
+      "main.py",
+      """
+        import asyncio
+        import soil
+
+        async def sense():
+            while True:
+                await soil.read()
+
+        asyncio.run(sense())
+        """,
+    )
+
+    write_file(
+      "lib/soil.py",
+      """
+        async def read():
+            return 41000
+        """,
+    )
+
+    write_file("lib/led.py", led_source)
+    result = run_command("--drivers ./lib/ main.py lib")
+    expect result.exit_code == 1
+    expect result.stdout == """
+      main.py:4  sense  blocks everything: the loop at main.py:5
+
+      main.py:5: loop: sense can go around this loop without pausing
+           5 | while True:
+           6 |     await soil.read()  <- read never pauses
+           5 | while True:  <- and around again
+
+      1 problem in 3 files.
+
+      """
+  })
+}
+
+test "lib covers neither lib2 nor library.py" with scenarios {
+  with_tool(() => {
+    write_file(
+      "library.py",
+      """
+        import asyncio
+
+        async def herbs():
+            asyncio.sleep(1)
+        """,
+    )
+
+    write_file("lib/led.py", led_source)
+    write_file(
+      "lib2/pump.py",
+      """
+        import asyncio
+
+        async def pulse():
+            asyncio.sleep(1)
+        """,
+    )
+
+    result = run_command("--drivers lib ./library.py ./lib ./lib2")
+    expect result.exit_code == 1
+    expect result.stdout == """
+      ./library.py:3    herbs  never pauses
+      ./lib2/pump.py:3  pulse  never pauses
+
+      ./library.py:4: never awaited: this wait does nothing without `await`
+          ./library.py:4, in herbs: asyncio.sleep(1)
+
+      ./lib2/pump.py:4: never awaited: this wait does nothing without `await`
+          ./lib2/pump.py:4, in pulse: asyncio.sleep(1)
+
+      2 problems in 3 files.
+
+      """
+  })
+}
+
+test "there may be several folders of drivers, whose unseen imports are still named"
+    with scenarios {
+  with_tool(() => {
+    write_file("main.py", display_source)
+    write_file("lib/oled.py", oled_source)
+    write_file("vendor/lights/led.py", "import ledstrip\n{led_source}")
+    result = run_command("--drivers lib --drivers vendor/ .")
+    expect result.exit_code == 0
+    expect result.stdout == """
+      ./main.py:6  display  always pauses
+
+      Imported, but not checked: ledstrip.
+      No problems in 3 files.
+
+      """
+  })
+}

@@ -1,7 +1,7 @@
 // Puts the findings into words. The problems come last, where a terminal leaves them in view.
 import unicode
 import ./analysis { Analysis }
-import ./drivers { Drivers }
+import ./drivers { Drivers, calls_to }
 import ./facts { Abandoned }
 import ./findings { Finding }
 import ./helpers { Verdict }
@@ -17,7 +17,7 @@ pub fn show(
   limit: Limit? = none,
   drivers: Drivers? = none,
 ) -> Text {
-  claim every finding in findings { result.contains(entry(analysis, finding, limit)) }
+  claim every finding in findings { result.contains(entry(analysis, finding, limit, drivers)) }
 
   notes = findings.filter(finding => not limits.is_problem(finding, analysis.flow.labels, limit))
   problems = findings.filter(finding => limits.is_problem(finding, analysis.flow.labels, limit))
@@ -25,9 +25,9 @@ pub fn show(
 
   var text = show_helpers(analysis, limit, drivers)
   for at, finding in shown {
-    invariant every done in 0..at { text.contains(entry(analysis, shown[done], limit)) }
+    invariant every done in 0..at { text.contains(entry(analysis, shown[done], limit, drivers)) }
 
-    append(edit text, entry(analysis, finding, limit))
+    append(edit text, entry(analysis, finding, limit, drivers))
   }
 
   append(edit text, summary(analysis, problems.size, limit))
@@ -61,15 +61,13 @@ fn summary(analysis: Analysis, problem_count: Size, limit: Limit?) -> Text {
   "{imports}{longest}{found} in {analysis.program.files.size.with_noun("file", "files")}.\n"
 }
 
-fn entry(analysis: Analysis, finding: Finding, limit: Limit?) -> Text {
-  "{routes.place(analysis, finding.step)}: {describe(analysis, finding, limit)}\n"
+fn entry(analysis: Analysis, finding: Finding, limit: Limit?, drivers: Drivers?) -> Text {
+  "{routes.place(analysis, finding.step)}: {describe(analysis, finding, limit, drivers)}\n"
 }
 
 fn show_helpers(analysis: Analysis, limit: Limit?, drivers: Drivers?) -> Text {
   var hers = helpers.classify(analysis, limit)
-  if drivers is some(given) {
-    hers.retain(helper => not given.has(helper.function, analysis))
-  }
+  if drivers is some(given) { hers.retain(helper => not given.scopes.has(helper.function)) }
 
   rows = hers.map(helper => {
     file = analysis.program.file_of(helper.function)
@@ -96,7 +94,7 @@ fn describe_verdict(analysis: Analysis, verdict: Verdict) -> Text {
   }
 }
 
-fn describe(analysis: Analysis, finding: Finding, limit: Limit?) -> Text {
+fn describe(analysis: Analysis, finding: Finding, limit: Limit?, drivers: Drivers?) -> Text {
   routine = analysis.flow.labels[finding.step].routine
   node = analysis.flow.labels[finding.step].node
   name = analysis.program.name_of(routine)
@@ -105,19 +103,19 @@ fn describe(analysis: Analysis, finding: Finding, limit: Limit?) -> Text {
     :blocking_call(call) => describe_blocking(analysis, finding, call, limit)
       + routes.show_calls(
         analysis,
-        limit?.hold_ups.chains.get(node) else analysis.calls_to(routine),
+        limit?.hold_ups.chains.get(node) else calls_to(routine, analysis, drivers),
       )
       + source
     :blocking_callback(call) => describe_blocking(analysis, finding, call, limit) + source
     :spinning_loop(circuit) | :finite_loop(circuit)
       if limit?.hold_ups.promised.get(node) is some(laps) =>
         "note: {name} can go around this loop without pausing, for at most {laps.text()}\n"
-          + show_loop(analysis, circuit)
-    :spinning_loop(circuit) =>
-      "loop: {name} can go around this loop without pausing\n" + show_loop(analysis, circuit)
+          + show_loop(analysis, circuit, drivers)
+    :spinning_loop(circuit) => "loop: {name} can go around this loop without pausing\n"
+      + show_loop(analysis, circuit, drivers)
     :finite_loop(circuit) =>
       "note: {name} can go around this loop without pausing, until its items run out\n"
-        + show_loop(analysis, circuit)
+        + show_loop(analysis, circuit, drivers)
     :abandoned(what) => "{describe_abandoned(analysis, what)}\n" + source
     :no_event_loop =>
       "never started: this task is created, but nothing runs the event loop\n" + source
@@ -167,9 +165,9 @@ fn describe_abandoned(analysis: Analysis, what: Abandoned) -> Text {
   }
 }
 
-fn show_loop(analysis: Analysis, circuit: [StepId]) -> Text {
+fn show_loop(analysis: Analysis, circuit: [StepId], drivers: Drivers?) -> Text {
   text = routes.show_circuit(analysis, circuit)
-  calls = analysis.calls_to(analysis.flow.labels[circuit[0]].routine)
+  calls = calls_to(analysis.flow.labels[circuit[0]].routine, analysis, drivers)
   if calls.is_empty() { return text }
   text + "  A task gets there by:\n" + routes.show_calls(analysis, calls)
 }

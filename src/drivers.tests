@@ -1,0 +1,60 @@
+import ./report
+import ./samples { with_drivers }
+
+// Lists the lines that each finding shows, which end with its own. Those in led.py have an L.
+fn shown(source: Str, driver: Str) -> Text {
+  analysis = with_drivers("{source}|import led, machine", [("lib/led.py", driver)])
+  drivers = Drivers.of(analysis, Set.of([analysis.program.files[1].module]))
+  found = sift(analysis, findings.find_all(analysis), drivers)
+  entries =
+    report.show(analysis, found, none, drivers).split_text("\n\n").map(entry => places_in(entry))
+  entries.filter(entry => not entry.is_empty()).join("; ")
+}
+
+fn places_in(entry: Str) -> Text {
+  own = entry.cut(' ').0.strip_suffix(":") else return ""
+  var places =
+    entry.lines().filter(line => line.contains(", in ")).map(line => line.trim().cut(',').0)
+  places.push_unique(own)
+  places.join(" ").replace("main.py:", "").replace("lib/led.py:", "L")
+}
+
+test "a stall in a driver is shown if her task runs into it, with the calls from there" {
+  stall = each("time.sleep(1)", "while x: pass", "for _ in x: pass")
+  driver = "def send():| {stall}|def show(): send()|async def demo(): send()"
+  expect shown("async def task(): led.show()", driver) == "1 L3 L2"
+  expect shown(
+    each("", "led.show()", "async def task(): await asyncio.to_thread(led.show)"),
+    driver,
+  ) == ""
+}
+
+test "a driver's task or callback is hers if her program starts it" {
+  driver = "async def poll(): input()|def beep(_): input()"
+    + "|def start(): asyncio.create_task(poll())|def arm(): machine.Pin(1).irq(beep)"
+    + "|def ask(): machine.Timer(1, callback=input)"
+    + "|if __name__ == '__main__': start(); arm(); ask(); machine.Pin(2).irq(input)"
+  run = "|asyncio.get_event_loop().run_forever()"
+  (source, expected) = each(
+    ("led.beep(0)", ""),
+    ("asyncio.create_task(led.poll())", "L1"),
+    ("async def task(): await asyncio.gather(led.poll())", "L1"),
+    ("led.start()", "L1"),
+    ("machine.Pin(3).irq(led.beep)", "L2"),
+    ("led.arm()", "L2"),
+    ("led.ask()", "L5"),
+  )
+
+  expect shown(source + run, driver) == expected
+}
+
+test "her helper is a task's code even if only a demo runs it" {
+  driver = "def show(): input()|async def demo(): main.log()|import main"
+  expect shown("def log():| input()| led.show()", driver) == "L2 2; 3 L1"
+}
+
+test "she's told if she has a driver create a task, and never runs the event loop" {
+  driver = "async def poll(): pass|def start(): asyncio.create_task(poll())|if __name__ == '__main__': start()"
+  expect shown("led.start()", driver) == "L2"
+  expect shown("", driver) == ""
+}
