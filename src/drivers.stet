@@ -3,7 +3,8 @@
 import ./analysis { Analysis, called_from }
 import ./findings { Finding }
 import ./search { Reached, StepId }
-import ./syntax { ScopeId }
+import ./syntax { NodeId, ScopeId }
+import ./unstarted
 import ./usage { Usage }
 
 pub type Drivers {
@@ -43,15 +44,42 @@ fn her_task_code(analysis: Analysis, in_drivers: Set<ScopeId>, usage: Usage) -> 
 // Leaves out the drivers' own findings.
 pub fn sift(analysis: Analysis, found: [Finding], drivers: Drivers?) -> List<Finding> {
   given = drivers else return found
-  found.filter(finding => not given.owns(finding, analysis))
+  cut_offs = given.her_cut_offs(analysis, found)
+  found.filter_map(finding => given.keep(finding, analysis, cut_offs))
 }
 
-fn Drivers.owns(self, finding: Finding, analysis: Analysis) -> Bool {
+fn Drivers.keep(
+  self,
+  finding: Finding,
+  analysis: Analysis,
+  cut_offs: Map<NodeId, Finding>,
+) -> Finding? {
   label = analysis.flow.labels[finding.step]
-  @scopes.has(label.routine) and not match finding.kind {
+  if not @scopes.has(label.routine) { return finding }
+
+  is_hers = match finding.kind {
     :blocking_call(_) | :spinning_loop(_) | :finite_loop(_) => @in_her_tasks.has(label.routine)
-    else => @usage.has(label)
+    :blocking_callback(_) | :no_event_loop => @usage.has(label)
+    :abandoned(_) => @usage.has(label) and @usage.involves_her(label.node, analysis.facts)
+    :cut_off_by_main(_) => return cut_offs.get(label.node)
   }
+
+  if is_hers { finding } else { none }
+}
+
+// A task has only one finding, whose calls may be from a demo though her main cuts it off too.
+fn Drivers.her_cut_offs(self, analysis: Analysis, found: [Finding]) -> Map<NodeId, Finding> {
+  if not found.any(finding => finding.kind is :cut_off_by_main(_)) { return Map() }
+
+  var cut_offs = Map<NodeId, Finding>()
+  for task in unstarted.cut_off_by_others(analysis, @scopes.difference(@usage.routines)) {
+    cut_offs[analysis.flow.labels[task.creation].node] = Finding {
+      step: task.creation,
+      kind: :cut_off_by_main(task.calls),
+    }
+  }
+
+  cut_offs
 }
 
 // Returns the calls that lead to the routine from a task, which for a driver's is one of hers.

@@ -2,9 +2,13 @@ import ./report
 import ./samples { with_drivers }
 
 // Lists the lines that each finding shows, which end with its own. Those in led.py have an L.
-fn shown(source: Str, driver: Str) -> Text {
-  analysis = with_drivers("{source}|import led, machine", [("lib/led.py", driver)])
-  drivers = Drivers.of(analysis, Set.of([analysis.program.files[1].module]))
+// Her source begins at line 2.
+fn shown(source: Str, driver: Str, script: Str = "") -> Text {
+  analysis = with_drivers("import led, machine|{source}", [
+    ("lib/script.py", script),
+    ("lib/led.py", driver),
+  ])
+  drivers = Drivers.of(analysis, Set.of(analysis.program.files[1..].map(file => file.module)))
   found = sift(analysis, findings.find_all(analysis), drivers)
   entries =
     report.show(analysis, found, none, drivers).split_text("\n\n").map(entry => places_in(entry))
@@ -22,7 +26,7 @@ fn places_in(entry: Str) -> Text {
 test "a stall in a driver is shown if her task runs into it, with the calls from there" {
   stall = each("time.sleep(1)", "while x: pass", "for _ in x: pass")
   driver = "def send():| {stall}|def show(): send()|async def demo(): send()"
-  expect shown("async def task(): led.show()", driver) == "1 L3 L2"
+  expect shown("async def task(): led.show()", driver) == "2 L3 L2"
   expect shown(
     each("", "led.show()", "async def task(): await asyncio.to_thread(led.show)"),
     driver,
@@ -50,11 +54,40 @@ test "a driver's task or callback is hers if her program starts it" {
 
 test "her helper is a task's code even if only a demo runs it" {
   driver = "def show(): input()|async def demo(): main.log()|import main"
-  expect shown("def log():| input()| led.show()", driver) == "L2 2; 3 L1"
+  expect shown("def log():| input()| led.show()", driver) == "L2 3; 4 L1"
 }
 
 test "she's told if she has a driver create a task, and never runs the event loop" {
   driver = "async def poll(): pass|def start(): asyncio.create_task(poll())|if __name__ == '__main__': start()"
   expect shown("led.start()", driver) == "L2"
   expect shown("", driver) == ""
+}
+
+test "a driver's task is shown if her main cuts it off, though a demo's chain is shorter" {
+  driver =
+    "async def poll(): pass|def start(): asyncio.create_task(poll())|async def demo(): start()"
+      + "|if __name__ == '__main__': asyncio.run(demo())"
+  script = each("", "import led|asyncio.run(led.demo())")
+  helper = "def set_up(): led.start()|"
+  expect shown(helper + "async def main(): set_up()|asyncio.run(main())", driver, script)
+    == "3 2 L2"
+  expect shown(
+    helper + "async def main(): set_up(); await asyncio.sleep(1)|asyncio.run(main())",
+    driver,
+    script,
+  ) == ""
+  expect shown("asyncio.run(led.demo())", driver) == "L3 L2"
+  expect shown(helper, driver) == ""
+}
+
+test "what a driver fails to start is its own, unless she supplied it" {
+  body = each("job()", "asyncio.create_task(job)", "machine.Pin(1).irq(job)", "unseen(job())")
+  driver = "async def blink(): asyncio.sleep(1)|def launch(job=blink): {body}"
+  run = "|async def water(): await led.blink()|asyncio.get_event_loop().run_forever()"
+  expect shown("led.launch()" + run, driver) == ""
+  expect shown("led.launch({each("water", "led.blink")})" + run, driver) == "L2"
+}
+
+test "she's told if a driver drops the wait that her function returns" {
+  expect shown("led.launch(lambda: asyncio.sleep(1))", "def launch(job): job()") == "L1"
 }

@@ -63,8 +63,20 @@ pub fn cut_off_by_main(analysis: Analysis) -> List<CutOff> {
     }
   }
 
+  cut_off_by_others(analysis, Set())
+}
+
+// Does the same for the mains that aren't among these routines.
+pub fn cut_off_by_others(analysis: Analysis, ignored: Set<ScopeId>) -> List<CutOff> {
+  claim every task in result { is_cut_off(task.creation, task.calls, analysis) }
+  claim every main: ScopeId, creation: StepId, calls: List<StepId> {
+    if not ignored.has(main) and is_cut_off_by(main, creation, calls, analysis) {
+      has_task(result, analysis.flow.labels[creation].node, analysis)
+    }
+  }
+
   after = sequels.find_all(analysis)
-  mains = find_mains(analysis, after)
+  mains = find_mains(analysis, after).filter(main => not ignored.has(main))
   steps = calls_and_creations(analysis)
   visits = visit_all(analysis, after, steps, mains)
   var found = Map<NodeId, CutOff>()
@@ -76,7 +88,7 @@ pub fn cut_off_by_main(analysis: Analysis) -> List<CutOff> {
   }
 
   prove every main: ScopeId, calls: List<StepId> {
-    if is_main(main, analysis)
+    if mains.has(main)
         and end_of(Visit { routine: main, awaited: Endings {} }, calls, analysis) is some(end) {
       has_stranded(found, end, analysis)
     }

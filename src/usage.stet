@@ -1,12 +1,14 @@
 // Works out which of the drivers' code is part of her program, unlike a demo that nothing starts.
 import graph
 import ./analysis { Analysis }
+import ./facts { Facts }
 import ./flow { Label }
 import ./syntax { NodeId, ScopeId }
 
 pub type Usage {
   pub readonly routines: Set<ScopeId>,
   pub readonly callbacks: Set<ScopeId>,  // those that her program hands over
+  hers: Set<ScopeId>,                    // what she wrote, or passes on herself
   demos: Set<NodeId>,                    // what a driver only runs as a script
 }
 
@@ -15,14 +17,14 @@ pub fn Usage.of(analysis: Analysis, in_drivers: Set<ScopeId>) -> Usage {
   program = analysis.program
   demos = program.script_only.filter(node => in_drivers.has(program.nodes[node].scope))
 
-  var hers = List<ScopeId>()
+  var hers = Set<ScopeId>()
   for id, node in program.nodes {
-    if not in_drivers.has(node.scope) { hers.append([node.scope] + passed_on(analysis, id)) }
+    if not in_drivers.has(node.scope) { hers.extend([node.scope] + passed_on(analysis, id)) }
   }
 
   uses = direct_uses(analysis, demos)
-  routines = graph.reachable(hers, routine => uses[routine].keys())
-  var usage = Usage { routines, callbacks: Set(), demos }
+  routines = graph.reachable(hers.keys(), routine => uses[routine].keys())
+  var usage = Usage { routines, callbacks: Set(), hers, demos }
   for label in analysis.flow.labels {
     if analysis.facts.handovers.get(label.node) is some(callbacks) and usage.has(label) {
       usage.callbacks.add_all(callbacks)
@@ -34,6 +36,18 @@ pub fn Usage.of(analysis: Analysis, in_drivers: Set<ScopeId>) -> Usage {
 
 pub fn Usage.has(self, label: Label) -> Bool {
   @routines.has(label.routine) and not @demos.has(label.node)
+}
+
+// Whether the node names or calls a function that she wrote or passed on.
+pub fn Usage.involves_her(self, node: NodeId, facts: Facts) -> Bool {
+  values = facts.values(node).keys().flat_map(value => {
+    if value is :partial(site) { facts.held_in(:callees(site)) } else { [value] }
+  })
+
+  (values + facts.held_in(:callees(node))).any(value => {
+    value is :function(function) | :method(function) | :coroutine(_, function)
+      and @hers.has(function)
+  }) or facts.effects_of(node).any(effect => effect is :runs(function, _) and @hers.has(function))
 }
 
 // Returns what each routine may cause to run, now or later. Its own file has run before it.

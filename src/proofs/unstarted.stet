@@ -4,11 +4,18 @@ part of unstarted
 // `calls` lead from main to the creation, and no wait can follow it in its routine or on the way
 // back.
 pub spec fn is_cut_off(creation: StepId, calls: [StepId], analysis: Analysis) -> Bool {
-  any main: ScopeId {
-    is_main(main, analysis)
-      and end_of(Visit { routine: main, awaited: Endings {} }, calls, analysis) is some(visit)
-      and is_stranded(creation, visit, analysis)
-  }
+  any main: ScopeId { is_cut_off_by(main, creation, calls, analysis) }
+}
+
+pub spec fn is_cut_off_by(
+  main: ScopeId,
+  creation: StepId,
+  calls: [StepId],
+  analysis: Analysis,
+) -> Bool {
+  is_main(main, analysis)
+    and end_of(Visit { routine: main, awaited: Endings {} }, calls, analysis) is some(visit)
+    and is_stranded(creation, visit, analysis)
 }
 
 // A file's top level leads to the task's creation, and nothing runs the event loop.
