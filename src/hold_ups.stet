@@ -8,6 +8,7 @@ part hold_ups/walk
 
 import ./analysis { Analysis }
 import ./circuits { Span }
+import ./drivers { Drivers }
 import ./facts { Effect, Ending, Numbers }
 import ./findings { Finding }
 import ./flow { Label, Loop, Try }
@@ -15,41 +16,89 @@ import ./lengths { Length }
 import ./longest { Longest }
 import ./patterns { PatternId, Patterns, empty, impossible }
 import ./promises { Laps, Promises }
-import ./search { StepId }
+import ./search { Reached, StepId }
 import ./syntax { NodeId, ScopeId }
 
 pub data HoldUps {
   longest: Length,
   through: Map<NodeId, Length>,       // the longest that each reported blocking call is part of
+  overall: Map<NodeId, Length>,       // the same, as it is without --drivers
   chains: Map<NodeId, List<StepId>>,  // the calls that it takes, if the usual ones won't do
   promised: Map<NodeId, Laps>,        // the tasks' loops whose promises count
 }
 
-pub fn HoldUps.of(analysis: Analysis, found: [Finding], promises: Promises) -> HoldUps {
+pub fn HoldUps.of(
+  analysis: Analysis,
+  found: [Finding],
+  promises: Promises,
+  drivers: Drivers? = none,
+) -> HoldUps {
   var walker = Walker { analysis, promises, numbers: Numbers.of(analysis.program) }
   for finding in found {
     if finding.kind is :spinning_loop(_) { _ = walker.spinning.add(walker.node_of(finding.step)) }
   }
 
-  all = walker.walk()
-  measured = Longest.of(replace(edit walker.patterns, Patterns.new()).all)
-  lengths = measured.through_each(all, Set())
+  walker.walk()
+  all = walker.all_in(analysis.in_tasks, _ => true)
+  hers = if drivers is some(given) {
+    walker.all_in(given.in_her_tasks, label => given.usage.has(label))
+  } else {
+    all
+  }
 
+  measured = Longest.of(replace(edit walker.patterns, Patterns.new()).all)
+  var hold_ups = walker.sum_up(measured, analysis.in_tasks, all, found)
+  if drivers is some(given) {
+    hold_ups.narrow_to(
+      walker.sum_up(measured, given.in_her_tasks, hers, found),
+      node => given.scopes.has(analysis.program.nodes[node].scope),
+    )
+  }
+
+  hold_ups
+}
+
+// `all` is the pattern of these tasks' hold-ups.
+fn Walker.sum_up(
+  self,
+  measured: Longest,
+  tasks: Reached,
+  all: PatternId,
+  found: [Finding],
+) -> HoldUps {
+  lengths = measured.through_each(all, Set())
   var through = Map<NodeId, Length>()
   for finding in found {
     if finding.kind is not :blocking_call(_) | :blocking_callback(_) { continue }
-    node = walker.node_of(finding.step)
+    node = @node_of(finding.step)
 
-    // A call is part of no hold-up if it's in a loop that has no laps.
-    through[node] = lengths[walker.calls[node]] else :idle
+    // A call is part of no hold-up if it's in a loop that has no laps, or in some other task.
+    through[node] = lengths[@calls[node]] else :idle
   }
 
-  chains = walker.other_chains(measured, all, lengths)
   HoldUps {
     longest: measured.lengths[all] else :idle,
     through,
-    chains,
-    promised: take walker.promised,
+    overall: through,
+    chains: @other_chains(measured, tasks, all, lengths),
+    promised: @promised,
+  }
+}
+
+// Leaves out the hold-ups of the drivers' own tasks, except where they pass a call on her own line.
+fn HoldUps.narrow_to(edit self, hers: HoldUps, is_in_driver: fn(NodeId) -> Bool) {
+  @longest = hers.longest
+  for node, length in hers.through {
+    if is_in_driver(node) {
+      @through[node] = length
+    } else {
+      @longest = @longest.or_longer(@through[node])
+    }
+  }
+
+  @chains.retain((node, _) => not is_in_driver(node))
+  for node, chain in hers.chains {
+    if is_in_driver(node) { @chains[node] = chain }
   }
 }
 

@@ -42,10 +42,12 @@ fn main() -> u8 {
     last Analysis.of returned checked and identical(analysis, checked)
   }
 
-  claim before measure(analysis, all, _, _) {
-    last findings.find_all(checked) returned found
-      and identical(analysis, checked)
-      and identical(all, found)
+  claim before measure(analysis, all, _, _, given) {
+    (last findings.find_all(checked) returned found
+        and identical(analysis, checked)
+        and identical(all, found))
+      and last Drivers.of returned drivers
+      and identical(given, drivers)
   }
 
   claim before Drivers.of(analysis, modules) {
@@ -55,7 +57,7 @@ fn main() -> u8 {
   }
 
   claim before sift(analysis, all, given) {
-    (last measure(checked, found, _, _) returned _
+    (last measure(checked, found, _, _, _) returned _
         and identical(analysis, checked)
         and identical(all, found))
       and last Drivers.of returned drivers
@@ -89,7 +91,7 @@ fn main() -> u8 {
   checked = Analysis.of(take loaded.program)
   drivers = Drivers.of(checked, loaded.drivers)
   found = findings.find_all(checked)
-  limit = measure(checked, found, promises, options.limit)
+  limit = measure(checked, found, promises, options.limit, drivers)
   shown = sift(checked, found, drivers)
   io.write_stdout(report.show(checked, shown, limit, drivers)) catch e {
     return io.report(2, "stallcheck: the report is incomplete: {e}")
@@ -98,10 +100,16 @@ fn main() -> u8 {
   if has_problems(checked, shown, limit) { 1 } else { 0 }
 }
 
-fn measure(checked: Analysis, found: [Finding], promises: Promises, most: Milliseconds?) -> Limit? {
+fn measure(
+  checked: Analysis,
+  found: [Finding],
+  promises: Promises,
+  most: Milliseconds?,
+  drivers: Drivers?,
+) -> Limit? {
   claim result?.most == most
 
-  Limit { most: try most, hold_ups: HoldUps.of(checked, found, promises) }
+  Limit { most: try most, hold_ups: HoldUps.of(checked, found, promises, drivers) }
 }
 
 fn has_problems(checked: Analysis, found: [Finding], limit: Limit?) -> Bool {

@@ -1685,3 +1685,87 @@ test "there may be several folders of drivers, whose unseen imports are still na
       """
   })
 }
+
+test "a driver's demo isn't the longest hold-up" with scenarios {
+  with_tool(() => {
+    write_file(
+      "main.py",
+      """
+        import asyncio, time
+
+        async def sense():
+            while True:
+                time.sleep_ms(20)
+                await asyncio.sleep(60)
+
+        asyncio.run(sense())
+        """,
+    )
+
+    write_file("lib/oled.py", oled_source)
+    result = run_command("--limit 50 --drivers lib main.py lib")
+    expect result.exit_code == 0
+    expect result.stdout == """
+      main.py:3  sense  always pauses
+
+      main.py:5: note: time.sleep_ms is part of a hold-up of 20 ms
+          main.py:5, in sense: time.sleep_ms(20)
+
+      Longest hold-up: 20 ms.
+      No problems in 2 files.
+
+      """
+  })
+}
+
+test "a driver's call is timed by her tasks alone, but her helpers' verdicts stay" with scenarios {
+  with_tool(() => {
+    write_file(
+      "main.py",
+      """
+        import oled
+        async def greet(): oled.show()
+        async def display(): oled.show(); oled.show()
+        """,
+    )
+
+    write_file(
+      "lib/oled.py",
+      """
+        import machine, time
+        def show(): time.sleep_ms(20)
+        async def demo():
+            machine.Pin(1).irq(input)
+            while True: show()
+        """,
+    )
+
+    (most, word, exit_code, count) =
+      each((40, "note", u8(0), "No problems"), (39, "blocking", u8(1), "1 problem"))
+    expect run_command("--limit {most} --drivers lib main.py lib") == CommandResult {
+      exit_code,
+      stdout: """
+        main.py:2  greet    blocks everything: time.sleep_ms at lib/oled.py:2
+        main.py:3  display  blocks everything: time.sleep_ms at lib/oled.py:2
+
+        lib/oled.py:2: {word}: time.sleep_ms is part of a hold-up of 40 ms
+            main.py:3, in display: async def display(): oled.show(); oled.show()
+            lib/oled.py:2, in show: def show(): time.sleep_ms(20)
+
+        Longest hold-up: 40 ms.
+        {count} in 2 files.
+
+        """,
+    }
+  })
+}
+
+test "the longest hold-up is never shorter than one that's shown on her own line" with scenarios {
+  with_tool(() => {
+    write_file("main.py", "import time\ndef log(): time.sleep_ms(5)")
+    write_file("lib/oled.py", "import main, time\nasync def demo(): time.sleep_ms(20); main.log()")
+    output = run_command("--limit 50 --drivers lib main.py lib").stdout
+    expect output.contains("main.py:2: note: time.sleep_ms is part of a hold-up of 25 ms")
+    expect output.ends_with("Longest hold-up: 25 ms.\nNo problems in 2 files.\n")
+  })
+}

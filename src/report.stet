@@ -66,7 +66,7 @@ fn entry(analysis: Analysis, finding: Finding, limit: Limit?, drivers: Drivers?)
 }
 
 fn show_helpers(analysis: Analysis, limit: Limit?, drivers: Drivers?) -> Text {
-  var hers = helpers.classify(analysis, limit)
+  var hers = helpers.classify(analysis, limit?.overall())
   if drivers is some(given) { hers.retain(helper => not given.scopes.has(helper.function)) }
 
   rows = hers.map(helper => {

@@ -1,13 +1,12 @@
 // The chain of calls that a blocking call's longest hold-up takes to it.
 part of hold_ups
 
-// A site is usual if it's on the chain that's shown for its helper without a limit.
-data Site { step: StepId, is_usual: Bool }
+data Site { step: StepId, helper: ScopeId? }
 
 // Returns a pattern for the same sequences, which shows that the step is what runs them.
 fn Walker.run_by(edit self, step: StepId, helper: ScopeId?, pattern: PatternId) -> PatternId {
   marked = @patterns.add(:either([pattern]))
-  @sites[marked] = Site { step, is_usual: helper is some(known) and @is_usual(step, known) }
+  @sites[marked] = Site { step, helper }
   marked
 }
 
@@ -16,10 +15,12 @@ fn Walker.run_by(edit self, step: StepId, helper: ScopeId?, pattern: PatternId) 
 fn Walker.other_chains(
   self,
   measured: Longest,
+  tasks: Reached,
   all: PatternId,
   lengths: [Length?],
 ) -> Map<NodeId, List<StepId>> {
-  unusual = @sites.filter_map((marked, site) => if site.is_usual { none } else { some(marked) })
+  unusual =
+    @sites.filter_map((marked, site) => if @is_usual(site, tasks) { none } else { some(marked) })
   usual_lengths = measured.through_each(all, Set.of(unusual))
   calls = @calls.entry_list().filter(call => usual_lengths[call.value] != lengths[call.value])
   if calls.is_empty() { return Map() }
@@ -31,13 +32,15 @@ fn Walker.other_chains(
 
     // The hold-up stays inside this routine, so it doesn't matter how a task got there.
     outermost = @analysis.flow.labels[inner[0]].routine
-    (call.key, @analysis.calls_to(outermost) + inner)
+    (call.key, @analysis.calls.sites_along(tasks.route_to(outermost)) + inner)
   })
 }
 
-fn Walker.is_usual(self, step: StepId, helper: ScopeId) -> Bool {
+// A site is usual if it's on the chain that's shown for its helper without a limit.
+fn Walker.is_usual(self, site: Site, tasks: Reached) -> Bool {
+  Site { step, helper: some(helper) } = site else return false
   labels = @analysis.flow.labels
   caller = labels[step].routine
-  @analysis.in_tasks.previous(helper) == some(caller)
+  tasks.previous(helper) == some(caller)
     and labels[@analysis.calls.sites_along([caller, helper])[0]].line == labels[step].line
 }

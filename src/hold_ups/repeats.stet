@@ -30,11 +30,11 @@ fn Walker.reruns(edit self, step: StepId) -> PatternId {
 }
 
 // Returns the pattern of what may come into any hold-up, as generators are dropped.
-fn Walker.closings(edit self) -> PatternId {
+fn Walker.closings(edit self, tasks: Reached) -> PatternId {
   once = @patterns.declare()
   for node in copy @numbers.repeats.closings {
     step = @steps.get(node) else continue
-    if not @analysis.in_tasks.has(@analysis.flow.labels[step].routine) { continue }
+    if not tasks.has(@analysis.flow.labels[step].routine) { continue }
     @patterns.allow(once, @any_of(node, @analysis.facts.effects_of(node)))
   }
 

@@ -42,9 +42,7 @@ type Walker {
   rerun: Map<NodeId, PatternId> = Map(),
 }
 
-// Returns the pattern of all the hold-ups.
-fn Walker.walk(edit self) -> PatternId {
-  all = @patterns.declare()
+fn Walker.walk(edit self) {
   loops = Map.of(@analysis.flow.loops, each => (each.span.top, each))
   tries = Map.of(@analysis.flow.tries, each => (each.body.top, each))
   exits = may_exit(@analysis)
@@ -55,24 +53,34 @@ fn Walker.walk(edit self) -> PatternId {
     if label.event is :does(_) { @steps[label.node] = step }
   }
 
-  for step, label in @analysis.flow.labels {
+  for step in 0..@analysis.flow.labels.size {
     @regions.retain(region => step < region.span.end)
     var routes = @arriving.swap_remove(step) else starting(:anywhere)
     if loops.get(step) is some(each) { routes = @enter_loop(each, routes) }
     if tries.get(step) is some(each) { routes = @enter_try(each, routes) }
-    if label.event is :does(:blocks_later(_)) { @patterns.allow(all, @blocking_call(label.node)) }
 
     routes = @pass(step, routes)
     for next in @analysis.flow.steps[step].next { @follow(step, next, routes) }
     if ways_past.get(step) is some(some(past)) { @send(past, routes) }
   }
+}
+
+// Returns the pattern of all the hold-ups in these tasks, and of the blocking calls that are handed
+// over at the steps that count.
+fn Walker.all_in(edit self, tasks: Reached, counts: fn(Label) -> Bool) -> PatternId {
+  all = @patterns.declare()
+  for label in @analysis.flow.labels {
+    if label.event is :does(:blocks_later(_)) and counts(label) {
+      @patterns.allow(all, @blocking_call(label.node))
+    }
+  }
 
   for routine, routes in @partway {
-    if not @analysis.in_tasks.has(routine) { continue }
+    if not tasks.has(routine) { continue }
     for pattern in routes { @patterns.allow(all, pattern) }
   }
 
-  @patterns.both(all, @closings())
+  @patterns.both(all, @closings(tasks))
 }
 
 fn Walker.node_of(self, step: StepId) -> NodeId { @analysis.flow.labels[step].node }
