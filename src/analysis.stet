@@ -119,20 +119,25 @@ fn task_code(program: Program, facts: Facts, calls: CallGraph, labels: [Label]) 
     if scope.is_async or facts.callbacks.has(id) { starts.has(id) }
   }
 
-  called_from(starts, calls, labels)
+  called_from(starts, calls, labels, id => calls.is_called(id))
 }
 
 // The search starts from as few of them as it can, so that a chain of calls begins at the task
 // itself.
-pub fn called_from(starts: [ScopeId], calls: CallGraph, labels: [Label]) -> Reached {
+pub fn called_from(
+  starts: [ScopeId],
+  calls: CallGraph,
+  labels: [Label],
+  is_called: fn(ScopeId) -> Bool,
+) -> Reached {
   proved require calls.has_calls_of(labels)
   claim every routine: ScopeId {
     result.includes(routine) == any start in starts { call_graph.leads_to(labels, start, routine) }
   }
 
-  uncalled = starts.filter(id => not calls.is_called(id))
+  uncalled = starts.filter(id => not is_called(id))
   outermost = calls.below(uncalled)
-  roots = starts.filter(id => not calls.is_called(id) or not outermost.has(id))
+  roots = starts.filter(id => not is_called(id) or not outermost.has(id))
   reached = calls.below(roots)
   proof call_graph.below_more(calls, uncalled, outermost, reached)
   prove every id in starts { reached.includes(id) }

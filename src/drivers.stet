@@ -38,7 +38,7 @@ fn her_task_code(analysis: Analysis, in_drivers: Set<ScopeId>, usage: Usage) -> 
     }
   }
 
-  called_from(starts, analysis.calls, analysis.flow.labels)
+  called_from(starts, analysis.calls, analysis.flow.labels, id => usage.called.has(id))
 }
 
 // Leaves out the drivers' own findings.

@@ -91,3 +91,8 @@ test "what a driver fails to start is its own, unless she supplied it" {
 test "she's told if a driver drops the wait that her function returns" {
   expect shown("led.launch(lambda: asyncio.sleep(1))", "def launch(job): job()") == "L1"
 }
+
+test "a chain begins at the task that she starts, even if a demo awaits that" {
+  driver = "async def send(): input()|async def poll(): await send()|async def demo(): await poll()"
+  expect shown("asyncio.run(led.poll())", driver) == "L2 L1"
+}

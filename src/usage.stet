@@ -7,6 +7,7 @@ import ./syntax { NodeId, ScopeId }
 
 pub type Usage {
   pub readonly routines: Set<ScopeId>,
+  pub readonly called: Set<ScopeId>,     // those that her program calls or awaits
   pub readonly callbacks: Set<ScopeId>,  // those that her program hands over
   hers: Set<ScopeId>,                    // what she wrote, or passes on herself
   demos: Set<NodeId>,                    // what a driver only runs as a script
@@ -24,9 +25,11 @@ pub fn Usage.of(analysis: Analysis, in_drivers: Set<ScopeId>) -> Usage {
 
   uses = direct_uses(analysis, demos)
   routines = graph.reachable(hers.keys(), routine => uses[routine].keys())
-  var usage = Usage { routines, callbacks: Set(), hers, demos }
+  var usage = Usage { routines, called: Set(), callbacks: Set(), hers, demos }
   for label in analysis.flow.labels {
-    if analysis.facts.handovers.get(label.node) is some(callbacks) and usage.has(label) {
+    if not usage.has(label) { continue }
+    if label.event is :does(:runs(helper, _)) { _ = usage.called.add(helper) }
+    if analysis.facts.handovers.get(label.node) is some(callbacks) {
       usage.callbacks.add_all(callbacks)
     }
   }

@@ -72,3 +72,13 @@ assert check_lines("promises.py", ["async def task():", *loops], 0, LIMIT).count
 calls = [f" nap({n})" for n in range(DEPTH)]
 assert "of 99990 ms" in check_lines("numbers.py", ["def nap(us): time.sleep_us(us)", "async def task():", *calls], 1, LIMIT)
 assert "Longest hold-up" in check(os.path.dirname(asyncio.__file__), 1, LIMIT)
+
+# A driver whose functions each start or call the next, with a demo that takes a short cut to the last.
+os.mkdir("lib")
+chain = ["def f0(): time.sleep_ms(5)", *[f"def f{n}(): f{n - 1}()" for n in range(1, DEPTH)], f"async def t0(): f{DEPTH - 1}()"]
+chain += [f"async def t{n}(): asyncio.create_task(t{n - 1}())" for n in range(1, DEPTH)]
+with open("mine.py", "w") as out:
+    out.write(f"import deep\nasync def task(): await deep.t{DEPTH - 1}()")
+demo = ["async def demo():", " while True: f0()"]
+report = check_lines("lib/deep.py", chain + demo, 0, [*LIMIT, "--drivers", "lib", "mine.py"])
+assert "Longest hold-up: 5 ms" in report and report.count(", in f") == DEPTH

@@ -1,0 +1,109 @@
+#!/usr/bin/env python3
+"""Runs random programs to see which of a driver's functions they use, and blanks out the others.
+
+With --drivers, her own rows and findings have to be those of the whole program. The driver's findings,
+their chains of calls and the longest hold-up have to be those of the program with the blanks.
+"""
+import os
+import random
+import re
+import subprocess
+from concurrent.futures import ThreadPoolExecutor
+from pathlib import Path
+from types import SimpleNamespace
+
+PROGRAM_COUNT = 150
+IMPORTS = "import asyncio, machine, time"
+
+
+def use(rng, functions, may_await):
+    name, is_async = rng.choice(functions)
+    if is_async:
+        return rng.choice([f"asyncio.create_task({name}())"] + [f"await {name}()"] * 2 * may_await)
+    return rng.choice([f"{name}()", f"{name}()", f"machine.Pin(1).irq({name})"])
+
+
+def statement(rng, functions, is_async):
+    nap = f"time.sleep_ms({rng.randint(1, 60)})"
+    simple = [nap, nap, "asyncio.sleep(1)"] + ["await asyncio.sleep(0)"] * is_async
+    line = use(rng, functions, is_async) if functions and rng.random() < 0.5 else rng.choice(simple)
+    return rng.choice([""] * 12 + ["for _ in 1, 2: "] * 2 + ["while machine.busy(): "]) + line
+
+
+def define(rng, name, functions):
+    """Returns the lines of a function that may use the earlier ones, and adds it to them."""
+    is_async = rng.random() < 0.6
+    body = ["    " + statement(rng, functions, is_async) for _ in range(rng.randint(1, 3))]
+    functions.append((name, is_async))
+    return [f"{'async ' * is_async}def {name}():", f"    print('{name}')", *body]
+
+
+def functions_run(main, driver):
+    """Runs each task and callback as soon as it's handed over, and each `while` once."""
+    class Wait:
+        def __await__(self):
+            yield
+
+    ran = set()
+    modules = {
+        "asyncio": SimpleNamespace(
+            sleep=lambda _: Wait(),
+            create_task=lambda task: list(task.__await__()),
+            get_event_loop=lambda: SimpleNamespace(run_forever=lambda: None),
+        ),
+        "machine": SimpleNamespace(busy=lambda: True, Pin=lambda _: SimpleNamespace(irq=lambda handler: handler())),
+        "time": SimpleNamespace(sleep_ms=lambda _: None),
+    }
+    for name, lines in ("led", driver), ("__main__", main):
+        names = {"__name__": name, "__builtins__": {"print": ran.add, "__import__": lambda name, *_: modules[name]}}
+        exec("\n".join(lines).replace("while ", "if "), names)
+        modules[name] = SimpleNamespace(**names)
+    return ran
+
+
+def check(top, driver, *options):
+    """Returns the table's rows as words, the findings, and the line on the longest hold-up."""
+    (top / "lib/led.py").write_text("\n".join(driver))
+    result = subprocess.run([os.environ["PROGRAM"], *options, "main.py", "lib"], cwd=top, capture_output=True, text=True, timeout=60)
+    assert not result.stderr, result
+    table, *findings, summary = result.stdout.split("\n\n")
+    problems = sum(": note: " not in finding for finding in findings)
+    assert result.returncode == bool(problems) and re.search(f"^{problems or 'No'} problems? in 2 files", summary, re.M), result
+    return [" ".join(row.split()) for row in table.splitlines()], findings, summary.splitlines()[:-1]
+
+
+def starting(prefix, entries):
+    return [entry for entry in entries if entry.startswith(prefix)]
+
+
+def compare(seed):
+    """Returns how many of the driver's findings were kept, and how many were left out."""
+    rng, functions = random.Random(seed), []
+    bodies = {f"d{n}": define(rng, f"d{n}", functions) for n in range(7)}
+    on_import = rng.choice(["", "", use(rng, functions, False)])
+    demo = f"if __name__ == '__main__': {use(rng, functions, False)}"
+    driver = [IMPORTS, *[line for body in bodies.values() for line in body], on_import, demo]
+
+    functions = [(f"led.{name}", is_async) for name, is_async in functions]
+    main = [f"{IMPORTS}, led", *[line for n in range(2) for line in define(rng, f"m{n}", functions)]]
+    main += [use(rng, functions, False), "asyncio.get_event_loop().run_forever()"]
+    ran = functions_run(main + [use(rng, [hers], False) for hers in functions[-2:]], driver)
+    blanked = [IMPORTS, *[line * (name in ran) for name, body in bodies.items() for line in body], on_import]
+
+    top = Path(f"drivers{seed}")
+    (top / "lib").mkdir(parents=True)
+    (top / "main.py").write_text("\n".join(main))
+    limit = ["--limit", "60"] * (seed % 3 > 0)
+    all_rows, everything, _ = check(top, driver, *limit)
+    _, used, expected_longest = check(top, blanked, *limit)
+    kept = [finding for finding in starting("lib/", used) if ": never awaited: " not in finding]
+    expected = starting("main.py", all_rows), sorted(starting("main.py", everything) + kept), expected_longest
+    rows, findings, longest = check(top, driver, *limit, "--drivers", "lib")
+    assert (rows, sorted(findings), longest) == expected, (seed, rows, sorted(findings), longest, expected)
+    return len(kept), len(starting("lib/", everything)) - len(kept)
+
+
+with ThreadPoolExecutor(4) as pool:
+    kept, left_out = map(sum, zip(*pool.map(compare, range(PROGRAM_COUNT))))
+assert min(kept, left_out) > PROGRAM_COUNT, "the programs have too few findings"
+print(f"{kept} of the drivers' findings were kept, and {left_out} were left out")
