@@ -135,6 +135,10 @@ pub fn called_from(
     result.includes(routine) == any start in starts { call_graph.leads_to(labels, start, routine) }
   }
 
+  claim every from: ScopeId, to: ScopeId {
+    if result.includes(from) and call_graph.leads_to(labels, from, to) { result.includes(to) }
+  }
+
   uncalled = starts.filter(id => not is_called(id))
   outermost = calls.below(uncalled)
   roots = starts.filter(id => not is_called(id) or not outermost.has(id))

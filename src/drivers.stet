@@ -1,6 +1,9 @@
 // Tells the drivers' own findings from those that her program runs into. The whole program is
 // analyzed either way.
+part proofs/drivers
+
 import ./analysis { Analysis, called_from }
+import ./call_graph
 import ./findings { Finding }
 import ./search { Reached, StepId }
 import ./syntax { NodeId, ScopeId }
@@ -15,6 +18,15 @@ pub type Drivers {
 
 // Is given the scopes of the drivers' top levels. Returns none if there aren't any.
 pub fn Drivers.of(analysis: Analysis, modules: Set<ScopeId>) -> Drivers? {
+  claim (result is none) == modules.is_empty()
+  claim if result is some(drivers) {
+    every id in drivers.scopes { modules.has(analysis.program.file_of(id).module) }
+  }
+
+  claim if result is some(drivers) {
+    has_her_calls(drivers.in_her_tasks, drivers.scopes, analysis)
+  }
+
   if modules.is_empty() { return none }
   var scopes = Set<ScopeId>()
   for id in 0..analysis.program.scopes.size {
@@ -27,33 +39,67 @@ pub fn Drivers.of(analysis: Analysis, modules: Set<ScopeId>) -> Drivers? {
 }
 
 fn her_task_code(analysis: Analysis, in_drivers: Set<ScopeId>, usage: Usage) -> Reached {
+  claim has_her_calls(result, in_drivers, analysis)
+
   tasks = usage.routines.keys().filter(id => analysis.program.scopes[id].is_async)
-  var starts = (tasks + usage.callbacks.keys()).sorted()
+  starts = (tasks + usage.callbacks.keys()).sorted()
   reached = analysis.calls.below(starts)
+  proof call_graph.below_is_exact(analysis.calls, analysis.flow.labels, starts, reached)
 
   // A driver's own task may run a helper of hers.
+  var others = List<ScopeId>()
   for id in 0..analysis.program.scopes.size {
+    invariant every done in 0..id {
+      if analysis.in_tasks.includes(done) and not in_drivers.has(done) {
+        reached.includes(done) or others.has(done)
+      }
+    }
+
     if analysis.in_tasks.has(id) and not in_drivers.has(id) and not reached.has(id) {
-      starts.push(id)
+      others.push(id)
     }
   }
 
-  called_from(starts, analysis.calls, analysis.flow.labels, id => usage.called.has(id))
+  roots = starts[..] + others[..]
+  all = called_from(roots, analysis.calls, analysis.flow.labels, id => usage.called.has(id))
+  prove every id in starts { roots.has(id) }
+  prove every id in others { roots.has(id) }
+  prove every id: ScopeId {
+    if reached.includes(id) { all.includes(id) }
+  }
+
+  prove every id in others { all.includes(id) } by {
+    call_graph.leads_to_itself(analysis.flow.labels, id)
+  }
+
+  all
 }
 
 // Leaves out the drivers' own findings.
 pub fn sift(analysis: Analysis, found: [Finding], drivers: Drivers?) -> List<Finding> {
+  claim if drivers is none { result == found }
+
+  // The findings on her own lines are the same.
+  claim every finding in found {
+    is_in_driver(finding, analysis, drivers) or result.has(finding)
+  }
+
+  claim every finding in result {
+    is_in_driver(finding, analysis, drivers) or found.has(finding)
+  }
+
+  claim every finding in found {
+    if drivers is some(given) and finding.is_stall() and is_in_driver(finding, analysis, drivers) {
+      result.has(finding) == given.in_her_tasks.includes(analysis.flow.labels[finding.step].routine)
+    }
+  }
+
   given = drivers else return found
   cut_offs = given.her_cut_offs(analysis, found)
   found.filter_map(finding => given.keep(finding, analysis, cut_offs))
 }
 
-fn Drivers.keep(
-  self,
-  finding: Finding,
-  analysis: Analysis,
-  cut_offs: Map<NodeId, Finding>,
-) -> Finding? {
+fn Drivers.keep(self, finding: Finding, analysis: Analysis, cut_offs: CutOffs) -> Finding? {
   label = analysis.flow.labels[finding.step]
   if not @scopes.has(label.routine) { return finding }
 
@@ -61,19 +107,29 @@ fn Drivers.keep(
     :blocking_call(_) | :spinning_loop(_) | :finite_loop(_) => @in_her_tasks.has(label.routine)
     :blocking_callback(_) | :no_event_loop => @usage.has(label)
     :abandoned(_) => @usage.has(label) and @usage.involves_her(label.node, analysis.facts)
-    :cut_off_by_main(_) => return cut_offs.get(label.node)
+    :cut_off_by_main(_) => return cut_offs.get((label.routine, label.node))
   }
 
   if is_hers { finding } else { none }
 }
 
+// They're listed by the routine and the node that create the task.
+type CutOffs = Map<(ScopeId, NodeId), Finding>
+
 // A task has only one finding, whose calls may be from a demo though her main cuts it off too.
-fn Drivers.her_cut_offs(self, analysis: Analysis, found: [Finding]) -> Map<NodeId, Finding> {
+fn Drivers.her_cut_offs(self, analysis: Analysis, found: [Finding]) -> CutOffs {
+  claim every place, finding in result {
+    finding.kind is :cut_off_by_main(calls)
+      and unstarted.is_cut_off(finding.step, calls, analysis)
+      and analysis.flow.labels[finding.step].routine == place.0
+  }
+
   if not found.any(finding => finding.kind is :cut_off_by_main(_)) { return Map() }
 
-  var cut_offs = Map<NodeId, Finding>()
+  var cut_offs = CutOffs()
   for task in unstarted.cut_off_by_others(analysis, @scopes.difference(@usage.routines)) {
-    cut_offs[analysis.flow.labels[task.creation].node] = Finding {
+    label = analysis.flow.labels[task.creation]
+    cut_offs[(label.routine, label.node)] = Finding {
       step: task.creation,
       kind: :cut_off_by_main(task.calls),
     }
