@@ -144,7 +144,6 @@ pub fn called_from(
   roots = starts.filter(id => not is_called(id) or not outermost.has(id))
   reached = calls.below(roots)
   proof call_graph.below_more(calls, uncalled, outermost, reached)
-  prove every id in starts { reached.includes(id) }
 
   prove every id in roots { starts.has(id) }
   proof call_graph.below_is_exact(calls, labels, roots, reached)

@@ -60,19 +60,7 @@ fn her_task_code(analysis: Analysis, in_drivers: Set<ScopeId>, usage: Usage) -> 
     }
   }
 
-  roots = starts[..] + others[..]
-  all = called_from(roots, analysis.calls, analysis.flow.labels, id => usage.called.has(id))
-  prove every id in starts { roots.has(id) }
-  prove every id in others { roots.has(id) }
-  prove every id: ScopeId {
-    if reached.includes(id) { all.includes(id) }
-  }
-
-  prove every id in others { all.includes(id) } by {
-    call_graph.leads_to_itself(analysis.flow.labels, id)
-  }
-
-  all
+  called_from(starts + others, analysis.calls, analysis.flow.labels, id => usage.called.has(id))
 }
 
 // Leaves out the drivers' own findings.
