@@ -10,7 +10,7 @@ runs it.
 
 Give it the whole program, as files or folders, since it only looks into what it's given, and into the
 folders that those link to, wherever they are. It exits with 0 if there are no problems, 1 if there are,
-and 2 if a file couldn't be read or parsed, or a limit or a promise is malformed. For example/, it prints:
+and 2 if a file couldn't be read or parsed, or an option or a promise is wrong. For example/, it prints:
 
 ```text
 example/main.py:8   log            never pauses
@@ -51,6 +51,29 @@ example/pump.py:11: blocking: time.sleep holds up every task until it returns
 | `never awaited` | Nothing awaits a wait such as `asyncio.sleep(1)` or a stream's `drain()`. | Add `await`. |
 | `never started` | An async function is called and dropped or is given as a callback or to a thread, or the event loop never gets to run a task, as when `main` or its helper creates one and no wait can follow, or it's created after the loop's last run. | Await it or make it a task, and keep `main` waiting. |
 | `note` | A `for` loop doesn't pause but will end, or a coroutine goes to code that wasn't given. With `--limit`, a blocking call is short enough, or a loop has your promise. | Often none. Notes don't change the exit code. |
+
+## Leaving out the drivers
+    out/stallcheck --drivers lib main.py lib
+
+A driver is any checked file in that folder, at any depth, however the paths are spelled. You may give the
+option several times. It adds no files, and exits with 2 if a folder isn't one, or holds no checked file.
+
+The drivers are still read, and still count among the files. But their helpers have no rows, and their own
+findings are left out, even the notes. Those don't count toward the problems, the exit code or the longest
+hold-up. The findings on your own lines and the verdicts on your own helpers don't change.
+
+**A driver that freezes your program is still reported.** These aren't the driver's own, though they're on
+its lines:
+- A blocking call or a loop that your tasks or handlers run into. That includes a driver's task or handler
+  that you start, or that it starts when you call or import it. What it has under
+  `if __name__ == "__main__":` doesn't count.
+- A task that your main cuts off, or for which you never run the event loop.
+- A function that you give to a driver, and that it fails to start.
+
+With `--limit`, such a call is timed by your own tasks' hold-ups. A demo still counts in your helpers'
+verdicts, in the hold-ups that it takes through your lines, and in the largest number that a name is given.
+If the check [can't see](#what-it-cant-see) that you use a driver's async function, as behind `getattr`,
+`__await__` or a decorator that wasn't given, its findings are left out. NOTES.md has the exact rules.
 
 ## How long the pump can be held up
     out/stallcheck --limit 50 example
@@ -175,7 +198,7 @@ The code is turned into a graph of steps (src/facts.stet and src/flow.stet), whi
 **The proofs begin at that graph,** and hold whatever the Python was. A call, a wait or a loop that never
 got into the graph is outside them. They say nothing of a run that crashes or never ends.
 
-These are **proved**:
+These are **proved**. With `--drivers`, "reported" means before the drivers' own findings are left out.
 - Awaiting a helper counts as a pause exactly when no way from that helper's own start to its own end
   is free of pauses. Helpers can't vouch for each other in a circle.
 - A task's code is exactly the async functions, the callbacks, and all that they call at any depth.
@@ -189,7 +212,7 @@ These are **proved**:
 - A helper "blocks everything" if its calls lead to a blocking call or to such a problem loop, and the
   cause that's named is one that they do lead to. Otherwise it "never pauses" if it isn't async or leads
   to no wait, "sometimes pauses" if it has a way through with no guaranteed pause, and "always pauses"
-  if it has none. Calls and loops that became notes don't count.
+  if it has none. Calls and loops that are notes without `--drivers` don't count.
 - Where the check can tell which function is main, a task is reported as cut off exactly when a chain of
   calls from main creates it, and no route leads on from there to a wait. The same goes for the file that
   ends the program, and a run of the event loop. The report's chain is such a one. That it's the shortest
@@ -198,8 +221,12 @@ These are **proved**:
 - If the program has no call that runs the event loop, every task that's created at startup is reported.
 - Every coroutine or wait that was found to be dropped is reported. Finding them is only tested.
 - There's no report if reading or parsing a file failed. Unless the exit code is 2, what's printed has
-  an entry for each finding, and the code is 1 exactly when one of them is a problem. That a readable
-  program does get a report is only tested.
+  an entry for each finding that isn't left out, and the code is 1 exactly when one of those is a problem.
+  That a readable program does get a report is only tested.
+- No finding is left out if there are no drivers. `--drivers` neither drops nor adds a finding on your own
+  lines, and keeps each blocking call and loop that a task's code in your files leads to by calls. **Which
+  files are drivers, and which of their other findings stay, is only tested.** So is that your rows, and the
+  words and lengths in your findings, stay the same.
 - A limit or a promise never hides a finding. A problem becomes a note just if it's a blocking call whose
   hold-up was found to be within the limit, or a loop that was found to have a promise. **That no hold-up is
   understated is only tested,** apart from the check below. So is that nothing changes without `--limit`.
@@ -214,7 +241,7 @@ graph, which includes working out what each name, field and call refers to, what
 of the event loop is given, which coroutines are dropped or awaited again, and which lines may raise; the
 list of library calls, and of the sockets and streams that they hand over; the chain of calls from a task
 to a blocking call or a loop; the known numbers and the promises; that the patterns have every hold-up, and
-which is the longest through each call; and the report's words, including how a circuit is shown. Twelve
+which is the longest through each call; and the report's words, including how a circuit is shown. Thirteen
 scripts compare the reports with what Python really does:
 - test/against_python.py runs a hundred random programs of async helpers. It checks that no pause-free
   circuit or blocking call that Python ran went unreported, and that Python can take the reported
@@ -244,6 +271,8 @@ scripts compare the reports with what Python really does:
 - test/held_up.py times 600 random programs with counted and promised loops, handlers, cancels and
   generators. It checks that no hold-up is understated. Those with no `try`, `with` or generator, and few
   enough choices to try them all, must have exact lengths and chains of calls.
+- test/drivers.py runs 150 random programs to see which of a driver's functions they use. It checks that
+  `--drivers` changes nothing of yours, and shows the stalls that the driver has without its other functions.
 
 test/only_reads.py checks on a real disk that your code isn't run, and that a file that can't be read
 doesn't pass. test/large.py tries very long and very deep programs.
