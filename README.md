@@ -194,13 +194,14 @@ A program of 13,000 lines takes under a second. One of 132,000 tangled lines tak
 about 1.4 gigabytes. With `--limit`, a large one takes about twice the time and the memory.
 
 ## How sure it is
-The code is turned into a graph of steps (src/facts.stet and src/flow.stet), which is then searched.
-**The proofs begin at that graph,** and hold whatever the Python was. A call, a wait or a loop that never
-got into the graph is outside them. They say nothing of a run that crashes or never ends.
+Your code is turned into a graph of steps (src/facts.stet and src/flow.stet), which is then searched.
+**The proofs begin at that graph.** Working out what each name and call refers to is only tested, so a call,
+a wait or a loop that the check didn't find is outside them. REVIEWS.md has some that it misses. The proofs
+also say nothing if the check itself crashes or never ends.
 
 These are **proved**. With `--drivers`, "reported" means before the drivers' own findings are left out.
-- Awaiting a helper counts as a pause exactly when no way from that helper's own start to its own end
-  is free of pauses. Helpers can't vouch for each other in a circle.
+- Awaiting a helper counts as a pause exactly when the helper can't finish without one. **So one that can
+  never finish counts as a pause,** as when two helpers await each other forever.
 - A task's code is exactly the async functions, the callbacks, and all that they call at any depth.
 - Every blocking call in a task's code is reported, and so is every one that was found to be a callback
   itself. No other blocking call is, and no loop outside a task's code.
@@ -211,30 +212,34 @@ These are **proved**. With `--drivers`, "reported" means before the drivers' own
   guaranteed pause.
 - A helper "blocks everything" if its calls lead to a blocking call or to such a problem loop, and the
   cause that's named is one that they do lead to. Otherwise it "never pauses" if it isn't async or leads
-  to no wait, "sometimes pauses" if it has a way through with no guaranteed pause, and "always pauses"
-  if it has none. Calls and loops that are notes without `--drivers` don't count.
-- Where the check can tell which function is main, a task is reported as cut off exactly when a chain of
-  calls from main creates it, and no route leads on from there to a wait. The same goes for the file that
-  ends the program, and a run of the event loop. The report's chain is such a one. That it's the shortest
-  is only tested. So are which file ends the program, and which routes count after a generator's part
-  has run.
-- If the program has no call that runs the event loop, every task that's created at startup is reported.
+  to no wait, "sometimes pauses" if it can return or yield with no guaranteed pause, and "always pauses"
+  if it can't, though it may still raise first. Calls and loops that are notes without `--drivers` don't count.
+- Where the check can tell which function is main, a task is reported as cut off exactly when main or its
+  helpers create it and no wait can follow. Any wait will do, even one that may not pause. The same goes
+  for a task that the program's last file creates when no run of the event loop can follow. The chain of
+  calls that's shown does create it. That it's the shortest is only tested. So are which file is the last,
+  and what can follow a task that a generator creates.
+- If no checked file has a call that runs the event loop, every task that's created at startup is reported.
+  **A run in a driver's demo counts, even with `--drivers`.** It can also keep the check from telling which
+  function is main.
 - Every coroutine or wait that was found to be dropped is reported. Finding them is only tested.
 - There's no report if reading or parsing a file failed. Unless the exit code is 2, what's printed has
   an entry for each finding that isn't left out, and the code is 1 exactly when one of those is a problem.
   That a readable program does get a report is only tested.
 - No finding is left out if there are no drivers. `--drivers` neither drops nor adds a finding on your own
-  lines, and keeps each blocking call and loop that a task's code in your files leads to by calls. **Which
-  files are drivers, and which of their other findings stay, is only tested.** So is that your rows, and the
-  words and lengths in your findings, stay the same.
+  lines. It keeps each blocking call and loop that your own tasks and handlers reach by calling or awaiting
+  a driver. **Which files are drivers, and which of their other findings stay, is only tested.** That
+  includes a driver's task or handler that you start, as with `create_task(sensor.poll())`. It's also only
+  tested that your rows, and the words and lengths in your findings, stay the same.
 - A limit or a promise never hides a finding. A problem becomes a note just if it's a blocking call whose
   hold-up was found to be within the limit, or a loop that was found to have a promise. **That no hold-up is
   understated is only tested,** apart from the check below. So is that nothing changes without `--limit`.
 
 These are **checked at run time**: the types of what the parser returns, that the parser stays in its
 sandbox, and that no link in the graph leads from one function into another. With `--limit`, the hold-ups
-are written as patterns of blocking calls (src/patterns.stet), and each pattern's length is checked against
-those of its parts. It's proved that no sequence that a pattern allows is then longer than that length.
+that were found are written as patterns of blocking calls (src/patterns.stet), and the sums of their times are
+checked on every run. It's proved that if that check passes, none of those hold-ups is longer than the longest
+that was worked out. The length that's shown for each call isn't covered.
 
 These are **only tested**: finding the files in a folder and behind its links; turning Python into the
 graph, which includes working out what each name, field and call refers to, what's a callback, what a run
