@@ -125,3 +125,154 @@ README.md, NOTES.md or a claim allows each of these. I tried them, and each coul
   overwritten before its `await`, `queue.Queue().get()`, and a blocking call in a UART's handler, in a file that
   a task first imports, in a generator expression from startup, or behind `getattr`, `__getitem__`, a
   `defaultdict`, a `SimpleNamespace` or a task's `result()`.
+
+## 2027-01-08, a second review, at 3a3670b
+I looked where the first didn't, and repeat none of its bugs. I ran about 100 small programs through both the check
+and Python 3.11: loops with cancels and timeouts, coroutines that a builtin or a special method makes, decorators,
+callbacks, settings that are loaded at startup, and imports with several candidates. I also checked 695 files of
+CPython's library and tests with sleeps put in, 4,000 random programs, and a few very wide or deep ones. Nothing
+panicked or was slow. In the random programs, `--drivers` changed no verdict and no finding's first line in her files.
+
+### Bugs, worst first
+Unless it says otherwise, the command is `stallcheck .`, each file begins with `import asyncio, time`, and main.py
+ends with `asyncio.run(main())`. **In every case, the check says `No problems` and exits with 0.**
+
+**1. A loop that freezes every task passes, if an exception takes one of two routes.** Python goes around each of
+these forever with no pause, so rule 3 wants a `loop`. In the first, a cancel gets past an `except Exception`:
+
+```python
+async def finish(job):
+    try: await job
+    except Exception: print("failed")
+    await asyncio.sleep(1)
+async def main():
+    job = asyncio.create_task(asyncio.sleep(9))
+    job.cancel()
+    while True:
+        try: await finish(job)
+        except asyncio.CancelledError: print("canceled")
+```
+
+The check says that `main` "always pauses". It finds the loop if `Exception` is changed to `OSError`. A `sys.exit()`
+that gets past `except Exception` to a bare `except` is missed too. In the second, her own line raises a timeout:
+
+```python
+def read(): raise TimeoutError("no sensor")
+async def main():
+    while True:
+        try:
+            read()
+            await asyncio.sleep(1)
+        except asyncio.TimeoutError: print("again")
+```
+
+Those are one class since Python 3.11, so "the program raises one itself", in NOTES.md's words. Raising her own
+subclass of `asyncio.TimeoutError` is missed too. With a 40 ms sleep in `read` and another in the handler, and no
+loop, `--limit 50` says `Longest hold-up: 40 ms.` where Python takes 80, against rule 12.
+
+**2. Her own decorator is ignored if it ends with `functools.update_wrapper`,** or with `functools.wraps(f)(wrapper)`.
+
+```python
+import functools
+enabled = False
+def when_on(f):
+    async def wrapper():
+        if enabled: await f()
+    return functools.update_wrapper(wrapper, f)
+@when_on
+async def water(): await asyncio.sleep(1)
+async def main():
+    while True: await water()
+```
+
+Python freezes, so rules 1 and 3 want a `loop`, as there is with `@functools.wraps(f)`. README.md says that the check
+loses track of what goes into an unlisted call, but a wait that it can't see into is no guaranteed pause. Here it says
+that `main` "always pauses". A `time.sleep(2)` in a plain wrapper of this form is missed too.
+
+**3. An import can miss the file that was given for it, with no word on that.** In both rows, main.py has
+`async def main(): pump.pulse()`, and the real pump.py has `def pulse(): time.sleep(2)`. Python sleeps in `main`, so
+rule 4 wants that reported. Nothing is listed as not checked.
+
+| The files | It passes with | It's found with |
+|-|-|-|
+| main.py has `import sys`, `sys.path.append("drivers")` and `import pump`. There are drivers/pump.py and an older backup/pump.py with `def pulse(): pass`. | `stallcheck .` | the same, once backup/ is renamed old/ |
+| main.py has `from garden import pump`. garden/ has `__init__.py` and pump.py. | `stallcheck $PWD/garden/pump.py .` | `stallcheck . $PWD/garden/pump.py` |
+
+**4. `enumerate`'s index is taken never to be 0, which hides a loop.**
+
+```python
+async def blink(times):
+    while True:
+        for _ in range(times): await asyncio.sleep(0.1)
+async def main():
+    for i, pin in enumerate((14, 15)):
+        asyncio.create_task(blink(i))
+        await asyncio.sleep(1)
+```
+
+`blink(0)` freezes every task, so rule 3 wants a `loop`, as there is with `for i in range(2)`. The check says that
+`blink` "always pauses". It also takes `range(*HOURS)` to have an item, with `HOURS = (22, 6)`.
+
+**5. A coroutine that's never awaited is missed, if `filter` or `map` makes it, or `any` or `all` tests it.** With
+`async def is_dry(z): return False`, each of these is the whole of `main`. Python warns that `is_dry` was never awaited,
+so rule 5 wants `never started`. The first two water a bed that isn't dry.
+- `if any(is_dry(z) for z in (1, 2)): print("water")`
+- `if list(filter(is_dry, (1, 2))): print("water")`
+- `list(map(is_dry, (1, 2)))`
+
+**6. An async method that Python calls and never awaits counts as a pause.**
+
+```python
+class Valve:
+    def __enter__(self): print("open")
+    async def __exit__(self, *e): await asyncio.sleep(1)
+async def main():
+    while True:
+        with Valve(): print("watering")
+```
+
+Python freezes, and never runs `__exit__`. Rules 3 and 5 want a `loop` and a `never started`. The check says that
+`main` "always pauses". A property's async setter is missed in the same way, and so is an async `__next__`.
+
+**7. A hold-up is understated in five more ways,** against rule 12. The command is `stallcheck --limit 50 .`.
+README.md says that what `setattr` or `globals` may replace is unknown, so the first three should have no known end.
+
+| The program | Python | The check |
+|-|-|-|
+| config.py has `DOSE = 0.005`, and a `load(saved)` that does `setattr(sys.modules[__name__], k, v)` for each item. main.py calls `config.load({"DOSE": 2})`, and `main` has `time.sleep(config.DOSE)`. | 2000 ms | 5 ms |
+| defaults.py has `DOSE = 0.005`. main.py has `from defaults import *` and `globals().update({"DOSE": 2})`, and `main` has `time.sleep(DOSE)`. | 2000 ms | 5 ms |
+| `class Defaults: dose = 0.005`, `class Config(Defaults): pass` and `setattr(Config, "dose", 2)`. `main` has `time.sleep(Config.dose)`. | 2000 ms | 5 ms |
+| `S.level` is a property that sleeps for 30 ms and returns 3. `main` has `match S():`, with `case S(level=1)`, and the same for 2 and 3. | 90 ms | 30 ms |
+| A `try` in `main` raises `ExceptionGroup("x", [OSError(), ValueError()])`. An `except*` for each sleeps for 40 ms. | 80 ms | 40 ms |
+
+**8. Some callbacks aren't checked.** With `def done(_): time.sleep(2)` and the running `loop`, rules 4 and 9 want
+the sleep reported in each of these.
+- `job.add_done_callback(done)` and `await job`, where `job` is `loop.run_in_executor(None, print)` or
+  `asyncio.gather(asyncio.sleep(0))`. A future from `create_future` is the same. It's found for a task.
+- `loop.call_soon(Pump)`, where it's `Pump.__init__` that sleeps.
+- `Pin.board.X1.irq(done)`, with `Pin` from `machine`. It's found for `Pin(1)`. I had no board to run this on.
+
+**9. A blocking call is missed behind four more forms that README.md doesn't list as unseen.** Each follows
+`def pulse(): time.sleep(2)`. Python sleeps in `main`, so rule 4 wants that reported.
+
+| At the top level | In `main` |
+|-|-|
+| `jobs = {}` and `jobs.update([("basil", pulse)])` | `jobs["basil"]()` |
+| `jobs = []` and `jobs[:] = [pulse]` | `jobs[0]()` |
+| `class Pump:` with `def __new__(cls): return Real()`, and `class Real:` with `def run(self): pulse()` | `Pump().run()` |
+| `def pick(): yield 1; return pulse` and `def steps(): (yield from pick())()` | `list(steps())` |
+
+### Known gaps, for the owner to decide
+README.md or NOTES.md allows each of these, or leaves it to the list in src/library.stet. Each could hurt.
+- **A file that she forgot to give isn't always named as not checked.** `stallcheck main.py` says nothing of her own
+  wifi.py, since a library has that name. Nor does `stallcheck main.py garden/led.py` of
+  `from garden import led, pump`. A sleep in either passes.
+- **A stand-in machine.py, for trying the program on a desktop, turns off the check of a pin's handler.**
+- **These dropped waits pass:** a server's `serve_forever()` and `wait_closed()`, a stream's `awrite` and `aclose`,
+  `Condition.wait_for` and `Barrier.wait`. So does `await queue.put(read())`, where nothing awaits the `read()`.
+- **These tasks never start, and pass:** `(asyncio.create_task(water(z)) for z in zones)` that nothing iterates, a
+  second `asyncio.run` after one that never returns, and a task that's created on another loop than the one that runs.
+- **These raise a `TypeError` in place of waiting, and pass:** `await event.wait` with no call,
+  `await asyncio.gather([water(1), water(2)])` with no `*`, and `await` of a plain function's `None`.
+- **`sys.stdin.buffer.read` and a socket's `send` and `write` don't count as blocking,** though NOTES.md says that
+  "a socket's calls" do.
