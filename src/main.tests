@@ -1769,3 +1769,54 @@ test "the longest hold-up is never shorter than one that's shown on her own line
     expect output.ends_with("Longest hold-up: 25 ms.\nNo problems in 2 files.\n")
   })
 }
+
+test "an old copy doesn't hide the file that an import really finds" with scenarios {
+  with_tool(() => {
+    write_file(
+      "main.py",
+      """
+        import asyncio, sys
+        sys.path.append("drivers")
+        import pump
+
+        async def main():
+            pump.pulse()
+
+        asyncio.run(main())
+        """,
+    )
+
+    write_file(
+      "drivers/pump.py",
+      """
+        import time
+
+        def pulse():
+            time.sleep(2)
+        """,
+    )
+
+    write_file(
+      "backup/pump.py",
+      """
+        def pulse():
+            pass
+        """,
+    )
+
+    result = run_command("main.py backup drivers")
+    expect result.exit_code == 1
+    expect result.stdout == """
+      main.py:5          main   blocks everything: time.sleep at drivers/pump.py:4
+      backup/pump.py:1   pulse  never pauses
+      drivers/pump.py:3  pulse  blocks everything: time.sleep at drivers/pump.py:4
+
+      drivers/pump.py:4: blocking: time.sleep holds up every task until it returns
+          main.py:6, in main: pump.pulse()
+          drivers/pump.py:4, in pulse: time.sleep(2)
+
+      1 problem in 3 files.
+
+      """
+  })
+}
