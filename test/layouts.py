@@ -1,6 +1,6 @@
 #!/usr/bin/env python3
 """Tries a module with a blocking call under each name, in each place and by each kind of import, with and
-without a bare folder of the same name.
+without a bare folder of the same name, or a harmless old copy that Python doesn't find.
 
 Wherever Python can import the module, the call has to be reported.
 """
@@ -27,10 +27,14 @@ PLACES = [
     ("drivers/NAME/link.py", "drivers"),
 ]
 DECOYS = ["", "NAME/calibration.py", "lib/NAME/calibration.py", "archive/NAME/calibration.py"]
+DECOYS += ["backup/NAME.py", "old/NAME.py", "backup/NAME/link.py", "backup/NAME/link.py backup/NAME/__init__.py"]
+MODULE = "def connect(): BODY\nclass Link:\n def open(self): connect()"
 IMPORTS = [
     "import NAME; connect = NAME.connect",
     "from NAME import connect",
     "from NAME import *",
+    "import NAME\nclass Mine(NAME.Link): pass\nconnect = Mine().open",
+    "from NAME import Link\nclass Link(Link):\n def open(self): super().open()\nconnect = Link().open",
     "import NAME.link; connect = NAME.link.connect",
     "import NAME.link as link; connect = link.connect",
     "from NAME import link; connect = link.connect",
@@ -41,9 +45,9 @@ IMPORTS = [
 def judge(number, case):
     """Returns whether the call is reported, or None if Python can't import it."""
     name, (files, path), decoy, line = case
-    folder, files = Path(str(number)), f"{files} {decoy}".replace("NAME", name).split()
-    sources = dict.fromkeys(files, "") | {
-        files[0]: "def connect(): input()",
+    folder, files, decoys = Path(str(number)), files.replace("NAME", name).split(), decoy.replace("NAME", name).split()
+    sources = dict.fromkeys(files, "") | dict.fromkeys(decoys, MODULE.replace("BODY", "pass")) | {
+        files[0]: MODULE.replace("BODY", "input()"),
         "main.py": f"import sys; sys.path.append({path!r})\n{line.replace('NAME', name)}\nconnect\nasync def task(): connect()",
     }
     for file, source in sources.items():
