@@ -72,7 +72,7 @@
 - A blocking call or a loop is reported once, with one chain of calls, however many tasks reach it. A
   call that's wrong in several ways is reported for each.
 - An import is looked for beside its file, then in the folders above, each with its lib/, and then
-  among all the given files. A file of her own never replaces `asyncio` or `time`. It replaces another
+  among all the given files, where it stands for each that fits. A file of her own never replaces `asyncio` or `time`. It replaces another
   library only if it's found nearby and isn't inside a package. Otherwise it supplies the names that the
   catalog lacks. So my own lib/dht.py is read, and it's its `dht_readinto` that blocks.
 - A folder with no `__init__.py` doesn't end that search. The import stands for both the folder and the

@@ -52,6 +52,10 @@ example/pump.py:11: blocking: time.sleep holds up every task until it returns
 | `never started` | An async function is called and dropped or is given as a callback or to a thread, or the event loop never gets to run a task, as when `main` or its helper creates one and no wait can follow, or it's created after the loop's last run. | Await it or make it a task, and keep `main` waiting. |
 | `note` | A `for` loop doesn't pause but will end, or a coroutine goes to code that wasn't given. With `--limit`, a blocking call is short enough, or a loop has your promise. | Often none. Notes don't change the exit code. |
 
+An import is looked for beside its file and in the folders above, each with its lib/. **If it isn't found
+there and several given files fit, it stands for all of them,** since the check doesn't read `sys.path`. So
+an old copy can't hide the real file, but its own faults are reported unless you leave it out.
+
 ## Leaving out the drivers
     out/stallcheck --drivers lib main.py lib
 
@@ -257,8 +261,8 @@ scripts compare the reports with what Python really does:
   and that neither a loop that begins with a pause nor code that no task calls is blamed.
 - test/handed.py passes 1,800 objects through arguments, collections, queues, tasks and callbacks. It
   checks that the blocking calls that are reported are just those that ran.
-- test/layouts.py imports a module under several names, from several places, and beside a bare folder of
-  the same name. It checks that its blocking call is reported wherever Python could import it.
+- test/layouts.py imports a module under several names, from several places, and beside a bare folder or
+  an old copy of the same name. It checks that its blocking call is reported wherever Python could import it.
 - test/links.py imports a driver through each kind of link to a folder. It checks that its blocking call
   is reported once, whichever folders are given, and that a broken file beside it never passes.
 - test/records.py runs 1,000 random dataclasses, named tuples and partials. It checks that each object is

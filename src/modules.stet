@@ -93,7 +93,7 @@ pub fn Modules.above(self, importer: ScopeId, dots: Size) -> ModuleId? {
 pub fn Modules.find(self, importer: ScopeId, name: Str) -> List<ModuleId> {
   if is_always_library(name) { return [] }
   nearby = @nearby(importer, name)
-  if library.find_module(name) is none { return @first_of(nearby, name) }
+  if library.find_module(name) is none { return @candidates(nearby, name) }
 
   // Neither a package's own file nor a bare folder hides a library.
   copies = nearby.filter(found => {
@@ -107,24 +107,26 @@ pub fn Modules.find(self, importer: ScopeId, name: Str) -> List<ModuleId> {
 pub fn Modules.namesakes(self, importer: ScopeId, known: library.Name) -> List<ModuleId> {
   name = known.text()
   if is_always_library(name) or name.contains(".") { return [] }
-  @first_of(@nearby(importer, name).filter(found => @scope(found) != importer), name)
+  @candidates(@nearby(importer, name).filter(found => @scope(found) != importer), name)
 }
 
 // A board stops at a bare folder, but CPython looks on for a file, and joins the folders if there's
 // none. So this returns the first file and the bare folders before it, except for a folder whose
-// modules a nearer one hides.
-fn Modules.first_of(self, nearby: [ModuleId], name: Str) -> List<ModuleId> {
-  has_file = nearby.any(module => not @is_bare(module))
+// modules a nearer one hides. If no file is nearby, any that fits may be on her path.
+fn Modules.candidates(self, nearby: [ModuleId], name: Str) -> List<ModuleId> {
   var found = List<ModuleId>(), inside = Set<Text>()
-  for module in nearby + (if has_file { [] } else { @anywhere(name) }) {
+  for module in nearby {
     if not @is_bare(module) { return found + [module] }
-    children = @all[module].children.keys()
-    if children.any(child => inside.has(child)) { continue }
+    if @is_hidden(module, inside) { continue }
     found.push(module)
-    inside.extend(children)
+    inside.extend(@all[module].children.keys())
   }
 
-  found
+  found + @anywhere(name).filter(module => not @is_hidden(module, inside))
+}
+
+fn Modules.is_hidden(self, module: ModuleId, nearer: Set<Text>) -> Bool {
+  @is_bare(module) and @all[module].children.any((child, _) => nearer.has(child))
 }
 
 // A board may keep a copy of asyncio in lib/, but the catalog knows better what it does.

@@ -4,28 +4,37 @@ part of facts
 fn Solver.define_class(edit self, class: ScopeId) {
   @give([:class(class)])
   for base in @bases(class) {
-    if base is :class(parent) { @store(:subclasses(parent), [:class(class)]) }
+    if base.value is :class(parent) { @store(:subclasses(parent), [:class(class)]) }
   }
 
   if @program.scopes[class].is_named_tuple { @define_named_tuple(class) }
   @assume_fields(class)
 }
 
+// A base isn't sure if its name stands for several classes.
+data Base { value: Value, is_sure: Bool }
+
 // A base that has no values yet appears as `nothing`.
-fn Solver.bases(edit self, class: ScopeId) -> List<Value> {
-  var bases = List<Value>()
+fn Solver.bases(edit self, class: ScopeId) -> List<Base> {
+  var bases = List<Base>()
   for node in @program.scopes[class].bases {
-    values = @values(node)
-    bases.append(if values.is_empty() { [:nothing] } else { values })
+    var values = @values(node).filter(value => value != :class(class))
+    if @facts.values(node).is_empty() { values.push(:nothing) }
+    bases.append(values.map(value => Base { value, is_sure: values.size == 1 }))
   }
 
   bases
 }
 
+fn Solver.look_up(edit self, class: ScopeId, name: Str) -> List<Value> {
+  @look_among([Base { value: :class(class), is_sure: true }], name)
+}
+
 // Looks a name up in these classes and then in their bases, depth first, as MicroPython does.
-fn Solver.look_up(edit self, classes: [Value], name: Str) -> List<Value> {
-  var found = List<Value>(), pending = classes.reversed(), seen = Set<Value>()
-  while pending.pop() is some(next) {
+fn Solver.look_among(edit self, bases: [Base], name: Str) -> List<Value> {
+  classes = bases.map(base => base.value)
+  var found = List<Value>(), pending = bases.reversed(), seen = Set<Value>()
+  while pending.pop() is some(Base { value: next, is_sure }) {
     if not seen.add(next) { continue }
     match next {
       :class(class) => {
@@ -33,15 +42,18 @@ fn Solver.look_up(edit self, classes: [Value], name: Str) -> List<Value> {
         if @binds(class, name) {
           // CPython asks a base's other subclasses before the base.
           if not pending.is_empty() { found.append(@first_binding(@cpython_order(classes), name)) }
-          break
+          if is_sure { break }
+          continue
         }
 
         found.append(@unnamed_fields(class, name))
-        pending.append(@bases(class).reversed())
+        for base in reverse @bases(class) {
+          pending.push(Base { value: base.value, is_sure: is_sure and base.is_sure })
+        }
       }
 
       // What comes later may be hidden by this base, once it's known.
-      :nothing => break
+      :nothing => if is_sure { break }
       :library(base) if base.result()?.member(name) is some(known) => found.push(:library(known))
       :library(base) if base.role() is some(:harmless) => {}
       else => if not @field_names.has(name) and not @is_record_field(classes, name) {
@@ -70,7 +82,7 @@ fn Solver.cpython_order(edit self, classes: [Value]) -> List<ScopeId> {
       order.push(class)
     } else if seen.add(class) {
       pending.push((next, true))
-      pending.append(@bases(class).map(base => (base, false)))
+      pending.append(@bases(class).map(base => (base.value, false)))
     }
   }
 
@@ -123,7 +135,7 @@ fn Solver.has_positional(self, function: ScopeId, position: Size) -> Bool {
 }
 
 fn Solver.class_member(edit self, class: ScopeId, name: Str, receiver: Value) -> List<Value> {
-  members = @look_up([:class(class)], name)
+  members = @look_up(class, name)
   if not @is_record_field([:class(class)], name) { return @bind(members, receiver) }
 
   // A record copies a field's default to the object, so a function there is no method.
@@ -136,7 +148,7 @@ fn Solver.class_member(edit self, class: ScopeId, name: Str, receiver: Value) ->
 // Returns `super().name`, for the `super()` in `method`.
 fn Solver.inherited_member(edit self, method: ScopeId, name: Str) -> List<Value> {
   class = @class_of(method) else return [:unknown]
-  members = @look_up(@bases(class), name)
+  members = @look_among(@bases(class), name)
   receivers = @watch(:variable(method, @program.scopes[method].parameters[0].name))
   var values = List<Value>()
   for receiver in receivers {
@@ -165,7 +177,7 @@ fn Solver.class_of(self, function: ScopeId) -> ScopeId? {
 fn Solver.set_field(edit self, class: ScopeId, name: Str, values: [Value]) {
   @store(:field(class, name), values)
   @store(:awaitable_fields(class), values.filter(value => site_of(value) is not none))
-  for member in @look_up([:class(class)], name) {
+  for member in @look_up(class, name) {
     if member is :function(setter) and @program.scopes[setter].kind is :setter {
       _ = @method(setter, :instance(class))
       if @has_positional(setter, 1) { @pass(setter, 1, values) }
@@ -179,7 +191,7 @@ fn Solver.makers(edit self, class: ScopeId) -> List<Callee> {
   var makers = List<Callee>()
   for name in ["__new__", "__init__", "__post_init__"] {
     receiver = if name == "__new__" { Value.class(class) } else { :instance(class) }
-    for member in @look_up([:class(class)], name) {
+    for member in @look_up(class, name) {
       :function(function) = member else continue
       _ = @method(function, receiver)
       makers.push(Callee { function, first: 1 })

@@ -156,7 +156,7 @@ fn Solver.members(edit self, record: ScopeId) -> List<Member>? {
 fn Solver.initializers(edit self, class: ScopeId) -> List<ScopeId> {
   var records = List<ScopeId>()
   for name in ["__new__", "__init__"] {
-    for value in @look_up([:class(class)], name) {
+    for value in @look_up(class, name) {
       if value is :initializer(record, _)
           and @program.scopes[record].is_named_tuple == (name == "__new__") {
         records.push(record)
