@@ -1820,3 +1820,13 @@ test "an old copy doesn't hide the file that an import really finds" with scenar
       """
   })
 }
+
+test "a package's file is found, though it was first given by another path" with scenarios {
+  with_tool(() => {
+    write_file("main.py", "from garden import pump\nasync def main(): pump.pulse()")
+    write_file("garden/__init__.py", "")
+    write_file("garden/pump.py", "def pulse(): input()")
+    result = run_command(each(". garden/../garden/pump.py", "garden/../garden/pump.py ."))
+    expect result.exit_code == 1 and result.stdout.contains("garden/pump.py:1: blocking: input")
+  })
+}
