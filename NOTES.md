@@ -24,6 +24,7 @@
 13. A limit or a promise never hides a finding. At most, it turns a blocking call or a loop into a note.
 14. Without `--limit`, my comments change no answer.
 15. `--drivers` changes no finding on a line of my own files, and no verdict on a helper of mine.
+16. The order of the PATHs never changes which problems are found, or the exit code.
 
 ## Other rules
 - A `for` over a list or a range that can go around without pausing is only a note, since it ends.
@@ -77,6 +78,8 @@
   catalog lacks. So my own lib/dht.py is read, and it's its `dht_readinto` that blocks.
 - A folder with no `__init__.py` doesn't end that search. The import stands for both the folder and the
   module that's found after it.
+- A package comes before a file of the same name. A file's folder is the same however its path is spelled.
+  One that links put in several folders is in all of them, and its imports are looked for from each.
 - In a folder, names that begin with a dot are skipped. If any file can't be read, or a folder has no
   Python files, there's no report at all.
 - A link to a folder is followed wherever it leads. Its files are read once, and go by their own names if
@@ -100,8 +103,8 @@
   everything".
 
 ## Other rules, with `--drivers`
-- A file is in FOLDER if it's really there, or if the name that it goes by leads through FOLDER to a link.
-  So a link from FOLDER to files that I gave by their own names doesn't make drivers of them.
+- A file is in FOLDER if it's really there, or if every name that it's found by leads through FOLDER to a
+  link. So a link from FOLDER to files that I gave by their own names doesn't make drivers of them.
 - My program is my own files, and all that they call, make a coroutine of, pass as an argument or import,
   at any depth. What a driver has under `if __name__ == "__main__":` isn't part of it.
 - My tasks are the async functions of my program, the callbacks that it hands over, any task's code in my

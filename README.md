@@ -250,7 +250,7 @@ graph, which includes working out what each name, field and call refers to, what
 of the event loop is given, which coroutines are dropped or awaited again, and which lines may raise; the
 list of library calls, and of the sockets and streams that they hand over; the chain of calls from a task
 to a blocking call or a loop; the known numbers and the promises; that the patterns have every hold-up, and
-which is the longest through each call; and the report's words, including how a circuit is shown. Thirteen
+which is the longest through each call; and the report's words, including how a circuit is shown. These
 scripts compare the reports with what Python really does:
 - test/against_python.py runs a hundred random programs of async helpers. It checks that no pause-free
   circuit or blocking call that Python ran went unreported, and that Python can take the reported
@@ -265,6 +265,8 @@ scripts compare the reports with what Python really does:
   an old copy of the same name. It checks that its blocking call is reported wherever Python could import it.
 - test/links.py imports a driver through each kind of link to a folder. It checks that its blocking call
   is reported once, whichever folders are given, and that a broken file beside it never passes.
+- test/orders.py gives ten programs by overlapping paths, in several spellings and in every order. It checks
+  that each order reports just the real problem.
 - test/records.py runs 1,000 random dataclasses, named tuples and partials. It checks that each object is
   found in the field or the parameter that Python put it in, and that no other argument is.
 - test/reused.py runs 885 loops that await a kept sleep or coroutine, with a stand-in for a board's

@@ -73,13 +73,7 @@ MicroPython runs both files with the same globals, so this blocks for 5 s, and r
 to run it on.) The check says that `water` "always pauses", names nothing as not checked, and exits with 0. A
 blocking helper that boot.py defines is missed too.
 
-**4. A link in FOLDER can make a driver of her own file, whose problems then vanish.** pump.py has
-`async def water(): time.sleep(5)` and `asyncio.run(water())`, and lib/led.py has `x = 1`.
-`stallcheck --drivers lib .` reports the sleep. After `ln -s ../pump.py lib/pump.py`, it prints only
-`No problems in 2 files.` and exits with 0. The sleep should stay, by rule 15, and since NOTES.md says that "a
-link from FOLDER to files that I gave by their own names doesn't make drivers of them".
-
-**5. A driver's demo still fails the check if it uses the same helper as she does.**
+**4. A driver's demo still fails the check if it uses the same helper as she does.**
 
 ```python
 # lib/button.py
@@ -102,7 +96,7 @@ that `if` doesn't count, and this is what the ticket set out to stop. It reports
 1. So it does for a lib/examples/demo.py that nothing imports, if that overrides a driver's method with one that
 blocks.
 
-**6. A `*` import from a file that wasn't given leaves a number known.** main.py has `DOSE = 0.005`, then
+**5. A `*` import from a file that wasn't given leaves a number known.** main.py has `DOSE = 0.005`, then
 `from settings import *`, and a task that calls `time.sleep(DOSE)`. settings.py has `DOSE = 2`.
 `stallcheck --limit 50 main.py` should say no known end, since README.md has a name "unknown if it may get
 anything else". It says `Longest hold-up: 5 ms.` and exits with 0, though it does list `settings` as not checked.
@@ -189,16 +183,7 @@ Python freezes, so rules 1 and 3 want a `loop`, as there is with `@functools.wra
 loses track of what goes into an unlisted call, but a wait that it can't see into is no guaranteed pause. Here it says
 that `main` "always pauses". A `time.sleep(2)` in a plain wrapper of this form is missed too.
 
-**3. An import can miss the file that was given for it, with no word on that.** In both rows, main.py has
-`async def main(): pump.pulse()`, and the real pump.py has `def pulse(): time.sleep(2)`. Python sleeps in `main`, so
-rule 4 wants that reported. Nothing is listed as not checked.
-
-| The files | It passes with | It's found with |
-|-|-|-|
-| main.py has `import sys`, `sys.path.append("drivers")` and `import pump`. There are drivers/pump.py and an older backup/pump.py with `def pulse(): pass`. | `stallcheck .` | the same, once backup/ is renamed old/ |
-| main.py has `from garden import pump`. garden/ has `__init__.py` and pump.py. | `stallcheck $PWD/garden/pump.py .` | `stallcheck . $PWD/garden/pump.py` |
-
-**4. `enumerate`'s index is taken never to be 0, which hides a loop.**
+**3. `enumerate`'s index is taken never to be 0, which hides a loop.**
 
 ```python
 async def blink(times):
@@ -213,14 +198,14 @@ async def main():
 `blink(0)` freezes every task, so rule 3 wants a `loop`, as there is with `for i in range(2)`. The check says that
 `blink` "always pauses". It also takes `range(*HOURS)` to have an item, with `HOURS = (22, 6)`.
 
-**5. A coroutine that's never awaited is missed, if `filter` or `map` makes it, or `any` or `all` tests it.** With
+**4. A coroutine that's never awaited is missed, if `filter` or `map` makes it, or `any` or `all` tests it.** With
 `async def is_dry(z): return False`, each of these is the whole of `main`. Python warns that `is_dry` was never awaited,
 so rule 5 wants `never started`. The first two water a bed that isn't dry.
 - `if any(is_dry(z) for z in (1, 2)): print("water")`
 - `if list(filter(is_dry, (1, 2))): print("water")`
 - `list(map(is_dry, (1, 2)))`
 
-**6. An async method that Python calls and never awaits counts as a pause.**
+**5. An async method that Python calls and never awaits counts as a pause.**
 
 ```python
 class Valve:
@@ -234,7 +219,7 @@ async def main():
 Python freezes, and never runs `__exit__`. Rules 3 and 5 want a `loop` and a `never started`. The check says that
 `main` "always pauses". A property's async setter is missed in the same way, and so is an async `__next__`.
 
-**7. A hold-up is understated in five more ways,** against rule 12. The command is `stallcheck --limit 50 .`.
+**6. A hold-up is understated in five more ways,** against rule 12. The command is `stallcheck --limit 50 .`.
 README.md says that what `setattr` or `globals` may replace is unknown, so the first three should have no known end.
 
 | The program | Python | The check |
@@ -245,14 +230,14 @@ README.md says that what `setattr` or `globals` may replace is unknown, so the f
 | `S.level` is a property that sleeps for 30 ms and returns 3. `main` has `match S():`, with `case S(level=1)`, and the same for 2 and 3. | 90 ms | 30 ms |
 | A `try` in `main` raises `ExceptionGroup("x", [OSError(), ValueError()])`. An `except*` for each sleeps for 40 ms. | 80 ms | 40 ms |
 
-**8. Some callbacks aren't checked.** With `def done(_): time.sleep(2)` and the running `loop`, rules 4 and 9 want
+**7. Some callbacks aren't checked.** With `def done(_): time.sleep(2)` and the running `loop`, rules 4 and 9 want
 the sleep reported in each of these.
 - `job.add_done_callback(done)` and `await job`, where `job` is `loop.run_in_executor(None, print)` or
   `asyncio.gather(asyncio.sleep(0))`. A future from `create_future` is the same. It's found for a task.
 - `loop.call_soon(Pump)`, where it's `Pump.__init__` that sleeps.
 - `Pin.board.X1.irq(done)`, with `Pin` from `machine`. It's found for `Pin(1)`. I had no board to run this on.
 
-**9. A blocking call is missed behind four more forms that README.md doesn't list as unseen.** Each follows
+**8. A blocking call is missed behind four more forms that README.md doesn't list as unseen.** Each follows
 `def pulse(): time.sleep(2)`. Python sleeps in `main`, so rule 4 wants that reported.
 
 | At the top level | In `main` |

@@ -69,30 +69,32 @@ pub type Place =
 data Cell { values: Set<Value> = Set(), readers: Set<NodeId> = Set() }
 
 // A node's cell has the node's own index. The queue is taken in sweeps from the first node to the
-// last, so that a node sees all the changes to its parts at once.
+// last, file by file, so that a node sees all the changes to its parts at once.
 pub type Cells {
   cells: List<Cell>,
   indexes: Map<Place, Size> = Map(),
   queue: Heap<Turn> = Heap(),
   is_queued: List<Bool>,
-  current: Turn = Turn { sweep: 0, node: 0 },
+  ranks: List<Size> = [],  // where each node's file comes in a sweep
+  current: Turn = Turn { sweep: 0, rank: 0, node: 0 },
 }
 
-data Turn { sweep: Int, node: NodeId }
+data Turn { sweep: Int, rank: Size, node: NodeId }
 Turn is Ordered
 
 pub fn Cells.new(node_count: Size) -> Cells {
-  var cells = Cells {
-    cells: List.filled(node_count, Cell {}),
-    is_queued: List.filled(node_count, false),
-  }
+  Cells { cells: List.filled(node_count, Cell {}), is_queued: List.filled(node_count, false) }
+}
 
-  for node in 0..node_count { cells.enqueue(node, 0) }
-  cells
+// Queues every node.
+pub fn Cells.start(edit self, take ranks: List<Size>) {
+  @ranks = ranks
+  for node in 0..@ranks.size { @enqueue(node, 0) }
 }
 
 fn Cells.enqueue(edit self, node: NodeId, sweep: Int) {
-  if not replace(edit @is_queued[node], true) { @queue.push(Turn { sweep, node }, (a, b) => a < b) }
+  if replace(edit @is_queued[node], true) { return }
+  @queue.push(Turn { sweep, rank: @ranks[node], node }, (a, b) => a < b)
 }
 
 pub fn Cells.next_queued(edit self) -> NodeId? {
@@ -136,6 +138,7 @@ pub fn Cells.add(edit self, place: Place, values: [Value]) {
   if cell.values.size == size_before { return }
 
   for reader in cell.readers.keys() {
-    @enqueue(reader, if reader > @current.node { @current.sweep } else { @current.sweep + 1 })
+    is_ahead = (@ranks[reader], reader) > (@current.rank, @current.node)
+    @enqueue(reader, if is_ahead { @current.sweep } else { @current.sweep + 1 })
   }
 }

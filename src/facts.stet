@@ -100,6 +100,7 @@ fn Solver.solve(program: Program, tells_numbers_apart: Bool) -> Solver {
     facts: Facts { cells: Cells.new(program.nodes.size) },
   }
 
+  solver.queue_all()
   solver.survey()
   solver.settle()
   solver.assume_bases()
@@ -148,6 +149,14 @@ type Solver {
   iterating: Set<NodeId> = Set(),  // each runs something for an item at a time
   lazy: Set<NodeId> = Set(),  // the sites of generator expressions, `map` and the like
   draws: Map<NodeId, Set<NodeId>> = Map(),  // those whose items each node may ask for
+}
+
+// What's assumed of a class before its bases are known isn't taken back. So the files take their
+// turns in an order of their own, and not in that of her paths.
+fn Solver.queue_all(edit self) {
+  var ranks = Map<ScopeId, Size>()
+  for rank, file in @import_order() { ranks[file] = rank }
+  @facts.cells.start(@program.nodes.map(node => ranks[@program.file_of(node.scope).module]))
 }
 
 fn Solver.survey(edit self) {

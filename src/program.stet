@@ -4,11 +4,14 @@ import ./syntax { Node, NodeId, Parser, Scope, ScopeId }
 
 pub data SourceFile { name: Text, module: ScopeId, lines: List<Text> }
 
-// Another name for a folder, such as a link gives it.
+// A path that leads to a folder, perhaps through links, and the place that it leads to.
 pub data Alias { name: Text, folder: Text }
 
+// A place is a folder's real path, or that and a file's name. Links may give a file several.
 pub type Program {
+  pub readonly home: Text,  // the place of the working folder
   pub readonly files: List<SourceFile> = [],
+  pub readonly places: Map<Text, ScopeId> = Map(),
   pub readonly aliases: List<Alias> = [],
   pub readonly nodes: List<Node> = [],
   pub readonly scopes: List<Scope> = [],
@@ -16,10 +19,11 @@ pub type Program {
   file_of_scope: List<Size> = [],
 }
 
-pub fn Program.new() -> Program { Program {} }
+pub fn Program.new(home: Str = "") -> Program { Program { home } }
 
-pub fn Program.add_file(edit self, name: Str, source: [u8]) {
+pub fn Program.add_file(edit self, name: Str, source: [u8], place: Str? = none) {
   var tree = Parser.parse(source, @nodes.size, @scopes.size)
+  @add_place(place else name, @scopes.size)
   @file_of_scope.grow_by(tree.scopes.size, @files.size)
   @files.push(SourceFile {
     name: printf.replace_control_chars(name),
@@ -31,6 +35,8 @@ pub fn Program.add_file(edit self, name: Str, source: [u8]) {
   @nodes.append(take tree.nodes)
   @scopes.append(take tree.scopes)
 }
+
+pub fn Program.add_place(edit self, place: Str, module: ScopeId) { @places[place] = module }
 
 pub fn Program.add_alias(edit self, take alias: Alias) { @aliases.push(alias) }
 

@@ -18,8 +18,12 @@ pub fn load(operands: [cli.File], driver_folders: [cli.File]) -> Sources {
       and Parser.parse never failed
   }
 
-  var sources = Sources { program: Program.new(), drivers: Set(), failures: [] }
-  var search = Search {}, seen = Seen {}
+  home = io.real_path(".") catch e {
+    return Sources { program: Program.new(), drivers: Set(), failures: ["{e.unquoted()}"] }
+  }
+
+  var sources = Sources { program: Program.new(home), drivers: Set(), failures: [] }
+  var search = Search { home }, seen = Seen {}
   for operand in operands {
     found = search.python_files(operand) catch e {
       sources.failures.push("{e.unquoted()}")
@@ -34,8 +38,11 @@ pub fn load(operands: [cli.File], driver_folders: [cli.File]) -> Sources {
   }
 
   // The links come last, so that a file goes by its own name if it has been given.
-  while search.links.pop_front() is some((name, path)) {
-    found = search.follow(name, path) catch e {
+  search.links.sort_by(link => link.name[..])
+  var followed = 0
+  while followed < search.links.size {
+    followed += 1
+    found = search.follow(search.links[followed - 1]) catch e {
       sources.failures.push("{e.unquoted()}")
       continue
     }
@@ -60,74 +67,94 @@ pub fn load(operands: [cli.File], driver_folders: [cli.File]) -> Sources {
   sources
 }
 
-// `folders` has the first name of each folder that was found, by its device and inode.
+// `name` is as she would write it. A file's place doesn't depend on that.
+data Entry { name: Text, path: Path, place: Text }
+
 type Search {
-  folders: Map<(Int, Int), Text> = Map(),
-  links: Deque<(Text, Path)> = Deque(),  // each may lead to a folder
+  home: Text,
+  folders: Set<Text> = Set(),  // the places that have been searched
+  links: List<Entry> = [],     // each may lead to a folder
   aliases: List<Alias> = [],
   paths: Map<Text, Path> = Map(),  // each file and each folder on the way to one, by its name
 }
 
-// Returns the name and path of the operand itself, or of each .py file in it if it's a folder.
-fn Search.python_files(edit self, operand: cli.File) -> List<(Text, Path)> {
+// Returns the operand itself, or each .py file in it if it's a folder.
+fn Search.python_files(edit self, operand: cli.File) -> List<Entry> {
+  stat = io.stat(operand.path()) else fail io.error(operand.path(), :missing)
   @add_way_to(operand)
-  some(stat) = io.stat(operand.path()) else return [(operand.text(), operand.path())]
-  if stat.kind is not :folder { return [(operand.text(), operand.path())] }
+  if stat.kind is :folder {
+    return @walk(operand.text().trim_suffix("/"), operand.path())
+  }
 
-  name = operand.text().trim_suffix("/")
-  _ = @add_folder(name, stat)
-  @walk(name, operand.path())
+  folder = io.real_path("{operand.setting().parent_folder()}")
+  [
+    Entry {
+      name: operand.text(),
+      path: operand.path(),
+      place: "{folder}/{file_name(operand.text())}",
+    },
+  ]
 }
+
+fn file_name(path: Str) -> Str { path.cut_last('/').1 else path }
 
 fn Search.add_way_to(edit self, operand: cli.File) {
-  var place = operand.setting()
+  start = if operand.text().starts_with("/") { "" } else { "{@home}/" }
+  var way = operand.setting()
   for name in reverse operand.text().split('/').filter(each => not each.is_empty()) {
-    @paths[place.trim_suffix("/")] = "{place}"
+    @paths[way.trim_suffix("/")] = "{way}"
+    has_name = way.split('/').any(part => part is not "" | ".")
+    if has_name and is_folder("{way}") {
+      @aliases.push(Alias { name: "{start}{way}", folder: io.real_path("{way}") })
+    }
+
     if name is "." | ".." { return }
-    place = place.parent_folder()
+    way = way.parent_folder()
   }
 }
+
+fn is_folder(path: Path) -> Bool { io.stat(path)?.kind is some(:folder) }
 
 // Returns the .py files behind the link, if it leads to a folder that hasn't been searched.
-fn Search.follow(edit self, name: Str, link: Path) -> List<(Text, Path)> {
-  path = link.any_links()
-  is_new = io.stat(path) is some(stat) and stat.kind is :folder and @add_folder(name, stat)
-  if not is_new { return [] }
-  @paths[name] = path
-  @walk(name, path)
+fn Search.follow(edit self, take link: Entry) -> List<Entry> {
+  path = link.path.any_links()
+  if not is_folder(path) { return [] }
+  folder = io.real_path(path)
+  @aliases.push(Alias { name: link.place, folder })
+  if @folders.has(folder) { return [] }
+  @paths[link.name] = path
+  @walk(link.name, path)
 }
 
-// Returns whether the folder is new.
-fn Search.add_folder(edit self, name: Str, stat: io.Stat) -> Bool {
-  if @folders.get((stat.device, stat.inode)) is some(folder) {
-    @aliases.push(Alias { name, folder })
-    return false
-  }
+fn Search.walk(edit self, folder_name: Str, folder: Path) -> List<Entry> {
+  top = io.real_path(folder)
+  _ = @folders.add(top)
+  var files = List<Entry>()
+  for found in io.walk(folder, below => not is_hidden(below)) {
+    if is_hidden(found.name) { continue }
+    entry = Entry {
+      name: "{folder_name}/{found.name}",
+      path: found.path,
+      place: "{top}/{found.name}",
+    }
 
-  @folders[(stat.device, stat.inode)] = name
-  true
-}
-
-fn Search.walk(edit self, folder_name: Str, folder: Path) -> List<(Text, Path)> {
-  var files = List<(Text, Path)>()
-  for entry in io.walk(folder, below => not is_hidden(below)) {
-    if is_hidden(entry.name) { continue }
-    name = "{folder_name}/{entry.name}"
-    if entry.stat.kind is :folder {
-      _ = @add_folder(name, entry.stat)
-      @paths[name] = entry.path
-    } else if name.ends_with(".py") {
-      files.push((name, entry.path))
-      @paths[name] = entry.path
-    } else if entry.stat.kind is :link {
-      @links.push_back((name, entry.path))
+    if found.stat.kind is :folder {
+      _ = @folders.add(entry.place)
+      @aliases.push(Alias { name: entry.place, folder: entry.place })
+      @paths[entry.name] = entry.path
+    } else if entry.name.ends_with(".py") {
+      files.push(entry)
+      @paths[entry.name] = entry.path
+    } else if found.stat.kind is :link {
+      @links.push(entry)
     }
   }
 
   files
 }
 
-// Returns the scopes of the checked files that are in the folder, or are named by a link in it.
+// Returns the scopes of the checked files that were only found in the folder, or through a link
+// in it.
 fn Search.modules_in(self, folder: cli.File, seen: Seen) -> List<ScopeId> {
   stat = io.stat(folder.path()) else fail io.error(folder.path(), :missing)
   if stat.kind is not :folder { fail io.error(folder.path(), :not_folder) }
@@ -137,11 +164,8 @@ fn Search.modules_in(self, folder: cli.File, seen: Seen) -> List<ScopeId> {
     if io.is_within(path, folder.path()) { _ = inside.add(name) }
   }
 
-  seen.modules.filter_map((name, module) => if is_below(name, inside) {
-    some(module)
-  } else {
-    none
-  })
+  files = seen.names.keys().filter(file => seen.names[file].all(name => is_below(name, inside)))
+  files.map(file => seen.modules[file])
 }
 
 fn is_below(name: Str, places: Set<Text>) -> Bool {
@@ -161,10 +185,10 @@ fn is_hidden(relative: Str) -> Bool { relative.starts_with(".") or relative.cont
 // Operands may overlap. But a link that gives a file another name makes another module of it.
 data Identity { device: Int, inode: Int, file_name: Text }
 
-// `modules` has the scope of each file, by the name that it goes by.
-data Seen { identities: Set<Identity> = Set(), modules: Map<Text, ScopeId> = Map() }
+// `names` has all that each file was found by.
+data Seen { modules: Map<Identity, ScopeId> = Map(), names: Map<Identity, List<Text>> = Map() }
 
-fn add_all(edit sources: Sources, edit seen: Seen, files: [(Text, Path)]) {
+fn add_all(edit sources: Sources, edit seen: Seen, files: [Entry]) {
   claim if sources.failures.is_empty() {
     (old sources.failures).is_empty()
       and io.stat never failed
@@ -172,24 +196,23 @@ fn add_all(edit sources: Sources, edit seen: Seen, files: [(Text, Path)]) {
       and Parser.parse never failed
   }
 
-  for (name, path) in files {
-    add_once(edit sources.program, edit seen, name, path) catch e {
+  for file in files {
+    add_once(edit sources.program, edit seen, file) catch e {
       sources.failures.push(match e {
         io.Error(error) => "{error.unquoted()}"
-        InvalidSource { line: some(line), message } => "{name}:{line}: {message}"
-        InvalidSource { line: none, message } => "{name}: {message}"
+        InvalidSource { line: some(line), message } => "{file.name}:{line}: {message}"
+        InvalidSource { line: none, message } => "{file.name}: {message}"
       })
     }
   }
 }
 
-fn add_once(edit program: Program, edit seen: Seen, name: Str, path: Path) {
-  file_name = name.split('/').last() else name
-  if io.stat(path) is some(stat)
-      and not seen.identities.add(Identity { device: stat.device, inode: stat.inode, file_name }) {
-    return
-  }
+fn add_once(edit program: Program, edit seen: Seen, file: Entry) {
+  stat = io.stat(file.path) else fail io.error(file.path, :missing)
+  identity = Identity { device: stat.device, inode: stat.inode, file_name: file_name(file.name) }
+  seen.names.get_or_insert(identity, []).push(file.name)
+  if seen.modules.get(identity) is some(module) { return program.add_place(file.place, module) }
 
-  seen.modules[name] = program.scopes.size
-  program.add_file(name, io.read(path))
+  seen.modules[identity] = program.scopes.size
+  program.add_file(file.name, io.read(file.path), file.place)
 }

@@ -65,3 +65,9 @@ def misjudged(number, program):
 with ThreadPoolExecutor(4) as pool:
     wrong = list(filter(None, pool.map(misjudged, itertools.count(), PROGRAMS)))
 assert not wrong, "\n".join([*(orders[0] for orders in wrong), f"{len(wrong)} of {len(PROGRAMS)} programs were misjudged in some order"])
+
+# The working folder isn't taken for a module that wasn't given.
+Path("program0/lost.py").write_text("import program0\nfrom .. import pump")
+for path in "lost.py", "./lost.py", ".", "garden/..":
+    result = subprocess.run([os.environ["PROGRAM"], path], cwd="program0", capture_output=True, text=True)
+    assert "not checked: .., program0." in result.stdout, result

@@ -36,15 +36,7 @@ fn Solver.read_global(edit self, module: ScopeId, name: Str) -> List<Value> {
 
 fn Solver.import_module(edit self, dots: Size, path: [Text]) {
   @add_effect(:may_raise)
-  importer = @program.file_of(@scope()).module
-  found = if dots == 0 {
-    @absolute_import(importer, path)
-  } else if @modules.above(importer, dots) is some(folder) {
-    @submodules([folder], path)
-  } else {
-    []
-  }
-
+  found = @resolve_import(@program.file_of(@scope()).module, dots, path)
   if not found.is_empty() { return @give(found) }
   _ = @facts.unseen_modules.add(".".repeat(dots) + path.join("."))
   @give([:unknown])
@@ -91,7 +83,37 @@ fn Solver.find_handing_on(edit self) {
   }
 }
 
-fn Solver.absolute_import(self, importer: ScopeId, path: [Text]) -> List<Value> {
+// Returns the files' scopes, each after those that it imports, and otherwise by their places.
+fn Solver.import_order(self) -> List<ScopeId> {
+  var imports = List.filled(@program.scopes.size, List<Int>())
+  for node in @program.nodes {
+    importer = @program.file_of(node.scope).module
+    files = if node.shape is :attribute(owner, name) {
+      @files_imported(@program.nodes[owner], [name])
+    } else {
+      @files_imported(node, [])
+    }
+
+    for file in files { imports[importer].push(file) }
+  }
+
+  by_place = @program.places.keys().sorted().map(place => Int(@program.places[place]))
+
+  // allow(slow-guard): it's one pass over the files
+  graph.Graph.of_lists(imports).postorder(by_place).map(file => ScopeId(file))
+}
+
+// `members` has the name that a `from` takes out of the module, which may be a file too.
+fn Solver.files_imported(self, node: Node, members: [Text]) -> List<ScopeId> {
+  :imported(dots, path, below) = node.shape else return []
+  rest = below + members
+  @resolve_import(@program.file_of(node.scope).module, dots, path).flat_map(value => {
+    if value is :module(module) { @modules.run_by_import(module, rest) } else { [] }
+  })
+}
+
+fn Solver.resolve_import(self, importer: ScopeId, dots: Size, path: [Text]) -> List<Value> {
+  if dots > 0 { return @submodules(@modules.above(importer, dots), path) }
   own = @modules.find(importer, path[0])
   if not own.is_empty() { return @submodules(own, path[1..]) }
 
