@@ -1830,3 +1830,53 @@ test "a package's file is found, though it was first given by another path" with
     expect result.exit_code == 1 and result.stdout.contains("garden/pump.py:1: blocking: input")
   })
 }
+
+test "main.py starts with the names of boot.py" with scenarios {
+  with_tool(() => {
+    write_file(
+      "boot.py",
+      """
+        import time
+        from time import sleep
+
+        def connect():
+            time.sleep(3)
+
+        connect()
+        """,
+    )
+
+    write_file(
+      "main.py",
+      """
+        import asyncio
+        from asyncio import sleep
+
+        async def water():
+            while True:
+                connect()
+                time.sleep(5)
+                await sleep(1)
+
+        asyncio.run(water())
+        """,
+    )
+
+    result = run_command("boot.py main.py")
+    expect result.exit_code == 1
+    expect result.stdout == """
+      boot.py:4  connect  blocks everything: time.sleep at boot.py:5
+      main.py:4  water    blocks everything: time.sleep at main.py:7
+
+      boot.py:5: blocking: time.sleep holds up every task until it returns
+          main.py:6, in water: connect()
+          boot.py:5, in connect: time.sleep(3)
+
+      main.py:7: blocking: time.sleep holds up every task until it returns
+          main.py:7, in water: time.sleep(5)
+
+      2 problems in 2 files.
+
+      """
+  })
+}
