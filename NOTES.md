@@ -72,6 +72,10 @@
   that it creates after its last run is cut off.
 - A blocking call or a loop is reported once, with one chain of calls, however many tasks reach it. A
   call that's wrong in several ways is reported for each.
+- A main.py, and no other file, starts with the names of a checked boot.py beside it. A name that its top
+  level always imports, or defines by `def` or `class`, is only its own, except on the top-level lines before
+  that. A `*` import only does that for a library's known names. Any other name that both set stands for both.
+- boot.py's functions see those shared names too, and the ones that only main.py sets.
 - An import is looked for beside its file, then in the folders above, each with its lib/, and then
   among all the given files, where it stands for each that fits. A file of her own never replaces `asyncio` or `time`. It replaces another
   library only if it's found nearby and isn't inside a package. Otherwise it supplies the names that the

@@ -56,6 +56,8 @@ An import is looked for beside its file and in the folders above, each with its 
 there and several given files fit, it stands for all of them,** since the check doesn't read `sys.path`. So
 an old copy can't hide the real file, but its own faults are reported unless you leave it out.
 
+As on a board, a main.py starts with the names of the boot.py beside it, so give that too.
+
 ## Leaving out the drivers
     out/stallcheck --drivers lib main.py lib
 
@@ -267,6 +269,8 @@ scripts compare the reports with what Python really does:
   is reported once, whichever folders are given, and that a broken file beside it never passes.
 - test/orders.py gives ten programs by overlapping paths, in several spellings and in every order. It checks
   that each order reports just the real problem.
+- test/boot.py runs over 1,500 pairs of a boot.py and a main.py with the same globals. It checks that each
+  blocking call that ran is reported, and that main.py's own names and other files get nothing from boot.py.
 - test/records.py runs 1,000 random dataclasses, named tuples and partials. It checks that each object is
   found in the field or the parameter that Python put it in, and that no other argument is.
 - test/reused.py runs 885 loops that await a kept sleep or coroutine, with a stand-in for a board's

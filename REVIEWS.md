@@ -58,22 +58,7 @@ inside `main` in each, so rule 4 wants that reported. The check says `No problem
 | `class Twice(Pump):` with `def pulse(self): return [super(Twice, self).pulse() for _ in range(1)]` | `Twice().pulse()` |
 | nothing | `for _ in iter(Pump().pulse, None): await asyncio.sleep(0)` |
 
-**3. What main.py gets from boot.py is missed.** boot.py is just `import time`, and this is all of main.py:
-
-```python
-import asyncio
-async def water():
-    while True:
-        time.sleep(5)
-        await asyncio.sleep(1)
-asyncio.run(water())
-```
-
-MicroPython runs both files with the same globals, so this blocks for 5 s, and rule 4 applies. (I had no board
-to run it on.) The check says that `water` "always pauses", names nothing as not checked, and exits with 0. A
-blocking helper that boot.py defines is missed too.
-
-**4. A driver's demo still fails the check if it uses the same helper as she does.**
+**3. A driver's demo still fails the check if it uses the same helper as she does.**
 
 ```python
 # lib/button.py
@@ -96,7 +81,7 @@ that `if` doesn't count, and this is what the ticket set out to stop. It reports
 1. So it does for a lib/examples/demo.py that nothing imports, if that overrides a driver's method with one that
 blocks.
 
-**5. A `*` import from a file that wasn't given leaves a number known.** main.py has `DOSE = 0.005`, then
+**4. A `*` import from a file that wasn't given leaves a number known.** main.py has `DOSE = 0.005`, then
 `from settings import *`, and a task that calls `time.sleep(DOSE)`. settings.py has `DOSE = 2`.
 `stallcheck --limit 50 main.py` should say no known end, since README.md has a name "unknown if it may get
 anything else". It says `Longest hold-up: 5 ms.` and exits with 0, though it does list `settings` as not checked.

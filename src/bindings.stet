@@ -12,7 +12,7 @@ pub type Bindings {
 }
 
 // `loop_runs` are the calls that run the event loop. Tasks see a module's variables as they are
-// there, and as they are at its end if it's imported or has no such call.
+// there, and as they are at its end if it's imported, is a main.py's boot.py or has no such call.
 pub fn Bindings.of(
   program: Program,
   facts: Facts,
@@ -66,18 +66,23 @@ fn Walker.variable(self, node: NodeId, name: Str) -> Place {
 }
 
 fn Walker.find_deletions(edit self) {
-  for id, node in @program.nodes {
+  for node in @program.nodes {
     if node.shape is :delete(target) {
       shape = @program.nodes[target].shape
-      if shape is :variable(name) { _ = @deleted.add(@variable(id, name)) }
+      if shape is :variable(name) { @delete(node.scope, name) }
       if shape is :attribute(_, name) { _ = @bindings.deleted_members.add(name) }
     }
 
     :try_except(_, handlers, _) = node.shape else continue
     for handler in handlers {
-      if handler.name is some(name) { _ = @deleted.add(@variable(id, name)) }
+      if handler.name is some(name) { @delete(node.scope, name) }
     }
   }
+}
+
+fn Walker.delete(edit self, user: ScopeId, name: Str) {
+  owner = @variables.owner(@program, user, name)
+  for scope in [owner] + @facts.partners_of(owner) { _ = @deleted.add(:variable(scope, name)) }
 }
 
 fn Walker.find_captures(edit self) {
@@ -105,7 +110,8 @@ fn Walker.walk_scope(edit self, id: ScopeId, take inherited: Set<Place>) {
   for parameter in scope.parameters { @set(:variable(id, parameter.name)) }
   @walk(scope.body)
 
-  if @at_exits is none or @facts.imported.has(id) { @note_exit() }
+  is_boot = scope.kind is :module and @facts.boots.any((_, boot) => boot == id)
+  if @at_exits is none or @facts.imported.has(id) or is_boot { @note_exit() }
   at_exits = @at_exits.take() else return
   for place in at_exits {
     is_kept = match place {

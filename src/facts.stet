@@ -1,6 +1,7 @@
 // Works out what each expression may be, and from that what each call and each `await` may do. It
 // follows values through variables, arguments, results and imports, and ignores the order in which
 // statements run. So a name stands for everything that's ever assigned to it.
+part facts/boot
 part facts/callbacks
 part facts/calls
 part facts/connections
@@ -78,6 +79,7 @@ pub type Facts {
   pub readonly main_arguments: Map<NodeId, NodeId> = Map(),   // what each run of the loop is given
 
   // These have the scopes of files.
+  pub readonly boots: Map<ScopeId, ScopeId>,  // the boot.py of each main.py that has one
   pub readonly imported: Set<ScopeId> = Set(),
   pub readonly handing_on: Set<ScopeId> = Set(),  // another's top level may come after its own
 }
@@ -97,7 +99,7 @@ fn Solver.solve(program: Program, tells_numbers_apart: Bool) -> Solver {
     tells_numbers_apart,
     variables: Variables.of(program),
     modules: Modules.of(program),
-    facts: Facts { cells: Cells.new(program.nodes.size) },
+    facts: Facts { cells: Cells.new(program.nodes.size), boots: program.boots() },
   }
 
   solver.queue_all()
@@ -136,10 +138,11 @@ type Solver {
   variables: Variables,
   modules: Modules,
   facts: Facts,
-  node: NodeId = 0,                // the one that's being evaluated
-  returned: Set<NodeId> = Set(),   // what's returned, and goes nowhere else
-  futures: Set<NodeId> = Set(),    // the sites of waits that go on without being awaited
+  node: NodeId = 0,  // the one that's being evaluated
+  returned: Set<NodeId> = Set(),  // what's returned, and goes nowhere else
+  futures: Set<NodeId> = Set(),  // the sites of waits that go on without being awaited
   field_names: Set<Text> = Set(),  // the attributes that are assigned anywhere
+  own_names: Map<ScopeId, Definitions> = Map(),  // what each main.py doesn't share with its boot.py
 
   declared_names: Set<Text> = Set(),               // the fields that any class declares
   factories: Set<NodeId> = Set(),                  // the calls of `field` that have a factory
@@ -161,6 +164,7 @@ fn Solver.queue_all(edit self) {
 
 fn Solver.survey(edit self) {
   @find_returned()
+  @find_own_names()
   for scope in @program.scopes {
     @declared_names.extend(scope.fields.map(field => field.name))
   }

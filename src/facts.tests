@@ -1,4 +1,4 @@
-import ./samples { program_of }
+import ./samples { program_of, program_with }
 
 // Lists what the line that ends with `# ?` may do, apart from carrying on and raising.
 fn marked_effects(program: Program) -> Text {
@@ -111,6 +111,17 @@ test "the library's own calls are still known beside such a file" {
   program.add_file("main.py", "from umqtt import simple\nsimple.MQTTClient().wait_msg()  # ?")
   program.add_file("lib/umqtt/simple.py", "class MQTTClient:\n  def wait_msg(self): pass")
   expect marked_effects(program) == "umqtt.simple.MQTTClient().wait_msg"
+}
+
+test "a name from boot.py hides a builtin, and a library's * import hides that" {
+  boot = "from time import sleep|def input(): pass"
+  (main, expected) = each(
+    ("input()  # ?", "runs line 2"),
+    ("from machine import *|sleep(1)  # ?", "machine.sleep"),
+    ("from gc import *|sleep(1)  # ?", "time.sleep"),
+  )
+
+  expect marked_effects(program_with([("boot.py", boot), ("main.py", main)])) == expected
 }
 
 const pump = """

@@ -263,6 +263,12 @@ pub fn find_module(text: Str) -> Name? { find(text) else find(try text.strip_pre
 
 pub fn Name.member(self, member: Str) -> Name? { find("{texts[@index]}.{member}") }
 
+pub fn Name.members(self) -> List<Text> {
+  prefix = "{texts[@index]}."
+  below = texts.filter(text => text.starts_with(prefix)).map(text => "{text[prefix.size..]}")
+  below.filter(name => not name.has('.') and not name.has('('))
+}
+
 pub fn Name.result(self) -> Name? { find("{texts[@index]}()") }
 
 pub fn Name.owner(self) -> Name? { find(texts[@index].cut_last('.').0) }

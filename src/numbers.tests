@@ -1,5 +1,5 @@
 import ./facts { Numbers }
-import ./samples { program_of }
+import ./samples { program_of, program_with }
 
 fn numbers_in(source: Str) -> Numbers { Numbers.of(program_of(source.replace("|", "\n"))) }
 
@@ -91,4 +91,16 @@ test "a number that may be replaced in a way that isn't followed is unknown" {
       "other.ms = 500",
     )
   ) == ""
+}
+
+fn times_in(files: [(Str, Str)]) -> Text {
+  Numbers.of(program_with(files)).times.values().map(time => time.text()).join(", ")
+}
+
+test "a number that boot.py and main.py both set stands for both" {
+  boot = "import time|MS = 5|def nap(): time.sleep_ms(MS)"
+  (main, expected) =
+    each(("MS = 30", "30 ms, 30 ms"), ("MS = 1", "5 ms, 5 ms"), ("globals().update(x)", ""))
+
+  expect times_in([("boot.py", boot), ("main.py", "{main}|time.sleep_ms(MS)")]) == expected
 }

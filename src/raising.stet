@@ -160,12 +160,15 @@ fn Raising.is_set(self, node: NodeId, name: Str) -> Bool {
   @program.scopes[owner].kind is :module and (@has_global(owner, name) or library.is_builtin(name))
 }
 
-// Follows `from other import *` too.
+// Follows `from other import *` too, and goes from a main.py to its boot.py.
 fn Raising.has_global(self, module: ScopeId, name: Str) -> Bool {
   sources = graph.reachable([module], scope => {
-    @facts.held_in(:star_imports(scope)).filter_map(source => {
+    var others = @facts.held_in(:star_imports(scope)).filter_map(source => {
       if source is :module(id) { @modules.scope(id) } else { none }
     })
+
+    if @facts.boots.get(scope) is some(boot) { others.push(boot) }
+    others
   })
 
   sources.any(scope => {

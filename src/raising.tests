@@ -1,4 +1,4 @@
-import ./samples { program_of }
+import ./samples { program_of, program_with }
 
 // Whether anything may raise on the line that ends with `# ?`.
 fn marked_may_raise(program: Program) -> Bool {
@@ -53,6 +53,18 @@ test "a star import sets the names that its module has" {
   var program = Program.new()
   program.add_file("main.py", "from config import *\ndef f():\n {name}  # ?")
   program.add_file("config.py", "from asyncio import *\nfrom main import *\nlevel = 1")
+  expect marked_may_raise(program) == is_missing
+}
+
+test "main.py can count on what boot.py always sets, unless either deletes it" {
+  (boot, main, is_missing) = each(
+    ("x = 1", "", false),
+    ("import asyncio|if c: x = 1; asyncio.run(g())", "", true),
+    ("x = 1", "del x", true),
+    ("def g():| global x| del x", "x = 1", true),
+  )
+
+  program = program_with([("boot.py", boot), ("main.py", "{main}|def f():| x  # ?")])
   expect marked_may_raise(program) == is_missing
 }
 

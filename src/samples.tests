@@ -31,3 +31,10 @@ pub fn with_drivers(source: Str, drivers: [(Str, Str)]) -> Analysis {
 
   Analysis.of(program)
 }
+
+// `|` ends a line.
+pub fn program_with(files: [(Str, Str)]) -> Program {
+  var program = Program.new()
+  for (name, source) in files { program.add_file(name, source.replace("|", "\n")) }
+  program
+}

@@ -7,16 +7,18 @@ fn Solver.read_variable(edit self, name: Str) -> List<Value> {
 
   values = @read_global(owner, name)
   if @variables.is_bound_in(owner, name) { return values }
+  if @facts.boots.get(owner) is some(boot) and @variables.is_bound_in(boot, name) { return values }
   builtin = library.find("builtins.{name}") else return values
   values + [:library(builtin)]
 }
 
-// Follows `from other import *` too, as far as it leads.
+// Follows `from other import *` too, as far as it leads, and what boot.py and main.py share.
 fn Solver.read_global(edit self, module: ScopeId, name: Str) -> List<Value> {
   var values = List<Value>(), modules: List<ScopeId> = [module], done = 0
   while modules.get(done) is some(scope) {
     done += 1
     values.append(@watch(:variable(scope, name)))
+    for other in @sharers(scope, name) { modules.push_unique(other) }
     for source in @watch(:star_imports(scope)) {
       own: List<ModuleId> = match source {
         :module(id) => [id]

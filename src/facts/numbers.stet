@@ -137,8 +137,10 @@ fn Solver.tamper_with(edit self, owners: [Value]) {
 }
 
 fn Solver.blur_variables(edit self, scope: ScopeId) {
-  for name in @variables.names_in(scope) {
-    place = Place.variable(scope, name)
-    @store(place, @watch(place).map(value => blurred(value)))
+  for owner in [scope] + @facts.partners_of(scope) {
+    for name in @variables.names_in(owner) {
+      place = Place.variable(owner, name)
+      @store(place, @watch(place).map(value => blurred(value)))
+    }
   }
 }
