@@ -144,3 +144,11 @@ test "a generator can be a manager" {
   expect not spins(manager + "try: yield| finally: pass|async with m(): await risky()")
   expect spins(manager + "yield; await always()|try:| async with m(): await risky()|except: pass")
 }
+
+test "a cancel or an exit gets past a helper's handler for any Exception" {
+  (line, class) = each(("await job", "asyncio.CancelledError"), ("sys.exit()", "SystemExit"))
+  finish = "import sys|job = asyncio.create_task(always())|async def finish():"
+    + "| try: {line}| except Exception: pass| await always()|try: await finish()|except "
+  expect spins(finish + each(class, "", "BaseException") + ": pass")
+  expect not spins(finish + each("OSError", "Exception", "KeyboardInterrupt") + ": pass")
+}

@@ -234,3 +234,10 @@ test "a dropped generator's cleanup may come into any hold-up" {
   expect held("def g():| yield| try: pass| finally: nap(1)" + user) == "3 3 of 3"
   expect held("def g():| try: yield| finally: pass" + user) == "2 of 2"
 }
+
+test "a hold-up goes on from her own timeout into its handler" {
+  read = "class Late(asyncio.TimeoutError): pass|def read(): nap(40); raise "
+    + each("TimeoutError", "Late()")
+  expect held(task("try: read(); PAUSE|except asyncio.TimeoutError: nap(40)") + read)
+    == "80 80 of 80"
+}

@@ -1880,3 +1880,48 @@ test "main.py starts with the names of boot.py" with scenarios {
       """
   })
 }
+
+test "her own TimeoutError reaches a handler for asyncio's" with scenarios {
+  with_tool(() => {
+    write_file(
+      "main.py",
+      """
+        import asyncio
+
+        def read():
+            raise TimeoutError("no sensor")
+
+        async def sense():
+            while True:
+                try:
+                    read()
+                    await asyncio.sleep(1)
+                except asyncio.TimeoutError:
+                    print("again")
+
+        asyncio.run(sense())
+        """,
+    )
+
+    result = run_command("main.py")
+    expect result.exit_code == 1
+    expect result.stdout == """
+      main.py:3  read   never pauses
+      main.py:6  sense  blocks everything: the loop at main.py:7
+
+      main.py:7: loop: sense can go around this loop without pausing
+           7 | while True:
+           8 |     try:
+           9 |         read()  <- read can raise an exception
+          11 |     except asyncio.TimeoutError:  <- catches it
+          12 |         print("again")
+           7 | while True:  <- and around again
+        How read can raise an exception, in main.py:
+           3 | def read():
+           4 |     raise TimeoutError("no sensor")  <- raises an exception
+
+      1 problem in 1 file.
+
+      """
+  })
+}
