@@ -5,12 +5,14 @@
   break rules 3, 4, 5, 7, 9 and 12, so it stays. The rules for `--drivers` below say which those are.
 - Should I be told of a wait or a coroutine that a driver makes and drops by itself, in a helper that I
   use? It's left out, since rule 5 is about those that I create.
+- May a call that the check can't see into raise a `TimeoutError` or exit without pausing? It's taken not
+  to. Otherwise nearly every loop with an `except asyncio.TimeoutError` would be reported.
 
 ## Rules that must always hold
 1. Awaiting a helper gives the others a turn only if every way through that helper pauses.
 2. Every loop that's reported comes with a complete circuit, which has no guaranteed pause on it.
-3. If a task can go around a loop without pausing, I'm told, also when it's my own line failing that
-   skips the pause.
+3. If a task can go around a loop without pausing, I'm told, whichever exception skips the pause. That
+   includes my own line failing.
 4. A known blocking call in a task is reported, however many direct calls hide it.
 5. If I create a task or a wait, and nothing starts or awaits it, I'm told.
 6. My code is only read and never run, and a file that couldn't be read never passes the check.
@@ -53,7 +55,11 @@
   coroutine and it's awaited at once. So are `create_task`, `ensure_future` and `shield` of a coroutine or
   a wait, but not of a task or a future.
 - Any handler may catch what a line raises. But one for only a cancel or an asyncio timeout is taken to
-  follow a pause, unless the program raises one itself, or the `try` awaits a task that may have ended.
+  follow a pause, unless the program raises asyncio's own class, or the `try` or its helpers may raise one
+  at once. That's by awaiting a task or a kept future that may have ended, by a task's `result()`, or by
+  raising my subclass. For a timeout, it's also by raising `TimeoutError` or by a socket's blocking call.
+- Such a cancel gets past `except Exception`, and so do `sys.exit()` and a `raise` of anything else that's
+  no `Exception`. Only a bare `except`, or one for `BaseException` or that kind of exception, catches it.
 - A decorator that wasn't given leaves its function as it is, and a context manager that wasn't given
   lets exceptions through.
 - A socket's calls count as blocking, even after `setblocking(False)`. A socket from `accept`, `dup`,

@@ -191,6 +191,8 @@ one that's ever `None` isn't a number. Only these plainly can't raise:
   or in an object that comes back out of a `defaultdict`, `asdict` or `astuple`.
 - `namedtuple` and `NamedTuple` are known by those names, or by what the file imports them as. If the
   fields' names aren't written out in the call, any field stands for all of them.
+- It misses a timeout, a cancel or an exit that code that wasn't given raises without pausing, or that you
+  keep from an `except Exception` or a `gather` and raise later. Those count as ordinary exceptions.
 - A file's top level counts as startup, even if it's a task that first imports it.
 - A run of the event loop counts even if it's in a function that nothing calls. If there are several runs,
   a task that main cuts off is only found if the last is at a file's top level. NOTES.md has the rule.
@@ -277,6 +279,8 @@ scripts compare the reports with what Python really does:
   asyncio. It checks that those reported are just those that froze the other tasks.
 - test/worn_out.py runs 368 loops that catch errors or reuse a task or a generator. It checks that each
   one that froze the other tasks is reported.
+- test/caught.py raises timeouts, cancels and exits through two levels of handlers, in 2,304 loops. It checks
+  that each one that froze the other tasks is reported, and that its hold-up isn't understated.
 - test/dropped.py runs 1,800 coroutines and waits that are stored, returned or passed on, and then
   started or dropped. It checks that those reported are just those that Python warns were never awaited.
 - test/slips.py runs over 5,000 pairs of a value and a line inside a `try`. It checks that each one that

@@ -116,40 +116,7 @@ panicked or was slow. In the random programs, `--drivers` changed no verdict and
 Unless it says otherwise, the command is `stallcheck .`, each file begins with `import asyncio, time`, and main.py
 ends with `asyncio.run(main())`. **In every case, the check says `No problems` and exits with 0.**
 
-**1. A loop that freezes every task passes, if an exception takes one of two routes.** Python goes around each of
-these forever with no pause, so rule 3 wants a `loop`. In the first, a cancel gets past an `except Exception`:
-
-```python
-async def finish(job):
-    try: await job
-    except Exception: print("failed")
-    await asyncio.sleep(1)
-async def main():
-    job = asyncio.create_task(asyncio.sleep(9))
-    job.cancel()
-    while True:
-        try: await finish(job)
-        except asyncio.CancelledError: print("canceled")
-```
-
-The check says that `main` "always pauses". It finds the loop if `Exception` is changed to `OSError`. A `sys.exit()`
-that gets past `except Exception` to a bare `except` is missed too. In the second, her own line raises a timeout:
-
-```python
-def read(): raise TimeoutError("no sensor")
-async def main():
-    while True:
-        try:
-            read()
-            await asyncio.sleep(1)
-        except asyncio.TimeoutError: print("again")
-```
-
-Those are one class since Python 3.11, so "the program raises one itself", in NOTES.md's words. Raising her own
-subclass of `asyncio.TimeoutError` is missed too. With a 40 ms sleep in `read` and another in the handler, and no
-loop, `--limit 50` says `Longest hold-up: 40 ms.` where Python takes 80, against rule 12.
-
-**2. Her own decorator is ignored if it ends with `functools.update_wrapper`,** or with `functools.wraps(f)(wrapper)`.
+**1. Her own decorator is ignored if it ends with `functools.update_wrapper`,** or with `functools.wraps(f)(wrapper)`.
 
 ```python
 import functools
@@ -168,7 +135,7 @@ Python freezes, so rules 1 and 3 want a `loop`, as there is with `@functools.wra
 loses track of what goes into an unlisted call, but a wait that it can't see into is no guaranteed pause. Here it says
 that `main` "always pauses". A `time.sleep(2)` in a plain wrapper of this form is missed too.
 
-**3. `enumerate`'s index is taken never to be 0, which hides a loop.**
+**2. `enumerate`'s index is taken never to be 0, which hides a loop.**
 
 ```python
 async def blink(times):
@@ -183,14 +150,14 @@ async def main():
 `blink(0)` freezes every task, so rule 3 wants a `loop`, as there is with `for i in range(2)`. The check says that
 `blink` "always pauses". It also takes `range(*HOURS)` to have an item, with `HOURS = (22, 6)`.
 
-**4. A coroutine that's never awaited is missed, if `filter` or `map` makes it, or `any` or `all` tests it.** With
+**3. A coroutine that's never awaited is missed, if `filter` or `map` makes it, or `any` or `all` tests it.** With
 `async def is_dry(z): return False`, each of these is the whole of `main`. Python warns that `is_dry` was never awaited,
 so rule 5 wants `never started`. The first two water a bed that isn't dry.
 - `if any(is_dry(z) for z in (1, 2)): print("water")`
 - `if list(filter(is_dry, (1, 2))): print("water")`
 - `list(map(is_dry, (1, 2)))`
 
-**5. An async method that Python calls and never awaits counts as a pause.**
+**4. An async method that Python calls and never awaits counts as a pause.**
 
 ```python
 class Valve:
@@ -204,7 +171,7 @@ async def main():
 Python freezes, and never runs `__exit__`. Rules 3 and 5 want a `loop` and a `never started`. The check says that
 `main` "always pauses". A property's async setter is missed in the same way, and so is an async `__next__`.
 
-**6. A hold-up is understated in five more ways,** against rule 12. The command is `stallcheck --limit 50 .`.
+**5. A hold-up is understated in five more ways,** against rule 12. The command is `stallcheck --limit 50 .`.
 README.md says that what `setattr` or `globals` may replace is unknown, so the first three should have no known end.
 
 | The program | Python | The check |
@@ -215,14 +182,14 @@ README.md says that what `setattr` or `globals` may replace is unknown, so the f
 | `S.level` is a property that sleeps for 30 ms and returns 3. `main` has `match S():`, with `case S(level=1)`, and the same for 2 and 3. | 90 ms | 30 ms |
 | A `try` in `main` raises `ExceptionGroup("x", [OSError(), ValueError()])`. An `except*` for each sleeps for 40 ms. | 80 ms | 40 ms |
 
-**7. Some callbacks aren't checked.** With `def done(_): time.sleep(2)` and the running `loop`, rules 4 and 9 want
+**6. Some callbacks aren't checked.** With `def done(_): time.sleep(2)` and the running `loop`, rules 4 and 9 want
 the sleep reported in each of these.
 - `job.add_done_callback(done)` and `await job`, where `job` is `loop.run_in_executor(None, print)` or
   `asyncio.gather(asyncio.sleep(0))`. A future from `create_future` is the same. It's found for a task.
 - `loop.call_soon(Pump)`, where it's `Pump.__init__` that sleeps.
 - `Pin.board.X1.irq(done)`, with `Pin` from `machine`. It's found for `Pin(1)`. I had no board to run this on.
 
-**8. A blocking call is missed behind four more forms that README.md doesn't list as unseen.** Each follows
+**7. A blocking call is missed behind four more forms that README.md doesn't list as unseen.** Each follows
 `def pulse(): time.sleep(2)`. Python sleeps in `main`, so rule 4 wants that reported.
 
 | At the top level | In `main` |

@@ -5,6 +5,7 @@ part facts/boot
 part facts/callbacks
 part facts/calls
 part facts/connections
+part facts/interruptions
 part facts/items
 part facts/iterators
 part facts/managers
@@ -19,15 +20,17 @@ part facts/starting
 import graph
 import ./cells { Cells, CollectionAction, Place, QueueAction, Value, Written }
 import ./lengths { Length, Micros }
-import ./library { Doubt, Handover, ItemUse }
+import ./library { Doubt, Handover, Interruption, ItemUse }
 import ./modules { ModuleId, Modules }
 import ./program { Program }
 import ./signatures { Slot }
-import ./syntax { Argument, Constant, Field, ForLoop, Node, NodeId, Operator, ScopeId, Target }
+import ./syntax {
+  Argument, Constant, Field, ForLoop, Handler, Node, NodeId, Operator, ScopeId, Target,
+}
 import ./variables { Variables }
 
-// How a run of a function ends.
-pub type Ending = returned | raised | yielded
+// How a run of a function ends. It's aborted by a cancel, an exit or another that's no `Exception`.
+pub type Ending = returned | raised | yielded | aborted
 
 // One of the things that running a node may do. A node with no effects just carries on.
 pub type Effect =
@@ -47,7 +50,7 @@ pub type Facts {
   effects: Map<NodeId, Set<Effect>> = Map(),
   called: Set<ScopeId> = Set(),
   raises_interruptions: Bool = false,
-  interrupting: Set<NodeId> = Set(),  // each may pass on an earlier cancel or timeout
+  pub readonly reraises: Set<NodeId> = Set(),  // each raises what its handler has caught
 
   // These have the sites of coroutines.
   started: Set<NodeId> = Set(),     // awaited, or made a task
@@ -117,7 +120,9 @@ fn Solver.solve(program: Program, tells_numbers_apart: Bool) -> Solver {
   solver.settle()
 
   for id in 0..program.nodes.size {
-    if solver.facts.values(id).is_empty() { solver.facts.cells.add(:node(id), [:unknown]) }
+    if solver.facts.values(id).is_empty() {
+      solver.facts.cells.add(:node(id), solver.named_interruption(id) + [:unknown])
+    }
   }
 
   solver.settle()
@@ -142,6 +147,7 @@ type Solver {
   returned: Set<NodeId> = Set(),  // what's returned, and goes nowhere else
   futures: Set<NodeId> = Set(),  // the sites of waits that go on without being awaited
   field_names: Set<Text> = Set(),  // the attributes that are assigned anywhere
+  handler_names: Set<(ScopeId, Text)> = Set(),  // what each `except ... as` sets
   own_names: Map<ScopeId, Definitions> = Map(),  // what each main.py doesn't share with its boot.py
 
   declared_names: Set<Text> = Set(),               // the fields that any class declares
@@ -171,7 +177,12 @@ fn Solver.survey(edit self) {
 
   for node in @program.nodes {
     if node.shape is :assign(:attribute(_, name), _) { _ = @field_names.add(name) }
-    if @is_catching(node) { @store(:catches(node.scope), [:unknown]) }
+    if @drops_exception(node) { @store(:catches(node.scope), every_interruption()) }
+    :try_except(_, handlers, _) = node.shape else continue
+    @store(:catches(node.scope), [:unknown])
+    for handler in handlers {
+      if handler.name is some(name) { _ = @handler_names.add((node.scope, name)) }
+    }
   }
 }
 
@@ -209,7 +220,10 @@ fn Solver.evaluate(edit self) {
     :constant(constant) if @tells_numbers_apart => @give([written_value_of(constant)])
     :constant(constant) => @give([value_of(constant)])
     :variable(name) => @give(@read_variable(name))
-    :attribute(owner, name) => for value in @values(owner) { @give(@member(value, name)) }
+    :attribute(owner, name) => {
+      for value in @values(owner) { @give(@member(value, name)) }
+      if @facts.values(@node).has(:unknown) { @give(@named_interruption(@node)) }
+    }
     :item(owner, _) => @subscript(owner)
     :collection(items, _) => @collect(@values_of_all(items))
     :comprehension(filler, element, kind) => {
@@ -239,11 +253,10 @@ fn Solver.evaluate(edit self) {
     :branch(_, if_true, if_false) => @give(@values(if_true) + @values(if_false))
     :short_circuit(_, operands) => @give(@values_of_all(operands))
     :jump(:returning, value) => @store(:result(@scope()), @values(value))
-    :jump(:raising, exception) => if @values(exception).any(value => is_interruption(value)) {
-      @facts.raises_interruptions = true
-    }
+    :jump(:raising, exception) => @raise(exception)
+    :try_except(_, handlers, _) => for handler in handlers { @handle(handler) }
     :jump(:breaking | :continuing, _) | :suite(_) | :while_loop(_, _, _) | :for_loop(_) => {}
-    :try_except(_, _, _) | :try_finally(_, _) | :with_body(_, _) | :delete(_) => {}
+    :try_finally(_, _) | :with_body(_, _) | :delete(_) => {}
   }
 }
 

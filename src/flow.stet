@@ -3,8 +3,10 @@
 part flow/exceptions
 part flow/graph
 
+import ./cells { Place }
 import ./circuits { Span }
 import ./facts { Abandoned, Effect, Ending, Facts }
+import ./library { Interruption }
 import ./program { Program }
 import ./raising { Raising }
 import ./reuse
@@ -63,6 +65,9 @@ fn build(program: Program, facts: Facts, reused: Set<NodeId>) -> Flow {
 
 data PendingJump { kind: Jump, from: StepId }
 
+// An exception that's no `Exception` has routes of its own, since few handlers stop it.
+data Abort { cause: Interruption, from: StepId }
+
 // `at` is the step that the next one follows, and is none in code that can't run. `jumps` are
 // waiting for the end of the statement that they lead to.
 type Builder {
@@ -74,6 +79,8 @@ type Builder {
   routine: ScopeId = 0,
   at: StepId? = none,
   jumps: List<PendingJump> = [],
+  aborts: List<Abort> = [],
+  handling: List<Interruption> = [],  // those that the current handler may have caught
 }
 
 fn Builder.add_routine(edit self, routine: ScopeId) {
@@ -82,6 +89,7 @@ fn Builder.add_routine(edit self, routine: ScopeId) {
   @add(@program.scopes[routine].body)
   for from in @take_jumps(0, :returning) { @link(from, exit_of(routine, :returned)) }
   for from in @take_jumps(0, :raising) { @link(from, exit_of(routine, :raised)) }
+  for abort in @aborts.split_off(0) { @link(abort.from, exit_of(routine, :aborted)) }
 }
 
 fn Builder.link(edit self, from: StepId?, to: StepId) {
@@ -175,7 +183,7 @@ fn Builder.add(edit self, node: NodeId) {
     :try_finally(body, cleanup) | :with_body(body, cleanup) => @add_cleanup(node, body, cleanup)
     :jump(kind, value) => {
       @add(value)
-      if kind is :raising { @step(node, :raises) }
+      if kind is :raising { @add_raise(node) }
       @jump(kind)
     }
   }
@@ -189,6 +197,7 @@ fn Builder.add(edit self, node: NodeId) {
   }
 
   if @raising.may_raise(node) { @add_raise_from(start, node) }
+  @add_abort_from(start, node, :fails_in(:may_raise), :interrupting(node))
   if @facts.abandoned(@program, node) is some(what) { @step(node, :abandons(what)) }
 }
 

@@ -11,6 +11,16 @@ pub table Doubt | reason: Str {
   unseen        | "the check can't see into this wait, so it may not pause"
 }
 
+// The exceptions that are told apart from the rest. Only a timeout is an `Exception`.
+pub table Interruption | class: Str {
+  timeout              | "TimeoutError"
+  cancel               | "CancelledError"
+  exit                 | "SystemExit"
+  ctrl_c               | "KeyboardInterrupt"
+  closing              | "GeneratorExit"
+  other                | "BaseException"
+}
+
 // What a call of a name does.
 pub type Role =
   | blocks
@@ -24,6 +34,7 @@ pub type Role =
   | runs_main  // runs the event loop until its argument ends
   | runs_forever
   | gets_loop
+  | gets_outcome  // of a task
   | schedules_callback(position: Size)
   | sets_handler  // of a pin or a timer
   | harmless      // doesn't keep its arguments, and only raises if they're wrong
@@ -41,7 +52,9 @@ pub type Role =
   | replaces_fields
   | suppresses
   | finds_parents
-  | interrupts_wait  // is an exception that only ends a pause
+  | interrupts_wait(Interruption)  // is an exception that only ends a pause
+  | names_exception(Interruption)
+  | exits
 
 // What a call makes of its arguments' items.
 pub type ItemUse =
@@ -158,7 +171,11 @@ const catalog: List<(Role, Text)> = [
   (:harmless, `contextlib.{suppress,suppress().__enter__}`),
   (:suppresses, `contextlib.suppress().__exit__`),
   (:finds_parents, `builtins.super`),
-  (:interrupts_wait, `asyncio.{CancelledError,TimeoutError}`),
+  (:interrupts_wait(:cancel), `asyncio.CancelledError`),
+  (:interrupts_wait(:timeout), `asyncio.TimeoutError`),
+  (:names_exception(:timeout), `socket.timeout`),
+  (:exits, `sys.exit builtins.{exit,quit} machine.soft_reset`),
+  (:gets_outcome, `asyncio.Task().{result,exception}`),
 ]
 
 // The sleeps, and how many microseconds they take for an argument of 1.

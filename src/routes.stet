@@ -19,7 +19,7 @@ pub fn show_circuit(analysis: Analysis, circuit: [StepId]) -> Text {
   loop {
     for step in route {
       :does(:runs(helper, ending)) = analysis.flow.labels[step].event else continue
-      needs_explaining = ending is :raised or analysis.may_pause.has(helper)
+      needs_explaining = ending is :raised | :aborted or analysis.may_pause.has(helper)
       if needs_explaining and helpers.add((helper, ending)) { pending.push_back((helper, ending)) }
     }
 
@@ -80,7 +80,8 @@ fn remark_on(analysis: Analysis, event: Event) -> Text? {
     :does(:may_pause(doubt)) => doubt.reason
     :does(:blocks(name)) => "{name.text()} blocks, and gives nobody a turn"
     :does(:runs(helper, ending)) => {
-      is_plain_call = not analysis.program.scopes[helper].is_async and ending is not :raised
+      is_plain_call =
+        not analysis.program.scopes[helper].is_async and ending is not :raised | :aborted
       if is_plain_call { none } else { outcome(analysis, helper, ending) }
     }
   }
@@ -91,8 +92,8 @@ fn outcome(analysis: Analysis, helper: ScopeId, ending: Ending) -> Text {
     (:returned | :yielded, false) => "never pauses"
     (:returned, true) => "can return without pausing"
     (:yielded, true) => "can yield without pausing"
-    (:raised, false) => "can raise an exception"
-    (:raised, true) => "can raise an exception before it pauses"
+    (:raised | :aborted, false) => "can raise an exception"
+    (:raised | :aborted, true) => "can raise an exception before it pauses"
   }
 
   "{analysis.program.name_of(helper)} {words}"

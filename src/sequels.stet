@@ -9,7 +9,12 @@ import ./search { Reached, Route, Step, StepId }
 import ./syntax { NodeId }
 
 // A set of the ways in which a routine ends.
-pub data Endings { returned: Bool = false, raised: Bool = false, yielded: Bool = false }
+pub data Endings {
+  returned: Bool = false,
+  raised: Bool = false,
+  yielded: Bool = false,
+  aborted: Bool = false,
+}
 
 pub data Sequel { has_wait: Bool = false, endings: Endings = Endings {} }
 
@@ -19,6 +24,7 @@ pub fn Sequel.leads_to_wait(self, awaited: Endings) -> Bool {
     or (@endings.returned and awaited.returned)
     or (@endings.raised and awaited.raised)
     or (@endings.yielded and awaited.yielded)
+    or (@endings.aborted and awaited.aborted)
 }
 
 // They're found by node, since a `finally` has several copies of its steps.
@@ -47,7 +53,13 @@ pub fn find_all(analysis: Analysis) -> Sequels {
 }
 
 // The steps that have a route to each goal.
-data Before { waiting: Reached, returning: Reached, raising: Reached, yielding: Reached }
+data Before {
+  waiting: Reached,
+  returning: Reached,
+  raising: Reached,
+  yielding: Reached,
+  aborting: Reached,
+}
 
 fn Before.of(analysis: Analysis) -> Before {
   claim every id: StepId {
@@ -55,6 +67,7 @@ fn Before.of(analysis: Analysis) -> Before {
       and result.returning.includes(id) == can_reach(:exit(:returned), id, analysis)
       and result.raising.includes(id) == can_reach(:exit(:raised), id, analysis)
       and result.yielding.includes(id) == can_reach(:exit(:yielded), id, analysis)
+      and result.aborting.includes(id) == can_reach(:exit(:aborted), id, analysis)
   }
 
   backward = steps_backward(analysis)
@@ -63,6 +76,7 @@ fn Before.of(analysis: Analysis) -> Before {
     returning: steps_before(:exit(:returned), analysis, backward),
     raising: steps_before(:exit(:raised), analysis, backward),
     yielding: steps_before(:exit(:yielded), analysis, backward),
+    aborting: steps_before(:exit(:aborted), analysis, backward),
   }
 }
 
@@ -74,6 +88,7 @@ fn Before.widen(self, sequel: Sequel, steps: [StepId]) -> Sequel {
       returned: sequel.endings.returned or @returning.has_any(steps),
       raised: sequel.endings.raised or @raising.has_any(steps),
       yielded: sequel.endings.yielded or @yielding.has_any(steps),
+      aborted: sequel.endings.aborted or @aborting.has_any(steps),
     },
   }
 }
@@ -129,7 +144,7 @@ fn steps_backward(analysis: Analysis) -> List<Step> {
   var backward = List.filled(analysis.flow.steps.size, Step { gate: :open, next: [] })
   for id, step in analysis.flow.steps {
     event = analysis.flow.labels[id].event
-    is_impossible = event is :does(:runs(_, :raised))
+    is_impossible = event is :does(:runs(_, :raised | :aborted))
       and not analysis.unpaused.can_pass(step.gate)
       and not is_wait(analysis, event)
     if is_impossible { continue }

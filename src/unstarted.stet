@@ -224,6 +224,7 @@ fn awaited_endings(
     returned: is_awaited(analysis, after, node, callee, :returned, visit.awaited),
     raised: is_awaited(analysis, after, node, callee, :raised, visit.awaited),
     yielded: is_awaited(analysis, after, node, callee, :yielded, visit.awaited),
+    aborted: is_awaited(analysis, after, node, callee, :aborted, visit.awaited),
   }
 }
 

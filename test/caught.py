@@ -21,7 +21,7 @@ class Later(Late): pass
 class Slow(TimeoutError): pass
 class Halt(BaseException): pass
 class Dropped(asyncio.CancelledError): pass
-STOPS = (SystemExit, (Halt, asyncio.CancelledError))
+STOPS = (SystemExit, Halt, asyncio.CancelledError)
 def throw(error): raise error
 @contextlib.asynccontextmanager|async def valve():| try: yield| except Exception: pass| await asyncio.sleep(0)
 """
@@ -42,8 +42,13 @@ OTHERS = [
         "sys.exit()", "stop(1)", "raise SystemExit", "raise KeyboardInterrupt", "raise Halt()",
         "raise Dropped", "raise asyncio.CancelledError", "[throw(Halt) for _ in 'a']",
     ]),
-    *((CANCELED, line) for line in ["await it", "await asyncio.shield(it)", "await asyncio.wait_for(it, 1)", "it.result()"]),
+    *((CANCELED, line) for line in ["await it", "await asyncio.shield(it)", "it.result()"]),
     ("it = asyncio.get_event_loop().create_future(); it.cancel()", "await it"),
+]
+
+# These may be reported without freezing here, since another Python's `wait_for` doesn't pause, and any task may be canceled.
+DOUBTFUL = [
+    (CANCELED, "await asyncio.wait_for(it, 1)"),
     ("async def halt(): raise Halt| it = asyncio.create_task(halt())", "await it"),
 ]
 PAUSING = [
@@ -64,7 +69,7 @@ OUTER = [
 
 
 def write_program(setup, line, inner, outer, loop):
-    step = f"async def step(it):| time.sleep(1)| {inner.replace('LINE', line)}| await asyncio.sleep(0)"
+    step = f"async def step(it):| {inner.replace('LINE', 'time.sleep(1); ' + line)}| await asyncio.sleep(0)"
     task = f"async def task(lap):| {setup}| for _ in range(3): await asyncio.sleep(0)| {loop} lap():|  {outer}"
     return f"{HEADER}{step}|{task}|".replace("|", "\n")
 
@@ -97,7 +102,7 @@ def check(cases, loop, *options):
 
 
 wrong, frozen_count, count = [], 0, 0
-for source in TIMEOUTS + OTHERS:
+for source in TIMEOUTS + OTHERS + DOUBTFUL:
     cases = [(*source, *guards) for guards in itertools.product(INNER, OUTER)]
     loops = set(re.findall(r"^\./(\d+)\.py:\d+: loop:", check(cases, "while"), re.M))
     hold_ups = dict(reversed(re.findall(r"^\./(\d+)\.py:\d+: blocking: time.sleep .* of (\d+) ms", check(cases, "if", "--limit", "0"), re.M)))
@@ -106,9 +111,7 @@ for source in TIMEOUTS + OTHERS:
         count, frozen_count = count + 1, frozen_count + is_frozen
         if is_frozen and str(at) not in loops:
             wrong.append(f"This freezes, but passes: {case}")
-
-        # Any task may have been canceled.
-        if str(at) in loops and not is_frozen and source in OTHERS[:-1] and case[2] in PAUSING:
+        if str(at) in loops and not is_frozen and source in OTHERS and case[2] in PAUSING:
             wrong.append(f"This doesn't freeze, but is reported: {case}")
         if int(hold_ups[str(at)]) < seconds * 1000:
             wrong.append(f"This hold-up is understated: {case}")

@@ -68,6 +68,7 @@ fn Solver.call(edit self, callee: Value, arguments: [Argument]) {
     }
     :collection_method(site, action) => @call_collection(site, action, arguments)
     :queue_method(site, action) => @call_queue(site, action, arguments)
+    :interruption(_) => @give([callee])
     :library(name) => @call_library(name, arguments)
     :nothing | :zero | :positive | :number | :written(_) | :text(_) => {}
     else => {
@@ -160,9 +161,7 @@ fn Solver.run(edit self, function: ScopeId) -> List<Value> {
 
 fn Solver.run_until(edit self, function: ScopeId, until: Ending) {
   @add_effect(:runs(function, until))
-  if @program.scopes[function].is_async and not @watch(:interrupts(function)).is_empty() {
-    @pass_on_interruption()
-  }
+  @store(:interrupts(@routine()), @watch(:interrupts(function)))
 }
 
 fn Solver.call_outside(edit self, arguments: [Argument]) {
@@ -209,18 +208,25 @@ fn Solver.call_library(edit self, name: library.Name, arguments: [Argument]) {
   }
 
   if role is :blocks { @note_sleep(:library(name), arguments) }
+  if role is :blocks and name.text().starts_with("socket.") {
+    @interrupt([:interruption(:timeout)])
+  }
+
+  if role is :exits { @interrupt([:interruption(:exit)]) }
+  if role is :gets_outcome { @pass_on_interruption() }
   @add_effect(match role {
     :blocks => :blocks(name)
     :starts_task => :starts_task
     :runs_main => :runs_main
     :runs_forever => :runs_forever
-    :converts | :opens | :makes_queue => :may_raise
+    :converts | :opens | :makes_queue | :exits | :gets_outcome => :may_raise
     else => :carries_on
   })
 
   match role {
     :harmless | :measures | :describes | :converts | :returns_argument | :limits_wait => {}
     :makes_range => {}
+    :exits => @call_outside(arguments)
     :blocks | :pauses | :opens | :may_pause(:unseen) => @lend(@argument_values(arguments))
     :schedules_callback(position) => @hand_to_loop(name, position, arguments)
     :sets_handler => @hand_to_board(name, arguments)
@@ -258,21 +264,28 @@ fn Solver.call_library(edit self, name: library.Name, arguments: [Argument]) {
     :limits_wait => @awaitables(arguments).map(value => @limit(value))
     :gathers => @gathered(arguments)
     :starts_task if name.text().ends_with("create_task") => [:task(@node)]
-
-    // `ensure_future` and `shield` may be given a task that has finished.
-    :starts_task => @awaitables(arguments).map(value => {
-      if @needs_task(value) { Value.task(@node) } else { :unknown }
-    })
+    :starts_task => @awaitables(arguments).flat_map(value => @as_task(value))
     :finds_parents => [:parents(@scope())]
     :makes_range => @ranges(arguments)
     :makes_queue => [library_value(name.result()), :queue(@node)]
-    :interrupts_wait => [:library(name)]
+    :interrupts_wait(_) | :names_exception(_) => [:library(name)]
     :gets_loop => [library_value(library.find("asyncio.Loop()"))]
     :measures | :converts => [:number]
     :describes => [:text(true)]
     :returns_argument => @first_argument(arguments)
     else => [library_value(name.result())]
   })
+}
+
+// `ensure_future` and `shield` may be given a task that has finished, or has been canceled.
+fn Solver.as_task(self, value: Value) -> List<Value> {
+  if @needs_task(value) {
+    [:task(@node)]
+  } else if value is :task(_) {
+    [:unknown, value]
+  } else {
+    [:unknown]
+  }
 }
 
 // `gather` makes a task of each coroutine, and a new task can't finish until its creator pauses.
@@ -336,6 +349,12 @@ fn Solver.await_values(edit self, operand: NodeId) {
   for value in @values(operand) {
     @mark_started(value)
     if value is :wait(site, _) | :task(site) { @give(@watch(:outcome(site))) }
+
+    // What was made earlier may be a future that has been canceled.
+    if value is :unknown and @program.nodes[operand].shape is not :call(_, _) {
+      @pass_on_interruption()
+    }
+
     match value {
       :coroutine(_, function) => @give(@run(function))
       :wait(site, _) if site != operand and @futures.has(site) => @wait(:tasks_done)

@@ -154,6 +154,7 @@ fn Solver.resume(edit self, generator: ScopeId, until: Ending) -> List<Value> {
 fn Solver.yield_values(edit self, values: [Value]) {
   generator = @scope()
   @store(:yielded(generator), values)
+  @store(:interrupting(@node), @watch(:thrown(generator)))
   if @has_escaped(:generator(generator)) or @has_escaped(:function(generator)) { @escape(values) }
   @give([:unknown])
 }

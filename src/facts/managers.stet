@@ -1,4 +1,4 @@
-// What a `with` does, and which exceptions a handler can meet.
+// What a `with` does.
 part of facts
 
 fn Solver.enter(edit self, manager: Value, is_async: Bool) {
@@ -23,32 +23,46 @@ fn Solver.enter(edit self, manager: Value, is_async: Bool) {
 // A manager that wasn't given is taken to let exceptions through.
 fn Solver.leave(edit self, manager: Value, is_async: Bool) {
   method = if is_async { "__aexit__" } else { "__exit__" }
-  var can_swallow = false
+  var swallowed = List<Value>()
   match manager {
     :nothing => {}
     :generator(generator) => {
       _ = @resume(generator, :returned)
-      can_swallow = not @watch(:catches(generator)).is_empty()
+      @store(:thrown(generator), @watch(:interrupts(@routine())) + @watch(:thrown(@routine())))
+      swallowed = @watch(:catches(generator))
     }
     :library(name) => {
       @use_library_manager(name.member(method), is_async)
-      can_swallow = name.member(method)?.role() is some(:suppresses)
+      if name.member(method)?.role() is some(:suppresses) { swallowed = @suppressed() + [:unknown] }
     }
     :instance(_) => {
       results = @call_special(manager, method, is_async)
-      can_swallow = results.any(result => result is not :nothing | :zero)
+      if results.any(result => result is not :nothing | :zero) { swallowed = every_interruption() }
     }
     else => _ = @outside_special(is_async)
   }
 
-  if not can_swallow { return }
+  if swallowed.is_empty() { return }
   _ = @facts.swallowing.add(@node)
-  @store(:catches(@scope()), [:unknown])
+  @store(:catching(@node), swallowed)
+  @store(:catches(@scope()), swallowed)
+}
+
+// The classes of a `suppress` are only known if its call is written in the `with`.
+fn Solver.suppressed(edit self) -> List<Value> {
+  if @program.nodes[@node].shape is :leave(manager, _)
+      and @program.nodes[manager].shape is :again(call)
+      and @program.nodes[call].shape is :call(callee, arguments)
+      and @values(callee).all(value => value is :library(_)) {
+    return @caught_by(@argument_values(arguments))
+  }
+
+  every_interruption()
 }
 
 // A `return` in a `finally` drops the exception. A cleanup's nodes come right after its body's.
-fn Solver.is_catching(self, node: Node) -> Bool {
-  :try_finally(body, cleanup) = node.shape else return node.shape is :try_except(_, _, _)
+fn Solver.drops_exception(self, node: Node) -> Bool {
+  :try_finally(body, cleanup) = node.shape else return false
   @program.nodes[body + 1..cleanup].any(each => each.shape is :jump(:returning, _))
 }
 
@@ -58,32 +72,4 @@ fn Solver.use_library_manager(edit self, method: library.Name?, is_async: Bool) 
     some(_) => @add_effect(:carries_on)
     none => _ = @outside_special(is_async)
   }
-}
-
-fn is_interruption(value: Value) -> Bool {
-  value is :library(name) and name.role() is some(:interrupts_wait)
-}
-
-// Records that the current node may await a task that was canceled or timed out earlier.
-fn Solver.pass_on_interruption(edit self) {
-  _ = @facts.interrupting.add(@node)
-  var scope = @scope()
-  while @program.scopes[scope].kind is :comprehension
-      and @program.scopes[scope].parent is some(parent) {
-    scope = parent
-  }
-
-  @store(:interrupts(scope), [:unknown])
-}
-
-// Whether a handler for these classes only catches a cancel or an asyncio timeout.
-pub fn Facts.are_interruptions(self, classes: [NodeId]) -> Bool {
-  not classes.is_empty()
-    and classes.all(class => @values(class).all(value => is_interruption(value)))
-}
-
-// Whether the node may raise a cancel or a timeout without having paused. Any may, if the program
-// raises one itself.
-pub fn Facts.may_interrupt(self, node: NodeId) -> Bool {
-  @raises_interruptions or @interrupting.has(node)
 }

@@ -17,7 +17,7 @@ spec fn is_at(goal: Goal, step: StepId, analysis: Analysis) -> Bool {
 spec fn can_go(from: StepId, to: StepId, analysis: Analysis) -> Bool {
   analysis.flow.steps.get(from) is some(step)
     and step.next.has(to)
-    and if analysis.flow.labels[from].event is :does(:runs(helper, :raised)) {
+    and if analysis.flow.labels[from].event is :does(:runs(helper, :raised | :aborted)) {
       analysis.unpaused.lets_through(step.gate) or analysis.may_wait.includes(helper)
     }
 }
@@ -86,6 +86,7 @@ spec fn is_sequel_of_first(
       and sequel.endings.returned == follows_first(count, :exit(:returned), node, effect, analysis)
       and sequel.endings.raised == follows_first(count, :exit(:raised), node, effect, analysis)
       and sequel.endings.yielded == follows_first(count, :exit(:yielded), node, effect, analysis)
+      and sequel.endings.aborted == follows_first(count, :exit(:aborted), node, effect, analysis)
   } else {
     not is_among_first(count, node, effect, analysis)
   }
@@ -186,6 +187,7 @@ pub spec fn wait_can_follow(
     or (awaited.returned and can_follow(:exit(:returned), node, effect, analysis))
     or (awaited.raised and can_follow(:exit(:raised), node, effect, analysis))
     or (awaited.yielded and can_follow(:exit(:yielded), node, effect, analysis))
+    or (awaited.aborted and can_follow(:exit(:aborted), node, effect, analysis))
 }
 
 pub proof fn look_up(

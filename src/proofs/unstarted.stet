@@ -132,6 +132,7 @@ spec fn awaited_in(callee: ScopeId, call: NodeId, awaited: Endings, analysis: An
     returned: wait_follows_ending(:returned, callee, call, awaited, analysis),
     raised: wait_follows_ending(:raised, callee, call, awaited, analysis),
     yielded: wait_follows_ending(:yielded, callee, call, awaited, analysis),
+    aborted: wait_follows_ending(:aborted, callee, call, awaited, analysis),
   }
 }
 
