@@ -1925,3 +1925,42 @@ test "her own TimeoutError reaches a handler for asyncio's" with scenarios {
       """
   })
 }
+
+test "a coroutine that any only tests is never started" with scenarios {
+  with_tool(() => {
+    write_file(
+      "main.py",
+      """
+        import asyncio
+
+        async def is_dry(zone):
+            await asyncio.sleep(0)
+            return False
+
+        async def main():
+            if any(is_dry(z) for z in (1, 2)):
+                print("water")
+            if any([await is_dry(z) for z in (1, 2)]):
+                print("water")
+            if all(await asyncio.gather(*map(is_dry, (1, 2)))):
+                print("water")
+            await asyncio.sleep(1)
+
+        asyncio.run(main())
+        """,
+    )
+
+    result = run_command("main.py")
+    expect result.exit_code == 1
+    expect result.stdout == """
+      main.py:3  is_dry  always pauses
+      main.py:7  main    always pauses
+
+      main.py:8: never started: is_dry is called, but isn't awaited or made a task
+          main.py:8, in main: if any(is_dry(z) for z in (1, 2)):
+
+      1 problem in 1 file.
+
+      """
+  })
+}
