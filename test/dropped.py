@@ -20,9 +20,10 @@ MOST_HANDS = 3
 
 # A program's trips share these, so that one caller's `await` could be taken to excuse another.
 SHARED = """\
-import asyncio
+import asyncio, itertools
 yes = 1
 async def water(): pass
+async def is_dry(zone): pass
 class Pump:
  async def run(self): pass
  def later(self): return self.run()
@@ -41,6 +42,7 @@ SOURCES = [
     "water()", "Pump().run()", "asyncio.sleep(0)", "asyncio.Lock().acquire()", "asyncio.Queue().put(1)",
     "Pump().later()", "returned()", "relayed()", "(await promised())", "anonymous()",
     "chosen()", "fallen_back()", "named()",
+    "list(map(is_dry, [1]))[0]", "[*map(asyncio.sleep, [0])][0]", "next(map(lambda _: water(), [1]))",
 ]
 
 # Each has its definitions, its statements and its expression, where `|` ends a line. IT is the
@@ -70,6 +72,11 @@ HANDS = [
     ("def fN(**jobs): return jobs['job']", "", "fN(job=IT)"),
     ("def fN(job): return job", "", "fN(*[IT])"),
     ("def fN(job): yield job", "for vN in fN(IT): pass", "vN"),
+    ("", "", "next(iter([IT]))"),
+    ("", "", "max([IT])"),
+    ("", "[vN] = filter(None, [IT])", "vN"),
+    ("", "[vN] = map(lambda job: job, [IT])", "vN"),
+    ("", "[vN] = itertools.islice(itertools.chain([IT]), 1)", "vN"),
 ]
 ENDS = [
     ("", "await IT"),
@@ -106,6 +113,19 @@ ENDS = [
     ("async def fN(job): await job", "await asyncio.get_event_loop().run_in_executor(None, fN, IT)"),
     ("", "await asyncio.to_thread(asyncio.run, IT)"),
     ("", "await IT|asyncio.get_event_loop().run_in_executor(None, int)"),
+    ("", "if any([IT]): pass"),
+    ("", "wN = [IT]|vN = all(each for each in wN)"),
+    ("def fN(job): yield job", "any(fN(IT))"),
+    ("def fN(*jobs): return all(jobs)", "fN(IT)"),
+    ("", "try: sum([IT])|except TypeError: pass"),
+    ("", "await sum([[IT]], [])[0]"),
+    ("", "list(map(print, [IT]))"),
+    ("", "list(map(asyncio.create_task, [IT]))"),
+    ("", "vN = []|list(map(vN.append, [IT]))|await vN[0]"),
+    ("async def fN(job): await job", "await asyncio.gather(*map(fN, [IT]))"),
+    ("async def fN(job): await job", "for vN in map(fN, [IT]): await vN"),
+    ("async def fN(job): await job", "list(filter(fN, [IT]))"),
+    ("async def fN(job): await job", "sorted([IT], key=fN)"),
 ]
 
 
