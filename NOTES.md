@@ -69,6 +69,8 @@
 - A coroutine counts as started if it's awaited anywhere, or is stored where other code can get it. The
   event loop drops what a callback returns, so that doesn't count. Nor does giving it to a sleep or a
   blocking call, or in place of a callback or a thread's function. `run_in_executor` needs no await.
+- `any`, `all`, `sum`, `filter`, `map` and the like await none of their items. A coroutine that `map`,
+  `filter` or a `key=` makes is reported at that call, unless something awaits or starts `map`'s items.
 - A task is cut off if there's a chain of calls from main to its creation after which no wait can follow,
   not even in a handler. It's reported once, with the shortest such chain.
 - Main is the function that the event loop's last run is given, unless something also awaits it. That run

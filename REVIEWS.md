@@ -150,14 +150,7 @@ async def main():
 `blink(0)` freezes every task, so rule 3 wants a `loop`, as there is with `for i in range(2)`. The check says that
 `blink` "always pauses". It also takes `range(*HOURS)` to have an item, with `HOURS = (22, 6)`.
 
-**3. A coroutine that's never awaited is missed, if `filter` or `map` makes it, or `any` or `all` tests it.** With
-`async def is_dry(z): return False`, each of these is the whole of `main`. Python warns that `is_dry` was never awaited,
-so rule 5 wants `never started`. The first two water a bed that isn't dry.
-- `if any(is_dry(z) for z in (1, 2)): print("water")`
-- `if list(filter(is_dry, (1, 2))): print("water")`
-- `list(map(is_dry, (1, 2)))`
-
-**4. An async method that Python calls and never awaits counts as a pause.**
+**3. An async method that Python calls and never awaits counts as a pause.**
 
 ```python
 class Valve:
@@ -171,7 +164,7 @@ async def main():
 Python freezes, and never runs `__exit__`. Rules 3 and 5 want a `loop` and a `never started`. The check says that
 `main` "always pauses". A property's async setter is missed in the same way, and so is an async `__next__`.
 
-**5. A hold-up is understated in five more ways,** against rule 12. The command is `stallcheck --limit 50 .`.
+**4. A hold-up is understated in five more ways,** against rule 12. The command is `stallcheck --limit 50 .`.
 README.md says that what `setattr` or `globals` may replace is unknown, so the first three should have no known end.
 
 | The program | Python | The check |
@@ -182,14 +175,14 @@ README.md says that what `setattr` or `globals` may replace is unknown, so the f
 | `S.level` is a property that sleeps for 30 ms and returns 3. `main` has `match S():`, with `case S(level=1)`, and the same for 2 and 3. | 90 ms | 30 ms |
 | A `try` in `main` raises `ExceptionGroup("x", [OSError(), ValueError()])`. An `except*` for each sleeps for 40 ms. | 80 ms | 40 ms |
 
-**6. Some callbacks aren't checked.** With `def done(_): time.sleep(2)` and the running `loop`, rules 4 and 9 want
+**5. Some callbacks aren't checked.** With `def done(_): time.sleep(2)` and the running `loop`, rules 4 and 9 want
 the sleep reported in each of these.
 - `job.add_done_callback(done)` and `await job`, where `job` is `loop.run_in_executor(None, print)` or
   `asyncio.gather(asyncio.sleep(0))`. A future from `create_future` is the same. It's found for a task.
 - `loop.call_soon(Pump)`, where it's `Pump.__init__` that sleeps.
 - `Pin.board.X1.irq(done)`, with `Pin` from `machine`. It's found for `Pin(1)`. I had no board to run this on.
 
-**7. A blocking call is missed behind four more forms that README.md doesn't list as unseen.** Each follows
+**6. A blocking call is missed behind four more forms that README.md doesn't list as unseen.** Each follows
 `def pulse(): time.sleep(2)`. Python sleeps in `main`, so rule 4 wants that reported.
 
 | At the top level | In `main` |

@@ -58,6 +58,7 @@ pub type Place =
   | outcome(site: NodeId)  // what awaiting a task or a library's wait is known to give
   | feeds(site: NodeId)  // the iterators that may never end, among those of a generator expression
   | callees(NodeId)  // the functions that a call of that callback or partial runs
+  | made(NodeId)  // the results of the calls that a builtin such as `map` makes there
   | result(ScopeId)
   | yielded(ScopeId)
   | star_imports(ScopeId)
@@ -68,6 +69,7 @@ pub type Place =
   | thrown(ScopeId)       // those that a `with` may raise in its generator
   | task_endings          // those of her own classes, with which any task may end
   | escaped(Value)        // isn't empty once code that wasn't given may hold the value
+  | browsed(Value)        // the same for a builtin that goes through its items, and awaits none
   | tampered(ScopeId)     // isn't empty if its objects' fields may be set without being named
   | stray_member(Text)    // isn't empty if that's set on something unknown
 

@@ -327,4 +327,28 @@ fn Solver.lend(edit self, values: [Value]) {
   @escape(values.filter(value => site_of(value) is none))
 }
 
+// Does the same for a builtin such as `any`, which awaits none of the items that it goes through.
+fn Solver.browse(edit self, values: [Value]) {
+  for value in values {
+    match value {
+      :collection(_) | :generator(_) => @store(:browsed(value), [:unknown])
+      :function(function) | :method(function) => @store(:browsed(:function(function)), [:unknown])
+      else => @escape([value])
+    }
+  }
+}
+
 fn Solver.has_escaped(edit self, value: Value) -> Bool { not @watch(:escaped(value)).is_empty() }
+
+// Lets other code have the items or the results of what it holds. Returns whether it holds this.
+fn Solver.share_items(edit self, holder: Value, items: Place) -> Bool {
+  has_escaped = @has_escaped(holder)
+  if not has_escaped and @watch(:browsed(holder)).is_empty() { return false }
+  if has_escaped {
+    @escape(@watch(items))
+  } else {
+    @browse(@watch(items).filter(item => site_of(item) is none))
+  }
+
+  true
+}

@@ -71,7 +71,7 @@ fn direct_uses(analysis: Analysis, demos: Set<NodeId>) -> List<Set<ScopeId>> {
 // Returns what the node may cause to run without calling it.
 fn set_off(analysis: Analysis, node: NodeId) -> List<ScopeId> {
   facts = analysis.facts
-  made = facts.values(node).filter_map(value => match value {
+  made = facts.made_at(node).filter_map(value => match value {
     :coroutine(site, function) if site == node => some(function)
     :generator(function) => function
     else => none

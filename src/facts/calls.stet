@@ -3,8 +3,7 @@ part of facts
 
 fn Solver.define_function(edit self, function: ScopeId) {
   @give([:function(function)])
-  has_escaped = @has_escaped(:function(function))
-  if has_escaped { @escape(@watch(:result(function))) }
+  has_escaped = @share_items(:function(function), :result(function))
 
   for position, parameter in @program.scopes[function].parameters {
     if parameter.default is some(default) { @pass(function, position, @values(default)) }
@@ -25,10 +24,9 @@ fn Solver.add_extras(edit self, function: ScopeId, values: [Value]) {
 
 fn Solver.pass_extras(edit self, function: ScopeId, position: Size) {
   site = @program.scopes[function].body
-  extras = @watch(:items(site))
-  if extras.is_empty() { return }
+  if @watch(:items(site)).is_empty() { return }
   @pass(function, position, [:collection(site)])
-  if @has_escaped(:collection(site)) { @escape(extras) }
+  _ = @share_items(:collection(site), :items(site))
 }
 
 fn Solver.pass(edit self, function: ScopeId, position: Size, values: [Value]) {
@@ -165,9 +163,12 @@ fn Solver.run_until(edit self, function: ScopeId, until: Ending) {
 }
 
 fn Solver.call_outside(edit self, arguments: [Argument]) {
-  @add_effect(:may_raise)
   @escape_arguments(arguments)
+  @pass_out(arguments)
+}
 
+fn Solver.pass_out(edit self, arguments: [Argument]) {
+  @add_effect(:may_raise)
   for value in @argument_values(arguments) {
     if site_of(value) is some(site) { _ = @facts.passed_out.add(site) }
 

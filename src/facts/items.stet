@@ -20,8 +20,7 @@ fn Solver.collect(edit self, items: [Value]) {
 // Adds to the items of the collection whose site is the current node.
 fn Solver.fill(edit self, items: [Value]) {
   @store(:items(@node), items)
-  if @has_escaped(:collection(@node)) {
-    @escape(@watch(:items(@node)))
+  if @share_items(:collection(@node), :items(@node)) {
     is_tuple = @program.nodes[@node].shape is :collection(_, :tuple)
     if not is_tuple { @store(:items(@node), [:unknown]) }
   }
@@ -155,7 +154,8 @@ fn Solver.yield_values(edit self, values: [Value]) {
   generator = @scope()
   @store(:yielded(generator), values)
   @store(:interrupting(@node), @watch(:thrown(generator)))
-  if @has_escaped(:generator(generator)) or @has_escaped(:function(generator)) { @escape(values) }
+  _ = @share_items(:generator(generator), :yielded(generator))
+  if @has_escaped(:function(generator)) { @escape(values) }
   @give([:unknown])
 }
 

@@ -2,10 +2,13 @@
 part of facts
 
 fn Solver.use_items(edit self, name: library.Name, use: ItemUse, arguments: [Argument]) {
-  if use is :picks_one | :consumes {
-    @call_outside(arguments)
-  } else if use is not :copies | :builds_dict | :enumerates | :zips {
+  if use is :picks_one | :consumes { @pass_out(arguments) }
+
+  // What comes of `sum(lists, [])` or `iter(read, None)` isn't followed.
+  if name.text() is "sum" | "iter" and arguments.size == 2 {
     @escape_arguments(arguments)
+  } else if use is not :copies | :builds_dict | :enumerates | :zips {
+    @browse(@argument_values(arguments))
   }
 
   first = arguments.first_items(1)
@@ -38,6 +41,7 @@ fn Solver.use_items(edit self, name: library.Name, use: ItemUse, arguments: [Arg
       iterables = arguments[first.size..]
       items = @contents(iterables)
       results = @call_with(@argument_values(first), items)
+      if @argument_values(first).any(callable => @may_keep_arguments(callable)) { @escape(items) }
       @relay(if use is :maps { results } else { items }, @endless_among(iterables))
     }
     :slices => {
@@ -93,10 +97,24 @@ fn Solver.call_with(edit self, callables: [Value], items: [Value]) -> List<Value
     @note_sleep(call.callee, [])
     callees = @callees(call.callee)
     if callees.is_empty() { results.push(:unknown) }
+    if call.callee is :library(name) and name.role() is some(:pauses | :may_pause(_)) {
+      results.push(:wait(@node, :unseen))
+    }
+
     for callee in callees { results.append(@invoke(callee.function)) }
   }
 
+  @store(:made(@node), results)
   results
+}
+
+// Whether it may do something with them that isn't followed.
+fn Solver.may_keep_arguments(edit self, callable: Value) -> Bool {
+  @calls_of(callable, []).any(call => match call.callee {
+    :nothing => false
+    :library(name) => name.role() is not some(:harmless | :measures | :describes | :converts)
+    else => @callees(call.callee).is_empty()
+  })
 }
 
 // Each item may be a key or a value, or a pair of them.

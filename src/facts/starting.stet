@@ -16,7 +16,7 @@ pub fn Facts.abandoned(self, program: Program, node: NodeId) -> Abandoned? {
   values = @values(node)
   if not @started.has(node) and @passed_out.has(node) { return :passed_out }
   if not @started.has(node) and not @escaped.has(node) {
-    for value in values {
+    for value in @made_at(node) {
       if value is :coroutine(site, function) and site == node { return :coroutine(function) }
       if value is :wait(site, _) and site == node { return :wait }
     }
@@ -43,6 +43,11 @@ pub fn Facts.abandoned(self, program: Program, node: NodeId) -> Abandoned? {
   }
 
   if @to_start.has(node) and values.all(value => value is :nothing) { :plain_result } else { none }
+}
+
+// Returns the node's values, and the results of the calls that it makes along the way.
+pub fn Facts.made_at(self, node: NodeId) -> List<Value> {
+  @values(node).keys() + @held_in(:made(node))
 }
 
 fn site_of(value: Value) -> NodeId? {
