@@ -1964,3 +1964,58 @@ test "a coroutine that any only tests is never started" with scenarios {
       """
   })
 }
+
+test "a driver's __await__ and its dropped wait are shown if she uses them" with scenarios {
+  with_tool(() => {
+    write_file(
+      "main.py",
+      """
+        import asyncio
+        import valve
+
+        async def main():
+            await valve.Valve()
+            await valve.pulse()
+            await asyncio.sleep(1)
+
+        asyncio.run(main())
+        """,
+    )
+
+    write_file(
+      "lib/valve.py",
+      """
+        import asyncio, time
+
+        class Valve:
+            async def settle(self):
+                time.sleep(1)
+
+            def __await__(self):
+                return self.settle().__await__()
+
+        async def pulse():
+            asyncio.sleep(5)
+
+        async def demo():
+            asyncio.sleep(1)
+            time.sleep(9)
+        """,
+    )
+
+    result = run_command("--drivers lib main.py lib")
+    expect result.exit_code == 1
+    expect result.stdout == """
+      main.py:4  main  always pauses
+
+      lib/valve.py:5: blocking: time.sleep holds up every task until it returns
+          lib/valve.py:5, in Valve.settle: time.sleep(1)
+
+      lib/valve.py:11: never awaited: this wait does nothing without `await`
+          lib/valve.py:11, in pulse: asyncio.sleep(5)
+
+      2 problems in 2 files.
+
+      """
+  })
+}
