@@ -96,3 +96,31 @@ test "a chain begins at the task that she starts, even if a demo awaits that" {
   driver = "async def send(): input()|async def poll(): await send()|async def demo(): await poll()"
   expect shown("asyncio.run(led.poll())", driver) == "L2 L1"
 }
+
+test "each kind of fault is shown, however her program gets to it" {
+  fault =
+    each("input()", "while x: pass", "asyncio.sleep(1)", "idle()", "asyncio.create_task(idle)")
+  hook = each("__await__", "__getitem__", "__del__")
+  driver = "async def settle():| {fault}|async def idle(): pass"
+    + "|class Base:| def go(self): return settle()| {hook} = go|class Valve(Base): pass"
+    + "|class Quiet(Base):| def {hook}(self): pass"
+    + "|def make(): return Valve()|async def demo(): await Valve()"
+    + "|if __name__ == '__main__': getattr(Valve(), x)"
+  start = "import dataclasses, functools; asyncio.get_event_loop().run_forever()|"
+  uses = [
+    "led.Valve()",
+    "led.make()",
+    "class Mine(led.Valve): pass|Mine()",
+    "functools.partial(led.Valve)()",
+    "list(map(led.Valve, x))",
+    "@dataclasses.dataclass|class Bed: valve: object = dataclasses.field(default_factory=led.Valve)|Bed()",
+    "getattr(led, x)",
+    "getattr(led.Quiet(), x, None)",
+    "getattr(led.Quiet, x)",
+  ]
+
+  for source in uses { expect shown(start + source, driver) == "L2" }
+  for source in ["", "led.Valve", "led.Quiet()", "getattr(machine, x)"] {
+    expect shown(start + source, driver) == ""
+  }
+}

@@ -96,7 +96,7 @@ def compare(seed):
     limit = ["--limit", "60"] * (seed % 3 > 0)
     all_rows, everything, _ = check(top, driver, *limit)
     _, used, expected_longest = check(top, blanked, *limit)
-    kept = [finding for finding in starting("lib/", used) if ": never awaited: " not in finding]
+    kept = starting("lib/", used)
     expected = starting("main.py", all_rows), sorted(starting("main.py", everything) + kept), expected_longest
     rows, findings, longest = check(top, driver, *limit, "--drivers", "lib")
     assert (rows, sorted(findings), longest) == expected, (seed, rows, sorted(findings), longest, expected)
