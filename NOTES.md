@@ -1,10 +1,6 @@
 # Notes
 
 ## Open questions
-- Is a finding on a driver's line "the driver's own" even if my program runs into it? Leaving it out would
-  break rules 3, 4, 5, 7, 9 and 12, so it stays. The rules for `--drivers` below say which those are.
-- Should I be told of a wait or a coroutine that a driver makes and drops by itself, in a helper that I
-  use? It's left out, since rule 5 is about those that I create.
 - May a call that the check can't see into raise a `TimeoutError` or exit without pausing? It's taken not
   to. Otherwise nearly every loop with an `except asyncio.TimeoutError` would be reported.
 
@@ -119,13 +115,15 @@
   link. So a link from FOLDER to files that I gave by their own names doesn't make drivers of them.
 - My program is my own files, and all that they call, make a coroutine of, pass as an argument or import,
   at any depth. What a driver has under `if __name__ == "__main__":` isn't part of it.
+- When my program makes a driver's object, its special methods are part of it. When it calls `getattr` on a
+  driver's module, class or object, all of that one's functions are. A module's include its classes' methods.
 - My tasks are the async functions of my program, the callbacks that it hands over, any task's code in my
   own files, and all that those call.
-- A finding on a driver's line is the driver's own, unless it's one of these:
+- A finding on a driver's line stays if my program runs into it, which means that it's one of these:
   - a blocking call or a loop in my tasks, even as a note. Its chain of calls is from one of them.
   - a blocking call that my program hands over as a callback.
   - a task that my program's main cuts off, or that my program creates with no run of the event loop.
-  - a function that my program fails to start, if it's mine, or I pass it or store it in a field.
+  - a wait, a coroutine or a function that my program drops or fails to start, even as a note.
 - With `--limit`, a driver's blocking call is judged by my tasks' hold-ups alone. My own lines and my
   helpers' verdicts still go by all of them, by rule 15. So a helper can "block everything" by a call that's
   only a note.

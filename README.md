@@ -74,12 +74,16 @@ its lines:
   that you start, or that it starts when you call or import it. What it has under
   `if __name__ == "__main__":` doesn't count.
 - A task that your main cuts off, or for which you never run the event loop.
-- A function that you give to a driver, and that it fails to start.
+- A wait or a coroutine that a driver drops, or a function that it fails to start, in code that you use.
+
+Making a driver's object uses its special methods, such as `__await__`. Calling `getattr` on a driver's module
+or object uses all of that one's functions.
 
 With `--limit`, such a call is timed by your own tasks' hold-ups. A demo still counts in your helpers'
 verdicts, in the hold-ups that it takes through your lines, and in the largest number that a name is given.
-If the check [can't see](#what-it-cant-see) that you use a driver's async function, as behind `getattr`,
-`__await__` or a decorator that wasn't given, its findings are left out. NOTES.md has the exact rules.
+If the check [can't see](#what-it-cant-see) that you use a driver's async function, as behind a decorator that
+wasn't given, its findings are left out. So are a plain function's blocking calls and loops, if it can't see
+that a task of yours calls it. NOTES.md has the exact rules.
 
 ## How long the pump can be held up
     out/stallcheck --limit 50 example
@@ -291,7 +295,7 @@ scripts compare the reports with what Python really does:
   generators. It checks that no hold-up is understated. Those with no `try`, `with` or generator, and few
   enough choices to try them all, must have exact lengths and chains of calls.
 - test/drivers.py runs 150 random programs to see which of a driver's functions they use. It checks that
-  `--drivers` changes nothing of yours, and shows the stalls that the driver has without its other functions.
+  `--drivers` changes nothing of yours, and shows the findings that the driver has without its other functions.
 
 test/only_reads.py checks on a real disk that your code isn't run, and that a file that can't be read
 doesn't pass. test/large.py tries very long and very deep programs.

@@ -79,7 +79,7 @@ asyncio.run(button.watch(pressed))
 `stallcheck --drivers lib .` should pass. Her program never even defines `beep`, README.md says that what's under
 that `if` doesn't count, and this is what the ticket set out to stop. It reports `beep`'s sleep and exits with
 1. So it does for a lib/examples/demo.py that nothing imports, if that overrides a driver's method with one that
-blocks.
+blocks. A coroutine that such a helper drops is reported too, even if only the demo gives it an async function.
 
 **4. A `*` import from a file that wasn't given leaves a number known.** main.py has `DOSE = 0.005`, then
 `from settings import *`, and a task that calls `time.sleep(DOSE)`. settings.py has `DOSE = 2`.
@@ -94,8 +94,6 @@ README.md, NOTES.md or a claim allows each of these. I tried them, and each coul
 - **Helpers that await each other forever pass.** With `async def idle(): await watering()` and
   `async def watering(): await idle()`, `while True: await idle()` isn't reported. Python never pauses, and ends
   with a `RecursionError`. With a sleep under an `if` in one of them, both "always pause".
-- **A driver's forgotten `await` is left out, even in a helper that she awaits,** so a pulse that doesn't wait
-  passes. This is NOTES.md's second open question.
 - **A demo's argument can fail `--limit`.** Her `drv.pulse(5)` is a hold-up of 2000 ms if the demo has `pulse(2000)`.
 - **A `for` that may never end is only a note:** one over `sys.stdin` or a socket's `makefile()`, whose reads
   don't count as blocking either, and one over a list that it appends to.

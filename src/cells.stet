@@ -58,7 +58,7 @@ pub type Place =
   | outcome(site: NodeId)  // what awaiting a task or a library's wait is known to give
   | feeds(site: NodeId)  // the iterators that may never end, among those of a generator expression
   | callees(NodeId)  // the functions that a call of that callback or partial runs
-  | made(NodeId)  // the results of the calls that a builtin such as `map` makes there
+  | made(NodeId)  // the objects made there, and what a builtin's calls return
   | result(ScopeId)
   | yielded(ScopeId)
   | star_imports(ScopeId)

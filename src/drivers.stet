@@ -93,8 +93,7 @@ fn Drivers.keep(self, finding: Finding, analysis: Analysis, cut_offs: CutOffs) -
 
   is_hers = match finding.kind {
     :blocking_call(_) | :spinning_loop(_) | :finite_loop(_) => @in_her_tasks.has(label.routine)
-    :blocking_callback(_) | :no_event_loop => @usage.has(label)
-    :abandoned(_) => @usage.has(label) and @usage.involves_her(label.node, analysis.facts)
+    :blocking_callback(_) | :no_event_loop | :abandoned(_) => @usage.has(label)
     :cut_off_by_main(_) => return cut_offs.get((label.routine, label.node))
   }
 

@@ -80,12 +80,12 @@ test "a driver's task is shown if her main cuts it off, though a demo's chain is
   expect shown(helper, driver) == ""
 }
 
-test "what a driver fails to start is its own, unless she supplied it" {
+test "what a driver fails to start is shown if she uses that code" {
   body = each("job()", "asyncio.create_task(job)", "machine.Pin(1).irq(job)", "unseen(job())")
-  driver = "async def blink(): asyncio.sleep(1)|def launch(job=blink): {body}"
+  driver = "async def blink(): pass|def launch(job=blink): {body}"
   run = "|async def water(): await led.blink()|asyncio.get_event_loop().run_forever()"
-  expect shown("led.launch()" + run, driver) == ""
-  expect shown("led.launch({each("water", "led.blink")})" + run, driver) == "L2"
+  expect shown(run, driver) == ""
+  expect shown("led.launch({each("", "water", "led.blink")})" + run, driver) == "L2"
 }
 
 test "she's told if a driver drops the wait that her function returns" {

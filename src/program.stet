@@ -53,6 +53,16 @@ pub fn Program.boots(self) -> Map<ScopeId, ScopeId> {
 
 pub fn Program.file_of(self, scope: ScopeId) -> read SourceFile { @files[@file_of_scope[scope]] }
 
+// Returns the function or the top level that the scope's code runs as part of.
+pub fn Program.routine_of(self, scope: ScopeId) -> ScopeId {
+  var id = scope
+  while @scopes[id].kind is :comprehension | :class_body and @scopes[id].parent is some(parent) {
+    id = parent
+  }
+
+  id
+}
+
 // Returns a name such as `Pump.run`.
 pub fn Program.name_of(self, scope: ScopeId) -> Text {
   var names = List<Str>(), id = scope

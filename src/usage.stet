@@ -1,15 +1,14 @@
 // Works out which of the drivers' code is part of her program, unlike a demo that nothing starts.
 import graph
 import ./analysis { Analysis }
-import ./facts { Facts }
 import ./flow { Label }
+import ./members { Members }
 import ./syntax { NodeId, ScopeId }
 
 pub type Usage {
   pub readonly routines: Set<ScopeId>,
   pub readonly called: Set<ScopeId>,     // those that her program calls or awaits
   pub readonly callbacks: Set<ScopeId>,  // those that her program hands over
-  hers: Set<ScopeId>,                    // what she wrote, or passes on herself
   demos: Set<NodeId>,                    // what a driver only runs as a script
 }
 
@@ -23,9 +22,9 @@ pub fn Usage.of(analysis: Analysis, in_drivers: Set<ScopeId>) -> Usage {
     if not in_drivers.has(node.scope) { hers.extend([node.scope] + passed_on(analysis, id)) }
   }
 
-  uses = direct_uses(analysis, demos)
+  uses = direct_uses(analysis, in_drivers, demos)
   routines = graph.reachable(hers.keys(), routine => uses[routine].keys())
-  var usage = Usage { routines, called: Set(), callbacks: Set(), hers, demos }
+  var usage = Usage { routines, called: Set(), callbacks: Set(), demos }
   for label in analysis.flow.labels {
     if not usage.has(label) { continue }
     if label.event is :does(:runs(helper, _)) { _ = usage.called.add(helper) }
@@ -41,20 +40,12 @@ pub fn Usage.has(self, label: Label) -> Bool {
   @routines.has(label.routine) and not @demos.has(label.node)
 }
 
-// Whether the node names or calls a function that she wrote or passed on.
-pub fn Usage.involves_her(self, node: NodeId, facts: Facts) -> Bool {
-  values = facts.values(node).keys().flat_map(value => {
-    if value is :partial(site) { facts.held_in(:callees(site)) } else { [value] }
-  })
-
-  (values + facts.held_in(:callees(node))).any(value => {
-    value is :function(function) | :method(function) | :coroutine(_, function)
-      and @hers.has(function)
-  }) or facts.effects_of(node).any(effect => effect is :runs(function, _) and @hers.has(function))
-}
-
 // Returns what each routine may cause to run, now or later. Its own file has run before it.
-fn direct_uses(analysis: Analysis, demos: Set<NodeId>) -> List<Set<ScopeId>> {
+fn direct_uses(
+  analysis: Analysis,
+  in_drivers: Set<ScopeId>,
+  demos: Set<NodeId>,
+) -> List<Set<ScopeId>> {
   program = analysis.program
   var uses = List.filled_by(program.scopes.size, id => Set.of([program.file_of(id).module]))
   var done = Set<NodeId>()
@@ -63,6 +54,13 @@ fn direct_uses(analysis: Analysis, demos: Set<NodeId>) -> List<Set<ScopeId>> {
     if demos.has(label.node) { continue }
     if effect is :runs(helper, _) { _ = uses[label.routine].add(helper) }
     if done.add(label.node) { uses[label.routine].extend(set_off(analysis, label.node)) }
+  }
+
+  members = Members.of(program, analysis.facts, in_drivers, demos)
+  for id, node in program.nodes {
+    if not demos.has(id) {
+      uses[program.routine_of(node.scope)].extend(members.opened_by(id))
+    }
   }
 
   uses

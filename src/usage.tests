@@ -46,3 +46,17 @@ test "an import runs the module and its package, and no other module in that" {
   expect usage_of(analysis).routines.keys().sorted().map(id => analysis.program.file_of(id).name)
     == ["main.py", "lib/kit/__init__.py", "lib/kit/led.py"]
 }
+
+test "getattr opens what a module has, but not its demo or the modules that it imports" {
+  analysis = with_drivers("import kit|getattr(kit, x)", [
+    (
+      "lib/kit.py",
+      "import other|from led import *|class Kit:| def on(self): pass|if __name__ == '__main__':| def demo(): pass",
+    ),
+    ("lib/led.py", "def blink(): pass"),
+    ("lib/other.py", "def beep(): pass"),
+  ])
+
+  names = usage_of(analysis).routines.keys().sorted().map(id => analysis.program.name_of(id))
+  expect names.filter(name => name != "the top level") == ["Kit.on", "blink"]
+}

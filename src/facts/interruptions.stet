@@ -79,15 +79,7 @@ fn Solver.pass_on_interruption(edit self) {
   @interrupt(@watch(:task_endings) + [:interruption(:cancel), :interruption(:timeout)])
 }
 
-fn Solver.routine(self) -> ScopeId {
-  var scope = @scope()
-  while @program.scopes[scope].kind is :comprehension | :class_body
-      and @program.scopes[scope].parent is some(parent) {
-    scope = parent
-  }
-
-  scope
-}
+fn Solver.routine(self) -> ScopeId { @program.routine_of(@scope()) }
 
 fn ends_pause(value: Value) -> Bool {
   value is :library(name) and name.role() is some(:interrupts_wait(_))

@@ -216,6 +216,7 @@ fn Solver.argument_takers(edit self, class: ScopeId) -> List<Callee> {
 }
 
 fn Solver.run_makers(edit self, class: ScopeId) {
+  @store(:made(@node), [:instance(class)])
   for maker in @makers(class) { _ = @run(maker.function) }
 }
 
