@@ -124,3 +124,9 @@ test "each kind of fault is shown, however her program gets to it" {
     expect shown(start + source, driver) == ""
   }
 }
+
+test "a demo doesn't hide a task that main cuts off, if her run is in a function" {
+  source = "async def main(): asyncio.create_task(led.demo())|def go(): asyncio.run(main())|go()"
+  expect shown(source, "async def demo(): pass|if __name__ == '__main__': asyncio.run(demo())")
+    == "2"
+}

@@ -2019,3 +2019,45 @@ test "a driver's __await__ and its dropped wait are shown if she uses them" with
       """
   })
 }
+
+test "a driver's demo doesn't hide that she never runs the event loop" with scenarios {
+  with_tool(() => {
+    write_file(
+      "main.py",
+      """
+        import asyncio
+        import led
+
+        async def water():
+            await asyncio.sleep(1)
+
+        asyncio.create_task(water())
+        """,
+    )
+
+    write_file(
+      "lib/led.py",
+      """
+        import asyncio
+
+        async def demo():
+            await asyncio.sleep(1)
+
+        if __name__ == "__main__":
+            asyncio.run(demo())
+        """,
+    )
+
+    result = run_command("--drivers lib main.py lib")
+    expect result.exit_code == 1
+    expect result.stdout == """
+      main.py:4  water  always pauses
+
+      main.py:7: never started: this task is created, but nothing runs the event loop
+          main.py:7, in the top level: asyncio.create_task(water())
+
+      1 problem in 2 files.
+
+      """
+  })
+}
