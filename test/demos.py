@@ -1,0 +1,80 @@
+#!/usr/bin/env python3
+"""Runs programs whose task is started or lost, with a demo that runs the event loop in each other file.
+
+A board never runs those demos. So the task has to be reported just if it's lost when main.py runs.
+"""
+import itertools
+import os
+import subprocess
+from concurrent.futures import ThreadPoolExecutor
+from pathlib import Path
+from types import SimpleNamespace
+
+# `|` ends a line.
+FILES = {
+    "main.py": "import asyncio, pump",
+    "boot.py": "import asyncio, clock",
+    "pump.py": "import asyncio, tasks|def start(): tasks.start()|def run(main): asyncio.run(main)",
+    "clock.py": "import asyncio",
+    "tasks.py": "import asyncio|async def job(): pass|def start(): asyncio.create_task(job())",
+    "unused.py": "import asyncio, pump",
+}
+DEMO = "|async def demo(): pass|if __name__ == '__main__': RUN"
+DEMO_RUNS = ["asyncio.run(demo())", "asyncio.get_event_loop().run_forever()"]
+FOREVER = "|if __name__ == '__main__': asyncio.get_event_loop().run_forever()"
+START = "|import tasks|tasks.start()"
+PROGRAMS = [
+    {"main.py": "|pump.start()"},
+    {"main.py": "|if __name__ == '__main__': pump.start()"},
+    *({"main.py": FOREVER, file: START} for file in ["boot.py", "clock.py", "pump.py"]),
+    {"main.py": "|pump.start()" + FOREVER},
+    *(
+        {"main.py": f"|async def main(): pump.start(); {last}|def go(): pump.run(main())|{guard}go(){after}"}
+        for last in ["pass", "await asyncio.sleep(1)"]
+        for guard in ["", "if __name__ == '__main__': "] for after in ["", FOREVER]
+    ),
+]
+
+
+def is_lost(sources):
+    waiting = []
+
+    async def sleep(_):
+        waiting.clear()
+
+    def run(main):
+        waiting.clear()
+        list(main.__await__())
+
+    def load(name, *_):
+        if name not in modules:
+            modules[name] = SimpleNamespace(__name__=name, __builtins__={"__import__": load})
+            exec(sources[f"{name}.py"], vars(modules[name]))
+        return modules[name]
+
+    modules = {"asyncio": SimpleNamespace(
+        sleep=sleep, run=run, create_task=lambda job: waiting.append(job.close()),
+        get_event_loop=lambda: SimpleNamespace(run_forever=waiting.clear),
+    )}
+    exec(sources["boot.py"] + "\n" + sources["main.py"], {"__name__": "__main__", "__builtins__": {"__import__": load}})
+    return bool(waiting)
+
+
+def is_misjudged(number, case):
+    program, demo_file, demo_run = case
+    demo = {demo_file: DEMO.replace("RUN", demo_run)}
+    sources = {file: (start + program.get(file, "") + demo.get(file, "")).replace("|", "\n") for file, start in FILES.items()}
+    Path(f"{number}/lib").mkdir(parents=True)
+    for file, source in sources.items():
+        Path(str(number), "" if file in ("main.py", "boot.py") else "lib", file).write_text(source)
+    results = [
+        subprocess.run([os.environ["PROGRAM"], *options, "."], cwd=str(number), capture_output=True, text=True)
+        for options in [[], ["--drivers", "lib"]]
+    ]
+    return any((result.returncode, result.stdout.count(": never started: ")) != (is_lost(sources),) * 2 for result in results)
+
+
+cases = list(itertools.product(PROGRAMS, ["pump.py", "clock.py", "tasks.py", "unused.py"], DEMO_RUNS))
+with ThreadPoolExecutor(4) as pool:
+    wrong = [str(case) for case in itertools.compress(cases, pool.map(is_misjudged, itertools.count(), cases))]
+assert not wrong, "\n".join([*wrong[:10], f"{len(wrong)} of {len(cases)} programs were misjudged"])
