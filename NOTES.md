@@ -3,6 +3,9 @@
 ## Open questions
 - May a call that the check can't see into raise a `TimeoutError` or exit without pausing? It's taken not
   to. Otherwise nearly every loop with an `except asyncio.TimeoutError` would be reported.
+- Should a demo's run count if it's in a function that's only called under `if __name__ == "__main__":`? It
+  isn't written there, so it counts for every file. A run that is written there counts for its own file even
+  when I only import that. Either can hide a task that never starts.
 
 ## Rules that must always hold
 1. Awaiting a helper gives the others a turn only if every way through that helper pauses.
@@ -70,7 +73,11 @@
 - A task is cut off if there's a chain of calls from main to its creation after which no wait can follow,
   not even in a handler. It's reported once, with the shortest such chain.
 - Main is the function that the event loop's last run is given, unless something also awaits it. That run
-  is the program's only one, or is right in the top level of a last file and has none after it.
+  is the only one that counts for its file, or for a file whose top level leads to it. Or else it's right in
+  the top level of a last file, and has none after it.
+- A run that's written under `if __name__ == "__main__":` counts only for that file, for a main.py's boot.py,
+  and for what those import at any depth. A task that's created at startup needs a run that counts for the
+  file whose top level leads to it.
 - A last file is one that runs the event loop, isn't boot.py, isn't imported, and imports no file of hers
   after it has begun calling her code or the event loop. Its top level counts as a main too, so a task
   that it creates after its last run is cut off.

@@ -198,8 +198,9 @@ one that's ever `None` isn't a number. Only these plainly can't raise:
 - It misses a timeout, a cancel or an exit that code that wasn't given raises without pausing, or that you
   keep from an `except Exception` or a `gather` and raise later. Those count as ordinary exceptions.
 - A file's top level counts as startup, even if it's a task that first imports it.
-- A run of the event loop counts even if it's in a function that nothing calls. If there are several runs,
-  a task that main cuts off is only found if the last is at a file's top level. NOTES.md has the rule.
+- A run of the event loop counts even if it's in a function that only a demo calls, or that nothing does. If
+  several runs count, a task that main cuts off is only found if the last is at a file's top level.
+  NOTES.md has the rule.
 - It reads the syntax of the Python that it was built with.
 
 A program of 13,000 lines takes under a second. One of 132,000 tangled lines takes over a minute and
@@ -231,9 +232,9 @@ These are **proved**. With `--drivers`, "reported" means before the drivers' own
   for a task that the program's last file creates when no run of the event loop can follow. The chain of
   calls that's shown does create it. That it's the shortest is only tested. So are which file is the last,
   and what can follow a task that a generator creates.
-- If no checked file has a call that runs the event loop, every task that's created at startup is reported.
-  **A run in a driver's demo counts, even with `--drivers`.** It can also keep the check from telling which
-  function is main.
+- If no run of the event loop counts for a file, every task that's created as it starts up is reported. A run
+  that's written under `if __name__ == "__main__":` counts only for its file, a main.py's boot.py and what
+  those import. **Working out those files is only tested.**
 - Every coroutine or wait that was found to be dropped is reported. Finding them is only tested.
 - There's no report if reading or parsing a file failed. Unless the exit code is 2, what's printed has
   an entry for each finding that isn't left out, and the code is 1 exactly when one of those is a problem.
@@ -291,6 +292,8 @@ scripts compare the reports with what Python really does:
   froze the other tasks is reported, and that a list of plain ones aren't.
 - test/cut_off.py runs 400 random programs with every choice. It checks that the tasks that are reported
   as cut off are just those with a chain of calls that no wait or run of the event loop follows.
+- test/demos.py runs programs that start or lose a task, with a demo in each other file. It checks that the
+  task is reported just if it was lost.
 - test/held_up.py times 600 random programs with counted and promised loops, handlers, cancels and
   generators. It checks that no hold-up is understated. Those with no `try`, `with` or generator, and few
   enough choices to try them all, must have exact lengths and chains of calls.

@@ -88,9 +88,6 @@ anything else". It says `Longest hold-up: 5 ms.` and exits with 0, though it doe
 
 ### Known gaps, for the owner to decide
 README.md, NOTES.md or a claim allows each of these. I tried them, and each could hurt.
-- **A driver's demo hides her task that never starts,** even with `--drivers`. If main.py creates a task and
-  never runs the event loop, that's reported. Add a driver with `if __name__ == "__main__": asyncio.run(demo())`,
-  and the check passes. Such a demo also hides a task that main cuts off, if her `asyncio.run` is in a function.
 - **Helpers that await each other forever pass.** With `async def idle(): await watering()` and
   `async def watering(): await idle()`, `while True: await idle()` isn't reported. Python never pauses, and ends
   with a `RecursionError`. With a sleep under an `if` in one of them, both "always pause".

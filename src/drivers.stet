@@ -84,16 +84,27 @@ pub fn sift(analysis: Analysis, found: [Finding], drivers: Drivers?) -> List<Fin
 
   given = drivers else return found
   cut_offs = given.her_cut_offs(analysis, found)
-  found.filter_map(finding => given.keep(finding, analysis, cut_offs))
+  in_vain = Set.of(unstarted.without_event_loop(analysis, given.unused()))
+  found.filter_map(finding => given.keep(finding, analysis, cut_offs, in_vain))
 }
 
-fn Drivers.keep(self, finding: Finding, analysis: Analysis, cut_offs: CutOffs) -> Finding? {
+fn Drivers.unused(self) -> Set<ScopeId> { @scopes.difference(@usage.routines) }
+
+// `in_vain` has the steps at which a file of her program creates a task, with no run to start it.
+fn Drivers.keep(
+  self,
+  finding: Finding,
+  analysis: Analysis,
+  cut_offs: CutOffs,
+  in_vain: Set<StepId>,
+) -> Finding? {
   label = analysis.flow.labels[finding.step]
   if not @scopes.has(label.routine) { return finding }
 
   is_hers = match finding.kind {
     :blocking_call(_) | :spinning_loop(_) | :finite_loop(_) => @in_her_tasks.has(label.routine)
-    :blocking_callback(_) | :no_event_loop | :abandoned(_) => @usage.has(label)
+    :blocking_callback(_) | :abandoned(_) => @usage.has(label)
+    :no_event_loop => @usage.has(label) and in_vain.has(finding.step)
     :cut_off_by_main(_) => return cut_offs.get((label.routine, label.node))
   }
 
@@ -114,7 +125,7 @@ fn Drivers.her_cut_offs(self, analysis: Analysis, found: [Finding]) -> CutOffs {
   if not found.any(finding => finding.kind is :cut_off_by_main(_)) { return Map() }
 
   var cut_offs = CutOffs()
-  for task in unstarted.cut_off_by_others(analysis, @scopes.difference(@usage.routines)) {
+  for task in unstarted.cut_off_by_others(analysis, @unused()) {
     label = analysis.flow.labels[task.creation]
     cut_offs[(label.routine, label.node)] = Finding {
       step: task.creation,

@@ -130,3 +130,9 @@ test "a demo doesn't hide a task that main cuts off, if her run is in a function
   expect shown(source, "async def demo(): pass|if __name__ == '__main__': asyncio.run(demo())")
     == "2"
 }
+
+test "a driver's task isn't shown if it's only an unused script that never runs the event loop" {
+  source = "led.start()|if __name__ == '__main__': asyncio.get_event_loop().run_forever()"
+  driver = "async def poll(): pass|def start(): asyncio.create_task(poll())"
+  expect shown(source, driver, "import led|led.start()") == ""
+}

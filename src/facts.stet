@@ -80,6 +80,8 @@ pub type Facts {
   pub readonly handovers: Map<NodeId, Set<ScopeId>> = Map(),  // the callbacks that each call sets
   pub readonly imports: Map<NodeId, Set<ScopeId>> = Map(),    // the files that each import runs
   pub readonly main_arguments: Map<NodeId, NodeId> = Map(),   // what each run of the loop is given
+  // the only files that each counts for
+  pub readonly script_runs: Map<NodeId, Set<ScopeId>> = Map(),
 
   // These have the scopes of files.
   pub readonly boots: Map<ScopeId, ScopeId>,  // the boot.py of each main.py that has one
@@ -93,6 +95,7 @@ pub fn Facts.of(program: Program) -> Facts {
   solver.move_factory_effects()
   solver.find_imported()
   solver.find_handing_on()
+  solver.find_script_runs()
   take solver.facts
 }
 

@@ -241,7 +241,7 @@ fn never_run(analysis: Analysis) -> List<Finding> {
   claim every finding in result { not finding.is_stall() and is_founded(finding, analysis) }
   claim tells_of_idle_tasks(result, analysis)
 
-  unstarted.without_event_loop(analysis).map(step => Finding { step, kind: :no_event_loop })
+  unstarted.without_event_loop(analysis, Set()).map(step => Finding { step, kind: :no_event_loop })
     + unstarted.cut_off_by_main(analysis)
       .map(task => Finding { step: task.creation, kind: :cut_off_by_main(task.calls) })
 }

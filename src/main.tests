@@ -2061,3 +2061,14 @@ test "a driver's demo doesn't hide that she never runs the event loop" with scen
       """
   })
 }
+
+test "her script's run counts for a file that it imports by a library's name" with scenarios {
+  with_tool(() => {
+    write_file(
+      "main.py",
+      "import asyncio, wifi\nif __name__ == '__main__': asyncio.run(wifi.poll())",
+    )
+    write_file("net/wifi.py", "import asyncio\nasync def poll(): pass\nasyncio.create_task(poll())")
+    expect run_command(".").exit_code == 0
+  })
+}

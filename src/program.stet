@@ -53,6 +53,10 @@ pub fn Program.boots(self) -> Map<ScopeId, ScopeId> {
 
 pub fn Program.file_of(self, scope: ScopeId) -> read SourceFile { @files[@file_of_scope[scope]] }
 
+pub fn Program.is_in_file(self, scope: ScopeId, module: ScopeId) -> Bool {
+  @file_of_scope.get(scope) is some(at) and @files.get(at) is some(file) and file.module == module
+}
+
 // Returns the function or the top level that the scope's code runs as part of.
 pub fn Program.routine_of(self, scope: ScopeId) -> ScopeId {
   var id = scope

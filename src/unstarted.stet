@@ -9,19 +9,18 @@ import ./search { Reached, StepId }
 import ./sequels { Endings, Sequels }
 import ./syntax { NodeId, ScopeId }
 
-// Returns the steps that create a task at startup, in a program that never runs the event loop.
-pub fn without_event_loop(analysis: Analysis) -> List<StepId> {
-  claim every step: StepId { result.has(step) == is_created_in_vain(step, analysis) }
-
-  if analysis.flow.labels.any(label => label.event is :does(:runs_main | :runs_forever)) {
-    return []
+// Returns the steps that create a task as a file starts up, if no run of the event loop counts for
+// that file. The `ignored` files are left out.
+pub fn without_event_loop(analysis: Analysis, ignored: Set<ScopeId>) -> List<StepId> {
+  claim every step: StepId {
+    result.has(step) == is_created_in_vain(step, ignored, analysis)
   }
 
-  at_startup = startup_code(analysis)
+  at_startup = startup_code(analysis, ignored)
   var steps = List<StepId>()
   for step, label in analysis.flow.labels {
     invariant every id: StepId {
-      steps.has(id) == (id < step and is_created_in_vain(id, analysis))
+      steps.has(id) == (id < step and is_created_in_vain(id, ignored, analysis))
     }
 
     if label.event is :does(:starts_task) and at_startup.has(label.routine) { steps.push(step) }
@@ -30,15 +29,54 @@ pub fn without_event_loop(analysis: Analysis) -> List<StepId> {
   steps
 }
 
-fn startup_code(analysis: Analysis) -> Reached {
+fn startup_code(analysis: Analysis, ignored: Set<ScopeId>) -> Reached {
   claim every routine: ScopeId {
-    result.includes(routine) == runs_at_startup(routine, analysis)
+    result.includes(routine) == runs_without_loop(routine, ignored, analysis)
   }
 
-  modules = analysis.program.files.map(file => file.module)
+  modules = files_without_run(analysis, ignored)
   reached = analysis.calls.below(modules)
   proof call_graph.below_is_exact(analysis.calls, analysis.flow.labels, modules, reached)
   reached
+}
+
+fn files_without_run(analysis: Analysis, ignored: Set<ScopeId>) -> List<ScopeId> {
+  claim every module: ScopeId {
+    result.has(module)
+      == (not ignored.has(module)
+        and has_no_run(module, analysis)
+        and any file in analysis.program.files { file.module == module })
+  }
+
+  runs = all_runs(analysis)
+  var modules = List<ScopeId>()
+  for file in analysis.program.files {
+    if not ignored.has(file.module) and lacks_run(file.module, runs, analysis) {
+      modules.push(file.module)
+    }
+  }
+
+  modules
+}
+
+fn all_runs(analysis: Analysis) -> List<Label> {
+  claim are_all_runs(result, analysis)
+
+  analysis.flow.labels.filter(label => label.event is :does(:runs_main | :runs_forever))
+}
+
+fn lacks_run(file: ScopeId, runs: [Label], analysis: Analysis) -> Bool {
+  proved require are_all_runs(runs, analysis)
+  claim result == has_no_run(file, analysis)
+
+  not runs.any(run => is_for(file, run.node, analysis))
+}
+
+fn is_for(file: ScopeId, run: NodeId, analysis: Analysis) -> Bool {
+  claim result == counts_for(run, file, analysis)
+
+  files = analysis.facts.script_runs.get(run) else return true
+  files.has(file)
 }
 
 // `calls` lead from main to the routine that creates the task.
@@ -310,9 +348,7 @@ fn last_runs(analysis: Analysis, after: Sequels) -> List<NodeId> {
   proved require sequels.are_sequels(after, analysis)
   claim every node: NodeId { result.has(node) == is_last_run(node, analysis) }
 
-  var runs = closing_runs(analysis, after)
-  if only_run(analysis) is some(run) { runs.push(run) }
-  runs
+  closing_runs(analysis, after) + only_runs(analysis)
 }
 
 // Returns the runs that a last top level makes itself, and that no other can follow.
@@ -385,18 +421,44 @@ fn is_called(analysis: Analysis, routine: ScopeId) -> Bool {
   analysis.calls.is_called(routine)
 }
 
-// Returns the call that runs the event loop, if there's just one.
-fn only_run(analysis: Analysis) -> NodeId? {
-  claim every node: NodeId { (result == some(node)) == is_only_run(node, analysis) }
-
-  labels = analysis.flow.labels
-  if labels.any(label => label.event is :does(:runs_forever)) { return none }
-  first = try labels.first_where(label => is_run(label, analysis))
-  if labels.any(label => is_run(label, analysis) and label.node != first.node) {
-    none
-  } else {
-    first.node
+// Returns each run that's the only one to count for its own file, or for a file that leads to it.
+fn only_runs(analysis: Analysis) -> List<NodeId> {
+  claim every node: NodeId {
+    result.has(node)
+      == any label in analysis.flow.labels { label.node == node and is_only_run(label, analysis) }
   }
+
+  runs = all_runs(analysis)
+  var nodes = List<NodeId>()
+  for label in analysis.flow.labels {
+    if stands_alone(label, runs, analysis) { nodes.push(label.node) }
+  }
+
+  nodes
+}
+
+fn stands_alone(label: Label, runs: [Label], analysis: Analysis) -> Bool {
+  proved require are_all_runs(runs, analysis)
+  claim result == is_only_run(label, analysis)
+
+  if not is_run(label, analysis) { return false }
+  callers = analysis.calls.above([label.routine])
+  proof call_graph.above_is_exact(analysis.calls, analysis.flow.labels, [label.routine], callers)
+  analysis.program.files.any(file => {
+    (analysis.program.is_in_file(label.routine, file.module) or callers.has(file.module))
+      and has_no_other(file.module, label.node, runs, analysis)
+  })
+}
+
+fn has_no_other(file: ScopeId, run: NodeId, runs: [Label], analysis: Analysis) -> Bool {
+  proved require are_all_runs(runs, analysis)
+  claim result == is_only_run_for(file, run, analysis)
+
+  not runs.any(other => {
+    is_other =
+      other.event is :does(:runs_forever) or (is_run(other, analysis) and other.node != run)
+    is_other and is_for(file, other.node, analysis)
+  })
 }
 
 fn is_run(label: Label, analysis: Analysis) -> Bool {

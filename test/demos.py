@@ -14,7 +14,7 @@ from types import SimpleNamespace
 FILES = {
     "main.py": "import asyncio, pump",
     "boot.py": "import asyncio, clock",
-    "pump.py": "import asyncio, tasks|def start(): tasks.start()|def run(main): asyncio.run(main)",
+    "pump.py": "import asyncio, tasks|def start(): tasks.start()",
     "clock.py": "import asyncio",
     "tasks.py": "import asyncio|async def job(): pass|def start(): asyncio.create_task(job())",
     "unused.py": "import asyncio, pump",
@@ -22,6 +22,7 @@ FILES = {
 DEMO = "|async def demo(): pass|if __name__ == '__main__': RUN"
 DEMO_RUNS = ["asyncio.run(demo())", "asyncio.get_event_loop().run_forever()"]
 FOREVER = "|if __name__ == '__main__': asyncio.get_event_loop().run_forever()"
+RUNNER = "|def run(main): asyncio.run(main)"
 START = "|import tasks|tasks.start()"
 PROGRAMS = [
     {"main.py": "|pump.start()"},
@@ -29,7 +30,7 @@ PROGRAMS = [
     *({"main.py": FOREVER, file: START} for file in ["boot.py", "clock.py", "pump.py"]),
     {"main.py": "|pump.start()" + FOREVER},
     *(
-        {"main.py": f"|async def main(): pump.start(); {last}|def go(): pump.run(main())|{guard}go(){after}"}
+        {"main.py": f"|async def main(): pump.start(); {last}|def go(): pump.run(main())|{guard}go(){after}", "pump.py": RUNNER}
         for last in ["pass", "await asyncio.sleep(1)"]
         for guard in ["", "if __name__ == '__main__': "] for after in ["", FOREVER]
     ),

@@ -85,6 +85,39 @@ fn Solver.find_handing_on(edit self) {
   }
 }
 
+// A run of the event loop under `if __name__ == "__main__":` only happens if its file is the
+// script.
+fn Solver.find_script_runs(edit self) {
+  var imports = Map<ScopeId, List<NodeId>>()
+  for id, node in @program.nodes {
+    if node.shape is :imported(_, _, _) { imports.get_or_insert(@file_at(id), []).push(id) }
+  }
+
+  for node in @program.script_only {
+    if not @facts.effects_of(node).any(effect => effect is :runs_main | :runs_forever) { continue }
+    var scripts: List<ScopeId> = [@file_at(node)]
+    if @facts.boots.get(scripts[0]) is some(boot) { scripts.push(boot) }
+    @facts.script_runs[node] = graph.reachable(scripts, file => {
+      own = imports.get(file) else return []
+      running = own.filter(each => scripts.has(file) or not @program.script_only.has(each))
+      running.flat_map(each => @files_run_by(each))
+    })
+  }
+}
+
+// An import of a library may really be of her own file of that name.
+fn Solver.files_run_by(self, node: NodeId) -> List<ScopeId> {
+  namesakes = @facts.values(node).keys().flat_map(value => {
+    if value is :library(known) { @modules.namesakes(@file_at(node), known) } else { [] }
+  })
+
+  (@facts.imports.get(node)?.keys() else []) + namesakes.filter_map(each => @modules.scope(each))
+}
+
+fn Solver.file_at(self, node: NodeId) -> ScopeId {
+  @program.file_of(@program.nodes[node].scope).module
+}
+
 // Returns the files' scopes, each after those that it imports, and otherwise by their places.
 fn Solver.import_order(self) -> List<ScopeId> {
   var imports = List.filled(@program.scopes.size, List<Int>())

@@ -18,18 +18,45 @@ pub spec fn is_cut_off_by(
     and is_stranded(creation, visit, analysis)
 }
 
-// A file's top level leads to the task's creation, and nothing runs the event loop.
-pub spec fn is_created_in_vain(creation: StepId, analysis: Analysis) -> Bool {
-  (every label in analysis.flow.labels { label.event is not :does(:runs_main | :runs_forever) })
-    and creates_task(creation, analysis)
-    and runs_at_startup(analysis.flow.labels[creation].routine, analysis)
+// A file's top level leads to the task's creation, and nothing runs the event loop for that file.
+pub spec fn is_created_in_vain(
+  creation: StepId,
+  ignored: Set<ScopeId>,
+  analysis: Analysis,
+) -> Bool {
+  creates_task(creation, analysis)
+    and runs_without_loop(analysis.flow.labels[creation].routine, ignored, analysis)
 }
 
-spec fn runs_at_startup(routine: ScopeId, analysis: Analysis) -> Bool {
+spec fn runs_without_loop(routine: ScopeId, ignored: Set<ScopeId>, analysis: Analysis) -> Bool {
   opaque
   any file in analysis.program.files {
-    call_graph.leads_to(analysis.flow.labels, file.module, routine)
+    not ignored.has(file.module)
+      and has_no_run(file.module, analysis)
+      and call_graph.leads_to(analysis.flow.labels, file.module, routine)
   }
+}
+
+spec fn has_no_run(file: ScopeId, analysis: Analysis) -> Bool {
+  opaque
+  every label in analysis.flow.labels {
+    not (label.event is :does(:runs_main | :runs_forever)
+      and counts_for(label.node, file, analysis))
+  }
+}
+
+// A run counts for every file, unless it's one that only a script makes.
+spec fn counts_for(run: NodeId, file: ScopeId, analysis: Analysis) -> Bool {
+  if analysis.facts.script_runs.get(run) is some(files) { files.has(file) }
+}
+
+spec fn are_all_runs(runs: [Label], analysis: Analysis) -> Bool {
+  (every run in runs {
+    analysis.flow.labels.has(run) and run.event is :does(:runs_main | :runs_forever)
+  })
+    and every label in analysis.flow.labels {
+      if label.event is :does(:runs_main | :runs_forever) { runs.has(label) }
+    }
 }
 
 pub spec fn creates_task(step: StepId, analysis: Analysis) -> Bool {
@@ -53,8 +80,9 @@ spec fn is_last_top_level(routine: ScopeId, analysis: Analysis) -> Bool {
 
 spec fn is_last_run(node: NodeId, analysis: Analysis) -> Bool {
   opaque
-  is_only_run(node, analysis)
-    or any label in analysis.flow.labels { label.node == node and is_closing_run(label, analysis) }
+  any label in analysis.flow.labels {
+    label.node == node and (is_only_run(label, analysis) or is_closing_run(label, analysis))
+  }
 }
 
 spec fn is_closing_run(label: Label, analysis: Analysis) -> Bool {
@@ -86,13 +114,23 @@ spec fn may_be_coroutine(node: NodeId, function: ScopeId, analysis: Analysis) ->
   }
 }
 
-spec fn is_only_run(node: NodeId, analysis: Analysis) -> Bool {
+spec fn is_only_run(run: Label, analysis: Analysis) -> Bool {
   opaque
-  (any label in analysis.flow.labels { runs_a_main(label, analysis) })
-    and every label in analysis.flow.labels {
+  runs_a_main(run, analysis) and any file in analysis.program.files {
+    (analysis.program.is_in_file(run.routine, file.module)
+        or call_graph.leads_to(analysis.flow.labels, file.module, run.routine))
+      and is_only_run_for(file.module, run.node, analysis)
+  }
+}
+
+spec fn is_only_run_for(file: ScopeId, run: NodeId, analysis: Analysis) -> Bool {
+  opaque
+  every label in analysis.flow.labels {
+    if counts_for(label.node, file, analysis) {
       label.event is not :does(:runs_forever)
-        and if runs_a_main(label, analysis) { label.node == node }
+        and if runs_a_main(label, analysis) { label.node == run }
     }
+  }
 }
 
 spec fn runs_a_main(label: Label, analysis: Analysis) -> Bool {
