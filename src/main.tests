@@ -2072,3 +2072,42 @@ test "her script's run counts for a file that it imports by a library's name" wi
     expect run_command(".").exit_code == 0
   })
 }
+
+test "enumerate's index may be 0, so a range of it may be empty" with scenarios {
+  with_tool(() => {
+    write_file(
+      "main.py",
+      """
+        import asyncio
+
+        async def blink(times):
+            while True:
+                for _ in range(times):
+                    await asyncio.sleep(0.1)
+
+        async def main():
+            for i, pin in enumerate((14, 15)):
+                asyncio.create_task(blink(i))
+                await asyncio.sleep(1)
+            await asyncio.sleep(60)
+
+        asyncio.run(main())
+        """,
+    )
+
+    result = run_command("main.py")
+    expect result.exit_code == 1
+    expect result.stdout == """
+      main.py:3  blink  blocks everything: the loop at main.py:4
+      main.py:8  main   always pauses
+
+      main.py:4: loop: blink can go around this loop without pausing
+           4 | while True:
+           5 |     for _ in range(times):  <- has no more items
+           4 | while True:  <- and around again
+
+      1 problem in 1 file.
+
+      """
+  })
+}
