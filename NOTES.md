@@ -49,7 +49,7 @@
 - Making a generator expression is never a pause, since nothing may ask it for an item.
 - With several bases, a method is looked for in both MicroPython's order and CPython's.
 - A `for` may run no times, unless its items are plainly there, as in `range(3)` or a tuple. A generator
-  that was made earlier may have run out.
+  that was made earlier may have run out. `enumerate`'s index may be 0, and `range(*x)` may be empty.
 - `wait_for` is only as sure to pause as its argument. `gather` is sure to if its first argument is a
   coroutine and it's awaited at once. So are `create_task`, `ensure_future` and `shield` of a coroutine or
   a wait, but not of a task or a future.

@@ -286,6 +286,8 @@ scripts compare the reports with what Python really does:
   one that froze the other tasks is reported.
 - test/caught.py raises timeouts, cancels and exits through two levels of handlers, in 2,304 loops. It checks
   that each one that froze the other tasks is reported, and that its hold-up isn't understated.
+- test/empty.py makes ranges from counts that it gets in many ways. It checks that a loop is reported if the
+  `for` with its only pause had no items.
 - test/dropped.py runs 1,800 coroutines and waits that are stored, returned or passed on, and then
   started or dropped. It checks that those reported are just those that Python warns were never awaited.
 - test/slips.py runs over 5,000 pairs of a value and a line inside a `try`. It checks that each one that

@@ -130,22 +130,7 @@ Python freezes, so rules 1 and 3 want a `loop`, as there is with `@functools.wra
 loses track of what goes into an unlisted call, but a wait that it can't see into is no guaranteed pause. Here it says
 that `main` "always pauses". A `time.sleep(2)` in a plain wrapper of this form is missed too.
 
-**2. `enumerate`'s index is taken never to be 0, which hides a loop.**
-
-```python
-async def blink(times):
-    while True:
-        for _ in range(times): await asyncio.sleep(0.1)
-async def main():
-    for i, pin in enumerate((14, 15)):
-        asyncio.create_task(blink(i))
-        await asyncio.sleep(1)
-```
-
-`blink(0)` freezes every task, so rule 3 wants a `loop`, as there is with `for i in range(2)`. The check says that
-`blink` "always pauses". It also takes `range(*HOURS)` to have an item, with `HOURS = (22, 6)`.
-
-**3. An async method that Python calls and never awaits counts as a pause.**
+**2. An async method that Python calls and never awaits counts as a pause.**
 
 ```python
 class Valve:
@@ -159,7 +144,7 @@ async def main():
 Python freezes, and never runs `__exit__`. Rules 3 and 5 want a `loop` and a `never started`. The check says that
 `main` "always pauses". A property's async setter is missed in the same way, and so is an async `__next__`.
 
-**4. A hold-up is understated in five more ways,** against rule 12. The command is `stallcheck --limit 50 .`.
+**3. A hold-up is understated in five more ways,** against rule 12. The command is `stallcheck --limit 50 .`.
 README.md says that what `setattr` or `globals` may replace is unknown, so the first three should have no known end.
 
 | The program | Python | The check |
@@ -170,14 +155,14 @@ README.md says that what `setattr` or `globals` may replace is unknown, so the f
 | `S.level` is a property that sleeps for 30 ms and returns 3. `main` has `match S():`, with `case S(level=1)`, and the same for 2 and 3. | 90 ms | 30 ms |
 | A `try` in `main` raises `ExceptionGroup("x", [OSError(), ValueError()])`. An `except*` for each sleeps for 40 ms. | 80 ms | 40 ms |
 
-**5. Some callbacks aren't checked.** With `def done(_): time.sleep(2)` and the running `loop`, rules 4 and 9 want
+**4. Some callbacks aren't checked.** With `def done(_): time.sleep(2)` and the running `loop`, rules 4 and 9 want
 the sleep reported in each of these.
 - `job.add_done_callback(done)` and `await job`, where `job` is `loop.run_in_executor(None, print)` or
   `asyncio.gather(asyncio.sleep(0))`. A future from `create_future` is the same. It's found for a task.
 - `loop.call_soon(Pump)`, where it's `Pump.__init__` that sleeps.
 - `Pin.board.X1.irq(done)`, with `Pin` from `machine`. It's found for `Pin(1)`. I had no board to run this on.
 
-**6. A blocking call is missed behind four more forms that README.md doesn't list as unseen.** Each follows
+**5. A blocking call is missed behind four more forms that README.md doesn't list as unseen.** Each follows
 `def pulse(): time.sleep(2)`. Python sleeps in `main`, so rule 4 wants that reported.
 
 | At the top level | In `main` |

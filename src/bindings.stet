@@ -140,7 +140,7 @@ fn Walker.walk(edit self, node: NodeId) {
   known = @known else return
 
   match @program.nodes[node].shape {
-    :constant(_) | :imported(_, _, _) | :again(_) => {}
+    :constant(_) | :imported(_, _, _) | :again(_) | :first_part(_) => {}
     :variable(name) => {
       place = @variable(node, name)
       is_set = known.has(place) or @caught.has(place)

@@ -150,6 +150,7 @@ type Solver {
   returned: Set<NodeId> = Set(),  // what's returned, and goes nowhere else
   futures: Set<NodeId> = Set(),  // the sites of waits that go on without being awaited
   field_names: Set<Text> = Set(),  // the attributes that are assigned anywhere
+  unpacked: Set<NodeId> = Set(),  // the items whose first has a node of its own
   handler_names: Set<(ScopeId, Text)> = Set(),  // what each `except ... as` sets
   own_names: Map<ScopeId, Definitions> = Map(),  // what each main.py doesn't share with its boot.py
 
@@ -180,6 +181,7 @@ fn Solver.survey(edit self) {
 
   for node in @program.nodes {
     if node.shape is :assign(:attribute(_, name), _) { _ = @field_names.add(name) }
+    if node.shape is :first_part(items) { _ = @unpacked.add(items) }
     if @drops_exception(node) { @store(:catches(node.scope), every_interruption()) }
     :try_except(_, handlers, _) = node.shape else continue
     @store(:catches(node.scope), [:unknown])
@@ -227,7 +229,7 @@ fn Solver.evaluate(edit self) {
       for value in @values(owner) { @give(@member(value, name)) }
       if @facts.values(@node).has(:unknown) { @give(@named_interruption(@node)) }
     }
-    :item(owner, _) => @subscript(owner)
+    :item(owner, key) => @subscript(owner, key)
     :collection(items, _) => @collect(@values_of_all(items))
     :comprehension(filler, element, kind) => {
       @collect(@values(element))
@@ -251,6 +253,7 @@ fn Solver.evaluate(edit self) {
     :imported(dots, path, _) => @import_module(dots, path)
     :import_all(source) => @store(:star_imports(@scope()), @values(source))
     :again(original) | :spread(original) => @give(@values(original))
+    :first_part(items) => @take_first(items)
     :assign(target, value) => @assign(target, @values(value))
     :block(parts) => if parts.last() is some(last) { @give(@values(last)) }
     :branch(_, if_true, if_false) => @give(@values(if_true) + @values(if_false))

@@ -145,7 +145,7 @@ fn Builder.add(edit self, node: NodeId) {
   if @at is none { return }
 
   match @program.nodes[node].shape {
-    :constant(_) | :variable(_) | :imported(_, _, _) | :again(_) => {}
+    :constant(_) | :variable(_) | :imported(_, _, _) | :again(_) | :first_part(_) => {}
     :attribute(part, _) | :spread(part) | :import_all(part) | :negation(part) => @add(part)
     :awaiting(part) | :comprehension(part, _, _) | :delete(part) => @add(part)
     :yielding(part) => {

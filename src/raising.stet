@@ -106,7 +106,12 @@ fn Raising.is_plain(self, node: NodeId) -> Bool {
     :next_item(_, _) | :spread(_) | :leave(_, _) => true
 
     // These only pass values or control along. A `raise` has a route of its own.
-    :constant(_) | :again(_) | :assign(:variable(_), _) | :yielding(_) | :jump(_, _) => true
+    :constant(_)
+      | :again(_)
+      | :first_part(_)
+      | :assign(:variable(_), _)
+      | :yielding(_)
+      | :jump(_, _) => true
     :block(_) | :suite(_) | :branch(_, _, _) | :short_circuit(_, _) | :while_loop(_, _, _) => true
     :for_loop(_) | :try_except(_, _, _) | :try_finally(_, _) | :with_body(_, _) => true
   }
@@ -145,7 +150,7 @@ fn Raising.kind_of(self, site: NodeId) -> CollectionKind? {
 }
 
 fn Raising.has_size(self, value: Value) -> Bool {
-  value is :text(_) | :range(_)
+  value is :text(_) | :range(_) | :indexed
     or (value is :collection(site) and @kind_of(site) is some(:list | :tuple | :hashed))
 }
 

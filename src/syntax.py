@@ -372,7 +372,11 @@ class Translator:
                 return self.assign(target.value, self.add(Shape.collection([self.add(Shape.spread(value))], CollectionKind.list)))
         items = self.items_of(value)
         unpacking = self.add(Shape.operation(Operator.unchecked, []))
-        return self.block(items, unpacking, *[self.assign(part, self.again(items)) for part in target.elts])
+        return self.block(items, unpacking, *[self.assign(part, self.unpacked(items, at, part)) for at, part in enumerate(target.elts)])
+
+    def unpacked(self, items, position, target):
+        is_first = position == 0 and not isinstance(target, ast.Starred)
+        return self.add(Shape.first_part(items)) if is_first else self.again(items)
 
     def visit_Assign(self, node):
         first, *others = node.targets

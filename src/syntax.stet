@@ -24,7 +24,8 @@ pub type Shape =
   | define(defined: ScopeId)                                   // a function, a lambda or a class
   | imported(dots: Size, path: List<Text>, below: List<Text>)  // `import a.b` is a, but runs b too
   | import_all(source: NodeId)
-  | again(original: NodeId)  // the value of a node that has already run
+  | again(original: NodeId)    // the value of a node that has already run
+  | first_part(items: NodeId)  // the same, for the first of the items that are being unpacked
   | iterator(source: NodeId, is_async: Bool)
   | next_item(source: NodeId, is_async: Bool)
   | enter(manager: NodeId, is_async: Bool)

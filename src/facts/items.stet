@@ -32,9 +32,22 @@ fn Solver.values_of_all(edit self, nodes: [NodeId]) -> List<Value> {
   values
 }
 
-fn Solver.subscript(edit self, owner: NodeId) {
+const any_index: List<Value> = [:zero, :positive]
+
+fn Solver.take_first(edit self, items: NodeId) {
+  @give(@values(items))
+  :next_item(source, _) = @program.nodes[items].shape else panic("only items are unpacked")
+  if @values(source).has(:indexed) { @give(any_index) }
+}
+
+fn Solver.subscript(edit self, owner: NodeId, key: NodeId) {
   @add_effect(:may_raise)
   for value in @values(owner) {
+    if value is :indexed {
+      if @program.nodes[key].shape is not :constant(:integer(1 | -1)) { @give(any_index) }
+      continue
+    }
+
     sites: List<NodeId> = if value is :collection(site) { [site] } else { @tuple_sites(value) }
     for site in sites { @give(@watch(:items(site))) }
 
@@ -128,6 +141,7 @@ fn Solver.items_in(edit self, iterators: [Value], is_async: Bool) -> List<Value>
           items.push(if value is :range(_) { :number } else { :unknown })
         }
       }
+      :indexed => if not @unpacked.has(@node) { items.extend(any_index) }
       :generator(function) => items.append(@resume(function, :yielded))
       :instance(_) => items.append(
         @call_special(value, if is_async { "__anext__" } else { "__next__" }, is_async)
@@ -185,6 +199,8 @@ fn Solver.outside_special(edit self, is_async: Bool) -> Value {
 }
 
 fn Solver.ranges(edit self, arguments: [Argument]) -> List<Value> {
+  if arguments.any(argument => @is_spread(argument.value)) { return [:range(false)] }
+
   bounds = arguments.map(argument => {
     if @program.nodes[argument.value].shape is :constant(:integer(bound)) {
       some(bound)
@@ -207,7 +223,7 @@ fn Solver.ranges(edit self, arguments: [Argument]) -> List<Value> {
 // Whether the loop's body is sure to run at least once.
 pub fn Facts.has_first_item(self, program: Program, header: ForLoop) -> Bool {
   @values(header.source).all(value => match value {
-    :range(true) | :text(false) | :endless => true
+    :range(true) | :text(false) | :endless | :indexed => true
 
     // A list may be emptied, unless it's written in the loop itself.
     :collection(site) => program.nodes[site].shape is :collection(items, kind)

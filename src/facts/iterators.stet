@@ -55,8 +55,10 @@ fn Solver.use_items(edit self, name: library.Name, use: ItemUse, arguments: [Arg
       endless = if use is :zips { @endless_in_all(arguments) } else { @endless_among(first) }
       @relay(@argument_values(arguments), endless)
 
-      // The index is an unknown number, like a range's items.
-      if use is :enumerates and @tells_numbers_apart { @fill([:range(false)]) }
+      // Neither part of a pair is a known number, any more than a range's items are.
+      if use is :enumerates {
+        @fill([if @tells_numbers_apart { :range(false) } else { :indexed }])
+      }
     }
   }
 }
