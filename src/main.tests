@@ -2111,3 +2111,53 @@ test "enumerate's index may be 0, so a range of it may be empty" with scenarios 
       """
   })
 }
+
+test "an unseen * import hides a dose, and a server's wait needs an await" with scenarios {
+  with_tool(() => {
+    write_file(
+      "main.py",
+      """
+        import asyncio, time
+
+        DOSE = 0.005
+        from settings import *
+
+        async def page(reader, writer):
+            time.sleep(DOSE)
+            await asyncio.sleep(1)
+
+        async def main():
+            server = await asyncio.start_server(page, None, 80)
+            await asyncio.sleep(1)
+            server.serve_forever()
+
+        asyncio.run(main())
+        """,
+    )
+
+    write_file(
+      "settings.py",
+      """
+        DOSE = 2
+        """,
+    )
+
+    result = run_command("--limit 50 main.py")
+    expect result.exit_code == 1
+    expect result.stdout == """
+      main.py:6   page  blocks everything: time.sleep at main.py:7
+      main.py:10  main  always pauses
+
+      main.py:7: blocking: time.sleep is part of a hold-up with no known end
+          main.py:7, in page: time.sleep(DOSE)
+
+      main.py:13: never awaited: this wait does nothing without `await`
+          main.py:13, in main: server.serve_forever()
+
+      Imported, but not checked: settings.
+      Longest hold-up: no known end.
+      2 problems in 1 file.
+
+      """
+  })
+}
