@@ -77,3 +77,19 @@ test "awaiting a stream is fine, but is no guaranteed pause" {
   expect report_on("while True: await c.readline()", source)
     == "main.py:2: loop: use can go around this loop without pausing"
 }
+
+test "a server's waits have to be awaited, however she got it" {
+  source = each(
+    "async def f(): await use(await asyncio.start_server(h))",
+    "async def f():| async with await asyncio.start_unix_server(h) as s: await use(s)",
+    "async def f(): await use(await asyncio.wait_for(asyncio.start_server(h), 5))",
+    "async def f(): t = asyncio.create_task(asyncio.start_server(h)); await use(await t)",
+    "async def f(): await use(await asyncio.get_running_loop().create_server(h))",
+    "s = asyncio.get_event_loop().run_until_complete(asyncio.start_server(h))|asyncio.run(use(s))",
+  )
+
+  wait = "c.{each("serve_forever", "wait_closed", "start_serving")}()"
+  expect report_on(wait, source)
+    == "main.py:2: never awaited: this wait does nothing without `await`"
+  expect report_on("c.close(); await {wait}; await asyncio.create_task({wait})", source) == ""
+}

@@ -104,3 +104,38 @@ test "a number that boot.py and main.py both set stands for both" {
 
   expect times_in([("boot.py", boot), ("main.py", "{main}|time.sleep_ms(MS)")]) == expected
 }
+
+test "a * import from an unseen file may replace any global number, wherever that came from" {
+  (setting, sleep) = each(
+    ("MS = 5", "nap(MS)"),
+    ("from defaults import MS", "nap(MS)"),
+    ("from defaults import *", "nap(MS)"),
+    ("def load():| global MS| MS = 5", "nap(MS)"),
+    ("", "nap(BOOT_MS)"),
+    ("ALL = (1, 5)", "for ms in ALL: nap(ms)"),
+    ("MS = 5", "import main|nap(main.MS)"),
+  )
+
+  (source, expected) = each(
+    ("settings", ""),
+    (".settings", ""),
+    ("relay", ""),
+    ("folder", ""),
+    ("machine", "5 ms"),
+    ("folder.given", "5 ms"),
+  )
+
+  expect times_in([
+    ("main.py", "{setting}|from {source} import *|{sleep}"),
+    ("boot.py", "from time import sleep_ms as nap|BOOT_MS = 5"),
+    ("defaults.py", "MS = 5"),
+    ("relay.py", "from settings import *"),
+    ("folder/given.py", ""),
+  ]) == expected
+}
+
+test "it can't replace a local, or another file's number" {
+  sleep = each("nap(5)", "def f(ms): nap(ms)|f(5)", "import defaults|nap(defaults.MS)")
+  start = "from defaults import *|from settings import *|from time import sleep_ms as nap|"
+  expect times_in([("main.py", start + sleep), ("defaults.py", "MS = 5")]) == "5 ms"
+}
