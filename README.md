@@ -48,7 +48,7 @@ example/pump.py:11: blocking: time.sleep holds up every task until it returns
 |-|-|-|
 | `loop` | A task can go around a loop with no guaranteed pause. | Put `await asyncio.sleep(0)` on the circuit. |
 | `blocking` | A task, a callback or a pin's, timer's or MQTT handler reaches a call that's known to block, or the callback is such a call. src/library.stet lists them. | Use the asyncio version. |
-| `never awaited` | Nothing awaits a wait such as `asyncio.sleep(1)` or a stream's `drain()`. | Add `await`. |
+| `never awaited` | Nothing awaits a wait such as `asyncio.sleep(1)`, a stream's `drain()` or a server's `serve_forever()`. | Add `await`. |
 | `never started` | An async function is called and dropped or is given as a callback or to a thread, or the event loop never gets to run a task, as when `main` or its helper creates one and no wait can follow, or it's created after the loop's last run. | Await it or make it a task, and keep `main` waiting. |
 | `note` | A `for` loop doesn't pause but will end, or a coroutine goes to code that wasn't given. With `--limit`, a blocking call is short enough, or a loop has your promise. | Often none. Notes don't change the exit code. |
 

@@ -178,7 +178,7 @@ README.md or NOTES.md allows each of these, or leaves it to the list in src/libr
   wifi.py, since a library has that name. Nor does `stallcheck main.py garden/led.py` of
   `from garden import led, pump`. A sleep in either passes.
 - **A stand-in machine.py, for trying the program on a desktop, turns off the check of a pin's handler.**
-- **These dropped waits pass:** a server's `serve_forever()` and `wait_closed()`, a stream's `awrite` and `aclose`,
+- **These dropped waits pass:** a stream's `awrite` and `aclose`,
   `Condition.wait_for` and `Barrier.wait`. So does `await queue.put(read())`, where nothing awaits the `read()`.
 - **These tasks never start, and pass:** `(asyncio.create_task(water(z)) for z in zones)` that nothing iterates, a
   second `asyncio.run` after one that never returns, and a task that's created on another loop than the one that runs.

@@ -116,6 +116,8 @@ const catalog: List<(Role, Text)> = [
   (:may_pause(:unseen), `asyncio.Condition().wait asyncio.Loop().sock_accept`),
   (:may_pause(:unseen), `asyncio.{StreamReader,StreamWriter}().read{,line,exactly,until,into}`),
   (:may_pause(:unseen), `asyncio.{StreamReader,StreamWriter}().{drain,wait_closed}`),
+  (:may_pause(:unseen), `asyncio.Loop().create_{,unix_}server`),
+  (:may_pause(:unseen), `asyncio.{,Abstract}Server().{serve_forever,start_serving,wait_closed}`),
   (:limits_wait, `asyncio.{wait_for,wait_for_ms}`),
   (:gathers, `asyncio.gather`),
   (
@@ -195,6 +197,7 @@ const handover_catalog: List<(Way, Text, Text)> = [
   (:returned, `socket.socket()`, `socket.{socket,create_connection}().{dup,makefile}`),
   (:returned, `socket.socket()`, `socket.create_server socketpool.SocketPool().socket`),
   (:returned, `socket.socket()`, `{ssl,ssl.SSLContext(),ssl.create_default_context()}.wrap_socket`),
+  (:returned, `asyncio.Server()`, `asyncio.Loop().create_{,unix_}server`),
   (:in_pair, `socket.socket()`, `socket.{socket,create_connection}().accept`),
   (:in_pair, `socket.socket()`, `socket.socketpair asyncio.Loop().sock_accept`),
   (:in_pair, `asyncio.StreamReader()`, `asyncio.open_{,unix_}connection`),

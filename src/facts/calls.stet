@@ -251,6 +251,12 @@ fn Solver.call_library(edit self, name: library.Name, arguments: [Argument]) {
     for value in @awaitables(arguments) { @store(:outcome(@node), @outcome_of(value)) }
   }
 
+  if role is :runs_main {
+    for value in @awaitables(arguments) {
+      if value is :wait(_, _) { @give(@outcome_of(value)) }
+    }
+  }
+
   if name.handover() is some(handover) {
     outcome = @hand_over(handover, arguments)
     if role is not :may_pause(_) { return @give([outcome]) }

@@ -1,4 +1,4 @@
-// The sockets and streams that a library call hands to her code.
+// The sockets, streams and servers that a library call hands to her code.
 part of facts
 
 // Returns what the call comes to, once it has been awaited if it's a wait.
@@ -16,7 +16,7 @@ fn Solver.hand_over(edit self, handover: Handover, arguments: [Argument]) -> Val
       @schedule(arguments)
       for value in @argument_values(arguments) { @give_to_handler(value, connection) }
 
-      :unknown
+      library_value(library.find("asyncio.Server()"))
     }
   }
 }
