@@ -83,6 +83,8 @@
   that it creates after its last run is cut off.
 - A blocking call or a loop is reported once, with one chain of calls, however many tasks reach it. A
   call that's wrong in several ways is reported for each.
+- A `*` import from a file that isn't checked makes all the importer's global numbers unknown, even through
+  another `*` import. So a `range` of one may be empty. One from a library that the check knows changes nothing.
 - A main.py, and no other file, starts with the names of a checked boot.py beside it. A name that its top
   level always imports, or defines by `def` or `class`, is only its own, except on the top-level lines before
   that. A `*` import only does that for a library's known names. Any other name that both set stands for both.

@@ -81,11 +81,6 @@ that `if` doesn't count, and this is what the ticket set out to stop. It reports
 1. So it does for a lib/examples/demo.py that nothing imports, if that overrides a driver's method with one that
 blocks. A coroutine that such a helper drops is reported too, even if only the demo gives it an async function.
 
-**4. A `*` import from a file that wasn't given leaves a number known.** main.py has `DOSE = 0.005`, then
-`from settings import *`, and a task that calls `time.sleep(DOSE)`. settings.py has `DOSE = 2`.
-`stallcheck --limit 50 main.py` should say no known end, since README.md has a name "unknown if it may get
-anything else". It says `Longest hold-up: 5 ms.` and exits with 0, though it does list `settings` as not checked.
-
 ### Known gaps, for the owner to decide
 README.md, NOTES.md or a claim allows each of these. I tried them, and each could hurt.
 - **Helpers that await each other forever pass.** With `async def idle(): await watering()` and

@@ -71,7 +71,7 @@ pub type Place =
   | task_endings          // those of her own classes, with which any task may end
   | escaped(Value)        // isn't empty once code that wasn't given may hold the value
   | browsed(Value)        // the same for a builtin that goes through its items, and awaits none
-  | tampered(ScopeId)     // isn't empty if its objects' fields may be set without being named
+  | tampered(ScopeId)     // isn't empty if its globals or its objects' fields may be set unnamed
   | stray_member(Text)    // isn't empty if that's set on something unknown
 
 data Cell { values: Set<Value> = Set(), readers: Set<NodeId> = Set() }

@@ -251,7 +251,7 @@ fn Solver.evaluate(edit self) {
     :define(defined) if @program.scopes[defined].kind is :class_body => @define_class(defined)
     :define(defined) => @define_function(defined)
     :imported(dots, path, _) => @import_module(dots, path)
-    :import_all(source) => @store(:star_imports(@scope()), @values(source))
+    :import_all(source) => @import_all(@values(source))
     :again(original) | :spread(original) => @give(@values(original))
     :first_part(items) => @take_first(items)
     :assign(target, value) => @assign(target, @values(value))

@@ -94,6 +94,11 @@ test "a loop over what plainly has items runs at least once" {
   expect not spins("for _ in itertools.count(): pass")
 }
 
+test "a range may be empty if an unseen file may replace its bound" {
+  body = "global N|N = 3|for _ in range(N): await always()\nfrom "
+  expect spins(body + "settings import *") and not spins(body + "machine import *")
+}
+
 test "a timeout or a cancel comes after a pause, unless she raises it herself" {
   class = each("asyncio.TimeoutError", "(asyncio.CancelledError, asyncio.TimeoutError)")
   expect not spins("try: await risky()|except {class}: pass")

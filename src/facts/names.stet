@@ -33,7 +33,24 @@ fn Solver.read_global(edit self, module: ScopeId, name: Str) -> List<Value> {
     }
   }
 
-  values
+  if modules.all(scope => @watch(:tampered(scope)).is_empty()) { return values }
+  values + values.filter_map(value => @replacement_for(value))
+}
+
+// A file that wasn't given may replace any of the importer's globals.
+fn Solver.import_all(edit self, sources: [Value]) {
+  @store(:star_imports(@scope()), sources)
+  is_seen = sources.any(source => {
+    source is :library(_) or (source is :module(id) and @modules.scope(id) is not none)
+  })
+
+  if not is_seen { @store(:tampered(@scope()), [:unknown]) }
+}
+
+// Only numbers are taken to be replaced, which for a hold-up includes those in a collection.
+fn Solver.replacement_for(self, value: Value) -> Value? {
+  if value.is_number() { return :number }
+  if @tells_numbers_apart and value is :collection(_) { :unknown } else { none }
 }
 
 fn Solver.import_module(edit self, dots: Size, path: [Text]) {
