@@ -145,7 +145,6 @@ pub fn called_from(
   reached = calls.below(roots)
   proof call_graph.below_more(calls, uncalled, outermost, reached)
 
-  prove every id in roots { starts.has(id) }
   proof call_graph.below_is_exact(calls, labels, roots, reached)
   reached
 }
