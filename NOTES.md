@@ -90,9 +90,10 @@
   that. A `*` import only does that for a library's known names. Any other name that both set stands for both.
 - boot.py's functions see those shared names too, and the ones that only main.py sets.
 - An import is looked for beside its file, then in the folders above, each with its lib/, and then
-  among all the given files, where it stands for each that fits. A file of her own never replaces `asyncio` or `time`. It replaces another
-  library only if it's found nearby and isn't inside a package. Otherwise it supplies the names that the
-  catalog lacks. So my own lib/dht.py is read, and it's its `dht_readinto` that blocks.
+  among all the given files, where it stands for each that fits.
+- A file of her own never replaces `asyncio` or `time`. It replaces another library only if it's found nearby
+  and isn't inside a package. Otherwise it supplies the names that the catalog lacks. So my own lib/dht.py is
+  read, and it's its `dht_readinto` that blocks.
 - A folder with no `__init__.py` doesn't end that search. The import stands for both the folder and the
   module that's found after it.
 - A package comes before a file of the same name. A file's folder is the same however its path is spelled.

@@ -122,7 +122,8 @@ once entered, starts at most that many laps without a pause, and makes a note of
   what `setattr`, `vars`, `__dict__`, `globals` or `exec` may replace, a field whose name is also set on an
   unknown object, and what comes through a dict, a `*args`, an index or a function's result.
 - After a `*` import from a file that wasn't given, the importer's global numbers are unknown, and so are
-  those in its global lists and tuples. Its classes, objects and functions are taken to stay as they are.
+  those in its global lists and tuples. Its classes, objects and functions are taken to stay as they are. A
+  library that src/library.stet doesn't list, such as `math`, counts as such a file.
 - Each item of a generator, and each end of a `with` on one, may cost as much as the generator's slowest
   part. `enumerate` and `iter` cost one item more.
 - What runs your code for each item is an uncounted loop that takes no promise: `map`, `filter`, a `key=`, and
