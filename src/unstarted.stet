@@ -394,12 +394,7 @@ fn mains_of(analysis: Analysis, run: NodeId) -> List<ScopeId> {
   claim every main: ScopeId { result.has(main) == is_main_of(run, main, analysis) }
 
   argument = main_argument(analysis, run) else panic("the run has an argument")
-  var mains = List<ScopeId>()
-  for main in coroutine_functions(analysis, argument) {
-    if not is_called(analysis, main) { mains.push(main) }
-  }
-
-  mains
+  coroutine_functions(analysis, argument).filter(main => not is_called(analysis, main))
 }
 
 fn coroutine_functions(analysis: Analysis, node: NodeId) -> List<ScopeId> {
