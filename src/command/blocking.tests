@@ -224,3 +224,41 @@ test "a blocking call that's itself the callback is shown at that line" with sce
       """
   })
 }
+
+test "a contextmanager's cleanup blocks, and a thread's function doesn't" with scenarios {
+  with_tool(() => {
+    result = check("""
+      import asyncio, contextlib, time
+
+      @contextlib.contextmanager
+      def powered():
+          try:
+              yield
+          finally:
+              time.sleep(1)
+
+      def save():
+          time.sleep(2)
+
+      async def main():
+          with powered():
+              await asyncio.to_thread(save)
+
+      asyncio.run(main())
+      """)
+
+    expect result.exit_code == 1
+    expect result.stdout == """
+      main.py:4   powered  blocks everything: time.sleep at main.py:8
+      main.py:10  save     blocks everything: time.sleep at main.py:11
+      main.py:13  main     blocks everything: time.sleep at main.py:8
+
+      main.py:8: blocking: time.sleep holds up every task until it returns
+          main.py:14, in main: with powered():
+          main.py:8, in powered: time.sleep(1)
+
+      1 problem in 1 file.
+
+      """
+  })
+}

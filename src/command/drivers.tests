@@ -423,3 +423,51 @@ test "the longest hold-up is never shorter than one that's shown on her own line
     expect output.ends_with("Longest hold-up: 25 ms.\nNo problems in 2 files.\n")
   })
 }
+
+test "a driver's task that her main cuts off is shown with the calls from there" with scenarios {
+  with_tool(() => {
+    write_file(
+      "main.py",
+      """
+        import asyncio, led
+
+        async def main():
+            led.start()
+
+        asyncio.run(main())
+        """,
+    )
+
+    write_file(
+      "lib/led.py",
+      """
+        import asyncio
+
+        async def blink():
+            await asyncio.sleep(1)
+
+        def start():
+            asyncio.create_task(blink())
+
+        async def demo():
+            start()
+
+        if __name__ == "__main__":
+            asyncio.run(demo())
+        """,
+    )
+
+    result = run_command("--drivers lib main.py lib")
+    expect result.exit_code == 1
+    expect result.stdout == """
+      main.py:3  main  never pauses
+
+      lib/led.py:7: never started: main doesn't pause after creating this task, and the event loop ends with main
+          main.py:4, in main: led.start()
+          lib/led.py:7, in start: asyncio.create_task(blink())
+
+      1 problem in 2 files.
+
+      """
+  })
+}

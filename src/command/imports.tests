@@ -217,3 +217,58 @@ test "main.py starts with the names of boot.py" with scenarios {
       """
   })
 }
+
+test "boot.py's functions see main.py's names, and main.py's own hide boot.py's" with scenarios {
+  with_tool(() => {
+    write_file(
+      "boot.py",
+      """
+        import time
+
+        def connect():
+            time.sleep(5)
+
+        def report():
+            beep()
+        """,
+    )
+
+    write_file(
+      "main.py",
+      """
+        import asyncio
+
+        def connect():
+            print("connected")
+
+        def beep():
+            time.sleep(1)
+
+        async def main():
+            connect()
+            report()
+            await asyncio.sleep(1)
+
+        asyncio.run(main())
+        """,
+    )
+
+    result = run_command("boot.py main.py")
+    expect result.exit_code == 1
+    expect result.stdout == """
+      boot.py:3  connect  blocks everything: time.sleep at boot.py:4
+      boot.py:6  report   blocks everything: time.sleep at main.py:7
+      main.py:3  connect  never pauses
+      main.py:6  beep     blocks everything: time.sleep at main.py:7
+      main.py:9  main     blocks everything: time.sleep at main.py:7
+
+      main.py:7: blocking: time.sleep holds up every task until it returns
+          main.py:11, in main: report()
+          boot.py:7, in report: beep()
+          main.py:7, in beep: time.sleep(1)
+
+      1 problem in 2 files.
+
+      """
+  })
+}

@@ -503,3 +503,46 @@ test "a comment that's no proper promise is named, and there's no report" with s
     expect result.stdout == "" and result.stderr.contains("main.py:6")
   })
 }
+
+test "setattr makes an object's numbers unknown, but no global ones" with scenarios {
+  with_tool(() => {
+    write_file(
+      "main.py",
+      """
+        import asyncio, time
+
+        class Pump:
+            def __init__(self):
+                self.ms = 5
+
+        SETTLE = 10
+        pump = Pump()
+        setattr(pump, "ms", 2000)
+
+        async def main():
+            time.sleep_ms(SETTLE)
+            await asyncio.sleep(0)
+            time.sleep_ms(pump.ms)
+
+        asyncio.run(main())
+        """,
+    )
+
+    result = run_command("--limit 50 main.py")
+    expect result.exit_code == 1
+    expect result.stdout == """
+      main.py:4   Pump.__init__  never pauses
+      main.py:11  main           blocks everything: time.sleep_ms at main.py:14
+
+      main.py:12: note: time.sleep_ms is part of a hold-up of 10 ms
+          main.py:12, in main: time.sleep_ms(SETTLE)
+
+      main.py:14: blocking: time.sleep_ms is part of a hold-up with no known end
+          main.py:14, in main: time.sleep_ms(pump.ms)
+
+      Longest hold-up: no known end.
+      1 problem in 1 file.
+
+      """
+  })
+}

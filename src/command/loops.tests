@@ -321,3 +321,50 @@ test "enumerate's index may be 0, so a range of it may be empty" with scenarios 
       """
   })
 }
+
+test "an exit gets past a helper's handler for any Exception, and skips its pause" with scenarios {
+  with_tool(() => {
+    result = check("""
+      import asyncio, sys
+
+      async def step(dry):
+          try:
+              if dry:
+                  sys.exit()
+          except Exception:
+              pass
+          await asyncio.sleep(1)
+
+      async def main():
+          while True:
+              try:
+                  await step(True)
+              except SystemExit:
+                  pass
+
+      asyncio.run(main())
+      """)
+
+    expect result.exit_code == 1
+    expect result.stdout == """
+      main.py:3   step  always pauses
+      main.py:11  main  blocks everything: the loop at main.py:12
+
+      main.py:12: loop: main can go around this loop without pausing
+          12 | while True:
+          13 |     try:
+          14 |         await step(True)  <- step can raise an exception before it pauses
+          15 |     except SystemExit:  <- catches it
+          16 |         pass
+          12 | while True:  <- and around again
+        How step can raise an exception before it pauses, in main.py:
+           3 | async def step(dry):
+           4 |     try:
+           5 |         if dry:  <- true
+           6 |             sys.exit()  <- raises an exception
+
+      1 problem in 1 file.
+
+      """
+  })
+}

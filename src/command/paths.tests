@@ -33,3 +33,31 @@ test "each file that can't be read is named, and nothing passes" with scenarios 
     }
   })
 }
+
+test "one file in a folder that can't be parsed means no report" with scenarios {
+  with_tool(() => {
+    write_file(
+      "main.py",
+      """
+        import asyncio
+
+        async def main():
+            await asyncio.sleep(1)
+
+        asyncio.run(main())
+        """,
+    )
+
+    write_file(
+      "pump.py",
+      """
+        def pulse(:
+            pass
+        """,
+    )
+
+    result = run_command(".")
+    expect result.exit_code == 2
+    expect result.stdout == "" and result.stderr.contains("pump.py:1")
+  })
+}

@@ -263,3 +263,75 @@ test "the waits of a stream that she was handed have to be awaited" with scenari
       """
   })
 }
+
+test "a task needs a coroutine, and a run of the event loop after it" with scenarios {
+  with_tool(() => {
+    result = check("""
+      import asyncio
+
+      async def water():
+          await asyncio.sleep(1)
+
+      def show():
+          print("on")
+
+      async def main():
+          asyncio.create_task(water)
+          asyncio.create_task(show())
+          await asyncio.sleep(1)
+
+      loop = asyncio.get_event_loop()
+      loop.run_until_complete(main())
+      loop.create_task(water())
+      """)
+
+    expect result.exit_code == 1
+    expect result.stdout == """
+      main.py:3  water  always pauses
+      main.py:6  show   never pauses
+      main.py:9  main   always pauses
+
+      main.py:10: never started: water is named here, but isn't called
+          main.py:10, in main: asyncio.create_task(water)
+
+      main.py:11: never started: a plain function is called here, so there's no coroutine to start
+          main.py:11, in main: asyncio.create_task(show())
+
+      main.py:16: never started: this task is created after the event loop's last run
+          main.py:16, in the top level: loop.create_task(water())
+
+      3 problems in 1 file.
+
+      """
+  })
+}
+
+test "the coroutines that map makes can be gathered, but filter drops its own" with scenarios {
+  with_tool(() => {
+    result = check("""
+      import asyncio
+
+      async def is_dry(zone):
+          await asyncio.sleep(1)
+          return True
+
+      async def main():
+          await asyncio.gather(*map(is_dry, [1, 2]))
+          print(list(filter(is_dry, [1, 2])))
+
+      asyncio.run(main())
+      """)
+
+    expect result.exit_code == 1
+    expect result.stdout == """
+      main.py:3  is_dry  always pauses
+      main.py:7  main    sometimes pauses
+
+      main.py:9: never started: is_dry is called, but isn't awaited or made a task
+          main.py:9, in main: print(list(filter(is_dry, [1, 2])))
+
+      1 problem in 1 file.
+
+      """
+  })
+}
