@@ -87,7 +87,7 @@ test "a blocking call is reported wherever it's the callback, even if that's arr
     .contains("main.py:14: blocking: {name} holds up every task")
 }
 
-test "one that's only passed to the callback isn't" {
+test "a blocking call that's only passed to a callback isn't reported" {
   expect not has_finding(
     report_on("", each("loop.call_soon(start, IT)", "micropython.schedule(start, IT)"), "input")
   )

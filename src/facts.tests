@@ -106,7 +106,7 @@ test "a file of hers is looked into, even if it has a library's name" {
   expect marked_effects(program) == "runs line 1"
 }
 
-test "the library's own calls are still known beside such a file" {
+test "a library's own calls are still known beside a file of hers that has its name" {
   var program = Program.new()
   program.add_file("main.py", "from umqtt import simple\nsimple.MQTTClient().wait_msg()  # ?")
   program.add_file("lib/umqtt/simple.py", "class MQTTClient:\n  def wait_msg(self): pass")

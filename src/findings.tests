@@ -242,7 +242,7 @@ test "the event loop's callbacks count as tasks" {
     == "blocking 1"
 }
 
-test "so do a signal's handler and the callback for a task's end" {
+test "a signal's handler and the callback for a task's end count as tasks" {
   schedule = each(
     "asyncio.get_event_loop().add_signal_handler(15, off)",
     "asyncio.create_task(water()).add_done_callback(off)",
@@ -273,7 +273,7 @@ test "a coroutine that nothing awaits or starts is reported" {
   expect found("async def main(): pass\nmain()") == "unstarted 2"
 }
 
-test "a coroutine that's awaited, started or handed on isn't" {
+test "a coroutine that's awaited, started or handed on isn't reported" {
   body = each(
     "await water()",
     "job = water(); await job",
@@ -303,7 +303,7 @@ test "a wait that a helper returns has to be awaited by each caller" {
     == "unawaited 2"
 }
 
-test "that's so if the helper names the wait first, or chooses one, unless it also keeps it" {
+test "each caller has to await a wait that a helper names or chooses, unless the helper keeps it" {
   callers = "\nasync def task(): await nap()\nasync def other(): nap()"
   returns = each("job = asyncio.sleep(1); return job", "return asyncio.sleep(1) if x else None")
   expect found("def nap(): {returns}" + callers) == "unawaited 3"

@@ -43,7 +43,7 @@ test "the largest number that a name, a parameter or a field is given counts" {
   ) == "30 ms"
 }
 
-test "anything else that it may be makes it unknown" {
+test "a number is unknown if its name may be given anything but a written one" {
   other = each(
     "ms = 2 * 3",
     "ms += 1",
@@ -134,7 +134,7 @@ test "a * import from an unseen file may replace any global number, wherever tha
   ]) == expected
 }
 
-test "it can't replace a local, or another file's number" {
+test "a * import from an unseen file can't replace a local, or another file's number" {
   sleep = each("nap(5)", "def f(ms): nap(ms)|f(5)", "import defaults|nap(defaults.MS)")
   start = "from defaults import *|from settings import *|from time import sleep_ms as nap|"
   expect times_in([("main.py", start + sleep), ("defaults.py", "MS = 5")]) == "5 ms"

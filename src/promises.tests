@@ -15,7 +15,7 @@ test "a count is whole and at least 1" {
   expect parse("99999999999999999999 laps") == :laps(Laps { digits: "99999999999999999999" })
 }
 
-test "nothing else is a promise" {
+test "only a time in ms or a count of laps is a promise" {
   expect parse(each("", "soon", "25", "25ms", "25 s", "25 MS", "25 ms or so", "5 ms, 4 laps"))
     is none
   expect parse("{each("-1", "+1", ".5", "5.", "1.2345", "1.2.3", "1e3", "1_0", "٣")} ms") is none

@@ -132,7 +132,7 @@ test "a record's field shows what an ordinary one does" {
   expect findings_of(each(records), body) == findings_of(ordinary, body)
 }
 
-test "so does a field's default, which isn't a method" {
+test "a field's default shows what an ordinary field does, and isn't a method" {
   callable = each(callables)
   body = used(each(uses), "Job().work", "Job().work(1)")
   record = each(

@@ -10,7 +10,7 @@ test "a call is passed once its helper's exit is reached, even if that's found l
   expect Reached.from([0, 2], steps).route_to(1) == [0, 1]
 }
 
-test "it agrees with sweeping the graph until nothing changes" (
+test "the search agrees with sweeping the graph until nothing changes" (
   edges: List<(SmallId, SmallId)>,
   gates: List<(SmallId, SmallGate)>,
   entries: List<SmallId>,
