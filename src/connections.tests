@@ -1,14 +1,12 @@
 // A socket or a stream is checked in the same way, wherever she got it and however she passes it
 // on.
-import ./analysis { Analysis }
 import ./findings
 import ./report
-import ./samples { program_of }
+import ./samples { analysis_of }
 
-// `source` is the rest of the program, which gives the connection to `use`. `|` ends a line.
+// `source` is the rest of the program, which gives the connection to `use`.
 fn report_on(statement: Str, source: Str) -> Text {
-  program = "async def use(c):| {statement}|import socket|{source}"
-  analysis = Analysis.of(program_of(program.replace("|", "\n")))
+  analysis = analysis_of("async def use(c):| {statement}|import socket|{source}")
   problems = findings.find_all(analysis).filter(finding => finding.is_problem())
   report.show(analysis, problems).lines().filter(line => line.starts_with("main.py:2: ")).join("\n")
 }

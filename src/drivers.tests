@@ -1,13 +1,11 @@
 import ./report
-import ./samples { with_drivers }
+import ./samples { analysis_of }
 
 // Lists the lines that each finding shows, which end with its own. Those in led.py have an L.
 // Her source begins at line 2.
 fn shown(source: Str, driver: Str, script: Str = "") -> Text {
-  analysis = with_drivers("import led, machine|{source}", [
-    ("lib/script.py", script),
-    ("lib/led.py", driver),
-  ])
+  analysis =
+    analysis_of("import led, machine|{source}", [("lib/script.py", script), ("lib/led.py", driver)])
   drivers = Drivers.of(analysis, Set.of(analysis.program.files[1..].map(file => file.module)))
   found = sift(analysis, findings.find_all(analysis), drivers)
   entries =

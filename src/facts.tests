@@ -77,18 +77,18 @@ test "a decorator's wrapper runs, and other decorators leave a function alone" {
 }
 
 test "a function is followed into another file" {
-  var program = Program.new()
-  program.add_file(
-    "main.py",
-    each(
-      "import parts.pump\nparts.pump.pulse()  # ?",
-      "from parts import pump as p\np.pulse()  # ?",
-      "from parts import *\npulse()  # ?",
-    ),
+  main = each(
+    "import parts.pump|parts.pump.pulse()  # ?",
+    "from parts import pump as p|p.pulse()  # ?",
+    "from parts import *|pulse()  # ?",
   )
 
-  program.add_file("parts/__init__.py", "from .pump import *")
-  program.add_file("parts/pump.py", "from . import *\n\ndef pulse(): pass")
+  program = program_with([
+    ("main.py", main),
+    ("parts/__init__.py", "from .pump import *"),
+    ("parts/pump.py", "from . import *||def pulse(): pass"),
+  ])
+
   expect marked_effects(program) == "runs line 3"
 }
 
@@ -100,16 +100,16 @@ test "a file of hers is looked into, even if it has a library's name" {
     ("network/link.py", "from network.link import connect\nconnect()  # ?"),
   )
 
-  var program = Program.new()
-  program.add_file("main.py", source)
-  program.add_file(file, "def connect(): pass")
+  program = program_with([("main.py", source), (file, "def connect(): pass")])
   expect marked_effects(program) == "runs line 1"
 }
 
 test "a library's own calls are still known beside a file of hers that has its name" {
-  var program = Program.new()
-  program.add_file("main.py", "from umqtt import simple\nsimple.MQTTClient().wait_msg()  # ?")
-  program.add_file("lib/umqtt/simple.py", "class MQTTClient:\n  def wait_msg(self): pass")
+  program = program_with([
+    ("main.py", "from umqtt import simple|simple.MQTTClient().wait_msg()  # ?"),
+    ("lib/umqtt/simple.py", "class MQTTClient:|  def wait_msg(self): pass"),
+  ])
+
   expect marked_effects(program) == "umqtt.simple.MQTTClient().wait_msg"
 }
 

@@ -1,8 +1,8 @@
-import ./samples { program_of }
+import ./samples { analysis_of, indented }
 
 // Lists the findings in brief, as in "loop 2, note 5".
 fn found(source: Str) -> Text {
-  analysis = Analysis.of(program_of(source))
+  analysis = analysis_of(source)
   find_all(analysis)
     .map(finding => {
       word = match finding.kind {
@@ -94,9 +94,9 @@ test "a blocking call is found wherever its function was kept" {
   expect found("def nap(): time.sleep(1)\n{pump}async def task():\n  {body}") == "blocking 1"
 }
 
-// `|` ends a line. A pump's `pulse` blocks, on line 2.
+// A pump's `pulse` blocks, on line 2.
 fn found_with_pump(source: Str) -> Text {
-  found("class Pump:| def pulse(self): time.sleep(1)|{source}".replace("|", "\n"))
+  found("class Pump:| def pulse(self): time.sleep(1)|{source}")
 }
 
 test "an object is followed through a wrapper's *args and **kwargs" {
@@ -365,7 +365,7 @@ test "a task needs main to wait for something" {
   expect found(main + "asyncio.run(main())\nasyncio.get_event_loop().run_forever()") == ""
 }
 
-// `|` ends a line. The task is created on line 2.
+// The task is created on line 2.
 fn found_at_startup(source: Str) -> Text {
   found("""
     import asyncio; loop = asyncio.get_event_loop()
@@ -373,7 +373,7 @@ fn found_at_startup(source: Str) -> Text {
     async def water(): pass
     async def main(): start()
     def run(): loop.run_until_complete(water())
-    {source.replace("|", "\n")}
+    {source}
     """)
 }
 
@@ -389,7 +389,7 @@ test "an earlier run of the event loop doesn't save a task that main cuts off" {
   expect found_at_startup("loop.run_until_complete(main())|run()") == ""
 }
 
-// `|` ends a line of main. The task is created on line 2, or by a generator on line 3 or 4.
+// The body is main's. The task is created on line 2, or by a generator on line 3 or 4.
 fn found_in_main(body: Str) -> Text {
   found("""
     async def water(): pass
@@ -399,7 +399,7 @@ fn found_in_main(body: Str) -> Text {
     def log(): pass
     async def rest(): await asyncio.sleep(1)
     async def main():
-      {body.replace("|", "\n  ")}
+    {indented(body)}
     import asyncio; asyncio.run(main())
     """)
 }

@@ -1,5 +1,5 @@
 import ./circuits
-import ./samples { program_of }
+import ./samples { indented, program_of }
 import ./search { Reached }
 
 const helpers = """
@@ -11,9 +11,9 @@ const helpers = """
 
   """
 
-// Whether a task can go around `while True:` with this body, where `|` ends a line.
+// Whether a task can go around `while True:` with this body.
 fn spins(body: Str) -> Bool {
-  program = program_of("{helpers}async def task():\n while True:\n  {body.replace("|", "\n  ")}")
+  program = program_of("{helpers}async def task():| while True:|{indented(body)}")
   flow = Flow.of(program, Facts.of(program))
   outermost = flow.loops.last() else panic("there's a loop")
   circuits.find(flow.steps, Reached.from(flow.entries, flow.steps), outermost.span) is not none

@@ -1,8 +1,8 @@
-import ./samples { program_of }
+import ./samples { analysis_of }
 
 // Returns the verdict on the last function.
 fn verdict(source: Str) -> Text {
-  analysis = Analysis.of(program_of(source))
+  analysis = analysis_of(source)
   helper = classify(analysis).last() else panic("there's a function")
   match helper.verdict {
     :always_pauses => "always"

@@ -1,16 +1,15 @@
-import ./samples { program_of }
+import ./samples { analysis_of, indented }
 
 // Lists the milliseconds of each blocking call's hold-up, and then the longest's, with ? for no
-// known end. In the source, `|` ends a line, `nap` is a blocking sleep and PAUSE is a guaranteed
-// pause.
+// known end. In the source, `nap` is a blocking sleep and PAUSE is a guaranteed pause.
 fn held(source: Str) -> Text {
   (_, hold_ups) = check(source)
   "{hold_ups.through.values().map(length => brief(length)).join(" ")} of {brief(hold_ups.longest)}"
 }
 
 fn check(source: Str) -> (Analysis, HoldUps) {
-  lines = source.replace("|", "\n").replace("PAUSE", "await asyncio.sleep(0)")
-  analysis = Analysis.of(program_of("{lines}\nfrom time import sleep_ms as nap"))
+  lines = source.replace("PAUSE", "await asyncio.sleep(0)")
+  analysis = analysis_of("{lines}|from time import sleep_ms as nap")
   hold_ups = HoldUps.of(analysis, findings.find_all(analysis), Promises.of(analysis.program))
   (analysis, hold_ups)
 }
@@ -19,7 +18,7 @@ fn brief(length: Length) -> Text {
   if length is :endless { "?" } else { length.text().trim_suffix(" ms") }
 }
 
-fn task(body: Str) -> Text { "async def task():| {body.replace("|", "| ")}|" }
+fn task(body: Str) -> Text { "async def task():|{indented(body)}|" }
 
 test "the calls between two guaranteed pauses are added up" {
   expect held(task("pass")) == " of 0"

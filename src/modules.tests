@@ -1,7 +1,10 @@
+import ./samples { program_with }
+
+fn empty_files(names: [Str]) -> Program { program_with(names.map(name => (name, ""))) }
+
 // Returns the file that `import name` finds, when it's in the first of these files.
 fn found(files: [Str], name: Str) -> Text? {
-  var program = Program.new()
-  for file in files { program.add_file(file, "") }
+  program = empty_files(files)
   modules = Modules.of(program)
   program.file_of(try modules.scope(try modules.find(0, name).last())).name
 }
@@ -22,12 +25,7 @@ test "a file can stand in for a library, but not for asyncio or from inside a pa
 }
 
 test "a bare folder is still found beside a file, but not beside another program's copy of it" {
-  var program = Program.new()
-  for file in ["a/main.py", "a/pump/x.py", "a/lib/pump.py", "b/lib/pump.py"] {
-    program.add_file(file, "")
-  }
-
-  modules = Modules.of(program)
+  modules = Modules.of(empty_files(["a/main.py", "a/pump/x.py", "a/lib/pump.py", "b/lib/pump.py"]))
   expect modules.find(0, "pump").map(found => modules.scope(found)) == [none, some(2)]
   expect modules.find(0, "lib").size == 1
 }

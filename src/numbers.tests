@@ -1,7 +1,7 @@
 import ./facts { Numbers }
 import ./samples { program_of, program_with }
 
-fn numbers_in(source: Str) -> Numbers { Numbers.of(program_of(source.replace("|", "\n"))) }
+fn numbers_in(source: Str) -> Numbers { Numbers.of(program_of(source)) }
 
 // Lists the times that are known.
 fn times(source: Str) -> Text {

@@ -12,10 +12,8 @@ fn marked_may_raise(program: Program) -> Bool {
   false
 }
 
-// `|` ends a line, and the last line is the one that's asked about.
-fn raises(source: Str) -> Bool {
-  marked_may_raise(program_of("{source.replace("|", "\n")}  # ?"))
-}
+// The last line is the one that's asked about.
+fn raises(source: Str) -> Bool { marked_may_raise(program_of("{source}  # ?")) }
 
 test "a local has to be set on every route" {
   set = each("x = 1", "if c: x = 1| else: return", "with m: x = 1", "try: pass| finally: x = 1")
@@ -42,17 +40,17 @@ test "a global has to be set before the event loop runs" {
 }
 
 test "a global that's set only when its file is the main one isn't there for an importer" {
-  var program = Program.new()
-  program.add_file("main.py", "import pump")
-  program.add_file("pump.py", "import asyncio\ndef f():\n x  # ?\nif c: x = 1; asyncio.run(g())")
-  expect marked_may_raise(program)
+  source = "import asyncio|def f():| x  # ?|if c: x = 1; asyncio.run(g())"
+  expect marked_may_raise(program_with([("main.py", "import pump"), ("pump.py", source)]))
 }
 
 test "a star import sets the names that its module has" {
   (name, is_missing) = each(("level", false), ("sleep", false), ("levle", true))
-  var program = Program.new()
-  program.add_file("main.py", "from config import *\ndef f():\n {name}  # ?")
-  program.add_file("config.py", "from asyncio import *\nfrom main import *\nlevel = 1")
+  program = program_with([
+    ("main.py", "from config import *|def f():| {name}  # ?"),
+    ("config.py", "from asyncio import *|from main import *|level = 1"),
+  ])
+
   expect marked_may_raise(program) == is_missing
 }
 

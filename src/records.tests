@@ -2,7 +2,7 @@
 // ordinary call would.
 import ./samples { headlines }
 
-// `|` ends a line. Returns the findings without their line numbers.
+// Returns the findings without their line numbers.
 fn findings_of(definitions: Str, body: Str) -> List<Text> {
   headlines("""
     import asyncio, time; from collections import namedtuple; from functools import partial

@@ -1,40 +1,37 @@
-// Builds programs for the tests.
+// Builds the programs that the tests check. In any source that's given here, `|` ends a line.
 import ./analysis { Analysis }
 import ./findings
 import ./program { Program }
 import ./report
 
-// The usual imports go at the end, so that the source keeps its line numbers.
-pub fn program_of(source: Str) -> Program {
+// Returns a program of just these files, each with its name and its source.
+pub fn program_with(files: [(Str, Str)]) -> Program {
   var program = Program.new()
-  program.add_file("main.py", "{source}\nimport asyncio, contextlib, itertools, time\n")
+  for (name, source) in files { program.add_file(name, source.replace("|", "\n")) }
   program
 }
 
+// Returns her main.py and any drivers, with their usual imports. Those go at the end, so that a
+// source keeps its line numbers.
+pub fn program_of(source: Str, drivers: [(Str, Str)] = []) -> Program {
+  main = "{source}|import asyncio, contextlib, itertools, time|"
+  others = drivers.map(((name, driver)) => (name, "{driver}|import asyncio, machine, time|"))
+  program_with([("main.py", main[..])] + others.map(other => (other.0, other.1[..])))
+}
+
+pub fn analysis_of(source: Str, drivers: [(Str, Str)] = []) -> Analysis {
+  Analysis.of(program_of(source, drivers))
+}
+
+// Puts two spaces in front of each line.
+pub fn indented(body: Str) -> Text { "  {body.replace("|", "|  ")}" }
+
 // Returns the report without the lines that quote the source, and with single spaces in its table.
-// `|` ends a line of the source.
 pub fn headlines(source: Str) -> Text {
-  analysis = Analysis.of(program_of(source.replace("|", "\n")))
+  analysis = analysis_of(source)
   report.show(analysis, findings.find_all(analysis))
     .lines()
     .filter(line => line.starts_with("main.py:"))
     .map(line => line.words().list().join(" "))
     .join("\n")
-}
-
-// Returns her main.py and some drivers, each with its name. `|` ends a line.
-pub fn with_drivers(source: Str, drivers: [(Str, Str)]) -> Analysis {
-  var program = program_of(source.replace("|", "\n"))
-  for (name, driver) in drivers {
-    program.add_file(name, "{driver.replace("|", "\n")}\nimport asyncio, machine, time\n")
-  }
-
-  Analysis.of(program)
-}
-
-// `|` ends a line.
-pub fn program_with(files: [(Str, Str)]) -> Program {
-  var program = Program.new()
-  for (name, source) in files { program.add_file(name, source.replace("|", "\n")) }
-  program
 }

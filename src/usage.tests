@@ -1,4 +1,4 @@
-import ./samples { with_drivers }
+import ./samples { analysis_of }
 
 fn usage_of(analysis: Analysis) -> Usage {
   var in_drivers = Set<ScopeId>()
@@ -11,7 +11,7 @@ fn usage_of(analysis: Analysis) -> Usage {
 
 // Lists the functions of led.py that her program uses.
 fn used(source: Str, driver: Str) -> Text {
-  analysis = with_drivers(source, [("lib/led.py", driver)])
+  analysis = analysis_of(source, [("lib/led.py", driver)])
   functions = usage_of(analysis).routines.keys().filter(id => id > analysis.program.files[1].module)
   functions.sorted().map(id => analysis.program.name_of(id)).join(" ")
 }
@@ -38,7 +38,7 @@ test "a driver's top level counts if it's imported, apart from what only a scrip
 }
 
 test "an import runs the module and its package, and no other module in that" {
-  analysis = with_drivers(
+  analysis = analysis_of(
     each("import kit.led", "import kit.led as led", "from kit import led", "from kit.led import *"),
     [("lib/kit/__init__.py", ""), ("lib/kit/led.py", ""), ("lib/kit/demo.py", "")],
   )
@@ -48,7 +48,7 @@ test "an import runs the module and its package, and no other module in that" {
 }
 
 test "getattr opens what a module has, but not its demo or the modules that it imports" {
-  analysis = with_drivers("import kit|getattr(kit, x)", [
+  analysis = analysis_of("import kit|getattr(kit, x)", [
     (
       "lib/kit.py",
       "import other|from led import *|class Kit:| def on(self): pass|if __name__ == '__main__':| def demo(): pass",

@@ -1,19 +1,17 @@
+import ./samples { program_of }
+
 test "a variable belongs to the nearest scope that binds it" {
-  var program = Program.new()
-  program.add_file(
-    "main.py",
-    """
-      def outer(a):
-        b = c = 1
-        class Box:
-          a = d = 2
-          def method(self):
-            global c
-            nonlocal b
-            b = c = 3
-            return [(e := f) for f in a]
-      """,
-  )
+  program = program_of("""
+    def outer(a):
+      b = c = 1
+      class Box:
+        a = d = 2
+        def method(self):
+          global c
+          nonlocal b
+          b = c = 3
+          return [(e := f) for f in a]
+    """)
 
   variables = Variables.of(program)
   owners = ["a", "b", "c", "d", "e", "f"].map(name => variables.owner(program, 4, name))
