@@ -1,6 +1,7 @@
 // Holds the values that each expression and variable may have. The sets only grow, and a node is
 // queued again whenever one that it has read does, so evaluating the queue reaches a fixed point.
-import ./library { Doubt, Interruption }
+import ./exceptions { ExceptionKind }
+import ./library { Doubt }
 import ./modules { ModuleId }
 import ./syntax { NodeId, ScopeId }
 
@@ -36,7 +37,7 @@ pub type Value =
   | coroutine(site: NodeId, function: ScopeId)
   | wait(site: NodeId, doubt: Doubt?)  // a library's coroutine
   | task(site: NodeId)
-  | interruption(Interruption)  // such an exception or its class, beside an `unknown`
+  | exception(ExceptionKind)  // a special one or its class, beside an `unknown`
 
 pub type Written = whole(Int) | ten_millionths(Int)
 
@@ -63,16 +64,16 @@ pub type Place =
   | result(ScopeId)
   | yielded(ScopeId)
   | star_imports(ScopeId)
-  | catches(ScopeId)      // the exceptions that the function may swallow
-  | catching(NodeId)      // the interruptions that a handler's class or a `leave` may stop
-  | interrupting(NodeId)  // those that the node itself may raise without a pause
-  | interrupts(ScopeId)   // the same for a function and all that it runs
-  | thrown(ScopeId)       // those that a `with` may raise in its generator
-  | task_endings          // those of her own classes, with which any task may end
-  | escaped(Value)        // isn't empty once code that wasn't given may hold the value
-  | browsed(Value)        // the same for a builtin that goes through its items, and awaits none
-  | tampered(ScopeId)     // isn't empty if its globals or its objects' fields may be set unnamed
-  | stray_member(Text)    // isn't empty if that's set on something unknown
+  | catches(ScopeId)    // the exceptions that the function may swallow, even ordinary ones
+  | catching(NodeId)    // those that a handler's class or a `leave` may stop
+  | raised_at(NodeId)   // the special ones that the node itself may raise without a pause
+  | raised_in(ScopeId)  // the same for a function and all that it runs
+  | thrown(ScopeId)     // those that a `with` may raise in its generator
+  | task_endings        // those of her own classes, with which any task may end
+  | escaped(Value)      // isn't empty once code that wasn't given may hold the value
+  | browsed(Value)      // the same for a builtin that goes through its items, and awaits none
+  | tampered(ScopeId)   // isn't empty if its globals or its objects' fields may be set unnamed
+  | stray_member(Text)  // isn't empty if that's set on something unknown
 
 data Cell { values: Set<Value> = Set(), readers: Set<NodeId> = Set() }
 

@@ -5,7 +5,7 @@ part facts/boot
 part facts/callbacks
 part facts/calls
 part facts/connections
-part facts/interruptions
+part facts/exceptions
 part facts/items
 part facts/iterators
 part facts/managers
@@ -19,8 +19,9 @@ part facts/starting
 
 import graph
 import ./cells { Cells, CollectionAction, Place, QueueAction, Value, Written }
+import ./exceptions { ExceptionKind }
 import ./lengths { Length, Micros }
-import ./library { Doubt, Handover, Interruption, ItemUse }
+import ./library { Doubt, Handover, ItemUse }
 import ./modules { ModuleId, Modules }
 import ./program { Program }
 import ./signatures { Slot }
@@ -29,7 +30,7 @@ import ./syntax {
 }
 import ./variables { Variables }
 
-// How a run of a function ends. It's aborted by a cancel, an exit or another that's no `Exception`.
+// How a run of a function ends. It's aborted by an exception that's no `Exception`.
 pub type Ending = returned | raised | yielded | aborted
 
 // One of the things that running a node may do. A node with no effects just carries on.
@@ -124,7 +125,7 @@ fn Solver.solve(program: Program, tells_numbers_apart: Bool) -> Solver {
 
   for id in 0..program.nodes.size {
     if solver.facts.values(id).is_empty() {
-      solver.facts.cells.add(:node(id), solver.named_interruption(id) + [:unknown])
+      solver.facts.cells.add(:node(id), solver.named_exception(id) + [:unknown])
     }
   }
 
@@ -182,9 +183,9 @@ fn Solver.survey(edit self) {
   for node in @program.nodes {
     if node.shape is :assign(:attribute(_, name), _) { _ = @field_names.add(name) }
     if node.shape is :first_part(items) { _ = @unpacked.add(items) }
-    if @drops_exception(node) { @store(:catches(node.scope), every_interruption()) }
+    if @drops_exception(node) { @store(:catches(node.scope), every_special()) }
     :try_except(_, handlers, _) = node.shape else continue
-    @store(:catches(node.scope), [:unknown])
+    @store(:catches(node.scope), [:exception(:ordinary)])
     for handler in handlers {
       if handler.name is some(name) { _ = @handler_names.add((node.scope, name)) }
     }
@@ -227,7 +228,7 @@ fn Solver.evaluate(edit self) {
     :variable(name) => @give(@read_variable(name))
     :attribute(owner, name) => {
       for value in @values(owner) { @give(@member(value, name)) }
-      if @facts.values(@node).has(:unknown) { @give(@named_interruption(@node)) }
+      if @facts.values(@node).has(:unknown) { @give(@named_exception(@node)) }
     }
     :item(owner, key) => @subscript(owner, key)
     :collection(items, _) => @collect(@values_of_all(items))

@@ -5,8 +5,8 @@ part flow/graph
 
 import ./cells { Place }
 import ./circuits { Span }
+import ./exceptions { ExceptionKind }
 import ./facts { Abandoned, Effect, Ending, Facts }
-import ./library { Interruption }
 import ./program { Program }
 import ./raising { Raising }
 import ./reuse
@@ -66,7 +66,7 @@ fn build(program: Program, facts: Facts, reused: Set<NodeId>) -> Flow {
 data PendingJump { kind: Jump, from: StepId }
 
 // An exception that's no `Exception` has routes of its own, since few handlers stop it.
-data Abort { cause: Interruption, from: StepId }
+data Abort { cause: ExceptionKind, from: StepId }
 
 // `at` is the step that the next one follows, and is none in code that can't run. `jumps` are
 // waiting for the end of the statement that they lead to.
@@ -80,7 +80,7 @@ type Builder {
   at: StepId? = none,
   jumps: List<PendingJump> = [],
   aborts: List<Abort> = [],
-  handling: List<Interruption> = [],  // those that the current handler may have caught
+  handling: List<ExceptionKind> = [],  // those that the current handler may have caught
 }
 
 fn Builder.add_routine(edit self, routine: ScopeId) {
@@ -197,7 +197,7 @@ fn Builder.add(edit self, node: NodeId) {
   }
 
   if @raising.may_raise(node) { @add_raise_from(start, node) }
-  @add_abort_from(start, node, :fails_in(:may_raise), :interrupting(node))
+  @add_abort_from(start, node, :fails_in(:may_raise), :raised_at(node))
   if @facts.abandoned(@program, node) is some(what) { @step(node, :abandons(what)) }
 }
 

@@ -157,3 +157,7 @@ test "a cancel or an exit gets past a helper's handler for any Exception" {
   expect spins(finish + each(class, "", "BaseException") + ": pass")
   expect not spins(finish + each("OSError", "Exception", "KeyboardInterrupt") + ": pass")
 }
+
+test "a try whose body has no steps raises nothing" {
+  expect not spins("try: ...|except Exception: continue|await always()")
+}

@@ -9,6 +9,7 @@ part hold_ups/walk
 import ./analysis { Analysis }
 import ./circuits { Span }
 import ./drivers { Drivers }
+import ./exceptions
 import ./facts { Effect, Ending, Numbers }
 import ./findings { Finding }
 import ./flow { Label, Loop, Try }

@@ -1,5 +1,6 @@
 // What's known about the libraries of CPython, MicroPython and CircuitPython. A name is dotted, and
 // `()` stands for the result of a call, as in `asyncio.Event().wait`.
+import ./exceptions { ExceptionKind }
 import ./lengths { Micros }
 
 // Why a wait isn't sure to pause.
@@ -9,16 +10,6 @@ pub table Doubt | reason: Str {
   queue_ready   | "it doesn't pause if the queue is ready"
   tasks_done    | "it doesn't pause if there's no unfinished task to wait for"
   unseen        | "the check can't see into this wait, so it may not pause"
-}
-
-// The exceptions that are told apart from the rest. Only a timeout is an `Exception`.
-pub table Interruption | class: Str {
-  timeout              | "TimeoutError"
-  cancel               | "CancelledError"
-  exit                 | "SystemExit"
-  ctrl_c               | "KeyboardInterrupt"
-  closing              | "GeneratorExit"
-  other                | "BaseException"
 }
 
 // What a call of a name does.
@@ -52,8 +43,8 @@ pub type Role =
   | replaces_fields
   | suppresses
   | finds_parents
-  | interrupts_wait(Interruption)  // is an exception that only ends a pause
-  | names_exception(Interruption)
+  | names_interruption(ExceptionKind)
+  | names_exception(ExceptionKind)  // one that may be raised without a pause
   | exits
 
 // What a call makes of its arguments' items.
@@ -173,8 +164,8 @@ const catalog: List<(Role, Text)> = [
   (:harmless, `contextlib.{suppress,suppress().__enter__}`),
   (:suppresses, `contextlib.suppress().__exit__`),
   (:finds_parents, `builtins.super`),
-  (:interrupts_wait(:cancel), `asyncio.CancelledError`),
-  (:interrupts_wait(:timeout), `asyncio.TimeoutError`),
+  (:names_interruption(:cancel), `asyncio.CancelledError`),
+  (:names_interruption(:timeout), `asyncio.TimeoutError`),
   (:names_exception(:timeout), `socket.timeout`),
   (:exits, `sys.exit builtins.{exit,quit} machine.soft_reset`),
   (:gets_outcome, `asyncio.Task().{result,exception}`),

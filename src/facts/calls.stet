@@ -66,7 +66,7 @@ fn Solver.call(edit self, callee: Value, arguments: [Argument]) {
     }
     :collection_method(site, action) => @call_collection(site, action, arguments)
     :queue_method(site, action) => @call_queue(site, action, arguments)
-    :interruption(_) => @give([callee])
+    :exception(_) => @give([callee])
     :library(name) => @call_library(name, arguments)
     :nothing | :zero | :positive | :number | :written(_) | :text(_) => {}
     else => {
@@ -159,7 +159,7 @@ fn Solver.run(edit self, function: ScopeId) -> List<Value> {
 
 fn Solver.run_until(edit self, function: ScopeId, until: Ending) {
   @add_effect(:runs(function, until))
-  @store(:interrupts(@routine()), @watch(:interrupts(function)))
+  @store(:raised_in(@routine()), @watch(:raised_in(function)))
 }
 
 fn Solver.call_outside(edit self, arguments: [Argument]) {
@@ -210,11 +210,11 @@ fn Solver.call_library(edit self, name: library.Name, arguments: [Argument]) {
 
   if role is :blocks { @note_sleep(:library(name), arguments) }
   if role is :blocks and name.text().starts_with("socket.") {
-    @interrupt([:interruption(:timeout)])
+    @raise_at_once([:exception(:timeout)])
   }
 
-  if role is :exits { @interrupt([:interruption(:exit)]) }
-  if role is :gets_outcome { @pass_on_interruption() }
+  if role is :exits { @raise_at_once([:exception(:exit)]) }
+  if role is :gets_outcome { @pass_on_ending() }
   @add_effect(match role {
     :blocks => :blocks(name)
     :starts_task => :starts_task
@@ -275,7 +275,7 @@ fn Solver.call_library(edit self, name: library.Name, arguments: [Argument]) {
     :finds_parents => [:parents(@scope())]
     :makes_range => @ranges(arguments)
     :makes_queue => [library_value(name.result()), :queue(@node)]
-    :interrupts_wait(_) | :names_exception(_) => [:library(name)]
+    :names_interruption(_) | :names_exception(_) => [:library(name)]
     :gets_loop => [library_value(library.find("asyncio.Loop()"))]
     :measures | :converts => [:number]
     :describes => [:text(true)]
@@ -358,9 +358,7 @@ fn Solver.await_values(edit self, operand: NodeId) {
     if value is :wait(site, _) | :task(site) { @give(@watch(:outcome(site))) }
 
     // What was made earlier may be a future that has been canceled.
-    if value is :unknown and @program.nodes[operand].shape is not :call(_, _) {
-      @pass_on_interruption()
-    }
+    if value is :unknown and @program.nodes[operand].shape is not :call(_, _) { @pass_on_ending() }
 
     match value {
       :coroutine(_, function) => @give(@run(function))
@@ -387,6 +385,6 @@ fn Solver.outcome_of(edit self, awaitable: Value) -> List<Value> {
 
 fn Solver.wait(edit self, doubt: Doubt?) {
   @add_effect(if doubt is some(reason) { :may_pause(reason) } else { :pauses })
-  if doubt is some(:tasks_done) { @pass_on_interruption() }
+  if doubt is some(:tasks_done) { @pass_on_ending() }
   @give([:unknown])
 }

@@ -167,7 +167,7 @@ fn Solver.resume(edit self, generator: ScopeId, until: Ending) -> List<Value> {
 fn Solver.yield_values(edit self, values: [Value]) {
   generator = @scope()
   @store(:yielded(generator), values)
-  @store(:interrupting(@node), @watch(:thrown(generator)))
+  @store(:raised_at(@node), @watch(:thrown(generator)))
   _ = @share_items(:generator(generator), :yielded(generator))
   if @has_escaped(:function(generator)) { @escape(values) }
   @give([:unknown])

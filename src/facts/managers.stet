@@ -28,16 +28,18 @@ fn Solver.leave(edit self, manager: Value, is_async: Bool) {
     :nothing => {}
     :generator(generator) => {
       _ = @resume(generator, :returned)
-      @store(:thrown(generator), @watch(:interrupts(@routine())) + @watch(:thrown(@routine())))
+      @store(:thrown(generator), @watch(:raised_in(@routine())) + @watch(:thrown(@routine())))
       swallowed = @watch(:catches(generator))
     }
     :library(name) => {
       @use_library_manager(name.member(method), is_async)
-      if name.member(method)?.role() is some(:suppresses) { swallowed = @suppressed() + [:unknown] }
+      if name.member(method)?.role() is some(:suppresses) {
+        swallowed = @suppressed() + [:exception(:ordinary)]
+      }
     }
     :instance(_) => {
       results = @call_special(manager, method, is_async)
-      if results.any(result => result is not :nothing | :zero) { swallowed = every_interruption() }
+      if results.any(result => result is not :nothing | :zero) { swallowed = every_special() }
     }
     else => _ = @outside_special(is_async)
   }
@@ -57,7 +59,7 @@ fn Solver.suppressed(edit self) -> List<Value> {
     return @caught_by(@argument_values(arguments))
   }
 
-  every_interruption()
+  every_special()
 }
 
 // A `return` in a `finally` drops the exception. A cleanup's nodes come right after its body's.

@@ -87,7 +87,7 @@ fn Solver.find_closings(self) -> List<NodeId> {
         closings.append(nodes_between(body, cleanup))
       :try_except(body, handlers, _) => for at, handler in handlers {
         before = if at == 0 { body } else { handlers[at - 1].body }
-        if @catches_closing(handler.classes) {
+        if exceptions.catches_closing(@program, handler) {
           closings.append(nodes_between(before, handler.body))
         }
       }
@@ -96,12 +96,6 @@ fn Solver.find_closings(self) -> List<NodeId> {
   }
 
   closings
-}
-
-fn Solver.catches_closing(self, classes: [NodeId]) -> Bool {
-  classes.is_empty() or classes.any(class => {
-    @program.nodes[class].shape is :variable(name) and name is "GeneratorExit" | "BaseException"
-  })
 }
 
 fn Solver.stages_of(self, node: NodeId) -> List<List<Effect>> {

@@ -14,31 +14,31 @@ fn Builder.add_failure(edit self, node: NodeId, effect: Effect) {
 
   @jump(:raising)
   if effect is :runs(function, _) {
-    @add_abort_from(start, node, :does(:runs(function, :aborted)), :interrupts(function))
+    @add_abort_from(start, node, :does(:runs(function, :aborted)), :raised_in(function))
   }
 }
 
 fn Builder.add_raise(edit self, node: NodeId) {
   @step(node, :raises)
-  @abort(@facts.interruptions_in(:interrupting(node)))
+  @abort(@facts.exceptions_in(:raised_at(node)))
   if @facts.reraises.has(node) { @abort(@handling) }
 }
 
 // Adds a route that leaves after `start` with any of the aborts in `causes`, and stays on the
 // current one.
 fn Builder.add_abort_from(edit self, start: StepId?, node: NodeId, event: Event, causes: Place) {
-  kinds = @facts.interruptions_in(causes)
-  if kinds.all(kind => kind is :timeout) { return }
+  kinds = @facts.exceptions_in(causes)
+  if not kinds.any(kind => kind.is_abort) { return }
   current = replace(edit @at, start)
   @step(node, event)
   @abort(kinds)
   @at = current
 }
 
-fn Builder.abort(edit self, causes: [Interruption]) {
+fn Builder.abort(edit self, causes: [ExceptionKind]) {
   from = @at else return
   for cause in causes {
-    if cause is not :timeout { @aborts.push(Abort { cause, from }) }
+    if cause.is_abort { @aborts.push(Abort { cause, from }) }
   }
 }
 
@@ -58,31 +58,42 @@ fn Builder.add_raise_from(edit self, start: StepId?, node: NodeId) {
   @at = current
 }
 
-// Ordinary exceptions aren't told apart, so nearly any handler may catch any of them.
-fn Builder.add_try(edit self, node: NodeId, body: NodeId, handlers: [Handler], otherwise: NodeId) {
-  (mark, abort_mark) = (@jumps.size, @aborts.size)
-  first_step = @flow.labels.size
+// How exceptions leave a `try`'s body. A timeout takes the same route as an ordinary one.
+data Attempt {
+  steps: Span?,  // a body of only a constant has none
+  raises: List<StepId?>,
+  aborts: List<Abort>,
+  may_be_interrupted: Bool,  // without a pause
+  may_time_out: Bool,        // the same
+}
+
+fn Builder.add_attempt(edit self, body: NodeId) -> Attempt {
+  (mark, abort_mark, top) = (@jumps.size, @aborts.size, @flow.labels.size)
   @add(body)
-  end_step = @flow.labels.size
-  may_be_interrupted = @flow.labels[first_step..].any(label => @facts.may_interrupt(label.node))
-  may_time_out =
-    @flow.labels[first_step..].any(label => @facts.interruptions_at(label.node).has(:timeout))
-  raises = @take_jumps(mark, :raising)
-  aborting = @aborts.split_off(abort_mark)
+  end = @flow.labels.size
+  Attempt {
+    steps: if top < end { Span { top, end } } else { none },
+    raises: @take_jumps(mark, :raising),
+    aborts: @aborts.split_off(abort_mark),
+    may_be_interrupted: @flow.labels[top..].any(label => @facts.may_interrupt(label.node)),
+    may_time_out: @flow.labels[top..].any(label => @facts.raised_by(label.node).has(:timeout)),
+  }
+}
+
+fn Builder.add_try(edit self, node: NodeId, body: NodeId, handlers: [Handler], otherwise: NodeId) {
+  attempt = @add_attempt(body)
   @add(otherwise)
-  var ends: List<StepId?> = [@at]
+  var ends: List<StepId?> = [@at], unlinked_handlers = List<StepId>()
 
   raised = @begin(node, :silent)
-  for from in raises { @link(from, raised) }
-  var aborts = @join_aborts(node, aborting)
-  var unlinked_handlers = List<StepId>(), past_handlers: StepId? = none
+  for from in attempt.raises { @link(from, raised) }
+  var aborts = @join_aborts(node, attempt.aborts)
   for handler in handlers {
     caught = @begin(node, :caught, handler.line)
-    catches_timeout = may_time_out and @may_catch(handler, :timeout)
-    if may_be_interrupted or catches_timeout or not @facts.are_interruptions(handler.classes) {
-      @link(raised, caught)
-    } else {
+    if @follows_pause(handler, attempt) {
       unlinked_handlers.push(caught)
+    } else {
+      @link(raised, caught)
     }
 
     @add_handler(handler, caught, edit aborts)
@@ -90,49 +101,50 @@ fn Builder.add_try(edit self, node: NodeId, body: NodeId, handlers: [Handler], o
   }
 
   @aborts.append(aborts)
-  if not handlers.any(handler => handler.classes.is_empty() or @names(handler, "BaseException")) {
-    @at = raised
-    if handlers.any(handler => @names(handler, "Exception")) {
-      past_handlers = @begin(node, :silent)
-    }
-
-    @jump(:raising)
-  }
-
-  if first_step < end_step and (past_handlers is not none or not unlinked_handlers.is_empty()) {
-    span = Span { top: first_step, end: end_step }
-    @flow.add_try(Try { body: span, raised, unlinked_handlers, past_handlers, may_be_interrupted })
+  past_handlers = @add_uncaught(node, handlers, raised)
+  has_unlinked = past_handlers is not none or not unlinked_handlers.is_empty()
+  if has_unlinked and attempt.steps is some(steps) {
+    @flow.add_try(Try {
+      body: steps,
+      raised,
+      unlinked_handlers,
+      past_handlers,
+      may_be_interrupted: attempt.may_be_interrupted,
+    })
   }
 
   @join(node, ends)
 }
 
+// Ordinary exceptions aren't told apart, so any handler may catch them. One for only interruptions
+// follows a pause, unless the body may raise such a one at once.
+fn Builder.follows_pause(self, handler: Handler, attempt: Attempt) -> Bool {
+  @facts.only_catches_interruptions(handler)
+    and not attempt.may_be_interrupted
+    and not (attempt.may_time_out and @facts.may_catch(handler, :timeout))
+}
+
+// Adds the route of an exception that gets past all the handlers. If no ordinary one can, that
+// route has no link from `raised`, and its step is returned.
+fn Builder.add_uncaught(edit self, node: NodeId, handlers: [Handler], raised: StepId) -> StepId? {
+  if handlers.any(handler => exceptions.catches_everything(@program, handler)) { return none }
+  @at = raised
+  is_unlinked = handlers.any(handler => exceptions.catches_ordinary(@program, handler))
+  unlinked = if is_unlinked { some(@begin(node, :silent)) } else { none }
+  @jump(:raising)
+  unlinked
+}
+
 // Removes the aborts that can't get past the handler.
 fn Builder.add_handler(edit self, handler: Handler, caught: StepId, edit aborts: List<Abort>) {
-  arriving = aborts.filter(abort => @may_catch(handler, abort.cause))
+  arriving = aborts.filter(abort => @facts.may_catch(handler, abort.cause))
   for abort in arriving { @link(abort.from, caught) }
-  aborts.retain(abort => not @always_catches(handler, abort.cause))
+  aborts.retain(abort => not @facts.always_catches(@program, handler, abort.cause))
 
   outer = replace(edit @handling, arriving.map(abort => abort.cause))
   @add_all(handler.classes)
   @add(handler.body)
   @handling = outer
-}
-
-fn Builder.may_catch(self, handler: Handler, kind: Interruption) -> Bool {
-  handler.classes.is_empty() or handler.classes.any(class => @facts.may_catch(class, kind))
-}
-
-fn Builder.always_catches(self, handler: Handler, kind: Interruption) -> Bool {
-  handler.classes.is_empty() or handler.classes.any(class => {
-    @facts.may_catch(class, kind)
-      and @program.nodes[class].shape is :variable(name) | :attribute(_, name)
-      and (name == kind.class or name == "BaseException")
-  })
-}
-
-fn Builder.names(self, handler: Handler, class: Str) -> Bool {
-  handler.classes.any(each => @program.nodes[each].shape is :variable(name) and name == class)
 }
 
 // Each way of leaving the body gets its own copy of the cleanup, and then goes on its way.
@@ -181,7 +193,7 @@ fn Builder.add_aborted_cleanup(
 
   @add(cleanup)
   @abort(causes)
-  if causes.any(cause => @facts.may_catch(cleanup, cause)) { @swallow(node) } else { none }
+  if causes.any(cause => @facts.may_stop(cleanup, cause)) { @swallow(node) } else { none }
 }
 
 // Returns the step at which a `with` has stopped an exception, and stays on the current route.

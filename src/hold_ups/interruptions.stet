@@ -20,7 +20,7 @@ fn Walker.interrupt(edit self, each: Try, routes: Routes) {
   if each.past_handlers is some(step) { @send(step, interrupted) }
 }
 
-// Whether a task may raise something that isn't an Exception, such as SystemExit.
+// Whether a task names an exit outside a handler's classes, or a class of hers inherits from one.
 fn may_exit(analysis: Analysis) -> Bool {
   program = analysis.program
   var caught = Set<NodeId>()
@@ -31,11 +31,8 @@ fn may_exit(analysis: Analysis) -> Bool {
 
   bases = Set.of(program.scopes.flat_map(scope => scope.bases))
   for id, node in program.nodes {
-    :variable(name) | :attribute(_, name) = node.shape else continue
-    is_used = bases.has(id) or (analysis.in_tasks.has(node.scope) and not caught.has(id))
-    if is_used and name is "exit" | "SystemExit" | "KeyboardInterrupt" | "BaseException" {
-      return true
-    }
+    if not exceptions.names_exit(node) { continue }
+    if bases.has(id) or (analysis.in_tasks.has(node.scope) and not caught.has(id)) { return true }
   }
 
   false
