@@ -8,6 +8,7 @@ part facts/connections
 part facts/exceptions
 part facts/items
 part facts/iterators
+part facts/library_calls
 part facts/managers
 part facts/names
 part facts/numbers
@@ -21,7 +22,7 @@ import graph
 import ./cells { Cells, CollectionAction, Place, QueueAction, Value, Written }
 import ./exceptions { ExceptionKind }
 import ./lengths { Length, Micros }
-import ./library { Doubt, Handover, ItemUse }
+import ./library { Doubt, Handover, ItemUse, Role }
 import ./modules { ModuleId, Modules }
 import ./program { Program }
 import ./signatures { Slot }

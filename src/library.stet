@@ -15,24 +15,27 @@ pub table Doubt | reason: Str {
 // What a call of a name does.
 pub type Role =
   | blocks
+  | blocks_or_times_out
   | pauses            // returns a wait that always pauses
   | may_pause(Doubt)  // returns a wait that may not
   | limits_wait       // returns a wait that's only as sure to pause as its argument
   | gathers
   | waits_for_thread  // returns a wait that starts a thread
   | starts_thread     // returns a wait for one that it has started
-  | starts_task
-  | runs_main  // runs the event loop until its argument ends
+  | creates_task
+  | ensures_task  // may be given a task, in place of making one
+  | runs_main     // runs the event loop until its argument ends
   | runs_forever
   | gets_loop
   | gets_outcome  // of a task
-  | schedules_callback(position: Size)
+  | schedules_callback(position: Size)  // and passes it the arguments after that
+  | sets_callback  // and supplies its arguments itself
   | sets_handler  // of a pin or a timer
-  | harmless      // doesn't keep its arguments, and only raises if they're wrong
-  | measures      // is harmless, and returns a number or a truth value
-  | describes     // is harmless, and returns text
-  | converts      // may raise, but doesn't keep its arguments
-  | opens         // may raise, and returns a connection
+  | harmless  // doesn't keep its arguments, and only raises if they're wrong
+  | measures  // is harmless, and returns a number or a truth value
+  | describes  // is harmless, and returns text
+  | converts  // may raise, but doesn't keep its arguments
+  | opens  // may raise, and returns a connection
   | returns_argument
   | makes_range
   | uses_items(ItemUse)
@@ -51,12 +54,15 @@ pub type Role =
 pub type ItemUse =
   | copies
   | builds_dict
+  | advances
   | picks_one
   | consumes
+  | sums  // may be given a start too
   | counts
   | cycles
   | repeats
-  | relays  // returns an iterator that lasts as long as its argument
+  | relays    // returns an iterator that lasts as long as its argument
+  | iterates  // does the same, or is given a function and the result to stop at
   | filters
   | maps
   | slices
@@ -74,12 +80,13 @@ const catalog: List<(Role, Text)> = [
     `{requests,requests.Session(),adafruit_requests.Session(),httpx}.{get,post,put,patch,delete,head,request}`,
   ),
   (:blocks, `urllib.request.{urlopen,urlretrieve} urllib.urequest.urlopen ntptime.{settime,time}`),
-  (:blocks, `socket.{getaddrinfo,gethostbyname,create_connection} select.select`),
+  (:blocks, `select.select`),
+  (:blocks_or_times_out, `socket.{getaddrinfo,gethostbyname,create_connection}`),
   (
-    :blocks,
+    :blocks_or_times_out,
     `{socket.socket,socket.create_connection}().{accept,connect,recv,recvfrom,recv_into,sendall}`,
   ),
-  (:blocks, `{socket.socket,socket.create_connection}().{read,readline,readinto}`),
+  (:blocks_or_times_out, `{socket.socket,socket.create_connection}().{read,readline,readinto}`),
   (
     :opens,
     `{socket.socket,socket.create_connection}().{dup,makefile} socket.{create_server,socketpair}`,
@@ -111,18 +118,16 @@ const catalog: List<(Role, Text)> = [
   (:may_pause(:unseen), `asyncio.{,Abstract}Server().{serve_forever,start_serving,wait_closed}`),
   (:limits_wait, `asyncio.{wait_for,wait_for_ms}`),
   (:gathers, `asyncio.gather`),
-  (
-    :starts_task,
-    `asyncio.{create_task,ensure_future,shield,Loop().create_task,TaskGroup().create_task}`,
-  ),
+  (:creates_task, `asyncio.{,Loop().,TaskGroup().}create_task`),
+  (:ensures_task, `asyncio.{ensure_future,shield}`),
   (:runs_main, `asyncio.{run,Runner().run,Loop().run_until_complete}`),
   (:runs_forever, `asyncio.Loop().run_forever`),
   (:gets_loop, `asyncio.{get_event_loop,get_running_loop,new_event_loop}`),
   (
-    :schedules_callback(0),
-    `asyncio.Loop().call_soon{,_threadsafe} asyncio.Task().add_done_callback`,
+    :sets_callback,
+    `asyncio.Task().add_done_callback umqtt.{simple,robust}.MQTTClient().set_callback`,
   ),
-  (:schedules_callback(0), `micropython.schedule umqtt.{simple,robust}.MQTTClient().set_callback`),
+  (:schedules_callback(0), `asyncio.Loop().call_soon{,_threadsafe} micropython.schedule`),
   (:schedules_callback(1), `asyncio.Loop().{call_later,call_at,add_reader,add_writer}`),
   (:schedules_callback(1), `asyncio.Loop().add_signal_handler`),
   (:sets_handler, `{machine,pyb}.Pin().irq pyb.Timer().callback`),
@@ -145,12 +150,15 @@ const catalog: List<(Role, Text)> = [
   (:uses_items(:copies), `builtins.{list,tuple,set,frozenset,sorted,reversed}`),
   (:uses_items(:copies), `collections.deque random.{sample,choices}`),
   (:uses_items(:builds_dict), `builtins.dict collections.OrderedDict`),
-  (:uses_items(:picks_one), `builtins.{next,min,max} random.choice`),
-  (:uses_items(:consumes), `builtins.{sum,any,all}`),
+  (:uses_items(:advances), `builtins.next`),
+  (:uses_items(:picks_one), `builtins.{min,max} random.choice`),
+  (:uses_items(:consumes), `builtins.{any,all}`),
+  (:uses_items(:sums), `builtins.sum`),
   (:uses_items(:counts), `itertools.count`),
   (:uses_items(:cycles), `itertools.cycle`),
   (:uses_items(:repeats), `itertools.repeat`),
-  (:uses_items(:relays), `builtins.iter itertools.chain`),
+  (:uses_items(:relays), `itertools.chain`),
+  (:uses_items(:iterates), `builtins.iter`),
   (:uses_items(:filters), `builtins.filter`),
   (:uses_items(:maps), `builtins.map`),
   (:uses_items(:slices), `itertools.islice`),

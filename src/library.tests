@@ -16,3 +16,9 @@ test "no name has two roles" {
     }
   }
 }
+
+test "only a call that blocks, opens or may pause hands over a connection" {
+  for name in handovers.keys() {
+    expect name.role() is some(:blocks | :blocks_or_times_out | :opens | :may_pause(_))
+  }
+}

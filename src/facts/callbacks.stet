@@ -1,8 +1,9 @@
 // The functions that she hands over for the event loop, her board or a thread to call.
 part of facts
 
-// `position` is that of the callback, which gets the other arguments.
-fn Solver.hand_to_loop(edit self, name: library.Name, position: Size, arguments: [Argument]) {
+// `position` is that of the callback, which may get any of the other arguments. If `is_forwarding`,
+// it gets just those after it.
+fn Solver.hand_to_loop(edit self, position: Size, arguments: [Argument], is_forwarding: Bool) {
   spread = arguments.first_items(position).first_where(each => @is_spread(each.value))
   callback = spread?.value else find_argument(arguments, position, ["callback", "fn", "func", "f"])
   others = @argument_values(arguments.filter(each => {
@@ -12,10 +13,8 @@ fn Solver.hand_to_loop(edit self, name: library.Name, position: Size, arguments:
   @escape(others)
   @schedule(arguments)
   node = callback else return
-
-  // `set_callback` and `add_done_callback` supply the arguments themselves.
-  is_plain = not name.text().ends_with("_callback")
-    and arguments.all(each => each.keyword is none and not @is_spread(each.value))
+  is_plain =
+    is_forwarding and arguments.all(each => each.keyword is none and not @is_spread(each.value))
   @call_back(node, others + [:unknown], if is_plain { arguments[position + 1..] } else { none })
 }
 

@@ -193,120 +193,6 @@ fn Solver.first_argument(edit self, arguments: [Argument]) -> List<Value> {
   @values(first.value)
 }
 
-fn blocking_name(callee: Value) -> library.Name? {
-  if callee is :library(name) and name.role() is some(:blocks) { name } else { none }
-}
-
-// Whether these are the current node's own arguments, with none from a partial.
-fn Solver.is_written_out(self, arguments: [Argument]) -> Bool {
-  arguments == arguments_at(@program, @node)
-}
-
-fn Solver.call_library(edit self, name: library.Name, arguments: [Argument]) {
-  role = name.role() else {
-    @call_outside(arguments)
-    return @give([library_value(name.result())])
-  }
-
-  if role is :blocks { @note_sleep(:library(name), arguments) }
-  if role is :blocks and name.text().starts_with("socket.") {
-    @raise_at_once([:exception(:timeout)])
-  }
-
-  if role is :exits { @raise_at_once([:exception(:exit)]) }
-  if role is :gets_outcome { @pass_on_ending() }
-  @add_effect(match role {
-    :blocks => :blocks(name)
-    :starts_task => :starts_task
-    :runs_main => :runs_main
-    :runs_forever => :runs_forever
-    :converts | :opens | :makes_queue | :exits | :gets_outcome => :may_raise
-    else => :carries_on
-  })
-
-  match role {
-    :harmless | :measures | :describes | :converts | :returns_argument | :limits_wait => {}
-    :makes_range => {}
-    :exits => @call_outside(arguments)
-    :blocks | :pauses | :opens | :may_pause(:unseen) => @lend(@argument_values(arguments))
-    :schedules_callback(position) => @hand_to_loop(name, position, arguments)
-    :sets_handler => @hand_to_board(name, arguments)
-    :waits_for_thread => @hand_to_thread(0, arguments)
-    :starts_thread => {
-      @hand_to_thread(1, arguments)
-      _ = @facts.started.add(@node)
-    }
-    :makes_partial if @is_written_out(arguments) and not arguments.is_empty() =>
-      return @make_partial()
-    :makes_dataclass if @is_written_out(arguments) => return @call_dataclass(arguments)
-    :describes_field if @is_written_out(arguments) => return @describe_field()
-    :replaces_fields => return @replace_fields(arguments)
-    :uses_items(use) => return @use_items(name, use, arguments)
-    else => @escape_arguments(arguments)
-  }
-
-  @expect_coroutines(role, arguments)
-  if role is :gathers | :starts_thread { _ = @futures.add(@node) }
-  if role is :starts_task {
-    for value in @awaitables(arguments) { @store(:outcome(@node), @outcome_of(value)) }
-  }
-
-  if role is :runs_main {
-    for value in @awaitables(arguments) {
-      if value is :wait(_, _) { @give(@outcome_of(value)) }
-    }
-  }
-
-  if name.handover() is some(handover) {
-    outcome = @hand_over(handover, arguments)
-    if role is not :may_pause(_) { return @give([outcome]) }
-    @store(:outcome(@node), [outcome])
-  }
-
-  @give(match role {
-    :pauses | :waits_for_thread | :starts_thread => [:wait(@node, none)]
-    :may_pause(doubt) => [:wait(@node, doubt)]
-
-    // Since Python 3.12, `wait_for` runs its argument in the same task, and adds no pause.
-    :limits_wait => @awaitables(arguments).map(value => @limit(value))
-    :gathers => @gathered(arguments)
-    :starts_task if name.text().ends_with("create_task") => [:task(@node)]
-    :starts_task => @awaitables(arguments).flat_map(value => @as_task(value))
-    :finds_parents => [:parents(@scope())]
-    :makes_range => @ranges(arguments)
-    :makes_queue => [library_value(name.result()), :queue(@node)]
-    :names_interruption(_) | :names_exception(_) => [:library(name)]
-    :gets_loop => [library_value(library.find("asyncio.Loop()"))]
-    :measures | :converts => [:number]
-    :describes => [:text(true)]
-    :returns_argument => @first_argument(arguments)
-    else => [library_value(name.result())]
-  })
-}
-
-// `ensure_future` and `shield` may be given a task that has finished, or has been canceled.
-fn Solver.as_task(self, value: Value) -> List<Value> {
-  if @needs_task(value) {
-    [:task(@node)]
-  } else if value is :task(_) {
-    [:unknown, value]
-  } else {
-    [:unknown]
-  }
-}
-
-// `gather` makes a task of each coroutine, and a new task can't finish until its creator pauses.
-fn Solver.gathered(edit self, arguments: [Argument]) -> List<Value> {
-  @store(:outcome(@node), [:collection(@node)])
-  for value in @argument_values(arguments) { @fill(@outcome_of(value)) }
-
-  has_first = arguments.first() is some(first) and not @is_spread(first.value)
-  @first_argument(arguments).map(value => {
-    is_new = has_first and value is :coroutine(_, _) | :wait(_, _)
-    Value.wait(@node, if is_new { none } else { :tasks_done })
-  })
-}
-
 // A decorator that wasn't given is taken to leave the function as it is.
 fn Solver.decorate(edit self, decorator: NodeId, decorated: NodeId) {
   originals = @values(decorated)

@@ -1,11 +1,11 @@
 // What the library's collections, iterators and queues do with her items, and which never end.
 part of facts
 
-fn Solver.use_items(edit self, name: library.Name, use: ItemUse, arguments: [Argument]) {
-  if use is :picks_one | :consumes { @pass_out(arguments) }
+fn Solver.use_items(edit self, use: ItemUse, arguments: [Argument]) {
+  if use is :advances | :picks_one | :consumes | :sums { @pass_out(arguments) }
 
   // What comes of `sum(lists, [])` or `iter(read, None)` isn't followed.
-  if name.text() is "sum" | "iter" and arguments.size == 2 {
+  if use is :sums | :iterates and arguments.size == 2 {
     @escape_arguments(arguments)
   } else if use is not :copies | :builds_dict | :enumerates | :zips {
     @browse(@argument_values(arguments))
@@ -19,14 +19,14 @@ fn Solver.use_items(edit self, name: library.Name, use: ItemUse, arguments: [Arg
       @collect(items)
     }
     :builds_dict => @build_dict(@contents(arguments))
-    :picks_one => {
+    :advances | :picks_one => {
       others = arguments.filter(argument => argument.keyword is none | some("default"))
       var candidates = @contents(first) + @items_in(@argument_values(first), false)
       if others.size > 1 { candidates.append(@argument_values(others)) }
       @call_key(arguments, candidates)
       @give(candidates + [:unknown])
     }
-    :consumes => {
+    :consumes | :sums => {
       _ = @contents(first)
       @give([:unknown])
     }
@@ -35,8 +35,8 @@ fn Solver.use_items(edit self, name: library.Name, use: ItemUse, arguments: [Arg
     // It ends at once if it has no items.
     :cycles => @relay(@contents(first), [:endless])
     :repeats => @relay(@argument_values(first), if arguments.size == 1 { [:endless] } else { [] })
-    :relays if name.text() == "iter" and arguments.size == 2 => @relay([:unknown], [:endless])
-    :relays => @relay(@contents(arguments), @endless_among(arguments))
+    :iterates if arguments.size == 2 => @relay([:unknown], [:endless])
+    :iterates | :relays => @relay(@contents(arguments), @endless_among(arguments))
     :filters | :maps => {
       iterables = arguments[first.size..]
       items = @contents(iterables)

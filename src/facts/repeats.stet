@@ -113,6 +113,7 @@ fn Solver.takes_one_item(self, node: NodeId) -> Bool {
   shape = @program.nodes[node].shape
   :call(callee, _) = shape else return shape is :attribute(_, _)
   @facts.values(callee).all(value => {
-    value is :library(name) and name.text() is "next" | "enumerate" | "iter"
+    value is :library(name)
+      and name.role() is some(:uses_items(:advances | :enumerates | :iterates))
   })
 }

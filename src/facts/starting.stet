@@ -102,21 +102,11 @@ fn find_awaitable(arguments: [Argument]) -> NodeId? {
   find_argument(arguments, 0, keywords) else arguments.first()?.value
 }
 
-fn Solver.awaitables(edit self, arguments: [Argument]) -> List<Value> {
-  @values(find_awaitable(arguments) else return [:unknown])
-}
-
-// Notes the arguments of a library call that have to be coroutines.
-fn Solver.expect_coroutines(edit self, role: library.Role, arguments: [Argument]) {
-  if role is :gathers {
-    for argument in arguments {
-      if argument.keyword is none { @expect_coroutine(argument.value) }
-    }
-  } else if role is :starts_task | :runs_main | :limits_wait {
-    awaitable = find_awaitable(arguments) else return
-    @expect_coroutine(awaitable)
-    if role is :runs_main { @facts.main_arguments[@node] = awaitable }
-  }
+// Notes that the call's awaitable has to be a coroutine, and returns its values.
+fn Solver.take_awaitable(edit self, arguments: [Argument]) -> List<Value> {
+  awaitable = find_awaitable(arguments) else return [:unknown]
+  @expect_coroutine(awaitable)
+  @values(awaitable)
 }
 
 fn Solver.expect_coroutine(edit self, argument: NodeId) {
