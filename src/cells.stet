@@ -70,18 +70,25 @@ pub type Place =
   | raised_in(ScopeId)  // the same for a function and all that it runs
   | thrown(ScopeId)     // those that a `with` may raise in its generator
   | task_endings        // those of her own classes, with which any task may end
-  | escaped(Value)      // isn't empty once code that wasn't given may hold the value
-  | browsed(Value)      // the same for a builtin that goes through its items, and awaits none
-  | tampered(ScopeId)   // isn't empty if its globals or its objects' fields may be set unnamed
-  | stray_member(Text)  // isn't empty if that's set on something unknown
+
+// Something that's either so or not. Like a value, it's never taken back.
+pub type Flag =
+  | escaped(Value)                   // code that wasn't given may hold the value
+  | browsed(Value)                   // a builtin goes through its items, and awaits none
+  | replaced_globals(file: ScopeId)  // it has a `*` import from a file that wasn't given
+  | tampered_fields(class: ScopeId)  // its objects' fields may be set without being named
+  | stray_member(Text)               // that attribute is set on something unknown
 
 data Cell { values: Set<Value> = Set(), readers: Set<NodeId> = Set() }
+
+data FlagCell { is_set: Bool = false, readers: Set<NodeId> = Set() }
 
 // A node's cell has the node's own index. The queue is taken in sweeps from the first node to the
 // last, file by file, so that a node sees all the changes to its parts at once.
 pub type Cells {
   cells: List<Cell>,
   indexes: Map<Place, Size> = Map(),
+  flags: Map<Flag, FlagCell> = Map(),
   queue: Heap<Turn> = Heap(),
   is_queued: List<Bool>,
   ranks: List<Size> = [],  // where each node's file comes in a sweep
@@ -144,9 +151,23 @@ pub fn Cells.add(edit self, place: Place, values: [Value]) {
   edit cell = @cells[index]
   size_before = cell.values.size
   cell.values.extend(values)
-  if cell.values.size == size_before { return }
+  if cell.values.size > size_before { @wake(cell.readers.keys()) }
+}
 
-  for reader in cell.readers.keys() {
+// Returns whether the flag is set so far, and queues `reader` when it gets set.
+pub fn Cells.watch_flag(edit self, flag: Flag, reader: NodeId) -> Bool {
+  edit cell = @flags.get_or_insert_by(flag, () => FlagCell {})
+  if not cell.is_set { _ = cell.readers.add(reader) }
+  cell.is_set
+}
+
+pub fn Cells.set_flag(edit self, flag: Flag) {
+  edit cell = @flags.get_or_insert_by(flag, () => FlagCell {})
+  if not replace(edit cell.is_set, true) { @wake(cell.readers.keys()) }
+}
+
+fn Cells.wake(edit self, readers: [NodeId]) {
+  for reader in readers {
     is_ahead = (@ranks[reader], reader) > (@current.rank, @current.node)
     @enqueue(reader, if is_ahead { @current.sweep } else { @current.sweep + 1 })
   }

@@ -19,7 +19,7 @@ part facts/repeats
 part facts/starting
 
 import graph
-import ./cells { Cells, CollectionAction, Place, QueueAction, Value, Written }
+import ./cells { Cells, CollectionAction, Flag, Place, QueueAction, Value, Written }
 import ./exceptions { ExceptionKind }
 import ./lengths { Length, Micros }
 import ./library { Doubt, Handover, ItemUse, Role }
@@ -213,6 +213,10 @@ fn Solver.store(edit self, place: Place, values: [Value]) {
   }
 }
 
+fn Solver.is_set(edit self, flag: Flag) -> Bool { @facts.cells.watch_flag(flag, @node) }
+
+fn Solver.set_flag(edit self, flag: Flag) { @facts.cells.set_flag(flag) }
+
 // Adds to the values of the current node.
 fn Solver.give(edit self, values: [Value]) { @store(:node(@node), values) }
 
@@ -323,10 +327,8 @@ fn Solver.assign(edit self, target: Target, values: [Value]) {
 fn Solver.escape(edit self, values: [Value]) {
   for value in values {
     if site_of(value) is some(site) { _ = @facts.escaped.add(site) }
-    if value is :collection(_) | :generator(_) | :partial(_) { @store(:escaped(value), [:unknown]) }
-    if value is :function(function) | :method(function) {
-      @store(:escaped(:function(function)), [:unknown])
-    }
+    if value is :collection(_) | :generator(_) | :partial(_) { @set_flag(:escaped(value)) }
+    if value is :function(function) | :method(function) { @set_flag(:escaped(:function(function))) }
   }
 }
 
@@ -339,19 +341,19 @@ fn Solver.lend(edit self, values: [Value]) {
 fn Solver.browse(edit self, values: [Value]) {
   for value in values {
     match value {
-      :collection(_) | :generator(_) => @store(:browsed(value), [:unknown])
-      :function(function) | :method(function) => @store(:browsed(:function(function)), [:unknown])
+      :collection(_) | :generator(_) => @set_flag(:browsed(value))
+      :function(function) | :method(function) => @set_flag(:browsed(:function(function)))
       else => @escape([value])
     }
   }
 }
 
-fn Solver.has_escaped(edit self, value: Value) -> Bool { not @watch(:escaped(value)).is_empty() }
+fn Solver.has_escaped(edit self, value: Value) -> Bool { @is_set(:escaped(value)) }
 
 // Lets other code have the items or the results of what it holds. Returns whether it holds this.
 fn Solver.share_items(edit self, holder: Value, items: Place) -> Bool {
   has_escaped = @has_escaped(holder)
-  if not has_escaped and @watch(:browsed(holder)).is_empty() { return false }
+  if not has_escaped and not @is_set(:browsed(holder)) { return false }
   if has_escaped {
     @escape(@watch(items))
   } else {

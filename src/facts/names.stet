@@ -33,7 +33,7 @@ fn Solver.read_global(edit self, module: ScopeId, name: Str) -> List<Value> {
     }
   }
 
-  if modules.all(scope => @watch(:tampered(scope)).is_empty()) { return values }
+  if not modules.any(scope => @is_set(:replaced_globals(scope))) { return values }
   values + values.filter_map(value => @replacement_for(value))
 }
 
@@ -44,7 +44,11 @@ fn Solver.import_all(edit self, sources: [Value]) {
     source is :library(_) or (source is :module(id) and @modules.scope(id) is not none)
   })
 
-  if not is_seen { @store(:tampered(@scope()), [:unknown]) }
+  if is_seen { return }
+
+  // Python's parser also lets such an import stand in a class's body.
+  is_class = @program.scopes[@scope()].kind is :class_body
+  @set_flag(if is_class { :tampered_fields(@scope()) } else { :replaced_globals(@scope()) })
 }
 
 // Only numbers are taken to be replaced, which for a hold-up includes those in a collection.

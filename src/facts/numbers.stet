@@ -113,12 +113,12 @@ fn Solver.allow_for_tampering(edit self) {
     }
     :attribute(owner, "__dict__") => @tamper_with(@values(owner))
     :assign(:attribute(owner, name), _) => if @values(owner).has(:unknown) {
-      @store(:stray_member(name), [:unknown])
+      @set_flag(:stray_member(name))
     }
     :attribute(owner, name) => {
-      is_unsure = not @watch(:stray_member(name)).is_empty()
+      is_unsure = @is_set(:stray_member(name))
         or @values(owner)
-          .any(value => value is :instance(class) and not @watch(:tampered(class)).is_empty())
+          .any(value => value is :instance(class) and @is_set(:tampered_fields(class)))
       if is_unsure and @facts.values(@node).any(value => value.is_number()) { @give([:number]) }
     }
     else => {}
@@ -128,7 +128,7 @@ fn Solver.allow_for_tampering(edit self) {
 fn Solver.tamper_with(edit self, owners: [Value]) {
   for owner in owners {
     match owner {
-      :instance(class) => @store(:tampered(class), [:unknown])
+      :instance(class) => @set_flag(:tampered_fields(class))
       :class(class) => @blur_variables(class)
       :module(id) => if @modules.scope(id) is some(scope) { @blur_variables(scope) }
       else => {}
