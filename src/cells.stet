@@ -29,8 +29,9 @@ pub type Value =
   | queue(site: NodeId)  // has a queue's items, beside the library's value that has its waits
   | queue_method(site: NodeId, action: QueueAction)
   | range(has_items: Bool)
-  | indexed  // one of `enumerate`'s pairs, beside the values that have its other item
-  | endless  // an iterator that never ends
+  | indexed       // one of `enumerate`'s pairs, beside the values that have its other item
+  | blurred_pair  // the same while the known numbers are being worked out
+  | endless       // an iterator that never ends
   | generator(ScopeId)
   | module(ModuleId)
   | library(library.Name)

@@ -16,6 +16,7 @@ part facts/objects
 part facts/partials
 part facts/records
 part facts/repeats
+part facts/rounds
 part facts/starting
 
 import graph
@@ -92,7 +93,7 @@ pub type Facts {
 }
 
 pub fn Facts.of(program: Program) -> Facts {
-  var solver = Solver.solve(program, tells_numbers_apart: false)
+  var solver = Solver.solve(program, :effects)
   solver.find_layouts()
   solver.move_factory_effects()
   solver.find_imported()
@@ -101,10 +102,10 @@ pub fn Facts.of(program: Program) -> Facts {
   take solver.facts
 }
 
-fn Solver.solve(program: Program, tells_numbers_apart: Bool) -> Solver {
+fn Solver.solve(program: Program, round: Round) -> Solver {
   var solver = Solver {
     program,
-    tells_numbers_apart,
+    round,
     variables: Variables.of(program),
     modules: Modules.of(program),
     facts: Facts { cells: Cells.new(program.nodes.size), boots: program.boots() },
@@ -144,7 +145,7 @@ pub fn Facts.effects_of(self, node: NodeId) -> List<Effect> { @effects.get(node)
 
 type Solver {
   program: read Program,
-  tells_numbers_apart: Bool,
+  round: Round,
   variables: Variables,
   modules: Modules,
   facts: Facts,
@@ -197,7 +198,7 @@ fn Solver.settle(edit self) {
   while @facts.cells.next_queued() is some(node) {
     @node = node
     @evaluate()
-    if @tells_numbers_apart { @allow_for_tampering() }
+    @finish_node()
   }
 }
 
@@ -206,7 +207,7 @@ fn Solver.watch(edit self, place: Place) -> List<Value> { @facts.cells.watch(pla
 fn Solver.values(edit self, node: NodeId) -> List<Value> { @watch(:node(node)) }
 
 fn Solver.store(edit self, place: Place, values: [Value]) {
-  if @tells_numbers_apart and not @keeps_numbers(place) {
+  if @blurs_numbers(place) {
     @facts.cells.add(place, values.map(value => blurred(value)))
   } else {
     @facts.cells.add(place, values)
@@ -228,8 +229,7 @@ fn Solver.scope(self) -> ScopeId { @program.nodes[@node].scope }
 
 fn Solver.evaluate(edit self) {
   match @program.nodes[@node].shape {
-    :constant(constant) if @tells_numbers_apart => @give([written_value_of(constant)])
-    :constant(constant) => @give([value_of(constant)])
+    :constant(constant) => @give([@value_of(constant)])
     :variable(name) => @give(@read_variable(name))
     :attribute(owner, name) => {
       for value in @values(owner) { @give(@member(value, name)) }
@@ -269,17 +269,6 @@ fn Solver.evaluate(edit self) {
     :try_except(_, handlers, _) => for handler in handlers { @handle(handler) }
     :jump(:breaking | :continuing, _) | :suite(_) | :while_loop(_, _, _) | :for_loop(_) => {}
     :try_finally(_, _) | :with_body(_, _) | :delete(_) => {}
-  }
-}
-
-fn value_of(constant: Constant) -> Value {
-  match constant {
-    :nothing => :nothing
-    :integer(0) => :zero
-    :integer(value) if value > 0 => :positive
-    :integer(_) | :number(_, _) => :number
-    :text(is_empty) => :text(is_empty)
-    :other(_) => :unknown
   }
 }
 

@@ -39,7 +39,7 @@ fn Solver.call_back(edit self, callback: NodeId, passed: [Value], exact: [Argume
 
     for callee in @callees(value) {
       _ = @facts.called.add(callee.function)
-      if @tells_numbers_apart and exact is some(arguments) and value is not :partial(_) {
+      if @places_callback_arguments() and exact is some(arguments) and value is not :partial(_) {
         @pass_arguments(callee.function, arguments, callee.first)
       } else {
         @pass_anywhere(callee, passed)

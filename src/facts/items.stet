@@ -133,12 +133,12 @@ fn Solver.items_in(edit self, iterators: [Value], is_async: Bool) -> List<Value>
     if value is :instance(_) { _ = @iterating.add(@node) }
     match value {
       :nothing => {}
-      :collection(_) | :range(_) | :text(_) | :endless => {
+      :collection(_) | :range(_) | :blurred_pair | :text(_) | :endless => {
         @add_effect(:carries_on)
         if value is :collection(site) {
           items.append(@watch(:items(site)))
         } else {
-          items.push(if value is :range(_) { :number } else { :unknown })
+          items.push(if value is :range(_) | :blurred_pair { :number } else { :unknown })
         }
       }
       :indexed => if not @unpacked.has(@node) { items.extend(any_index) }

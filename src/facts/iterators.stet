@@ -54,11 +54,7 @@ fn Solver.use_items(edit self, use: ItemUse, arguments: [Argument]) {
       _ = @contents(arguments)
       endless = if use is :zips { @endless_in_all(arguments) } else { @endless_among(first) }
       @relay(@argument_values(arguments), endless)
-
-      // Neither part of a pair is a known number, any more than a range's items are.
-      if use is :enumerates {
-        @fill([if @tells_numbers_apart { :range(false) } else { :indexed }])
-      }
+      if use is :enumerates { @fill([@enumerated_pair()]) }
     }
   }
 }

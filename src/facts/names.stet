@@ -51,12 +51,6 @@ fn Solver.import_all(edit self, sources: [Value]) {
   @set_flag(if is_class { :tampered_fields(@scope()) } else { :replaced_globals(@scope()) })
 }
 
-// Only numbers are taken to be replaced, which for a hold-up includes those in a collection.
-fn Solver.replacement_for(self, value: Value) -> Value? {
-  if value.is_number() { return :number }
-  if @tells_numbers_apart and value is :collection(_) { :unknown } else { none }
-}
-
 fn Solver.import_module(edit self, dots: Size, path: [Text]) {
   @add_effect(:may_raise)
   found = @resolve_import(@program.file_of(@scope()).module, dots, path)

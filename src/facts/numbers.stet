@@ -8,9 +8,8 @@ pub data Numbers {
   repeats: Repeats,
 }
 
-// This follows the values all over again, so telling the numbers apart can't change a finding.
 pub fn Numbers.of(program: Program) -> Numbers {
-  solver = Solver.solve(program, tells_numbers_apart: true)
+  solver = Solver.solve(program, :numbers)
   var numbers = Numbers { times: Map(), laps: Map(), repeats: solver.find_repeats() }
   for (node, name), arguments in solver.sleeps {
     unit = name.time_unit() else panic("only sleeps are noted")
@@ -78,24 +77,6 @@ fn Solver.note_sleep(edit self, callee: Value, arguments: [Argument]) {
   if callee is :library(name) and name.time_unit() is not none {
     argument = if arguments is [only] { some(only.value) } else { none }
     _ = @sleeps.get_or_insert((@node, name), Set()).add(argument)
-  }
-}
-
-fn written_value_of(constant: Constant) -> Value {
-  match constant {
-    :integer(value) => :written(:whole(value))
-    :number(_, ten_millionths) => :written(:ten_millionths(ten_millionths))
-    else => value_of(constant)
-  }
-}
-
-// Whether a number is still known once it has been put there. A dict's keys aren't all followed.
-fn Solver.keeps_numbers(self, place: Place) -> Bool {
-  match place {
-    :variable(_, _) | :field(_, _) => true
-    :node(node) => @program.nodes[node].shape is not :item(_, _)
-    :items(site) => @program.nodes[site].shape is :collection(_, :list | :tuple)
-    else => false
   }
 }
 

@@ -48,12 +48,6 @@ fn Solver.find_repeats(self) -> Repeats {
   repeats
 }
 
-fn Solver.draw_from(edit self, value: Value) {
-  if @tells_numbers_apart and value is :collection(site) and @lazy.has(site) {
-    _ = @draws.get_or_insert(@node, Set()).add(site)
-  }
-}
-
 fn Solver.is_operand(self, site: NodeId, node: NodeId) -> Bool {
   match @program.nodes[node].shape {
     :call(_, arguments) => arguments.any(argument => argument.value == site)
