@@ -82,7 +82,9 @@ fn Walker.find_deletions(edit self) {
 
 fn Walker.delete(edit self, user: ScopeId, name: Str) {
   owner = @variables.owner(@program, user, name)
-  for scope in [owner] + @facts.partners_of(owner) { _ = @deleted.add(:variable(scope, name)) }
+  for scope in [owner] + @facts.loading.partners_of(owner) {
+    _ = @deleted.add(:variable(scope, name))
+  }
 }
 
 fn Walker.find_captures(edit self) {
@@ -110,8 +112,8 @@ fn Walker.walk_scope(edit self, id: ScopeId, take inherited: Set<Place>) {
   for parameter in scope.parameters { @set(:variable(id, parameter.name)) }
   @walk(scope.body)
 
-  is_boot = scope.kind is :module and @facts.boots.any((_, boot) => boot == id)
-  if @at_exits is none or @facts.imported.has(id) or is_boot { @note_exit() }
+  is_boot = scope.kind is :module and @facts.loading.is_before_main(id)
+  if @at_exits is none or @facts.file_runs.imported.has(id) or is_boot { @note_exit() }
   at_exits = @at_exits.take() else return
   for place in at_exits {
     is_kept = match place {

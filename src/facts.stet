@@ -24,7 +24,8 @@ import ./cells { Cells, CollectionAction, Flag, Place, QueueAction, Value, Writt
 import ./exceptions { ExceptionKind }
 import ./lengths { Length, Micros }
 import ./library { Doubt, Handover, ItemUse, Role }
-import ./modules { ModuleId, Modules }
+import ./loading { FileRuns, Loading }
+import ./modules { ModuleId }
 import ./program { Program }
 import ./signatures { Slot }
 import ./syntax {
@@ -49,6 +50,8 @@ pub type Effect =
   | runs_forever
 
 pub type Facts {
+  pub readonly loading: Loading,
+  pub readonly file_runs: FileRuns = FileRuns.new(),
   cells: Cells,
   effects: Map<NodeId, Set<Effect>> = Map(),
   called: Set<ScopeId> = Set(),
@@ -81,34 +84,23 @@ pub type Facts {
   pub readonly callbacks: Set<ScopeId> = Set(),    // what the event loop or her board is to call
 
   pub readonly handovers: Map<NodeId, Set<ScopeId>> = Map(),  // the callbacks that each call sets
-  pub readonly imports: Map<NodeId, Set<ScopeId>> = Map(),    // the files that each import runs
   pub readonly main_arguments: Map<NodeId, NodeId> = Map(),   // what each run of the loop is given
-  // the only files that each counts for
-  pub readonly script_runs: Map<NodeId, Set<ScopeId>> = Map(),
-
-  // These have the scopes of files.
-  pub readonly boots: Map<ScopeId, ScopeId>,  // the boot.py of each main.py that has one
-  pub readonly imported: Set<ScopeId> = Set(),
-  pub readonly handing_on: Set<ScopeId> = Set(),  // another's top level may come after its own
 }
 
 pub fn Facts.of(program: Program) -> Facts {
-  var solver = Solver.solve(program, :effects)
+  var solver = Solver.solve(program, Loading.of(program), :effects)
   solver.find_layouts()
   solver.move_factory_effects()
-  solver.find_imported()
-  solver.find_handing_on()
-  solver.find_script_runs()
+  solver.facts.file_runs = FileRuns.of(program, solver.facts)
   take solver.facts
 }
 
-fn Solver.solve(program: Program, round: Round) -> Solver {
+fn Solver.solve(program: Program, take loading: Loading, round: Round) -> Solver {
   var solver = Solver {
     program,
     round,
     variables: Variables.of(program),
-    modules: Modules.of(program),
-    facts: Facts { cells: Cells.new(program.nodes.size), boots: program.boots() },
+    facts: Facts { loading, cells: Cells.new(program.nodes.size) },
   }
 
   solver.queue_all()
@@ -147,7 +139,6 @@ type Solver {
   program: read Program,
   round: Round,
   variables: Variables,
-  modules: Modules,
   facts: Facts,
   node: NodeId = 0,  // the one that's being evaluated
   returned: Set<NodeId> = Set(),  // what's returned, and goes nowhere else
@@ -171,7 +162,7 @@ type Solver {
 // turns in an order of their own, and not in that of her paths.
 fn Solver.queue_all(edit self) {
   var ranks = Map<ScopeId, Size>()
-  for rank, file in @import_order() { ranks[file] = rank }
+  for rank, file in @facts.loading.order { ranks[file] = rank }
   @facts.cells.start(@program.nodes.map(node => ranks[@program.file_of(node.scope).module]))
 }
 

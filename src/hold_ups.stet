@@ -34,7 +34,12 @@ pub fn HoldUps.of(
   promises: Promises,
   drivers: Drivers? = none,
 ) -> HoldUps {
-  var walker = Walker { analysis, promises, numbers: Numbers.of(analysis.program) }
+  var walker = Walker {
+    analysis,
+    promises,
+    numbers: Numbers.of(analysis.program, analysis.facts.loading),
+  }
+
   for finding in found {
     if finding.kind is :spinning_loop(_) { _ = walker.spinning.add(walker.node_of(finding.step)) }
   }

@@ -3,14 +3,12 @@
 import graph
 import ./cells { Value }
 import ./facts { Facts }
-import ./modules { Modules }
 import ./program { Program }
 import ./syntax { NodeId, ScopeId }
 
 pub type Members {
   program: read Program,
   facts: read Facts,
-  modules: Modules,
   in_drivers: read Set<ScopeId>,
   names: List<Set<Text>>,  // those that each scope sets
 }
@@ -29,7 +27,7 @@ pub fn Members.of(
     }
   }
 
-  Members { program, facts, modules: Modules.of(program), in_drivers, names }
+  Members { program, facts, in_drivers, names }
 }
 
 // Returns the special methods of the objects that the node makes, or all that its `getattr` may
@@ -52,7 +50,9 @@ pub fn Members.opened_by(self, node: NodeId) -> List<ScopeId> {
 }
 
 fn Members.is_her_module(self, value: Value) -> Bool {
-  value is :module(id) and @modules.scope(id) is some(scope) and not @in_drivers.has(scope)
+  value is :module(id)
+    and @facts.loading.modules.scope(id) is some(scope)
+    and not @in_drivers.has(scope)
 }
 
 // A module that another imports isn't inside it, unless its names are.
@@ -61,7 +61,7 @@ fn Members.inside(self, owner: Value) -> List<Value> {
     :class(class) | :instance(class) =>
       @of_class(class, _ => true).filter(value => value is not :module(_))
     :partial(site) => @facts.held_in(:callees(site))
-    :module(id) if @modules.scope(id) is some(scope) => {
+    :module(id) if @facts.loading.modules.scope(id) is some(scope) => {
       own = @names[scope].keys().flat_map(name => @facts.held_in(:variable(scope, name)))
       own.filter(value => value is not :module(_)) + @facts.held_in(:star_imports(scope))
     }

@@ -1,14 +1,16 @@
 import ./facts { Numbers }
+import ./loading { Loading }
+import ./program { Program }
 import ./samples { program_of, program_with }
 
-fn numbers_in(source: Str) -> Numbers { Numbers.of(program_of(source)) }
+fn numbers_of(program: Program) -> Numbers { Numbers.of(program, Loading.of(program)) }
 
 // Lists the times that are known.
 fn times(source: Str) -> Text {
-  numbers_in(source).times.values().map(time => time.text()).join(", ")
+  numbers_of(program_of(source)).times.values().map(time => time.text()).join(", ")
 }
 
-fn laps(source: Str) -> List<Int> { numbers_in(source).laps.values() }
+fn laps(source: Str) -> List<Int> { numbers_of(program_of(source)).laps.values() }
 
 test "each sleep has its own unit" {
   expect times("time.sleep(2)") == "2000 ms"
@@ -94,7 +96,7 @@ test "a number that may be replaced in a way that isn't followed is unknown" {
 }
 
 fn times_in(files: [(Str, Str)]) -> Text {
-  Numbers.of(program_with(files)).times.values().map(time => time.text()).join(", ")
+  numbers_of(program_with(files)).times.values().map(time => time.text()).join(", ")
 }
 
 test "a number that boot.py and main.py both set stands for both" {

@@ -40,17 +40,6 @@ pub fn Program.add_place(edit self, place: Str, module: ScopeId) { @places[place
 
 pub fn Program.add_alias(edit self, take alias: Alias) { @aliases.push(alias) }
 
-// Returns the boot.py that's beside each main.py.
-pub fn Program.boots(self) -> Map<ScopeId, ScopeId> {
-  var boots = Map<ScopeId, ScopeId>()
-  for place in @places.keys().sorted() {
-    if place.split('/').last() is not some("main.py") { continue }
-    boots[@places[place]] = @places.get("{place.trim_suffix("main.py")}boot.py") else continue
-  }
-
-  boots
-}
-
 pub fn Program.file_of(self, scope: ScopeId) -> read SourceFile { @files[@file_of_scope[scope]] }
 
 pub fn Program.is_in_file(self, scope: ScopeId, module: ScopeId) -> Bool {

@@ -8,7 +8,6 @@ import ./bindings { Bindings }
 import ./cells { Value }
 import ./facts { Facts, Layout }
 import ./library
-import ./modules { Modules }
 import ./program { Program }
 import ./signatures { Need }
 import ./syntax { Argument, CollectionKind, NodeId, Operator, ScopeId, ScopeKind }
@@ -18,7 +17,6 @@ pub type Raising {
   program: read Program,
   facts: read Facts,
   variables: Variables,
-  modules: Modules,
   bindings: Bindings,
   cycles: Components,     // of the scopes that call each other
   has_own_formats: Bool,  // some class says how its objects are printed
@@ -27,7 +25,6 @@ pub type Raising {
 
 pub fn Raising.of(program: Program, facts: Facts) -> Raising {
   variables = Variables.of(program)
-  modules = Modules.of(program)
   calls = calls_between_scopes(program, facts)
   bindings = Bindings.of(program, facts, variables, loop_runs(program, facts, calls))
   has_own_formats = program.nodes.any(node => {
@@ -36,7 +33,7 @@ pub fn Raising.of(program: Program, facts: Facts) -> Raising {
 
   has_gaps = facts.layouts.any((_, layout) => layout.has_other_fields)
   cycles = calls.strongly_connected_components()
-  Raising { program, facts, variables, modules, bindings, cycles, has_own_formats, has_gaps }
+  Raising { program, facts, variables, bindings, cycles, has_own_formats, has_gaps }
 }
 
 // The call graph can't be used, since it comes from the steps, and those depend on this module.
@@ -169,10 +166,10 @@ fn Raising.is_set(self, node: NodeId, name: Str) -> Bool {
 fn Raising.has_global(self, module: ScopeId, name: Str) -> Bool {
   sources = graph.reachable([module], scope => {
     var others = @facts.held_in(:star_imports(scope)).filter_map(source => {
-      if source is :module(id) { @modules.scope(id) } else { none }
+      if source is :module(id) { @facts.loading.modules.scope(id) } else { none }
     })
 
-    if @facts.boots.get(scope) is some(boot) { others.push(boot) }
+    if @facts.loading.boots.get(scope) is some(boot) { others.push(boot) }
     others
   })
 

@@ -75,7 +75,7 @@ fn lacks_run(file: ScopeId, runs: [Label], analysis: Analysis) -> Bool {
 fn is_for(file: ScopeId, run: NodeId, analysis: Analysis) -> Bool {
   claim result == counts_for(run, file, analysis)
 
-  files = analysis.facts.script_runs.get(run) else return true
+  files = analysis.facts.file_runs.by_script.get(run) else return true
   files.has(file)
 }
 
@@ -335,7 +335,7 @@ fn last_top_levels(analysis: Analysis) -> List<ScopeId> {
 
   var routines = List<ScopeId>()
   for file in analysis.program.files {
-    is_last = not analysis.facts.handing_on.has(file.module)
+    is_last = not analysis.facts.file_runs.handing_on.has(file.module)
     if is_last and analysis.may_wait.has(file.module) { routines.push(file.module) }
   }
 

@@ -78,7 +78,7 @@ fn set_off(analysis: Analysis, node: NodeId) -> List<ScopeId> {
   made
     + passed_on(analysis, node)
     + (facts.handovers.get(node)?.keys() else [])
-    + (facts.imports.get(node)?.keys() else [])
+    + (facts.file_runs.by_import.get(node)?.keys() else [])
 }
 
 // Returns the functions that the node passes as arguments, or stores in a field or an item.

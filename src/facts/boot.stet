@@ -3,7 +3,7 @@ part of facts
 
 // Returns the other files whose global of this name the current node may see as the module's.
 fn Solver.sharers(self, module: ScopeId, name: Str) -> List<ScopeId> {
-  if @facts.boots.get(module) is some(boot) {
+  if @facts.loading.boots.get(module) is some(boot) {
     // Until the top level has set a name of its own, it still sees boot.py's.
     is_own = @own_names[module].get(name) is some(first) and (@scope() != module or @node > first)
     return if is_own { [] } else { [boot] }
@@ -11,20 +11,13 @@ fn Solver.sharers(self, module: ScopeId, name: Str) -> List<ScopeId> {
 
   // Only boot.py's functions can run after main.py has begun.
   if @scope() == module or @program.file_of(@scope()).module != module { return [] }
-  @facts.partners_of(module).filter(main => {
+  @facts.loading.partners_of(module).filter(main => {
     not (@own_names[main].has(name) and @variables.is_bound_in(module, name))
   })
 }
 
-// Returns a main.py's boot.py, or a boot.py's main.py.
-pub fn Facts.partners_of(self, file: ScopeId) -> List<ScopeId> {
-  @boots.filter_map((main, boot) => {
-    if file == main { some(boot) } else if file == boot { main } else { none }
-  })
-}
-
 fn Solver.find_own_names(edit self) {
-  for main in @facts.boots.keys() {
+  for main in @facts.loading.boots.keys() {
     @own_names[main] = @always_defined(@program.scopes[main].body) else Map()
   }
 }
@@ -81,5 +74,9 @@ fn Solver.is_definition(self, value: NodeId, name: Str) -> Bool {
 fn Solver.library_names(self, source: NodeId) -> List<Text> {
   node = @program.nodes[source]
   :imported(dots, path, _) = node.shape else panic("a `*` import has a module")
-  if @resolve_import(node.scope, dots, path) is [:library(known)] { known.members() } else { [] }
+  if @facts.loading.resolve(node.scope, dots, path) is [:library(known)] {
+    known.members()
+  } else {
+    []
+  }
 }

@@ -8,8 +8,8 @@ pub data Numbers {
   repeats: Repeats,
 }
 
-pub fn Numbers.of(program: Program) -> Numbers {
-  solver = Solver.solve(program, :numbers)
+pub fn Numbers.of(program: Program, loading: Loading) -> Numbers {
+  solver = Solver.solve(program, loading, :numbers)
   var numbers = Numbers { times: Map(), laps: Map(), repeats: solver.find_repeats() }
   for (node, name), arguments in solver.sleeps {
     unit = name.time_unit() else panic("only sleeps are noted")
@@ -111,14 +111,14 @@ fn Solver.tamper_with(edit self, owners: [Value]) {
     match owner {
       :instance(class) => @set_flag(:tampered_fields(class))
       :class(class) => @blur_variables(class)
-      :module(id) => if @modules.scope(id) is some(scope) { @blur_variables(scope) }
+      :module(id) => if @facts.loading.modules.scope(id) is some(scope) { @blur_variables(scope) }
       else => {}
     }
   }
 }
 
 fn Solver.blur_variables(edit self, scope: ScopeId) {
-  for owner in [scope] + @facts.partners_of(scope) {
+  for owner in [scope] + @facts.loading.partners_of(scope) {
     for name in @variables.names_in(owner) {
       place = Place.variable(owner, name)
       @store(place, @watch(place).map(value => blurred(value)))

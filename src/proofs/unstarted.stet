@@ -47,7 +47,7 @@ spec fn has_no_run(file: ScopeId, analysis: Analysis) -> Bool {
 
 // A run counts for every file, unless it's one that only a script makes.
 spec fn counts_for(run: NodeId, file: ScopeId, analysis: Analysis) -> Bool {
-  if analysis.facts.script_runs.get(run) is some(files) { files.has(file) }
+  if analysis.facts.file_runs.by_script.get(run) is some(files) { files.has(file) }
 }
 
 spec fn are_all_runs(runs: [Label], analysis: Analysis) -> Bool {
@@ -74,7 +74,7 @@ spec fn is_main(main: ScopeId, analysis: Analysis) -> Bool {
 spec fn is_last_top_level(routine: ScopeId, analysis: Analysis) -> Bool {
   opaque
   analysis.may_wait.includes(routine)
-    and not analysis.facts.handing_on.has(routine)
+    and not analysis.facts.file_runs.handing_on.has(routine)
     and any file in analysis.program.files { file.module == routine }
 }
 

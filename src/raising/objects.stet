@@ -3,8 +3,8 @@ part of raising
 
 fn Raising.has_member(self, owner: Value, name: Str) -> Bool {
   match owner {
-    :module(id) => @modules.child(id, name) is not none
-      or (@modules.scope(id) is some(scope) and @has_global(scope, name))
+    :module(id) => @facts.loading.modules.child(id, name) is not none
+      or (@facts.loading.modules.scope(id) is some(scope) and @has_global(scope, name))
     :library(known) => known.member(name) is not none
     :collection(site) => name == "append" and @kind_of(site) is some(:list)
     :class(class) => @definer(class, name) is not none
