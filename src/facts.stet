@@ -6,6 +6,7 @@ part facts/callbacks
 part facts/calls
 part facts/connections
 part facts/exceptions
+part facts/globals
 part facts/items
 part facts/iterators
 part facts/library_calls
@@ -25,7 +26,6 @@ import ./exceptions { ExceptionKind }
 import ./lengths { Length, Micros }
 import ./library { Doubt, Handover, ItemUse, Role }
 import ./loading { FileRuns, Loading }
-import ./modules { ModuleId }
 import ./program { Program }
 import ./signatures { Slot }
 import ./syntax {

@@ -162,19 +162,9 @@ fn Raising.is_set(self, node: NodeId, name: Str) -> Bool {
   @program.scopes[owner].kind is :module and (@has_global(owner, name) or library.is_builtin(name))
 }
 
-// Follows `from other import *` too, and goes from a main.py to its boot.py.
 fn Raising.has_global(self, module: ScopeId, name: Str) -> Bool {
-  sources = graph.reachable([module], scope => {
-    var others = @facts.held_in(:star_imports(scope)).filter_map(source => {
-      if source is :module(id) { @facts.loading.modules.scope(id) } else { none }
-    })
-
-    if @facts.loading.boots.get(scope) is some(boot) { others.push(boot) }
-    others
-  })
-
-  sources.any(scope => {
-    @bindings.keeps(:variable(scope, name)) or @facts.held_in(:star_imports(scope))
-      .any(source => { source is :library(known) and known.member(name) is not none })
+  @facts.sure_sources(module, name).any(source => match source {
+    :file(file) => @bindings.keeps(:variable(file, name))
+    :library(_) => true
   })
 }

@@ -1,62 +1,5 @@
-// Variables, imports and attributes.
+// What an import or an attribute stands for.
 part of facts
-
-fn Solver.read_variable(edit self, name: Str) -> List<Value> {
-  owner = @variables.owner(@program, @scope(), name)
-  if @program.scopes[owner].kind is not :module { return @watch(:variable(owner, name)) }
-
-  values = @read_global(owner, name)
-  if @variables.is_bound_in(owner, name) { return values }
-  if @facts.loading.boots.get(owner) is some(boot) and @variables.is_bound_in(boot, name) {
-    return values
-  }
-
-  builtin = library.find("builtins.{name}") else return values
-  values + [:library(builtin)]
-}
-
-// Follows `from other import *` too, as far as it leads, and what boot.py and main.py share.
-fn Solver.read_global(edit self, module: ScopeId, name: Str) -> List<Value> {
-  var values = List<Value>(), modules: List<ScopeId> = [module], done = 0
-  while modules.get(done) is some(scope) {
-    done += 1
-    values.append(@watch(:variable(scope, name)))
-    for other in @sharers(scope, name) { modules.push_unique(other) }
-    for source in @watch(:star_imports(scope)) {
-      own: List<ModuleId> = match source {
-        :module(id) => [id]
-        :library(known) => @facts.loading.modules.namesakes(scope, known)
-        else => []
-      }
-
-      for other in own.filter_map(id => @facts.loading.modules.scope(id)) {
-        modules.push_unique(other)
-      }
-
-      if source is :library(known) and known.member(name) is some(found) {
-        values.push(:library(found))
-      }
-    }
-  }
-
-  if not modules.any(scope => @is_set(:replaced_globals(scope))) { return values }
-  values + values.filter_map(value => @replacement_for(value))
-}
-
-// A file that wasn't given may replace any of the importer's globals.
-fn Solver.import_all(edit self, sources: [Value]) {
-  @store(:star_imports(@scope()), sources)
-  is_seen = sources.any(source => {
-    source is :library(_)
-      or (source is :module(id) and @facts.loading.modules.scope(id) is not none)
-  })
-
-  if is_seen { return }
-
-  // Python's parser also lets such an import stand in a class's body.
-  is_class = @program.scopes[@scope()].kind is :class_body
-  @set_flag(if is_class { :tampered_fields(@scope()) } else { :replaced_globals(@scope()) })
-}
 
 fn Solver.import_module(edit self, dots: Size, path: [Text]) {
   @add_effect(:may_raise)
