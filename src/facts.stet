@@ -1,6 +1,7 @@
 // Works out what each expression may be, and from that what each call and each `await` may do. It
 // follows values through variables, arguments, results and imports, and ignores the order in which
 // statements run. So a name stands for everything that's ever assigned to it.
+part facts/bases
 part facts/boot
 part facts/callbacks
 part facts/calls

@@ -71,17 +71,16 @@ fn Members.inside(self, owner: Value) -> List<Value> {
 
 // Returns the members that the class has or inherits under the names that are wanted.
 fn Members.of_class(self, class: ScopeId, is_wanted: fn(Str) -> Bool) -> List<Value> {
-  lineage = graph.reachable([class], each => @bases(each)).keys()
-  names = Set.of(lineage.flat_map(each => @names[each].keys())).keys()
+  names = Set.of(@classes(class, _ => false).flat_map(each => @names[each].keys())).keys()
   names.filter(name => is_wanted(name)).flat_map(name => {
-    searched =
-      graph.reachable([class], each => if @names[each].has(name) { [] } else { @bases(each) })
-    searched.keys().flat_map(each => @facts.held_in(:variable(each, name)))
+    searched = @classes(class, each => @names[each].has(name))
+    searched.flat_map(each => @facts.held_in(:variable(each, name)))
   })
 }
 
-fn Members.bases(self, class: ScopeId) -> List<ScopeId> {
-  @program.scopes[class].bases.flat_map(base => {
-    @facts.values(base).filter_map(value => if value is :class(own) { some(own) } else { none })
+// Leaves the libraries' classes out of the lineage.
+fn Members.classes(self, class: ScopeId, hides: fn(ScopeId) -> Bool) -> List<ScopeId> {
+  @facts.lineage(@program, class, hides).filter_map(value => {
+    if value is :class(own) { some(own) } else { none }
   })
 }

@@ -11,21 +11,6 @@ fn Solver.define_class(edit self, class: ScopeId) {
   @assume_fields(class)
 }
 
-// A base isn't sure if its name stands for several classes.
-data Base { value: Value, is_sure: Bool }
-
-// A base that has no values yet appears as `nothing`.
-fn Solver.bases(edit self, class: ScopeId) -> List<Base> {
-  var bases = List<Base>()
-  for node in @program.scopes[class].bases {
-    var values = @values(node).filter(value => value != :class(class))
-    if @facts.values(node).is_empty() { values.push(:nothing) }
-    bases.append(values.map(value => Base { value, is_sure: values.size == 1 }))
-  }
-
-  bases
-}
-
 fn Solver.look_up(edit self, class: ScopeId, name: Str) -> List<Value> {
   @look_among([Base { value: :class(class), is_sure: true }], name)
 }
@@ -69,24 +54,6 @@ fn Solver.binds(edit self, class: ScopeId, name: Str) -> Bool {
   @variables.is_bound_in(class, name)
     or (name is "__init__" | "__new__"
       and @watch(:variable(class, name)).has(:initializer(class, none)))
-}
-
-// Returns these classes and their bases, each before all that it inherits from. That's none of them
-// while a base has no values yet.
-fn Solver.cpython_order(edit self, classes: [Value]) -> List<ScopeId> {
-  var order = List<ScopeId>(), seen = Set<ScopeId>(), pending = classes.map(class => (class, false))
-  while pending.pop() is some((next, has_bases_listed)) {
-    if next is :nothing { return [] }
-    :class(class) = next else continue
-    if has_bases_listed {
-      order.push(class)
-    } else if seen.add(class) {
-      pending.push((next, true))
-      pending.append(@bases(class).map(base => (base.value, false)))
-    }
-  }
-
-  order.reversed()
 }
 
 fn Solver.first_binding(edit self, classes: [ScopeId], name: Str) -> List<Value> {

@@ -91,16 +91,8 @@ fn Raising.is_ordinary(self, class: ScopeId) -> Bool {
     })
 }
 
-// Returns the class and all its bases, in the order that a name is looked for in them.
 fn Raising.lineage(self, class: ScopeId) -> Set<Value> {
-  var lineage = Set<Value>(), pending: List<Value> = [:class(class)]
-  while pending.pop() is some(next) {
-    if lineage.add(next) and next is :class(own) {
-      for base in reverse @program.scopes[own].bases { pending.append(@facts.values(base).keys()) }
-    }
-  }
-
-  lineage
+  @facts.lineage(@program, class, _ => false)
 }
 
 // Returns the first class of the lineage whose body always sets the name. A dataclass takes a
