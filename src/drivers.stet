@@ -4,8 +4,10 @@ part proofs/drivers
 
 import ./analysis { Analysis, called_from }
 import ./call_graph
+import ./event_loop
 import ./findings { Finding }
 import ./search { Reached, StepId }
+import ./sequels
 import ./syntax { NodeId, ScopeId }
 import ./unstarted
 import ./usage { Usage }
@@ -84,13 +86,20 @@ pub fn sift(analysis: Analysis, found: [Finding], drivers: Drivers?) -> List<Fin
 
   given = drivers else return found
   cut_offs = given.her_cut_offs(analysis, found)
-  in_vain = Set.of(unstarted.without_event_loop(analysis, given.unused()))
+  in_vain = given.her_tasks_in_vain(analysis)
   found.filter_map(finding => given.keep(finding, analysis, cut_offs, in_vain))
 }
 
-fn Drivers.unused(self) -> Set<ScopeId> { @scopes.difference(@usage.routines) }
+fn Drivers.is_in_her_program(self, routine: ScopeId) -> Bool {
+  not @scopes.has(routine) or @usage.routines.has(routine)
+}
 
-// `in_vain` has the steps at which a file of her program creates a task, with no run to start it.
+// Returns the steps at which a file of her program creates a task, with no run to start it.
+fn Drivers.her_tasks_in_vain(self, analysis: Analysis) -> Set<StepId> {
+  files = event_loop.files_without_run(analysis).filter(file => @is_in_her_program(file))
+  Set.of(unstarted.created_by(files, analysis))
+}
+
 fn Drivers.keep(
   self,
   finding: Finding,
@@ -124,8 +133,10 @@ fn Drivers.her_cut_offs(self, analysis: Analysis, found: [Finding]) -> CutOffs {
 
   if not found.any(finding => finding.kind is :cut_off_by_main(_)) { return Map() }
 
+  after = sequels.find_all(analysis)
+  mains = event_loop.find_mains(analysis, after).filter(main => @is_in_her_program(main))
   var cut_offs = CutOffs()
-  for task in unstarted.cut_off_by_others(analysis, @unused()) {
+  for task in unstarted.cut_off_by(mains, analysis, after) {
     label = analysis.flow.labels[task.creation]
     cut_offs[(label.routine, label.node)] = Finding {
       step: task.creation,

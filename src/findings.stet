@@ -4,10 +4,12 @@ part proofs/findings
 import ./analysis { Analysis }
 import ./cells { Value }
 import ./circuits
+import ./event_loop
 import ./facts { Abandoned }
 import ./flow { Label, Loop }
 import ./library
 import ./search { StepId }
+import ./sequels
 import ./syntax { NodeId, ScopeId }
 import ./unstarted
 
@@ -241,7 +243,9 @@ fn never_run(analysis: Analysis) -> List<Finding> {
   claim every finding in result { not finding.is_stall() and is_founded(finding, analysis) }
   claim tells_of_idle_tasks(result, analysis)
 
-  unstarted.without_event_loop(analysis, Set()).map(step => Finding { step, kind: :no_event_loop })
-    + unstarted.cut_off_by_main(analysis)
-      .map(task => Finding { step: task.creation, kind: :cut_off_by_main(task.calls) })
+  after = sequels.find_all(analysis)
+  in_vain = unstarted.created_by(event_loop.files_without_run(analysis), analysis)
+  cut_off = unstarted.cut_off_by(event_loop.find_mains(analysis, after), analysis, after)
+  in_vain.map(step => Finding { step, kind: :no_event_loop })
+    + cut_off.map(task => Finding { step: task.creation, kind: :cut_off_by_main(task.calls) })
 }

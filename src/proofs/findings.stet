@@ -16,7 +16,7 @@ pub spec fn is_founded(finding: Finding, analysis: Analysis) -> Bool {
         and circuits.is_circuit(circuit, analysis.flow.steps, analysis.unpaused, each.span)
     }
     :abandoned(what) => label.event == :abandons(what)
-    :no_event_loop => unstarted.is_created_in_vain(finding.step, Set(), analysis)
+    :no_event_loop => unstarted.is_created_in_vain(finding.step, analysis)
     :cut_off_by_main(calls) => unstarted.is_cut_off(finding.step, calls, analysis)
   }
 }
@@ -62,7 +62,7 @@ spec fn tells_of_stalls(findings: [Finding], analysis: Analysis) -> Bool {
 // Whether the findings have every task that the event loop never gets to run.
 spec fn tells_of_idle_tasks(findings: [Finding], analysis: Analysis) -> Bool {
   (every step: StepId {
-    if unstarted.is_created_in_vain(step, Set(), analysis) {
+    if unstarted.is_created_in_vain(step, analysis) {
       tells(findings, analysis.flow.labels, analysis.flow.labels[step].node, :no_event_loop)
     }
   })
