@@ -23,17 +23,22 @@ import ./syntax { NodeId, ScopeId }
 pub data HoldUps {
   longest: Length,
   through: Map<NodeId, Length>,       // the longest that each reported blocking call is part of
-  overall: Map<NodeId, Length>,       // the same, as it is without --drivers
   chains: Map<NodeId, List<StepId>>,  // the calls that it takes, if the usual ones won't do
   promised: Map<NodeId, Laps>,        // the tasks' loops whose promises count
 }
 
-pub fn HoldUps.of(
+// They're the same unless there are drivers.
+pub data Timing {
+  whole: HoldUps,  // those of all the tasks
+  shown: HoldUps,  // without those that are only the drivers' own
+}
+
+pub fn Timing.of(
   analysis: Analysis,
   found: [Finding],
   promises: Promises,
   drivers: Drivers? = none,
-) -> HoldUps {
+) -> Timing {
   var walker = Walker {
     analysis,
     promises,
@@ -53,15 +58,13 @@ pub fn HoldUps.of(
   }
 
   measured = Longest.of(replace(edit walker.patterns, Patterns.new()).all)
-  var hold_ups = walker.sum_up(measured, analysis.in_tasks, all, found)
-  if drivers is some(given) {
-    hold_ups.narrow_to(
-      walker.sum_up(measured, given.in_her_tasks, hers, found),
-      node => given.scopes.has(analysis.program.nodes[node].scope),
-    )
-  }
+  whole = walker.sum_up(measured, analysis.in_tasks, all, found)
+  given = drivers else return Timing { whole, shown: whole }
+  shown = by_line(whole, walker.sum_up(measured, given.in_her_tasks, hers, found), node => {
+    given.scopes.has(analysis.program.nodes[node].scope)
+  })
 
-  hold_ups
+  Timing { whole, shown }
 }
 
 // `all` is the pattern of these tasks' hold-ups.
@@ -85,27 +88,29 @@ fn Walker.sum_up(
   HoldUps {
     longest: measured.lengths[all] else :idle,
     through,
-    overall: through,
     chains: @other_chains(measured, tasks, all, lengths),
     promised: @promised,
   }
 }
 
-// Leaves out the hold-ups of the drivers' own tasks, except where they pass a call on her own line.
-fn HoldUps.narrow_to(edit self, hers: HoldUps, is_in_driver: fn(NodeId) -> Bool) {
-  @longest = hers.longest
-  for node, length in hers.through {
+// A call on a driver's line goes by her own tasks. One on her own line still goes by all of them,
+// since --drivers mustn't change its finding.
+fn by_line(whole: HoldUps, hers: HoldUps, is_in_driver: fn(NodeId) -> Bool) -> HoldUps {
+  var shown = HoldUps { ..whole, longest: hers.longest }
+  for node, length in whole.through {
     if is_in_driver(node) {
-      @through[node] = length
+      shown.through[node] = hers.through[node]
     } else {
-      @longest = @longest.or_longer(@through[node])
+      shown.longest = shown.longest.or_longer(length)
     }
   }
 
-  @chains.retain((node, _) => not is_in_driver(node))
+  shown.chains.retain((node, _) => not is_in_driver(node))
   for node, chain in hers.chains {
-    if is_in_driver(node) { @chains[node] = chain }
+    if is_in_driver(node) { shown.chains[node] = chain }
   }
+
+  shown
 }
 
 // A promise only fills in for what the code leaves unknown.

@@ -10,8 +10,8 @@ fn held(source: Str) -> Text {
 fn check(source: Str) -> (Analysis, HoldUps) {
   lines = source.replace("PAUSE", "await asyncio.sleep(0)")
   analysis = analysis_of("{lines}|from time import sleep_ms as nap")
-  hold_ups = HoldUps.of(analysis, findings.find_all(analysis), Promises.of(analysis.program))
-  (analysis, hold_ups)
+  timing = Timing.of(analysis, findings.find_all(analysis), Promises.of(analysis.program))
+  (analysis, timing.shown)
 }
 
 fn brief(length: Length) -> Text {

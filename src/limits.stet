@@ -9,10 +9,9 @@ pub type Milliseconds = Int where 0 <= it <= 60_000
 
 pub data Limit { most: Milliseconds, hold_ups: HoldUps }
 
-// Returns the limit that her helpers' verdicts go by, since --drivers mustn't change those.
-pub fn Limit.overall(self) -> Limit {
-  Limit { most: @most, hold_ups: HoldUps { ..@hold_ups, through: @hold_ups.overall } }
-}
+// --drivers changes the hold-ups that a finding is judged by, but mustn't change a helper's
+// verdict.
+pub data Limits { for_findings: Limit, for_helpers: Limit }
 
 pub spec fn is_short(call: NodeId, limit: Limit?) -> Bool {
   limit is some(given)

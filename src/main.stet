@@ -6,8 +6,8 @@ import io
 import ./analysis { Analysis }
 import ./drivers { Drivers, sift }
 import ./findings { Finding }
-import ./hold_ups { HoldUps }
-import ./limits { Limit, Milliseconds }
+import ./hold_ups { Timing }
+import ./limits { Limit, Limits, Milliseconds }
 import ./promises { Promises }
 import ./report
 import ./sources
@@ -66,14 +66,14 @@ fn main() -> u8 {
 
   claim measure.calls.size <= 1 and sift.calls.size <= 1
   claim not sources.load called or result == 2 or any sift(checked, _, _) returned shown {
-    any measure returned limit {
-      result == (if has_problems(checked, shown, limit) { 1 } else { 0 })
+    any measure returned measured {
+      result == (if has_problems(checked, shown, measured) { 1 } else { 0 })
     }
   }
 
   claim not sources.load called or result == 2 or any sift(checked, _, drivers) returned shown {
-    any measure returned limit {
-      io.printed() == report.show(checked, shown, limit, drivers).bytes
+    any measure returned measured {
+      io.printed() == report.show(checked, shown, measured, drivers).bytes
     }
   }
 
@@ -91,13 +91,13 @@ fn main() -> u8 {
   checked = Analysis.of(take loaded.program)
   drivers = Drivers.of(checked, loaded.drivers)
   found = findings.find_all(checked)
-  limit = measure(checked, found, promises, options.limit, drivers)
+  measured = measure(checked, found, promises, options.limit, drivers)
   shown = sift(checked, found, drivers)
-  io.write_stdout(report.show(checked, shown, limit, drivers)) catch e {
+  io.write_stdout(report.show(checked, shown, measured, drivers)) catch e {
     return io.report(2, "stallcheck: the report is incomplete: {e}")
   }
 
-  if has_problems(checked, shown, limit) { 1 } else { 0 }
+  if has_problems(checked, shown, measured) { 1 } else { 0 }
 }
 
 fn measure(
@@ -106,16 +106,23 @@ fn measure(
   promises: Promises,
   most: Milliseconds?,
   drivers: Drivers?,
-) -> Limit? {
-  claim result?.most == most
+) -> Limits? {
+  claim result?.for_findings.most == most and result?.for_helpers.most == most
 
-  Limit { most: try most, hold_ups: HoldUps.of(checked, found, promises, drivers) }
+  allowed = try most
+  Timing { whole, shown } = Timing.of(checked, found, promises, drivers)
+  Limits {
+    for_findings: Limit { most: allowed, hold_ups: shown },
+    for_helpers: Limit { most: allowed, hold_ups: whole },
+  }
 }
 
-fn has_problems(checked: Analysis, found: [Finding], limit: Limit?) -> Bool {
+fn has_problems(checked: Analysis, found: [Finding], measured: Limits?) -> Bool {
   claim result == any finding in found {
-    finding.is_problem() and not limits.is_excused(finding, checked.flow.labels, limit)
+    finding.is_problem()
+      and not limits.is_excused(finding, checked.flow.labels, measured?.for_findings)
   }
 
+  limit = measured?.for_findings
   found.any(finding => limits.is_problem(finding, checked.flow.labels, limit))
 }

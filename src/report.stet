@@ -6,7 +6,7 @@ import ./facts { Abandoned }
 import ./findings { Finding }
 import ./helpers { Verdict }
 import ./library
-import ./limits { Limit }
+import ./limits { Limit, Limits }
 import ./routes
 import ./search { StepId }
 import ./syntax { ScopeId }
@@ -14,16 +14,19 @@ import ./syntax { ScopeId }
 pub fn show(
   analysis: Analysis,
   findings: [Finding],
-  limit: Limit? = none,
+  measured: Limits? = none,
   drivers: Drivers? = none,
 ) -> Text {
-  claim every finding in findings { result.contains(entry(analysis, finding, limit, drivers)) }
+  claim every finding in findings {
+    result.contains(entry(analysis, finding, measured?.for_findings, drivers))
+  }
 
+  limit = measured?.for_findings
   notes = findings.filter(finding => not limits.is_problem(finding, analysis.flow.labels, limit))
   problems = findings.filter(finding => limits.is_problem(finding, analysis.flow.labels, limit))
   shown = notes + problems
 
-  var text = show_helpers(analysis, limit, drivers)
+  var text = show_helpers(analysis, measured?.for_helpers, drivers)
   for at, finding in shown {
     invariant every done in 0..at { text.contains(entry(analysis, shown[done], limit, drivers)) }
 
@@ -66,7 +69,7 @@ fn entry(analysis: Analysis, finding: Finding, limit: Limit?, drivers: Drivers?)
 }
 
 fn show_helpers(analysis: Analysis, limit: Limit?, drivers: Drivers?) -> Text {
-  var hers = helpers.classify(analysis, limit?.overall())
+  var hers = helpers.classify(analysis, limit)
   if drivers is some(given) { hers.retain(helper => not given.scopes.has(helper.function)) }
 
   rows = hers.map(helper => {
