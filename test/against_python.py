@@ -3,14 +3,12 @@
 
 In these programs every test is a coin toss, so any route that the checker reports can be taken.
 """
-import asyncio
 import builtins
-import os
 import random
-import re
-import subprocess
 import sys
 import types
+
+from harness import check_files
 
 PROGRAM_COUNT = 100
 FUNCTION_COUNT = 4
@@ -126,10 +124,7 @@ class Machine(dict):
 
 def compare(file, writer, report):
     """Returns how many of the reported circuits were really taken."""
-    circuits = {
-        int(top): [int(line) for line in re.findall(r"^ +(\d+) \|", rows, re.M)]
-        for top, rows in re.findall(rf"^{file}:(\d+): loop: .*\n((?: +\d+ \|.*\n)+)", report, re.M)
-    }
+    circuits = {loop.line: loop.circuit for loop in report.found("loop") if loop.file == file}
     machine = Machine(writer, random.Random(file))
     for _ in range(USUAL_RUNS):
         for function in range(FUNCTION_COUNT):
@@ -145,23 +140,19 @@ def compare(file, writer, report):
                 machine.run(*machine.reached[top])
             taken += 1
 
-    blocking = {int(line) for line in re.findall(rf"^{file}:(\d+): blocking:", report, re.M)}
+    blocking = {call.line for call in report.found("blocking") if call.file == file}
     assert machine.laps.keys() <= circuits.keys(), f"{file}: a loop went around unreported"
     assert machine.blocked <= blocking, f"{file}: a blocking call wasn't reported"
-    for name, verdict in re.findall(rf"^{file}:\d+ +(f\d) +(always|never) pauses", report, re.M):
-        assert name not in (machine.unpaused if verdict == "always" else machine.paused), f"{file}: {name}"
+    belied = {"always pauses": machine.unpaused, "never pauses": machine.paused}
+    for row in report.rows:
+        assert row.file != file or row.name not in belied.get(row.verdict, ()), f"{file}: {row.name}"
     return taken
 
 
 def main():
     writers = {f"sample{seed}.py": Writer(random.Random(seed)) for seed in range(PROGRAM_COUNT)}
-    for file, writer in writers.items():
-        with open(file, "w") as out:
-            out.write("\n".join(writer.lines) + "\n")
-
-    result = subprocess.run([os.environ["PROGRAM"], *writers], capture_output=True, text=True)
-    assert result.returncode == 1, result.stderr
-    taken = sum(compare(file, writer, result.stdout) for file, writer in writers.items())
+    report = check_files({file: "\n".join(writer.lines) + "\n" for file, writer in writers.items()}, exit_code=1)
+    taken = sum(compare(file, writer, report) for file, writer in writers.items())
     assert taken > PROGRAM_COUNT, "too few circuits were tried"
     print(f"Python took {taken} of the reported circuits")
 

@@ -5,12 +5,11 @@ Each sets one name in any way, to something that blocks or not, and a task calls
 has to be reported. If it didn't, it may only be reported where the name stands for both files'.
 """
 import itertools
-import os
 import re
-import subprocess
 import sys
-from pathlib import Path
 from types import ModuleType
+
+from harness import assert_none, check, write
 
 # `|` ends a line, and IT is `input` or `print`.
 OWN_WAYS = [
@@ -50,7 +49,7 @@ def blocks(sources, coin):
 
 
 for it in "input", "print":
-    Path(f"{it}_kit.py").write_text(f"def act(): {it}()")
+    write({f"{it}_kit.py": f"def act(): {it}()"})
     sys.modules[f"{it}_kit"] = ModuleType(it)
     exec(f"def act(): {it}()", vars(sys.modules[f"{it}_kit"]))
 
@@ -59,19 +58,17 @@ for number, ((first, _), (second, is_own), call) in enumerate(itertools.product(
     task = f"|async def task(): {call}"
     files = {"boot.py": f"def relay(): act()|{first}", "main.py": second + task, "other.py": task, "below/main.py": task}
     files = {f"app{number}/{name}": source.replace("|", "\n") for name, source in files.items()}
-    Path(f"app{number}/below").mkdir(parents=True)
-    for name, source in files.items():
-        Path(name).write_text(source)
+    write(files)
 
     # If main.py's name is only its own, boot.py's functions keep theirs.
     if not (is_own and first and call == "relay()" or "earlier" in second and call == "relay()"):
         programs.append((number, list(files.values())[:2], is_own or not first or not second))
 
-result = subprocess.run([os.environ["PROGRAM"], "."], capture_output=True, text=True)
-reported = set(re.findall(r"^\./(\S+):\d+ +task +blocks everything", result.stdout, re.M))
+rows = check(".", timeout=None).rows
+reported = {row.file.removeprefix("./") for row in rows if row.name == "task" and row.verdict.startswith("blocks everything")}
 wrong = [f"{name} has no boot.py" for name in reported if not re.fullmatch(r"app\d+/main.py", name)]
 for number, sources, is_exact in programs:
     is_blocked, is_reported = blocks(sources, 0) or blocks(sources, 1), f"app{number}/main.py" in reported
     if is_blocked > is_reported or is_reported > is_blocked and is_exact and "earlier" not in str(sources):
         wrong.append(f"{'Missed' if is_blocked else 'Blamed'}: {sources}")
-assert not wrong, "\n".join([*wrong[:10], f"{len(wrong)} of {len(programs)} programs were misjudged"])
+assert_none(wrong, f"{len(programs)} programs")

@@ -6,11 +6,9 @@ inner handler pauses for any Exception, a loop that a cancel or an exit leaves m
 """
 import asyncio
 import itertools
-import os
-import re
-import subprocess
-from pathlib import Path
 from types import SimpleNamespace
+
+from harness import assert_none, check_files
 
 # `|` ends a line.
 HEADER = """\
@@ -92,28 +90,25 @@ async def run(source):
     return laps == [0, 0], sum(sleeps)
 
 
-def check(cases, loop, *options):
+def check_cases(cases, loop, *options):
     """The cases share a source of exceptions, since one raise can count for the whole program."""
-    for at, case in enumerate(cases):
-        Path(f"{at}.py").write_text(write_program(*case, loop))
-    result = subprocess.run([os.environ["PROGRAM"], *options, "."], capture_output=True, text=True)
-    assert result.returncode == 1, result.stderr
-    return result.stdout
+    return check_files({f"{at}.py": write_program(*case, loop) for at, case in enumerate(cases)}, *options, exit_code=1)
 
 
 wrong, frozen_count, count = [], 0, 0
 for source in TIMEOUTS + OTHERS + DOUBTFUL:
     cases = [(*source, *guards) for guards in itertools.product(INNER, OUTER)]
-    loops = set(re.findall(r"^\./(\d+)\.py:\d+: loop:", check(cases, "while"), re.M))
-    hold_ups = dict(reversed(re.findall(r"^\./(\d+)\.py:\d+: blocking: time.sleep .* of (\d+) ms", check(cases, "if", "--limit", "0"), re.M)))
+    loops = check_cases(cases, "while").files("loop")
+    calls = check_cases(cases, "if", "--limit", "0").found("blocking")
+    hold_ups = {call.file: call.hold_up for call in reversed(calls) if call.message.startswith("time.sleep ") and call.hold_up is not None}
     for at, case in enumerate(cases):
         is_frozen, seconds = asyncio.run(run(write_program(*case, "while")))
         count, frozen_count = count + 1, frozen_count + is_frozen
-        if is_frozen and str(at) not in loops:
+        if is_frozen and f"{at}.py" not in loops:
             wrong.append(f"This freezes, but passes: {case}")
-        if str(at) in loops and not is_frozen and source in OTHERS and case[2] in PAUSING:
+        if f"{at}.py" in loops and not is_frozen and source in OTHERS and case[2] in PAUSING:
             wrong.append(f"This doesn't freeze, but is reported: {case}")
-        if int(hold_ups[str(at)]) < seconds * 1000:
+        if hold_ups[f"{at}.py"] < seconds * 1000:
             wrong.append(f"This hold-up is understated: {case}")
-assert not wrong, "\n".join([*wrong[:10], f"{len(wrong)} mistakes in {count} loops"])
+assert_none(wrong, f"{count} loops")
 assert frozen_count > count / 5, "too few loops froze"

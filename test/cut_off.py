@@ -7,18 +7,20 @@ where running the event loop takes the place of a wait.
 """
 import builtins
 import contextlib
-import os
 import random
-import re
-import subprocess
 import sys
 import types
-from concurrent.futures import ThreadPoolExecutor
+
+from harness import assert_none, check_files, side_by_side
 
 PROGRAM_COUNT = 400
 HELPER_COUNT = 4
 MOST_TOSSES = 12
 RUN = "asyncio.run(job())"
+CUT_OFF = [
+    "main doesn't pause after creating this task, and the event loop ends with main",
+    "this task is created after the event loop's last run",
+]
 
 
 class Writer:
@@ -115,12 +117,8 @@ class Machine(dict):
 
 def reported_chains(number, source):
     """Each program is checked by itself, as hers would be."""
-    with open(f"tasks{number}.py", "w") as out:
-        out.write(source)
-    result = subprocess.run([os.environ["PROGRAM"], f"tasks{number}.py"], capture_output=True, text=True)
-    assert result.returncode in (0, 1), result.stderr
-    reports = re.findall(r"never started: (?:main doesn't pause .* ends with main|.* after the event loop's last run)\n((?: .*\n)+)", result.stdout)
-    return [tuple(int(line) for line in re.findall(r"\.py:(\d+), in", rows)) for rows in reports]
+    tasks = check_files({f"tasks{number}.py": source}).found("never started")
+    return [tuple(call.line for call in task.calls) for task in tasks if task.message in CUT_OFF]
 
 
 def main():
@@ -132,15 +130,14 @@ def main():
             programs.append((writer.source, machine.created - machine.started))
     assert sum(any(len(chain) > 2 for chain in cut_off) for _, cut_off in programs) > 20, "too few deep chains"
 
-    with ThreadPoolExecutor(4) as pool:
-        reports = list(pool.map(reported_chains, range(PROGRAM_COUNT), [source for source, _ in programs]))
+    reports = side_by_side(reported_chains, range(PROGRAM_COUNT), [source for source, _ in programs])
     complaints = [
         f"The chains that are cut off are {sorted(cut_off)}, and those reported are {chains}, in:\n{source}"
         for (source, cut_off), chains in zip(programs, reports)
         if [chain[-1] for chain in chains] != sorted({chain[-1] for chain in cut_off}) or not cut_off.issuperset(chains)
         or any(other[-1] == chain[-1] and len(other) < len(chain) for chain in chains for other in cut_off)
     ]
-    assert not complaints, "\n".join([*complaints[:3], f"{len(complaints)} of {PROGRAM_COUNT} programs were misjudged"])
+    assert_none(complaints, f"{PROGRAM_COUNT} programs", shown=3)
 
 
 main()

@@ -4,11 +4,9 @@
 A board never runs those demos. So the task has to be reported just if it's lost when main.py runs.
 """
 import itertools
-import os
-import subprocess
-from concurrent.futures import ThreadPoolExecutor
-from pathlib import Path
 from types import SimpleNamespace
+
+from harness import assert_none, check, side_by_side, write
 
 # `|` ends a line.
 FILES = {
@@ -65,17 +63,11 @@ def is_misjudged(number, case):
     program, demo_file, demo_run = case
     demo = {demo_file: DEMO.replace("RUN", demo_run)}
     sources = {file: (start + program.get(file, "") + demo.get(file, "")).replace("|", "\n") for file, start in FILES.items()}
-    Path(f"{number}/lib").mkdir(parents=True)
-    for file, source in sources.items():
-        Path(str(number), "" if file in ("main.py", "boot.py") else "lib", file).write_text(source)
-    results = [
-        subprocess.run([os.environ["PROGRAM"], *options, "."], cwd=str(number), capture_output=True, text=True)
-        for options in [[], ["--drivers", "lib"]]
-    ]
-    return any((result.returncode, result.stdout.count(": never started: ")) != (is_lost(sources),) * 2 for result in results)
+    write({file if file in ("main.py", "boot.py") else f"lib/{file}": source for file, source in sources.items()}, str(number))
+    reports = [check(*options, ".", cwd=str(number)) for options in [[], ["--drivers", "lib"]]]
+    return any((report.exit_code, len(report.found("never started"))) != (is_lost(sources),) * 2 for report in reports)
 
 
 cases = list(itertools.product(PROGRAMS, ["pump.py", "clock.py", "tasks.py", "unused.py"], DEMO_RUNS))
-with ThreadPoolExecutor(4) as pool:
-    wrong = [str(case) for case in itertools.compress(cases, pool.map(is_misjudged, itertools.count(), cases))]
-assert not wrong, "\n".join([*wrong[:10], f"{len(wrong)} of {len(cases)} programs were misjudged"])
+wrong = [str(case) for case in itertools.compress(cases, side_by_side(is_misjudged, itertools.count(), cases))]
+assert_none(wrong, f"{len(cases)} programs")

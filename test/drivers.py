@@ -4,13 +4,10 @@
 With --drivers, her own rows and findings have to be those of the whole program. The driver's findings,
 their chains of calls and the longest hold-up have to be those of the program with the blanks.
 """
-import os
 import random
-import re
-import subprocess
-from concurrent.futures import ThreadPoolExecutor
-from pathlib import Path
 from types import SimpleNamespace
+
+from harness import check, side_by_side, write
 
 PROGRAM_COUNT = 150
 IMPORTS = "import asyncio, machine, time"
@@ -61,19 +58,18 @@ def functions_run(main, driver):
     return ran
 
 
-def check(top, driver, *options):
-    """Returns the table's rows as words, the findings, and the line on the longest hold-up."""
-    (top / "lib/led.py").write_text("\n".join(driver))
-    result = subprocess.run([os.environ["PROGRAM"], *options, "main.py", "lib"], cwd=top, capture_output=True, text=True, timeout=60)
-    assert not result.stderr, result
-    table, *findings, summary = result.stdout.split("\n\n")
-    problems = sum(": note: " not in finding for finding in findings)
-    assert result.returncode == bool(problems) and re.search(f"^{problems or 'No'} problems? in 2 files", summary, re.M), result
-    return [" ".join(row.split()) for row in table.splitlines()], findings, summary.splitlines()[:-1]
+def check_with(top, driver, *options):
+    """Returns the table's rows, the findings, and the line on the longest hold-up."""
+    write({"lib/led.py": "\n".join(driver)}, top)
+    report = check(*options, "main.py", "lib", cwd=top)
+    problems = len(report.findings) - len(report.found("note"))
+    assert not report.stderr and report.exit_code == bool(problems), report
+    assert report.summary[-1] == f"{problems or 'No'} problem{'s' * (problems != 1)} in 2 files.", report
+    return report.rows, report.findings, report.summary[:-1]
 
 
-def starting(prefix, entries):
-    return [entry for entry in entries if entry.startswith(prefix)]
+def in_file(file, entries):
+    return [entry for entry in entries if entry.file == file]
 
 
 def compare(seed):
@@ -90,20 +86,18 @@ def compare(seed):
     ran = functions_run(main + [use(rng, [hers], False) for hers in functions[-2:]], driver)
     blanked = [IMPORTS, *[line * (name in ran) for name, body in bodies.items() for line in body], on_import]
 
-    top = Path(f"drivers{seed}")
-    (top / "lib").mkdir(parents=True)
-    (top / "main.py").write_text("\n".join(main))
+    top = f"drivers{seed}"
+    write({"main.py": "\n".join(main)}, top)
     limit = ["--limit", "60"] * (seed % 3 > 0)
-    all_rows, everything, _ = check(top, driver, *limit)
-    _, used, expected_longest = check(top, blanked, *limit)
-    kept = starting("lib/", used)
-    expected = starting("main.py", all_rows), sorted(starting("main.py", everything) + kept), expected_longest
-    rows, findings, longest = check(top, driver, *limit, "--drivers", "lib")
+    all_rows, everything, _ = check_with(top, driver, *limit)
+    _, used, expected_longest = check_with(top, blanked, *limit)
+    kept = in_file("lib/led.py", used)
+    expected = in_file("main.py", all_rows), sorted(in_file("main.py", everything) + kept), expected_longest
+    rows, findings, longest = check_with(top, driver, *limit, "--drivers", "lib")
     assert (rows, sorted(findings), longest) == expected, (seed, rows, sorted(findings), longest, expected)
-    return len(kept), len(starting("lib/", everything)) - len(kept)
+    return len(kept), len(in_file("lib/led.py", everything)) - len(kept)
 
 
-with ThreadPoolExecutor(4) as pool:
-    kept, left_out = map(sum, zip(*pool.map(compare, range(PROGRAM_COUNT))))
+kept, left_out = map(sum, zip(*side_by_side(compare, range(PROGRAM_COUNT))))
 assert min(kept, left_out) > PROGRAM_COUNT, "the programs have too few findings"
 print(f"{kept} of the drivers' findings were kept, and {left_out} were left out")

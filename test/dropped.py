@@ -7,12 +7,12 @@ import asyncio
 import contextlib
 import gc
 import io
-import os
 import random
 import re
-import subprocess
 import warnings
 from concurrent.futures import ThreadPoolExecutor
+
+from harness import assert_none, check_files
 
 PROGRAM_COUNT = 300
 TRIPS_PER_PROGRAM = 6
@@ -167,13 +167,8 @@ def is_dropped(loop, trip, number):
 def main():
     rng = random.Random(0)
     programs = {f"trips{at}.py": [write_trip(rng, number) for number in range(TRIPS_PER_PROGRAM)] for at in range(PROGRAM_COUNT)}
-    for file, trips in programs.items():
-        with open(file, "w") as out:
-            out.write(SHARED + "".join(trips))
-
-    result = subprocess.run([os.environ["PROGRAM"], *programs], capture_output=True, text=True)
-    assert result.returncode == 1, result.stderr
-    reported = {(file, int(line)) for file, line in re.findall(r"^(\S+):(\d+): never (?:started|awaited):", result.stdout, re.M)}
+    report = check_files({file: SHARED + "".join(trips) for file, trips in programs.items()}, exit_code=1)
+    reported = report.places("never started", "never awaited")
 
     gc.freeze()
     loop, complaints, dropped_count = asyncio.new_event_loop(), [], 0
@@ -191,7 +186,7 @@ def main():
     loop.close()
 
     count = PROGRAM_COUNT * TRIPS_PER_PROGRAM
-    assert not complaints, "\n".join([*sorted(complaints, key=len)[:10], f"{len(complaints)} of {count} trips were misjudged"])
+    assert_none(sorted(complaints, key=len), f"{count} trips")
     assert count / 3 < dropped_count < count * 2 / 3, "too few trips of one kind were tried"
 
 

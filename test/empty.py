@@ -4,10 +4,8 @@
 If that `for` ever had no items, the loop has to be reported. A count that's plainly positive mustn't be.
 """
 import itertools
-import os
-import re
-import subprocess
-from pathlib import Path
+
+from harness import assert_none, check_files
 
 # Each calls USE with the count as `n`. `|` ends a line.
 POSITIVE = [
@@ -34,16 +32,16 @@ RANGES = PLAIN_RANGES + ["range(*[n])", "range(*(22, n))", "range(0, *(n, -1))",
 HEADER = "import asyncio, itertools|PINS = (14, 15)|class Bed:| def count(self): return 3|"
 
 cases = list(itertools.product(POSITIVE + OTHERS, RANGES))
+sources = {}
 for at, (source, items) in enumerate(cases):
     blink = f"async def blink(n):| while True:|  for _ in {items}: await asyncio.sleep(1)|"
-    Path(f"{at}.py").write_text((HEADER + blink + source.replace("USE", "asyncio.run(blink(n))")).replace("|", "\n"))
-result = subprocess.run([os.environ["PROGRAM"], "."], capture_output=True, text=True)
-reported = set(map(int, re.findall(r"^\./(\d+)\.py:\d+: loop:", result.stdout, re.M)))
+    sources[f"{at}.py"] = (HEADER + blink + source.replace("USE", "asyncio.run(blink(n))")).replace("|", "\n")
+reported = check_files(sources).files("loop")
 
 wrong = []
-for at, (source, items) in enumerate(cases):
+for file, (source, items) in zip(sources, cases):
     laps = []
     exec((HEADER + source.replace("USE", f"laps.append(list({items}))")).replace("|", "\n"), {"laps": laps})
-    if [] in laps and at not in reported or source in POSITIVE and items in PLAIN_RANGES and at in reported:
+    if [] in laps and file not in reported or source in POSITIVE and items in PLAIN_RANGES and file in reported:
         wrong.append(f"{items} with {source}")
-assert not wrong, "\n".join([*wrong[:10], f"{len(wrong)} of {len(cases)} loops were misjudged"])
+assert_none(wrong, f"{len(cases)} loops")

@@ -12,12 +12,12 @@ import contextlib
 import dataclasses
 import gc
 import itertools
-import os
 import random
 import re
-import subprocess
 import sys
 import types
+
+from harness import assert_none, check, write
 
 PROGRAM_COUNT = 2000
 HELPERS_PER_FILE = 2
@@ -326,22 +326,21 @@ def broken_chains(writer, chains):
             yield f"{chain}: this isn't a chain of calls from a task"
 
 
-def check(writers):
+def check_all(writers):
     """Returns what's said of each place, and the chains under the blocking calls, for each program."""
+    homes = {}
     for number, writer in enumerate(writers):
-        for module, file in FILES.items():
-            os.makedirs(os.path.dirname(f"{number}/{file}"), exist_ok=True)
-            with open(f"{number}/{file}", "w") as out:
-                out.write("\n".join(writer.sources[module]) + "\n")
+        write({file: "\n".join(writer.sources[module]) + "\n" for module, file in FILES.items()}, str(number))
+        homes.update({f"{number}/{file}": (number, module) for module, file in FILES.items()})
 
-    result = subprocess.run([os.environ["PROGRAM"], *map(str, range(len(writers)))], capture_output=True, text=True)
-    assert result.returncode == 1 and "Imported, but not checked" not in result.stdout, result.stderr
-    modules, reports = {file: module for module, file in FILES.items()}, [{} for _ in writers]
-    for number, file, line, text in re.findall(r"^(\d+)/(\S+?):(\d+)(?:: | +\S+ +)(.*)", result.stdout, re.M):
-        reports[int(number)].setdefault((modules[file], int(line)), []).append(text)
-    chains = [[] for _ in writers]
-    for number, rows in re.findall(r"^(\d+)/\S+ blocking: .*\n((?: .*\n)+)", result.stdout, re.M):
-        chains[int(number)].append([(modules[file], int(line)) for file, line in re.findall(r"^ +\d+/(\S+):(\d+), in", rows, re.M)])
+    report = check(*map(str, range(len(writers))), exit_code=1, timeout=None)
+    assert "Imported, but not checked" not in report.stdout, report.summary
+    reports, chains = [{} for _ in writers], [[] for _ in writers]
+    for entry, text in [(row, row.verdict) for row in report.rows] + [(finding, finding.word + ":") for finding in report.findings]:
+        number, module = homes[entry.file]
+        reports[number].setdefault((module, entry.line), []).append(text)
+    for finding in report.found("blocking"):
+        chains[homes[finding.file][0]].append([(homes[call.file][1], call.line) for call in finding.calls])
     assert sum(len(chain) > 3 for each in chains for chain in each) > 100, "too few long chains were tried"
     return reports, chains
 
@@ -353,7 +352,7 @@ def main():
 
     writers = [Writer(random.Random(seed)) for seed in range(PROGRAM_COUNT)]
     failures, stalling_kinds = [], collections.Counter()
-    for number, (writer, report, chains) in enumerate(zip(writers, *check(writers))):
+    for number, (writer, report, chains) in enumerate(zip(writers, *check_all(writers))):
         machine = Machine(writer.sources, random.Random(number))
         for _ in range(RUNS):
             machine.run()
@@ -363,7 +362,7 @@ def main():
         stalling = {writer.owners[place] for place in machine.spun | machine.blocked}
         stalling_kinds.update(helper.kind for helper in writer.helpers if helper.name in stalling)
 
-    assert not failures, "\n".join([*sorted(failures, key=len)[:2], f"{len(failures)} of {PROGRAM_COUNT} programs were misjudged"])
+    assert_none(sorted(failures, key=len), f"{PROGRAM_COUNT} programs", shown=2)
     assert all(stalling_kinds[kind] >= 10 for kind in KINDS), f"too few stalls were tried: {stalling_kinds}"
 
 

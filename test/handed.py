@@ -4,11 +4,11 @@
 Each such trip is really run, and has to be reported just if it reached a blocking call.
 """
 import asyncio
-import os
 import random
 import re
-import subprocess
 import types
+
+from harness import assert_none, check_files
 
 PROGRAM_COUNT = 300
 TRIPS_PER_PROGRAM = 6
@@ -118,13 +118,8 @@ async def blocks(trip, number):
 async def main():
     rng = random.Random(0)
     programs = {f"trips{at}.py": [write_trip(rng, number) for number in range(TRIPS_PER_PROGRAM)] for at in range(PROGRAM_COUNT)}
-    for file, trips in programs.items():
-        with open(file, "w") as out:
-            out.write(HEADER + "".join(trips))
-
-    result = subprocess.run([os.environ["PROGRAM"], *programs], capture_output=True, text=True)
-    assert result.returncode == 1, result.stderr
-    reported = {(file, int(line)) for file, line in re.findall(r"^(\S+):(\d+): (?:blocking|loop|never \w+):", result.stdout, re.M)}
+    report = check_files({file: HEADER + "".join(trips) for file, trips in programs.items()}, exit_code=1)
+    reported = report.places("blocking", "loop", "never started", "never awaited")
 
     complaints, blocked_count = [], 0
     for file, trips in programs.items():
@@ -138,7 +133,7 @@ async def main():
                 complaints.append(f"In {file}, this {'blocks' if has_blocked else 'is fine'}, and lines {blamed} are reported:\n{trip}")
 
     count = PROGRAM_COUNT * TRIPS_PER_PROGRAM
-    assert not complaints, "\n".join([*sorted(complaints, key=len)[:10], f"{len(complaints)} of {count} trips were misjudged"])
+    assert_none(sorted(complaints, key=len), f"{count} trips")
     assert count / 2 < blocked_count < count * 3 / 4, "too few trips of one kind were tried"
 
 
