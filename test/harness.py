@@ -81,6 +81,15 @@ def write(sources, top="."):
         Path(top, file).write_text(source)
 
 
+def lay_out(name, sources, links):
+    """Returns a new folder with these files and links. TOP in a link's target is the folder's own path."""
+    top = Path(name).absolute()
+    write(sources, top)
+    for link, target in links.items():
+        (top / link).symlink_to(target.replace("TOP", str(top)))
+    return top
+
+
 def check_files(sources, *options, exit_code=None):
     """Writes the files, and checks them all in one run."""
     write(sources)

@@ -6,12 +6,11 @@ every route that the check can. Its lengths have to be exact, and so do its chai
 """
 import asyncio
 import builtins
-import os
 import random
-import re
-import subprocess
 import sys
 import types
+
+from harness import check_files
 
 PROGRAM_COUNT = 600
 FUNCTION_COUNT = 2
@@ -142,12 +141,12 @@ class Machine(dict):
 
 
 def blocking_calls(report):
-    """Returns the first word, the other words and the chain of lines for each file and line."""
-    entries = re.findall(r"^(\S+):(\d+): (\w+): time.sleep_ms (.*)\n((?:    .*\n)+)", report, re.M)
-    return {
-        (file, int(line)): (word, words, tuple(map(int, re.findall(r":(\d+), in", chain))))
-        for file, line, word, words, chain in entries
-    }
+    """Returns the finding for each file and line."""
+    return {(each.file, each.line): each for each in report.findings if each.message.startswith("time.sleep_ms ")}
+
+
+def chain_of(finding):
+    return tuple(call.line for call in finding.calls)
 
 
 def compare(file, writer, timed, untimed):
@@ -157,29 +156,23 @@ def compare(file, writer, timed, untimed):
     lines = {chain[-1] for chain in machine.longest}
     for line in lines:
         real = max(length for chain, length in machine.longest.items() if chain[-1] == line)
-        (word, words, chain), usual = timed[file, line], untimed[file, line][2]
-        context = f"{file}:{line} really takes {real} ms, and {words}\n" + "\n".join(writer.lines)
-        assert (found := re.fullmatch(r"is part of a hold-up of (\d+) ms", words)), context
-        assert int(found[1]) >= real and word == ("note" if int(found[1]) <= LIMIT else "blocking"), context
+        call = timed[file, line]
+        chain, usual = chain_of(call), chain_of(untimed[file, line])
+        context = f"{file}:{line} really takes {real} ms, and {call.message}\n" + "\n".join(writer.lines)
+        assert call.hold_up is not None and call.hold_up.is_integer(), context
+        assert call.hold_up >= real and call.word == ("note" if call.hold_up <= LIMIT else "blocking"), context
         if is_exact:
-            assert int(found[1]) == real == machine.longest.get(chain), context
+            assert call.hold_up == real == machine.longest.get(chain), context
             assert chain == usual or machine.longest[usual] < real, context
     return len(lines) * is_exact
 
 
 def main():
     writers = {f"sample{seed}.py": Writer(random.Random(seed), seed % 2 == 0) for seed in range(PROGRAM_COUNT)}
-    for file, writer in writers.items():
-        with open(file, "w") as out:
-            out.write("\n".join(writer.lines) + "\n")
+    sources = {file: "\n".join(writer.lines) + "\n" for file, writer in writers.items()}
+    reports = [check_files(sources, *options, exit_code=1) for options in [["--limit", str(LIMIT)], []]]
 
-    reports = []
-    for options in ["--limit", str(LIMIT)], []:
-        result = subprocess.run([os.environ["PROGRAM"], *options, *writers], capture_output=True, text=True)
-        assert result.returncode == 1, result.stderr
-        reports.append(result.stdout)
-
-    with_limit, without = [sorted(re.findall(r"^\S+:\d+: ", report, re.M)) for report in reports]
+    with_limit, without = [sorted((each.file, each.line) for each in report.findings) for report in reports]
     assert with_limit == without, "the limit hid a finding"
     timed, untimed = map(blocking_calls, reports)
     exact = sum(compare(file, writer, timed, untimed) for file, writer in writers.items())

@@ -2,21 +2,19 @@
 """Runs the built program on inputs that are far longer and deeper than a balcony's."""
 import asyncio
 import os
-import subprocess
+
+from harness import check, write
 
 DEPTH = 10_000
 
 
-def check(path, exit_code, options=()):
-    result = subprocess.run([os.environ["PROGRAM"], *options, path], capture_output=True, text=True, timeout=120)
-    assert result.returncode == exit_code, (path, result.returncode, result.stderr)
-    return result.stdout
+def output_for(path, exit_code, options=()):
+    return check(*options, path, exit_code=exit_code, timeout=120).stdout
 
 
 def check_lines(name, lines, exit_code=1, options=()):
-    with open(name, "w") as out:
-        out.write("\n".join(["import asyncio, time", *lines]) + "\n")
-    return check(name, exit_code, options)
+    write({name: "\n".join(["import asyncio, time", *lines]) + "\n"})
+    return output_for(name, exit_code, options)
 
 
 chain = [f"def f{n}(nap): f{n - 1}(nap)" for n in range(1, DEPTH)]
@@ -56,7 +54,7 @@ nested = [f" x{n} = 1\n def g{n}(): return x{n}" for n in range(DEPTH)]
 assert check_lines("nested.py", ["async def task():", *nested], exit_code=0).count("task.g") == DEPTH
 
 # Real code, which has most of Python's syntax in it.
-assert "Queue.get" in check(os.path.dirname(asyncio.__file__), exit_code=1)
+assert "Queue.get" in output_for(os.path.dirname(asyncio.__file__), exit_code=1)
 
 # Hold-ups through a deep chain of calls, one that doubles at each call, and many loops in a row.
 LIMIT = ["--limit", "60000"]
@@ -71,14 +69,12 @@ loops = [" while x: time.sleep_ms(2)  # stallcheck: 3 laps"] * DEPTH
 assert check_lines("promises.py", ["async def task():", *loops], 0, LIMIT).count("of 60000 ms") == DEPTH
 calls = [f" nap({n})" for n in range(DEPTH)]
 assert "of 99990 ms" in check_lines("numbers.py", ["def nap(us): time.sleep_us(us)", "async def task():", *calls], 1, LIMIT)
-assert "Longest hold-up" in check(os.path.dirname(asyncio.__file__), 1, LIMIT)
+assert "Longest hold-up" in output_for(os.path.dirname(asyncio.__file__), 1, LIMIT)
 
 # A driver whose functions each start or call the next, with a demo that takes a short cut to the last.
-os.mkdir("lib")
 chain = ["def f0(): time.sleep_ms(5)", *[f"def f{n}(): f{n - 1}()" for n in range(1, DEPTH)], f"async def t0(): f{DEPTH - 1}()"]
 chain += [f"async def t{n}(): asyncio.create_task(t{n - 1}())" for n in range(1, DEPTH)]
-with open("mine.py", "w") as out:
-    out.write(f"import deep\nasync def task(): await deep.t{DEPTH - 1}()")
+write({"mine.py": f"import deep\nasync def task(): await deep.t{DEPTH - 1}()"})
 demo = ["async def demo():", " while True: f0()"]
 report = check_lines("lib/deep.py", chain + demo, 0, [*LIMIT, "--drivers", "lib", "mine.py"])
 assert "Longest hold-up: 5 ms" in report and report.count(", in f") == DEPTH

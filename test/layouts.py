@@ -5,11 +5,11 @@ without a bare folder of the same name, or a harmless old copy that Python doesn
 Wherever Python can import the module, the call has to be reported.
 """
 import itertools
-import os
 import subprocess
 import sys
-from concurrent.futures import ThreadPoolExecutor
 from pathlib import Path
+
+from harness import assert_none, check, side_by_side, write
 
 # All but the first are also libraries on a board.
 NAMES = ["pump", "wifi", "network", "alarm"]
@@ -50,19 +50,17 @@ def judge(number, case):
         files[0]: MODULE.replace("BODY", "input()"),
         "main.py": f"import sys; sys.path.append({path!r})\n{line.replace('NAME', name)}\nconnect\nasync def task(): connect()",
     }
-    for file, source in sources.items():
-        (folder / file).parent.mkdir(parents=True, exist_ok=True)
-        (folder / file).write_text(source)
+    write(sources, folder)
 
     if subprocess.run([sys.executable, "-BS", "main.py"], cwd=folder, capture_output=True).returncode:
         return None
-    result = subprocess.run([os.environ["PROGRAM"], "."], cwd=folder, capture_output=True, text=True)
-    return f"./{files[0]}:1: blocking: input" in result.stdout and "not checked" not in result.stdout
+    report = check(".", cwd=folder)
+    is_reported = any((call.file, call.line) == (f"./{files[0]}", 1) and call.message.startswith("input ") for call in report.found("blocking"))
+    return is_reported and "not checked" not in report.stdout
 
 
 cases = list(itertools.product(NAMES, PLACES, DECOYS, IMPORTS))
-with ThreadPoolExecutor(4) as pool:
-    verdicts = list(pool.map(judge, itertools.count(), cases))
+verdicts = side_by_side(judge, itertools.count(), cases)
 missed = [str(case) for case, verdict in zip(cases, verdicts) if verdict is False]
-assert not missed, "\n".join([*missed[:10], f"{len(missed)} of {len(cases) - verdicts.count(None)} layouts were misjudged"])
+assert_none(missed, f"{len(cases) - verdicts.count(None)} layouts")
 assert verdicts.count(True) > 400, "too few layouts were tried"

@@ -5,11 +5,10 @@ Python really imports the driver, so its blocking call has to be reported, and j
 beside it can't be parsed, there mustn't be a report at all.
 """
 import itertools
-import os
 import subprocess
 import sys
-from concurrent.futures import ThreadPoolExecutor
-from pathlib import Path
+
+from harness import assert_none, check, lay_out, side_by_side, write
 
 # Each has where the drivers are, and the links that lead there from app/LINK. TOP is an absolute path.
 ROUTES = [
@@ -33,20 +32,6 @@ IMPORTS = [
 OPERANDS = ["app", "app/", "app app/LINK", "app/LINK app", "app REAL", "REAL app", "."]
 
 
-def check(top, *operands):
-    return subprocess.run([os.environ["PROGRAM"], *operands], cwd=top, capture_output=True, text=True, timeout=60)
-
-
-def lay_out(name, files, links):
-    top = Path(name).absolute()
-    for file, source in files.items():
-        (top / file).parent.mkdir(parents=True, exist_ok=True)
-        (top / file).write_text(source)
-    for link, target in links.items():
-        (top / link).symlink_to(target.replace("TOP", str(top)))
-    return top
-
-
 def misjudged(number, case):
     """Returns the operands that the check is wrong about."""
     (real, links), (name, line) = case
@@ -55,41 +40,39 @@ def misjudged(number, case):
     subprocess.run([sys.executable, "-BS", "main.py"], cwd=top / "app", check=True)
 
     commands = [each.replace("LINK", name).replace("REAL", real).split() for each in OPERANDS]
-    results = [check(top, *command) for command in commands]
-    (top / real / "spare").mkdir()
-    (top / real / "spare/broken.py").write_text("(")
+    results = [check(*command, cwd=top) for command in commands]
+    write({"spare/broken.py": "("}, top / real)
     return [
         f"{' '.join(command)} with {case}" for command, result in zip(commands, results)
         if result.stdout.count("pump.py:1: blocking: input") != 1 or not result.stdout.endswith("\n1 problem in 2 files.\n")
-        or check(top, *command).returncode != 2
+        or check(*command, cwd=top).exit_code != 2
     ]
 
 
 cases = list(itertools.product(ROUTES, IMPORTS))
-with ThreadPoolExecutor(4) as pool:
-    wrong = [each for found in pool.map(misjudged, itertools.count(), cases) for each in found]
-assert not wrong, "\n".join([*wrong[:10], f"{len(wrong)} of {len(cases) * len(OPERANDS)} runs were misjudged"])
+wrong = [each for found in side_by_side(misjudged, itertools.count(), cases) for each in found]
+assert_none(wrong, f"{len(cases) * len(OPERANDS)} runs")
 
 # A link behind a link is followed too.
 files = {"app/main.py": "", "drivers/pump.py": "", "sensors/soil.py": "("}
-result = check(lay_out("nested", files, {"app/lib": "../drivers", "drivers/more": "../sensors"}), "app")
-assert result.returncode == 2 and "app/lib/more/soil.py:1:" in result.stderr, result
+result = check("app", cwd=lay_out("nested", files, {"app/lib": "../drivers", "drivers/more": "../sensors"}))
+assert result.exit_code == 2 and "app/lib/more/soil.py:1:" in result.stderr, result
 
 # None of these links hides a Python file that would have been read.
 files = {"app/main.py": "", "app/.git/x": "", "venv/broken.py": "(", "README": "(", "photos/basil.png": ""}
 links = {"app/.venv": "../venv", "app/.git/hooks": "../../venv", "app/README": "../README", "app/photos": "../photos", "app/old": "../gone"}
-result = check(lay_out("harmless", files, links), "app")
-assert (result.returncode, result.stdout, result.stderr) == (0, "No problems in 1 file.\n", ""), result
+result = check("app", cwd=lay_out("harmless", files, links))
+assert (result.exit_code, result.stdout, result.stderr) == (0, "No problems in 1 file.\n", ""), result
 
 # A link that can't be followed may hide anything.
-result = check(lay_out("circular", {"app/main.py": ""}, {"app/lib": "lib"}), "app")
-assert (result.returncode, result.stdout) == (2, "") and "app/lib" in result.stderr, result
+result = check("app", cwd=lay_out("circular", {"app/main.py": ""}, {"app/lib": "lib"}))
+assert (result.exit_code, result.stdout) == (2, "") and "app/lib" in result.stderr, result
 
 # A driver may be linked into its folder, and the folder may be a link. A link back makes no driver of her file.
 files = {"app/main.py": "def mine(): pass", "vendor/led.py": "def blink(): pass", "downloads/oled/text.py": "def show(): pass"}
 top = lay_out("drivers", files, {"app/lib": "../vendor", "vendor/oled": "../downloads/oled", "vendor/back": "../app"})
 for folder in ["app/lib", "vendor", f"{top}/app/lib/"]:
     for paths in [["app"], [f"{top}/app"], ["vendor", "app"], ["app/main.py", "vendor/led.py", "./app/lib//oled/text.py"]]:
-        result = check(top, "--drivers", folder, *paths)
+        result = check("--drivers", folder, *paths, cwd=top)
         assert result.stdout.removeprefix(f"{top}/") == "app/main.py:1  mine  never pauses\n\nNo problems in 3 files.\n", result
-assert check(top / "downloads/oled", "--drivers", "..", "text.py").stdout == "No problems in 1 file.\n"
+assert check("--drivers", "..", "text.py", cwd=top / "downloads/oled").stdout == "No problems in 1 file.\n"

@@ -1,17 +1,13 @@
 #!/usr/bin/env python3
 """Checks on a real disk that her code is never run, and that nothing passes unless it was all read."""
 import os
-import subprocess
 from pathlib import Path
 
-
-def check(folder, stdout=subprocess.PIPE):
-    return subprocess.run([os.environ["PROGRAM"], "."], cwd=folder, stdout=stdout, stderr=subprocess.PIPE, text=True, timeout=60)
+from harness import check, write
 
 
 def folder_with(name, source):
-    os.mkdir(name)
-    Path(name, "main.py").write_text(source)
+    write({"main.py": source}, name)
     return Path(name)
 
 
@@ -22,8 +18,8 @@ traps = folder_with("traps", trap + "import pump\n@pump.start()\ndef f(x=exit(77
 names = ["pump.py", "__init__.py", "sitecustomize.py", "ast.py", "re.py", "stet.py", "syntax.py"]
 for name in names:
     (traps / name).write_text(trap)
-result = check(traps)
-assert result.returncode == 0 and result.stdout.endswith("No problems in 8 files.\n"), result
+result = check(".", cwd=traps)
+assert result.exit_code == 0 and result.stdout.endswith("No problems in 8 files.\n"), result
 assert sorted(os.listdir(traps)) == sorted(["main.py", *names])
 
 Path("outside.py").write_text("")
@@ -38,21 +34,21 @@ spoilers = {
 }
 for name, spoil in spoilers.items():
     spoil(folder_with(name, "") / "pump.py")
-    result = check(name)
-    assert (result.returncode, result.stdout) == (2, "") and "pump.py" in result.stderr, (name, result)
+    result = check(".", cwd=name)
+    assert (result.exit_code, result.stdout) == (2, "") and "pump.py" in result.stderr, (name, result)
 
 # What's behind a link to a folder is read too.
 (folder_with("drivers", "") / "pump.py").write_text("import time\ndef pulse(): time.sleep(5)")
 (folder_with("linked", "import pump\nasync def main(): pump.pulse()") / "lib").symlink_to("../drivers")
-result = check("linked")
-assert result.returncode == 1 and "./lib/pump.py:2: blocking: time.sleep" in result.stdout, result
+result = check(".", cwd="linked")
+assert result.exit_code == 1 and "./lib/pump.py:2: blocking: time.sleep" in result.stdout, result
 
 # A link to a file is a module of its own, even if the file was read under another name.
 aliased = folder_with("aliased", "import pump\nasync def water(): pump.pulse()")
 (aliased / "old_pump.py").write_text("def pulse(): input()")
 (aliased / "pump.py").symlink_to("old_pump.py")
-assert "/pump.py:1: blocking: input" in check("aliased").stdout
+assert "/pump.py:1: blocking: input" in check(".", cwd="aliased").stdout
 
 if os.path.exists("/dev/full"):
     with open("/dev/full", "w") as full:
-        assert check(folder_with("unprinted", ""), stdout=full).returncode == 2
+        assert check(".", cwd=folder_with("unprinted", ""), stdout=full).exit_code == 2

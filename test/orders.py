@@ -4,11 +4,10 @@
 Each program has one real problem. Every order has to report just that one.
 """
 import itertools
-import os
 import re
-import subprocess
-from concurrent.futures import ThreadPoolExecutor
 from pathlib import Path
+
+from harness import assert_none, check, lay_out, side_by_side
 
 # `|` ends a line.
 PUMP = "def pulse(): input()"
@@ -44,30 +43,26 @@ SPELLINGS = ["FILE", "./FILE", "TOP/FILE", "FOLDER/../FILE", "../NAME/FILE", "TO
 
 def misjudged(number, program):
     files, links, options, paths = program
-    top, culprit = Path(f"program{number}").absolute(), Path(next(iter(files)))
-    for file, source in files.items():
-        (top / file).parent.mkdir(parents=True, exist_ok=True)
-        (top / file).write_text(source.replace("|", "\n"))
-    for link, target in (links | {f"{top}.link": top}).items():
-        (top / link).symlink_to(target)
+    top = lay_out(f"program{number}", {file: source.replace("|", "\n") for file, source in files.items()}, links)
+    Path(f"{top}.link").symlink_to(top)
+    culprit = Path(next(iter(files)))
 
     wrong, words = [], {"FILE": culprit, "FOLDER": culprit.parts[0], "TOP": top, "NAME": top.name}
     for spelling in SPELLINGS:
         path = re.sub("[A-Z]+", lambda word: str(words[word[0]]), spelling)
         for order in itertools.permutations([path, *paths.split()]):
-            result = subprocess.run([os.environ["PROGRAM"], *options.split(), *order], cwd=top, capture_output=True, text=True)
-            found = [((top / file).resolve(), word) for file, word in re.findall(r"^(\S+):\d+: ([a-z ]+):", result.stdout, re.M)]
-            if (result.returncode, found) != (1, [((top / culprit).resolve(), "blocking")]):
-                wrong.append(f"{top.name}: {' '.join(order)} {result.stderr}")
+            result = check(*options.split(), *order, cwd=top)
+            found = [((top / finding.file).resolve(), finding.word) for finding in result.findings]
+            if (result.exit_code, found) != (1, [((top / culprit).resolve(), "blocking")]):
+                wrong.append(f"{top.name}: {' '.join(order)}")
     return wrong
 
 
-with ThreadPoolExecutor(4) as pool:
-    wrong = list(filter(None, pool.map(misjudged, itertools.count(), PROGRAMS)))
-assert not wrong, "\n".join([*(orders[0] for orders in wrong), f"{len(wrong)} of {len(PROGRAMS)} programs were misjudged in some order"])
+wrong = side_by_side(misjudged, itertools.count(), PROGRAMS)
+assert_none([orders[0] for orders in wrong if orders], f"{len(PROGRAMS)} programs")
 
 # The working folder isn't taken for a module that wasn't given.
 Path("program0/lost.py").write_text("import program0\nfrom .. import pump")
 for path in "lost.py", "./lost.py", ".", "garden/..":
-    result = subprocess.run([os.environ["PROGRAM"], path], cwd="program0", capture_output=True, text=True)
+    result = check(path, cwd="program0")
     assert "not checked: .., program0." in result.stdout, result

@@ -6,10 +6,10 @@ blocking call has to be reported, and so does any that a factory made. No other 
 that place's own default, or a partial's keyword for it, since a name stands for all that it's given.
 """
 import itertools
-import os
 import random
 import re
-import subprocess
+
+from harness import assert_none, check_files
 
 PROGRAM_COUNT = 200  # of each kind
 
@@ -127,18 +127,13 @@ def write_program(rng, kind):
 rng = random.Random(0)
 kinds = [Writer.dataclass, Writer.dataclass, Writer.late_dataclass, Writer.named_tuple, Writer.function]
 programs = {f"record{at}.py": write_program(rng, kind) for at, kind in enumerate(kinds * PROGRAM_COUNT)}
-for file, (source, _, _) in programs.items():
-    with open(file, "w") as out:
-        out.write(source)
-
-result = subprocess.run([os.environ["PROGRAM"], *programs], capture_output=True, text=True)
-assert result.returncode < 2, result.stderr
+report = check_files({file: source for file, (source, _, _) in programs.items()})
 reported = {file: set() for file in programs}
-for file, number in re.findall(r"^    (\S+):\d+, in .*input\((\d+)\)", result.stdout, re.M):
-    reported[file].add(int(number))
+for call in (call for finding in report.findings for call in finding.calls):
+    reported[call.file].update(map(int, re.findall(r"input\((\d+)\)", call.source)))
 
 complaints = [
     f"In {file}, {sorted(ran)} ran and {sorted(reported[file])} are reported:\n{source.removeprefix(HEADER)}"
     for file, (source, ran, excused) in programs.items() if not ran <= reported[file] <= ran | excused
 ]
-assert not complaints, "\n".join([*sorted(complaints, key=len)[:5], f"{len(complaints)} of {len(programs)} programs were misjudged"])
+assert_none(sorted(complaints, key=len), f"{len(programs)} programs", shown=5)

@@ -5,11 +5,10 @@ Each program is really run, but as on a board, where one that has finished retur
 has to be reported just if it froze the other tasks.
 """
 import itertools
-import os
-import re
-import subprocess
 import types
 import warnings
+
+from harness import assert_none, check_files
 
 LAPS = 4
 
@@ -116,12 +115,7 @@ bodies = OTHERS + [
     for shape, (keep, kept), wait in itertools.product(SHAPES, KEEPERS, WAITS)
 ]
 programs = {f"loop{at}.py": write_program(*case) for at, case in enumerate(itertools.product(bodies, SOURCES))}
-for file, source in programs.items():
-    with open(file, "w") as out:
-        out.write(source)
-result = subprocess.run([os.environ["PROGRAM"], *programs], capture_output=True, text=True)
-assert result.returncode < 2, result.stderr
-reported = set(re.findall(r"^(\S+):\d+: loop: task ", result.stdout, re.M))
+reported = {loop.file for loop in check_files(programs).found("loop") if loop.message.startswith("task ")}
 
 warnings.simplefilter("ignore")
 frozen = {file for file, source in programs.items() if freezes(source)}
@@ -129,5 +123,5 @@ complaints = [
     f"In {file}, this {'freezes, but passes' if file in frozen else 'pauses, but is reported'}:\n{source[source.index('async def task'):]}"
     for file, source in programs.items() if (file in frozen) != (file in reported)
 ]
-assert not complaints, "\n".join([*complaints[:10], f"{len(complaints)} of {len(programs)} loops were misjudged"])
+assert_none(complaints, f"{len(programs)} loops")
 assert len(programs) / 4 < len(frozen) < len(programs) / 2, "too few loops of one kind were tried"

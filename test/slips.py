@@ -8,9 +8,10 @@ import contextlib
 import os
 import random
 import re
-import subprocess
 import textwrap
 import warnings
+
+from harness import assert_none, check_files
 
 # A program gets only the definitions that it names.
 DEFINITIONS = {
@@ -177,19 +178,14 @@ def spins(source):
     raise AssertionError(f"the loop ended:\n{source}")
 
 
-def check(programs):
+def misjudged(programs):
     """Returns a complaint for each program that the checker is wrong about."""
-    for number, (source, _) in enumerate(programs):
-        with open(f"slip{number}.py", "w") as out:
-            out.write(source)
-    files = [f"slip{number}.py" for number in range(len(programs))]
-    result = subprocess.run([os.environ["PROGRAM"], *files], capture_output=True, text=True)
-    assert result.returncode == 1, result.stderr
-    reported = set(re.findall(r"^(\S+): loop: ", result.stdout, re.M))
+    files = {f"slip{number}.py": source for number, (source, _) in enumerate(programs)}
+    reported = check_files(files, exit_code=1).places("loop")
 
     complaints = []
     for file, (source, is_plain) in zip(files, programs):
-        is_reported = f"{file}:{source.splitlines().index(' while lap():') + 1}" in reported
+        is_reported = (file, source.splitlines().index(" while lap():") + 1) in reported
         if spins(source) and not is_reported:
             complaints.append(f"This freezes the other tasks, and wasn't reported:\n{source}")
         if is_plain and is_reported:
@@ -205,8 +201,8 @@ def main():
     # A `__repr__` makes the checker warier in all the files of a run, and so does deleting a field.
     complaints = []
     for is_wary in (True, False):
-        complaints += check([each for each in programs if ("Broken" in each[0] or "del x." in each[0]) == is_wary])
-    assert not complaints, "\n".join([*complaints[:10], f"{len(complaints)} of {len(programs)} programs were misjudged"])
+        complaints += misjudged([each for each in programs if ("Broken" in each[0] or "del x." in each[0]) == is_wary])
+    assert_none(complaints, f"{len(programs)} programs")
 
 
 main()

@@ -6,9 +6,8 @@ has to be reported. One that only uses a new sleep or generator mustn't be.
 """
 import asyncio
 import itertools
-import os
-import re
-import subprocess
+
+from harness import assert_none, check_files
 
 LAPS = 4
 
@@ -69,12 +68,7 @@ async def freezes(source):
 async def main():
     cases = list(itertools.product(USES + FRESH_USES, GUARDS))
     sources = {f"loop{at}.py": write_program(*use, guard) for at, (use, guard) in enumerate(cases)}
-    for file, source in sources.items():
-        with open(file, "w") as out:
-            out.write(source)
-    result = subprocess.run([os.environ["PROGRAM"], *sources], capture_output=True, text=True)
-    assert result.returncode == 1, result.stderr
-    reported = set(re.findall(r"^(\S+):\d+: loop:", result.stdout, re.M))
+    reported = check_files(sources, exit_code=1).files("loop")
 
     complaints, frozen_count = [], 0
     for (file, source), (use, guard) in zip(sources.items(), cases):
@@ -84,7 +78,7 @@ async def main():
             complaints.append(f"This freezes, but passes: {use} in {guard!r}")
         if use in FRESH_USES and file in reported:
             complaints.append(f"This always pauses, but is reported: {use} in {guard!r}")
-    assert not complaints, "\n".join([*complaints[:10], f"{len(complaints)} of {len(cases)} loops were misjudged"])
+    assert_none(complaints, f"{len(cases)} loops")
     assert frozen_count > len(cases) / 3, "too few loops froze"
 
 
