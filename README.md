@@ -1,16 +1,18 @@
 # Watering Task Stall Check
 
-`stallcheck` reads a Python program whose asyncio tasks take turns on one small computer, and finds
-the ways in which one task can freeze the others. It knows the usual libraries of CPython,
-MicroPython and CircuitPython. It parses the code with Python's `ast` module, in a sandbox, and never
-runs it.
+On a small computer that waters a balcony, the pump, the sensors and the display are asyncio tasks that take
+turns. If one of them never pauses, the others never run, and the pump can't be switched off.
 
-    stet release -o out/stallcheck    # needs Python 3.11 or later, and a C compiler
+`stallcheck` reads such a Python program and tells you where that can happen. It finds loops that can go around
+without pausing, calls that block every task, and tasks or waits that never start. It knows the usual libraries
+of CPython, MicroPython and CircuitPython, and it never runs your code.
+
+## Checking a program
+Build it once, which needs Python 3.11 or later and a C compiler. Then give it your whole program, as files or
+folders, since it only looks into what it's given. The program in example/ has three mistakes:
+
+    stet release -o out/stallcheck
     out/stallcheck example
-
-Give it the whole program, as files or folders, since it only looks into what it's given, and into the
-folders that those link to, wherever they are. It exits with 0 if there are no problems, 1 if there are,
-and 2 if a file couldn't be read or parsed, or an option or a promise is wrong. For example/, it prints:
 
 ```text
 example/main.py:8   log            never pauses
@@ -44,48 +46,136 @@ example/pump.py:11: blocking: time.sleep holds up every task until it returns
 3 problems in 2 files.
 ```
 
+The table says whether each function gives the other tasks a turn, and the findings follow it. The command
+exits with 0 if there are no problems, and with 1 if there are. It exits with 2 if a file couldn't be read or
+parsed, or if an option or a promise is wrong.
+
 | It says | When | The usual cure |
 |-|-|-|
 | `loop` | A task can go around a loop with no guaranteed pause. | Put `await asyncio.sleep(0)` on the circuit. |
-| `blocking` | A task, a callback or a pin's, timer's or MQTT handler reaches a call that's known to block, or the callback is such a call. src/library.stet lists them. | Use the asyncio version. |
-| `never awaited` | Nothing awaits a wait such as `asyncio.sleep(1)`, a stream's `drain()` or a server's `serve_forever()`. | Add `await`. |
-| `never started` | An async function is called and dropped or is given as a callback or to a thread, or the event loop never gets to run a task, as when `main` or its helper creates one and no wait can follow, or it's created after the loop's last run. | Await it or make it a task, and keep `main` waiting. |
-| `note` | A `for` loop doesn't pause but will end, or a coroutine goes to code that wasn't given. With `--limit`, a blocking call is short enough, or a loop has your promise. | Often none. Notes don't change the exit code. |
+| `blocking` | A task, a callback or a handler reaches a call that's known to block, or is one itself. src/library.stet lists those calls. | Use the asyncio version. |
+| `never awaited` | Nothing awaits a wait such as `asyncio.sleep(1)` or a stream's `drain()`. | Add `await`. |
+| `never started` | An async function is called and dropped, or is given as a callback or to a thread. Or the event loop never gets to run a task, as when `main` ends right after creating it. | Await it or make it a task, and keep `main` waiting. |
+| `note` | A `for` loop doesn't pause but will end, or a coroutine goes to code that wasn't given. | Often none. Notes don't change the exit code. |
+
+If short sleeps are fine, [`--limit`](#how-long-the-pump-can-be-held-up) lets you say how short. If other
+people's drivers clutter the report, [`--drivers`](#leaving-out-the-drivers) leaves out their own findings.
+
+## What's proved, and what's only tested
+The check works in two stages. First it turns your code into a graph of steps, by working out what each name
+and call refers to. **That stage is only tested,** mostly by running thousands of small programs in Python and
+comparing what they did with the report. So a clean report isn't a guarantee, and
+[some mistakes are known to pass](#limits).
+
+Then it searches the graph. For the calls, waits and loops that are in the graph, these things are **proved**:
+- Awaiting a helper counts as a pause exactly when the helper can't finish without one.
+- A `while` or a `for` statement that a task can go around with no guaranteed pause is reported.
+- Every loop that's reported comes with a complete circuit, which has no guaranteed pause on it.
+- A blocking call in a task is reported, however many calls hide it.
+- Where the check can tell which function is main, a task that main or its helpers create is reported if no
+  wait can follow.
+- If reading or parsing a file fails, there's no report.
+
+Finding the coroutines and waits that nothing awaits is only tested. So are the lengths that `--limit` shows,
+and the words of the report. The proofs say nothing if the check itself crashes or never ends. With
+`--drivers`, "reported" means before the drivers' own findings are left out.
+[The last section](#the-proofs-and-the-tests-in-detail) has the rest.
+
+## Limits
+### Misses that could hurt the pump
+**A hold-up can be understated.** With `--limit`, the check still goes by the old number after:
+- `+=` on a list that also has another name, such as a helper's parameter;
+- `setattr` on a module that comes from `sys.modules`, or on a class that inherits the number from its base;
+- a change through `globals()` to a name that came from a `*` import.
+
+It also counts a property only once when several `case`s of a `match` read it, and only one of the `except*`
+handlers that run for a group. Any blocking call that it misses is missing from a hold-up too.
+
+**A loop that never pauses can pass.** That happens if its only pause is:
+- in a function whose decorator ends with `functools.update_wrapper` or `functools.wraps(f)(wrapper)`, since
+  the wrapper is ignored;
+- in an async `__exit__`, `__next__` or property setter, which Python calls but never awaits;
+- the await of a helper that can never finish, as when two helpers await each other forever;
+- [a kept sleep](#a-sleep-thats-kept) that not every lap renews;
+- skipped by a timeout, a cancel or an exit that the check doesn't know of. A call that it can't see into is
+  taken not to raise one without pausing, or nearly every loop with `except asyncio.TimeoutError` would be
+  reported. That, and one that you keep from an `except Exception` or a `gather` and raise later, count as
+  ordinary exceptions.
+
+A `for` that may never end is only a note if it's over `sys.stdin`, a socket's `makefile()` or a list that it
+appends to. A loop inside library code isn't seen at all, as when `sum` is given an endless generator.
+
+**A file that you forgot to give isn't always named.** The report lists the imports that weren't checked. But
+it leaves out a file with a library's name, such as your own wifi.py, and the `pump` of
+`from garden import led, pump` if you gave garden/led.py. A stall in either passes.
+
+### Blocking calls that are missed
+- **Calls that aren't listed as blocking:** a socket's `send` and `write`, `sys.stdin.buffer.read`, the reads of a
+  `for` over `sys.stdin` or a `makefile()`, `select.poll().poll`, `queue.Queue().get` and a thread's lock.
+- **Calls that aren't followed:** those by `getattr`, `type(x)`, `x.__class__` or `property(f)`, by special methods
+  such as `__getitem__`, `__str__` and `__await__`, or by `iter(f, None)`. Nor is a plain generator that's used as a
+  task, a `contextmanager` that's used as a decorator, a wrapper from `update_wrapper`, or `super(C, self)` in a
+  comprehension.
+- **Objects that are lost in a collection:** a key that's set by `d[key] = x`, what's added by a slice, by `+=` under
+  another name or by `update` with pairs, and the items of a subclass of `list`.
+- **Objects that are lost in a library call** that src/library.stet doesn't follow, such as `partialmethod`, `reduce`,
+  `make_dataclass`, `defaultdict`, `SimpleNamespace`, `asdict` or `astuple`. So are the results of `asyncio.run` and
+  of a task's `result()`.
+- **Other objects that are lost:** an enum's member, a caught exception, the result of `__new__` or of `yield from`,
+  a global that a class copies as in `pump = pump`, and a field that a `case` takes by position. So is a value that
+  `setattr`, or code that wasn't given, puts in a field.
+- **Handlers that aren't checked:** a UART's or Bluetooth's, that of a pin from `Pin.board`, a class that's given as a
+  callback, and the done callback of a future that's no task. A stand-in machine.py of yours turns off the check
+  of every pin's handler.
+- **Code that's taken for startup:** the top level of a file that a task first imports, and a generator expression
+  that's made at startup and used by a task.
+
+### Tasks and waits that are missed
+- A dropped `awrite`, `aclose`, `Condition.wait_for` or `Barrier.wait` passes. So does a coroutine that's put in a
+  queue and never awaited, or whose variable is overwritten before the `await`.
+- One caller's `await` excuses a helper's other callers if the helper hands back its argument, returns a list of
+  coroutines, or does something else with the one that it returns. An `await` that can never run excuses one too.
+- A task passes if it's in a generator expression that nothing iterates, on another event loop than the one that
+  runs, or after an `asyncio.run` that never returns. One that main cuts off is excused by any later wait, even
+  one that won't pause, such as `await queue.put(1)`.
+- **A demo's run of the event loop can hide a task that never starts.** A run in a function counts for every file,
+  even if that's only called under `if __name__ == "__main__":`, or not at all. One that's written under that
+  `if` counts for its own file, even when you only import the file. If several runs count, a task that main cuts off
+  is only found if the last is at a file's top level.
+- A wait that raises a `TypeError` passes: `await event.wait` with no call, `gather` of a list with no `*`, and
+  the `await` of a plain function's `None`.
+
+### False alarms
+- The check doesn't work out what a test means, so a circuit may be one that the real values never take.
+- A name stands for everything that's ever assigned or passed to it, and a collection's items aren't told apart.
+  That can blame one caller for another's argument, as when two functions share a decorator.
+- For that reason a driver's demo can fail the check even with `--drivers`, if it uses the same helper as you do. The
+  callback or the number that it passes counts as yours, and so does a method that it overrides.
+
+### Size and syntax
+The check reads the syntax of the Python that it was built with. It knows `namedtuple` and `NamedTuple` by those
+names, or by what the file imports them as. If the fields' names aren't written out, any field stands for them all.
+
+Python 3.11's own asyncio package has 14,000 lines, and takes about half a second and 50 megabytes:
+
+    out/stallcheck "$(python3 -c 'import asyncio; print(asyncio.__path__[0])')"
+
+**A very large or tangled program can take minutes, and gigabytes of memory.** Adding Python's email, logging and
+unittest packages only makes 54,000 lines, but takes over half a minute. With `--limit`, a large program takes about
+twice the time and the memory.
+
+## The finer points
+NOTES.md has the rules that aren't here.
+
+### Which files are read
+Links to folders are followed, wherever they lead. As on a board, a main.py starts with the names of the boot.py
+beside it, so give that too.
 
 An import is looked for beside its file and in the folders above, each with its lib/. **If it isn't found
 there and several given files fit, it stands for all of them,** since the check doesn't read `sys.path`. So
 an old copy can't hide the real file, but its own faults are reported unless you leave it out.
 
-As on a board, a main.py starts with the names of the boot.py beside it, so give that too.
-
-## Leaving out the drivers
-    out/stallcheck --drivers lib main.py lib
-
-A driver is any checked file in that folder, at any depth, however the paths are spelled. You may give the
-option several times. It adds no files, and exits with 2 if a folder isn't one, or holds no checked file.
-
-The drivers are still read, and still count among the files. But their helpers have no rows, and their own
-findings are left out, even the notes. Those don't count toward the problems, the exit code or the longest
-hold-up. The findings on your own lines and the verdicts on your own helpers don't change.
-
-**A driver that freezes your program is still reported.** These aren't the driver's own, though they're on
-its lines:
-- A blocking call or a loop that your tasks or handlers run into. That includes a driver's task or handler
-  that you start, or that it starts when you call or import it. What it has under
-  `if __name__ == "__main__":` doesn't count.
-- A task that your main cuts off, or for which you never run the event loop.
-- A wait or a coroutine that a driver drops, or a function that it fails to start, in code that you use.
-
-Making a driver's object uses its special methods, such as `__await__`. Calling `getattr` on a driver's module
-or object uses all of that one's functions.
-
-With `--limit`, such a call is timed by your own tasks' hold-ups. A demo still counts in your helpers'
-verdicts, in the hold-ups that it takes through your lines, and in the largest number that a name is given.
-If the check [can't see](#what-it-cant-see) that you use a driver's async function, as behind a decorator that
-wasn't given, its findings are left out. So are a plain function's blocking calls and loops, if it can't see
-that a task of yours calls it. NOTES.md has the exact rules.
-
-## How long the pump can be held up
+### How long the pump can be held up
     out/stallcheck --limit 50 example
 
 With a limit of 0 to 60000 milliseconds, each blocking call is judged by the longest *hold-up* that it's
@@ -114,13 +204,14 @@ The first gives the time of each blocking call that's reported on its line. The 
 once entered, starts at most that many laps without a pause, and makes a note of it. Any other
 `# stallcheck:` comment exits with 2. Without `--limit`, comments aren't read.
 
-### Where a hold-up is overstated
+#### Where a hold-up is overstated
 - Every test may go either way, and any blocking call may take its whole time and then raise. So may an
   iterator that's asked for one more item after the last promised lap.
 - A name has its largest number for every caller. It's unknown if it may get anything else, which includes
   a parameter of a function that nothing calls, or that goes to a thread or to code that wasn't given. So is
-  what `setattr`, `vars`, `__dict__`, `globals` or `exec` may replace, a field whose name is also set on an
-  unknown object, and what comes through a dict, a `*args`, an index or a function's result.
+  a field whose name is also set on an unknown object, and what comes through a dict, a `*args`, an index or a
+  function's result. So is what `setattr`, `vars`, `__dict__`, `globals` or `exec` may replace, apart from
+  [the cases that the check misses](#misses-that-could-hurt-the-pump).
 - After a `*` import from a file that wasn't given, the importer's global numbers are unknown, and so are
   those in its global lists and tuples. Its classes, objects and functions are taken to stay as they are. A
   library that src/library.stet doesn't list, such as `math`, counts as such a file.
@@ -138,9 +229,34 @@ once entered, starts at most that many laps without a pause, and makes a note of
   itself, or a task uses `sys.exit`, `SystemExit` or the like.
 - A blocking call that's reported counts even if nothing leads to it, unless its loop has no laps.
 
-What the check can't see, as listed below, is missing from a hold-up too.
+### Leaving out the drivers
+    out/stallcheck --drivers lib main.py lib
 
-## A sleep that's kept
+A driver is any checked file in that folder, at any depth, however the paths are spelled. You may give the
+option several times. It adds no files, and exits with 2 if a folder isn't one, or holds no checked file.
+
+The drivers are still read, and still count among the files. But their helpers have no rows, and their own
+findings are left out, even the notes. Those don't count toward the problems, the exit code or the longest
+hold-up. The findings on your own lines and the verdicts on your own helpers don't change.
+
+**A driver that freezes your program is still reported.** These aren't the driver's own, though they're on
+its lines:
+- A blocking call or a loop that your tasks or handlers run into. That includes a driver's task or handler
+  that you start, or that it starts when you call or import it. What it has under
+  `if __name__ == "__main__":` doesn't count, apart from [a false alarm](#false-alarms).
+- A task that your main cuts off, or for which you never run the event loop.
+- A wait or a coroutine that a driver drops, or a function that it fails to start, in code that you use.
+
+Making a driver's object uses its special methods, such as `__await__`. Calling `getattr` on a driver's module
+or object uses all of that one's functions.
+
+With `--limit`, such a call is timed by your own tasks' hold-ups. A demo still counts in your helpers'
+verdicts, in the hold-ups that it takes through your lines, and in the largest number that a name is given.
+If the check [can't see](#blocking-calls-that-are-missed) that you use a driver's async function, as behind a
+decorator that wasn't given, its findings are left out. So are a plain function's blocking calls and loops, if it
+can't see that a task of yours calls it.
+
+### A sleep that's kept
 A sleep or a coroutine only pauses the first time that it's awaited. So **an `await` is no guaranteed pause
 if a loop repeats it, itself or through helpers, and doesn't get a new one for it.** A loop gets one if it
 or its helpers make one, or take one out of a collection with `pop` or `get`, or if it's a `for` over them.
@@ -149,7 +265,7 @@ The limit is that any such line counts, even one that a lap skips or that gives 
 sleep that's only renewed under an `if` passes, and so does `ticks.get("pump")`. The other way around, an
 `await` that one loop repeats doesn't count for any other loop, and `await jobs[i]` is taken to repeat.
 
-## Lines that may raise
+### Lines that may raise
 An exception that's caught can skip the pause after it, so a line may raise unless it plainly can't.
 Running out of memory and Ctrl-C don't count. The usual cure is to put the sleep after the `try`, or
 another in its handler. A name has to be plain for everything that's ever assigned or passed to it, so
@@ -178,54 +294,13 @@ one that's ever `None` isn't a number. Only these plainly can't raise:
 - **A few other library calls** with the right arguments, such as `time.ticks_ms()`, `range(3)` and an
   event's `set()`. src/signatures.stet lists them.
 
-## What it can't see
-- It doesn't work out what a test means, so a circuit may be one that the real values never take.
-- A name stands for everything that's ever assigned or passed to it, and the items of a collection or a
-  `*args` aren't told apart. That can blame one caller for another's argument, as when two functions share
-  a decorator. It also misses a coroutine whose variable is overwritten before it's awaited.
-- For the same reason, one caller's `await` excuses a helper's other callers if the helper hands back its
-  argument, returns a list of coroutines, or does something else with the one that it returns. An `await`
-  that can never run excuses a coroutine too.
-- A generator expression's calls count as made where it's written. So a blocking call is missed in one
-  that's made at startup and used by a task.
-- It doesn't see a loop inside library code, as when `any` or `sum` is given an endless generator.
-- It doesn't follow `getattr`, `type(x)`, `x.__class__`, `property(f)` as a call, a `case` that takes an
-  object's fields by position, special methods such as `__getitem__`, `__str__` and `__await__`, or a plain
-  generator that's used as a task. A blocking call behind one of those is missed. So is a wrong value that
-  `setattr`, or code that wasn't given, puts in a field.
-- It loses track of what goes into a library call that src/library.stet doesn't list. So it misses a
-  blocking call in a UART's or Bluetooth's handler, behind `partialmethod`, `reduce` or `make_dataclass`,
-  or in an object that comes back out of a `defaultdict`, `asdict` or `astuple`.
-- `namedtuple` and `NamedTuple` are known by those names, or by what the file imports them as. If the
-  fields' names aren't written out in the call, any field stands for all of them.
-- It misses a timeout, a cancel or an exit that code that wasn't given raises without pausing, or that you
-  keep from an `except Exception` or a `gather` and raise later. Those count as ordinary exceptions.
-- A file's top level counts as startup, even if it's a task that first imports it.
-- A run of the event loop counts even if it's in a function that only a demo calls, or that nothing does. If
-  several runs count, a task that main cuts off is only found if the last is at a file's top level.
-  NOTES.md has the rule.
-- It reads the syntax of the Python that it was built with.
-
-A program of 13,000 lines takes under a second. One of 132,000 tangled lines takes over a minute and
-about 1.4 gigabytes. With `--limit`, a large one takes about twice the time and the memory.
-
-## How sure it is
-Your code is turned into a graph of steps (src/facts.stet and src/flow.stet), which is then searched.
-**The proofs begin at that graph.** Working out what each name and call refers to is only tested, so a call,
-a wait or a loop that the check didn't find is outside them. REVIEWS.md has some that it misses. The proofs
-also say nothing if the check itself crashes or never ends.
-
-These are **proved**. With `--drivers`, "reported" means before the drivers' own findings are left out.
-- Awaiting a helper counts as a pause exactly when the helper can't finish without one. **So one that can
-  never finish counts as a pause,** as when two helpers await each other forever.
+## The proofs and the tests in detail
+These add to [the list above](#whats-proved-and-whats-only-tested), and are proved of the same graph.
 - A task's code is exactly the async functions, the callbacks, and all that they call at any depth.
-- Every blocking call in a task's code is reported, and so is every one that was found to be a callback
-  itself. No other blocking call is, and no loop outside a task's code.
-- If a task's `while` or `for` statement has a circuit with no guaranteed pause, it's reported. It's a
-  problem, and not just a note, if it's a `while`, an `async for`, or a `for` that's directly over an
-  endless iterator. Which other `for` loops are problems is only tested.
-- Every loop that's reported comes with a circuit that's complete, stays inside the loop, and has no
-  guaranteed pause.
+- A blocking call that was found to be a callback itself is reported too. No other blocking call outside a task's
+  code is, and no loop there.
+- A loop's circuit stays inside the loop. The loop is a problem, and not just a note, if it's a `while`, an
+  `async for`, or a `for` that's directly over an endless iterator. Which other `for` loops are is only tested.
 - A helper "blocks everything" if its calls lead to a blocking call or to such a problem loop, and the
   cause that's named is one that they do lead to. Otherwise it "never pauses" if it isn't async or leads
   to no wait, "sometimes pauses" if it can return or yield with no guaranteed pause, and "always pauses"
@@ -239,9 +314,8 @@ These are **proved**. With `--drivers`, "reported" means before the drivers' own
   that's written under `if __name__ == "__main__":` counts only for its file, a main.py's boot.py and what
   those import. **Working out those files is only tested.**
 - Every coroutine or wait that was found to be dropped is reported. Finding them is only tested.
-- There's no report if reading or parsing a file failed. Unless the exit code is 2, what's printed has
-  an entry for each finding that isn't left out, and the code is 1 exactly when one of those is a problem.
-  That a readable program does get a report is only tested.
+- Unless the exit code is 2, what's printed has an entry for each finding that isn't left out, and the code is 1
+  exactly when one of those is a problem. That a readable program does get a report is only tested.
 - No finding is left out if there are no drivers. `--drivers` neither drops nor adds a finding on your own
   lines. It keeps each blocking call and loop that your own tasks and handlers reach by calling or awaiting
   a driver. **Which files are drivers, and which of their other findings stay, is only tested.** That
@@ -262,48 +336,30 @@ graph, which includes working out what each name, field and call refers to, what
 of the event loop is given, which coroutines are dropped or awaited again, and which lines may raise; the
 list of library calls, and of the sockets and streams that they hand over; the chain of calls from a task
 to a blocking call or a loop; the known numbers and the promises; that the patterns have every hold-up, and
-which is the longest through each call; and the report's words, including how a circuit is shown. These
-scripts compare the reports with what Python really does:
-- test/against_python.py runs a hundred random programs of async helpers. It checks that no pause-free
-  circuit or blocking call that Python ran went unreported, and that Python can take the reported
-  circuit of each loop that it reached.
-- test/every_helper.py runs 2,000 random programs of three files, with plain helpers, methods,
-  properties, decorators, several bases, builtins, `for`, `with`, iterators and generators. It checks that
-  each stall that Python ran into is reported, that the verdicts and the chains under blocking calls fit,
-  and that neither a loop that begins with a pause nor code that no task calls is blamed.
-- test/handed.py passes 1,800 objects through arguments, collections, queues, tasks and callbacks. It
-  checks that the blocking calls that are reported are just those that ran.
-- test/layouts.py imports a module under several names, from several places, and beside a bare folder or
-  an old copy of the same name. It checks that its blocking call is reported wherever Python could import it.
-- test/links.py imports a driver through each kind of link to a folder. It checks that its blocking call
-  is reported once, whichever folders are given, and that a broken file beside it never passes.
-- test/orders.py gives ten programs by overlapping paths, in several spellings and in every order. It checks
-  that each order reports just the real problem.
-- test/boot.py runs over 1,500 pairs of a boot.py and a main.py with the same globals. It checks that each
-  blocking call that ran is reported, and that main.py's own names and other files get nothing from boot.py.
-- test/records.py runs 1,000 random dataclasses, named tuples and partials. It checks that each object is
-  found in the field or the parameter that Python put it in, and that no other argument is.
-- test/reused.py runs 885 loops that await a kept sleep or coroutine, with a stand-in for a board's
-  asyncio. It checks that those reported are just those that froze the other tasks.
-- test/worn_out.py runs 368 loops that catch errors or reuse a task or a generator. It checks that each
-  one that froze the other tasks is reported.
-- test/caught.py raises timeouts, cancels and exits through two levels of handlers, in 2,304 loops. It checks
-  that each one that froze the other tasks is reported, and that its hold-up isn't understated.
-- test/empty.py makes ranges from counts that it gets in many ways. It checks that a loop is reported if the
-  `for` with its only pause had no items.
-- test/dropped.py runs 1,800 coroutines and waits that are stored, returned or passed on, and then
-  started or dropped. It checks that those reported are just those that Python warns were never awaited.
-- test/slips.py runs over 5,000 pairs of a value and a line inside a `try`. It checks that each one that
-  froze the other tasks is reported, and that a list of plain ones aren't.
-- test/cut_off.py runs 400 random programs with every choice. It checks that the tasks that are reported
-  as cut off are just those with a chain of calls that no wait or run of the event loop follows.
-- test/demos.py runs programs that start or lose a task, with a demo in each other file. It checks that the
-  task is reported just if it was lost.
-- test/held_up.py times 600 random programs with counted and promised loops, handlers, cancels and
-  generators. It checks that no hold-up is understated. Those with no `try`, `with` or generator, and few
-  enough choices to try them all, must have exact lengths and chains of calls.
-- test/drivers.py runs 150 random programs to see which of a driver's functions they use. It checks that
-  `--drivers` changes nothing of yours, and shows the findings that the driver has without its other functions.
+which is the longest through each call; and the report's words, including how a circuit is shown.
 
-test/only_reads.py checks on a real disk that your code isn't run, and that a file that can't be read
-doesn't pass. test/large.py tries very long and very deep programs.
+`stet test --scripts` runs the tests in src/, and these scripts in test/. Most compare the report with what
+Python really does.
+
+| Script | What it tries |
+|-|-|
+| against_python.py | The circuits of random loops |
+| every_helper.py | Stalls behind every kind of helper |
+| handed.py | Objects that are passed along |
+| records.py | Dataclasses, named tuples and partials |
+| slips.py | Lines that may raise |
+| caught.py | Timeouts, cancels and exits |
+| empty.py | Ranges that may be empty |
+| reused.py | Sleeps that are kept |
+| worn_out.py | Tasks and generators that have ended |
+| dropped.py | Coroutines that are never awaited |
+| cut_off.py | Tasks that main cuts off |
+| demos.py | Demos that run the event loop |
+| held_up.py | The lengths of hold-ups |
+| drivers.py | What `--drivers` leaves out |
+| boot.py | The names that boot.py shares |
+| layouts.py | Where an import finds its file |
+| links.py | Links to folders |
+| orders.py | The order and spelling of paths |
+| only_reads.py | That code is never run, or left unread |
+| large.py | Very long and very deep programs |
