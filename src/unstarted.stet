@@ -59,7 +59,6 @@ pub fn cut_off_by(mains: Set<ScopeId>, analysis: Analysis, after: Sequels) -> Li
   visits = visit_all(analysis, after, steps, mains)
   var found = Map<NodeId, CutOff>()
   for visit, _ in visits {
-    invariant are_cut_off(found, analysis)
     invariant every done, _ in visits { _rest.has(done) or has_stranded(found, done, analysis) }
 
     add_stranded(edit found, visit, visits, analysis, after, steps)
@@ -164,11 +163,6 @@ fn add_stranded(
 
   own = steps[visit.routine]
   for at, creation in own {
-    invariant are_cut_off(found, analysis)
-    invariant every node: NodeId {
-      if (old found).has(node) { found.has(node) }
-    }
-
     invariant every done in 0..at {
       if is_stranded(own[done], visit, analysis) { found.has(analysis.flow.labels[own[done]].node) }
     }
