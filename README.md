@@ -46,9 +46,10 @@ example/pump.py:11: blocking: time.sleep holds up every task until it returns
 3 problems in 2 files.
 ```
 
-The table says whether each function gives the other tasks a turn, and the findings follow it. The command
-exits with 0 if there are no problems, and with 1 if there are. It exits with 2 if a file couldn't be read or
-parsed, or if an option or a promise is wrong.
+The table says whether each function gives the other tasks a turn, and the findings follow it. A loop or
+a blocking call that only runs at startup isn't reported, since it has nobody to freeze. The command exits with 0
+if there are no problems, and with 1 if there are. It exits with 2 if a file couldn't be read or parsed, or
+if an option or a promise is wrong.
 
 | It says | When | The usual cure |
 |-|-|-|

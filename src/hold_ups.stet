@@ -27,7 +27,7 @@ pub data HoldUps {
   promised: Map<NodeId, Laps>,        // the tasks' loops whose promises count
 }
 
-// They're the same unless there are drivers.
+// The two sets of hold-ups are the same unless there are drivers.
 pub data Timing {
   whole: HoldUps,  // those of all the tasks
   shown: HoldUps,  // without those that are only the drivers' own

@@ -54,7 +54,7 @@ pub type Role =
 pub type ItemUse =
   | copies
   | builds_dict
-  | advances
+  | advances  // takes just the next one
   | picks_one
   | consumes
   | sums  // may be given a start too

@@ -26,8 +26,10 @@ pub fn Loading.of(program: Program) -> Loading {
     file = program.places[place]
     match place.split('/').last() {
       some("boot.py") => _ = loading.all_boots.add(file)
-      some("main.py") => loading.boots[file] =
-        program.places.get("{place.trim_suffix("main.py")}boot.py") else continue
+      some("main.py") => {
+        beside = "{place.trim_suffix("main.py")}boot.py"
+        if program.places.get(beside) is some(boot) { loading.boots[file] = boot }
+      }
       else => {}
     }
   }

@@ -141,3 +141,9 @@ test "a * import from an unseen file can't replace a local, or another file's nu
   start = "from defaults import *|from settings import *|from time import sleep_ms as nap|"
   expect times_in([("main.py", start + sleep), ("defaults.py", "MS = 5")]) == "5 ms"
 }
+
+test "an unseen * import in a class's body may replace its objects' numbers, but no global" {
+  start = "MS = 5|class Pump:| ms = 7| from settings import *|"
+  expect times(start + "time.sleep_ms(MS)") == "5 ms"
+  expect times(start + "time.sleep_ms(Pump().ms)") == ""
+}

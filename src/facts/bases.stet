@@ -3,8 +3,7 @@
 // and, in `look_among`, a board's.
 part of facts
 
-// Returns the class and its bases, depth first. It doesn't look behind a class that `hides` its
-// own.
+// Returns the class and its bases, depth first. It doesn't go past one that `hides` the rest.
 pub fn Facts.lineage(
   self,
   program: Program,
